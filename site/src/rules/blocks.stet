@@ -1,0 +1,76 @@
+// The blocks that a photographer lays along the day, and the portraits that go in them.
+import ./clock { Minute }
+import ./travel { PlaceId }
+
+pub type PersonId = distinct Int
+pub type PortraitId = distinct Int
+pub type BlockId = distinct Int
+
+pub table Role | label: Str   | should_leave_early: Bool {
+  couple       | "The couple" | false
+  adult        | "Adult"      | false
+  child        | "Child"      | true
+  elder        | "Elderly"    | true
+}
+
+pub data Person { key id: PersonId, name: Text, role: Role = :adult }
+
+pub type Shooter = lead | second
+pub type Crew = lead | second | both
+
+pub table Crew.includes(self, shooter: Shooter) -> Bool {
+  :both   | _       => true
+  :lead   | :lead   => true
+  :second | :second => true
+  _       | _       => false
+}
+
+pub type PoseMinutes = Int where 1 <= it <= 60, "A portrait takes from 1 to 60 minutes."
+
+// `minutes` is the time at the camera. Getting people in and out of the frame comes on top of that.
+pub data Portrait {
+  key id: PortraitId,
+  title: Text = "",
+  people: List<PersonId>,
+  is_required: Bool = true,
+  minutes: PoseMinutes = 2,
+}
+
+pub const shortest_block = 10
+pub const longest_block = 12 * 60
+
+pub type Length = Int
+  where shortest_block <= it <= longest_block, "A block lasts from 10 to 720 minutes."
+
+pub type Content =
+  // The ceremony or the dinner, which everyone attends and nothing can move.
+  | event(minutes: Length)
+  // Time spent following the day, which is cut short if something else can't wait.
+  | coverage(minutes: Length, people: List<PersonId>)
+  // Posed groups, which take as long as they take. The page orders them unless `keeps_order`.
+  | portraits(list: List<Portrait>, keeps_order: Bool)
+
+// `start` is when the photographer wants it to begin. Only an event is sure to begin then.
+pub data Block {
+  key id: BlockId,
+  title: Text,
+  start: Minute,
+  place: PlaceId,
+  crew: Crew = :lead,
+  needs_daylight: Bool = false,
+  content: Content,
+}
+
+pub fn Block.is_event(self) -> Bool { @content is :event(_) }
+
+pub fn Block.portraits(self) -> [Portrait] {
+  if @content is :portraits(list, _) { list } else { [] }
+}
+
+// The length that it was given, or none if it's sized by its portraits.
+pub fn Block.length(self) -> Length? {
+  match @content {
+    :event(minutes) | :coverage(minutes, _) => minutes
+    :portraits(_, _) => none
+  }
+}
