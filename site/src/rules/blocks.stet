@@ -74,3 +74,30 @@ pub fn Block.length(self) -> Length? {
     :portraits(_, _) => none
   }
 }
+
+// The people who are asked for by name, some of them more than once.
+pub fn Block.named_people(self) -> List<PersonId> {
+  match @content {
+    :event(_) => []
+    :coverage(_, people) => people
+    :portraits(list, _) => list.flat_map(portrait => portrait.people)
+  }
+}
+
+pub fn Block.needs(self, person: PersonId) -> Bool {
+  match @content {
+    :event(_) => true
+    :coverage(_, people) => people.has(person)
+    :portraits(list, _) => list.any(portrait => portrait.people.has(person))
+  }
+}
+
+// Whether some guest or photographer is in both blocks. Two events always share their guests.
+pub fn Block.shares_anyone(self, other: Block) -> Bool {
+  if @crew == :both or other.crew == :both or @crew == other.crew { return true }
+  if @is_event() {
+    return other.is_event() or not other.named_people().is_empty()
+  }
+
+  @named_people().any(person => other.needs(person))
+}

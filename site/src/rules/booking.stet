@@ -1,0 +1,121 @@
+// Fits one block into the time that there is for it.
+import ./blocks { Block, PersonId, Portrait, PortraitId, shortest_block }
+
+// A block opens with this many minutes for rounding people up, before any picture is taken.
+pub const gathering = 5
+
+// This many people can step in or out of the frame in a minute.
+const moves_a_minute = 4
+
+// How many people step in or out between two groups.
+pub fn moves_between(before: [PersonId], after: [PersonId]) -> Int {
+  before.count(person => not after.has(person)) + after.count(person => not before.has(person))
+}
+
+// A stretch of time in which named people are photographed. A coverage block is one long shot,
+// which has no `portrait`.
+pub data Shot {
+  portrait: PortraitId?,
+  people: List<PersonId>,
+  is_required: Bool,
+  start: Int,
+  end: Int,
+}
+
+pub fn has_portrait(shots: [Shot], id: PortraitId) -> Bool {
+  shots.any(shot => shot.portrait == id)
+}
+
+spec fn are_in_turn(shots: [Shot], from: Int, until: Int) -> Bool {
+  (every shot in shots { from <= shot.start < shot.end <= until })
+    and every later in 0..shots.size {
+      every earlier in 0..later { shots[earlier].end <= shots[later].start }
+    }
+}
+
+spec fn is_shot_of(shot: Shot, portrait: Portrait) -> Bool {
+  shot.portrait == portrait.id
+    and shot.people == portrait.people
+    and shot.is_required == portrait.is_required
+}
+
+// A block with the times that it really gets.
+pub type Booking {
+  pub readonly block: Block,
+  pub readonly start: Int,
+  pub readonly end: Int,
+  pub readonly shots: List<Shot>,
+}
+  claim @start < @end
+  // The shots come one at a time, inside the booking and after the gathering.
+  claim are_in_turn(@shots, @start + gathering, @end)
+  // Nobody is photographed whom the block doesn't hold.
+  claim every shot in @shots {
+    every person in shot.people { @block.needs(person) }
+  }
+  // No optional portrait is taken in a block that leaves out a required one.
+  claim every portrait in @block.portraits() {
+    if portrait.is_required and not has_portrait(@shots, portrait.id) {
+      every shot in @shots { shot.is_required }
+    }
+  }
+
+// Starts the block at `from` and ends it by `until`, with `delay` minutes lost on the way. It's
+// none if nothing worth having fits.
+pub fn book(block: Block, from: Int, until: Int, delay: Size) -> Booking? {
+  claim if result is some(booking) {
+    booking.block == block and booking.start == from and booking.end <= until
+  }
+
+  match block.content {
+    :event(minutes) => {
+      if until - from < shortest_block { return none }
+      Booking { block, start: from, end: min(from + minutes + delay, until), shots: [] }
+    }
+    :coverage(minutes, people) => {
+      if until - from < shortest_block { return none }
+      end = min(from + minutes + delay, until)
+      shot = Shot { portrait: none, people, is_required: true, start: from + gathering, end }
+      Booking { block, start: from, end, shots: [shot] }
+    }
+    :portraits(list, _) => {
+      shots = shoot_required_first(list, from + gathering + delay, until)
+      Booking { block, start: from, end: (try shots.last()).end, shots }
+    }
+  }
+}
+
+fn shoot_required_first(portraits: [Portrait], from: Int, until: Int) -> List<Shot> {
+  shots = shoot(portraits, from, until, takes_optional: true)
+  if portraits.all(portrait => not portrait.is_required or has_portrait(shots, portrait.id)) {
+    return shots
+  }
+
+  shoot(portraits, from, until)
+}
+
+// Takes the portraits in order, and skips each one that wouldn't be over in time.
+fn shoot(portraits: [Portrait], from: Int, until: Int, takes_optional: Bool = false) -> List<Shot> {
+  claim are_in_turn(result, from, until)
+  claim every shot in result {
+    any portrait in portraits { is_shot_of(shot, portrait) }
+  }
+
+  claim every shot in result { takes_optional or shot.is_required }
+
+  var shots = List<Shot>(), now = from
+  for portrait in portraits {
+    invariant from <= now and are_in_turn(shots, from, min(now, until))
+
+    if not (portrait.is_required or takes_optional) { continue }
+    in_frame: [PersonId] = if shots.last() is some(last) { last.people } else { [] }
+    end = now + moves_between(in_frame, portrait.people).ceil_div(moves_a_minute) + portrait.minutes
+    if end > until { continue }
+
+    (people, is_required) = (portrait.people, portrait.is_required)
+    shots.push(Shot { portrait: portrait.id, people, is_required, start: now, end })
+    now = end
+  }
+
+  shots
+}
