@@ -92,8 +92,15 @@ pub fn Block.needs(self, person: PersonId) -> Bool {
   }
 }
 
+pub spec fn have_someone_in_common(a: Block, b: Block) -> Bool {
+  (any shooter: Shooter { a.crew.includes(shooter) and b.crew.includes(shooter) })
+    or any person: PersonId { a.needs(person) and b.needs(person) }
+}
+
 // Whether some guest or photographer is in both blocks. Two events always share their guests.
 pub fn Block.shares_anyone(self, other: Block) -> Bool {
+  claim if have_someone_in_common(self, other) { result }
+
   if @crew == :both or other.crew == :both or @crew == other.crew { return true }
   if @is_event() {
     return other.is_event() or not other.named_people().is_empty()
