@@ -1,7 +1,9 @@
 // Short ways to write blocks in tests. People, portraits and places are plain numbers here.
 import ./blocks { Block, BlockId, Content, Crew, Length, PersonId, Portrait, PortraitId }
 import ./clock { Minute }
-import ./travel { PlaceId }
+import ./layout { Day, Delay }
+import ./timetable { Hours }
+import ./travel { PlaceId, Travel }
 
 pub fn at(hour: Int, minute: Int = 0) -> Minute { hour * 60 + minute }
 
@@ -31,4 +33,17 @@ pub fn block(
   place: Int = 1,
 ) -> Block {
   Block { id: BlockId(id), title: "Block {id}", start, place: PlaceId(place), crew, content }
+}
+
+// Both photographers are booked from noon to ten, and the sun sets at seven. Places 1 and 2 are 20
+// minutes apart.
+pub fn day_of(blocks: [Block]) -> Day {
+  var travel = Travel {}
+  travel.set(PlaceId(1), PlaceId(2), 20)
+  hours = Hours { from: at(12), until: at(22) }
+  Day { blocks: blocks.list(), travel, lead: hours, second: hours, sunset: at(19) }
+}
+
+pub fn delayed(day: Day, id: Int, minutes: Size) -> Day {
+  Day { ..day, delay: Delay { block: BlockId(id), minutes } }
 }

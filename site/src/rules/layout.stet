@@ -1,0 +1,96 @@
+// Lays a day's blocks end to end, given which of the optional portraits to try for.
+import ./blocks { Block, BlockId, PortraitId, Shooter }
+import ./booking { Booking }
+import ./clock
+import ./timetable { Hours, Opening, Timetable }
+import ./travel { Travel }
+
+pub data Delay { block: BlockId, minutes: Size }
+
+// All that a timetable depends on. Each block's portraits are already in their running order.
+pub data Day {
+  blocks: List<Block>,
+  travel: Travel,
+  lead: Hours,
+  second: Hours,
+  sunset: Int,
+  delay: Delay? = none,
+}
+
+pub fn Day.hours(self, shooter: Shooter) -> Hours {
+  match shooter {
+    :lead => @lead
+    :second => @second
+  }
+}
+
+pub fn Day.delay_in(self, id: BlockId) -> Size {
+  if @delay is some(delay) and delay.block == id { delay.minutes } else { 0 }
+}
+
+// Whether `booked` is `block` with nothing changed, apart from leaving out optional portraits.
+spec fn is_version_of(booked: Block, block: Block) -> Bool {
+  if block.content is not :portraits(_, _) { return booked == block }
+  booked == Block { ..block, content: booked.content }
+    and booked.content is :portraits(_, _)
+    and booked.portraits().all(portrait => block.portraits().has(portrait))
+    and block.portraits()
+      .all(portrait => not portrait.is_required or booked.portraits().has(portrait))
+}
+
+// An event starts on time. Any other block is never early, and keeps to its crew's hours.
+spec fn keeps_its_times(booking: Booking, day: Day) -> Bool {
+  if booking.block.is_event() { return booking.start == booking.block.start }
+  booking.start >= booking.block.start and every shooter: Shooter {
+    if booking.block.crew.includes(shooter) {
+      day.hours(shooter).from <= booking.start and booking.end <= day.hours(shooter).until
+    }
+  }
+}
+
+// A timetable's own claims are about the blocks and trips that it holds. This ties those to the
+// day.
+pub spec fn is_true_to(timetable: Timetable, day: Day) -> Bool {
+  timetable.travel == day.travel and every booking in timetable.bookings {
+    keeps_its_times(booking, day)
+      and any block in day.blocks { is_version_of(booking.block, block) }
+  }
+}
+
+fn with_only(block: Block, admitted: [PortraitId]) -> Block {
+  claim is_version_of(result, block)
+
+  :portraits(list, keeps_order) = block.content else return block
+  kept = list.filter(portrait => portrait.is_required or admitted.has(portrait.id))
+  Block { ..block, content: :portraits(kept, keeps_order) }
+}
+
+// An event goes on whether or not the photographers are still there, so their hours don't limit it.
+fn Day.limits(self, block: Block) -> Opening {
+  var opening = Opening { from: block.start, until: clock.last_minute + 1 }
+  if block.is_event() { return opening }
+  for shooter in Shooter.all {
+    if not block.crew.includes(shooter) { continue }
+    opening.start_no_sooner(@hours(shooter).from, :hours(shooter))
+    opening.end_no_later(@hours(shooter).until, :hours(shooter))
+  }
+
+  opening
+}
+
+// Events are booked first, from the last one back, so that one which runs over is cut short and the
+// next still starts on time. The other blocks then take their turns in between.
+fn turn(block: Block) -> (Int, Int) {
+  if block.is_event() { (0, -block.start) } else { (1, block.start) }
+}
+
+pub fn lay_out(day: Day, admitted: [PortraitId]) -> Timetable {
+  claim is_true_to(result, day)
+
+  var timetable = Timetable(day.travel)
+  for block in day.blocks.sorted_by(turn) {
+    timetable.add(with_only(block, admitted), day.limits(block), day.delay_in(block.id))
+  }
+
+  timetable
+}
