@@ -1,0 +1,58 @@
+// When each guest has to turn up, and when they're free to go.
+import ./blocks { BlockId, PersonId }
+import ./booking { Booking, gathering }
+import ./timetable { Timetable }
+
+// `waiting` is the time from the start of the first picture to the end of the last in which the
+// guest is only watching.
+pub data Call { block: BlockId, at: Int, first_picture: Int, released: Int, waiting: Int }
+
+// The booking has been cleared of clashes, so a guest who comes to this call isn't wanted
+// elsewhere.
+spec fn is_within(call: Call, booking: Booking, person: PersonId) -> Bool {
+  call.block == booking.block.id
+    and booking.block.needs(person)
+    and booking.start <= call.at < call.released <= booking.end
+}
+
+// It's none if the guest is in none of the booking's shots.
+pub fn call_to(booking: Booking, person: PersonId) -> Call? {
+  claim if result is some(call) { is_within(call, booking, person) }
+  claim every shot in booking.shots {
+    if shot.people.has(person) {
+      result is some(call) and call.at + 5 <= shot.start and shot.end <= call.released
+    }
+  }
+
+  // Nobody is called ten minutes or more before they're in a picture.
+  claim if result is some(call) {
+    any shot in booking.shots { shot.people.has(person) and shot.start < call.at + 10 }
+  }
+
+  first = try booking.shots.first_where(shot => shot.people.has(person))
+  last = try booking.shots.last_where(shot => shot.people.has(person))
+  watched = booking.shots.filter(
+    shot => first.end <= shot.start < last.start and not shot.people.has(person)
+  )
+
+  // A round time is easier to remember.
+  at = max(booking.start, (first.start - gathering).floor_div(5) * 5)
+  waiting = watched.sum(shot => shot.end - shot.start)
+  Call { block: booking.block.id, at, first_picture: first.start, released: last.end, waiting }
+}
+
+// A guest has a call for each block that they're named in. The first is their call time for the
+// day.
+pub fn calls_for(timetable: Timetable, person: PersonId) -> List<Call> {
+  claim every booking in timetable.bookings {
+    every shot in booking.shots {
+      if shot.people.has(person) { result.size > 0 and result[0].at + 5 <= shot.start }
+    }
+  }
+
+  claim every call in result {
+    any booking in timetable.bookings { is_within(call, booking, person) }
+  }
+
+  timetable.bookings.filter_map(booking => call_to(booking, person)).sorted_by(call => call.at)
+}
