@@ -1,0 +1,94 @@
+// Tests a timetable against the day that was asked for, and reports each way that it falls short.
+import ./blocks { Block, BlockId, PortraitId, Shooter }
+import ./booking { Booking }
+import ./layout { Day }
+import ./timetable { Timetable }
+
+pub type Problem =
+  | required_dropped(PortraitId)
+  | block_dropped
+  | portrait_in_dark(PortraitId)
+  | past_sunset(minutes: Int)
+  | cut_short(minutes: Int)
+  | outside_hours(shooter: Shooter, minutes: Int)
+  | optional_dropped(PortraitId)
+
+pub data Finding { block: BlockId, problem: Problem }
+
+// From the least serious to the most.
+pub type Severity = fine | minor | warning | serious
+
+pub table Problem.severity(self) -> Severity {
+  :required_dropped(_) or :block_dropped => :serious
+  :optional_dropped(_)                   => :minor
+  else                                   => :warning
+}
+
+pub fn worst_of(findings: [Finding]) -> Severity {
+  findings.map(finding => finding.problem.severity()).max_by(severity => Int(severity)) else :fine
+}
+
+pub fn find_all(day: Day, timetable: Timetable) -> List<Finding> {
+  // Nothing that's required is dropped silently.
+  claim every block in day.blocks {
+    every portrait in block.portraits() {
+      if portrait.is_required and not timetable.takes(portrait.id) {
+        result.has(Finding { block: block.id, problem: :required_dropped(portrait.id) })
+      }
+    }
+  }
+
+  day.blocks.flat_map(block => {
+    problems_in(block, day, timetable).map(problem => Finding { block: block.id, problem })
+  })
+}
+
+fn problems_in(block: Block, day: Day, timetable: Timetable) -> List<Problem> {
+  var problems = dropped_portraits(block, timetable)
+  if timetable.booking_for(block.id) is some(booking) {
+    problems += lost_daylight(booking, day.sunset) + lost_time(booking, day)
+  } else if block.length() is not none {
+    problems.push(:block_dropped)
+  }
+
+  problems
+}
+
+fn dropped_portraits(block: Block, timetable: Timetable) -> List<Problem> {
+  block.portraits().filter(portrait => not timetable.takes(portrait.id)).map(portrait => {
+    if portrait.is_required {
+      :required_dropped(portrait.id)
+    } else {
+      :optional_dropped(portrait.id)
+    }
+  })
+}
+
+// A picture that ends right at sunset has kept its daylight.
+fn lost_daylight(booking: Booking, sunset: Int) -> List<Problem> {
+  if not booking.block.needs_daylight or booking.end <= sunset { return [] }
+  if booking.block.length() is not none {
+    return [:past_sunset(booking.end - max(sunset, booking.start))]
+  }
+
+  booking.shots
+    .filter(shot => shot.end > sunset)
+    .filter_map(shot => :portrait_in_dark(try shot.portrait))
+}
+
+fn lost_time(booking: Booking, day: Day) -> List<Problem> {
+  var problems = List<Problem>()
+  length = booking.end - booking.start
+  wanted = (booking.block.length() else return []) + day.delay_in(booking.block.id)
+  if length < wanted { problems.push(:cut_short(wanted - length)) }
+
+  for shooter in Shooter.all {
+    hours = day.hours(shooter)
+    covered = max(0, min(booking.end, hours.until) - max(booking.start, hours.from))
+    if booking.block.crew.includes(shooter) and covered < length {
+      problems.push(:outside_hours(shooter, length - covered))
+    }
+  }
+
+  problems
+}
