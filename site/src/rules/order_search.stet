@@ -1,0 +1,119 @@
+// Searches for the order of portraits that asks the least of the guests. It starts from a few
+// promising orders and tries small changes to each, so its answer is good but not always the best.
+import ./blocks { Person, Portrait, PortraitId, Role }
+import ./booking { moves_between }
+
+// What it costs for one person to step in or out, for a guest to watch one portrait between two of
+// their own, and for a child or an elderly guest to be kept for one more portrait.
+const move_cost = 2
+const watching_cost = 1
+const keeping_cost = 2
+
+// The page searches as people type, so the search stops after looking at this many faces.
+const budget = 2_000_000
+
+const most_starts = 8
+
+// Portraits and people are known by their positions here. An order always has the portraits from
+// `0..early_count` first.
+type Search {
+  groups: List<List<Int>>,
+  roles: List<Role>,
+  moves: List<List<Int>>,
+  early_count: Int,
+  faces_seen: Int = 0,
+}
+
+// Orders the portraits with all of `early` before all of `late`.
+pub fn best_order(early: [Portrait], late: [Portrait], people: [Person]) -> List<PortraitId> {
+  portraits = early.list() + late.list()
+  var search = Search {
+    groups: portraits.map(portrait => {
+      portrait.people.filter_map(id => people.find_where(person => person.id == id))
+    }),
+    roles: people.map(person => person.role),
+    moves: portraits.map(a => portraits.map(b => moves_between(a.people, b.people))),
+    early_count: early.size,
+  }
+
+  var starts = search.starting_orders().sorted_by(order => search.cost(order))
+  starts.truncate(most_starts)
+  for edit order in starts { search.improve(edit order) }
+  best = starts.min_by(order => search.cost(order)) else panic("the listed order is always a start")
+  best.map(position => portraits[position].id)
+}
+
+fn Search.cost(self, order: [Int]) -> Int {
+  var total = 0, last_seen = List.filled(@roles.size, -1)
+  for turn, group in order {
+    total += move_cost
+      * if turn == 0 { @groups[group].size } else { @moves[order[turn - 1]][group] }
+    for person in @groups[group] {
+      gap = turn - last_seen[person]
+      if @roles[person].should_leave_early { total += keeping_cost * gap }
+      if @roles[person] != :couple and last_seen[person] >= 0 { total += watching_cost * (gap - 1) }
+      last_seen[person] = turn
+    }
+  }
+
+  total
+}
+
+// The order as it was listed, and one that begins with each portrait that may come first.
+fn Search.starting_orders(self) -> List<List<Int>> {
+  var orders: List<List<Int>> = [List.filled_by(@groups.size, position => position)]
+  for first in 0..@part_end(0) { orders.push(@chain_from(first)) }
+  orders
+}
+
+// Where the part of an order that has this turn ends. Portraits only move within their part.
+fn Search.part_end(self, turn: Int) -> Int {
+  if turn < @early_count { @early_count } else { @groups.size }
+}
+
+// Follows each portrait with the one that's most like it.
+fn Search.chain_from(self, first: Int) -> List<Int> {
+  var order = List.filled_by(@groups.size, position => position)
+  order.swap(0, first)
+  for turn in 1..order.size {
+    previous = order[turn - 1]
+    nearest = order[turn..@part_end(turn)].find_min_by(group => @moves[previous][group])
+    order.swap(turn, turn + (nearest else panic("this turn's portrait is still to be chosen")))
+  }
+
+  order
+}
+
+// A change to a run of portraits.
+type Change = reverse | first_to_end | last_to_start | first_two_to_end | last_two_to_start
+
+fn Change.apply(self, edit run: [Int]) {
+  match self {
+    :reverse => run.reverse()
+    :first_to_end => run.rotate_left(1)
+    :last_to_start => run.rotate_right(1)
+    :first_two_to_end => run.rotate_left(2)
+    :last_two_to_start => run.rotate_right(2)
+  }
+}
+
+// Keeps each change that lowers the cost, until none does or the budget is spent.
+fn Search.improve(edit self, edit order: List<Int>) {
+  faces = @groups.sum(group => group.size) + @roles.size
+  var lowest = @cost(order), has_improved = true
+  while has_improved {
+    has_improved = false
+    for from in 0..order.size {
+      for until in from + 2..=@part_end(from) {
+        if @faces_seen > budget { return }
+        for change in Change.all {
+          var trial = copy order
+          change.apply(edit trial[from..until])
+          @faces_seen += faces
+          cost = @cost(trial)
+          if cost < lowest { (order, lowest, has_improved) = (trial, cost, true) }
+        }
+      }
+    }
+  }
+}
