@@ -1,0 +1,101 @@
+// Everything that the photographer has entered. This is what's saved.
+import json { Json }
+import time
+import unicode
+import ./blocks { Block, BlockId, Person, PersonId, Portrait, PortraitId, Shooter }
+import ./clock { Minute }
+import ./layout { Day }
+import ./ordering
+import ./timetable { Hours }
+import ./towns { Town }
+import ./travel { Place, PlaceId, Travel }
+
+// `from` and `until` are the hours that are booked.
+pub data Photographer { name: Text, from: Minute, until: Minute } where from < until
+
+// The sun sets as it does in `town`, unless there's a `typed_sunset`.
+pub data Wedding {
+  title: Text,
+  date: time.Date,
+  town: Town,
+  typed_sunset: Minute? = none,
+  lead: Photographer,
+  second: Photographer,
+  places: List<Place>,
+  travel: Travel = Travel {},
+  people: List<Person> = [],
+  blocks: List<Block> = [],
+  // People, places, blocks and portraits all take their ids from this.
+  next_id: Int,
+}
+
+pub Wedding is Json
+
+pub fn Wedding.photographer(self, shooter: Shooter) -> edit Photographer {
+  if shooter == :lead { @lead } else { @second }
+}
+
+pub fn Wedding.block(self, id: BlockId) -> edit Block? {
+  @blocks.first_where(block => block.id == id)
+}
+
+pub fn Wedding.person(self, id: PersonId) -> edit Person? {
+  @people.first_where(person => person.id == id)
+}
+
+pub fn Wedding.person_named(self, name: Str) -> read Person? {
+  @people.first_where(person => unicode.name_key(person.name) == unicode.name_key(name))
+}
+
+pub fn Wedding.portraits(self) -> List<Portrait> {
+  @blocks.flat_map(block => block.portraits().list())
+}
+
+pub fn Wedding.portrait(self, id: PortraitId) -> Portrait? {
+  for block in @blocks {
+    if block.portraits().first_where(portrait => portrait.id == id) is some(found) { return found }
+  }
+
+  none
+}
+
+// The day to plan, with each block's portraits in their running order.
+pub fn Wedding.day(self, sunset: Int) -> Day {
+  Day {
+    blocks: @blocks.map(block => in_running_order(block, @people)),
+    travel: @travel,
+    lead: Hours { from: @lead.from, until: @lead.until },
+    second: Hours { from: @second.from, until: @second.until },
+    sunset,
+  }
+}
+
+fn in_running_order(block: Block, people: [Person]) -> Block {
+  claim is_permutation(result.portraits(), block.portraits())
+
+  :portraits(list, false) = block.content else return block
+  Block { ..block, content: :portraits(ordering.running_order(list, people), false) }
+}
+
+// Whether no two things share an id, no two people share a name, and nothing refers to a person or
+// a place that isn't there. The page's own edits keep this true, but a file can hold anything.
+pub fn Wedding.is_sound(self) -> Bool {
+  ids = @people.map(person => Int(person.id))
+    + @places.map(place => Int(place.id))
+    + @blocks.map(block => Int(block.id))
+    + @portraits().map(portrait => Int(portrait.id))
+
+  Set.of(ids).size == ids.size
+    and ids.all(id => id < @next_id)
+    and @next_id < 1_000_000_000
+    and Set.of(@people.map(person => unicode.name_key(person.name))).size == @people.size
+    and not @places.is_empty()
+    and @blocks.all(block => @places.any(place => place.id == block.place))
+    and @blocks.all(block => block.named_people().all(id => @person(id) is not none))
+    and @portraits().all(portrait => Set.of(portrait.people).size == portrait.people.size)
+}
+
+pub fn from_json(text: Str) -> Wedding? {
+  wedding = try json.try_decode<Wedding>(text)
+  if wedding.is_sound() { wedding } else { none }
+}
