@@ -1,4 +1,6 @@
 import ./blocks
+import ./findings
+import ./timetable
 import ./fixtures { at, block, coverage, day_of, delayed, event, optional, portraits, required }
 
 fn taken(day: Day) -> List<Int> {
@@ -49,4 +51,76 @@ test "an optional portrait gives up its daylight to a required one" {
 test "a shortage after dinner doesn't cost the optional portraits before it" {
   late = block(2, at(21, 55), portraits([required(4, [4])]))
   expect taken(day_of([family, dinner, late])) == [1, 2, 3]
+}
+
+// Days are drawn from a few people, places and times, so that their blocks often collide.
+type Few = Int where 0 <= it <= 3
+type Quarter = Int where 0 <= it <= 8
+type Kind = event | coverage | portraits
+
+data DrawnPortrait { first: Few, second: Few, is_required: Bool }
+
+data DrawnBlock {
+  kind: Kind,
+  quarter: Quarter,
+  crew: blocks.Crew,
+  is_far: Bool,
+  needs_daylight: Bool,
+  groups: [DrawnPortrait; 3],
+}
+
+fn drawn_day(drawn: [DrawnBlock; 5], has_optional: Bool) -> Day {
+  day = day_of(List.filled_by(drawn.size, i => {
+    groups = List.filled_by(3, j => {
+      group = drawn[i].groups[j]
+      blocks.Portrait {
+        ..required(i * 3 + j, [group.first, 4 + group.second]),
+        is_required: group.is_required,
+      }
+    })
+
+    content = match drawn[i].kind {
+      :event => event(20)
+      :coverage => coverage(20, [drawn[i].groups[0].first])
+      :portraits => portraits(groups.filter(group => group.is_required or has_optional))
+    }
+
+    start = at(18) + 15 * drawn[i].quarter
+    plain =
+      block(i, start, content, crew: drawn[i].crew, place: if drawn[i].is_far { 2 } else { 1 })
+    Block { ..plain, needs_daylight: drawn[i].needs_daylight }
+  }))
+
+  Day { ..day, second: timetable.Hours { from: at(18, 20), until: at(19, 40) } }
+}
+
+test "striking the optional portraits off the list would mend nothing else" (
+  drawn: [DrawnBlock; 5],
+  late: Few,
+  minutes: Quarter,
+) {
+  (full, struck) = (drawn_day(drawn, true), drawn_day(drawn, false))
+  optional_ids = optional_portraits(full)
+  reports = [full, struck].map(day => {
+    late_day = delayed(day, late, 4 * minutes)
+    findings.find_all(late_day, plan(late_day)).filter(found => match found.problem {
+      :optional_dropped(id) | :portrait_in_dark(id) => not optional_ids.has(id)
+      else => true
+    })
+  })
+
+  expect reports[0].filter(found => not reports[1].has(found)) == []
+}
+
+test "with nothing to stop them, all the portraits are taken" (drawn: [DrawnBlock; 5]) {
+  day = drawn_day(drawn, true)
+  blocks_indoors = day.blocks.map(any_block => Block { ..any_block, needs_daylight: false })
+  all_night = timetable.Hours { from: at(12), until: at(27) }
+  open = Day {
+    ..day_of(blocks_indoors.filter(it => not it.is_event())),
+    lead: all_night,
+    second: all_night,
+  }
+
+  expect findings.find_all(open, plan(open)) == []
 }
