@@ -10,7 +10,7 @@
   --second: light-dark(#2f7f79, #6fc2ba);
 }
 
-body { background: light-dark(#faf5ef, #171314); }
+html, body { background: light-dark(#faf5ef, #171314); }
 main { display: grid; grid-template-columns: minmax(0, 1fr); gap: 1rem; max-width: 96rem; margin: auto; padding: 1rem 1.5rem 4rem; }
 
 .masthead { display: flex; flex-wrap: wrap; align-items: end; justify-content: space-between; gap: 0.75rem; }

@@ -1,6 +1,7 @@
 // A wedding photographer's timeline, which orders the group portraits and tests the day against
 // sunset and the hours booked.
 import locale
+import widgets/tooltips
 import ./state/store
 import ./views/timeline { Timeline }
 
@@ -16,5 +17,6 @@ view Page() {
     <div class="board">
       <section class="paper" aria-label="Timeline"><Timeline/></section>
     </div>
+    <tooltips.Tooltips/>
   </main>
 }

@@ -14,6 +14,15 @@ test "a first visit shows the sample day, in order" {
 
 test "a bar is drawn at its time, on a day that runs from noon to ten" {
   tab = open_tab("/")
-  ceremony = tab.attribute(css(".block-row:nth-child(5) .bar"), "style")
+  ceremony = tab.attribute(css(".block-row:nth-child(7) .bar"), "style")
   expect ceremony == "left: 35%; width: 7.5%;"
+}
+
+test "each photographer's lane shows their hours and their own travel" {
+  tab = open_tab("/")
+  expect tab.texts(css(".crew-lane .lane-label")) == ["Ines 12:30–9:15 pm", "Sam 1:00–8:15 pm"]
+  expect tab.count(css(".trip")) == 4
+  expect tab.count(css(`[data-crew=lead] [data-tip="Travel, 5:25–5:45 pm"]`)) == 1
+  expect tab.count(css(`[data-crew=second] [data-tip="Travel, 4:25–4:45 pm"]`)) == 1
+  expect tab.count(css("[data-crew=second] .busy")) == 5
 }
