@@ -20,6 +20,18 @@ main { display: grid; grid-template-columns: minmax(0, 1fr); gap: 1rem; max-widt
 
 .paper { padding: 1rem; border: 1px solid var(--border); border-radius: 0.9rem; background: var(--card); }
 
+.board { display: grid; grid-template-columns: minmax(0, 1fr) 21rem; gap: 1rem; }
+
+/* The timeline sets the height, so that the page holds still while the findings come and go. */
+.board > aside { display: flex; flex-direction: column; gap: 0.75rem; contain: size; min-height: 26rem; overflow: auto; }
+
+h2 { font: 500 1.35rem var(--font-heading); }
+
+[data-severity="fine"] { --tone: light-dark(#3d8556, #6cc389); }
+[data-severity="minor"] { --tone: light-dark(#9a8a72, #b9ab94); }
+[data-severity="warning"] { --tone: light-dark(#c9790c, #efae4e); }
+[data-severity="serious"] { --tone: light-dark(#c42f2f, #f07b72); }
+
 /* Each photographer has a color, which everything that they shoot takes. */
 [data-crew="lead"] { --crew: var(--lead); }
 [data-crew="second"] { --crew: var(--second); }

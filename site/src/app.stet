@@ -3,7 +3,9 @@
 import locale
 import widgets/tooltips
 import ./state/store
+import ./views/finding_list { FindingList }
 import ./views/timeline { Timeline }
+import ./views/what_if { WhatIf }
 
 view Page() {
   <main>
@@ -16,6 +18,7 @@ view Page() {
     </header>
     <div class="board">
       <section class="paper" aria-label="Timeline"><Timeline/></section>
+      <aside class="paper"><WhatIf/><FindingList/></aside>
     </div>
     <tooltips.Tooltips/>
   </main>

@@ -7,10 +7,11 @@ import ./timetable { Timetable }
 pub type Problem =
   | required_dropped(PortraitId)
   | block_dropped
-  | portrait_in_dark(PortraitId)
+  | required_in_dark(PortraitId)
   | past_sunset(minutes: Int)
   | cut_short(minutes: Int)
   | outside_hours(shooter: Shooter, minutes: Int)
+  | optional_in_dark(PortraitId)
   | optional_dropped(PortraitId)
 
 pub data Finding { block: BlockId, problem: Problem }
@@ -19,9 +20,9 @@ pub data Finding { block: BlockId, problem: Problem }
 pub type Severity = fine | minor | warning | serious
 
 pub table Problem.severity(self) -> Severity {
-  :required_dropped(_) or :block_dropped => :serious
-  :optional_dropped(_)                   => :minor
-  else                                   => :warning
+  :required_dropped(_) or :block_dropped       => :serious
+  :optional_dropped(_) or :optional_in_dark(_) => :minor
+  else                                         => :warning
 }
 
 pub fn worst_of(findings: [Finding]) -> Severity {
@@ -71,9 +72,10 @@ fn lost_daylight(booking: Booking, sunset: Int) -> List<Problem> {
     return [:past_sunset(booking.end - max(sunset, booking.start))]
   }
 
-  booking.shots
-    .filter(shot => shot.end > sunset)
-    .filter_map(shot => :portrait_in_dark(try shot.portrait))
+  booking.shots.filter(shot => shot.end > sunset).filter_map(shot => {
+    id = try shot.portrait
+    if shot.is_required { Problem.required_in_dark(id) } else { Problem.optional_in_dark(id) }
+  })
 }
 
 fn lost_time(booking: Booking, day: Day) -> List<Problem> {

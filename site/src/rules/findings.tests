@@ -23,7 +23,7 @@ test "each portrait that drops out is reported, and a required one is serious" {
 
 test "a portrait loses daylight if it ends after sunset, in a block that needs it" {
   groups = block(1, at(18, 52), portraits([required(1, [1]), required(2, [2])]))
-  expect problems_of(day_of([outdoors(groups)])) == [:portrait_in_dark(PortraitId(2))]
+  expect problems_of(day_of([outdoors(groups)])) == [:required_in_dark(PortraitId(2))]
   expect problems_of(day_of([groups])) == []
 }
 

@@ -104,7 +104,7 @@ test "striking the optional portraits off the list would mend nothing else" (
   reports = [full, struck].map(day => {
     late_day = delayed(day, late, 4 * minutes)
     findings.find_all(late_day, plan(late_day)).filter(found => match found.problem {
-      :optional_dropped(id) | :portrait_in_dark(id) => not optional_ids.has(id)
+      :optional_dropped(id) | :optional_in_dark(id) => not optional_ids.has(id)
       else => true
     })
   })

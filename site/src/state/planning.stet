@@ -1,5 +1,9 @@
-// What follows from the wedding: its sunset and its timetable.
+// What follows from the wedding: its sunset, its timetable and what that falls short in.
 import locale
+import ../rules/blocks { BlockId }
+import ../rules/findings { find_all }
+import ../rules/layout { Day, Delay }
+import ../rules/margins
 import ../rules/planner
 import ../rules/sun
 import ../rules/wedding { Wedding }
@@ -21,5 +25,25 @@ pub live sunset: Int = if store.wedding.typed_sunset is some(typed) {
   sunset_in_town(store.wedding)
 }
 
-pub live day = store.wedding.day(@sunset)
+// The day as it's saved. Finding the running order is slow, so a delay is laid over this.
+pub live saved_day = store.wedding.day(@sunset)
+
+// A delay is only a question, so it isn't saved.
+var asked_delay: Delay? = none
+
+// Until a block is chosen, or once it has been removed, the question is about the first event.
+pub live delay = delay_in(store.wedding, @asked_delay)
+
+fn delay_in(wedding: Wedding, asked: Delay?) -> Delay? {
+  if asked is some(delay) and wedding.block(delay.block) is not none { return delay }
+  first = try wedding.blocks.min_by(block => (not block.is_event(), block.start))
+  Delay { block: first.id, minutes: 0 }
+}
+
+pub live day = Day { ..@saved_day, delay: @delay }
 pub live timetable = planner.plan(@day)
+pub live findings = find_all(@day, @timetable)
+
+pub fn set_delay(block: BlockId, minutes: Int) {
+  @asked_delay = Delay { block, minutes: minutes.clamp(0, margins.longest_delay) }
+}

@@ -1,0 +1,57 @@
+// Puts portraits and findings into words.
+import ./blocks { BlockId, PersonId, Portrait, PortraitId }
+import ./clock { show_length }
+import ./findings { Finding, Problem }
+import ./wedding { Wedding }
+
+pub fn names_of(people: [PersonId], wedding: Wedding) -> List<Text> {
+  people.filter_map(id => wedding.person(id)?.name)
+}
+
+// A portrait with no title goes by the names of those in it.
+pub fn title_of(portrait: Portrait, wedding: Wedding) -> Text {
+  if not portrait.title.is_empty() { return portrait.title }
+  if portrait.people.is_empty() {
+    "Untitled"
+  } else {
+    names_of(portrait.people, wedding).join(", ")
+  }
+}
+
+pub fn portrait_title(id: PortraitId, wedding: Wedding) -> Text {
+  title_of(wedding.portrait(id) else panic("no portrait has this id"), wedding)
+}
+
+pub fn block_title(id: BlockId, wedding: Wedding) -> Text {
+  wedding.block(id)?.title else panic("no block has this id")
+}
+
+// The headings that findings are listed under, with the gravest first.
+pub table Heading  | label: Str {
+  required_dropped | "Required, but left out"
+  daylight         | "Loses daylight"
+  time             | "Short of time"
+  optional_dropped | "Optional, left out"
+}
+
+pub table heading_for(problem: Problem) -> Heading {
+  :required_dropped(_) or :block_dropped => :required_dropped
+  :required_in_dark(_) or :optional_in_dark(_) or :past_sunset(_) => :daylight
+  :cut_short(_) or :outside_hours(_, _)  => :time
+  :optional_dropped(_)                   => :optional_dropped
+}
+
+// What a finding says under its heading.
+pub fn describe(finding: Finding, wedding: Wedding) -> Text {
+  title = block_title(finding.block, wedding)
+  match finding.problem {
+    :required_dropped(id) | :required_in_dark(id) => portrait_title(id, wedding)
+    :optional_dropped(id) | :optional_in_dark(id) => portrait_title(id, wedding)
+    :block_dropped => "All of {title}"
+    :past_sunset(minutes) => "{title} has {show_length(minutes)} after sunset"
+    :cut_short(minutes) => "{title} is cut by {show_length(minutes)}"
+    :outside_hours(shooter, minutes) => {
+      "{title} has {show_length(minutes)} outside {wedding.photographer(shooter).name}’s hours"
+    }
+  }
+}

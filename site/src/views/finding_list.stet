@@ -1,0 +1,39 @@
+// Everything that the day falls short in, under headings.
+import icons { Icon }
+import ../rules/findings { worst_of }
+import ../rules/wording { Heading, describe, heading_for }
+import ../state/planning
+import ../state/store
+
+pub view FindingList() {
+  <section class="findings" aria-label="How the day holds up" aria-live="polite">
+    if planning.findings.is_empty() { <AllClear/> }
+    for heading in Heading.all key heading {
+      found = planning.findings.filter(finding => heading_for(finding.problem) == heading)
+      if found.is_empty() { continue }
+      <div data-heading={heading} data-severity={worst_of(found)}>
+        <h3><HeadingIcon heading={heading}/>"{heading.label} ({found.size})"</h3>
+        <ul>
+          for i, finding in found key i { <li>{describe(finding, store.wedding)}</li> }
+        </ul>
+      </div>
+    }
+  </section>
+}
+
+view AllClear() {
+  <div class="all-clear" data-severity="fine">
+    <Icon name={icons.circle_check}/>
+    <h3>"Everything fits"</h3>
+    <p>"Nothing is left out, nothing loses its daylight, and it’s all within the hours booked."</p>
+  </div>
+}
+
+pub view HeadingIcon(heading: Heading) {
+  match heading {
+    :required_dropped => <Icon name={icons.triangle_alert}/>
+    :daylight => <Icon name={icons.moon}/>
+    :time => <Icon name={icons.hourglass}/>
+    :optional_dropped => <Icon name={icons.circle_minus}/>
+  }
+}
