@@ -1,10 +1,12 @@
 // What follows from the wedding: its sunset, its timetable and what that falls short in.
 import locale
+import ../rules/adjustment { Adjustment }
 import ../rules/blocks { BlockId }
 import ../rules/findings { find_all }
 import ../rules/layout { Day, Delay }
 import ../rules/margins
 import ../rules/planner
+import ../rules/scale { scale_for }
 import ../rules/sun
 import ../rules/wedding { Wedding }
 import ./store
@@ -25,7 +27,7 @@ pub live sunset: Int = if store.wedding.typed_sunset is some(typed) {
   sunset_in_town(store.wedding)
 }
 
-// The day as it's saved. Finding the running order is slow, so a delay is laid over this.
+// The day as it's saved. Finding the running order is slow, so delays and drags are laid over this.
 pub live saved_day = store.wedding.day(@sunset)
 
 // A delay is only a question, so it isn't saved.
@@ -40,10 +42,23 @@ fn delay_in(wedding: Wedding, asked: Delay?) -> Delay? {
   Delay { block: first.id, minutes: 0 }
 }
 
-pub live day = Day { ..@saved_day, delay: @delay }
+// The change that a drag would make if it ended now.
+pub var preview: Adjustment? = none
+
+pub live day = day_with(@saved_day, @delay, @preview)
+
+fn day_with(saved: Day, delay: Delay?, preview: Adjustment?) -> Day {
+  var shown = Day { ..saved, delay }
+  if preview is some(adjustment) { adjustment.apply(edit shown.blocks) }
+  shown
+}
+
+pub live scale = scale_for(@saved_day)
 pub live timetable = planner.plan(@day)
 pub live findings = find_all(@day, @timetable)
 
 pub fn set_delay(block: BlockId, minutes: Int) {
   @asked_delay = Delay { block, minutes: minutes.clamp(0, margins.longest_delay) }
 }
+
+pub fn set_preview(take adjustment: Adjustment?) { @preview = adjustment }

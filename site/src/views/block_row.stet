@@ -1,10 +1,15 @@
 // One block's row on the timeline.
 import icons { Icon }
+import ../rules/adjustment { Adjustment, Change, step }
 import ../rules/blocks { Block }
-import ../rules/booking { Booking }
+import ../rules/booking { Booking, gathering }
 import ../rules/clock
+import ../rules/findings { worst_of }
 import ../rules/scale { Scale }
+import ../rules/wording { Heading, heading_for }
+import ../state/gestures
 import ../state/planning
+import ./finding_list { HeadingIcon }
 
 pub view BlockRow(block: Block, scale: Scale) {
   live booking: Booking? = planning.timetable.booking_for(block.id)
@@ -12,40 +17,130 @@ pub view BlockRow(block: Block, scale: Scale) {
   // A block that didn't fit is drawn as an outline, where it was meant to go.
   live start: Int = @booking?.start else block.start
   live end: Int = @booking?.end else block.start + (block.length() else 30)
+  live times = if @booking is none { "Not on the day" } else { clock.show_range(@start, @end) }
 
-  <div class="lane block-row" data-crew={block.crew} class.is-event={block.is_event()}>
-    <div class="lane-label">
-      <b>{block.title}</b>
-      <small>
-        if @booking is none { "Not on the day" } else { {clock.show_range(@start, @end)} }
-      </small>
-    </div>
+  <div
+    class="lane block-row"
+    data-crew={block.crew}
+    class.is-event={block.is_event()}
+    class.is-dragged={gestures.dragged_block == block.id}
+    class.is-at-rest={gestures.dragged_block is none}
+    class.is-asked-about={planning.delay?.block == block.id}
+  >
+    <div class="lane-label"><b>{block.title}</b><small>{@times}</small></div>
     <div class="track">
-      <div
-        class="bar"
-        class.is-unbooked={@booking is none}
-        style.left="{scale.left(@start)}%"
-        style.width="{scale.width(@end - @start)}%"
-      >
-        if block.is_event() { <Icon name={icons.pin}/> }
-        if @booking is some(booking) { <Shots booking={booking}/> }
+      if @start > block.start {
+        <i
+          class="held-up"
+          style.left="{scale.left(block.start)}%"
+          style.width="{scale.width(@start - block.start)}%"
+          data-tip="Meant for {clock.show(block.start)}"
+        ></i>
+      }
+      <Bar
+        block={block}
+        booking={@booking}
+        span={Scale { from: @start, until: @end }}
+        scale={scale}
+      />
+      <div class="after" style.left="{scale.left(@end)}%">
+        <DelayHandle block={block}/>
+        <Badges block={block}/>
       </div>
     </div>
   </div>
 }
 
-// A stripe for each portrait, like the frames on a strip of film.
-view Shots(booking: Booking) {
-  live within = Scale { from: booking.start, until: booking.end }
+view Bar(block: Block, booking: Booking?, span: Scale, scale: Scale) {
+  // With Shift, the keys change the length and not the start.
+  fn nudge(key: KeyEvent) {
+    minutes = match key.key {
+      "ArrowLeft" => -step
+      "ArrowRight" => step
+      else => return
+    }
 
-  for i, shot in booking.shots key i {
-    if shot.portrait is not none {
+    key.prevent_default()
+    change: Change = if key.shift {
+      :length((block.length() else return) + minutes)
+    } else {
+      :start(block.start + minutes)
+    }
+
+    gestures.adjust(Adjustment { block: block.id, change })
+  }
+
+  <button
+    class="bar plain"
+    class.is-unbooked={booking is none}
+    aria-label="{block.title} on the timeline"
+    style.left="{scale.left(span.from)}%"
+    style.width="{scale.width(span.minutes())}%"
+    on.pointerdown={if not block.is_event() { gestures.press(block.id, :start, span.from, event) }}
+    on.keydown={nudge(event)}
+  >
+    if booking is some(booked) {
+      <Shots booking={booked} span={span}/>
+      <LostTime block={block} span={span}/>
+    }
+    if block.is_event() { <Icon name={icons.pin}/> }
+    if block.content is :coverage(minutes, _) {
       <i
-        class="shot"
-        class.is-optional={not shot.is_required}
-        style.left="{@within.left(shot.start)}%"
-        style.width="{@within.width(shot.end - shot.start)}%"
+        class="length-handle"
+        on.pointerdown={gestures.press(block.id, :length, min(minutes, span.minutes()), event)}
       ></i>
     }
+  </button>
+}
+
+// A stripe for each portrait, like the frames on a strip of film.
+view Shots(booking: Booking, span: Scale) {
+  for i, shot in booking.shots key i {
+    if shot.portrait is none { continue }
+    <i
+      class="shot"
+      class.is-optional={not shot.is_required}
+      class.is-dark={booking.block.needs_daylight and shot.end > planning.sunset}
+      style.left="{span.left(shot.start)}%"
+      style.width="{span.width(shot.end - shot.start)}%"
+    ></i>
+  }
+}
+
+// A delay comes before a block's portraits, or at the end of any other block.
+view LostTime(block: Block, span: Scale) {
+  from = span.from + (block.length() else gathering)
+  minutes = min(planning.day.delay_in(block.id), span.until - from)
+
+  if minutes > 0 {
+    <i class="lost-time" style.left="{span.left(from)}%" style.width="{span.width(minutes)}%"></i>
+  }
+}
+
+// The slider beside the timeline does the same job for the keyboard.
+view DelayHandle(block: Block) {
+  live minutes = planning.day.delay_in(block.id)
+
+  <span
+    class="delay-handle"
+    aria-hidden="true"
+    on.pointerdown={gestures.press(block.id, :delay, @minutes, event)}
+  >
+    if @minutes == 0 { "Delay" } else { "+{@minutes}" }
+    <Icon name={icons.chevrons_right}/>
+  </span>
+}
+
+view Badges(block: Block) {
+  for heading in Heading.all key heading {
+    found = planning.findings.filter(
+      finding => finding.block == block.id and heading_for(finding.problem) == heading
+    )
+    if found.is_empty() { continue }
+    <span class="count" data-severity={worst_of(found)} data-tip={heading.label}>
+      <HeadingIcon heading={heading}/>
+      <span class="sr-only">"{heading.label}: "</span>
+      "{found.size}"
+    </span>
   }
 }

@@ -1,0 +1,86 @@
+// Dragging on the timeline. Nothing is saved until the drop, so a drag that's interrupted leaves
+// the wedding as it was.
+import page
+import extra/sortable/dragging
+import ../rules/adjustment { Adjustment, Change, snap }
+import ../rules/blocks { BlockId }
+import ../rules/layout { Delay }
+import ./planning
+import ./store
+
+pub type Grip = start | length | delay
+
+// `value` is the start, the length or the delay that the grip stood for when it was pressed.
+data Grab { block: BlockId, grip: Grip, value: Int, pressed_at: F64, delay_before: Delay? }
+
+var grab: Grab? = none
+
+live drag = dragging.drag<Grab>(
+  on.lift: lift(value),
+  on.follow: follow(),
+  on.drop: drop(),
+  on.cancel: cancel(),
+)
+
+pub live dragged_block: BlockId? = @grab?.block
+
+pub fn press(block: BlockId, grip: Grip, value: Int, event: PointerEvent) {
+  event.stop_propagation()
+  pressed_at = minute_under(event.client_x) else return
+  @drag.begin(
+    Grab { block, grip, value, pressed_at, delay_before: planning.delay },
+    event.handle,
+    on_handle: true,
+  )
+}
+
+fn minute_under(client_x: F64) -> F64? {
+  track = try page.rect("#day-track")
+  F64(planning.scale.from) + (client_x - track.x) / track.width * F64(planning.scale.minutes())
+}
+
+fn lift(take held: Grab) {
+  @grab = held
+  follow()
+}
+
+fn follow() {
+  held = @grab else return
+  minute = minute_under(@drag.pointer.x) else return
+  value = snap(held.value + (minute - held.pressed_at).round().to_int_clamped(-10_000, 10_000))
+  match held.grip {
+    :start =>
+      preview(held.block, :start(value.clamp(planning.scale.from, planning.scale.until - 10)))
+    :length => preview(held.block, :length(value))
+    :delay => planning.set_delay(held.block, value)
+  }
+}
+
+fn preview(block: BlockId, change: Change) { planning.set_preview(Adjustment { block, change }) }
+
+fn drop() {
+  if planning.preview is some(adjustment) { adjust(adjustment) }
+  let_go()
+}
+
+fn cancel() {
+  if @grab?.delay_before is some(delay) { planning.set_delay(delay.block, delay.minutes) }
+  let_go()
+}
+
+task cancel_at_escape {
+  run while @grab is not none
+
+  await Window.wait_for_key("Escape")
+  @drag.stop()
+  cancel()
+}
+
+fn let_go() {
+  @grab = none
+  planning.set_preview(none)
+}
+
+pub fn adjust(adjustment: Adjustment) {
+  store.change(wedding => adjustment.apply(edit wedding.blocks))
+}

@@ -1,0 +1,88 @@
+import test_tabs { BrowserTab, css, open_tab }
+
+with test_tabs
+
+fn times(tab: BrowserTab) -> List<Text> { tab.texts(css(".block-row small")) }
+
+fn bar(title: Str) -> Text { css(`.bar[aria-label^="` + title + `"]`) }
+
+// Presses the middle of the target and moves it by this many minutes, without letting go.
+fn pull(tab: BrowserTab, target: Str, minutes: Int) {
+  (box, track) = (tab.bounding_box(target), tab.bounding_box(css("#day-track")))
+  tab.point_at(target, box.width / 2.0, box.height / 2.0)
+  tab.pointer_down()
+  x = box.x + box.width / 2.0 + track.width * F64(minutes) / 600.0
+  tab.point_at(css("#day-track"), x - track.x, box.y + box.height / 2.0 - track.y)
+}
+
+test "a block is dragged along the day, and stays there" {
+  tab = open_tab("/")
+  pull(tab, bar("First look"), 21)
+  expect times(tab)[2] == "2:30–3:00 pm"
+  tab.pointer_up()
+  tab.reload()
+  expect times(tab)[2] == "2:30–3:00 pm"
+}
+
+test "a block that's dragged too near the ceremony is cut short to leave time for the drive" {
+  tab = open_tab("/")
+  pull(tab, bar("First look"), 45)
+  expect times(tab)[2] == "2:55–3:15 pm"
+  expect tab.texts(css(".findings li")) == ["First look is cut by 10 min"]
+}
+
+test "Escape puts a dragged block or delay back" {
+  tab = open_tab("/")
+  before = times(tab)
+  for target in [bar("First look"), css(".is-asked-about .delay-handle")] {
+    pull(tab, target, 30)
+    expect times(tab) != before
+    tab.press("escape")
+    tab.pointer_up()
+    expect times(tab) == before
+  }
+}
+
+test "the ceremony can't be moved, but its delay can be stretched" {
+  tab = open_tab("/")
+  pull(tab, bar("Ceremony"), 30)
+  tab.pointer_up()
+  tab.press_in(bar("Ceremony"), "right")
+  expect times(tab)[3] == "3:30–4:15 pm"
+
+  pull(tab, css(".is-asked-about .delay-handle"), 20)
+  tab.pointer_up()
+  expect times(tab)[3..5] == ["3:30–4:35 pm", "4:35–5:23 pm"]
+  expect tab.value("Minutes late") == "20"
+}
+
+test "coverage is lengthened by its end, and holds up whoever is needed next" {
+  tab = open_tab("/")
+  pull(tab, bar("Tom gets ready") + " .length-handle", 30)
+  tab.pointer_up()
+  expect times(tab)[1..3] == ["1:00–2:20 pm", "2:20–2:50 pm"]
+  expect tab.attribute(css(".held-up"), "data-tip") == "Meant for 2:10 pm"
+}
+
+test "the arrow keys move a block past another, and with Shift they resize it" {
+  tab = open_tab("/")
+  tab.focus(bar("Drinks"))
+  for _ in 0..5 { tab.press("left") }
+  tab.press("shift+right")
+  expect tab.texts(css(".block-row b"))[4] == "Drinks reception"
+  expect times(tab)[4] == "4:35–5:40 pm"
+}
+
+test "a delay marks the lost time, the dark portraits and each block's losses" {
+  tab = open_tab("/")
+  tab.type("Minutes late", "90")
+  expect tab.attribute(css(".lost-time"), "style") == "left: 33.333%; width: 66.667%;"
+  expect tab.count(css(".shot")) == 10 and tab.count(css(".shot.is-dark")) == 2
+  expect tab.texts(css(".block-row .count")) == [
+    "Optional, left out: 6",
+    "Short of time: 1",
+    "Required, but left out: 1",
+    "Loses daylight: 2",
+    "Optional, left out: 2",
+  ]
+}
