@@ -13,11 +13,6 @@
 html, body { background: light-dark(#faf5ef, #171314); }
 main { display: grid; grid-template-columns: minmax(0, 1fr); gap: 1rem; max-width: 96rem; margin: auto; padding: 1rem 1.5rem 4rem; }
 
-.masthead { display: flex; flex-wrap: wrap; align-items: end; justify-content: space-between; gap: 0.75rem; }
-.masthead hgroup { display: flex; flex-wrap: wrap; align-items: baseline; gap: 0 1rem; }
-.masthead h1 { font-size: 2.1rem; font-weight: 500; overflow-wrap: anywhere; }
-.masthead .eyebrow { width: 100%; color: var(--primary-text); font-size: 0.72rem; font-weight: 600; letter-spacing: 0.14em; text-transform: uppercase; }
-
 .paper { padding: 1rem; border: 1px solid var(--border); border-radius: 0.9rem; background: var(--card); }
 
 .board { display: grid; grid-template-columns: minmax(0, 1fr) 21rem; gap: 1rem; }

@@ -1,21 +1,33 @@
 // A wedding photographer's timeline, which orders the group portraits and tests the day against
 // sunset and the hours booked.
-import locale
+import widgets/shortcuts
 import widgets/tooltips
 import ./state/store
 import ./views/finding_list { FindingList }
+import ./views/masthead { Masthead }
 import ./views/timeline { Timeline }
 import ./views/what_if { WhatIf }
 
+type Command = undo | redo
+
+const commands = [
+  shortcuts.Command { id: Command.undo, label: "Undo", keys: "mod+z" },
+  shortcuts.Command { id: Command.redo, label: "Redo", keys: "mod+shift+z" },
+]
+
 view Page() {
-  <main>
-    <header class="masthead">
-      <hgroup>
-        <p class="eyebrow">"Wedding Day Shot Timeline"</p>
-        <h1>{store.wedding.title}</h1>
-        <p>"{locale.date(store.wedding.date, :full)} · {store.wedding.town.label}"</p>
-      </hgroup>
-    </header>
+  var listener = shortcuts.Listener()
+
+  fn run_shortcut(key: KeyEvent) {
+    command = @listener.press(key, commands) else return
+    match command {
+      :undo => store.undo()
+      :redo => store.redo()
+    }
+  }
+
+  <main on.keydown={run_shortcut(event)}>
+    <Masthead/>
     <div class="board">
       <section class="paper" aria-label="Timeline"><Timeline/></section>
       <aside class="paper"><WhatIf/><FindingList/></aside>

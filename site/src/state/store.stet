@@ -1,10 +1,35 @@
-// The wedding, which is saved in the browser.
+// The wedding, which is saved in the browser, and the history that Undo goes back through.
 import storage
+import extra/undo as versions
 import ../rules/sample
 import ../rules/wedding { Wedding, from_json }
 
-live slot = storage.slot("wedding", sample.wedding(), from_text: from_json)
+var history = versions.History<Wedding>.new(max_steps: 200)
+
+// Undoing past another tab's change would erase it.
+live slot = storage.slot(
+  "wedding",
+  sample.wedding(),
+  from_text: from_json,
+  on.outside_change: @history.clear(),
+)
 
 pub live wedding = @slot.value
+pub live can_undo = @history.can_undo()
+pub live can_redo = @history.can_redo()
 
-pub fn change(make_change: pure fn(edit Wedding)) { @slot.change(make_change) }
+pub fn change(make_change: pure fn(edit Wedding)) {
+  before = copy @wedding
+  @slot.change(make_change)
+  if @wedding != before { @history.record(before) }
+}
+
+pub fn undo() {
+  var earlier = copy @wedding
+  if @history.undo(edit earlier) { @slot.set(earlier) }
+}
+
+pub fn redo() {
+  var later = copy @wedding
+  if @history.redo(edit later) { @slot.set(later) }
+}

@@ -86,3 +86,25 @@ test "a delay marks the lost time, the dark portraits and each block's losses" {
     "Optional, left out: 2",
   ]
 }
+
+test "a drag is one step to undo, and can be redone" {
+  tab = open_tab("/")
+  expect tab.is_disabled("Undo")
+  pull(tab, bar("First look"), 20)
+  tab.point_at(css("#day-track"), 10.0, 10.0)
+  tab.pointer_up()
+  moved = times(tab)
+
+  tab.click("Undo")
+  expect times(tab)[2] == "2:10–2:40 pm" and tab.is_disabled("Undo")
+  tab.press("ctrl+shift+z")
+  expect times(tab) == moved and tab.is_disabled("Redo")
+}
+
+test "another tab's change shows here, and can't be undone from here" {
+  (first, second) = (open_tab("/"), open_tab("/"))
+  first.press_in(bar("First look"), "right")
+  second.press_in(bar("First look"), "right")
+  expect times(first)[2] == "2:20–2:50 pm"
+  expect first.is_disabled("Undo") and not second.is_disabled("Undo")
+}
