@@ -5,6 +5,7 @@ import widgets/tooltips
 import ./state/store
 import ./views/finding_list { FindingList }
 import ./views/masthead { Masthead }
+import ./views/portrait_block { PortraitBlocks }
 import ./views/timeline { Timeline }
 import ./views/what_if { WhatIf }
 
@@ -32,6 +33,7 @@ view Page() {
       <section class="paper" aria-label="Timeline"><Timeline/></section>
       <aside class="paper"><WhatIf/><FindingList/></aside>
     </div>
+    <PortraitBlocks/>
     <tooltips.Tooltips/>
   </main>
 }

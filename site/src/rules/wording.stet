@@ -1,7 +1,8 @@
 // Puts portraits and findings into words.
-import ./blocks { BlockId, PersonId, Portrait, PortraitId }
+import ./blocks { Block, BlockId, Crew, PersonId, Portrait, PortraitId }
 import ./clock { show_length }
 import ./findings { Finding, Problem }
+import ./travel { PlaceId }
 import ./wedding { Wedding }
 
 pub fn names_of(people: [PersonId], wedding: Wedding) -> List<Text> {
@@ -24,6 +25,22 @@ pub fn portrait_title(id: PortraitId, wedding: Wedding) -> Text {
 
 pub fn block_title(id: BlockId, wedding: Wedding) -> Text {
   wedding.block(id)?.title else panic("no block has this id")
+}
+
+pub fn place_name(id: PlaceId, wedding: Wedding) -> Text {
+  wedding.places.first_where(place => place.id == id)?.name else panic("no place has this id")
+}
+
+pub fn crew_name(crew: Crew, wedding: Wedding) -> Text {
+  match crew {
+    :lead => wedding.lead.name
+    :second => wedding.second.name
+    :both => "{wedding.lead.name} and {wedding.second.name}"
+  }
+}
+
+pub fn place_and_crew(block: Block, wedding: Wedding) -> Text {
+  "{place_name(block.place, wedding)} · {crew_name(block.crew, wedding)}"
 }
 
 // The headings that findings are listed under, with the gravest first.

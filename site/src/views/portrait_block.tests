@@ -1,0 +1,35 @@
+import test_tabs { css, open_tab }
+
+with test_tabs
+
+// A part of the sample's block of family portraits.
+pub fn family(selector: Str) -> Text { css(`section[aria-label="Family portraits"] ` + selector) }
+
+test "the family portraits are listed in running order, with their times" {
+  tab = open_tab("/")
+  expect tab.texts(family(".portrait time"))[..4] == ["4:30", "4:33", "4:36", "4:40"]
+  expect tab.texts(family(".portrait b"))[..4]
+    == ["With Grandpa Joe", "Tom's family", "Flower girl and page boy", "With Nani"]
+  expect tab.texts(family(".portrait small"))[0] == "Maya, Tom, Grandpa Joe"
+  expect tab.texts(family("hgroup p")) == ["4:25–5:13 pm · St Mary's · Ines"]
+}
+
+test "the figures compare the running order with the one that was entered" {
+  tab = open_tab("/")
+  expect tab.texts(css(".figures dd")) == [
+    "43 75 in your order",
+    "1 h 18 min 3 h 46 min in your order",
+    "4:49 pm 5:17 pm in your order",
+    "48 min 56 min in your order",
+  ]
+}
+
+test "under a delay, each portrait says whether it's left out or after sunset" {
+  tab = open_tab("/")
+  tab.type("Minutes late", "90")
+  golden = `section[aria-label="Golden hour"]`
+  expect tab.texts(css("{golden} time")) == ["6:42", "–", "6:51", "–", "–"]
+  expect tab.texts(css("{golden} .badge"))
+    == ["After sunset", "Left out", "After sunset", "Left out", "Left out"]
+  expect tab.texts(css(".portrait:has(.badge.danger) b")) == ["Walking the meadow"]
+}
