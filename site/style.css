@@ -39,3 +39,8 @@ h2 { font: 500 1.35rem var(--font-heading); }
 .lane-label b { font-size: 0.9rem; font-weight: 600; }
 .lane-label small { color: var(--muted-foreground); font-size: 0.75rem; }
 .track { position: relative; overflow: hidden; }
+
+/* Forms. */
+dialog { width: min(34rem, 100vw - 1.5rem); max-width: none; }
+.pair { display: grid; grid-template-columns: repeat(auto-fit, minmax(9rem, 1fr)); align-items: start; gap: 0.75rem; }
+footer .apart { margin-right: auto; }

@@ -2,10 +2,12 @@
 // sunset and the hours booked.
 import widgets/shortcuts
 import widgets/tooltips
+import ./state/editing
 import ./state/store
 import ./views/finding_list { FindingList }
 import ./views/masthead { Masthead }
 import ./views/portrait_block { PortraitBlocks }
+import ./views/portrait_dialog { PortraitDialog }
 import ./views/timeline { Timeline }
 import ./views/what_if { WhatIf }
 
@@ -34,6 +36,15 @@ view Page() {
       <aside class="paper"><WhatIf/><FindingList/></aside>
     </div>
     <PortraitBlocks/>
+    <Editor/>
     <tooltips.Tooltips/>
   </main>
+}
+
+view Editor() {
+  editor = editing.editor else return
+
+  match editor {
+    :portrait(draft) => <PortraitDialog initial={draft} on.close={editing.close()}/>
+  }
 }

@@ -1,12 +1,15 @@
 // One block of portraits, in its running order.
+import icons { Icon }
 import ../rules/blocks { Block }
 import ../rules/booking { Booking }
 import ../rules/clock
 import ../rules/tally { Tally, as_listed, tally }
 import ../rules/wording
+import ../state/editing
 import ../state/planning
 import ../state/store
 import ./portrait_list { PortraitList }
+import ./waiting_chart { WaitingChart }
 
 pub view PortraitBlocks() {
   live blocks = planning.day.blocks.filter(block => block.length() is none)
@@ -29,9 +32,21 @@ view PortraitBlock(block: Block) {
           {wording.place_and_crew(block, store.wedding)}
         </p>
       </hgroup>
+      <div class="row">
+        <button
+          class="primary"
+          aria-label="Add a portrait to {block.title}"
+          on.click={editing.add_portrait(block.id)}
+        >
+          <Icon name={icons.plus}/>"Add a portrait"
+        </button>
+      </div>
     </header>
     if @booking is some(booking) { <Figures booking={booking}/> }
-    <PortraitList block={block} booking={@booking}/>
+    <div class="halves">
+      <PortraitList block={block} booking={@booking}/>
+      if @booking is some(booking) { <WaitingChart booking={booking}/> }
+    </div>
   </section>
 }
 

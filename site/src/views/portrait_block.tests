@@ -28,8 +28,21 @@ test "under a delay, each portrait says whether it's left out or after sunset" {
   tab = open_tab("/")
   tab.type("Minutes late", "90")
   golden = `section[aria-label="Golden hour"]`
-  expect tab.texts(css("{golden} time")) == ["6:42", "–", "6:51", "–", "–"]
+  expect tab.texts(css("{golden} .portrait time")) == ["6:42", "–", "6:51", "–", "–"]
   expect tab.texts(css("{golden} .badge"))
     == ["After sunset", "Left out", "After sunset", "Left out", "Left out"]
   expect tab.texts(css(".portrait:has(.badge.danger) b")) == ["Walking the meadow"]
+}
+
+test "the chart has a line for each person, from their call until they're free" {
+  tab = open_tab("/")
+  expect tab.texts(family(".stay .name"))[..5] == ["Tom", "Maya", "Grandpa Joe", "Ollie", "Mina"]
+  expect tab.count(family(".stay .name")) == 15
+
+  // Mina is in three portraits, from 4:36 to 4:49, in a block that runs from 4:25 to 5:13.
+  mina = family(".stay:nth-of-type(6)")
+  expect tab.texts("{mina} time") == ["4:30", "4:49"]
+  expect tab.attribute("{mina} .wait", "style") == "left: 10.417%; width: 39.583%;"
+  expect tab.attribute("{mina} .wait + .picture", "style") == "left: 22.917%; width: 8.333%;"
+  expect tab.count("{mina} .picture") == 3
 }

@@ -6,3 +6,8 @@ b { font-weight: 600; }
 small { color: var(--muted-foreground); font-size: 0.8rem; }
 .is-dropped b { color: var(--muted-foreground); text-decoration: line-through; }
 .badge { flex: none; }
+
+.need { flex: none; background: none; color: var(--muted-foreground); font-size: 0.8rem; font-weight: 400; }
+.need span { width: 3.4rem; text-align: left; }
+.need[aria-pressed="true"] { color: var(--primary-text); }
+.need[aria-pressed="true"] :global(svg) { fill: currentColor; }

@@ -3,7 +3,9 @@ import icons { Icon }
 import ../rules/blocks { Block, Portrait }
 import ../rules/booking { Booking, Shot }
 import ../rules/clock
+import ../rules/edits
 import ../rules/wording { names_of, title_of }
+import ../state/editing
 import ../state/planning
 import ../state/store
 
@@ -11,11 +13,7 @@ pub view PortraitList(block: Block, booking: Booking?) {
   <ul class="portraits">
     for portrait in block.portraits() {
       <li>
-        <PortraitRow
-          portrait={portrait}
-          shot={shot_of(portrait, booking)}
-          needs_daylight={block.needs_daylight}
-        />
+        <PortraitRow portrait={portrait} block={block} shot={shot_of(portrait, booking)}/>
       </li>
     }
   </ul>
@@ -25,8 +23,13 @@ fn shot_of(portrait: Portrait, booking: Booking?) -> Shot? {
   (try booking).shots.first_where(shot => shot.portrait == portrait.id)
 }
 
-view PortraitRow(portrait: Portrait, shot: Shot?, needs_daylight: Bool) {
+view PortraitRow(portrait: Portrait, block: Block, shot: Shot?) {
   live title = title_of(portrait, store.wedding)
+
+  fn toggle_required() {
+    (block_id, id, is_required) = (block.id, portrait.id, not portrait.is_required)
+    store.change(wedding => edits.set_required(edit wedding, block_id, id, is_required))
+  }
 
   <div class="portrait" class.is-dropped={shot is none}>
     <time>
@@ -40,8 +43,26 @@ view PortraitRow(portrait: Portrait, shot: Shot?, needs_daylight: Bool) {
     </div>
     if shot is none {
       <span class="badge" class.danger={portrait.is_required}>"Left out"</span>
-    } else if needs_daylight and shot is some(taken) and taken.end > planning.sunset {
+    } else if block.needs_daylight and shot is some(taken) and taken.end > planning.sunset {
       <span class="badge warning"><Icon name={icons.moon}/>"After sunset"</span>
     }
+    <button
+      class="ghost small need"
+      aria-label="{@title} is required"
+      aria-pressed={portrait.is_required}
+      on.click={toggle_required()}
+    >
+      <Icon name={icons.star}/>
+      <span class="wide-only">
+        if portrait.is_required { "Required" } else { "Optional" }
+      </span>
+    </button>
+    <button
+      class="ghost small icon"
+      aria-label="Change {@title}"
+      on.click={editing.change_portrait(portrait, block.id)}
+    >
+      <Icon name={icons.pencil}/>
+    </button>
   </div>
 }

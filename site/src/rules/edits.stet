@@ -1,0 +1,77 @@
+// The changes that the page makes to a wedding. Each keeps it sound, and does nothing if what it
+// was meant for has been removed meanwhile, as it may be in another tab.
+import unicode
+import ./blocks { BlockId, Person, PersonId, Portrait, PortraitId, PoseMinutes }
+import ./wedding { Wedding }
+import ./wording { names_of }
+
+fn new_id(edit wedding: Wedding) -> Int {
+  wedding.next_id += 1
+  wedding.next_id - 1
+}
+
+// Finds the people with these names, each once, and adds any who are new as adults.
+pub fn find_or_add_people(edit wedding: Wedding, names: [Text]) -> List<PersonId> {
+  var ids = List<PersonId>()
+  for typed in names {
+    name = unicode.trim(typed)
+    if name.is_empty() { continue }
+    if wedding.person_named(name) is some(known) {
+      ids.push_unique(known.id)
+    } else {
+      id = PersonId(new_id(edit wedding))
+      wedding.people.push(Person { id, name })
+      ids.push(id)
+    }
+  }
+
+  ids
+}
+
+// A portrait as it's being typed. It has names and not ids, since they may be of new guests.
+pub data PortraitDraft {
+  id: PortraitId? = none,
+  block: BlockId,
+  title: Text = "",
+  names: List<Text> = [],
+  is_required: Bool = true,
+  minutes: PoseMinutes = 2,
+}
+
+pub fn draft_of_portrait(portrait: Portrait, block: BlockId, wedding: Wedding) -> PortraitDraft {
+  names = names_of(portrait.people, wedding)
+  (title, is_required) = (portrait.title, portrait.is_required)
+  PortraitDraft { id: portrait.id, block, title, names, is_required, minutes: portrait.minutes }
+}
+
+fn portraits_in(wedding: Wedding, block: BlockId) -> edit List<Portrait>? {
+  edit found = try wedding.block(block)
+  if edit found.content is :portraits(list, _) { list } else { none }
+}
+
+// A portrait keeps its place in its block, and goes at the end of one that it's new to.
+pub fn save_portrait(edit wedding: Wedding, draft: PortraitDraft) {
+  if portraits_in(wedding, draft.block) is none { return }
+  id = draft.id else PortraitId(new_id(edit wedding))
+  people = find_or_add_people(edit wedding, draft.names)
+  title = unicode.trim(draft.title)
+  portrait = Portrait { id, title, people, is_required: draft.is_required, minutes: draft.minutes }
+
+  position = portraits_in(wedding, draft.block)?.find_where(other => other.id == id)
+  remove_portrait(edit wedding, id)
+  edit list = portraits_in(edit wedding, draft.block) else return
+  list.insert(position else list.size, portrait)
+}
+
+pub fn remove_portrait(edit wedding: Wedding, id: PortraitId) {
+  for edit block in wedding.blocks {
+    if edit block.content is :portraits(list, _) { list.retain(portrait => portrait.id != id) }
+  }
+}
+
+pub fn set_required(edit wedding: Wedding, block: BlockId, id: PortraitId, is_required: Bool) {
+  edit list = portraits_in(edit wedding, block) else return
+  if edit list.first_where(portrait => portrait.id == id) is some(found) {
+    found.is_required = is_required
+  }
+}

@@ -1,0 +1,41 @@
+// A field for several people, which takes the names of new guests too.
+import text_search
+import widgets/combobox { MultiSelect, Option }
+import ../state/store
+
+// A name that's typed in another case still means the guest who's already on the list.
+fn option_for(name: Str) -> Option {
+  spelling: Text = store.wedding.person_named(name)?.name else name
+  Option { value: spelling, label: spelling }
+}
+
+pub view PeoplePicker(label: Str, edit names: List<Text>) {
+  var typed = ""
+
+  live matches =
+    store.wedding.people.filter(person => text_search.contains(person.name, @typed.trim()))
+
+  fn choose(options: [Option]) {
+    @names = []
+    for option in options { @names.push_unique(option_for(option.value).value) }
+  }
+
+  <div class="field">
+    <label for="people-picker">{label}</label>
+    <MultiSelect
+      id="people-picker"
+      autofocus
+      allows_custom={true}
+      chosen={@names.map(name => option_for(name))}
+      options={@matches.map(person => option_for(person.name))}
+      on.search={@typed = value}
+      on.change={choose(value)}
+    >
+      view chip(option) {
+        {option.label}
+        if store.wedding.person_named(option.value) is none { <em>" new"</em> }
+      }
+    </MultiSelect>
+    <small>"Pick from the list, or type a new name and a comma."</small>
+  </div>
+}

@@ -1,0 +1,64 @@
+// Adds a portrait, or changes one.
+import widgets/dialog { AlertDialog }
+import ../rules/blocks { BlockId, PoseMinutes }
+import ../rules/edits { PortraitDraft }
+import ../state/store
+import ./people_picker { PeoplePicker }
+
+pub view PortraitDialog(initial: PortraitDraft, on.close) {
+  var draft = initial
+  var minutes: PoseMinutes? = initial.minutes
+  var has_tried = false
+
+  live heading = if initial.id is none { "Add a portrait" } else { "Change the portrait" }
+  live blocks = store.wedding.blocks.filter(block => block.length() is none)
+
+  fn save() {
+    @has_tried = true
+    if @draft.names.is_empty() { return }
+    finished = PortraitDraft { ..@draft, minutes: @minutes else return }
+    on.close()
+    store.change(wedding => edits.save_portrait(edit wedding, finished))
+  }
+
+  fn remove() {
+    id = initial.id else return
+    on.close()
+    store.change(wedding => edits.remove_portrait(edit wedding, id))
+  }
+
+  <AlertDialog aria-label={@heading} on.close={on.close()}>
+    <form on.submit={save()}>
+      <h2>{@heading}</h2>
+      <PeoplePicker label="Who’s in it" names={edit @draft.names}/>
+      if @has_tried and @draft.names.is_empty() {
+        <p class="alert danger" role="alert">"A portrait needs at least one person."</p>
+      }
+      <label>
+        "Title" <input value={edit @draft.title} placeholder="Leave blank to go by their names"/>
+      </label>
+      <div class="pair">
+        <label>
+          "Minutes at the camera"
+          <input type="number" required min="1" max="60" value={edit @minutes}/>
+        </label>
+        <label>
+          "Block"
+          <select value={Int(@draft.block)} on.change={@draft.block = BlockId(value)}>
+            for block in @blocks { <option value={Int(block.id)}>{block.title}</option> }
+          </select>
+        </label>
+      </div>
+      <label><input type="checkbox" checked={edit @draft.is_required}/>"Required"</label>
+      <footer>
+        if initial.id is not none {
+          <button type="button" class="ghost danger apart" on.click={remove()}>
+            "Remove portrait"
+          </button>
+        }
+        <button type="button" on.click={on.close()}>"Cancel"</button>
+        <button class="primary">"Save"</button>
+      </footer>
+    </form>
+  </AlertDialog>
+}

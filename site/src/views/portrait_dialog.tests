@@ -1,0 +1,62 @@
+import test_tabs { css, open_tab }
+import ./portrait_block { family }
+
+with test_tabs
+
+test "a portrait is added with known and new guests, and the block grows for it" {
+  tab = open_tab("/")
+  tab.click("Add a portrait to Family portraits")
+  tab.paste("Who’s in it", "zoe, Aunt Flo, ZOE,")
+  expect tab.count(css(".chip")) == 4 and tab.count(css(".chip em")) == 1
+  tab.click("Save")
+
+  expect tab.texts(family(".portrait b")).has("Maya, Tom, Zoe, Aunt Flo")
+  expect tab.count(family(".stay .name")) == 16
+  expect tab.texts(family("hgroup p")) == ["4:25–5:16 pm · St Mary's · Ines"]
+}
+
+test "a name that's still being typed is saved with the rest" {
+  tab = open_tab("/")
+  tab.click("Add a portrait to Golden hour")
+  tab.type("Who’s in it", "Biscuit")
+  tab.click("Save")
+  expect tab.texts(css(".portrait b")).last() == "Maya, Tom, Biscuit"
+}
+
+test "a portrait with nobody in it isn't saved, and Cancel leaves no trace" {
+  tab = open_tab("/")
+  tab.click("Add a portrait to Golden hour")
+  for _ in 0..2 { tab.click(css(".chip:first-child .chip-remove")) }
+  tab.click("Save")
+  expect tab.is_visible("A portrait needs at least one person.")
+  tab.paste("Who’s in it", "Biscuit,")
+  tab.click("Cancel")
+  expect tab.count(css(".portrait")) == 19 and tab.is_disabled("Undo")
+}
+
+test "a portrait is changed in its place, moved to another block and removed" {
+  tab = open_tab("/")
+  golden = css(`section[aria-label="Golden hour"] .portrait b`)
+  tab.click("Change On the footbridge")
+  tab.type("Title", "By the gate")
+  tab.type("Minutes at the camera", "10")
+  tab.click("Save")
+  expect tab.texts(golden)[1] == "By the gate" and tab.is_visible("5:45–6:28 pm")
+
+  tab.click("Change By the gate")
+  tab.type("Block", "Family portraits")
+  tab.click("Save")
+  expect tab.count(golden) == 4 and tab.texts(family(".portrait b")).has("By the gate")
+
+  tab.click("Change By the gate")
+  tab.click("Remove portrait")
+  expect tab.count(css(".portrait")) == 18
+}
+
+test "starring a portrait that was left out wins it a place" {
+  tab = open_tab("/")
+  tab.type("Minutes late", "55")
+  expect tab.texts(css(".is-dropped b")).has("Groomsmen")
+  tab.click("Groomsmen is required")
+  expect not tab.texts(css(".is-dropped b")).has("Groomsmen")
+}
