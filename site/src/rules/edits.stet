@@ -75,3 +75,15 @@ pub fn set_required(edit wedding: Wedding, block: BlockId, id: PortraitId, is_re
     found.is_required = is_required
   }
 }
+
+pub fn set_keeps_order(edit wedding: Wedding, id: BlockId, keeps: Bool) {
+  edit block = wedding.block(id) else return
+  if edit block.content is :portraits(_, keeps_order) { keeps_order = keeps }
+}
+
+// Makes `order` the block's own. A portrait that it doesn't mention goes at the end.
+pub fn reorder(edit wedding: Wedding, block: BlockId, order: [PortraitId]) {
+  set_keeps_order(edit wedding, block, true)
+  edit list = portraits_in(edit wedding, block) else return
+  list.sort_by(portrait => order.find(portrait.id) else order.size)
+}

@@ -3,6 +3,7 @@ import icons { Icon }
 import ../rules/blocks { Block }
 import ../rules/booking { Booking }
 import ../rules/clock
+import ../rules/edits
 import ../rules/tally { Tally, as_listed, tally }
 import ../rules/wording
 import ../state/editing
@@ -33,6 +34,7 @@ view PortraitBlock(block: Block) {
         </p>
       </hgroup>
       <div class="row">
+        <OrderChoice block={block}/>
         <button
           class="primary"
           aria-label="Add a portrait to {block.title}"
@@ -48,6 +50,20 @@ view PortraitBlock(block: Block) {
       if @booking is some(booking) { <WaitingChart booking={booking}/> }
     </div>
   </section>
+}
+
+view OrderChoice(block: Block) {
+  live keeps_order = block.content is :portraits(_, true)
+
+  fn choose(keeps: Bool) {
+    id = block.id
+    store.change(wedding => edits.set_keeps_order(edit wedding, id, keeps))
+  }
+
+  <div class="segmented" role="group" aria-label="Order of {block.title}">
+    <button aria-pressed={not @keeps_order} on.click={choose(false)}>"Least waiting"</button>
+    <button aria-pressed={@keeps_order} on.click={choose(true)}>"Your order"</button>
+  </div>
 }
 
 view Figures(booking: Booking) {

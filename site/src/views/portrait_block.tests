@@ -46,3 +46,22 @@ test "the chart has a line for each person, from their call until they're free" 
   expect tab.attribute("{mina} .wait + .picture", "style") == "left: 22.917%; width: 8.333%;"
   expect tab.count("{mina} .picture") == 3
 }
+
+test "the photographer can go back to the order that she entered" {
+  tab = open_tab("/")
+  tab.click(family(".segmented button:last-child"))
+  expect tab.texts(family(".portrait b"))[..2] == ["Maya's parents", "Tom's parents"]
+  expect tab.texts(css(".figures dd")) == ["75", "3 h 46 min", "5:17 pm", "56 min"]
+  tab.click(family(".segmented button:first-child"))
+  expect tab.texts(family(".portrait b"))[0] == "With Grandpa Joe"
+}
+
+test "moving one portrait by hand leaves the others in the order that was showing" {
+  tab = open_tab("/")
+  var expected = tab.texts(family(".portrait b"))
+  expected.swap(0, 1)
+  tab.focus(family("li:first-child > button"))
+  for key in ["space", "down", "space"] { tab.press(key) }
+  expect tab.texts(family(".portrait b")) == expected
+  expect tab.texts(family(".segmented [aria-pressed=true]")) == ["Your order"]
+}

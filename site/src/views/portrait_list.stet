@@ -1,6 +1,7 @@
 // A block's portraits, each with its time.
 import icons { Icon }
-import ../rules/blocks { Block, Portrait }
+import extra/sortable { Move, Sortable }
+import ../rules/blocks { Block, Portrait, PortraitId }
 import ../rules/booking { Booking, Shot }
 import ../rules/clock
 import ../rules/edits
@@ -10,13 +11,30 @@ import ../state/planning
 import ../state/store
 
 pub view PortraitList(block: Block, booking: Booking?) {
-  <ul class="portraits">
-    for portrait in block.portraits() {
-      <li>
-        <PortraitRow portrait={portrait} block={block} shot={shot_of(portrait, booking)}/>
-      </li>
+  // The move is made in the order that's showing, which from then on is the photographer's own.
+  fn move(made: Move<PortraitId>) {
+    var order = block.portraits().map(portrait => portrait.id)
+    made.apply(edit order, id => id)
+    block_id = block.id
+    store.change(wedding => edits.reorder(edit wedding, block_id, order))
+  }
+
+  if block.portraits().is_empty() {
+    <p class="empty">"No portraits yet. The block will size itself as you add them."</p>
+    return
+  }
+  <Sortable
+    class="portraits"
+    label="Portraits in {block.title}"
+    items={block.portraits()}
+    id={portrait => portrait.id}
+    name={portrait => title_of(portrait, store.wedding)}
+    on.move={move(value)}
+  >
+    view row(portrait) {
+      <PortraitRow portrait={portrait} block={block} shot={shot_of(portrait, booking)}/>
     }
-  </ul>
+  </Sortable>
 }
 
 fn shot_of(portrait: Portrait, booking: Booking?) -> Shot? {
