@@ -1,6 +1,8 @@
 // A field for several people, which takes the names of new guests too.
 import text_search
+import unicode
 import widgets/combobox { MultiSelect, Option }
+import ../rules/blocks { Person }
 import ../state/store
 
 // A name that's typed in another case still means the guest who's already on the list.
@@ -9,11 +11,20 @@ fn option_for(name: Str) -> Option {
   Option { value: spelling, label: spelling }
 }
 
+// Enter picks the first, so that has to be the name that was typed in full if there is one.
+fn people_matching(typed: Str) -> List<Person> {
+  key = unicode.name_key(typed)
+  found = store.wedding.people.filter(person => text_search.contains(person.name, typed))
+  found.sorted_by(person => {
+    name = unicode.name_key(person.name)
+    (name != key, not name.starts_with(key))
+  })
+}
+
 pub view PeoplePicker(label: Str, edit names: List<Text>) {
   var typed = ""
 
-  live matches =
-    store.wedding.people.filter(person => text_search.contains(person.name, @typed.trim()))
+  live matches = people_matching(@typed.trim())
 
   fn choose(options: [Option]) {
     @names = []

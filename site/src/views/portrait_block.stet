@@ -61,7 +61,7 @@ view OrderChoice(block: Block) {
   }
 
   <div class="segmented" role="group" aria-label="Order of {block.title}">
-    <button aria-pressed={not @keeps_order} on.click={choose(false)}>"Least waiting"</button>
+    <button aria-pressed={not @keeps_order} on.click={choose(false)}>"Suggested order"</button>
     <button aria-pressed={@keeps_order} on.click={choose(true)}>"Your order"</button>
   </div>
 }
@@ -77,7 +77,7 @@ view Figures(booking: Booking) {
   <dl class="figures">
     <Figure label="Comings and goings" now="{@now.moves}" listed={@listed.map(it => "{it.moves}")}/>
     <Figure
-      label="Guests’ waiting, in all"
+      label="Guests’ waiting between pictures"
       now={clock.show_length(@now.waiting)}
       listed={@listed.map(it => clock.show_length(it.waiting))}
     />

@@ -60,3 +60,12 @@ test "starring a portrait that was left out wins it a place" {
   tab.click("Groomsmen is required")
   expect not tab.texts(css(".is-dropped b")).has("Groomsmen")
 }
+
+test "Enter picks the guest whose name begins with what was typed" {
+  tab = open_tab("/")
+  tab.click("Add a portrait to Golden hour")
+  tab.type("Who’s in it", "j")
+  tab.press("enter")
+  tab.click("Save")
+  expect tab.texts(css(".portrait b")).last() == "Maya, Tom, Jack"
+}

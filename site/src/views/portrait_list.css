@@ -1,4 +1,5 @@
 .portraits { display: grid; gap: 0; margin: 0; padding: 0; list-style: none; }
+.portraits > :global(li) { border-width: 1px 0 0; border-color: color-mix(in srgb, var(--border) 60%, transparent); border-radius: 0; padding-inline: 0; }
 .portrait { display: flex; flex: 1; align-items: center; gap: 0.5rem; min-width: 0; min-height: 2.4rem; }
 time { flex: none; width: 2.6rem; color: var(--muted-foreground); font-variant-numeric: tabular-nums; }
 .words { display: grid; flex: 1; min-width: 0; line-height: 1.25; overflow-wrap: anywhere; }
