@@ -1,9 +1,11 @@
 // A wedding photographer's timeline, which orders the group portraits and tests the day against
 // sunset and the hours booked.
 import widgets/shortcuts
+import widgets/toasts
 import widgets/tooltips
 import ./state/editing
 import ./state/store
+import ./views/block_dialog { BlockDialog }
 import ./views/finding_list { FindingList }
 import ./views/masthead { Masthead }
 import ./views/portrait_block { PortraitBlocks }
@@ -37,6 +39,7 @@ view Page() {
     </div>
     <PortraitBlocks/>
     <Editor/>
+    <toasts.ToastList/>
     <tooltips.Tooltips/>
   </main>
 }
@@ -45,6 +48,7 @@ view Editor() {
   editor = editing.editor else return
 
   match editor {
+    :block(draft) => <BlockDialog initial={draft} on.close={editing.close()}/>
     :portrait(draft) => <PortraitDialog initial={draft} on.close={editing.close()}/>
   }
 }

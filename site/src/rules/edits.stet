@@ -1,11 +1,11 @@
-// The changes that the page makes to a wedding. Each keeps it sound, and does nothing if what it
-// was meant for has been removed meanwhile, as it may be in another tab.
+// Adds, changes and removes portraits. An edit keeps the wedding sound even if what it was meant
+// for has been removed meanwhile, as it may be in another tab.
 import unicode
 import ./blocks { BlockId, Person, PersonId, Portrait, PortraitId, PoseMinutes }
 import ./wedding { Wedding }
 import ./wording { names_of }
 
-fn new_id(edit wedding: Wedding) -> Int {
+pub fn new_id(edit wedding: Wedding) -> Int {
   wedding.next_id += 1
   wedding.next_id - 1
 }

@@ -2,6 +2,7 @@
 import ./blocks { Block, BlockId, Crew, PersonId, Portrait, PortraitId }
 import ./clock { show_length }
 import ./findings { Finding, Problem }
+import ./timetable { Limit, Timetable }
 import ./travel { PlaceId }
 import ./wedding { Wedding }
 
@@ -23,9 +24,11 @@ pub fn portrait_title(id: PortraitId, wedding: Wedding) -> Text {
   title_of(wedding.portrait(id) else panic("no portrait has this id"), wedding)
 }
 
-pub fn block_title(id: BlockId, wedding: Wedding) -> Text {
-  wedding.block(id)?.title else panic("no block has this id")
+fn block_with(id: BlockId, wedding: Wedding) -> read Block {
+  wedding.block(id) else panic("no block has this id")
 }
+
+pub fn block_title(id: BlockId, wedding: Wedding) -> Text { block_with(id, wedding).title }
 
 pub fn place_name(id: PlaceId, wedding: Wedding) -> Text {
   wedding.places.first_where(place => place.id == id)?.name else panic("no place has this id")
@@ -71,4 +74,51 @@ pub fn describe(finding: Finding, wedding: Wedding) -> Text {
       "{title} has {show_length(minutes)} outside {wedding.photographer(shooter).name}’s hours"
     }
   }
+}
+
+// Why a block starts later than it was meant to, and what it runs into if it has lost anything.
+pub fn explain(
+  id: BlockId,
+  timetable: Timetable,
+  findings: [Finding],
+  wedding: Wedding,
+) -> List<Text> {
+  var sentences = List<Text>()
+  opening = timetable.openings.get(id) else return []
+  if opening.held_by is some(limit) {
+    sentences.push(
+      "It can’t start until {clock.show(opening.from)}, {reason_to_wait(limit, id, wedding)}."
+    )
+  }
+
+  has_lost = findings.any(finding => {
+    finding.block == id and finding.problem is :required_dropped(_) | :block_dropped | :cut_short(_)
+  })
+
+  if has_lost and opening.ended_by is some(limit) {
+    sentences.push(
+      "It has to end by {clock.show(opening.until)}, {reason_to_end(limit, id, wedding)}."
+    )
+  }
+
+  sentences
+}
+
+fn reason_to_wait(limit: Limit, id: BlockId, wedding: Wedding) -> Text {
+  match limit {
+    :hours(shooter) => "when {wedding.photographer(shooter).name}’s hours begin"
+    :block(other) => "after {block_title(other, wedding)}{with_travel(id, other, wedding)}"
+  }
+}
+
+fn reason_to_end(limit: Limit, id: BlockId, wedding: Wedding) -> Text {
+  match limit {
+    :hours(shooter) => "when {wedding.photographer(shooter).name}’s hours end"
+    :block(other) => "for {block_title(other, wedding)}{with_travel(id, other, wedding)}"
+  }
+}
+
+fn with_travel(a: BlockId, b: BlockId, wedding: Wedding) -> Text {
+  minutes = wedding.travel.minutes(block_with(a, wedding).place, block_with(b, wedding).place)
+  if minutes == 0 { "" } else { " and {show_length(minutes)} of travel" }
 }

@@ -1,9 +1,10 @@
 // The dialog that's open, if any.
-import ../rules/blocks { BlockId, Portrait }
+import ../rules/block_edits { BlockDraft, Kind }
+import ../rules/blocks { Block, BlockId, Portrait }
 import ../rules/edits { PortraitDraft }
 import ./store
 
-pub type Editor = portrait(PortraitDraft)
+pub type Editor = portrait(PortraitDraft) | block(BlockDraft)
 
 pub var editor: Editor? = none
 
@@ -18,3 +19,7 @@ pub fn add_portrait(block: BlockId) {
 pub fn change_portrait(portrait: Portrait, block: BlockId) {
   @editor = :portrait(edits.draft_of_portrait(portrait, block, store.wedding))
 }
+
+pub fn add_block(kind: Kind) { @editor = :block(block_edits.new_draft(kind, store.wedding)) }
+
+pub fn change_block(block: Block) { @editor = :block(block_edits.draft_of(block, store.wedding)) }

@@ -1,5 +1,6 @@
 // Dragging on the timeline. Nothing is saved until the drop, so a drag that's interrupted leaves
 // the wedding as it was.
+import browser
 import page
 import extra/sortable/dragging
 import ../rules/adjustment { Adjustment, Change, snap }
@@ -41,6 +42,12 @@ fn minute_under(client_x: F64) -> F64? {
 
 fn lift(take held: Grab) {
   @grab = held
+
+  // Otherwise the release would count as a click on the block, and open it.
+  if document.get_element_by_id("day-track")?.as<HTMLElement>() is some(track) {
+    @drag.capture_in(track)
+  }
+
   follow()
 }
 

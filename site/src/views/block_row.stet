@@ -7,6 +7,7 @@ import ../rules/clock
 import ../rules/findings { worst_of }
 import ../rules/scale { Scale }
 import ../rules/wording { Heading, heading_for }
+import ../state/editing
 import ../state/gestures
 import ../state/planning
 import ./finding_list { HeadingIcon }
@@ -17,7 +18,11 @@ pub view BlockRow(block: Block, scale: Scale) {
   // A block that didn't fit is drawn as an outline, where it was meant to go.
   live start: Int = @booking?.start else block.start
   live end: Int = @booking?.end else block.start + (block.length() else 30)
-  live times = if @booking is none { "Not on the day" } else { clock.show_range(@start, @end) }
+  live times = match (@booking, block.content) {
+    (some(booking), _) => clock.show_range(booking.start, booking.end)
+    (none, :portraits([], _)) => "No portraits yet"
+    else => "No time for it"
+  }
 
   <div
     class="lane block-row"
@@ -27,7 +32,14 @@ pub view BlockRow(block: Block, scale: Scale) {
     class.is-at-rest={gestures.dragged_block is none}
     class.is-asked-about={planning.delay?.block == block.id}
   >
-    <div class="lane-label"><b>{block.title}</b><small>{@times}</small></div>
+    <button
+      class="lane-label plain"
+      aria-label="Change {block.title}"
+      on.click={editing.change_block(block)}
+    >
+      <b>{block.title}</b>
+      <small>{@times}</small>
+    </button>
     <div class="track">
       if @start > block.start {
         <i
@@ -77,6 +89,7 @@ view Bar(block: Block, booking: Booking?, span: Scale, scale: Scale) {
     style.left="{scale.left(span.from)}%"
     style.width="{scale.width(span.minutes())}%"
     on.pointerdown={if not block.is_event() { gestures.press(block.id, :start, span.from, event) }}
+    on.click={editing.change_block(block)}
     on.keydown={nudge(event)}
   >
     if booking is some(booked) {

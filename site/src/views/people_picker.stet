@@ -21,7 +21,7 @@ fn people_matching(typed: Str) -> List<Person> {
   })
 }
 
-pub view PeoplePicker(label: Str, edit names: List<Text>) {
+pub view PeoplePicker(label: Str, edit names: List<Text>, takes_focus: Bool = false) {
   var typed = ""
 
   live matches = people_matching(@typed.trim())
@@ -35,7 +35,7 @@ pub view PeoplePicker(label: Str, edit names: List<Text>) {
     <label for="people-picker">{label}</label>
     <MultiSelect
       id="people-picker"
-      autofocus
+      autofocus={takes_focus}
       allows_custom={true}
       chosen={@names.map(name => option_for(name))}
       options={@matches.map(person => option_for(person.name))}

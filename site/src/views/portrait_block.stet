@@ -9,6 +9,7 @@ import ../rules/wording
 import ../state/editing
 import ../state/planning
 import ../state/store
+import ./block_dialog { Explanation }
 import ./portrait_list { PortraitList }
 import ./waiting_chart { WaitingChart }
 
@@ -44,6 +45,7 @@ view PortraitBlock(block: Block) {
         </button>
       </div>
     </header>
+    <Explanation id={block.id}/>
     if @booking is some(booking) { <Figures booking={booking}/> }
     <div class="halves">
       <PortraitList block={block} booking={@booking}/>

@@ -30,7 +30,7 @@ pub view PortraitDialog(initial: PortraitDraft, on.close) {
   <AlertDialog aria-label={@heading} on.close={on.close()}>
     <form on.submit={save()}>
       <h2>{@heading}</h2>
-      <PeoplePicker label="Who’s in it" names={edit @draft.names}/>
+      <PeoplePicker label="Who’s in it" names={edit @draft.names} takes_focus/>
       if @has_tried and @draft.names.is_empty() {
         <p class="alert danger" role="alert">"A portrait needs at least one person."</p>
       }

@@ -2,7 +2,7 @@ import test_tabs { BrowserTab, css, open_tab }
 
 with test_tabs
 
-fn times(tab: BrowserTab) -> List<Text> { tab.texts(css(".block-row small")) }
+pub fn times(tab: BrowserTab) -> List<Text> { tab.texts(css(".block-row small")) }
 
 fn bar(title: Str) -> Text { css(`.bar[aria-label^="` + title + `"]`) }
 
@@ -20,6 +20,7 @@ test "a block is dragged along the day, and stays there" {
   pull(tab, bar("First look"), 21)
   expect times(tab)[2] == "2:30–3:00 pm"
   tab.pointer_up()
+  expect tab.count(css("dialog")) == 0
   tab.reload()
   expect times(tab)[2] == "2:30–3:00 pm"
 }
@@ -107,4 +108,15 @@ test "another tab's change shows here, and can't be undone from here" {
   second.press_in(bar("First look"), "right")
   expect times(first)[2] == "2:20–2:50 pm"
   expect first.is_disabled("Undo") and not second.is_disabled("Undo")
+}
+
+test "a click opens a block, but the end of a short drag doesn't" {
+  tab = open_tab("/")
+  tab.point_at(bar("Drinks"), 10.0, 10.0)
+  tab.pointer_down()
+  tab.point_at(bar("Drinks"), 22.0, 10.0)
+  tab.pointer_up()
+  expect times(tab)[5] != "4:45–5:45 pm" and tab.count(css("dialog")) == 0
+  tab.click(bar("Drinks"))
+  expect tab.value("Title") == "Drinks reception"
 }

@@ -1,0 +1,69 @@
+// Adds, changes and removes blocks.
+import unicode
+import ./blocks { Block, BlockId, Content, Crew, Length }
+import ./clock { Minute }
+import ./edits { find_or_add_people, new_id }
+import ./travel { PlaceId }
+import ./wedding { Wedding }
+import ./wording { names_of }
+
+pub table Kind | label: Str    | hint: Str {
+  portraits    | "Portraits"   | "Posed groups, ordered and sized for you"
+  coverage     | "Coverage"    | "Getting ready, drinks, dancing"
+  event        | "Fixed event" | "Everyone is there, and it can’t move"
+}
+
+// A block as it's being typed. `minutes` and `names` only count for the kinds that have them.
+pub data BlockDraft {
+  id: BlockId? = none,
+  kind: Kind,
+  title: Text = "",
+  start: Minute,
+  minutes: Length = 30,
+  place: PlaceId,
+  crew: Crew = :lead,
+  needs_daylight: Bool = false,
+  names: List<Text> = [],
+}
+
+// A new block begins where the first event ends, which is where most of the day's pictures go.
+pub fn new_draft(kind: Kind, wedding: Wedding) -> BlockDraft {
+  first = wedding.blocks.min_by(block => (not block.is_event(), block.start))
+    else return BlockDraft { kind, start: wedding.lead.from, place: wedding.places[0].id }
+  start = min(first.start + (first.length() else 0), clock.last_minute)
+  BlockDraft { kind, start, place: first.place, needs_daylight: kind == :portraits }
+}
+
+pub fn draft_of(block: Block, wedding: Wedding) -> BlockDraft {
+  Block { id, title, start, place, crew, needs_daylight, content } = block
+  draft = BlockDraft { id, kind: :portraits, title, start, place, crew, needs_daylight }
+  match content {
+    :event(minutes) => BlockDraft { ..draft, kind: :event, minutes }
+    :coverage(minutes, people) => BlockDraft {
+      ..draft,
+      kind: :coverage,
+      minutes,
+      names: names_of(people, wedding),
+    }
+    :portraits(_, _) => draft
+  }
+}
+
+// A block of portraits keeps those that it has. Nothing changes if the place has gone.
+pub fn save(edit wedding: Wedding, draft: BlockDraft) {
+  if not wedding.places.any(place => place.id == draft.place) { return }
+  id = draft.id else BlockId(new_id(edit wedding))
+  content: Content = match draft.kind {
+    :event => :event(draft.minutes)
+    :coverage => :coverage(draft.minutes, find_or_add_people(edit wedding, draft.names))
+    :portraits => wedding.block(id)?.content else :portraits([], false)
+  }
+
+  typed = unicode.trim(draft.title)
+  title = if typed.is_empty() { draft.kind.label } else { typed }
+  (start, place, crew) = (draft.start, draft.place, draft.crew)
+  block = Block { id, title, start, place, crew, needs_daylight: draft.needs_daylight, content }
+  if edit wedding.block(id) is some(saved) { saved = block } else { wedding.blocks.push(block) }
+}
+
+pub fn remove(edit wedding: Wedding, id: BlockId) { wedding.blocks.retain(block => block.id != id) }

@@ -1,0 +1,96 @@
+// Adds a block, or changes one.
+import time
+import widgets/dialog { AlertDialog }
+import widgets/toasts
+import ../rules/block_edits { BlockDraft }
+import ../rules/blocks { BlockId, Crew, Length }
+import ../rules/clock
+import ../rules/travel { PlaceId }
+import ../rules/wording
+import ../state/planning
+import ../state/store
+import ./people_picker { PeoplePicker }
+
+pub view BlockDialog(initial: BlockDraft, on.close) {
+  var draft = initial
+  var start: time.TimeOfDay? = clock.reading(initial.start)
+  var minutes: Length? = initial.minutes
+
+  fn save() {
+    finished = BlockDraft {
+      ..@draft,
+      start: clock.from_reading(@start else return),
+      minutes: @minutes else return,
+    }
+
+    on.close()
+    store.change(wedding => block_edits.save(edit wedding, finished))
+  }
+
+  fn remove() {
+    id = initial.id else return
+    count = store.wedding.block(id)?.portraits().size else 0
+    along = if count == 0 { "" } else { " and its {count.with_noun("portrait", "portraits")}" }
+    toasts.show("Removed {initial.title}{along}. Undo brings it back.")
+    on.close()
+    store.change(wedding => block_edits.remove(edit wedding, id))
+  }
+
+  <AlertDialog aria-label={initial.kind.label} on.close={on.close()}>
+    <form on.submit={save()}>
+      <hgroup><h2>{initial.kind.label}</h2><p>{initial.kind.hint}</p></hgroup>
+      if initial.id is some(id) { <Explanation id={id}/> }
+      <label>
+        "Title" <input autofocus value={edit @draft.title} placeholder={initial.kind.label}/>
+      </label>
+      <div class="pair">
+        <label>"Starts" <input type="time" required value={edit @start}/></label>
+        if initial.kind != :portraits {
+          <label>
+            "Minutes" <input type="number" required min="10" max="720" value={edit @minutes}/>
+          </label>
+        }
+      </div>
+      <PlaceAndCrew draft={edit @draft}/>
+      if initial.kind == :coverage {
+        <PeoplePicker label="Who has to be there" names={edit @draft.names}/>
+      }
+      <label><input type="checkbox" checked={edit @draft.needs_daylight}/>"Needs daylight"</label>
+      <footer>
+        if initial.id is not none {
+          <button type="button" class="ghost danger apart" on.click={remove()}>
+            "Remove block"
+          </button>
+        }
+        <button type="button" on.click={on.close()}>"Cancel"</button>
+        <button class="primary">"Save"</button>
+      </footer>
+    </form>
+  </AlertDialog>
+}
+
+view PlaceAndCrew(edit draft: BlockDraft) {
+  <div class="pair">
+    <label>
+      "Place"
+      <select value={Int(@draft.place)} on.change={@draft.place = PlaceId(value)}>
+        for place in store.wedding.places { <option value={Int(place.id)}>{place.name}</option> }
+      </select>
+    </label>
+    <label>
+      "Shot by"
+      <select value={edit @draft.crew}>
+        for crew in Crew.all key crew {
+          <option value={crew.name}>{wording.crew_name(crew, store.wedding)}</option>
+        }
+      </select>
+    </label>
+  </div>
+}
+
+// Says why a block isn't where it was put, or doesn't have all of its time.
+pub view Explanation(id: BlockId) {
+  live sentences = wording.explain(id, planning.timetable, planning.findings, store.wedding)
+
+  if not @sentences.is_empty() { <p class="alert explanation">{@sentences.join(" ")}</p> }
+}
