@@ -15,6 +15,9 @@ main { display: grid; grid-template-columns: minmax(0, 1fr); gap: 1rem; max-widt
 
 .paper { padding: 1rem; border: 1px solid var(--border); border-radius: 0.9rem; background: var(--card); }
 
+.panel { display: grid; grid-template-columns: minmax(0, 1fr); align-content: start; gap: 1rem; padding: 1.25rem; }
+.panel-header { display: flex; flex-wrap: wrap; align-items: center; justify-content: space-between; gap: 0.5rem 1rem; overflow-wrap: anywhere; }
+
 .board { display: grid; grid-template-columns: minmax(0, 1fr) 21rem; gap: 1rem; }
 
 /* The timeline sets the height, so that the page holds still while the findings come and go. */

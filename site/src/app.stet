@@ -6,9 +6,9 @@ import widgets/tooltips
 import ./state/editing
 import ./state/store
 import ./views/block_dialog { BlockDialog }
+import ./views/details { Details }
 import ./views/finding_list { FindingList }
 import ./views/masthead { Masthead }
-import ./views/portrait_block { PortraitBlocks }
 import ./views/portrait_dialog { PortraitDialog }
 import ./views/timeline { Timeline }
 import ./views/what_if { WhatIf }
@@ -37,7 +37,7 @@ view Page() {
       <section class="paper" aria-label="Timeline"><Timeline/></section>
       <aside class="paper"><WhatIf/><FindingList/></aside>
     </div>
-    <PortraitBlocks/>
+    <Details/>
     <Editor/>
     <toasts.ToastList/>
     <tooltips.Tooltips/>

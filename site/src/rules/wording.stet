@@ -24,7 +24,7 @@ pub fn portrait_title(id: PortraitId, wedding: Wedding) -> Text {
   title_of(wedding.portrait(id) else panic("no portrait has this id"), wedding)
 }
 
-fn block_with(id: BlockId, wedding: Wedding) -> read Block {
+pub fn block_with(id: BlockId, wedding: Wedding) -> read Block {
   wedding.block(id) else panic("no block has this id")
 }
 

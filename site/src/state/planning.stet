@@ -2,6 +2,7 @@
 import locale
 import ../rules/adjustment { Adjustment }
 import ../rules/blocks { BlockId }
+import ../rules/clock { show_length }
 import ../rules/findings { find_all }
 import ../rules/layout { Day, Delay }
 import ../rules/margins
@@ -9,6 +10,7 @@ import ../rules/planner
 import ../rules/scale { scale_for }
 import ../rules/sun
 import ../rules/wedding { Wedding }
+import ../rules/wording { block_title }
 import ./store
 
 // The clocks go forward or back at night, so their offset at midday holds for the evening.
@@ -42,6 +44,13 @@ fn delay_in(wedding: Wedding, asked: Delay?) -> Delay? {
   Delay { block: first.id, minutes: 0 }
 }
 
+// As in "Ceremony runs 20 min late", or none while the day is on time.
+pub live delay_note: Text? = if @delay is some(delay) and delay.minutes > 0 {
+  "{block_title(delay.block, store.wedding)} runs {show_length(delay.minutes)} late"
+} else {
+  none
+}
+
 // The change that a drag would make if it ended now.
 pub var preview: Adjustment? = none
 
@@ -60,5 +69,7 @@ pub live findings = find_all(@day, @timetable)
 pub fn set_delay(block: BlockId, minutes: Int) {
   @asked_delay = Delay { block, minutes: minutes.clamp(0, margins.longest_delay) }
 }
+
+pub fn end_delay() { @asked_delay = none }
 
 pub fn set_preview(take adjustment: Adjustment?) { @preview = adjustment }

@@ -1,7 +1,3 @@
-.portrait-block { display: grid; grid-template-columns: minmax(0, 1fr); gap: 1rem; padding: 1.25rem; }
-header { display: flex; flex-wrap: wrap; align-items: center; justify-content: space-between; gap: 0.5rem 1rem; }
-h2 { overflow-wrap: anywhere; }
-
 .figures { display: grid; grid-template-columns: repeat(auto-fit, minmax(8.5rem, 1fr)); gap: 0.5rem; margin: 0; }
 .figures > div { padding: 0.6rem 0.8rem; border-radius: 0.6rem; background: color-mix(in srgb, var(--primary) 6%, transparent); }
 dt { color: var(--muted-foreground); font-size: 0.8rem; font-weight: 400; }

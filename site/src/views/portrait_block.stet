@@ -25,8 +25,8 @@ pub view PortraitBlocks() {
 view PortraitBlock(block: Block) {
   live booking: Booking? = planning.timetable.booking_for(block.id)
 
-  <section class="paper portrait-block" aria-label={block.title} data-crew={block.crew}>
-    <header>
+  <section class="paper panel" aria-label={block.title} data-crew={block.crew}>
+    <header class="panel-header">
       <hgroup>
         <h2>{block.title}</h2>
         <p>

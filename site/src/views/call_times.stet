@@ -1,0 +1,89 @@
+// The call sheet, to search, print, download or send to each guest.
+import browser
+import icons { Icon }
+import extra/data_table { DataTable, column }
+import widgets/toasts
+import ../rules/call_sheet { CallRow, as_csv, call_rows, message_for }
+import ../rules/clock
+import ../state/planning
+import ../state/store
+
+const columns = [
+  column("at", "Call", searchable: false),
+  column("guest", "Guest"),
+  column("block", "For", filter: true),
+  column("place", "Where"),
+  column("first_picture", "First picture", searchable: false),
+  column("released", "Free by", searchable: false),
+  data_table.actions_column("Message"),
+]
+
+pub view CallTimes() {
+  live rows = call_rows(planning.timetable, store.wedding)
+  live table = data_table.table(
+    @rows,
+    row => "{Int(row.person)} {row.at}",
+    columns,
+    default_sort: "at",
+    is_paged: false,
+  )
+  live uncalled =
+    store.wedding.people.filter(person => not @rows.any(row => row.person == person.id))
+
+  <section class="paper panel" aria-label="Call times">
+    <header class="panel-header">
+      <hgroup>
+        <h2>"Call times"</h2>
+        <p>"Each call is at least five minutes before that guest’s first picture in the block."</p>
+      </hgroup>
+      <button disabled={@rows.is_empty()} on.click={download(@rows)}>
+        <Icon name={icons.download}/>"Download for a spreadsheet"
+      </button>
+    </header>
+    <DataTable table={@table} label="Calls" empty="Nobody is named in a picture yet.">
+      view cell(row, field) {
+        match field {
+          "at" => <b>{clock.show(row.at)}</b>
+          "first_picture" => "{clock.show(row.first_picture)}"
+          "released" => "{clock.show(row.released)}"
+          "actions" => <CopyButton row={row} rows={@rows}/>
+          else => "{@table.cell_text(row, field)}"
+        }
+      }
+    </DataTable>
+    if not @uncalled.is_empty() {
+      <p class="muted uncalled">
+        "Not called, since they’re in no picture: {@uncalled.map(person => person.name).join(", ")}."
+      </p>
+    }
+  </section>
+}
+
+// Times that assume a delay say so wherever they go, so that nobody takes them for the plan.
+fn download(rows: [CallRow]) {
+  name = if planning.delay_note is some(note) { "Call times if {note}" } else { "Call times" }
+  Files.download(File([as_csv(rows)], "{name}.csv"))
+}
+
+view CopyButton(row: CallRow, rows: List<CallRow>) {
+  action copy_message() {
+    skip if running
+
+    var message = message_for(store.wedding.person(row.person) else return, rows)
+    if planning.delay_note is some(note) { message.add("\nThese times are for if {note}.") }
+    if await Clipboard.write(message) {
+      toasts.show("Copied a message for {row.guest}.", kind: :success)
+    } else {
+      toasts.show("This browser wouldn’t copy the message.", kind: :error)
+    }
+  }
+
+  <button
+    class="ghost small icon"
+    aria-label="Copy a message for {row.guest}"
+    data-tip="Copy a message with all of their calls"
+    on.click={copy_message()}
+  >
+    <Icon name={icons.message_square_text}/>
+  </button>
+}
