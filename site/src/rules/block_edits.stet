@@ -2,7 +2,7 @@
 import unicode
 import ./blocks { Block, BlockId, Content, Crew, Length }
 import ./clock { Minute }
-import ./edits { find_or_add_people, new_id }
+import ./people_edits
 import ./travel { PlaceId }
 import ./wedding { Wedding }
 import ./wording { names_of }
@@ -52,10 +52,10 @@ pub fn draft_of(block: Block, wedding: Wedding) -> BlockDraft {
 // A block of portraits keeps those that it has. Nothing changes if the place has gone.
 pub fn save(edit wedding: Wedding, draft: BlockDraft) {
   if not wedding.places.any(place => place.id == draft.place) { return }
-  id = draft.id else BlockId(new_id(edit wedding))
+  id = draft.id else BlockId(wedding.new_id())
   content: Content = match draft.kind {
     :event => :event(draft.minutes)
-    :coverage => :coverage(draft.minutes, find_or_add_people(edit wedding, draft.names))
+    :coverage => :coverage(draft.minutes, people_edits.find_or_add(edit wedding, draft.names))
     :portraits => wedding.block(id)?.content else :portraits([], false)
   }
 

@@ -31,6 +31,11 @@ pub data Wedding {
 
 pub Wedding is Json
 
+pub fn Wedding.new_id(edit self) -> Int {
+  @next_id += 1
+  @next_id - 1
+}
+
 pub fn Wedding.photographer(self, shooter: Shooter) -> edit Photographer {
   if shooter == :lead { @lead } else { @second }
 }

@@ -1,7 +1,7 @@
 // The dialog that's open, if any.
 import ../rules/block_edits { BlockDraft, Kind }
 import ../rules/blocks { Block, BlockId, Portrait }
-import ../rules/edits { PortraitDraft }
+import ../rules/portrait_edits { PortraitDraft }
 import ./store
 
 pub type Editor = portrait(PortraitDraft) | block(BlockDraft)
@@ -17,7 +17,7 @@ pub fn add_portrait(block: BlockId) {
 }
 
 pub fn change_portrait(portrait: Portrait, block: BlockId) {
-  @editor = :portrait(edits.draft_of_portrait(portrait, block, store.wedding))
+  @editor = :portrait(portrait_edits.draft_of(portrait, block, store.wedding))
 }
 
 pub fn add_block(kind: Kind) { @editor = :block(block_edits.new_draft(kind, store.wedding)) }

@@ -18,7 +18,7 @@ pub live wedding = @slot.value
 pub live can_undo = @history.can_undo()
 pub live can_redo = @history.can_redo()
 
-pub fn change(make_change: pure fn(edit Wedding)) {
+pub fn change<E>(make_change: pure fn(edit Wedding) fails E) fails E {
   before = copy @wedding
   @slot.change(make_change)
   if @wedding != before { @history.record(before) }

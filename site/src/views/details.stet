@@ -2,11 +2,13 @@
 import widgets/tabs { Panel, Tabs }
 import ../state/planning
 import ./call_times { CallTimes }
+import ./people_list { PeopleList }
 import ./portrait_block { PortraitBlocks }
 
 pub table Tab | label: Str {
   portraits   | "Portraits"
   call_times  | "Call times"
+  people      | "People"
 }
 
 var selected = Tab.portraits
@@ -25,6 +27,7 @@ pub view Details() {
     <DelayNotice/>
     match @selected {
       :portraits => <PortraitBlocks/>
+      :people => <PeopleList/>
       :call_times => <CallTimes/>
     }
   </Panel>

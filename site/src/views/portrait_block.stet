@@ -3,7 +3,7 @@ import icons { Icon }
 import ../rules/blocks { Block }
 import ../rules/booking { Booking }
 import ../rules/clock
-import ../rules/edits
+import ../rules/portrait_edits
 import ../rules/tally { Tally, as_listed, tally }
 import ../rules/wording
 import ../state/editing
@@ -59,7 +59,7 @@ view OrderChoice(block: Block) {
 
   fn choose(keeps: Bool) {
     id = block.id
-    store.change(wedding => edits.set_keeps_order(edit wedding, id, keeps))
+    store.change(wedding => portrait_edits.set_keeps_order(edit wedding, id, keeps))
   }
 
   <div class="segmented" role="group" aria-label="Order of {block.title}">

@@ -1,7 +1,7 @@
 // Adds a portrait, or changes one.
 import widgets/dialog { AlertDialog }
 import ../rules/blocks { BlockId, PoseMinutes }
-import ../rules/edits { PortraitDraft }
+import ../rules/portrait_edits { PortraitDraft }
 import ../state/store
 import ./people_picker { PeoplePicker }
 
@@ -18,13 +18,13 @@ pub view PortraitDialog(initial: PortraitDraft, on.close) {
     if @draft.names.is_empty() { return }
     finished = PortraitDraft { ..@draft, minutes: @minutes else return }
     on.close()
-    store.change(wedding => edits.save_portrait(edit wedding, finished))
+    store.change(wedding => portrait_edits.save(edit wedding, finished))
   }
 
   fn remove() {
     id = initial.id else return
     on.close()
-    store.change(wedding => edits.remove_portrait(edit wedding, id))
+    store.change(wedding => portrait_edits.remove(edit wedding, id))
   }
 
   <AlertDialog aria-label={@heading} on.close={on.close()}>

@@ -4,7 +4,7 @@ import extra/sortable { Move, Sortable }
 import ../rules/blocks { Block, Portrait, PortraitId }
 import ../rules/booking { Booking, Shot }
 import ../rules/clock
-import ../rules/edits
+import ../rules/portrait_edits
 import ../rules/wording { names_of, title_of }
 import ../state/editing
 import ../state/planning
@@ -16,7 +16,7 @@ pub view PortraitList(block: Block, booking: Booking?) {
     var order = block.portraits().map(portrait => portrait.id)
     made.apply(edit order, id => id)
     block_id = block.id
-    store.change(wedding => edits.reorder(edit wedding, block_id, order))
+    store.change(wedding => portrait_edits.reorder(edit wedding, block_id, order))
   }
 
   if block.portraits().is_empty() {
@@ -46,7 +46,7 @@ view PortraitRow(portrait: Portrait, block: Block, shot: Shot?) {
 
   fn toggle_required() {
     (block_id, id, is_required) = (block.id, portrait.id, not portrait.is_required)
-    store.change(wedding => edits.set_required(edit wedding, block_id, id, is_required))
+    store.change(wedding => portrait_edits.set_required(edit wedding, block_id, id, is_required))
   }
 
   <div class="portrait" class.is-dropped={shot is none}>

@@ -1,32 +1,10 @@
 // Adds, changes and removes portraits. An edit keeps the wedding sound even if what it was meant
 // for has been removed meanwhile, as it may be in another tab.
 import unicode
-import ./blocks { BlockId, Person, PersonId, Portrait, PortraitId, PoseMinutes }
+import ./blocks { BlockId, Portrait, PortraitId, PoseMinutes }
+import ./people_edits
 import ./wedding { Wedding }
 import ./wording { names_of }
-
-pub fn new_id(edit wedding: Wedding) -> Int {
-  wedding.next_id += 1
-  wedding.next_id - 1
-}
-
-// Finds the people with these names, each once, and adds any who are new as adults.
-pub fn find_or_add_people(edit wedding: Wedding, names: [Text]) -> List<PersonId> {
-  var ids = List<PersonId>()
-  for typed in names {
-    name = unicode.trim(typed)
-    if name.is_empty() { continue }
-    if wedding.person_named(name) is some(known) {
-      ids.push_unique(known.id)
-    } else {
-      id = PersonId(new_id(edit wedding))
-      wedding.people.push(Person { id, name })
-      ids.push(id)
-    }
-  }
-
-  ids
-}
 
 // A portrait as it's being typed. It has names and not ids, since they may be of new guests.
 pub data PortraitDraft {
@@ -38,7 +16,7 @@ pub data PortraitDraft {
   minutes: PoseMinutes = 2,
 }
 
-pub fn draft_of_portrait(portrait: Portrait, block: BlockId, wedding: Wedding) -> PortraitDraft {
+pub fn draft_of(portrait: Portrait, block: BlockId, wedding: Wedding) -> PortraitDraft {
   names = names_of(portrait.people, wedding)
   (title, is_required) = (portrait.title, portrait.is_required)
   PortraitDraft { id: portrait.id, block, title, names, is_required, minutes: portrait.minutes }
@@ -50,20 +28,20 @@ fn portraits_in(wedding: Wedding, block: BlockId) -> edit List<Portrait>? {
 }
 
 // A portrait keeps its place in its block, and goes at the end of one that it's new to.
-pub fn save_portrait(edit wedding: Wedding, draft: PortraitDraft) {
+pub fn save(edit wedding: Wedding, draft: PortraitDraft) {
   if portraits_in(wedding, draft.block) is none { return }
-  id = draft.id else PortraitId(new_id(edit wedding))
-  people = find_or_add_people(edit wedding, draft.names)
+  id = draft.id else PortraitId(wedding.new_id())
+  people = people_edits.find_or_add(edit wedding, draft.names)
   title = unicode.trim(draft.title)
   portrait = Portrait { id, title, people, is_required: draft.is_required, minutes: draft.minutes }
 
   position = portraits_in(wedding, draft.block)?.find_where(other => other.id == id)
-  remove_portrait(edit wedding, id)
+  remove(edit wedding, id)
   edit list = portraits_in(edit wedding, draft.block) else return
   list.insert(position else list.size, portrait)
 }
 
-pub fn remove_portrait(edit wedding: Wedding, id: PortraitId) {
+pub fn remove(edit wedding: Wedding, id: PortraitId) {
   for edit block in wedding.blocks {
     if edit block.content is :portraits(list, _) { list.retain(portrait => portrait.id != id) }
   }

@@ -1,0 +1,60 @@
+// Adds, renames and removes people. Portraits are entered by name, so no two people can share one.
+import unicode
+import ./blocks { Person, PersonId, Role }
+import ./wedding { Wedding }
+
+pub type NameRefusal = blank | taken
+
+fn checked_name(typed: Str, owner: PersonId?, wedding: Wedding) -> Text {
+  name = unicode.trim(typed)
+  if name.is_empty() { fail NameRefusal.blank }
+  if wedding.person_named(name) is some(other) and other.id != owner { fail NameRefusal.taken }
+  name
+}
+
+pub fn add(edit wedding: Wedding, typed: Str, role: Role) {
+  name = checked_name(typed, none, wedding)
+  id = PersonId(wedding.new_id())
+  wedding.people.push(Person { id, name, role })
+}
+
+pub fn rename(edit wedding: Wedding, id: PersonId, typed: Str) {
+  name = checked_name(typed, id, wedding)
+  if edit wedding.person(id) is some(person) { person.name = name }
+}
+
+pub fn set_role(edit wedding: Wedding, id: PersonId, role: Role) {
+  if edit wedding.person(id) is some(person) { person.role = role }
+}
+
+// Their portraits stay on the list, even one that's left empty, so that none goes unnoticed.
+pub fn remove(edit wedding: Wedding, id: PersonId) {
+  wedding.people.retain(person => person.id != id)
+  for edit block in wedding.blocks {
+    match edit block.content {
+      :event(_) => {}
+      :coverage(_, people) => people.retain(other => other != id)
+      :portraits(list, _) => for edit portrait in list {
+        portrait.people.retain(other => other != id)
+      }
+    }
+  }
+}
+
+// Finds the people with these names, each once, and adds any who are new as adults.
+pub fn find_or_add(edit wedding: Wedding, names: [Text]) -> List<PersonId> {
+  var ids = List<PersonId>()
+  for typed in names {
+    name = unicode.trim(typed)
+    if name.is_empty() { continue }
+    if wedding.person_named(name) is some(known) {
+      ids.push_unique(known.id)
+    } else {
+      id = PersonId(wedding.new_id())
+      wedding.people.push(Person { id, name })
+      ids.push(id)
+    }
+  }
+
+  ids
+}
