@@ -11,6 +11,7 @@ import ./views/finding_list { FindingList }
 import ./views/masthead { Masthead }
 import ./views/portrait_dialog { PortraitDialog }
 import ./views/timeline { Timeline }
+import ./views/wedding_dialog { WeddingDialog }
 import ./views/what_if { WhatIf }
 
 type Command = undo | redo
@@ -48,6 +49,7 @@ view Editor() {
   editor = editing.editor else return
 
   match editor {
+    :wedding => <WeddingDialog initial={store.wedding} on.close={editing.close()}/>
     :block(draft) => <BlockDialog initial={draft} on.close={editing.close()}/>
     :portrait(draft) => <PortraitDialog initial={draft} on.close={editing.close()}/>
   }

@@ -4,7 +4,7 @@ import ../rules/blocks { Block, BlockId, Portrait }
 import ../rules/portrait_edits { PortraitDraft }
 import ./store
 
-pub type Editor = portrait(PortraitDraft) | block(BlockDraft)
+pub type Editor = portrait(PortraitDraft) | block(BlockDraft) | wedding
 
 pub var editor: Editor? = none
 
@@ -23,3 +23,5 @@ pub fn change_portrait(portrait: Portrait, block: BlockId) {
 pub fn add_block(kind: Kind) { @editor = :block(block_edits.new_draft(kind, store.wedding)) }
 
 pub fn change_block(block: Block) { @editor = :block(block_edits.draft_of(block, store.wedding)) }
+
+pub fn change_wedding() { @editor = :wedding }

@@ -1,5 +1,6 @@
 // What follows from the wedding: its sunset, its timetable and what that falls short in.
 import locale
+import time
 import ../rules/adjustment { Adjustment }
 import ../rules/blocks { BlockId }
 import ../rules/clock { show_length }
@@ -9,16 +10,16 @@ import ../rules/margins
 import ../rules/planner
 import ../rules/scale { scale_for }
 import ../rules/sun
+import ../rules/towns { Town }
 import ../rules/wedding { Wedding }
 import ../rules/wording { block_title }
 import ./store
 
 // The clocks go forward or back at night, so their offset at midday holds for the evening.
-pub fn sunset_in_town(wedding: Wedding) -> Int {
-  town = wedding.town
-  in_utc = sun.sunset_in_utc(wedding.date, town.latitude, town.longitude)
+pub fn sunset_in(town: Town, date: time.Date) -> Int {
+  in_utc = sun.sunset_in_utc(date, town.latitude, town.longitude)
     else panic("the sun sets every day in these towns")
-  midday = wedding.date.start_of_day() + 1m * (in_utc - 5 * 60)
+  midday = date.start_of_day() + 1m * (in_utc - 5 * 60)
   offset = locale.utc_offset(midday, town.zone) else panic("a browser knows these towns' zones")
   in_utc + offset.ms() / 60_000
 }
@@ -26,7 +27,7 @@ pub fn sunset_in_town(wedding: Wedding) -> Int {
 pub live sunset: Int = if store.wedding.typed_sunset is some(typed) {
   typed
 } else {
-  sunset_in_town(store.wedding)
+  sunset_in(store.wedding.town, store.wedding.date)
 }
 
 // The day as it's saved. Finding the running order is slow, so delays and drags are laid over this.

@@ -1,6 +1,7 @@
 // The wedding's name, and the buttons that act on all of it.
 import icons { Icon }
 import locale
+import ../state/editing
 import ../state/store
 
 pub view Masthead() {
@@ -28,6 +29,9 @@ pub view Masthead() {
         on.click={store.redo()}
       >
         <Icon name={icons.redo_2}/>
+      </button>
+      <button on.click={editing.change_wedding()}>
+        <Icon name={icons.calendar_clock}/>"Date and hours"
       </button>
     </div>
   </header>

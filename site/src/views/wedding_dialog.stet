@@ -1,0 +1,111 @@
+// The wedding's name and date, its sunset, and who is booked for which hours.
+import time
+import widgets/dialog { AlertDialog }
+import ../rules/clock
+import ../rules/towns { Town }
+import ../rules/wedding { Photographer, Wedding }
+import ../state/planning
+import ../state/store
+
+data PhotographerDraft { name: Text, from: time.TimeOfDay?, until: time.TimeOfDay? }
+
+fn draft_of(photographer: Photographer) -> PhotographerDraft {
+  (from, until) = (clock.reading(photographer.from), clock.reading(photographer.until))
+  PhotographerDraft { name: photographer.name, from, until }
+}
+
+// It's none unless the hours end after they begin.
+fn PhotographerDraft.finish(self, fallback_name: Str) -> Photographer? {
+  (from, until) = (clock.from_reading(try @from), clock.from_reading(try @until))
+  if from >= until { return none }
+  Photographer { name: if @name.is_blank() { fallback_name } else { @name.trim() }, from, until }
+}
+
+pub view WeddingDialog(initial: Wedding, on.close) {
+  var title = initial.title
+  var date: time.Date? = initial.date
+  var town = initial.town
+  var sunset: time.TimeOfDay? = initial.typed_sunset.map(minute => clock.reading(minute))
+  var lead = draft_of(initial.lead)
+  var second = draft_of(initial.second)
+  var has_bad_hours = false
+
+  fn save() {
+    (some(first), some(other)) = (@lead.finish("Lead"), @second.finish("Second")) else {
+      @has_bad_hours = true
+      return
+    }
+
+    (day, near, typed_sunset) =
+      (@date else return, @town, @sunset.map(it => clock.from_reading(it)))
+    name: Text = if @title.is_blank() { "The wedding" } else { @title.trim() }
+    on.close()
+    store.change(wedding => {
+      wedding = Wedding {
+        ..wedding,
+        title: name,
+        date: day,
+        town: near,
+        typed_sunset,
+        lead: first,
+        second: other,
+      }
+    })
+  }
+
+  <AlertDialog aria-label="The wedding" on.close={on.close()}>
+    <form on.submit={save()}>
+      <h2>"The wedding"</h2>
+      <div class="pair">
+        <label>"Couple" <input autofocus placeholder="Maya & Tom" value={edit @title}/></label>
+        <label>
+          "Date" <input type="date" required min="2000-01-01" max="2100-12-31" value={edit @date}/>
+        </label>
+      </div>
+      <SunsetFields date={@date} town={edit @town} typed={edit @sunset}/>
+      <PhotographerFields role="Lead photographer" draft={edit @lead}/>
+      <PhotographerFields role="Second shooter" draft={edit @second}/>
+      if @has_bad_hours {
+        <p class="alert danger" role="alert">
+          "A photographer’s hours have to end after they begin, and before 4 am."
+        </p>
+      }
+      <footer>
+        <button type="button" on.click={on.close()}>"Cancel"</button>
+        <button class="primary">"Save"</button>
+      </footer>
+    </form>
+  </AlertDialog>
+}
+
+view SunsetFields(date: time.Date?, edit town: Town, edit typed: time.TimeOfDay?) {
+  <div class="pair">
+    <label>
+      "Nearest town"
+      <select aria-label="Nearest town" value={edit @town}>
+        for choice in Town.all key choice { <option value={choice.name}>{choice.label}</option> }
+      </select>
+      if date is some(day) {
+        <small>"The sun sets there at {clock.show(planning.sunset_in(@town, day))}."</small>
+      }
+    </label>
+    <label>
+      "Sunset at the venue"
+      <input type="time" aria-label="Sunset at the venue" value={edit @typed}/>
+      <small>"Only if it’s far from town, or under a hill."</small>
+    </label>
+  </div>
+}
+
+view PhotographerFields(role: Str, edit draft: PhotographerDraft) {
+  <div class="pair">
+    <label>{role} <input value={edit @draft.name}/></label>
+    <label>
+      "Booked from"
+      <input type="time" required aria-label="{role} booked from" value={edit @draft.from}/>
+    </label>
+    <label>
+      "Until" <input type="time" required aria-label="{role} until" value={edit @draft.until}/>
+    </label>
+  </div>
+}
