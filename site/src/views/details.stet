@@ -3,12 +3,14 @@ import widgets/tabs { Panel, Tabs }
 import ../state/planning
 import ./call_times { CallTimes }
 import ./people_list { PeopleList }
+import ./place_list { PlaceList }
 import ./portrait_block { PortraitBlocks }
 
 pub table Tab | label: Str {
   portraits   | "Portraits"
   call_times  | "Call times"
   people      | "People"
+  places      | "Places"
 }
 
 var selected = Tab.portraits
@@ -27,8 +29,9 @@ pub view Details() {
     <DelayNotice/>
     match @selected {
       :portraits => <PortraitBlocks/>
-      :people => <PeopleList/>
       :call_times => <CallTimes/>
+      :people => <PeopleList/>
+      :places => <PlaceList/>
     }
   </Panel>
 }
