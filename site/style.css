@@ -47,3 +47,12 @@ h2 { font: 500 1.35rem var(--font-heading); }
 dialog { width: min(34rem, 100vw - 1.5rem); max-width: none; }
 .pair { display: grid; grid-template-columns: repeat(auto-fit, minmax(9rem, 1fr)); align-items: start; gap: 0.75rem; }
 footer .apart { margin-right: auto; }
+
+/* A printout has the open tab, under the list of what's been left out. */
+@media print {
+  html, body { background: none; }
+  main, .board { display: block; padding: 0; }
+  .board > section, .what-if, .all-clear, header .row, .panel button:not(th *), .panel input { display: none !important; }
+  .board > aside { display: block; contain: none; min-height: 0; overflow: visible; }
+  .paper { padding: 0.5rem 0; border: 0; }
+}

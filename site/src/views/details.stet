@@ -1,14 +1,17 @@
 // The tabs below the timeline.
+import icons { Icon }
 import widgets/tabs { Panel, Tabs }
 import ../state/planning
 import ./call_times { CallTimes }
 import ./people_list { PeopleList }
 import ./place_list { PlaceList }
 import ./portrait_block { PortraitBlocks }
+import ./run_sheet { RunSheets }
 
 pub table Tab | label: Str {
   portraits   | "Portraits"
   call_times  | "Call times"
+  run_sheets  | "Run sheets"
   people      | "People"
   places      | "Places"
 }
@@ -16,20 +19,28 @@ pub table Tab | label: Str {
 var selected = Tab.portraits
 
 pub view Details() {
-  <Tabs
-    id="details"
-    aria-label="Details"
-    items={Tab.all}
-    selected={@selected}
-    on.select={@selected = value}
-  >
-    view label(tab) { {tab.label} }
-  </Tabs>
+  <div class="tab-bar">
+    <Tabs
+      id="details"
+      aria-label="Details"
+      items={Tab.all}
+      selected={@selected}
+      on.select={@selected = value}
+    >
+      view label(tab) { {tab.label} }
+    </Tabs>
+    if @selected is :call_times | :run_sheets {
+      <button class="ghost wide-only" on.click={Window.print()}>
+        <Icon name={icons.printer}/>"Print"
+      </button>
+    }
+  </div>
   <Panel id="details" class="details">
     <DelayNotice/>
     match @selected {
       :portraits => <PortraitBlocks/>
       :call_times => <CallTimes/>
+      :run_sheets => <RunSheets/>
       :people => <PeopleList/>
       :places => <PlaceList/>
     }
