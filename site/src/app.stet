@@ -3,6 +3,7 @@
 import widgets/shortcuts
 import widgets/toasts
 import widgets/tooltips
+import ./rules/blank
 import ./state/editing
 import ./state/store
 import ./views/block_dialog { BlockDialog }
@@ -34,6 +35,11 @@ view Page() {
 
   <main on.keydown={run_shortcut(event)}>
     <Masthead/>
+    if store.is_unreadable {
+      <p class="alert danger" role="alert">
+        "The wedding that this browser had saved can’t be read, so this is the sample."
+      </p>
+    }
     <div class="board">
       <section class="paper" aria-label="Timeline"><Timeline/></section>
       <aside class="paper"><WhatIf/><FindingList/></aside>
@@ -50,6 +56,11 @@ view Editor() {
 
   match editor {
     :wedding => <WeddingDialog initial={store.wedding} on.close={editing.close()}/>
+    :new_wedding => <WeddingDialog
+      initial={blank.wedding_after(store.wedding)}
+      is_new
+      on.close={editing.close()}
+    />
     :block(draft) => <BlockDialog initial={draft} on.close={editing.close()}/>
     :portrait(draft) => <PortraitDialog initial={draft} on.close={editing.close()}/>
   }

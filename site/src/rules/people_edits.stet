@@ -58,3 +58,10 @@ pub fn find_or_add(edit wedding: Wedding, names: [Text]) -> List<PersonId> {
 
   ids
 }
+
+// Adds the two people that a title such as "Maya & Tom" names, and nobody for any other title.
+pub fn add_couple(edit wedding: Wedding) {
+  names = wedding.title.replace(" and ", "&").split('&').list().map(name => Text(name))
+  if names.size != 2 { return }
+  for id in find_or_add(edit wedding, names) { set_role(edit wedding, id, :couple) }
+}

@@ -1,10 +1,13 @@
-// The dialog that's open, if any.
+// Opens and closes the dialogs, and switches from one wedding to another.
+import widgets/toasts
 import ../rules/block_edits { BlockDraft, Kind }
 import ../rules/blocks { Block, BlockId, Portrait }
 import ../rules/portrait_edits { PortraitDraft }
+import ../rules/wedding { Wedding }
+import ./planning
 import ./store
 
-pub type Editor = portrait(PortraitDraft) | block(BlockDraft) | wedding
+pub type Editor = portrait(PortraitDraft) | block(BlockDraft) | wedding | new_wedding
 
 pub var editor: Editor? = none
 
@@ -25,3 +28,15 @@ pub fn add_block(kind: Kind) { @editor = :block(block_edits.new_draft(kind, stor
 pub fn change_block(block: Block) { @editor = :block(block_edits.draft_of(block, store.wedding)) }
 
 pub fn change_wedding() { @editor = :wedding }
+
+pub fn start_wedding() { @editor = :new_wedding }
+
+// The browser keeps one wedding at a time.
+pub fn switch_to(other: Wedding) {
+  if other != store.wedding {
+    toasts.show("{other.title} has replaced {store.wedding.title}. Undo brings it back.")
+  }
+
+  planning.end_delay()
+  store.change(saved => saved = other)
+}

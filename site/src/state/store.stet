@@ -15,6 +15,7 @@ live slot = storage.slot(
 )
 
 pub live wedding = @slot.value
+pub live is_unreadable = @slot.is_unreadable
 pub live can_undo = @history.can_undo()
 pub live can_redo = @history.can_redo()
 

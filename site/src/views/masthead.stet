@@ -3,6 +3,7 @@ import icons { Icon }
 import locale
 import ../state/editing
 import ../state/store
+import ./file_menu { FileMenu }
 
 pub view Masthead() {
   <header>
@@ -33,6 +34,8 @@ pub view Masthead() {
       <button on.click={editing.change_wedding()}>
         <Icon name={icons.calendar_clock}/>"Date and hours"
       </button>
+      <button on.click={editing.start_wedding()}><Icon name={icons.plus}/>"New wedding"</button>
+      <FileMenu/>
     </div>
   </header>
 }

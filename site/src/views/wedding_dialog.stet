@@ -2,8 +2,10 @@
 import time
 import widgets/dialog { AlertDialog }
 import ../rules/clock
+import ../rules/people_edits
 import ../rules/towns { Town }
 import ../rules/wedding { Photographer, Wedding }
+import ../state/editing
 import ../state/planning
 import ../state/store
 
@@ -21,7 +23,8 @@ fn PhotographerDraft.finish(self, fallback_name: Str) -> Photographer? {
   Photographer { name: if @name.is_blank() { fallback_name } else { @name.trim() }, from, until }
 }
 
-pub view WeddingDialog(initial: Wedding, on.close) {
+// With `is_new`, saving puts `initial` in the place of the wedding that's open.
+pub view WeddingDialog(initial: Wedding, is_new: Bool = false, on.close) {
   var title = initial.title
   var date: time.Date? = initial.date
   var town = initial.town
@@ -30,32 +33,44 @@ pub view WeddingDialog(initial: Wedding, on.close) {
   var second = draft_of(initial.second)
   var has_bad_hours = false
 
+  live heading = if is_new { "A new wedding" } else { "The wedding" }
+
+  fn entered() -> Wedding? {
+    Wedding {
+      ..if is_new { initial } else { store.wedding },
+      title: if @title.is_blank() { "The wedding" } else { @title.trim() },
+      date: try @date,
+      town: @town,
+      typed_sunset: @sunset.map(reading => clock.from_reading(reading)),
+      lead: try @lead.finish("Lead"),
+      second: try @second.finish("Second"),
+    }
+  }
+
+  // The browser has checked the other fields, so only the hours can be wrong.
   fn save() {
-    (some(first), some(other)) = (@lead.finish("Lead"), @second.finish("Second")) else {
+    var finished = entered() else {
       @has_bad_hours = true
       return
     }
 
-    (day, near, typed_sunset) =
-      (@date else return, @town, @sunset.map(it => clock.from_reading(it)))
-    name: Text = if @title.is_blank() { "The wedding" } else { @title.trim() }
     on.close()
-    store.change(wedding => {
-      wedding = Wedding {
-        ..wedding,
-        title: name,
-        date: day,
-        town: near,
-        typed_sunset,
-        lead: first,
-        second: other,
-      }
-    })
+    if is_new {
+      people_edits.add_couple(edit finished)
+      editing.switch_to(finished)
+    } else {
+      store.change(saved => saved = copy finished)
+    }
   }
 
-  <AlertDialog aria-label="The wedding" on.close={on.close()}>
+  <AlertDialog aria-label={@heading} on.close={on.close()}>
     <form on.submit={save()}>
-      <h2>"The wedding"</h2>
+      <h2>{@heading}</h2>
+      if is_new {
+        <p class="alert">
+          "This takes the place of {store.wedding.title}. To keep that too, save it to a file first."
+        </p>
+      }
       <div class="pair">
         <label>"Couple" <input autofocus placeholder="Maya & Tom" value={edit @title}/></label>
         <label>

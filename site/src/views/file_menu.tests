@@ -1,0 +1,71 @@
+import test_tabs { BrowserTab, css, open_tab }
+import ./timeline { times }
+
+with test_tabs
+
+fn start_wedding(tab: BrowserTab, couple: Str) {
+  tab.click("New wedding")
+  tab.type("Couple", couple)
+  tab.click("Save")
+}
+
+fn choose(tab: BrowserTab, item: Str) {
+  tab.click("More")
+  tab.click(item)
+}
+
+fn open(tab: BrowserTab, contents: [u8]) {
+  tab.add_file("wedding.json", "application/json", contents)
+  tab.type(css("input[type=file]"), "wedding.json")
+}
+
+test "a new wedding has the outline of a day, its couple, and no delay" {
+  tab = open_tab("/")
+  tab.type("Minutes late", "30")
+  start_wedding(tab, "Ada and Lin")
+  expect times(tab) == ["2:00–2:45 pm", "No portraits yet", "6:00–7:30 pm"]
+  tab.click("Add a portrait to Family portraits")
+  tab.click("Save")
+  tab.reload()
+  expect tab.texts(css(".portrait b")) == ["Ada, Lin"]
+}
+
+test "a new wedding that's canceled or undone leaves the old one" {
+  tab = open_tab("/")
+  tab.click("New wedding")
+  tab.click("Cancel")
+  expect tab.is_disabled("Undo")
+  start_wedding(tab, "")
+  expect tab.texts(css("h1")) == ["The wedding"]
+  tab.click("Undo")
+  expect tab.count(css(".portrait")) == 19
+}
+
+test "a wedding is saved to a file, and opened again after another" {
+  tab = open_tab("/")
+  start_wedding(tab, "Ada & Lin")
+  choose(tab, "Save to a file")
+  choose(tab, "Show the sample")
+  expect tab.texts(css("h1")) == ["Maya & Tom"]
+
+  saved = tab.downloads()[0]
+  expect saved.name == "Ada & Lin 2027-10-09.json"
+  open(tab, saved.body)
+  expect tab.texts(css("h1")) == ["Ada & Lin"]
+}
+
+test "any other file is refused" {
+  tab = open_tab("/")
+  open(tab, "[1, 2]")
+  expect tab.is_visible("That isn’t a wedding that was saved from this page.")
+  expect tab.is_disabled("Undo")
+}
+
+test "the page says so if what it had saved is damaged" {
+  tab = open_tab("/")
+  tab.store(:local, "wedding", "not a wedding")
+  tab.reload()
+  expect tab.is_visible(
+    "The wedding that this browser had saved can’t be read, so this is the sample."
+  )
+}
