@@ -10,6 +10,7 @@ import ./views/block_dialog { BlockDialog }
 import ./views/details { Details }
 import ./views/finding_list { FindingList }
 import ./views/masthead { Masthead }
+import ./views/paste_dialog { PasteDialog }
 import ./views/portrait_dialog { PortraitDialog }
 import ./views/timeline { Timeline }
 import ./views/wedding_dialog { WeddingDialog }
@@ -61,6 +62,7 @@ view Editor() {
       is_new
       on.close={editing.close()}
     />
+    :paste(block) => <PasteDialog block={block} on.close={editing.close()}/>
     :block(draft) => <BlockDialog initial={draft} on.close={editing.close()}/>
     :portrait(draft) => <PortraitDialog initial={draft} on.close={editing.close()}/>
   }

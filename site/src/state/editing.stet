@@ -7,7 +7,12 @@ import ../rules/wedding { Wedding }
 import ./planning
 import ./store
 
-pub type Editor = portrait(PortraitDraft) | block(BlockDraft) | wedding | new_wedding
+pub type Editor =
+  | portrait(PortraitDraft)
+  | block(BlockDraft)
+  | paste(BlockId)
+  | wedding
+  | new_wedding
 
 pub var editor: Editor? = none
 
@@ -22,6 +27,8 @@ pub fn add_portrait(block: BlockId) {
 pub fn change_portrait(portrait: Portrait, block: BlockId) {
   @editor = :portrait(portrait_edits.draft_of(portrait, block, store.wedding))
 }
+
+pub fn paste_into(block: BlockId) { @editor = :paste(block) }
 
 pub fn add_block(kind: Kind) { @editor = :block(block_edits.new_draft(kind, store.wedding)) }
 

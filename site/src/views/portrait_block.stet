@@ -37,6 +37,12 @@ view PortraitBlock(block: Block) {
       <div class="row">
         <OrderChoice block={block}/>
         <button
+          aria-label="Paste a list into {block.title}"
+          on.click={editing.paste_into(block.id)}
+        >
+          <Icon name={icons.clipboard_list}/>"Paste a list"
+        </button>
+        <button
           class="primary"
           aria-label="Add a portrait to {block.title}"
           on.click={editing.add_portrait(block.id)}

@@ -1,0 +1,1 @@
+textarea { min-height: 11rem; max-height: 45dvh; }

@@ -1,0 +1,61 @@
+// Adds many portraits at once, from a pasted list.
+import widgets/dialog { AlertDialog }
+import ../rules/blocks { BlockId }
+import ../rules/pasted_list { read_list }
+import ../rules/people_edits
+import ../rules/portrait_edits { PortraitDraft }
+import ../state/store
+
+const example = """
+  Couple, Mum, Dad
+  Cousins: Couple, Ann, Bo and Cy (optional)
+  """
+
+// A misspelled name would quietly become a second guest, so the new ones are shown beforehand.
+fn new_names_in(drafts: [PortraitDraft]) -> List<Text> {
+  var trial = copy store.wedding
+  _ = people_edits.find_or_add(edit trial, drafts.flat_map(draft => draft.names))
+  trial.people[store.wedding.people.size..].map(person => person.name)
+}
+
+pub view PasteDialog(block: BlockId, on.close) {
+  var text = ""
+
+  live drafts = read_list(@text, block, store.wedding)
+  live new_names = new_names_in(@drafts)
+
+  fn add() {
+    finished = copy @drafts
+    on.close()
+    store.change(wedding => {
+      for draft in finished { portrait_edits.save(edit wedding, draft) }
+    })
+  }
+
+  <AlertDialog aria-label="Paste a list" on.close={on.close()}>
+    <form on.submit={add()}>
+      <h2>"Paste a list"</h2>
+      <label>
+        "One portrait to a line"
+        <textarea
+          aria-label="One portrait to a line"
+          autofocus
+          placeholder={example}
+          value={edit @text}
+        ></textarea>
+        <small>
+          "Put commas between the names. A line may begin with a title and a colon, and end with “(optional)”."
+        </small>
+      </label>
+      if not @new_names.is_empty() {
+        <p class="alert new-names">"New guests: {@new_names.join(", ")}"</p>
+      }
+      <footer>
+        <button type="button" on.click={on.close()}>"Cancel"</button>
+        <button class="primary" disabled={@drafts.is_empty()}>
+          "Add {@drafts.size.with_noun("portrait", "portraits")}"
+        </button>
+      </footer>
+    </form>
+  </AlertDialog>
+}
