@@ -15,7 +15,8 @@ main { display: grid; grid-template-columns: minmax(0, 1fr); gap: 1rem; max-widt
 
 .paper { padding: 1rem; border: 1px solid var(--border); border-radius: 0.9rem; background: var(--card); }
 
-.panel { display: grid; grid-template-columns: minmax(0, 1fr); align-content: start; gap: 1rem; padding: 1.25rem; }
+.panel { --background: var(--card); display: grid; grid-template-columns: minmax(0, 1fr); align-content: start; gap: 1rem; padding: 1.25rem; }
+.panel > p { margin: 0; }
 .panel-header { display: flex; flex-wrap: wrap; align-items: center; justify-content: space-between; gap: 0.5rem 1rem; overflow-wrap: anywhere; }
 
 .board { display: grid; grid-template-columns: minmax(0, 1fr) 21rem; gap: 1rem; }
@@ -37,7 +38,7 @@ h2 { font: 500 1.35rem var(--font-heading); }
 
 /* A row of the timeline. */
 .lane { display: grid; grid-template-columns: var(--label-width) 1fr; }
-.lane-label { display: grid; align-content: center; padding: 0 0.5rem; line-height: 1.15; text-align: left; }
+.lane-label { display: grid; grid-template-columns: minmax(0, 1fr); align-content: center; padding: 0 0.5rem; line-height: 1.15; text-align: left; }
 .lane-label > * { overflow: hidden; text-overflow: ellipsis; white-space: nowrap; }
 .lane-label b { font-size: 0.9rem; font-weight: 600; }
 .lane-label small { color: var(--muted-foreground); font-size: 0.75rem; }
@@ -47,6 +48,22 @@ h2 { font: 500 1.35rem var(--font-heading); }
 dialog { width: min(34rem, 100vw - 1.5rem); max-width: none; }
 .pair { display: grid; grid-template-columns: repeat(auto-fit, minmax(9rem, 1fr)); align-items: start; gap: 0.75rem; }
 footer .apart { margin-right: auto; }
+
+@media screen and (max-width: 68rem) {
+  .board { grid-template-columns: minmax(0, 1fr); }
+  .board > aside { contain: none; min-height: 0; }
+}
+
+@media screen and (max-width: 44rem) {
+  main { gap: 0.75rem; padding: 0.75rem 0.6rem 3rem; }
+  .board { gap: 0.75rem; }
+  .paper { padding: 0.75rem; }
+
+  /* Each name goes above its bar, so that the whole day fits across a phone. */
+  .lane { grid-template: 1.1rem minmax(0, 1fr) / minmax(0, 1fr); }
+  .lane-label { position: relative; display: flex; align-items: baseline; gap: 0.5rem; padding: 0.15rem 0 0; }
+  .lane-label b { font-size: 0.82rem; }
+}
 
 /* A printout has the open tab, under the list of what's been left out. */
 @media print {

@@ -1,4 +1,4 @@
-import test_tabs { css, open_tab }
+import test_tabs { css, open_tab, role }
 
 with test_tabs
 
@@ -25,4 +25,26 @@ test "each photographer's lane shows their hours and their own travel" {
   expect tab.count(css(`[data-crew=lead] [data-tip="Travel, 5:25–5:45 pm"]`)) == 1
   expect tab.count(css(`[data-crew=second] [data-tip="Travel, 4:25–4:45 pm"]`)) == 1
   expect tab.count(css("[data-crew=second] .busy")) == 5
+}
+
+test "every tab and dialog fits a phone" {
+  tab = open_tab("/")
+  tab.resize(360, 740)
+  tab.type("Minutes late", "90")
+  for name in ["Call times", "Run sheets", "People", "Places", "Portraits"] {
+    tab.click(role(:tab, name))
+    expect not tab.overflows_horizontally(css("html"))
+  }
+
+  for opener in [
+    "Date and hours",
+    "Change First look",
+    "Change With Nani",
+    "Paste a list into Golden hour",
+  ] {
+    tab.click(opener)
+    expect not tab.overflows_horizontally(css("dialog"))
+      and tab.bounding_box(css("dialog")).width < 360.0
+    tab.click("Cancel")
+  }
 }

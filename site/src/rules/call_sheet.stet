@@ -52,7 +52,7 @@ pub fn message_for(person: Person, rows: [CallRow]) -> Text {
 
 pub fn as_csv(rows: [CallRow]) -> Text {
   var writer = csv.Writer.for_people(',')
-  writer.write_row(["Call", "Guest", "For", "Where", "First picture", "Free by"])
+  writer.write_row(["Call", "Guest", "Block", "Where", "First picture", "Free by"])
   for row in rows {
     (first_picture, released) = (clock.show(row.first_picture), clock.show(row.released))
     writer.write_row([clock.show(row.at), row.guest, row.block, row.place, first_picture, released])

@@ -46,12 +46,12 @@ fn optional(id: Int, title: Str, guests: [Guest], minutes: PoseMinutes = 2) -> P
 // These are listed as a couple would send them, and not in a good order.
 fn family_portraits() -> List<Portrait> {
   [
-    portrait(41, "Maya's parents", [:maya, :tom, :anjali, :raj]),
-    portrait(42, "Tom's parents", [:maya, :tom, :helen, :george]),
+    portrait(41, "Maya’s parents", [:maya, :tom, :anjali, :raj]),
+    portrait(42, "Tom’s parents", [:maya, :tom, :helen, :george]),
     portrait(43, "Both sets of parents", [:maya, :tom, :anjali, :raj, :helen, :george]),
     portrait(44, "Wedding party", [:maya, :tom, :priya, :zoe, :jack, :marcus]),
-    portrait(45, "Maya's family", [:maya, :tom, :anjali, :raj, :priya, :dev, :mina, :nani]),
-    portrait(46, "Tom's family", [:maya, :tom, :helen, :george, :jack, :ollie, :joe]),
+    portrait(45, "Maya’s family", [:maya, :tom, :anjali, :raj, :priya, :dev, :mina, :nani]),
+    portrait(46, "Tom’s family", [:maya, :tom, :helen, :george, :jack, :ollie, :joe]),
     optional(47, "Bridesmaids", [:maya, :priya, :zoe]),
     optional(48, "Groomsmen", [:tom, :jack, :marcus]),
     portrait(49, "With Nani", [:maya, :tom, :nani]),
@@ -117,7 +117,7 @@ pub fn wedding() -> Wedding {
     second: Photographer { name: "Sam", from: pm(1, 0), until: pm(8, 15) },
     places: [
       Place { id: hotel, name: "Priory Hotel" },
-      Place { id: church, name: "St Mary's" },
+      Place { id: church, name: "St Mary’s" },
       Place { id: barn, name: "Orchard Barn" },
     ],
     travel: Travel {

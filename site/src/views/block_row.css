@@ -35,7 +35,10 @@
 /* A line from where the block was meant to start to where it does. */
 .held-up { border-left: 2px solid var(--muted-foreground); background: repeating-linear-gradient(90deg, var(--muted-foreground) 0 3px, transparent 3px 6px) 0 50% / 100% 1px no-repeat; opacity: 0.7; }
 
-.after { display: flex; align-items: center; gap: 0.25rem; padding-left: 0.2rem; font-size: 0.75rem; font-weight: 600; white-space: nowrap; }
+/* What follows a bar slides back over it, rather than off the end of the day. */
+.after::before { content: ""; flex: 0 1 var(--bar-end); }
+.after > * { flex: none; pointer-events: auto; }
+.after { left: 0; right: 0; display: flex; align-items: center; gap: 0.25rem; pointer-events: none; font-size: 0.75rem; font-weight: 600; white-space: nowrap; }
 .after :global(svg) { width: 0.85rem; height: 0.85rem; }
 
 .delay-handle { display: none; align-items: center; padding: 0.1rem 0.2rem 0.1rem 0.4rem; border-radius: 0.3rem; background: #f6c673; color: #4a2e00; cursor: ew-resize; touch-action: none; }
@@ -46,3 +49,8 @@
 .count :global(svg) { color: var(--tone); }
 .count[data-severity="serious"] { background: var(--tone); color: var(--card); }
 .count[data-severity="serious"] :global(svg) { color: inherit; }
+
+@media (max-width: 44rem) {
+  .block-row { height: 2.7rem; }
+  .bar, .held-up, .after { top: 0.1rem; bottom: 0.1rem; }
+}

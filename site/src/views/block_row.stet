@@ -55,7 +55,7 @@ pub view BlockRow(block: Block, scale: Scale) {
         span={Scale { from: @start, until: @end }}
         scale={scale}
       />
-      <div class="after" style.left="{scale.left(@end)}%">
+      <div class="after" style.--bar-end="{scale.left(@end)}%">
         <DelayHandle block={block}/>
         <Badges block={block}/>
       </div>

@@ -9,9 +9,9 @@ import ../state/planning
 import ../state/store
 
 const columns = [
-  column("at", "Call", searchable: false),
+  column("at", "Call", width: 100, searchable: false),
   column("guest", "Guest"),
-  column("block", "For", filter: true),
+  column("block", "Block", filter: true),
   column("place", "Where"),
   column("first_picture", "First picture", searchable: false),
   column("released", "Free by", searchable: false),
@@ -70,7 +70,7 @@ view CopyButton(row: CallRow, rows: List<CallRow>) {
     skip if running
 
     var message = message_for(store.wedding.person(row.person) else return, rows)
-    if planning.delay_note is some(note) { message.add("\nThese times are for if {note}.") }
+    if planning.delay_note is some(note) { message.add("\nThese times assume that {note}.") }
     if await Clipboard.write(message) {
       toasts.show("Copied a message for {row.guest}.", kind: :success)
     } else {

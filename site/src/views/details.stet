@@ -51,7 +51,7 @@ view DelayNotice() {
   note = planning.delay_note else return
 
   <div class="alert warning delay-notice">
-    <span>"These times are for if {note}."</span>
+    <span>"These times assume that {note}."</span>
     <button class="small" on.click={planning.end_delay()}>"Back to on time"</button>
   </div>
 }

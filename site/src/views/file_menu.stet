@@ -29,11 +29,12 @@ fn save_file() {
 pub view FileMenu() {
   <FileButton
     class="ghost"
+    aria-label="Open a file"
     accept=".json"
     multiple={false}
     on.files={for file in value { open_file(file) }}
   >
-    <Icon name={icons.folder_open}/>"Open"
+    <Icon name={icons.folder_open}/><span class="wide-only">"Open"</span>
   </FileButton>
   <Menu class="ghost icon" aria-label="More">
     view label() { <Icon name={icons.ellipsis}/> }

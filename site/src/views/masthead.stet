@@ -34,7 +34,9 @@ pub view Masthead() {
       <button on.click={editing.change_wedding()}>
         <Icon name={icons.calendar_clock}/>"Date and hours"
       </button>
-      <button on.click={editing.start_wedding()}><Icon name={icons.plus}/>"New wedding"</button>
+      <button aria-label="New wedding" on.click={editing.start_wedding()}>
+        <Icon name={icons.file_plus}/><span class="wide-only">"New wedding"</span>
+      </button>
       <FileMenu/>
     </div>
   </header>

@@ -3,7 +3,7 @@ import ./timeline { times }
 
 with test_tabs
 
-const drive = "Minutes between St Mary's and Orchard Barn"
+const drive = "Minutes between St Mary’s and Orchard Barn"
 
 fn open_places() -> BrowserTab {
   tab = open_tab("/")

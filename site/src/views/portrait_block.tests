@@ -9,9 +9,9 @@ test "the family portraits are listed in running order, with their times" {
   tab = open_tab("/")
   expect tab.texts(family(".portrait time"))[..4] == ["4:30", "4:33", "4:36", "4:40"]
   expect tab.texts(family(".portrait b"))[..4]
-    == ["With Grandpa Joe", "Tom's family", "Flower girl and page boy", "With Nani"]
+    == ["With Grandpa Joe", "Tom’s family", "Flower girl and page boy", "With Nani"]
   expect tab.texts(family(".portrait small"))[0] == "Maya, Tom, Grandpa Joe"
-  expect tab.texts(family("hgroup p")) == ["4:25–5:13 pm · St Mary's · Ines"]
+  expect tab.texts(family("hgroup p")) == ["4:25–5:13 pm · St Mary’s · Ines"]
 }
 
 test "the figures compare the running order with the one that was entered" {
@@ -50,7 +50,7 @@ test "the chart has a line for each person, from their call until they're free" 
 test "the photographer can go back to the order that she entered" {
   tab = open_tab("/")
   tab.click(family(".segmented button:last-child"))
-  expect tab.texts(family(".portrait b"))[..2] == ["Maya's parents", "Tom's parents"]
+  expect tab.texts(family(".portrait b"))[..2] == ["Maya’s parents", "Tom’s parents"]
   expect tab.texts(css(".figures dd")) == ["75", "3 h 46 min", "5:17 pm", "56 min"]
   tab.click(family(".segmented button:first-child"))
   expect tab.texts(family(".portrait b"))[0] == "With Grandpa Joe"

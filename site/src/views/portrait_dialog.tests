@@ -12,7 +12,7 @@ test "a portrait is added with known and new guests, and the block grows for it"
 
   expect tab.texts(family(".portrait b")).has("Maya, Tom, Zoe, Aunt Flo")
   expect tab.count(family(".stay .name")) == 16
-  expect tab.texts(family("hgroup p")) == ["4:25–5:16 pm · St Mary's · Ines"]
+  expect tab.texts(family("hgroup p")) == ["4:25–5:16 pm · St Mary’s · Ines"]
 }
 
 test "a name that's still being typed is saved with the rest" {

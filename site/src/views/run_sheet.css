@@ -11,10 +11,10 @@ span > small { margin-left: 0.35rem; }
 .leave, .to-tick { font-size: 0.9rem; }
 .leave :global(svg) { margin-right: 0.4rem; }
 .with small { grid-column: 2; }
-.to-tick > span { position: relative; padding-left: 1.3rem; }
-.to-tick > span::before { content: ""; position: absolute; top: 0.25em; left: 0; width: 0.8rem; height: 0.8rem; border: 1px solid var(--muted-foreground); border-radius: 2px; }
 
 @media print {
   .sheets { display: block; }
+  .to-tick > span { position: relative; padding-left: 1.3rem; }
+  .to-tick > span::before { content: ""; position: absolute; top: 0.25em; left: 0; width: 0.8rem; height: 0.8rem; border: 1px solid var(--muted-foreground); border-radius: 2px; }
   .run-sheet + .run-sheet { break-before: page; }
 }

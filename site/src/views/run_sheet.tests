@@ -10,8 +10,8 @@ test "the second shooter's sheet has only their own blocks, and when to leave fo
     "With Tom, Jack, Marcus",
     "2:10 pm First look Priory Hotel, until 2:40 pm",
     "With Maya, Tom",
-    "3:15 pm Leave for St Mary's, 15 min away",
-    "3:30 pm Ceremony St Mary's, until 4:15 pm",
+    "3:15 pm Leave for St Mary’s, 15 min away",
+    "3:30 pm Ceremony St Mary’s, until 4:15 pm",
     "4:25 pm Leave for Orchard Barn, 20 min away",
     "4:45 pm Drinks reception Orchard Barn, until 5:45 pm",
     "7:00 pm Dinner Orchard Barn, until 8:15 pm",

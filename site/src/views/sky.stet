@@ -19,12 +19,11 @@ pub view Sky(scale: Scale, sunset: Int) {
     <span class="sun"></span>
     <span class="sunset-time">"Sunset {clock.show(sunset)}"</span>
   </div>
-  <div class="hours" aria-hidden="true">
+  <div class="hours" class.is-long={scale.minutes() > 14 * 60} aria-hidden="true">
     for hour in scale.hours() {
-      // A long day has room to name only every other hour.
-      if scale.minutes() <= 14 * 60 or hour % 120 == 0 {
-        <span style.left="{scale.left(hour)}%">{clock.show_hour(hour)}</span>
-      }
+      <span class.is-odd={hour % 120 != 0} style.left="{scale.left(hour)}%">
+        {clock.show_hour(hour)}
+      </span>
     }
   </div>
 }
