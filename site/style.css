@@ -38,7 +38,7 @@ h2 { font: 500 1.35rem var(--font-heading); }
 
 /* A row of the timeline. */
 .lane { display: grid; grid-template-columns: var(--label-width) 1fr; }
-.lane-label { display: grid; grid-template-columns: minmax(0, 1fr); align-content: center; padding: 0 0.5rem; line-height: 1.15; text-align: left; }
+.lane-label { display: grid; grid-template-columns: minmax(0, 1fr); align-content: center; justify-content: start; gap: 0; padding: 0 0.5rem; line-height: 1.15; text-align: left; }
 .lane-label > * { overflow: hidden; text-overflow: ellipsis; white-space: nowrap; }
 .lane-label b { font-size: 0.9rem; font-weight: 600; }
 .lane-label small { color: var(--muted-foreground); font-size: 0.75rem; }

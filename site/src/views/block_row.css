@@ -51,6 +51,6 @@
 .count[data-severity="serious"] :global(svg) { color: inherit; }
 
 @media (max-width: 44rem) {
-  .block-row { height: 2.7rem; }
+  .block-row { height: 2.9rem; padding-bottom: 0.15rem; border-bottom: 1px solid var(--border); border-radius: 0; }
   .bar, .held-up, .after { top: 0.1rem; bottom: 0.1rem; }
 }

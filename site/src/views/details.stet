@@ -1,7 +1,9 @@
 // The tabs below the timeline.
 import icons { Icon }
 import widgets/tabs { Panel, Tabs }
+import ../rules/wording { describe }
 import ../state/planning
+import ../state/store
 import ./call_times { CallTimes }
 import ./people_list { PeopleList }
 import ./place_list { PlaceList }
@@ -37,6 +39,7 @@ pub view Details() {
   </div>
   <Panel id="details" class="details">
     <DelayNotice/>
+    <RequiredNotice/>
     match @selected {
       :portraits => <PortraitBlocks/>
       :call_times => <CallTimes/>
@@ -54,4 +57,20 @@ view DelayNotice() {
     <span>"These times assume that {note}."</span>
     <button class="small" on.click={planning.end_delay()}>"Back to on time"</button>
   </div>
+}
+
+// The list beside the timeline is out of sight while portraits are being entered, so this follows
+// the photographer down the page.
+view RequiredNotice() {
+  lost = planning.findings.filter(finding => finding.problem.severity() == :serious)
+
+  if lost.is_empty() { return }
+
+  named = lost.first_items(3).map(finding => describe(finding, store.wedding))
+  others = if lost.size > named.size { ", and {lost.size - named.size} more" } else { "" }
+
+  <p class="alert danger required-notice">
+    <Icon name={icons.triangle_alert}/>
+    <span><b>"Required, but left out: "</b>"{named.join(" · ")}{others}"</span>
+  </p>
 }

@@ -107,7 +107,7 @@ view SunsetFields(date: time.Date?, edit town: Town, edit typed: time.TimeOfDay?
     <label>
       "Sunset at the venue"
       <input type="time" aria-label="Sunset at the venue" value={edit @typed}/>
-      <small>"Only if it’s far from town, or under a hill."</small>
+      <small>"Optional, if the town’s is off."</small>
     </label>
   </div>
 }
