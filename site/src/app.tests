@@ -1,3 +1,4 @@
+import random
 import test_tabs { css, open_tab, role }
 
 with test_tabs
@@ -47,4 +48,41 @@ test "every tab and dialog fits a phone" {
       and tab.bounding_box(css("dialog")).width < 360.0
     tab.click("Cancel")
   }
+}
+
+// A hundred groups from twelve families of six, of which every other group is optional.
+fn long_list() -> Text {
+  var choices = random.new(7)
+  lines = List.filled_by(100, line => {
+    family = choices.below(12)
+    names = List.filled_by(2 + choices.below(5), _ => "Guest {family}-{choices.below(6)}")
+    "Couple, {names.join(", ")}{if line % 2 == 0 { " (optional)" } else { "" }}"
+  })
+
+  lines.join("\n")
+}
+
+test "a very long list is planned, and each portrait is either timed or reported" {
+  tab = open_tab("/")
+  tab.click("Change Dinner")
+  tab.type("Starts", "21:00")
+  tab.click("Save")
+  tab.click("Paste a list into Family portraits")
+  tab.paste("One portrait to a line", long_list())
+  tab.click("Add 100 portraits")
+  tab.type("Minutes late", "20")
+
+  reported =
+    tab.count(css("[data-heading$=_dropped] li")) - tab.count(css(".findings li", text: "All of"))
+  expect reported > 0 and tab.count(css(".portrait.is-dropped")) == reported
+  expect tab.count(css(".shot")) + reported == 119
+}
+
+test "clicking and typing at random never breaks the page" {
+  set_time_limit(120s)
+  tab = open_tab("/")
+  tab.run_random_steps(80)
+  expect not tab.is_visible(
+    "The wedding that this browser had saved can’t be read, so this is the sample."
+  )
 }

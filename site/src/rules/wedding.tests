@@ -1,6 +1,11 @@
+import ./block_edits
 import ./findings
+import ./people_edits
+import ./place_edits
 import ./planner
+import ./portrait_edits
 import ./sample
+import ./wording
 
 test "the sample is saved and read back" {
   expect from_json(json.encode(sample.wedding())) == sample.wedding()
@@ -32,3 +37,76 @@ test "a file that doesn't hang together is refused" {
   expect is_refused(wedding => wedding.blocks[0].id = wedding.blocks[1].id)
   expect is_refused(wedding => wedding.next_id = 50)
 }
+
+type Name = maya | tom_in_capitals | newcomer | blank
+type Pick = Int where 0 <= it <= 3
+
+// Ids are picked from a few of the sample's and the first new ones, which may not exist yet or any
+// more, as happens when two tabs edit at once.
+type Edit =
+  | add_person(Name)
+  | rename_person(Pick, Name)
+  | remove_person(Pick)
+  | save_portrait(id: Pick?, block: Pick, names: [Name; 2])
+  | save_block(id: Pick?, kind: block_edits.Kind, place: Pick, start: clock.Minute, name: Name)
+  | remove_block(Pick)
+  | add_place
+  | remove_place(Pick)
+
+table spelled(name: Name) -> Text {
+  :maya            => "Maya"
+  :tom_in_capitals => " TOM"
+  :newcomer        => "Flo"
+  :blank           => " "
+}
+
+fn Edit.apply(self, edit wedding: Wedding) {
+  (people, places, block_ids) = ([1, 2, 3, 100], [21, 22, 100, 101], [31, 35, 37, 33])
+  match self {
+    :add_person(name) => people_edits.add(edit wedding, spelled(name), :child) catch _ {}
+    :rename_person(pick, name) => people_edits.rename(
+      edit wedding,
+      PersonId(people[pick]),
+      spelled(name),
+    ) catch _ {}
+    :remove_person(pick) => people_edits.remove(edit wedding, PersonId(people[pick]))
+    :save_portrait(id, block, names) => portrait_edits.save(
+      edit wedding,
+      portrait_edits.PortraitDraft {
+        id: id.map(pick => PortraitId(61 + pick)),
+        block: BlockId(block_ids[block]),
+        names: names.map(spelled),
+      },
+    )
+    :save_block(id, kind, place, start, name) => block_edits.save(
+      edit wedding,
+      block_edits.BlockDraft {
+        id: id.map(pick => BlockId(block_ids[pick])),
+        kind,
+        start,
+        place: PlaceId(places[place]),
+        names: [spelled(name)],
+      },
+    )
+    :remove_block(pick) => block_edits.remove(edit wedding, BlockId(block_ids[pick]))
+    :add_place => place_edits.add(edit wedding, "Lake")
+    :remove_place(pick) => place_edits.remove(edit wedding, PlaceId(places[pick]))
+  }
+}
+
+test "whatever is edited, the wedding can be read back, planned and put into words" (
+  edits: List<Edit>,
+) {
+  var wedding = sample.wedding()
+  for change in edits { change.apply(edit wedding) }
+  expect from_json(json.encode(wedding)) == wedding
+
+  // The search for an order is slow, and has its own tests.
+  day = Day { ..sample_day, blocks: wedding.blocks, travel: wedding.travel }
+  timetable = planner.plan(day)
+  found = findings.find_all(day, timetable)
+  expect found.all(finding => not wording.describe(finding, wedding).is_empty())
+  for block in wedding.blocks { _ = wording.explain(block.id, timetable, found, wedding) }
+}
+
+const sample_day = sample.wedding().day(18 * 60 + 30)

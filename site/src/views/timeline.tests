@@ -1,4 +1,4 @@
-import test_tabs { BrowserTab, css, open_tab }
+import test_tabs { BrowserTab, css, open_blank_tab, open_tab }
 
 with test_tabs
 
@@ -119,4 +119,16 @@ test "a click opens a block, but the end of a short drag doesn't" {
   expect times(tab)[5] != "4:45–5:45 pm" and tab.count(css("dialog")) == 0
   tab.click(bar("Drinks"))
   expect tab.value("Title") == "Drinks reception"
+}
+
+test "a finger drags a block on a phone" {
+  tab = open_blank_tab()
+  tab.add_touch_screen()
+  tab.resize(390, 800)
+  tab.visit("/")
+  twenty_minutes = tab.bounding_box(css("#day-track")).width / 30.0
+  tab.finger_down(bar("Tom gets ready"), 5.0, 10.0)
+  tab.finger_move(bar("Tom gets ready"), 5.0 + twenty_minutes, 10.0)
+  tab.finger_up()
+  expect times(tab)[1] == "1:20–2:10 pm" and tab.count(css("dialog")) == 0
 }
