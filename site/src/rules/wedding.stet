@@ -82,8 +82,9 @@ fn in_running_order(block: Block, people: [Person]) -> Block {
   Block { ..block, content: :portraits(ordering.running_order(list, people), false) }
 }
 
-// Whether no two things share an id, no two people share a name, and nothing refers to a person or
-// a place that isn't there. The page's own edits keep this true, but a file can hold anything.
+// Whether no two things share an id, no two people share a name, nothing refers to a person or a
+// place that isn't there, and the date is one that the sunset formulas suit. The page's own edits
+// keep this true, but a file can hold anything.
 pub fn Wedding.is_sound(self) -> Bool {
   ids = @people.map(person => Int(person.id))
     + @places.map(place => Int(place.id))
@@ -92,6 +93,7 @@ pub fn Wedding.is_sound(self) -> Bool {
 
   Set.of(ids).size == ids.size
     and ids.all(id => id < @next_id)
+    and 2000 <= @date.year <= 2100
     and @next_id < 1_000_000_000
     and Set.of(@people.map(person => unicode.name_key(person.name))).size == @people.size
     and not @places.is_empty()

@@ -36,6 +36,7 @@ test "a file that doesn't hang together is refused" {
   expect is_refused(wedding => wedding.people[0].name = "TOM")
   expect is_refused(wedding => wedding.blocks[0].id = wedding.blocks[1].id)
   expect is_refused(wedding => wedding.next_id = 50)
+  expect is_refused(wedding => wedding.date.year = 9999)
 }
 
 type Name = maya | tom_in_capitals | newcomer | blank

@@ -16,7 +16,10 @@ pub view BlockDialog(initial: BlockDraft, on.close) {
   var start: time.TimeOfDay? = clock.reading(initial.start)
   var minutes: Length? = initial.minutes
 
+  live has_lost_place = not store.wedding.places.any(place => place.id == @draft.place)
+
   fn save() {
+    if @has_lost_place { return }
     finished = BlockDraft {
       ..@draft,
       start: clock.from_reading(@start else return),
@@ -56,6 +59,9 @@ pub view BlockDialog(initial: BlockDraft, on.close) {
         <PeoplePicker label="Who has to be there" names={edit @draft.names}/>
       }
       <label><input type="checkbox" checked={edit @draft.needs_daylight}/>"Needs daylight"</label>
+      if @has_lost_place {
+        <p class="alert danger">"That place has been removed. Choose another."</p>
+      }
       <footer>
         if initial.id is not none {
           <button type="button" class="ghost danger apart" on.click={remove()}>

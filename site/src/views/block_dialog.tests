@@ -76,3 +76,30 @@ test "a new block of portraits is empty until it's given one" {
   tab.click("Save")
   expect times(tab)[4] == "4:15–4:23 pm"
 }
+
+test "a block can't be saved at a place that another tab has removed" {
+  (tab, other) = (open_tab("/"), open_tab("/"))
+  other.click("Places")
+  other.type("New place", "Lake")
+  other.click("Add")
+  tab.click("Change First look")
+  tab.type("Place", "Lake")
+  other.click("Remove Lake")
+  tab.click("Save")
+  expect tab.is_visible("That place has been removed. Choose another.")
+}
+
+test "with every block removed, the page still shows the hours and can start again" {
+  tab = open_tab("/")
+  for title in tab.texts(css(".block-row b")) {
+    tab.click("Change {title}")
+    tab.click("Remove block")
+  }
+
+  expect tab.is_visible("Add a block of portraits to the timeline, and then list its groups here.")
+  tab.click("Add a block")
+  tab.click("New block: Fixed event")
+  tab.click("Save")
+  expect times(tab) == ["12:30–1:00 pm"]
+  expect tab.texts(css(".thresholds li")) == ["Even at 2 h, the delay costs nothing"]
+}

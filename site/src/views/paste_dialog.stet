@@ -23,6 +23,7 @@ pub view PasteDialog(block: BlockId, on.close) {
 
   live drafts = read_list(@text, block, store.wedding)
   live new_names = new_names_in(@drafts)
+  live has_lost_block = store.wedding.block(block) is none
 
   fn add() {
     finished = copy @drafts
@@ -50,9 +51,10 @@ pub view PasteDialog(block: BlockId, on.close) {
       if not @new_names.is_empty() {
         <p class="alert new-names">"New guests: {@new_names.join(", ")}"</p>
       }
+      if @has_lost_block { <p class="alert danger">"This block has been removed."</p> }
       <footer>
         <button type="button" on.click={on.close()}>"Cancel"</button>
-        <button class="primary" disabled={@drafts.is_empty()}>
+        <button class="primary" disabled={@drafts.is_empty() or @has_lost_block}>
           "Add {@drafts.size.with_noun("portrait", "portraits")}"
         </button>
       </footer>

@@ -16,3 +16,12 @@ test "a pasted list shows its new guests, and is added as one step" {
   tab.click("Undo")
   expect tab.count(family(".portrait")) == 14 and tab.count(family(".stay .name")) == 15
 }
+
+test "a list stays in its dialog if another tab removes the block" {
+  (tab, other) = (open_tab("/"), open_tab("/"))
+  tab.click("Paste a list into Golden hour")
+  tab.type("One portrait to a line", "Flo")
+  other.click("Change Golden hour")
+  other.click("Remove block")
+  expect tab.is_visible("This block has been removed.") and tab.is_disabled("Add 1 portrait")
+}

@@ -12,10 +12,11 @@ pub view PortraitDialog(initial: PortraitDraft, on.close) {
 
   live heading = if initial.id is none { "Add a portrait" } else { "Change the portrait" }
   live blocks = store.wedding.blocks.filter(block => block.length() is none)
+  live has_lost_block = store.wedding.block(@draft.block) is none
 
   fn save() {
     @has_tried = true
-    if @draft.names.is_empty() { return }
+    if @draft.names.is_empty() or @has_lost_block { return }
     finished = PortraitDraft { ..@draft, minutes: @minutes else return }
     on.close()
     store.change(wedding => portrait_edits.save(edit wedding, finished))
@@ -50,6 +51,9 @@ pub view PortraitDialog(initial: PortraitDraft, on.close) {
         </label>
       </div>
       <label><input type="checkbox" checked={edit @draft.is_required}/>"Required"</label>
+      if @has_lost_block {
+        <p class="alert danger">"That block has been removed. Choose another."</p>
+      }
       <footer>
         if initial.id is not none {
           <button type="button" class="ghost danger apart" on.click={remove()}>

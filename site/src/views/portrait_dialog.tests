@@ -69,3 +69,15 @@ test "Enter picks the guest whose name begins with what was typed" {
   tab.click("Save")
   expect tab.texts(css(".portrait b")).last() == "Maya, Tom, Jack"
 }
+
+test "a portrait isn't lost when another tab removes its block while it's being entered" {
+  (tab, other) = (open_tab("/"), open_tab("/"))
+  tab.click("Add a portrait to Golden hour")
+  other.click("Change Golden hour")
+  other.click("Remove block")
+  tab.click("Save")
+  expect tab.is_visible("That block has been removed. Choose another.")
+  tab.type("Block", "Family portraits")
+  tab.click("Save")
+  expect other.count(family(".portrait")) == 15
+}

@@ -36,7 +36,7 @@ pub view WhatIf() {
 }
 
 table what_begins(harm: Severity) -> Str {
-  :fine    => "nothing is lost"
+  :fine    => "the delay costs nothing"
   :minor   => "optional pictures start to suffer"
   :warning => "daylight or time runs short"
   :serious => "something required drops out"
