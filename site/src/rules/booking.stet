@@ -53,6 +53,15 @@ pub type Booking {
   claim every shot in @shots {
     every person in shot.people { @block.needs(person) }
   }
+  // Each shot has just the people who were asked for.
+  claim every shot in @shots {
+    if @block.content is :coverage(_, people) {
+      shot.people == people and shot.portrait is none
+    } else {
+      any portrait in @block.portraits() { is_shot_of(shot, portrait) }
+    }
+  }
+  claim if @block.content is :coverage(_, _) { @shots.size == 1 }
   // No optional portrait is taken in a block that leaves out a required one.
   claim every portrait in @block.portraits() {
     if portrait.is_required and not has_portrait(@shots, portrait.id) {

@@ -59,6 +59,7 @@ pub spec fn is_true_to(timetable: Timetable, day: Day) -> Bool {
 
 fn with_only(block: Block, admitted: [PortraitId]) -> Block {
   claim is_version_of(result, block)
+  claim result.portraits().all(portrait => portrait.is_required or admitted.has(portrait.id))
 
   :portraits(list, keeps_order) = block.content else return block
   kept = list.filter(portrait => portrait.is_required or admitted.has(portrait.id))
@@ -86,6 +87,11 @@ fn turn(block: Block) -> (Int, Int) {
 
 pub fn lay_out(day: Day, admitted: [PortraitId]) -> Timetable {
   claim is_true_to(result, day)
+  claim every booking in result.bookings {
+    every portrait in booking.block.portraits() {
+      portrait.is_required or admitted.has(portrait.id)
+    }
+  }
 
   var timetable = Timetable(day.travel)
   for block in day.blocks.sorted_by(turn) {

@@ -1,6 +1,6 @@
 // The bookings of a day, in which nobody is needed in two places at once.
 import ./blocks { Block, BlockId, PortraitId, Shooter, have_someone_in_common }
-import ./booking { Booking, book }
+import ./booking { Booking, book, has_portrait }
 import ./travel { Travel }
 
 pub data Hours { from: Int, until: Int }
@@ -79,5 +79,5 @@ pub fn Timetable.booking_for(self, id: BlockId) -> read Booking? {
 }
 
 pub fn Timetable.takes(self, id: PortraitId) -> Bool {
-  @bookings.any(booking => booking.shots.any(shot => shot.portrait == id))
+  @bookings.any(booking => has_portrait(booking.shots, id))
 }
