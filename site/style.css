@@ -15,7 +15,8 @@ main { display: grid; grid-template-columns: minmax(0, 1fr); gap: 1rem; max-widt
 
 .paper { padding: 1rem; border: 1px solid var(--border); border-radius: 0.9rem; background: var(--card); }
 
-.panel { --background: var(--card); display: grid; grid-template-columns: minmax(0, 1fr); align-content: start; gap: 1rem; padding: 1.25rem; }
+.panel { display: grid; grid-template-columns: minmax(0, 1fr); align-content: start; gap: 1rem; padding: 1.25rem; }
+.panel tr:not(:hover) { --row-background: var(--card); }
 .panel > p { margin: 0; }
 .panel-header { display: flex; flex-wrap: wrap; align-items: center; justify-content: space-between; gap: 0.5rem 1rem; overflow-wrap: anywhere; }
 
@@ -69,7 +70,7 @@ footer .apart { margin-right: auto; }
 @media print {
   html, body { background: none; }
   main, .board { display: block; padding: 0; }
-  .board > section, .what-if, .all-clear, header .row, .panel button:not(th *), .panel input { display: none !important; }
+  .board > section, .what-if, .all-clear, header .row, .panel button:not(th *), .panel [type="search"] { display: none !important; }
   .board > aside { display: block; contain: none; min-height: 0; overflow: visible; }
   .paper { padding: 0.5rem 0; border: 0; }
 }

@@ -8,3 +8,5 @@ li { padding: 0.1rem 0.5rem; border-radius: 0.35rem; background: color-mix(in sr
 .all-clear :global(svg) { width: 2.25rem; height: 2.25rem; stroke-width: 1.5; }
 .all-clear h3 { font: 500 1.25rem var(--font-heading); }
 .all-clear p { color: var(--muted-foreground); font-size: 0.88rem; }
+
+@media print { li { border: 1px solid var(--tone); } }

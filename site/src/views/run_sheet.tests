@@ -27,3 +27,14 @@ test "the lead's sheet has a line to tick for each portrait that there's time fo
   tab.type("Minutes late", "90")
   expect tab.count(css(".to-tick")) == 10
 }
+
+test "a printout says what's left out and what delay it assumes" {
+  tab = open_tab("/")
+  tab.click("Run sheets")
+  tab.type("Minutes late", "90")
+  expect tab.is_visible("Minutes late")
+  tab.set_printing(true)
+  expect tab.is_visible("Required, but left out (1)") and tab.is_visible("Walking the meadow")
+  expect tab.is_visible("These times assume that Ceremony runs 1 h 30 min late.")
+  expect tab.is_visible("Ines’s day") and not tab.is_visible("Minutes late")
+}
