@@ -17,6 +17,10 @@ test "a bar is drawn at its time, on a day that runs from noon to ten" {
   tab = open_tab("/")
   ceremony = tab.attribute(css(".block-row:nth-child(7) .bar"), "style")
   expect ceremony == "left: 35%; width: 7.5%;"
+  expect tab.attribute(css(".backdrop .golden"), "style") == "left: 55%; width: 10%;"
+  expect tab.attribute(css(".backdrop .night"), "style") == "left: 65%;"
+  expect tab.attribute(css("[data-crew=second] .booked"), "style") == "left: 10%; width: 72.5%;"
+  expect tab.attribute(css(".hours span", text: "3 pm"), "style") == "left: 30%;"
 }
 
 test "each photographer's lane shows their hours and their own travel" {

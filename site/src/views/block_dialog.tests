@@ -103,3 +103,38 @@ test "with every block removed, the page still shows the hours and can start aga
   expect times(tab) == ["12:30–1:00 pm"]
   expect tab.texts(css(".thresholds li")) == ["Even at 2 h, the delay costs nothing"]
 }
+
+test "opening any block and saving it changes nothing" {
+  tab = open_tab("/")
+  for title in tab.texts(css(".block-row b")) {
+    tab.click("Change {title}")
+    tab.click("Save")
+  }
+
+  expect tab.is_disabled("Undo") and tab.count(css("dialog")) == 0
+}
+
+test "a block that's marked as needing daylight is tested against sunset" {
+  tab = open_tab("/")
+  tab.click("Change Dinner")
+  tab.click("Needs daylight")
+  tab.click("Save")
+  expect tab.texts(css(".findings li")) == ["Dinner has 1 h 15 min after sunset"]
+}
+
+test "a block that's squeezed out says what it ran into" {
+  tab = open_tab("/")
+  for (start, reason) in [
+    ("15:10", "It has to end by 3:15 pm, for Ceremony and 15 min of travel."),
+    ("21:30", "It has to end by 8:15 pm, when Sam’s hours end."),
+  ] {
+    tab.click("Change First look")
+    tab.type("Starts", start)
+    tab.click("Save")
+    expect times(tab).has("No time for it")
+    expect tab.texts(css(".findings li")) == ["All of First look"]
+    tab.click("Change First look")
+    expect tab.texts(css("dialog .explanation")) == [reason]
+    tab.click("Cancel")
+  }
+}

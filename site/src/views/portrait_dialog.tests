@@ -81,3 +81,13 @@ test "a portrait isn't lost when another tab removes its block while it's being 
   tab.click("Save")
   expect other.count(family(".portrait")) == 15
 }
+
+test "opening a portrait and saving it changes nothing" {
+  tab = open_tab("/")
+  for title in ["Maya’s family", "On the footbridge"] {
+    tab.click("Change {title}")
+    tab.click("Save")
+  }
+
+  expect tab.is_disabled("Undo") and tab.count(css("dialog")) == 0
+}

@@ -132,3 +132,13 @@ test "a finger drags a block on a phone" {
   tab.finger_up()
   expect times(tab)[1] == "1:20–2:10 pm" and tab.count(css("dialog")) == 0
 }
+
+test "a delay in a block of portraits comes between the gathering and the first picture" {
+  tab = open_tab("/")
+  tab.type("Block that runs late", "Family portraits")
+  tab.type("Minutes late", "10")
+  expect times(tab)[4] == "4:25–5:23 pm"
+  expect tab.attribute(css(".lost-time"), "style") == "left: 8.621%; width: 17.241%;"
+  expect tab.attribute(bar("Family") + " .shot:first-of-type", "style")
+    == "left: 25.862%; width: 5.172%;"
+}
