@@ -28,7 +28,7 @@ pub data BlockDraft {
 
 // A new block begins where the first event ends, which is where most of the day's pictures go.
 pub fn new_draft(kind: Kind, wedding: Wedding) -> BlockDraft {
-  first = wedding.blocks.min_by(block => (not block.is_event(), block.start))
+  first = wedding.main_block()
     else return BlockDraft { kind, start: wedding.lead.from, place: wedding.places[0].id }
   start = min(first.start + (first.length() else 0), clock.last_minute)
   BlockDraft { kind, start, place: first.place, needs_daylight: kind == :portraits }

@@ -63,6 +63,8 @@ pub data Block {
 
 pub fn Block.is_event(self) -> Bool { @content is :event(_) }
 
+pub fn Block.is_portraits(self) -> Bool { @content is :portraits(_, _) }
+
 pub fn Block.portraits(self) -> [Portrait] {
   if @content is :portraits(list, _) { list } else { [] }
 }

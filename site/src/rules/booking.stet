@@ -22,6 +22,11 @@ pub data Shot {
   end: Int,
 }
 
+// A picture that ends right at sunset has kept its daylight.
+pub fn Shot.is_dark(self, block: Block, sunset: Int) -> Bool {
+  block.needs_daylight and @end > sunset
+}
+
 pub fn has_portrait(shots: [Shot], id: PortraitId) -> Bool {
   shots.any(shot => shot.portrait == id)
 }

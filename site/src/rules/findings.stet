@@ -48,7 +48,7 @@ fn problems_in(block: Block, day: Day, timetable: Timetable) -> List<Problem> {
   var problems = dropped_portraits(block, timetable)
   if timetable.booking_for(block.id) is some(booking) {
     problems += lost_daylight(booking, day.sunset) + lost_time(booking, day)
-  } else if block.length() is not none {
+  } else if not block.is_portraits() {
     problems.push(:block_dropped)
   }
 
@@ -65,14 +65,13 @@ fn dropped_portraits(block: Block, timetable: Timetable) -> List<Problem> {
   })
 }
 
-// A picture that ends right at sunset has kept its daylight.
 fn lost_daylight(booking: Booking, sunset: Int) -> List<Problem> {
   if not booking.block.needs_daylight or booking.end <= sunset { return [] }
-  if booking.block.length() is not none {
+  if not booking.block.is_portraits() {
     return [:past_sunset(booking.end - max(sunset, booking.start))]
   }
 
-  booking.shots.filter(shot => shot.end > sunset).filter_map(shot => {
+  booking.shots.filter(shot => shot.is_dark(booking.block, sunset)).filter_map(shot => {
     id = try shot.portrait
     if shot.is_required { Problem.required_in_dark(id) } else { Problem.optional_in_dark(id) }
   })

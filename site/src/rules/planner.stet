@@ -79,7 +79,7 @@ fn is_as_good(after: Shot, before: Shot, block: Block, sunset: Int) -> Bool {
 // Once a block has lost something, the last few minutes before it aren't given to an optional
 // portrait, even if they're too few to help. On the day, they may be just enough.
 fn is_short_of_time(block: Block, timetable: Timetable) -> Bool {
-  if block.length() is not none { return timetable.booking_for(block.id) is none }
+  if not block.is_portraits() { return timetable.booking_for(block.id) is none }
   block.portraits().any(portrait => portrait.is_required and not timetable.takes(portrait.id))
 }
 

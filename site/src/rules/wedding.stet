@@ -44,6 +44,11 @@ pub fn Wedding.block(self, id: BlockId) -> edit Block? {
   @blocks.first_where(block => block.id == id)
 }
 
+// The first event, which is usually the ceremony, or else the first block of any kind.
+pub fn Wedding.main_block(self) -> read Block? {
+  @blocks.min_by(block => (not block.is_event(), block.start))
+}
+
 pub fn Wedding.person(self, id: PersonId) -> edit Person? {
   @people.first_where(person => person.id == id)
 }

@@ -41,7 +41,7 @@ pub live delay = delay_in(store.wedding, @asked_delay)
 
 fn delay_in(wedding: Wedding, asked: Delay?) -> Delay? {
   if asked is some(delay) and wedding.block(delay.block) is not none { return delay }
-  first = try wedding.blocks.min_by(block => (not block.is_event(), block.start))
+  first = try wedding.main_block()
   Delay { block: first.id, minutes: 0 }
 }
 

@@ -113,7 +113,7 @@ view Shots(booking: Booking, span: Scale) {
     <i
       class="shot"
       class.is-optional={not shot.is_required}
-      class.is-dark={booking.block.needs_daylight and shot.end > planning.sunset}
+      class.is-dark={shot.is_dark(booking.block, planning.sunset)}
       style.left="{span.left(shot.start)}%"
       style.width="{span.width(shot.end - shot.start)}%"
     ></i>

@@ -14,7 +14,7 @@ import ./portrait_list { PortraitList }
 import ./waiting_chart { WaitingChart }
 
 pub view PortraitBlocks() {
-  live blocks = planning.day.blocks.filter(block => block.length() is none)
+  live blocks = planning.day.blocks.filter(block => block.is_portraits())
 
   if @blocks.is_empty() {
     <p class="empty">"Add a block of portraits to the timeline, and then list its groups here."</p>

@@ -11,7 +11,7 @@ pub view PortraitDialog(initial: PortraitDraft, on.close) {
   var has_tried = false
 
   live heading = if initial.id is none { "Add a portrait" } else { "Change the portrait" }
-  live blocks = store.wedding.blocks.filter(block => block.length() is none)
+  live blocks = store.wedding.blocks.filter(block => block.is_portraits())
   live has_lost_block = store.wedding.block(@draft.block) is none
 
   fn save() {

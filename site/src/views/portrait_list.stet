@@ -61,7 +61,7 @@ view PortraitRow(portrait: Portrait, block: Block, shot: Shot?) {
     </div>
     if shot is none {
       <span class="badge" class.danger={portrait.is_required}>"Left out"</span>
-    } else if block.needs_daylight and shot is some(taken) and taken.end > planning.sunset {
+    } else if shot is some(taken) and taken.is_dark(block, planning.sunset) {
       <span class="badge warning"><Icon name={icons.moon}/>"After sunset"</span>
     }
     <button

@@ -54,7 +54,7 @@ view Line(stay: Stay, booking: Booking, span: Scale) {
       if not shot.people.has(stay.person.id) { continue }
       <i
         class="picture"
-        class.is-dark={booking.block.needs_daylight and shot.end > planning.sunset}
+        class.is-dark={shot.is_dark(booking.block, planning.sunset)}
         style.left="{span.left(shot.start)}%"
         style.width="{span.width(shot.end - shot.start)}%"
         data-tip="{portrait_title(id, store.wedding)}, {clock.show(shot.start)}"
