@@ -52,7 +52,9 @@ pub fn draft_of(block: Block, wedding: Wedding) -> BlockDraft {
 // A block of portraits keeps those that it has. Nothing changes if the place has gone.
 pub fn save(edit wedding: Wedding, draft: BlockDraft) {
   if not wedding.places.any(place => place.id == draft.place) { return }
-  id = draft.id else BlockId(wedding.new_id())
+
+  // If the block has gone, its id may mean something else by now.
+  id = if draft.id is some(known) and wedding.block(known) is not none { known } else { BlockId(wedding.new_id()) }
   content: Content = match draft.kind {
     :event => :event(draft.minutes)
     :coverage => :coverage(draft.minutes, people_edits.find_or_add(edit wedding, draft.names))

@@ -30,7 +30,9 @@ fn portraits_in(wedding: Wedding, block: BlockId) -> edit List<Portrait>? {
 // A portrait keeps its place in its block, and goes at the end of one that it's new to.
 pub fn save(edit wedding: Wedding, draft: PortraitDraft) {
   if portraits_in(wedding, draft.block) is none { return }
-  id = draft.id else PortraitId(wedding.new_id())
+
+  // If the portrait has gone, its id may mean something else by now.
+  id = if draft.id is some(known) and wedding.portrait(known) is not none { known } else { PortraitId(wedding.new_id()) }
   people = people_edits.find_or_add(edit wedding, draft.names)
   title = unicode.trim(draft.title)
   portrait = Portrait { id, title, people, is_required: draft.is_required, minutes: draft.minutes }

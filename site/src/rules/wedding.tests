@@ -1,3 +1,4 @@
+import ./blank
 import ./block_edits
 import ./findings
 import ./people_edits
@@ -52,6 +53,7 @@ type Edit =
   | save_block(id: Pick?, kind: block_edits.Kind, place: Pick, start: clock.Minute, name: Name)
   | remove_block(Pick)
   | add_place
+  | start_again
   | remove_place(Pick)
 
 table spelled(name: Name) -> Text {
@@ -62,7 +64,7 @@ table spelled(name: Name) -> Text {
 }
 
 fn Edit.apply(self, edit wedding: Wedding) {
-  (people, places, block_ids) = ([1, 2, 3, 100], [21, 22, 100, 101], [31, 35, 37, 33])
+  (people, places, block_ids) = ([1, 2, 3, 100], [21, 1, 100, 101], [31, 35, 37, 3])
   match self {
     :add_person(name) => people_edits.add(edit wedding, spelled(name), :child) catch _ {}
     :rename_person(pick, name) => people_edits.rename(
@@ -90,6 +92,7 @@ fn Edit.apply(self, edit wedding: Wedding) {
       },
     )
     :remove_block(pick) => block_edits.remove(edit wedding, BlockId(block_ids[pick]))
+    :start_again => wedding = blank.wedding_after(wedding)
     :add_place => place_edits.add(edit wedding, "Lake")
     :remove_place(pick) => place_edits.remove(edit wedding, PlaceId(places[pick]))
   }
@@ -111,3 +114,15 @@ test "whatever is edited, the wedding can be read back, planned and put into wor
 }
 
 const sample_day = sample.wedding().day(18 * 60 + 30)
+
+test "a draft from a wedding that has since been replaced is saved under a new id" {
+  old_wedding = sample.wedding()
+  var wedding = blank.wedding_after(old_wedding)
+  block = block_edits.draft_of(old_wedding.blocks[0], old_wedding)
+  block_edits.save(edit wedding, block_edits.BlockDraft { ..block, place: PlaceId(1) })
+  portrait_edits.save(
+    edit wedding,
+    portrait_edits.draft_of(old_wedding.portraits()[0], BlockId(3), old_wedding),
+  )
+  expect wedding.is_sound() and wedding.blocks.size == 4 and wedding.portraits().size == 1
+}
