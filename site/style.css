@@ -11,19 +11,54 @@
 }
 
 html, body { background: light-dark(#faf5ef, #171314); }
-main { display: grid; grid-template-columns: minmax(0, 1fr); gap: 1rem; max-width: 96rem; margin: auto; padding: 1rem 1.5rem 4rem; }
 
-.paper { padding: 1rem; border: 1px solid var(--border); border-radius: 0.9rem; background: var(--card); }
+main {
+  display: grid;
+  grid-template-columns: minmax(0, 1fr);
+  gap: 1rem;
+  max-width: 96rem;
+  margin: auto;
+  padding: 1rem 1.5rem 4rem;
+}
 
-.panel { display: grid; grid-template-columns: minmax(0, 1fr); align-content: start; gap: 1rem; padding: 1.25rem; }
+.paper {
+  padding: 1rem;
+  border: 1px solid var(--border);
+  border-radius: 0.9rem;
+  background: var(--card);
+}
+
+.panel {
+  display: grid;
+  grid-template-columns: minmax(0, 1fr);
+  align-content: start;
+  gap: 1rem;
+  padding: 1.25rem;
+}
+
 .panel tr:not(:hover) { --row-background: var(--card); }
 .panel > p { margin: 0; }
-.panel-header { display: flex; flex-wrap: wrap; align-items: center; justify-content: space-between; gap: 0.5rem 1rem; overflow-wrap: anywhere; }
+
+.panel-header {
+  display: flex;
+  flex-wrap: wrap;
+  align-items: center;
+  justify-content: space-between;
+  gap: 0.5rem 1rem;
+  overflow-wrap: anywhere;
+}
 
 .board { display: grid; grid-template-columns: minmax(0, 1fr) 21rem; gap: 1rem; }
 
 /* The timeline sets the height, so that the page holds still while the findings come and go. */
-.board > aside { display: flex; flex-direction: column; gap: 0.75rem; contain: size; min-height: 26rem; overflow: auto; }
+.board > aside {
+  display: flex;
+  flex-direction: column;
+  gap: 0.75rem;
+  contain: size;
+  min-height: 26rem;
+  overflow: auto;
+}
 
 h2 { font: 500 1.35rem var(--font-heading); }
 
@@ -39,7 +74,18 @@ h2 { font: 500 1.35rem var(--font-heading); }
 
 /* A row of the timeline. */
 .lane { display: grid; grid-template-columns: var(--label-width) 1fr; }
-.lane-label { display: grid; grid-template-columns: minmax(0, 1fr); align-content: center; justify-content: start; gap: 0; padding: 0 0.5rem; line-height: 1.15; text-align: left; }
+
+.lane-label {
+  display: grid;
+  grid-template-columns: minmax(0, 1fr);
+  align-content: center;
+  justify-content: start;
+  gap: 0;
+  padding: 0 0.5rem;
+  line-height: 1.15;
+  text-align: left;
+}
+
 .lane-label > * { overflow: hidden; text-overflow: ellipsis; white-space: nowrap; }
 .lane-label b { font-size: 0.9rem; font-weight: 600; }
 .lane-label small { color: var(--muted-foreground); font-size: 0.75rem; }
@@ -47,7 +93,14 @@ h2 { font: 500 1.35rem var(--font-heading); }
 
 /* Forms. */
 dialog { width: min(34rem, 100vw - 1.5rem); max-width: none; }
-.pair { display: grid; grid-template-columns: repeat(auto-fit, minmax(9rem, 1fr)); align-items: start; gap: 0.75rem; }
+
+.pair {
+  display: grid;
+  grid-template-columns: repeat(auto-fit, minmax(9rem, 1fr));
+  align-items: start;
+  gap: 0.75rem;
+}
+
 footer .apart { margin-right: auto; }
 
 @media screen and (max-width: 68rem) {
@@ -62,7 +115,15 @@ footer .apart { margin-right: auto; }
 
   /* Each name goes above its bar, so that the whole day fits across a phone. */
   .lane { grid-template: 1.1rem minmax(0, 1fr) / minmax(0, 1fr); }
-  .lane-label { position: relative; display: flex; align-items: baseline; gap: 0.5rem; padding: 0.15rem 0 0; }
+
+  .lane-label {
+    position: relative;
+    display: flex;
+    align-items: baseline;
+    gap: 0.5rem;
+    padding: 0.15rem 0 0;
+  }
+
   .lane-label b { font-size: 0.82rem; }
 }
 
@@ -70,7 +131,11 @@ footer .apart { margin-right: auto; }
 @media print {
   html, body { background: none; }
   main, .board { display: block; padding: 0; }
-  .board > section, .what-if, .all-clear, header .row, .panel button:not(th *), .panel [type="search"] { display: none !important; }
+
+  .board > section, .what-if, .all-clear, header .row, .panel button:not(th *), .panel [type="search"] {
+    display: none !important;
+  }
+
   .board > aside { display: block; contain: none; min-height: 0; overflow: visible; }
   .paper { padding: 0.5rem 0; border: 0; }
 }

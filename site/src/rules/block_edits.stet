@@ -54,7 +54,12 @@ pub fn save(edit wedding: Wedding, draft: BlockDraft) {
   if not wedding.places.any(place => place.id == draft.place) { return }
 
   // If the block has gone, its id may mean something else by now.
-  id = if draft.id is some(known) and wedding.block(known) is not none { known } else { BlockId(wedding.new_id()) }
+  id = if draft.id is some(known) and wedding.block(known) is not none {
+    known
+  } else {
+    BlockId(wedding.new_id())
+  }
+
   content: Content = match draft.kind {
     :event => :event(draft.minutes)
     :coverage => :coverage(draft.minutes, people_edits.find_or_add(edit wedding, draft.names))

@@ -32,7 +32,12 @@ pub fn save(edit wedding: Wedding, draft: PortraitDraft) {
   if portraits_in(wedding, draft.block) is none { return }
 
   // If the portrait has gone, its id may mean something else by now.
-  id = if draft.id is some(known) and wedding.portrait(known) is not none { known } else { PortraitId(wedding.new_id()) }
+  id = if draft.id is some(known) and wedding.portrait(known) is not none {
+    known
+  } else {
+    PortraitId(wedding.new_id())
+  }
+
   people = people_edits.find_or_add(edit wedding, draft.names)
   title = unicode.trim(draft.title)
   portrait = Portrait { id, title, people, is_required: draft.is_required, minutes: draft.minutes }

@@ -9,7 +9,15 @@
 }
 
 svg { position: absolute; inset: 0; width: 100%; height: 100%; }
-path { fill: none; stroke: #fff; stroke-width: 2; stroke-dasharray: 0.1 7; stroke-linecap: round; vector-effect: non-scaling-stroke; }
+
+path {
+  fill: none;
+  stroke: #fff;
+  stroke-width: 2;
+  stroke-dasharray: 0.1 7;
+  stroke-linecap: round;
+  vector-effect: non-scaling-stroke;
+}
 
 .sun {
   position: absolute;
@@ -38,13 +46,27 @@ path { fill: none; stroke: #fff; stroke-width: 2; stroke-dasharray: 0.1 7; strok
 }
 
 .hours { position: relative; height: 1.5rem; }
-.hours span { position: absolute; top: 0.2rem; color: var(--muted-foreground); font-size: 0.75rem; white-space: nowrap; translate: -50%; }
+
+.hours span {
+  position: absolute;
+  top: 0.2rem;
+  color: var(--muted-foreground);
+  font-size: 0.75rem;
+  white-space: nowrap;
+  translate: -50%;
+}
 
 /* A long day or a narrow screen has room to name only every other hour. */
 .is-long .is-odd { display: none; }
 @container (max-width: 34rem) { .is-odd { display: none; } }
 
-.backdrop { position: absolute; inset: 0 0 0 var(--label-width); overflow: hidden; pointer-events: none; }
+.backdrop {
+  position: absolute;
+  inset: 0 0 0 var(--label-width);
+  overflow: hidden;
+  pointer-events: none;
+}
+
 .backdrop i { position: absolute; top: 0; bottom: 0; }
 .hour-line { border-left: 1px solid color-mix(in srgb, var(--border) 60%, transparent); }
 .golden { background: linear-gradient(90deg, transparent, #f5b94a30); }
