@@ -50,6 +50,7 @@ pub fn calls_for(timetable: Timetable, person: PersonId) -> List<Call> {
     }
   }
 
+  claim is_permutation(result, timetable.bookings.filter_map(booking => call_to(booking, person)))
   claim every call in result {
     any booking in timetable.bookings { is_within(call, booking, person) }
   }
