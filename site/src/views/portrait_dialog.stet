@@ -12,7 +12,7 @@ pub view PortraitDialog(initial: PortraitDraft, on.close) {
 
   live heading = if initial.id is none { "Add a portrait" } else { "Change the portrait" }
   live blocks = store.wedding.blocks.filter(block => block.is_portraits())
-  live has_lost_block = store.wedding.block(@draft.block) is none
+  live has_lost_block = not @blocks.any(block => block.id == @draft.block)
 
   fn save() {
     @has_tried = true
