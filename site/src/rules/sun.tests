@@ -6,7 +6,7 @@ fn is_near(date: Str, latitude: F64, longitude: F64, hour: Int, minute: Int) -> 
   (found - (hour * 60 + minute)).abs() <= 2
 }
 
-test "sunsets are within two minutes of the almanac's" {
+test "sunsets are within two minutes of those from NOAA's fuller formulas" {
   expect is_near("2027-06-21", 51.51, -0.13, 20, 21)  // London, 9:21 pm in summer time.
   expect is_near("2027-12-21", 51.51, -0.13, 15, 53)
   expect is_near("2027-06-21", 40.71, -74.01, 24, 31)  // New York, 8:31 pm.
