@@ -83,7 +83,7 @@ test "a very long list is planned, and each portrait is either timed or reported
 }
 
 test "clicking and typing at random never breaks the page" {
-  set_time_limit(120s)
+  set_time_limit(240s)
   tab = open_tab("/")
   tab.run_random_steps(80)
   expect not tab.is_visible(

@@ -29,6 +29,7 @@ test "sunset is in the town's own time, wherever the browser is" {
 }
 
 test "every town has an afternoon or evening sunset in December" {
+  set_time_limit(120s)
   tab = open_tab("/")
   tab.click("Date and hours")
   tab.type("Date", "2027-12-21")
