@@ -3,7 +3,7 @@ import ./timeline { times }
 
 with test_tabs
 
-fn start_wedding(tab: BrowserTab, couple: Str) {
+pub fn start_wedding(tab: BrowserTab, couple: Str) {
   tab.click("New wedding")
   tab.type("Couple", couple)
   tab.click("Save")

@@ -3,7 +3,7 @@ import ./timeline { times }
 
 with test_tabs
 
-fn save_details(tab: BrowserTab, entries: [(Str, Str)]) {
+pub fn save_details(tab: BrowserTab, entries: [(Str, Str)]) {
   tab.click("Date and hours")
   for (field, text) in entries { tab.type(field, text) }
   tab.click("Save")
