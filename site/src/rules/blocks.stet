@@ -69,6 +69,11 @@ pub fn Block.portraits(self) -> [Portrait] {
   if @content is :portraits(list, _) { list } else { [] }
 }
 
+pub fn Block.without_optional(self) -> Block {
+  :portraits(list, keeps_order) = @content else return self
+  Block { ..self, content: :portraits(list.filter(portrait => portrait.is_required), keeps_order) }
+}
+
 // The length that it was given, or none if it's sized by its portraits.
 pub fn Block.length(self) -> Length? {
   match @content {

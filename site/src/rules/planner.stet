@@ -8,7 +8,7 @@ import ./timetable { Timetable }
 // The day as it would go with no optional portraits at all.
 fn bare_day(day: Day) -> Timetable { lay_out(day, []) }
 
-spec fn takes_by(timetable: Timetable, id: PortraitId, minute: Int) -> Bool {
+pub spec fn takes_by(timetable: Timetable, id: PortraitId, minute: Int) -> Bool {
   any booking in timetable.bookings {
     any shot in booking.shots { shot.portrait == id and shot.end <= minute }
   }

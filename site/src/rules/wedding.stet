@@ -69,6 +69,10 @@ pub fn Wedding.portrait(self, id: PortraitId) -> Portrait? {
   none
 }
 
+pub fn Wedding.without_optional(self) -> Wedding {
+  Wedding { ..self, blocks: @blocks.map(block => block.without_optional()) }
+}
+
 // The day to plan, with each block's portraits in their running order.
 pub fn Wedding.day(self, sunset: Int) -> Day {
   Day {

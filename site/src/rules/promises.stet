@@ -1,0 +1,51 @@
+// What the photographer is promised about her required portraits. These start from the wedding as
+// she entered it, so they cover the ordering as well as the planning.
+import ./blocks { PortraitId }
+import ./findings { Finding, find_all }
+import ./layout { Day, Delay }
+import ./planner { plan, takes_by }
+import ./timetable { Timetable }
+import ./wedding { Wedding }
+
+// Each portrait that's taken `there` is taken `here`, and by sunset if it needs daylight and has it
+// there.
+spec fn loses_nothing(here: Timetable, there: Timetable, sunset: Int) -> Bool {
+  keeps_places = every id: PortraitId {
+    if there.takes(id) { here.takes(id) }
+  }
+
+  keeps_daylight = every booking in there.bookings {
+    every shot in booking.shots {
+      if shot.portrait is some(id) and booking.block.needs_daylight and shot.end <= sunset {
+        takes_by(here, id, sunset)
+      }
+    }
+  }
+
+  keeps_places and keeps_daylight
+}
+
+// Having optional portraits on the list never costs a required one its place or its daylight.
+pub proof fn optional_portraits_cost_nothing(wedding: Wedding, sunset: Int, delay: Delay?) {
+  claim if wedding.day(sunset) returns full
+      and wedding.without_optional().day(sunset) returns bare
+      and plan(Day { ..full, delay }) returns here
+      and plan(Day { ..bare, delay }) returns there {
+    loses_nothing(here, there, sunset)
+  }
+}
+
+// A required portrait that's left out is always listed.
+pub proof fn required_losses_are_listed(wedding: Wedding, sunset: Int, delay: Delay?) {
+  claim if wedding.day(sunset) returns day
+      and plan(Day { ..day, delay }) returns timetable
+      and find_all(Day { ..day, delay }, timetable) returns listed {
+    every block in wedding.blocks {
+      every portrait in block.portraits() {
+        if portrait.is_required and not timetable.takes(portrait.id) {
+          listed.has(Finding { block: block.id, problem: :required_dropped(portrait.id) })
+        }
+      }
+    }
+  }
+}

@@ -1,0 +1,68 @@
+import random
+import ./blocks { BlockId, Portrait }
+import ./fixtures { at, required }
+import ./portrait_edits
+import ./sample
+
+// The sample, with groups of its guests drawn in place of the family portraits. About a third of
+// them are optional.
+fn with_drawn_groups(count: Int, seed: u8) -> Wedding {
+  var wedding = sample.wedding(), choices = random.new(seed)
+  groups = List.filled_by(count, i => {
+    var guests = List.filled_by(13, number => 3 + number)
+    choices.shuffle(edit guests)
+    group = required(100 + i, [1, 2] + guests[..1 + choices.below(5)].list())
+    Portrait { ..group, is_required: choices.below(3) > 0, minutes: 1 + choices.below(4) }
+  })
+
+  wedding.blocks[4].content = :portraits(groups, false)
+  wedding
+}
+
+fn after_removing_optional(wedding: Wedding) -> Wedding {
+  var edited = copy wedding
+  for portrait in wedding.portraits() {
+    if not portrait.is_required { portrait_edits.remove(edit edited, portrait.id) }
+  }
+
+  edited
+}
+
+// The portraits that are taken, and those of them that aren't in the dark.
+fn taken_and_lit(day: Day) -> (List<PortraitId>, List<PortraitId>) {
+  var taken = List<PortraitId>(), lit = List<PortraitId>()
+  for booking in plan(day).bookings {
+    for shot in booking.shots {
+      id = shot.portrait else continue
+      taken.push(id)
+      if not shot.is_dark(booking.block, day.sunset) { lit.push(id) }
+    }
+  }
+
+  (taken, lit)
+}
+
+type GroupCount = Int where 0 <= it <= 8
+type Minutes = Int where 0 <= it <= 60
+
+test "under any delay, removing the optional portraits wins no required one a place or daylight" (
+  count: GroupCount,
+  seed: u8,
+  dinner: Minutes,
+  sunset: Minutes,
+) {
+  set_time_limit(120s)
+  var wedding = with_drawn_groups(count, seed)
+  wedding.blocks[7].start = at(17, 30) + dinner
+  expect after_removing_optional(wedding) == wedding.without_optional()
+
+  full = wedding.day(at(16, 30) + sunset)
+  bare = after_removing_optional(wedding).day(full.sunset)
+  for minutes in 0..=120 by 15 {
+    delay = Delay { block: BlockId(34), minutes }
+    (taken, lit) = taken_and_lit(Day { ..full, delay })
+    (owed, owed_light) = taken_and_lit(Day { ..bare, delay })
+    expect owed.filter(id => not taken.has(id)) == []
+    expect owed_light.filter(id => not lit.has(id)) == []
+  }
+}
