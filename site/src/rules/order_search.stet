@@ -12,35 +12,58 @@ const keeping_cost = 2
 // The page searches as people type, so the search stops after looking at this many faces.
 const budget = 2_000_000
 
+// Fitting in the optional portraits comes on top of that, and has only one start to improve.
+const fitting_budget = 300_000
+
 const most_starts = 8
+const most_turns = 8
 
 // Portraits and people are known by their positions here. An order always has the portraits from
-// `0..early_count` first.
+// `0..early_count` first, and never has those that are settled in any order but their positions'.
 type Search {
   groups: List<List<Int>>,
   roles: List<Role>,
   moves: List<List<Int>>,
   early_count: Int,
+  is_settled: List<Bool>,
   faces_seen: Int = 0,
 }
 
-// Orders the portraits with all of `early` before all of `late`.
-pub fn best_order(early: [Portrait], late: [Portrait], people: [Person]) -> List<PortraitId> {
-  portraits = early.list() + late.list()
-  var search = Search {
+fn Search.new(portraits: [Portrait], early_count: Int, people: [Person]) -> Search {
+  Search {
     groups: portraits.map(portrait => {
       portrait.people.filter_map(id => people.find_where(person => person.id == id))
     }),
     roles: people.map(person => person.role),
     moves: portraits.map(a => portraits.map(b => moves_between(a.people, b.people))),
-    early_count: early.size,
+    early_count,
+    is_settled: portraits.map(_ => false),
   }
+}
 
+// Orders the portraits with all of `early` before all of `late`.
+pub fn best_order(early: [Portrait], late: [Portrait], people: [Person]) -> List<PortraitId> {
+  portraits = early.list() + late.list()
+  var search = Search(portraits, early.size, people)
   var starts = search.starting_orders().sorted_by(order => search.cost(order))
   starts.truncate(most_starts)
-  for edit order in starts { search.improve(edit order) }
+  for edit order in starts { search.improve(edit order, budget) }
   best = starts.min_by(order => search.cost(order)) else panic("the listed order is always a start")
   best.map(position => portraits[position].id)
+}
+
+// Like `best_order`, but the required portraits stay in the order that they're given in.
+pub fn best_order_around_required(
+  early: [Portrait],
+  late: [Portrait],
+  people: [Person],
+) -> List<PortraitId> {
+  portraits = early.list() + late.list()
+  var search = Search(portraits, early.size, people)
+  search.is_settled = portraits.map(portrait => portrait.is_required)
+  var order = search.fit_around_settled()
+  search.improve(edit order, fitting_budget)
+  order.map(position => portraits[position].id)
 }
 
 fn Search.cost(self, order: [Int]) -> Int {
@@ -84,6 +107,53 @@ fn Search.chain_from(self, first: Int) -> List<Int> {
   order
 }
 
+// Begins with the settled portraits, and adds each of the others where it costs the least.
+fn Search.fit_around_settled(self) -> List<Int> {
+  all = List.filled_by(@groups.size, position => position)
+  var order = all.filter(group => @is_settled[group])
+  for group in all.filter(group => not @is_settled[group]) {
+    trials = @likely_turns(group, order).map(turn => {
+      var trial = copy order
+      trial.insert(turn, group)
+      trial
+    })
+
+    order = trials.min_by(trial => @cost(trial)) else panic("even an empty part has one turn")
+  }
+
+  order
+}
+
+// The turns in its own part of `order` at which a portrait would add the fewest comings and goings.
+fn Search.likely_turns(self, group: Int, order: [Int]) -> List<Int> {
+  border = order.count(other => other < @early_count)
+  (first, last) = if group < @early_count { (0, border) } else { (border, order.size) }
+  var turns = List.filled_by(last - first + 1, step => first + step)
+  turns.sort_by(turn => {
+    arriving = @moves_into(group, order[..turn])
+    next = order.get(turn) else return arriving
+    arriving + @moves[group][next] - @moves_into(next, order[..turn])
+  })
+
+  turns.truncate(most_turns)
+  turns
+}
+
+fn Search.moves_into(self, group: Int, before: [Int]) -> Int {
+  if before.last() is some(last) { @moves[last][group] } else { @groups[group].size }
+}
+
+fn Search.keeps_settled_order(self, run: [Int]) -> Bool {
+  var previous = -1
+  for group in run {
+    if not @is_settled[group] { continue }
+    if group < previous { return false }
+    previous = group
+  }
+
+  true
+}
+
 // A change to a run of portraits.
 type Change = reverse | first_to_end | last_to_start | first_two_to_end | last_two_to_start
 
@@ -98,17 +168,18 @@ fn Change.apply(self, edit run: [Int]) {
 }
 
 // Keeps each change that lowers the cost, until none does or the budget is spent.
-fn Search.improve(edit self, edit order: List<Int>) {
+fn Search.improve(edit self, edit order: List<Int>, most_faces: Int) {
   faces = @groups.sum(group => group.size) + @roles.size
   var lowest = @cost(order), has_improved = true
   while has_improved {
     has_improved = false
     for from in 0..order.size {
       for until in from + 2..=@part_end(from) {
-        if @faces_seen > budget { return }
+        if @faces_seen > most_faces { return }
         for change in Change.all {
           var trial = copy order
           change.apply(edit trial[from..until])
+          if not @keeps_settled_order(trial[from..until]) { continue }
           @faces_seen += faces
           cost = @cost(trial)
           if cost < lowest { (order, lowest, has_improved) = (trial, cost, true) }

@@ -45,13 +45,8 @@ fn taken_and_lit(day: Day) -> (List<PortraitId>, List<PortraitId>) {
 type GroupCount = Int where 0 <= it <= 8
 type Minutes = Int where 0 <= it <= 60
 
-test "under any delay, removing the optional portraits wins no required one a place or daylight" (
-  count: GroupCount,
-  seed: u8,
-  dinner: Minutes,
-  sunset: Minutes,
-) {
-  set_time_limit(120s)
+// Dinner and sunset are brought forward, so that the family portraits run into them.
+fn expect_no_losses(count: Int, seed: u8, dinner: Minutes, sunset: Minutes) {
   var wedding = with_drawn_groups(count, seed)
   wedding.blocks[7].start = at(17, 30) + dinner
   expect after_removing_optional(wedding) == wedding.without_optional()
@@ -65,4 +60,38 @@ test "under any delay, removing the optional portraits wins no required one a pl
     expect owed.filter(id => not taken.has(id)) == []
     expect owed_light.filter(id => not lit.has(id)) == []
   }
+}
+
+test "under any delay, removing the optional portraits wins no required one a place or daylight" (
+  count: GroupCount,
+  seed: u8,
+  dinner: Minutes,
+  sunset: Minutes,
+) {
+  set_time_limit(120s)
+  expect_no_losses(count, seed, dinner, sunset)
+}
+
+test "a delay never reorders the portraits" (count: GroupCount, seed: u8, late: Minutes) {
+  day = with_drawn_groups(count, seed).day(at(18, 30))
+  (on_time, _) = taken_and_lit(day)
+  (delayed, _) =
+    taken_and_lit(Day { ..day, delay: Delay { block: BlockId(34), minutes: 2 * late } })
+  expect delayed.filter(id => on_time.has(id)) == on_time.filter(id => delayed.has(id))
+}
+
+test "two hours late, the sample takes the same portraits as it does with no optional ones" {
+  delay = Delay { block: BlockId(34), minutes: 120 }
+  (full, bare) = (sample.wedding(), after_removing_optional(sample.wedding()))
+  expect taken_and_lit(Day { ..full.day(at(18, 30)), delay })
+    == taken_and_lit(Day { ..bare.day(at(18, 30)), delay })
+}
+
+test "a list of seven groups that once lost a required portrait to its optional ones" {
+  expect_no_losses(7, 255, 0, 0)
+}
+
+test "long lists, on which the search runs out of time, lose nothing to their optional portraits" {
+  set_time_limit(120s)
+  expect_no_losses(each(22, 45), each(1, 2), 60, 60)
 }

@@ -13,7 +13,7 @@ test "a guest has a row for each call, in order of time" {
   tab.click("Call times")
   expect calls_of(tab, "Zoe") == [
     "12:30 pm Zoe Maya gets ready Priory Hotel 12:35 pm 1:50 pm",
-    "5:00 pm Zoe Family portraits St Mary’s 5:07 pm 5:13 pm",
+    "4:55 pm Zoe Family portraits St Mary’s 5:04 pm 5:10 pm",
   ]
 }
 
@@ -25,7 +25,7 @@ test "a guest's message has all of their calls" {
   expect tab.copied() == """
     Hello Marcus! Here’s when we need you for photos:
     1:00 pm at Priory Hotel, for Tom gets ready. You’re free by 1:50 pm.
-    4:55 pm at St Mary’s, for Family portraits. You’re free by 5:10 pm.
+    5:00 pm at St Mary’s, for Family portraits. You’re free by 5:13 pm.
     """
 }
 
@@ -36,14 +36,14 @@ test "the download has every call, whatever is being searched for" {
   tab.click("Download for a spreadsheet")
   lines = tab.downloads()[0].text().lines().map(line => Text(line))
   expect lines.size == 1 + 4 + 3 + 2 + 15 + 2 + 2
-  expect lines.has("4:40 pm,Dev,Family portraits,St Mary’s,4:46 pm,4:49 pm")
+  expect lines.has("4:30 pm,Dev,Family portraits,St Mary’s,4:36 pm,4:39 pm")
 }
 
 test "calls follow a delay, and say so on the page, in a message and in a file" {
   tab = open_tab("/")
   tab.click("Call times")
   tab.type("Minutes late", "20")
-  expect calls_of(tab, "Dev") == ["4:50 pm Dev Family portraits St Mary’s 4:56 pm 4:59 pm"]
+  expect calls_of(tab, "Dev") == ["4:40 pm Dev Family portraits St Mary’s 4:46 pm 4:49 pm"]
   expect tab.is_visible("These times assume that Ceremony runs 20 min late.")
   tab.click("Copy a message for Dev")
   expect (tab.copied() else "").ends_with("These times assume that Ceremony runs 20 min late.")
@@ -51,7 +51,7 @@ test "calls follow a delay, and say so on the page, in a message and in a file" 
   expect tab.downloads()[0].name == "Call times if Ceremony runs 20 min late.csv"
 
   tab.click("Back to on time")
-  expect calls_of(tab, "Dev") == ["4:40 pm Dev Family portraits St Mary’s 4:46 pm 4:49 pm"]
+  expect calls_of(tab, "Dev") == ["4:30 pm Dev Family portraits St Mary’s 4:36 pm 4:39 pm"]
 }
 
 test "a guest who's left in no picture is named below the table" {

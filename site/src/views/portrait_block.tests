@@ -7,18 +7,18 @@ pub fn family(selector: Str) -> Text { css(`section[aria-label="Family portraits
 
 test "the family portraits are listed in running order, with their times" {
   tab = open_tab("/")
-  expect tab.texts(family(".portrait time"))[..4] == ["4:30", "4:33", "4:36", "4:40"]
+  expect tab.texts(family(".portrait time"))[..5] == ["4:30", "4:33", "4:36", "4:39", "4:43"]
   expect tab.texts(family(".portrait b"))[..4]
-    == ["With Grandpa Joe", "Tom’s family", "Flower girl and page boy", "With Nani"]
-  expect tab.texts(family(".portrait small"))[0] == "Maya, Tom, Grandpa Joe"
+    == ["With Nani", "Four generations", "Maya’s family", "Flower girl and page boy"]
+  expect tab.texts(family(".portrait small"))[0] == "Maya, Tom, Nani"
   expect tab.texts(family("hgroup p")) == ["4:25–5:13 pm · St Mary’s · Ines"]
 }
 
 test "the figures compare the running order with the one that was entered" {
   tab = open_tab("/")
   expect tab.texts(css(".figures dd")) == [
-    "43 75 in your order",
-    "1 h 18 min 3 h 46 min in your order",
+    "45 75 in your order",
+    "1 h 12 min 3 h 46 min in your order",
     "4:49 pm 5:17 pm in your order",
     "48 min 56 min in your order",
   ]
@@ -36,15 +36,15 @@ test "under a delay, each portrait says whether it's left out or after sunset" {
 
 test "the chart has a line for each person, from their call until they're free" {
   tab = open_tab("/")
-  expect tab.texts(family(".stay .name"))[..5] == ["Tom", "Maya", "Grandpa Joe", "Ollie", "Mina"]
+  expect tab.texts(family(".stay .name"))[..5] == ["Maya", "Tom", "Nani", "Dev", "Mina"]
   expect tab.count(family(".stay .name")) == 15
 
-  // Mina is in three portraits, from 4:36 to 4:49, in a block that runs from 4:25 to 5:13.
-  mina = family(".stay:nth-of-type(6)")
-  expect tab.texts("{mina} time") == ["4:30", "4:49"]
-  expect tab.attribute("{mina} .wait", "style") == "left: 10.417%; width: 39.583%;"
-  expect tab.attribute("{mina} .wait + .picture", "style") == "left: 22.917%; width: 8.333%;"
-  expect tab.count("{mina} .picture") == 3
+  // Ollie is in two portraits, from 4:39 to 4:49, in a block that runs from 4:25 to 5:13.
+  ollie = family(".stay:nth-of-type(7)")
+  expect tab.texts("{ollie} time") == ["4:30", "4:49"]
+  expect tab.attribute("{ollie} .wait", "style") == "left: 10.417%; width: 39.583%;"
+  expect tab.attribute("{ollie} .wait + .picture", "style") == "left: 29.167%; width: 8.333%;"
+  expect tab.count("{ollie} .picture") == 2
 }
 
 test "the photographer can go back to the order that she entered" {
@@ -53,7 +53,7 @@ test "the photographer can go back to the order that she entered" {
   expect tab.texts(family(".portrait b"))[..2] == ["Maya’s parents", "Tom’s parents"]
   expect tab.texts(css(".figures dd")) == ["75", "3 h 46 min", "5:17 pm", "56 min"]
   tab.click(family(".segmented button:first-child"))
-  expect tab.texts(family(".portrait b"))[0] == "With Grandpa Joe"
+  expect tab.texts(family(".portrait b"))[0] == "With Nani"
 }
 
 test "moving one portrait by hand leaves the others in the order that was showing" {

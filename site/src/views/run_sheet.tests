@@ -21,8 +21,8 @@ test "the second shooter's sheet has only their own blocks, and when to leave fo
 test "the lead's sheet has a line to tick for each portrait that there's time for" {
   tab = open_tab("/")
   tab.click("Run sheets")
-  expect tab.texts(css(".to-tick"))[2]
-    == "4:36 Flower girl and page boy (optional) Maya, Tom, Mina, Ollie"
+  expect tab.texts(css(".to-tick"))[3]
+    == "4:39 Flower girl and page boy (optional) Maya, Tom, Mina, Ollie"
   expect tab.count(css(".to-tick")) == 19
   tab.type("Minutes late", "90")
   expect tab.count(css(".to-tick")) == 10
