@@ -28,6 +28,10 @@ pub fn Day.delay_in(self, id: BlockId) -> Size {
   if @delay is some(delay) and delay.block == id { delay.minutes } else { 0 }
 }
 
+pub fn Day.without_optional(self) -> Day {
+  Day { ..self, blocks: @blocks.map(block => block.without_optional()) }
+}
+
 // Whether `booked` is `block` with nothing changed, apart from leaving out optional portraits.
 spec fn is_version_of(booked: Block, block: Block) -> Bool {
   if block.content is not :portraits(_, _) { return booked == block }
@@ -60,10 +64,15 @@ pub spec fn is_true_to(timetable: Timetable, day: Day) -> Bool {
 fn with_only(block: Block, admitted: [PortraitId]) -> Block {
   claim is_version_of(result, block)
   claim result.portraits().all(portrait => portrait.is_required or admitted.has(portrait.id))
+  claim if admitted.is_empty() { identical(result, block.without_optional()) }
 
   :portraits(list, keeps_order) = block.content else return block
   kept = list.filter(portrait => portrait.is_required or admitted.has(portrait.id))
   Block { ..block, content: :portraits(kept, keeps_order) }
+}
+
+fn Day.with_only(self, admitted: [PortraitId]) -> Day {
+  Day { ..self, blocks: @blocks.map(block => with_only(block, admitted)) }
 }
 
 // An event goes on whether or not the photographers are still there, so their hours don't limit it.
@@ -93,9 +102,16 @@ pub fn lay_out(day: Day, admitted: [PortraitId]) -> Timetable {
     }
   }
 
+  // With none admitted, the optional portraits leave no trace.
+  claim if admitted.is_empty() { identical(result, book_in_turn(day.without_optional())) }
+
+  book_in_turn(day.with_only(admitted))
+}
+
+pub fn book_in_turn(day: Day) -> Timetable {
   var timetable = Timetable(day.travel)
   for block in day.blocks.sorted_by(turn) {
-    timetable.add(with_only(block, admitted), day.limits(block), day.delay_in(block.id))
+    timetable.add(block, day.limits(block), day.delay_in(block.id))
   }
 
   timetable

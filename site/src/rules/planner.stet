@@ -6,7 +6,7 @@ import ./layout { Day, is_true_to, lay_out }
 import ./timetable { Timetable }
 
 // The day as it would go with no optional portraits at all.
-fn bare_day(day: Day) -> Timetable { lay_out(day, []) }
+pub fn bare_day(day: Day) -> Timetable { lay_out(day, []) }
 
 pub spec fn takes_by(timetable: Timetable, id: PortraitId, minute: Int) -> Bool {
   any booking in timetable.bookings {
@@ -17,8 +17,10 @@ pub spec fn takes_by(timetable: Timetable, id: PortraitId, minute: Int) -> Bool 
 pub fn plan(day: Day) -> Timetable {
   claim is_true_to(result, day)
 
-  // Optional portraits never cost a required one its place, or its daylight.
+  // Once the order is settled, optional portraits never cost a required one its place, or its
+  // daylight. promises.stet carries this over to the wedding as it was entered.
   spec without = bare_day(day)
+  claim bare_day(day) returns _
   claim every id: PortraitId {
     if without.takes(id) { result.takes(id) }
   }
@@ -29,6 +31,11 @@ pub fn plan(day: Day) -> Timetable {
         takes_by(result, id, day.sunset)
       }
     }
+  }
+
+  // A day that has no optional portraits is just its bare day.
+  claim if day.blocks.all(block => block.portraits().all(portrait => portrait.is_required)) {
+    identical(result, without)
   }
 
   bare = bare_day(day)

@@ -3,9 +3,9 @@
 import ./blocks { PortraitId }
 import ./findings { Finding, find_all }
 import ./layout { Day, Delay }
-import ./planner { plan, takes_by }
+import ./planner { bare_day, plan, takes_by }
 import ./timetable { Timetable }
-import ./wedding { Wedding }
+import ./wedding { Wedding, order_ignores_optional }
 
 // Each portrait that's taken `there` is taken `here`, and by sunset if it needs daylight and has it
 // there.
@@ -32,6 +32,25 @@ pub proof fn optional_portraits_cost_nothing(wedding: Wedding, sunset: Int, dela
       and plan(Day { ..full, delay }) returns here
       and plan(Day { ..bare, delay }) returns there {
     loses_nothing(here, there, sunset)
+  }
+
+  order_ignores_optional(wedding, sunset)
+  if wedding.day(sunset) returns full and wedding.without_optional().day(sunset) returns bare {
+    planning_loses_nothing(Day { ..full, delay }, Day { ..bare, delay })
+  }
+}
+
+proof fn planning_loses_nothing(full: Day, bare: Day) {
+  require identical(full.without_optional(), bare)
+  claim if plan(full) returns here and plan(bare) returns there {
+    loses_nothing(here, there, full.sunset)
+  }
+
+  if plan(full) returns _ and plan(bare) returns there {
+    prove every block in bare.blocks { block.portraits().all(portrait => portrait.is_required) }
+    prove identical(bare.without_optional(), bare)
+    prove identical(there, bare_day(bare))
+    prove identical(there, bare_day(full))
   }
 }
 
