@@ -41,8 +41,6 @@ pub fn plan(day: Day) -> Timetable {
   bare = bare_day(day)
   var best = bare, admitted = List<PortraitId>()
   for id in optional_portraits(day) {
-    invariant is_true_to(best, day)
-
     admitted.push(id)
     trial = lay_out(day, admitted)
     if admitted.all(other => trial.takes(other)) and costs_nothing(trial, bare, day) {

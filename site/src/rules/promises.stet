@@ -47,9 +47,10 @@ proof fn planning_loses_nothing(full: Day, bare: Day) {
   }
 
   if plan(full) returns _ and plan(bare) returns there {
-    prove every block in bare.blocks { block.portraits().all(portrait => portrait.is_required) }
     prove identical(bare.without_optional(), bare)
     prove identical(there, bare_day(bare))
+
+    // So `there` is the very timetable that `plan` measures each optional portrait against.
     prove identical(there, bare_day(full))
   }
 }

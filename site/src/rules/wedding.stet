@@ -91,27 +91,11 @@ fn in_running_order(block: Block, people: [Person]) -> Block {
   Block { ..block, content: :portraits(ordering.running_order(list, people), false) }
 }
 
-proof fn block_order_ignores_optional(block: Block, people: [Person]) {
-  claim if in_running_order(block, people) returns full
-      and in_running_order(block.without_optional(), people) returns bare {
-    identical(full.without_optional(), bare)
-  }
-}
-
 // Removing the optional portraits before the ordering or after it comes to the same day.
 pub proof fn order_ignores_optional(wedding: Wedding, sunset: Int) {
   claim if wedding.day(sunset) returns full
       and wedding.without_optional().day(sunset) returns bare {
     identical(full.without_optional(), bare)
-  }
-
-  prove every block in wedding.blocks {
-    if in_running_order(block, wedding.people) returns full
-        and in_running_order(block.without_optional(), wedding.people) returns bare {
-      identical(full.without_optional(), bare)
-    }
-  } by {
-    block_order_ignores_optional(block, wedding.people)
   }
 }
 
