@@ -25,6 +25,10 @@ pub table Crew.includes(self, shooter: Shooter) -> Bool {
   _       | _       => false
 }
 
+claim every crew: Crew {
+  crew.includes(:lead) == (crew != :second) and crew.includes(:second) == (crew != :lead)
+}
+
 pub type PoseMinutes = Int where 1 <= it <= 60, "A portrait takes from 1 to 60 minutes."
 
 // `minutes` is the time at the camera. Getting people in and out of the frame comes on top of that.
@@ -84,6 +88,8 @@ pub fn Block.length(self) -> Length? {
 
 // The people who are asked for by name, some of them more than once.
 pub fn Block.named_people(self) -> List<PersonId> {
+  claim every person in result { @needs(person) }
+
   match @content {
     :event(_) => []
     :coverage(_, people) => people
@@ -91,7 +97,13 @@ pub fn Block.named_people(self) -> List<PersonId> {
   }
 }
 
+// Everyone is at an event. Any other block has just the people who are named in it.
 pub fn Block.needs(self, person: PersonId) -> Bool {
+  claim result
+    == (@content is :event(_)
+      or (@content is :coverage(_, named) and named.has(person))
+      or (@content is :portraits(groups, _) and any group in groups { group.people.has(person) }))
+
   match @content {
     :event(_) => true
     :coverage(_, people) => people.has(person)
@@ -106,10 +118,12 @@ pub spec fn have_someone_in_common(a: Block, b: Block) -> Bool {
 
 // Whether some guest or photographer is in both blocks. Two events always share their guests.
 pub fn Block.shares_anyone(self, other: Block) -> Bool {
-  claim if have_someone_in_common(self, other) { result }
+  claim result == have_someone_in_common(self, other)
 
   if @crew == :both or other.crew == :both or @crew == other.crew { return true }
   if @is_event() {
+    prove if other.is_event() { @needs(PersonId(0)) and other.needs(PersonId(0)) }
+    prove if other.named_people().first() is some(first) { @needs(first) and other.needs(first) }
     return other.is_event() or not other.named_people().is_empty()
   }
 

@@ -16,18 +16,48 @@ fn Trip.joins(self, a: PlaceId, b: PlaceId) -> Bool {
 
 pub data Travel { trips: List<Trip> = [] }
 
+// Whether the trip was entered for these two places, whichever way round.
+spec fn is_between(trip: Trip, a: PlaceId, b: PlaceId) -> Bool {
+  (trip.from, trip.to) == (a, b) or (trip.from, trip.to) == (b, a)
+}
+
 // A trip takes as long in either direction.
 pub fn Travel.minutes(self, a: PlaceId, b: PlaceId) -> TripMinutes {
+  claim if a == b {
+    result == 0
+  } else if @trips.any(trip => is_between(trip, a, b)) {
+    @trips.any(trip => is_between(trip, a, b) and trip.minutes == result)
+  } else {
+    result == 10
+  }
+
   if a == b { return 0 }
   @trips.first_where(trip => trip.joins(a, b))?.minutes else untimed_trip
 }
 
+pub proof fn is_the_same_both_ways(travel: Travel, a: PlaceId, b: PlaceId) {
+  claim travel.minutes(a, b) == travel.minutes(b, a)
+}
+
 pub fn Travel.set(edit self, a: PlaceId, b: PlaceId, minutes: TripMinutes) {
+  claim if a != b { @minutes(a, b) == minutes and @minutes(b, a) == minutes }
+  claim every from: PlaceId {
+    every to: PlaceId {
+      (from, to) == (a, b) or (from, to) == (b, a) or @minutes(from, to) == old @minutes(from, to)
+    }
+  }
+
   @trips.retain(trip => not trip.joins(a, b))
   @trips.push(Trip { from: a, to: b, minutes })
 }
 
 pub fn Travel.forget(edit self, place: PlaceId) {
+  claim every from: PlaceId {
+    every to: PlaceId {
+      from == place or to == place or @minutes(from, to) == old @minutes(from, to)
+    }
+  }
+
   @trips.retain(trip => trip.from != place and trip.to != place)
 }
 
