@@ -1,6 +1,7 @@
 // What dragging a block, or nudging it with the keys, does to it.
 import ./blocks { Block, BlockId, longest_block, shortest_block }
 import ./clock
+import ./wedding { Wedding }
 
 pub const step = 5
 
@@ -11,9 +12,8 @@ pub type Change = start(Int) | length(Int)
 pub data Adjustment { block: BlockId, change: Change }
 
 // An event's time is fixed, and a block of portraits is sized by them, so some changes do nothing.
-pub fn Adjustment.apply(self, edit blocks: List<Block>) {
-  edit block = blocks.first_where(block => block.id == @block) else return
-  match @change {
+pub fn Change.apply(self, edit block: Block) {
+  match self {
     :start(minute) => if not block.is_event() {
       block.start = minute.clamp(clock.dawn, clock.last_minute)
     }
@@ -21,6 +21,12 @@ pub fn Adjustment.apply(self, edit blocks: List<Block>) {
       length = minutes.clamp(shortest_block, longest_block)
     }
   }
+}
+
+pub fn Adjustment.save(self, edit wedding: Wedding) {
+  var block: Block = wedding.block(@block) else return
+  @change.apply(edit block)
+  wedding.put_block(block)
 }
 
 expect [-3, -2, 2, 3, 62].map(snap) == [-5, 0, 0, 5, 60]

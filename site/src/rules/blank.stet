@@ -25,10 +25,10 @@ pub fn wedding_after(previous: Wedding) -> Wedding {
     content: :portraits([], false),
   }
 
-  Wedding {
-    title: "",
-    date: previous.date,
-    town: previous.town,
+  Wedding(
+    "",
+    previous.date,
+    previous.town,
     lead: Photographer { name: previous.lead.name, from: 12 * 60, until: 20 * 60 },
     second: Photographer { name: previous.second.name, from: 12 * 60, until: 20 * 60 },
     places: [Place { id: venue, name: "The venue" }],
@@ -38,5 +38,5 @@ pub fn wedding_after(previous: Wedding) -> Wedding {
       Block { ..ceremony, id: BlockId(4), title: "Dinner", start: 18 * 60, content: :event(90) },
     ],
     next_id: 5,
-  }
+  )
 }

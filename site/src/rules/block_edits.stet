@@ -69,8 +69,8 @@ pub fn save(edit wedding: Wedding, draft: BlockDraft) {
   typed = unicode.trim(draft.title)
   title = if typed.is_empty() { draft.kind.label } else { typed }
   (start, place, crew) = (draft.start, draft.place, draft.crew)
-  block = Block { id, title, start, place, crew, needs_daylight: draft.needs_daylight, content }
-  if edit wedding.block(id) is some(saved) { saved = block } else { wedding.blocks.push(block) }
+  needs_daylight = draft.needs_daylight
+  wedding.put_block(Block { id, title, start, place, crew, needs_daylight, content })
 }
 
-pub fn remove(edit wedding: Wedding, id: BlockId) { wedding.blocks.retain(block => block.id != id) }
+pub fn remove(edit wedding: Wedding, id: BlockId) { wedding.remove_block(id) }

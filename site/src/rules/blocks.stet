@@ -129,3 +129,22 @@ pub fn Block.shares_anyone(self, other: Block) -> Bool {
 
   @named_people().any(person => other.needs(person))
 }
+
+// Whether no two of the blocks share an id, and nor do any two of their portraits.
+pub spec fn has_distinct_ids(blocks: [Block]) -> Bool {
+  every i, a in blocks {
+    are_distinct(a.portraits()) and every j, b in blocks { i == j or have_no_id_in_common(a, b) }
+  }
+}
+
+pub spec fn are_distinct(portraits: [Portrait]) -> Bool {
+  every later in 0..portraits.size {
+    every earlier in 0..later { portraits[earlier].id != portraits[later].id }
+  }
+}
+
+pub spec fn have_no_id_in_common(a: Block, b: Block) -> Bool {
+  a.id != b.id and every first in a.portraits() {
+    every second in b.portraits() { first.id != second.id }
+  }
+}

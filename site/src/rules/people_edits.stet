@@ -1,6 +1,6 @@
 // Adds, renames and removes people. Portraits are entered by name, so no two people can share one.
 import unicode
-import ./blocks { Person, PersonId, Role }
+import ./blocks { Block, Person, PersonId, Role }
 import ./wedding { Wedding }
 
 pub type NameRefusal = blank | taken
@@ -30,19 +30,27 @@ pub fn set_role(edit wedding: Wedding, id: PersonId, role: Role) {
 // Their portraits stay on the list, even one that's left empty, so that none goes unnoticed.
 pub fn remove(edit wedding: Wedding, id: PersonId) {
   wedding.people.retain(person => person.id != id)
-  for edit block in wedding.blocks {
-    match edit block.content {
-      :event(_) => {}
-      :coverage(_, people) => people.retain(other => other != id)
-      :portraits(list, _) => for edit portrait in list {
-        portrait.people.retain(other => other != id)
-      }
+  for position in 0..wedding.blocks.size {
+    wedding.put_block(without_person(wedding.blocks[position], id))
+  }
+}
+
+fn without_person(take block: Block, id: PersonId) -> Block {
+  match edit block.content {
+    :event(_) => {}
+    :coverage(_, people) => people.retain(other => other != id)
+    :portraits(list, _) => for edit portrait in list {
+      portrait.people.retain(other => other != id)
     }
   }
+
+  block
 }
 
 // Finds the people with these names, each once, and adds any who are new as adults.
 pub fn find_or_add(edit wedding: Wedding, names: [Text]) -> List<PersonId> {
+  claim wedding.blocks == old wedding.blocks and wedding.next_id >= old wedding.next_id
+
   var ids = List<PersonId>()
   for typed in names {
     name = unicode.trim(typed)

@@ -1,5 +1,5 @@
 import random
-import ./blocks { BlockId, Portrait }
+import ./blocks { Block, BlockId, Portrait }
 import ./fixtures { at, required }
 import ./portrait_edits
 import ./sample
@@ -11,11 +11,11 @@ fn with_drawn_groups(count: Int, seed: u8) -> Wedding {
   groups = List.filled_by(count, i => {
     var guests = List.filled_by(13, number => 3 + number)
     choices.shuffle(edit guests)
-    group = required(100 + i, [1, 2] + guests[..1 + choices.below(5)].list())
+    group = required(wedding.new_id(), [1, 2] + guests[..1 + choices.below(5)].list())
     Portrait { ..group, is_required: choices.below(3) > 0, minutes: 1 + choices.below(4) }
   })
 
-  wedding.blocks[4].content = :portraits(groups, false)
+  wedding.put_block(Block { ..wedding.blocks[4], content: :portraits(groups, false) })
   wedding
 }
 
@@ -48,7 +48,7 @@ type Minutes = Int where 0 <= it <= 60
 // Dinner and sunset are brought forward, so that the family portraits run into them.
 fn expect_no_losses(count: Int, seed: u8, dinner: Minutes, sunset: Minutes) {
   var wedding = with_drawn_groups(count, seed)
-  wedding.blocks[7].start = at(17, 30) + dinner
+  wedding.put_block(Block { ..wedding.blocks[7], start: at(17, 30) + dinner })
   expect after_removing_optional(wedding) == wedding.without_optional()
 
   full = wedding.day(at(16, 30) + sunset)

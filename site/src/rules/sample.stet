@@ -109,10 +109,10 @@ fn blocks_of_the_day() -> List<Block> {
 }
 
 pub fn wedding() -> Wedding {
-  Wedding {
-    title: "Maya & Tom",
-    date: time.Date { year: 2027, month: 10, day: 9 },
-    town: :bath,
+  var sample = Wedding(
+    "Maya & Tom",
+    time.Date { year: 2027, month: 10, day: 9 },
+    :bath,
     lead: Photographer { name: "Ines", from: pm(12, 30), until: pm(9, 15) },
     second: Photographer { name: "Sam", from: pm(1, 0), until: pm(8, 15) },
     places: [
@@ -120,15 +120,17 @@ pub fn wedding() -> Wedding {
       Place { id: church, name: "St Mary’s" },
       Place { id: barn, name: "Orchard Barn" },
     ],
-    travel: Travel {
-      trips: [
-        Trip { from: hotel, to: church, minutes: 15 },
-        Trip { from: church, to: barn, minutes: 20 },
-        Trip { from: hotel, to: barn, minutes: 25 },
-      ],
-    },
-    people: Guest.all.map(guest => Person { id: guest.id(), name: guest.label, role: guest.role }),
     blocks: blocks_of_the_day(),
     next_id: 100,
-  }
+  )
+
+  sample.travel.trips = [
+    Trip { from: hotel, to: church, minutes: 15 },
+    Trip { from: church, to: barn, minutes: 20 },
+    Trip { from: hotel, to: barn, minutes: 25 },
+  ]
+
+  sample.people =
+    Guest.all.map(guest => Person { id: guest.id(), name: guest.label, role: guest.role })
+  sample
 }

@@ -2,7 +2,10 @@
 import json { Json }
 import time
 import unicode
-import ./blocks { Block, BlockId, Person, PersonId, Portrait, PortraitId, Shooter }
+import ./blocks {
+  Block, BlockId, Person, PersonId, Portrait, PortraitId, Shooter, has_distinct_ids,
+  have_no_id_in_common,
+}
 import ./clock { Minute }
 import ./layout { Day }
 import ./ordering
@@ -14,22 +17,48 @@ import ./travel { Place, PlaceId, Travel }
 pub data Photographer { name: Text, from: Minute, until: Minute } where from < until
 
 // The sun sets as it does in `town`, unless there's a `typed_sunset`.
-pub data Wedding {
-  title: Text,
-  date: time.Date,
-  town: Town,
-  typed_sunset: Minute? = none,
-  lead: Photographer,
-  second: Photographer,
-  places: List<Place>,
-  travel: Travel = Travel {},
-  people: List<Person> = [],
-  blocks: List<Block> = [],
+pub type Wedding {
+  pub title: Text,
+  pub date: time.Date,
+  pub town: Town,
+  pub typed_sunset: Minute? = none,
+  pub lead: Photographer,
+  pub second: Photographer,
+  pub places: List<Place>,
+  pub travel: Travel = Travel {},
+  pub people: List<Person> = [],
+  pub readonly blocks: List<Block> = [],
   // People, places, blocks and portraits all take their ids from this.
-  next_id: Int,
+  pub readonly next_id: Int,
+}
+  // Blocks and portraits are told apart by their ids, so no edit may leave two with the same one.
+  // allow(slow-guard): ordering a list compares every two of its portraits as well.
+  claim has_distinct_ids(@blocks)
+  claim has_ids_below(@blocks, @next_id)
+
+spec fn has_ids_below(blocks: [Block], limit: Int) -> Bool {
+  every block in blocks {
+    Int(block.id) < limit and every portrait in block.portraits() { Int(portrait.id) < limit }
+  }
 }
 
 pub Wedding is Json
+
+// A wedding that has no guests yet, and no timed trips.
+pub fn Wedding.new(
+  title: Str,
+  date: time.Date,
+  town: Town,
+  take lead: Photographer,
+  take second: Photographer,
+  take places: List<Place>,
+  take blocks: List<Block>,
+  next_id: Int,
+) -> Wedding {
+  proved require has_distinct_ids(blocks) and has_ids_below(blocks, next_id)
+
+  Wedding { title, date, town, lead, second, places, blocks, next_id }
+}
 
 pub fn Wedding.new_id(edit self) -> Int {
   @next_id += 1
@@ -40,9 +69,26 @@ pub fn Wedding.photographer(self, shooter: Shooter) -> edit Photographer {
   if shooter == :lead { @lead } else { @second }
 }
 
-pub fn Wedding.block(self, id: BlockId) -> edit Block? {
+pub fn Wedding.block(self, id: BlockId) -> read Block? {
   @blocks.first_where(block => block.id == id)
 }
+
+// Adds a block, or replaces the one that has its id. No other way leads to the blocks, so each edit
+// has to prove that it keeps the ids apart.
+pub fn Wedding.put_block(edit self, take block: Block) {
+  proved require has_distinct_ids([block]) and has_ids_below([block], @next_id)
+  proved require every other in @blocks {
+    other.id == block.id or have_no_id_in_common(block, other)
+  }
+
+  if @blocks.find_where(other => other.id == block.id) is some(position) {
+    @blocks[position] = block
+  } else {
+    @blocks.push(block)
+  }
+}
+
+pub fn Wedding.remove_block(edit self, id: BlockId) { @blocks.retain(block => block.id != id) }
 
 // The first event, which is usually the ceremony, or else the first block of any kind.
 pub fn Wedding.main_block(self) -> read Block? {
@@ -62,6 +108,14 @@ pub fn Wedding.portraits(self) -> List<Portrait> {
 }
 
 pub fn Wedding.portrait(self, id: PortraitId) -> Portrait? {
+  claim if result is some(found) {
+    found.id == id and any block in @blocks { block.portraits().has(found) }
+  } else {
+    every block in @blocks {
+      every portrait in block.portraits() { portrait.id != id }
+    }
+  }
+
   for block in @blocks {
     if block.portraits().first_where(portrait => portrait.id == id) is some(found) { return found }
   }

@@ -49,6 +49,13 @@ test "a file that doesn't hang together is refused" {
   expect is_refused(wedding => wedding.date.year = 9999)
 }
 
+test "a file in which two portraits share an id is refused, in one block or across two" {
+  saved = json.encode(sample.wedding())
+  expect from_json(saved.replace(`"id":42,`, `"id":55,`)) is not none
+  expect from_json(saved.replace(`"id":42,`, `"id":41,`)) is none
+  expect from_json(saved.replace(`"id":42,`, `"id":61,`)) is none
+}
+
 type Name = maya | tom_in_capitals | newcomer | blank
 type Pick = Int where 0 <= it <= 3
 

@@ -88,6 +88,4 @@ fn let_go() {
   planning.set_preview(none)
 }
 
-pub fn adjust(adjustment: Adjustment) {
-  store.change(wedding => adjustment.apply(edit wedding.blocks))
-}
+pub fn adjust(adjustment: Adjustment) { store.change(wedding => adjustment.save(edit wedding)) }

@@ -59,7 +59,11 @@ pub live day = day_with(@saved_day, @delay, @preview)
 
 fn day_with(saved: Day, delay: Delay?, preview: Adjustment?) -> Day {
   var shown = Day { ..saved, delay }
-  if preview is some(adjustment) { adjustment.apply(edit shown.blocks) }
+  adjustment = preview else return shown
+  if edit shown.blocks.first_where(block => block.id == adjustment.block) is some(block) {
+    adjustment.change.apply(edit block)
+  }
+
   shown
 }
 

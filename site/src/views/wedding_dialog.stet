@@ -36,15 +36,14 @@ pub view WeddingDialog(initial: Wedding, is_new: Bool = false, on.close) {
   live heading = if is_new { "A new wedding" } else { "The wedding" }
 
   fn entered() -> Wedding? {
-    Wedding {
-      ..if is_new { initial } else { store.wedding },
-      title: if @title.is_blank() { "The wedding" } else { @title.trim() },
-      date: try @date,
-      town: @town,
-      typed_sunset: @sunset.map(reading => clock.from_reading(reading)),
-      lead: try @lead.finish("Lead"),
-      second: try @second.finish("Second"),
-    }
+    var wedding = if is_new { initial } else { store.wedding }
+    wedding.title = if @title.is_blank() { "The wedding" } else { @title.trim() }
+    wedding.date = try @date
+    wedding.town = @town
+    wedding.typed_sunset = @sunset.map(reading => clock.from_reading(reading))
+    wedding.lead = try @lead.finish("Lead")
+    wedding.second = try @second.finish("Second")
+    wedding
   }
 
   // The browser has checked the other fields, so only the hours can be wrong.
