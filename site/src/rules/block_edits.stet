@@ -13,6 +13,14 @@ pub table Kind | label: Str    | hint: Str {
   event        | "Fixed event" | "Everyone is there, and it can’t move"
 }
 
+fn kind_of(block: Block) -> Kind {
+  match block.content {
+    :event(_) => :event
+    :coverage(_, _) => :coverage
+    :portraits(_, _) => :portraits
+  }
+}
+
 // A block as it's being typed. `minutes` and `names` only count for the kinds that have them.
 pub data BlockDraft {
   id: BlockId? = none,
@@ -51,10 +59,15 @@ pub fn draft_of(block: Block, wedding: Wedding) -> BlockDraft {
 
 // A block of portraits keeps those that it has. Nothing changes if the place has gone.
 pub fn save(edit wedding: Wedding, draft: BlockDraft) {
+  // Saving a block never loses a portrait.
+  claim every position, block in old wedding.blocks {
+    position < wedding.blocks.size and wedding.blocks[position].portraits() == block.portraits()
+  }
+
   if not wedding.places.any(place => place.id == draft.place) { return }
 
   // If the block has gone, its id may mean something else by now.
-  id = if draft.id is some(known) and wedding.block(known) is not none {
+  id = if draft.id is some(known) and wedding.block(known).map(kind_of) == draft.kind {
     known
   } else {
     BlockId(wedding.new_id())

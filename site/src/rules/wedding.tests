@@ -142,3 +142,15 @@ test "a draft from a wedding that has since been replaced is saved under a new i
   )
   expect wedding.is_sound() and wedding.blocks.size == 4 and wedding.portraits().size == 1
 }
+
+test "a draft whose id now belongs to a block of another kind doesn't overwrite that block" {
+  var wedding = sample.wedding()
+  place = wedding.places[0].id
+  drinks = block_edits.BlockDraft { id: BlockId(35), kind: :coverage, start: 17 * 60, place }
+  block_edits.save(edit wedding, drinks)
+  expect wedding.portraits().size == 19
+
+  groups = block_edits.BlockDraft { ..drinks, id: BlockId(34), kind: :portraits }
+  block_edits.save(edit wedding, groups)
+  expect wedding.blocks[..9] == sample.wedding().blocks and wedding.blocks.size == 11
+}
