@@ -13,6 +13,9 @@ pub data Adjustment { block: BlockId, change: Change }
 
 // An event's time is fixed, and a block of portraits is sized by them, so some changes do nothing.
 pub fn Change.apply(self, edit block: Block) {
+  claim if (old block).is_event() { block == old block }
+  claim block.id == (old block).id and block.portraits() == (old block).portraits()
+
   match self {
     :start(minute) => if not block.is_event() {
       block.start = minute.clamp(clock.dawn, clock.last_minute)

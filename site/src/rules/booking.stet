@@ -38,7 +38,7 @@ spec fn are_in_turn(shots: [Shot], from: Int, until: Int) -> Bool {
     }
 }
 
-spec fn is_shot_of(shot: Shot, portrait: Portrait) -> Bool {
+pub spec fn is_shot_of(shot: Shot, portrait: Portrait) -> Bool {
   shot.portrait == portrait.id
     and shot.people == portrait.people
     and shot.is_required == portrait.is_required

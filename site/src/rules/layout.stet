@@ -33,7 +33,7 @@ pub fn Day.without_optional(self) -> Day {
 }
 
 // Whether `booked` is `block` with nothing changed, apart from leaving out optional portraits.
-spec fn is_version_of(booked: Block, block: Block) -> Bool {
+pub spec fn is_version_of(booked: Block, block: Block) -> Bool {
   if block.content is not :portraits(_, _) { return booked == block }
   booked == Block { ..block, content: booked.content }
     and booked.content is :portraits(_, _)

@@ -127,8 +127,26 @@ pub fn Wedding.without_optional(self) -> Wedding {
   Wedding { ..self, blocks: @blocks.map(block => block.without_optional()) }
 }
 
+// Whether `planned` is `entered` with nothing changed but the order of its portraits, and not even
+// that if the order is the photographer's own.
+pub spec fn is_reordering_of(planned: Block, entered: Block) -> Bool {
+  if entered.content is not :portraits(_, false) { return planned == entered }
+  planned == Block { ..entered, content: planned.content }
+    and planned.is_portraits()
+    and is_permutation(planned.portraits(), entered.portraits())
+}
+
 // The day to plan, with each block's portraits in their running order.
 pub fn Wedding.day(self, sunset: Int) -> Day {
+  claim result.blocks.size == @blocks.size
+  claim every position, block in @blocks { is_reordering_of(result.blocks[position], block) }
+  claim has_distinct_ids(result.blocks)
+  claim result.travel == @travel and result.sunset == sunset and result.delay is none
+  claim every shooter: Shooter {
+    result.hours(shooter).from == @photographer(shooter).from
+      and result.hours(shooter).until == @photographer(shooter).until
+  }
+
   Day {
     blocks: @blocks.map(block => in_running_order(block, @people)),
     travel: @travel,
@@ -140,6 +158,7 @@ pub fn Wedding.day(self, sunset: Int) -> Day {
 
 fn in_running_order(block: Block, people: [Person]) -> Block {
   claim is_permutation(result.portraits(), block.portraits())
+  claim is_reordering_of(result, block)
 
   :portraits(list, false) = block.content else return block
   Block { ..block, content: :portraits(ordering.running_order(list, people), false) }

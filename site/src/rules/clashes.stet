@@ -1,0 +1,148 @@
+// Rules 1 and 2, from the wedding as it was entered: nobody is needed in two places at once, and
+// every block keeps its times. Who is in a block is spelled out afresh here, so that a slip in the
+// planner's idea of that can't hide in its claim too.
+import ./blocks { Block, PersonId, are_distinct, have_someone_in_common }
+import ./booking { Booking, has_portrait, is_shot_of }
+import ./layout { Day, Delay, is_version_of }
+import ./planner { plan }
+import ./timetable { Timetable }
+import ./wedding { Photographer, Wedding, is_reordering_of }
+
+// Whether the booking has the title, place, crew and kind that were entered for its block, and
+// photographs just the people who were asked for.
+pub spec fn is_as_entered(booking: Booking, entered: Block) -> Bool {
+  if entered.content is not :portraits(_, _) { return booking.block == entered }
+  booking.block == Block { ..entered, content: booking.block.content }
+    and booking.block.is_portraits()
+    and every shot in booking.shots {
+      any portrait in entered.portraits() { is_shot_of(shot, portrait) }
+    }
+}
+
+pub proof fn bookings_are_as_entered(wedding: Wedding, sunset: Int, delay: Delay?) {
+  claim if wedding.day(sunset) returns day and plan(Day { ..day, delay }) returns timetable {
+    every booking in timetable.bookings {
+      any entered in wedding.blocks { is_as_entered(booking, entered) }
+    }
+  }
+
+  if wedding.day(sunset) returns day and plan(Day { ..day, delay }) returns timetable {
+    prove every booking in timetable.bookings {
+      any entered in wedding.blocks { is_as_entered(booking, entered) }
+    } by {
+      trace_back(booking, day.blocks, wedding)
+    }
+  }
+}
+
+// Follows a booking back through the planning and the ordering, to the block that was entered.
+proof fn trace_back(booking: Booking, planned: [Block], wedding: Wedding) {
+  require planned.size == wedding.blocks.size
+  require every position, block in wedding.blocks { is_reordering_of(planned[position], block) }
+  require any block in planned { is_version_of(booking.block, block) }
+  claim any entered in wedding.blocks { is_as_entered(booking, entered) }
+  claim every entered in wedding.blocks {
+    if entered.id == booking.block.id {
+      is_as_entered(booking, entered) and holds_all_wanted(booking, entered)
+    }
+  }
+
+  if planned.find_where(block => is_version_of(booking.block, block)) is some(position) {
+    trace_block(booking, planned[position], wedding.blocks[position])
+  }
+}
+
+proof fn trace_block(booking: Booking, planned: Block, entered: Block) {
+  require is_version_of(booking.block, planned) and is_reordering_of(planned, entered)
+  require are_distinct(entered.portraits())
+  claim is_as_entered(booking, entered)
+  claim holds_all_wanted(booking, entered)
+}
+
+spec fn holds_all_wanted(booking: Booking, entered: Block) -> Bool {
+  every guest: PersonId {
+    if is_wanted(guest, entered, booking) { booking.block.needs(guest) }
+  }
+}
+
+// A guest is wanted for a required portrait even if it's left out, but not for an optional one.
+spec fn is_wanted(guest: PersonId, entered: Block, booking: Booking) -> Bool {
+  match entered.content {
+    :event(_) => true
+    :coverage(_, people) => people.has(guest)
+    :portraits(list, _) => any portrait in list {
+      portrait.people.has(guest)
+        and (portrait.is_required or has_portrait(booking.shots, portrait.id))
+    }
+  }
+}
+
+spec fn has_no_clash(timetable: Timetable, wedding: Wedding) -> Bool {
+  every i, first in timetable.bookings {
+    every j, second in timetable.bookings {
+      every a in wedding.blocks {
+        every b in wedding.blocks {
+          if i != j and first.block.id == a.id and second.block.id == b.id {
+            are_apart_if_shared(a, first, b, second, wedding)
+          }
+        }
+      }
+    }
+  }
+}
+
+spec fn are_apart_if_shared(
+  a: Block,
+  first: Booking,
+  b: Block,
+  second: Booking,
+  wedding: Wedding,
+) -> Bool {
+  shares_photographer = a.crew == b.crew or a.crew == :both or b.crew == :both
+  shares_guest = any guest: PersonId { is_wanted(guest, a, first) and is_wanted(guest, b, second) }
+  if shares_photographer or shares_guest {
+    first.end + wedding.travel.minutes(a.place, b.place) <= second.start
+      or second.end + wedding.travel.minutes(b.place, a.place) <= first.start
+  } else {
+    true
+  }
+}
+
+pub proof fn nobody_is_in_two_places(wedding: Wedding, sunset: Int, delay: Delay?) {
+  claim if wedding.day(sunset) returns day and plan(Day { ..day, delay }) returns timetable {
+    has_no_clash(timetable, wedding)
+  }
+
+  if wedding.day(sunset) returns day and plan(Day { ..day, delay }) returns timetable {
+    prove every booking in timetable.bookings {
+      every entered in wedding.blocks {
+        if entered.id == booking.block.id {
+          is_as_entered(booking, entered) and holds_all_wanted(booking, entered)
+        }
+      }
+    } by {
+      trace_back(booking, day.blocks, wedding)
+    }
+  }
+}
+
+spec fn is_in_hours(booking: Booking, photographer: Photographer) -> Bool {
+  photographer.from <= booking.start and booking.end <= photographer.until
+}
+
+spec fn keeps_entered_times(booking: Booking, entered: Block, wedding: Wedding) -> Bool {
+  if entered.content is :event(_) { return booking.start == entered.start }
+  booking.start >= entered.start
+    and (entered.crew == :second or is_in_hours(booking, wedding.lead))
+    and (entered.crew == :lead or is_in_hours(booking, wedding.second))
+}
+
+pub proof fn blocks_keep_their_times(wedding: Wedding, sunset: Int, delay: Delay?) {
+  claim if wedding.day(sunset) returns day and plan(Day { ..day, delay }) returns timetable {
+    every booking in timetable.bookings {
+      every entered in wedding.blocks {
+        if booking.block.id == entered.id { keeps_entered_times(booking, entered, wedding) }
+      }
+    }
+  }
+}
