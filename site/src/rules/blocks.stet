@@ -148,3 +148,20 @@ pub spec fn have_no_id_in_common(a: Block, b: Block) -> Bool {
     every second in b.portraits() { first.id != second.id }
   }
 }
+
+pub spec fn lists_before(portraits: [Portrait], first: PortraitId?, second: PortraitId?) -> Bool {
+  any later in 0..portraits.size {
+    any earlier in 0..later {
+      portraits[earlier].id == first and portraits[later].id == second
+    }
+  }
+}
+
+// Blocks take their turns by the times that they were put at, and in a tie, as they were added.
+pub spec fn has_turn_before(blocks: [Block], first: BlockId, second: BlockId) -> Bool {
+  any i, a in blocks {
+    any j, b in blocks {
+      a.id == first and b.id == second and (a.start < b.start or (a.start == b.start and i < j))
+    }
+  }
+}

@@ -1,5 +1,5 @@
 // Fits one block into the time that there is for it.
-import ./blocks { Block, PersonId, Portrait, PortraitId, shortest_block }
+import ./blocks { Block, PersonId, Portrait, PortraitId, lists_before, shortest_block }
 
 // A block opens with this many minutes for rounding people up, before any picture is taken.
 pub const gathering = 5
@@ -38,6 +38,14 @@ spec fn are_in_turn(shots: [Shot], from: Int, until: Int) -> Bool {
     }
 }
 
+pub spec fn follow_list(shots: [Shot], portraits: [Portrait]) -> Bool {
+  every later in 0..shots.size {
+    every earlier in 0..later {
+      lists_before(portraits, shots[earlier].portrait, shots[later].portrait)
+    }
+  }
+}
+
 pub spec fn is_shot_of(shot: Shot, portrait: Portrait) -> Bool {
   shot.portrait == portrait.id
     and shot.people == portrait.people
@@ -54,6 +62,7 @@ pub type Booking {
   claim @start < @end
   // The shots come one at a time, inside the booking and after the gathering.
   claim are_in_turn(@shots, @start + gathering, @end)
+  claim follow_list(@shots, @block.portraits())
   // Nobody is photographed whom the block doesn't hold.
   claim every shot in @shots {
     every person in shot.people { @block.needs(person) }
@@ -110,7 +119,7 @@ fn shoot_required_first(portraits: [Portrait], from: Int, until: Int) -> List<Sh
 
 // Takes the portraits in order, and skips each one that wouldn't be over in time.
 fn shoot(portraits: [Portrait], from: Int, until: Int, takes_optional: Bool = false) -> List<Shot> {
-  claim are_in_turn(result, from, until)
+  claim are_in_turn(result, from, until) and follow_list(result, portraits)
   claim every shot in result {
     any portrait in portraits { is_shot_of(shot, portrait) }
   }
@@ -118,8 +127,12 @@ fn shoot(portraits: [Portrait], from: Int, until: Int, takes_optional: Bool = fa
   claim every shot in result { takes_optional or shot.is_required }
 
   var shots = List<Shot>(), now = from
-  for portrait in portraits {
+  for done, portrait in portraits {
     invariant from <= now and are_in_turn(shots, from, min(now, until))
+    invariant follow_list(shots, portraits)
+    invariant every shot in shots {
+      any earlier in 0..done { shot.portrait == portraits[earlier].id }
+    }
 
     if not (portrait.is_required or takes_optional) { continue }
     in_frame: [PersonId] = if shots.last() is some(last) { last.people } else { [] }

@@ -1,5 +1,8 @@
 // Lays a day's blocks end to end, given which of the optional portraits to try for.
-import ./blocks { Block, BlockId, PortraitId, Shooter }
+import ./blocks {
+  Block, BlockId, Portrait, PortraitId, Shooter, has_turn_before, have_someone_in_common,
+  lists_before,
+}
 import ./booking { Booking }
 import ./clock
 import ./timetable { Hours, Opening, Timetable }
@@ -40,6 +43,13 @@ pub spec fn is_version_of(booked: Block, block: Block) -> Bool {
     and booked.portraits().all(portrait => block.portraits().has(portrait))
     and block.portraits()
       .all(portrait => not portrait.is_required or booked.portraits().has(portrait))
+    and is_in_order_of(booked.portraits(), block.portraits())
+}
+
+spec fn is_in_order_of(kept: [Portrait], listed: [Portrait]) -> Bool {
+  every later in 0..kept.size {
+    every earlier in 0..later { lists_before(listed, kept[earlier].id, kept[later].id) }
+  }
 }
 
 // An event starts on time. Any other block is never early, and keeps to its crew's hours.
@@ -59,6 +69,20 @@ pub spec fn is_true_to(timetable: Timetable, day: Day) -> Bool {
     keeps_its_times(booking, day)
       and any block in day.blocks { is_version_of(booking.block, block) }
   }
+}
+
+// Events aside, the bookings are in the order of their turns, which no delay has a say in. Of two
+// that share someone, the first is over before the second begins.
+pub spec fn keeps_turns(bookings: [Booking], blocks: [Block]) -> Bool {
+  every later in 0..bookings.size {
+    every earlier in 0..later { are_in_turn(bookings[earlier], bookings[later], blocks) }
+  }
+}
+
+spec fn are_in_turn(first: Booking, second: Booking, blocks: [Block]) -> Bool {
+  if first.block.is_event() or second.block.is_event() { return true }
+  has_turn_before(blocks, first.block.id, second.block.id)
+    and (first.end <= second.start or not have_someone_in_common(first.block, second.block))
 }
 
 fn with_only(block: Block, admitted: [PortraitId]) -> Block {
@@ -94,8 +118,23 @@ fn turn(block: Block) -> (Int, Int) {
   if block.is_event() { (0, -block.start) } else { (1, block.start) }
 }
 
+fn in_turn(blocks: [Block]) -> List<Block> {
+  claim is_permutation(result, blocks)
+  claim every later in 0..result.size {
+    every earlier in 0..later {
+      result[earlier].is_event()
+        or (not result[later].is_event()
+          and result[earlier].start <= result[later].start
+          and has_turn_before(blocks, result[earlier].id, result[later].id))
+    }
+  }
+
+  blocks.sorted_by(turn)
+}
+
 pub fn lay_out(day: Day, admitted: [PortraitId]) -> Timetable {
   claim is_true_to(result, day)
+  claim keeps_turns(result.bookings, day.blocks)
   claim every booking in result.bookings {
     every portrait in booking.block.portraits() {
       portrait.is_required or admitted.has(portrait.id)
@@ -109,8 +148,24 @@ pub fn lay_out(day: Day, admitted: [PortraitId]) -> Timetable {
 }
 
 pub fn book_in_turn(day: Day) -> Timetable {
+  claim result.travel == day.travel
+  claim every booking in result.bookings {
+    keeps_its_times(booking, day) and day.blocks.has(booking.block)
+  }
+
+  claim keeps_turns(result.bookings, day.blocks)
+
   var timetable = Timetable(day.travel)
-  for block in day.blocks.sorted_by(turn) {
+  blocks = in_turn(day.blocks)
+  for done, block in blocks {
+    invariant every booking in timetable.bookings {
+      any earlier in 0..done { booking.block == blocks[earlier] }
+    }
+
+    invariant timetable.travel == day.travel
+    invariant every booking in timetable.bookings { keeps_its_times(booking, day) }
+    invariant keeps_turns(timetable.bookings, day.blocks)
+
     timetable.add(block, day.limits(block), day.delay_in(block.id))
   }
 

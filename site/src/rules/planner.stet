@@ -2,7 +2,7 @@
 // each is then let in if that costs nothing that's required.
 import ./blocks { Block, PortraitId }
 import ./booking { Booking, Shot }
-import ./layout { Day, is_true_to, lay_out }
+import ./layout { Day, is_true_to, keeps_turns, lay_out }
 import ./timetable { Timetable }
 
 // The day as it would go with no optional portraits at all.
@@ -15,7 +15,7 @@ pub spec fn takes_by(timetable: Timetable, id: PortraitId, minute: Int) -> Bool 
 }
 
 pub fn plan(day: Day) -> Timetable {
-  claim is_true_to(result, day)
+  claim is_true_to(result, day) and keeps_turns(result.bookings, day.blocks)
 
   // Once the order is settled, optional portraits never cost a required one its place, or its
   // daylight. promises.stet carries this over to the wedding as it was entered.

@@ -46,8 +46,11 @@ fn Timetable.narrow(self, block: Block, take opening: Opening) -> Opening {
   claim opening.from <= result.from and result.until <= opening.until
   claim every other in @bookings {
     if have_someone_in_common(block, other.block) {
-      other.end + @travel.minutes(other.block.place, block.place) <= result.from
-        or result.until + @travel.minutes(block.place, other.block.place) <= other.start
+      if other.block.start <= block.start {
+        other.end + @travel.minutes(other.block.place, block.place) <= result.from
+      } else {
+        result.until + @travel.minutes(block.place, other.block.place) <= other.start
+      }
     }
   }
 

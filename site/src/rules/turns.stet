@@ -1,0 +1,171 @@
+// Guests are sent their calls long before the day, so a delay must never reorder the portraits.
+import ./blocks {
+  Block, PortraitId, has_distinct_ids, has_turn_before, have_someone_in_common, lists_before,
+  are_distinct,
+}
+import ./booking { Booking, Shot, follow_list }
+import ./layout { Day, Delay, is_true_to, is_version_of, keeps_turns }
+import ./planner { plan }
+import ./timetable { Timetable }
+import ./wedding { Wedding }
+
+// Whether both portraits are taken, and the first is over before the second begins.
+pub spec fn takes_before(timetable: Timetable, first: PortraitId, second: PortraitId) -> Bool {
+  any a in timetable.bookings {
+    any b in timetable.bookings {
+      any one in a.shots {
+        any other in b.shots {
+          one.portrait == first
+            and other.portrait == second
+            and one.end <= other.start
+            and are_linked(a, one, b, other)
+        }
+      }
+    }
+  }
+}
+
+// Two photographers can work side by side, so pictures are only in an order if they share a
+// photographer or a guest.
+spec fn are_linked(a: Booking, one: Shot, b: Booking, other: Shot) -> Bool {
+  a.block.crew == b.block.crew
+    or a.block.crew == :both
+    or b.block.crew == :both
+    or any guest in one.people { other.people.has(guest) }
+}
+
+pub proof fn delays_never_reorder(wedding: Wedding, sunset: Int, delay: Delay?, other: Delay?) {
+  claim if wedding.day(sunset) returns day
+      and plan(Day { ..day, delay }) returns here
+      and plan(Day { ..day, delay: other }) returns there {
+    every first: PortraitId {
+      every second: PortraitId {
+        not (takes_before(here, first, second) and takes_before(there, second, first))
+      }
+    }
+  }
+
+  if wedding.day(sunset) returns day
+      and plan(Day { ..day, delay }) returns here
+      and plan(Day { ..day, delay: other }) returns there {
+    prove every first: PortraitId {
+      every second: PortraitId {
+        not (takes_before(here, first, second) and takes_before(there, second, first))
+      }
+    } by {
+      follows_day(here, Day { ..day, delay }, first, second)
+      follows_day(there, Day { ..day, delay: other }, second, first)
+      has_one_order(day.blocks, first, second)
+    }
+  }
+}
+
+pub proof fn own_order_is_followed(wedding: Wedding, sunset: Int, delay: Delay?) {
+  claim if wedding.day(sunset) returns day and plan(Day { ..day, delay }) returns timetable {
+    every booking in timetable.bookings {
+      every entered in wedding.blocks {
+        if entered.id == booking.block.id and entered.content is :portraits(list, true) {
+          follow_list(booking.shots, list)
+        }
+      }
+    }
+  }
+
+  if wedding.day(sunset) returns day and plan(Day { ..day, delay }) returns timetable {
+    prove every booking in timetable.bookings {
+      every block in day.blocks {
+        if is_version_of(booking.block, block) { follow_list(booking.shots, block.portraits()) }
+      }
+    } by {
+      follows_block(booking, block)
+    }
+  }
+}
+
+// The order of the day's portraits, which is settled before any delay is known.
+spec fn comes_before(blocks: [Block], first: PortraitId, second: PortraitId) -> Bool {
+  any a in blocks {
+    lists_before(a.portraits(), first, second) or any b in blocks {
+      holds(a, first) and holds(b, second) and has_turn_before(blocks, a.id, b.id)
+    }
+  }
+}
+
+spec fn holds(block: Block, id: PortraitId) -> Bool {
+  any portrait in block.portraits() { portrait.id == id }
+}
+
+proof fn has_one_order(blocks: [Block], first: PortraitId, second: PortraitId) {
+  require has_distinct_ids(blocks)
+  claim not (comes_before(blocks, first, second) and comes_before(blocks, second, first))
+}
+
+proof fn follows_block(booking: Booking, block: Block) {
+  require are_distinct(block.portraits())
+  claim if is_version_of(booking.block, block) { follow_list(booking.shots, block.portraits()) }
+}
+
+proof fn follows_day(timetable: Timetable, day: Day, first: PortraitId, second: PortraitId) {
+  require has_distinct_ids(day.blocks)
+  require is_true_to(timetable, day) and keeps_turns(timetable.bookings, day.blocks)
+  claim if takes_before(timetable, first, second) { comes_before(day.blocks, first, second) }
+
+  prove every i, a in timetable.bookings {
+    every j, b in timetable.bookings {
+      every m, one in a.shots {
+        every n, other in b.shots {
+          if one.portrait == first
+              and other.portrait == second
+              and one.end <= other.start
+              and are_linked(a, one, b, other) {
+            comes_before(day.blocks, first, second)
+          }
+        }
+      }
+    }
+  } by {
+    if i == j {
+      within_block(a, m, n, day.blocks, first, second)
+    } else {
+      prove have_someone_in_common(a.block, b.block) and have_someone_in_common(b.block, a.block)
+      prove not a.block.is_event() and not b.block.is_event()
+      prove i < j
+      across_blocks(a, m, b, n, day.blocks, first, second)
+    }
+  }
+}
+
+proof fn within_block(
+  booking: Booking,
+  m: Int,
+  n: Int,
+  blocks: [Block],
+  first: PortraitId,
+  second: PortraitId,
+) {
+  require 0 <= m < n < booking.shots.size
+  require booking.shots[m].portrait == first and booking.shots[n].portrait == second
+  require has_distinct_ids(blocks) and any block in blocks { is_version_of(booking.block, block) }
+  claim comes_before(blocks, first, second)
+
+  if blocks.first_where(block => is_version_of(booking.block, block)) is some(block) {
+    follows_block(booking, block)
+  }
+}
+
+proof fn across_blocks(
+  a: Booking,
+  m: Int,
+  b: Booking,
+  n: Int,
+  blocks: [Block],
+  first: PortraitId,
+  second: PortraitId,
+) {
+  require 0 <= m < a.shots.size and 0 <= n < b.shots.size
+  require a.shots[m].portrait == first and b.shots[n].portrait == second
+  require any block in blocks { is_version_of(a.block, block) }
+  require any block in blocks { is_version_of(b.block, block) }
+  require has_turn_before(blocks, a.block.id, b.block.id)
+  claim comes_before(blocks, first, second)
+}
