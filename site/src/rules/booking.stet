@@ -83,11 +83,99 @@ pub type Booking {
     }
   }
 
+// A portrait takes its minutes at the camera, and one for each four people, or fewer, who step in
+// or out.
+spec fn minutes_for(portrait: Portrait, in_frame: [PersonId]) -> Int {
+  leaving = in_frame.count(person => not portrait.people.has(person))
+  arriving = portrait.people.count(person => not in_frame.has(person))
+  portrait.minutes + (leaving + arriving + 3) / 4
+}
+
+spec fn minutes_for_all(portraits: [Portrait]) -> Int {
+  last = portraits.last() else return 0
+  earlier = portraits[..portraits.size - 1]
+  minutes_for_all(earlier)
+    + minutes_for(last, if earlier.last() is some(before) { before.people } else { [] })
+}
+
+// Each shot begins as soon as the last one ends, and takes no longer than it should.
+spec fn are_back_to_back(shots: [Shot], portraits: [Portrait], from: Int) -> Bool {
+  every turn, shot in shots {
+    shot.start == (if turn == 0 { from } else { shots[turn - 1].end })
+      and any portrait in portraits {
+        is_shot_of(shot, portrait)
+          and shot.end - shot.start
+            == minutes_for(portrait, if turn == 0 { [] } else { shots[turn - 1].people })
+      }
+  }
+}
+
+// The portrait at this position would end too late, if it came first or after one of the shots that
+// are listed before it.
+spec fn would_overrun(
+  portraits: [Portrait],
+  position: Int,
+  shots: [Shot],
+  from: Int,
+  until: Int,
+) -> Bool {
+  portrait = portraits.get(position) else return false
+  from + minutes_for(portrait, []) > until or any shot in shots {
+    shot.end + minutes_for(portrait, shot.people) > until
+      and any earlier in 0..position { portraits[earlier].id == shot.portrait }
+  }
+}
+
+spec fn skip_only_overruns(shots: [Shot], portraits: [Portrait], from: Int, until: Int) -> Bool {
+  every position, portrait in portraits {
+    not portrait.is_required
+      or has_portrait(shots, portrait.id)
+      or would_overrun(portraits, position, shots, from, until)
+  }
+}
+
+spec fn are_all_taken_if_they_fit(
+  shots: [Shot],
+  portraits: [Portrait],
+  from: Int,
+  until: Int,
+) -> Bool {
+  from + minutes_for_all(portraits) > until
+    or every portrait in portraits { has_portrait(shots, portrait.id) }
+}
+
+spec fn waste_no_time(shots: [Shot], portraits: [Portrait], from: Int, until: Int) -> Bool {
+  are_back_to_back(shots, portraits, from)
+    and skip_only_overruns(shots, portraits, from, until)
+    and are_all_taken_if_they_fit(shots, portraits, from, until)
+}
+
+// Whether the booking gives the block all that fits between `from` and `until`.
+pub spec fn fills(booking: Booking, from: Int, until: Int, delay: Size) -> Bool {
+  booking.start == from and match booking.block.content {
+    :event(minutes) | :coverage(minutes, _) => booking.end == min(from + minutes + delay, until)
+    :portraits(list, _) => booking.shots.last()?.end == booking.end
+      and waste_no_time(booking.shots, list, from + 5 + delay, until)
+  }
+}
+
+// Whether there's too little time for the block to be booked at all.
+pub spec fn has_no_room(block: Block, from: Int, until: Int, delay: Size) -> Bool {
+  :portraits(list, _) = block.content else return until - from < 10
+  waste_no_time([], list, from + 5 + delay, until)
+}
+
 // Starts the block at `from` and ends it by `until`, with `delay` minutes lost on the way. It's
 // none if nothing worth having fits.
 pub fn book(block: Block, from: Int, until: Int, delay: Size) -> Booking? {
   claim if result is some(booking) {
     booking.block == block and booking.start == from and booking.end <= until
+  }
+
+  claim if result is some(booking) {
+    fills(booking, from, until, delay)
+  } else {
+    has_no_room(block, from, until, delay)
   }
 
   match block.content {
@@ -125,11 +213,27 @@ fn shoot(portraits: [Portrait], from: Int, until: Int, takes_optional: Bool = fa
   }
 
   claim every shot in result { takes_optional or shot.is_required }
+  claim are_back_to_back(result, portraits, from)
+  claim skip_only_overruns(result, portraits, from, until)
+  claim if takes_optional { are_all_taken_if_they_fit(result, portraits, from, until) }
 
   var shots = List<Shot>(), now = from
   for done, portrait in portraits {
     invariant from <= now and are_in_turn(shots, from, min(now, until))
     invariant follow_list(shots, portraits)
+    invariant now == (shots.last()?.end else from) and are_back_to_back(shots, portraits, from)
+    invariant every position in 0..done {
+      not portraits[position].is_required
+        or has_portrait(shots, portraits[position].id)
+        or would_overrun(portraits, position, shots, from, until)
+    }
+
+    invariant if takes_optional and from + minutes_for_all(portraits[..done]) <= until {
+      now == from + minutes_for_all(portraits[..done])
+        and shots.size == done
+        and every position in 0..done { is_shot_of(shots[position], portraits[position]) }
+    }
+
     invariant every shot in shots {
       any earlier in 0..done { shot.portrait == portraits[earlier].id }
     }
