@@ -1,11 +1,11 @@
 // Lays a day's blocks end to end, given which of the optional portraits to try for.
 import ./blocks {
-  Block, BlockId, Portrait, PortraitId, Shooter, has_turn_before, have_someone_in_common,
-  lists_before,
+  Block, BlockId, Portrait, PortraitId, Shooter, has_distinct_ids, has_turn_before,
+  have_someone_in_common, lists_before,
 }
 import ./booking { Booking }
 import ./clock
-import ./timetable { Hours, Opening, Timetable }
+import ./timetable { Hours, Opening, Timetable, is_arrival, is_departure, uses_opening }
 import ./travel { Travel }
 
 pub data Delay { block: BlockId, minutes: Size }
@@ -28,6 +28,9 @@ pub fn Day.hours(self, shooter: Shooter) -> Hours {
 }
 
 pub fn Day.delay_in(self, id: BlockId) -> Size {
+  claim result == 0 or @delay == Delay { block: id, minutes: result }
+  claim if @delay is some(delay) and delay.block == id { result == delay.minutes }
+
   if @delay is some(delay) and delay.block == id { delay.minutes } else { 0 }
 }
 
@@ -85,8 +88,55 @@ spec fn are_in_turn(first: Booking, second: Booking, blocks: [Block]) -> Bool {
     and (first.end <= second.start or not have_someone_in_common(first.block, second.block))
 }
 
+// A block can start when it was put, when its crew's hours begin, or as soon as someone whom it
+// needs can come from an earlier one. An event is only held up by another that's at the same time.
+spec fn is_due(minute: Int, block: Block, timetable: Timetable, day: Day) -> Bool {
+  minute == block.start
+    or (not block.is_event() and any shooter: Shooter {
+      block.crew.includes(shooter) and minute == day.hours(shooter).from
+    })
+    or any other in timetable.bookings {
+      is_arrival(minute, block, other, day.travel)
+        and other.block.id != block.id
+        and (not block.is_event() or (other.block.is_event() and other.block.start == block.start))
+    }
+}
+
+// A block has until the day or its crew's hours end, or until someone has to leave for an event.
+spec fn is_deadline(minute: Int, block: Block, timetable: Timetable, day: Day) -> Bool {
+  minute == clock.last_minute + 1
+    or (not block.is_event() and any shooter: Shooter {
+      block.crew.includes(shooter) and minute == day.hours(shooter).until
+    })
+    or any other in timetable.bookings {
+      other.block.is_event() and is_departure(minute, block, other, day.travel)
+    }
+}
+
+// The block is given all the time that's open to it, and takes all that fits in that.
+pub spec fn gets_its_time(block: Block, timetable: Timetable, day: Day) -> Bool {
+  opening = timetable.openings.get(block.id) else return false
+  is_due(opening.from, block, timetable, day)
+    and is_deadline(opening.until, block, timetable, day)
+    and uses_opening(timetable.bookings, block, opening, day.delay_in(block.id))
+}
+
+// Each block gets its time, to take its required portraits and those that are admitted.
+pub spec fn tries_for(timetable: Timetable, day: Day, admitted: [PortraitId]) -> Bool {
+  every block in day.blocks {
+    any tried: Block {
+      is_version_of(tried, block)
+        and tried.portraits()
+          == block.portraits().filter(portrait => portrait.is_required or admitted.has(portrait.id))
+        and gets_its_time(tried, timetable, day)
+    }
+  }
+}
+
 fn with_only(block: Block, admitted: [PortraitId]) -> Block {
   claim is_version_of(result, block)
+  claim result.portraits()
+    == block.portraits().filter(portrait => portrait.is_required or admitted.has(portrait.id))
   claim result.portraits().all(portrait => portrait.is_required or admitted.has(portrait.id))
   claim if admitted.is_empty() { identical(result, block.without_optional()) }
 
@@ -129,12 +179,19 @@ fn in_turn(blocks: [Block]) -> List<Block> {
     }
   }
 
+  claim every later in 0..result.size {
+    every earlier in 0..later {
+      if result[later].is_event() { result[earlier].start >= result[later].start }
+    }
+  }
+
   blocks.sorted_by(turn)
 }
 
 pub fn lay_out(day: Day, admitted: [PortraitId]) -> Timetable {
   claim is_true_to(result, day)
   claim keeps_turns(result.bookings, day.blocks)
+  claim if has_distinct_ids(day.blocks) { tries_for(result, day, admitted) }
   claim every booking in result.bookings {
     every portrait in booking.block.portraits() {
       portrait.is_required or admitted.has(portrait.id)
@@ -154,6 +211,9 @@ pub fn book_in_turn(day: Day) -> Timetable {
   }
 
   claim keeps_turns(result.bookings, day.blocks)
+  claim if day.blocks.all_distinct(block => block.id) {
+    every block in day.blocks { gets_its_time(block, result, day) }
+  }
 
   var timetable = Timetable(day.travel)
   blocks = in_turn(day.blocks)
@@ -165,6 +225,9 @@ pub fn book_in_turn(day: Day) -> Timetable {
     invariant timetable.travel == day.travel
     invariant every booking in timetable.bookings { keeps_its_times(booking, day) }
     invariant keeps_turns(timetable.bookings, day.blocks)
+    invariant if blocks.all_distinct(other => other.id) {
+      every earlier in 0..done { gets_its_time(blocks[earlier], timetable, day) }
+    }
 
     timetable.add(block, day.limits(block), day.delay_in(block.id))
   }

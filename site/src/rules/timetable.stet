@@ -1,6 +1,6 @@
 // The bookings of a day, in which nobody is needed in two places at once.
 import ./blocks { Block, BlockId, PortraitId, Shooter, have_someone_in_common }
-import ./booking { Booking, book, has_portrait }
+import ./booking { Booking, book, fills, has_no_room, has_portrait }
 import ./travel { Travel }
 
 pub data Hours { from: Int, until: Int }
@@ -40,6 +40,30 @@ pub type Timetable {
 
 pub fn Timetable.new(take travel: Travel) -> Timetable { Timetable { travel } }
 
+// Whether it's just at `minute` that someone whom the block needs can arrive from `other`.
+pub spec fn is_arrival(minute: Int, block: Block, other: Booking, travel: Travel) -> Bool {
+  have_someone_in_common(block, other.block)
+    and other.block.start <= block.start
+    and minute == other.end + travel.minutes(other.block.place, block.place)
+}
+
+// Whether it's just at `minute` that someone in the block has to leave for `other`.
+pub spec fn is_departure(minute: Int, block: Block, other: Booking, travel: Travel) -> Bool {
+  have_someone_in_common(block, other.block)
+    and other.block.start > block.start
+    and minute == other.start - travel.minutes(block.place, other.block.place)
+}
+
+// The block is booked with all that fits in the opening, unless nothing does. An event that can't
+// start on time doesn't fit.
+pub spec fn uses_opening(bookings: [Booking], block: Block, opening: Opening, delay: Size) -> Bool {
+  (any booking in bookings {
+    booking.block == block and fills(booking, opening.from, opening.until, delay)
+  })
+    or has_no_room(block, opening.from, opening.until, delay)
+    or (block.is_event() and opening.from != block.start)
+}
+
 // Narrows `opening` so that the block keeps its turn among the bookings that share someone with it.
 // It comes after those that were meant to start no later than it, and before the others.
 fn Timetable.narrow(self, block: Block, take opening: Opening) -> Opening {
@@ -53,6 +77,12 @@ fn Timetable.narrow(self, block: Block, take opening: Opening) -> Opening {
       }
     }
   }
+
+  // It's narrowed no further than it has to be.
+  claim result.from == opening.from
+    or any other in @bookings { is_arrival(result.from, block, other, @travel) }
+  claim result.until == opening.until
+    or any other in @bookings { is_departure(result.until, block, other, @travel) }
 
   var narrowed = opening
   for other in @bookings {
@@ -71,6 +101,18 @@ fn Timetable.narrow(self, block: Block, take opening: Opening) -> Opening {
 
 // Books as much of the block as fits within `limits` and around the bookings so far.
 pub fn Timetable.add(edit self, block: Block, limits: Opening, delay: Size) {
+  claim every position, booking in old @bookings { @bookings.get(position) == booking }
+  claim every id: BlockId {
+    id == block.id or @openings.get(id) == (old @openings).get(id)
+  }
+
+  claim @openings.get(block.id) is some(given)
+    and uses_opening(@bookings, block, given, delay)
+    and (given.from == limits.from
+      or any other in old @bookings { is_arrival(given.from, block, other, @travel) })
+    and (given.until == limits.until
+      or any other in old @bookings { is_departure(given.until, block, other, @travel) })
+
   opening = @narrow(block, limits)
   @openings[block.id] = opening
   if block.is_event() and opening.from != block.start { return }
