@@ -3,12 +3,12 @@
 import ./blocks { PortraitId }
 import ./findings { Finding, find_all }
 import ./layout { Day, Delay }
-import ./planner { bare_day, plan, takes_by }
+import ./planner { bare_day, has_no_time_for, plan, shortens_nothing, takes_by, wastes_no_time }
 import ./timetable { Timetable }
 import ./wedding { Wedding, order_ignores_optional }
 
 // Each portrait that's taken `there` is taken `here`, and by sunset if it needs daylight and has it
-// there.
+// there. No block is any shorter.
 spec fn loses_nothing(here: Timetable, there: Timetable, sunset: Int) -> Bool {
   keeps_places = every id: PortraitId {
     if there.takes(id) { here.takes(id) }
@@ -22,7 +22,7 @@ spec fn loses_nothing(here: Timetable, there: Timetable, sunset: Int) -> Bool {
     }
   }
 
-  keeps_places and keeps_daylight
+  keeps_places and keeps_daylight and shortens_nothing(here, there)
 }
 
 // Having optional portraits on the list never costs a required one its place or its daylight.
@@ -65,6 +65,19 @@ pub proof fn required_losses_are_listed(wedding: Wedding, sunset: Int, delay: De
         if portrait.is_required and not timetable.takes(portrait.id) {
           listed.has(Finding { block: block.id, problem: :required_dropped(portrait.id) })
         }
+      }
+    }
+  }
+}
+
+// A planner that left everything out, and said so, would keep the other rules. It can't keep this.
+pub proof fn what_fits_is_taken(wedding: Wedding, sunset: Int, delay: Delay?) {
+  claim if wedding.day(sunset) returns day and plan(Day { ..day, delay }) returns timetable {
+    wastes_no_time(timetable, Day { ..day, delay }) and every block in wedding.blocks {
+      every portrait in block.portraits() {
+        portrait.is_required
+          or timetable.takes(portrait.id)
+          or has_no_time_for(portrait.id, timetable, Day { ..day, delay })
       }
     }
   }
