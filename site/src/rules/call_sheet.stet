@@ -2,7 +2,8 @@
 import csv
 import fields
 import ./blocks { Person, PersonId }
-import ./calls { Call, calls_for }
+import ./booking { Booking }
+import ./calls { Call, calls_for, is_call_to }
 import ./clock
 import ./timetable { Timetable }
 import ./wedding { Wedding }
@@ -20,7 +21,28 @@ pub data CallRow {
 
 pub CallRow is fields.Fields
 
+// The row has the call's times, under the names that were entered for the guest, the block and its
+// place.
+spec fn tells(row: CallRow, person: Person, call: Call, wedding: Wedding) -> Bool {
+  (row.person, row.at, row.first_picture, row.released)
+      == (person.id, call.at, call.first_picture, call.released)
+    and row.guest == person.name
+    and any block in wedding.blocks {
+      block.id == call.block
+        and block.title == row.block
+        and any place in wedding.places { place.id == block.place and place.name == row.place }
+    }
+}
+
+spec fn calls_to(row: CallRow, person: Person, booking: Booking, wedding: Wedding) -> Bool {
+  any call: Call {
+    is_call_to(call, booking, person.id) and tells(row, person, call, wedding)
+  }
+}
+
 fn row_for(person: Person, call: Call, wedding: Wedding) -> CallRow {
+  claim tells(result, person, call, wedding)
+
   block = block_with(call.block, wedding)
   CallRow {
     person: person.id,
@@ -34,20 +56,61 @@ fn row_for(person: Person, call: Call, wedding: Wedding) -> CallRow {
 }
 
 pub fn call_rows(timetable: Timetable, wedding: Wedding) -> List<CallRow> {
-  rows = wedding.people.flat_map(person => {
-    calls_for(timetable, person.id).map(call => row_for(person, call, wedding))
-  })
+  // A guest has a row for each block that they're pictured in, and no row is anything else.
+  claim every person in wedding.people {
+    every booking in timetable.bookings {
+      if booking.shots.any(shot => shot.people.has(person.id)) {
+        any row in result { calls_to(row, person, booking, wedding) }
+      }
+    }
+  }
 
-  rows.sorted_by(row => row.at)
+  claim every row in result {
+    any person in wedding.people {
+      any booking in timetable.bookings { calls_to(row, person, booking, wedding) }
+    }
+  }
+
+  claim every later in 0..result.size {
+    every earlier in 0..later { result[earlier].at <= result[later].at }
+  }
+
+  wedding.people.flat_map(person => rows_for(person, timetable, wedding)).sorted_by(row => row.at)
+}
+
+fn rows_for(person: Person, timetable: Timetable, wedding: Wedding) -> List<CallRow> {
+  claim every booking in timetable.bookings {
+    if booking.shots.any(shot => shot.people.has(person.id)) {
+      any row in result { calls_to(row, person, booking, wedding) }
+    }
+  }
+
+  claim every row in result {
+    any booking in timetable.bookings { calls_to(row, person, booking, wedding) }
+  }
+
+  calls_for(timetable, person.id).map(call => row_for(person, call, wedding))
 }
 
 // A message that tells one guest all of their calls.
 pub fn message_for(person: Person, rows: [CallRow]) -> Text {
-  lines = rows.filter(row => row.person == person.id).map(row => {
-    "{clock.show(row.at)} at {row.place}, for {row.block}. You’re free by {clock.show(row.released)}."
-  })
+  claim every row in rows {
+    if row.person == person.id { result.contains(line_for(row)) }
+  }
 
+  // After the greeting, it has nothing else, so nobody is sent another guest's call.
+  claim result
+    == "Hello {person.name}! Here’s when we need you for photos:\n"
+      + rows.filter(row => row.person == person.id).map(line_for).join("\n")
+
+  lines = rows.filter(row => row.person == person.id).map(line_for)
   "Hello {person.name}! Here’s when we need you for photos:\n{lines.join("\n")}"
+}
+
+fn line_for(row: CallRow) -> Text {
+  claim result.starts_with("{clock.show(row.at)} at {row.place}, ")
+
+  "{clock.show(row.at)} at {row.place}, for {row.block}. You’re free by {clock.show(row.released)}."
 }
 
 pub fn as_csv(rows: [CallRow]) -> Text {

@@ -15,9 +15,23 @@ spec fn is_within(call: Call, booking: Booking, person: PersonId) -> Bool {
     and booking.start <= call.at < call.released <= booking.end
 }
 
+// The call is from five to nine minutes before the guest's first picture in the booking, and lets
+// them go when their last one ends.
+pub spec fn is_call_to(call: Call, booking: Booking, person: PersonId) -> Bool {
+  is_within(call, booking, person)
+    and call.at + 5 <= call.first_picture < call.at + 10
+    and (any shot in booking.shots { shot.people.has(person) and shot.start == call.first_picture })
+    and (any shot in booking.shots { shot.people.has(person) and shot.end == call.released })
+    and every shot in booking.shots {
+      if shot.people.has(person) {
+        call.first_picture <= shot.start and shot.end <= call.released
+      }
+    }
+}
+
 // It's none if the guest is in none of the booking's shots.
 pub fn call_to(booking: Booking, person: PersonId) -> Call? {
-  claim if result is some(call) { is_within(call, booking, person) }
+  claim if result is some(call) { is_call_to(call, booking, person) }
   claim every shot in booking.shots {
     if shot.people.has(person) {
       result is some(call) and call.at + 5 <= shot.start and shot.end <= call.released
@@ -52,7 +66,13 @@ pub fn calls_for(timetable: Timetable, person: PersonId) -> List<Call> {
 
   claim is_permutation(result, timetable.bookings.filter_map(booking => call_to(booking, person)))
   claim every call in result {
-    any booking in timetable.bookings { is_within(call, booking, person) }
+    any booking in timetable.bookings { is_call_to(call, booking, person) }
+  }
+
+  claim every booking in timetable.bookings {
+    if booking.shots.any(shot => shot.people.has(person)) {
+      any call in result { is_call_to(call, booking, person) }
+    }
   }
 
   timetable.bookings.filter_map(booking => call_to(booking, person)).sorted_by(call => call.at)

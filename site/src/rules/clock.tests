@@ -16,3 +16,19 @@ test "one in the morning comes after the evening" {
 test "a minute comes back from its clock reading" (minute: Minute) {
   expect from_reading(reading(minute)) == minute
 }
+
+test "every minute of the day is shown as a clock would read it" {
+  var minute = dawn
+  for hour in [
+    "4 am", "5 am", "6 am", "7 am", "8 am", "9 am", "10 am", "11 am", "12 pm", "1 pm", "2 pm",
+    "3 pm", "4 pm", "5 pm", "6 pm", "7 pm", "8 pm", "9 pm", "10 pm", "11 pm", "12 am", "1 am",
+    "2 am", "3 am",
+  ] {
+    for past in 0..60 {
+      expect show(minute) == hour.replace(" ", ":{past / 10}{past % 10} ")
+      minute += 1
+    }
+  }
+
+  expect minute == last_minute + 1
+}
