@@ -39,12 +39,21 @@ pub fn find_all(day: Day, timetable: Timetable) -> List<Finding> {
     }
   }
 
+  // Nor is anything said to be dropped that's taken.
+  claim every finding in result {
+    if finding.problem is :required_dropped(id) | :optional_dropped(id) { not timetable.takes(id) }
+  }
+
   day.blocks.flat_map(block => {
     problems_in(block, day, timetable).map(problem => Finding { block: block.id, problem })
   })
 }
 
 fn problems_in(block: Block, day: Day, timetable: Timetable) -> List<Problem> {
+  claim every problem in result {
+    if problem is :required_dropped(id) | :optional_dropped(id) { not timetable.takes(id) }
+  }
+
   var problems = dropped_portraits(block, timetable)
   if timetable.booking_for(block.id) is some(booking) {
     problems += lost_daylight(booking, day.sunset) + lost_time(booking, day)
@@ -78,6 +87,8 @@ fn lost_daylight(booking: Booking, sunset: Int) -> List<Problem> {
 }
 
 fn lost_time(booking: Booking, day: Day) -> List<Problem> {
+  claim every problem in result { problem is :cut_short(_) | :outside_hours(_, _) }
+
   var problems = List<Problem>()
   length = booking.end - booking.start
   wanted = (booking.block.length() else return []) + day.delay_in(booking.block.id)

@@ -4,6 +4,8 @@ import ./blocks { PortraitId }
 import ./findings { Finding, find_all }
 import ./layout { Day, Delay }
 import ./planner { bare_day, has_no_time_for, plan, shortens_nothing, takes_by, wastes_no_time }
+import ./report { names_as_lost, sections }
+import ./wording { title_of }
 import ./timetable { Timetable }
 import ./wedding { Wedding, order_ignores_optional }
 
@@ -68,6 +70,24 @@ pub proof fn required_losses_are_listed(wedding: Wedding, sunset: Int, delay: De
       }
     }
   }
+}
+
+// It's named there by the title that it was entered with, under "Required, but left out".
+pub proof fn required_losses_are_named(wedding: Wedding, sunset: Int, delay: Delay?) {
+  claim if wedding.day(sunset) returns day
+      and plan(Day { ..day, delay }) returns timetable
+      and find_all(Day { ..day, delay }, timetable) returns listed
+      and sections(listed, wedding) returns shown {
+    every block in wedding.blocks {
+      every portrait in block.portraits() {
+        if portrait.is_required and not timetable.takes(portrait.id) {
+          names_as_lost(shown, title_of(portrait, wedding))
+        }
+      }
+    }
+  }
+
+  required_losses_are_listed(wedding, sunset, delay)
 }
 
 // A planner that left everything out, and said so, would keep the other rules. It can't keep this.

@@ -63,6 +63,12 @@ pub table heading_for(problem: Problem) -> Heading {
 
 // What a finding says under its heading.
 pub fn describe(finding: Finding, wedding: Wedding) -> Text {
+  claim every block in wedding.blocks {
+    every portrait in block.portraits() {
+      if finding.problem == :required_dropped(portrait.id) { result == title_of(portrait, wedding) }
+    }
+  }
+
   title = block_title(finding.block, wedding)
   match finding.problem {
     :required_dropped(id) | :required_in_dark(id) => portrait_title(id, wedding)

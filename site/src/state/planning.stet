@@ -8,6 +8,7 @@ import ../rules/findings { find_all }
 import ../rules/layout { Day, Delay }
 import ../rules/margins
 import ../rules/planner
+import ../rules/report
 import ../rules/scale { scale_for }
 import ../rules/sun
 import ../rules/towns { Town }
@@ -70,6 +71,7 @@ fn day_with(saved: Day, delay: Delay?, preview: Adjustment?) -> Day {
 pub live scale = scale_for(@saved_day)
 pub live timetable = planner.plan(@day)
 pub live findings = find_all(@day, @timetable)
+pub live sections = report.sections(@findings, store.wedding)
 
 pub fn set_delay(block: BlockId, minutes: Int) {
   @asked_delay = Delay { block, minutes: minutes.clamp(0, margins.longest_delay) }

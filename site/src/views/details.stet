@@ -62,11 +62,9 @@ view DelayNotice() {
 // The list beside the timeline is out of sight while portraits are being entered, so this follows
 // the photographer down the page.
 view RequiredNotice() {
-  lost = planning.findings.filter(finding => finding.problem.severity() == :serious)
-
-  if lost.is_empty() { return }
-
-  named = lost.first_items(3).map(finding => describe(finding, store.wedding))
+  lost = planning.sections.first_where(section => section.heading == :required_dropped)?.lines
+    else return
+  named = lost.first_items(3)
   others = if lost.size > named.size { ", and {lost.size - named.size} more" } else { "" }
 
   <p class="alert danger required-notice">

@@ -7,14 +7,13 @@ import ../state/store
 
 pub view FindingList() {
   <section class="findings" aria-label="How the day holds up" aria-live="polite">
-    if planning.findings.is_empty() { <AllClear/> }
-    for heading in Heading.all key heading {
-      found = planning.findings.filter(finding => heading_for(finding.problem) == heading)
-      if found.is_empty() { continue }
-      <div data-heading={heading} data-severity={worst_of(found)}>
-        <h3><HeadingIcon heading={heading}/>"{heading.label} ({found.size})"</h3>
+    if planning.sections.is_empty() { <AllClear/> }
+    for section in planning.sections {
+      heading = section.heading
+      <div data-heading={heading} data-severity={section.severity}>
+        <h3><HeadingIcon heading={heading}/>"{heading.label} ({section.lines.size})"</h3>
         <ul>
-          for i, finding in found key i { <li>{describe(finding, store.wedding)}</li> }
+          for i, line in section.lines key i { <li>{line}</li> }
         </ul>
       </div>
     }

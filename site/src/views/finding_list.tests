@@ -1,4 +1,5 @@
-import test_tabs { BrowserTab, css, open_tab }
+import test_tabs { BrowserTab, css, open_tab, role }
+import ./drawn { drawn_wedding, open_on, timetable_of }
 import ./file_menu { start_wedding }
 import ./portrait_block { family }
 import ./wedding_dialog { save_details }
@@ -80,4 +81,40 @@ test "two hours late, the sample loses just the required portraits that it must"
     "Walking the meadow",
   ]
   expect taken(tab).any(line => line.ends_with(" Tom’s parents"))
+}
+
+test "every required portrait that's left out is named, on the screen and on each printout" {
+  set_time_limit(120s)
+  (seed, late) = each((1, 0), (2, 20), (3, 45), (4, 70), (5, 120))
+  wedding = drawn_wedding(seed)
+  timetable = timetable_of(wedding, late)
+  left_out = wedding.portraits().filter(portrait => not timetable.takes(portrait.id))
+  lost = left_out.filter(portrait => portrait.is_required).map(portrait => portrait.title).sorted()
+  expect not lost.is_empty()
+
+  tab = open_on(wedding, late)
+  named = listed_under(tab, :required_dropped).filter(line => not line.starts_with("All of"))
+  expect named.sorted() == lost
+  expect tab.texts(css(".portrait:has(.badge.danger) b")).sorted() == lost
+  expect tab.count(css(".portrait.is-dropped")) == left_out.size
+
+  for name in ["Call times", "Run sheets"] {
+    tab.click(role(:tab, name))
+    tab.set_printing(true)
+    expect lost.filter(title => not tab.is_visible(css(".findings li", text: title))) == []
+
+    // A list that scrolls on the screen would be cut off on paper.
+    (list, box) = (tab.bounding_box(css(".findings")), tab.bounding_box(css(".board > aside")))
+    expect list.y + list.height <= box.y + box.height
+    tab.set_printing(false)
+  }
+}
+
+test "two required portraits with the same title are both listed" {
+  tab = ada_and_lin("15:05")
+  tab.click("Paste a list into Family portraits")
+  tab.type("One portrait to a line", "Parents: Couple, Eve")
+  tab.click("Add 1 portrait")
+  expect listed_under(tab, :required_dropped).sorted()
+    == ["Family", "Friends", "Parents", "Parents"]
 }

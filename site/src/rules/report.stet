@@ -1,0 +1,48 @@
+// The findings in words and under their headings, just as the page lists and prints them.
+import ./findings { Finding, Severity, worst_of }
+import ./wedding { Wedding }
+import ./wording { Heading, describe, heading_for, title_of }
+
+pub data Section { key heading: Heading, severity: Severity, lines: List<Text> }
+
+pub spec fn names_as_lost(shown: [Section], title: Text) -> Bool {
+  any section in shown {
+    section.heading == :required_dropped and section.lines.has(title)
+  }
+}
+
+// The sections that have anything in them, with the gravest first.
+pub fn sections(findings: [Finding], wedding: Wedding) -> List<Section> {
+  claim every finding in findings {
+    any section in result {
+      section.heading == heading_for(finding.problem)
+        and section.lines.has(describe(finding, wedding))
+    }
+  }
+
+  claim every block in wedding.blocks {
+    every portrait in block.portraits() {
+      if findings.has(Finding { block: block.id, problem: :required_dropped(portrait.id) }) {
+        names_as_lost(result, title_of(portrait, wedding))
+      }
+    }
+  }
+
+  // Two portraits can have the same title, and each still gets a line.
+  claim every section in result {
+    section.lines.size == findings.count(finding => heading_for(finding.problem) == section.heading)
+  }
+
+  Heading.all
+    .map(heading => section_for(heading, findings, wedding))
+    .filter(section => not section.lines.is_empty())
+}
+
+fn section_for(heading: Heading, findings: [Finding], wedding: Wedding) -> Section {
+  found = findings.filter(finding => heading_for(finding.problem) == heading)
+  Section {
+    heading,
+    severity: worst_of(found),
+    lines: found.map(finding => describe(finding, wedding)),
+  }
+}
