@@ -1,7 +1,8 @@
 // The findings in words and under their headings, just as the page lists and prints them.
+import ./blocks { Shooter }
 import ./findings { Finding, Severity, worst_of }
 import ./wedding { Wedding }
-import ./wording { Heading, describe, heading_for, title_of }
+import ./wording { Heading, block_with, describe, heading_for, title_of }
 
 pub data Section { key heading: Heading, severity: Severity, lines: List<Text> }
 
@@ -45,4 +46,19 @@ fn section_for(heading: Heading, findings: [Finding], wedding: Wedding) -> Secti
     severity: worst_of(found),
     lines: found.map(finding => describe(finding, wedding)),
   }
+}
+
+// What's required but left out of one photographer's blocks, for the sheet that they carry.
+pub fn losses_of(shooter: Shooter, findings: [Finding], wedding: Wedding) -> List<Text> {
+  claim every block in wedding.blocks {
+    every portrait in block.portraits() {
+      if block.crew.includes(shooter)
+          and findings.has(Finding { block: block.id, problem: :required_dropped(portrait.id) }) {
+        result.has(title_of(portrait, wedding))
+      }
+    }
+  }
+
+  own = findings.filter(finding => block_with(finding.block, wedding).crew.includes(shooter))
+  section_for(:required_dropped, own, wedding).lines
 }

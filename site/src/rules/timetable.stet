@@ -19,7 +19,7 @@ pub fn Opening.end_no_later(edit self, minute: Int, limit: Limit) {
   if minute < @until { (@until, @ended_by) = (minute, limit) }
 }
 
-spec fn leaves_time_for(first: Booking, second: Booking, travel: Travel) -> Bool {
+pub spec fn leaves_time_for(first: Booking, second: Booking, travel: Travel) -> Bool {
   first.end + travel.minutes(first.block.place, second.block.place) <= second.start
 }
 

@@ -28,8 +28,11 @@ span > small { margin-left: 0.35rem; }
 .leave :global(svg) { margin-right: 0.4rem; }
 .with small { grid-column: 2; }
 
+.assumed, .lost { display: none; max-width: none; margin: 0; overflow-wrap: anywhere; }
+.lost span + span::before { content: " · "; }
+
 @media print {
-  .sheets { display: block; }
+  .sheets, .assumed, .lost { display: block; }
   .to-tick > span { position: relative; padding-left: 1.3rem; }
 
   .to-tick > span::before {

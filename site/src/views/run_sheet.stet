@@ -4,6 +4,7 @@ import ../rules/blocks { Shooter }
 import ../rules/booking { Booking }
 import ../rules/clock
 import ../rules/itinerary { Stop, itinerary }
+import ../rules/report { losses_of }
 import ../rules/wording { names_of, place_name, portrait_title }
 import ../state/planning
 import ../state/store
@@ -25,11 +26,25 @@ view RunSheet(shooter: Shooter) {
         "Booked {clock.show_range(@photographer.from, @photographer.until)} · Sunset {clock.show(planning.sunset)}"
       </p>
     </hgroup>
+    <PaperNotices shooter={shooter}/>
     if @stops.is_empty() { <p class="empty">"Nothing to shoot yet."</p> }
     <ol>
       for stop in @stops key stop.booking.block.id { <StopLines stop={stop}/> }
     </ol>
   </section>
+}
+
+// Each sheet is printed on a page of its own, away from the notices at the top of the printout.
+view PaperNotices(shooter: Shooter) {
+  live lost = losses_of(shooter, planning.findings, store.wedding)
+
+  if planning.delay_note is some(note) { <p class="assumed">"This sheet assumes that {note}."</p> }
+  if not @lost.is_empty() {
+    <p class="lost">
+      <b>"Required, but left out: "</b>
+      for i, title in @lost key i { <span>{title}</span> }
+    </p>
+  }
 }
 
 view StopLines(stop: Stop) {

@@ -1,4 +1,7 @@
 import test_tabs { css, open_tab }
+import ../rules/blocks { Shooter }
+import ../rules/clock
+import ./drawn { drawn_wedding, open_on, timetable_of }
 
 with test_tabs
 
@@ -37,4 +40,34 @@ test "a printout says what's left out and what delay it assumes" {
   expect tab.is_visible("Required, but left out (1)") and tab.is_visible("Walking the meadow")
   expect tab.is_visible("These times assume that Ceremony runs 1 h 30 min late.")
   expect tab.is_visible("Ines’s day") and not tab.is_visible("Minutes late")
+}
+
+// The sheets are printed on separate pages, and each photographer carries only their own.
+test "each printed sheet times or names as lost every required portrait of its photographer's" {
+  set_time_limit(120s)
+  (seed, late) = each((1, 0), (2, 20), (3, 45), (5, 120))
+  wedding = drawn_wedding(seed)
+  timetable = timetable_of(wedding, late)
+  tab = open_on(wedding, late)
+  tab.click("Run sheets")
+  tab.set_printing(true)
+
+  for shooter in Shooter.all {
+    sheet = ".run-sheet[data-crew={shooter.name}]"
+    own = wedding.blocks.filter(block => block.crew.includes(shooter))
+    lost = own
+      .flat_map(block => block.portraits().list())
+      .filter(portrait => portrait.is_required and not timetable.takes(portrait.id))
+    named = tab.texts(css("{sheet} .lost span")).filter(line => not line.starts_with("All of"))
+    expect named.sorted() == lost.map(portrait => portrait.title).sorted()
+    expect tab.is_visible(css("{sheet} .assumed")) == (late > 0)
+
+    shots = timetable.bookings
+      .filter(booking => booking.block.crew.includes(shooter))
+      .flat_map(booking => booking.shots)
+      .sorted_by(shot => shot.start)
+    timed = shots.filter_map(shot => "{clock.digits(shot.start)} Group {Int(try shot.portrait)}")
+    ticks = tab.texts(css("{sheet} .to-tick"))
+    expect ticks.map(line => line.words().list()[..3].join(" ")) == timed
+  }
 }
