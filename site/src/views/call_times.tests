@@ -1,4 +1,6 @@
 import test_tabs { BrowserTab, css, open_tab, wait }
+import ../rules/call_sheet
+import ./drawn { drawn_wedding, open_on, timetable_of }
 
 with test_tabs
 
@@ -60,4 +62,47 @@ test "a guest who's left in no picture is named below the table" {
   tab.click("Remove portrait")
   tab.click("Call times")
   expect tab.texts(css(".uncalled")) == ["Not called, since they’re in no picture: Dev."]
+}
+
+test "the table, the printout, the file and a message all have the calls that are proved" {
+  set_time_limit(120s)
+  (seed, late) = each((1, 0), (2, 20), (3, 45))
+  wedding = drawn_wedding(seed)
+  rows = call_rows(timetable_of(wedding, late), wedding)
+  cells = rows.map(row => {
+    (first_picture, released) = (clock.show(row.first_picture), clock.show(row.released))
+    [clock.show(row.at), row.guest, row.block, row.place, first_picture, released]
+  })
+
+  tab = open_on(wedding, late)
+  tab.click("Call times")
+  expect tab.texts(css("tbody tr")) == cells.map(line => line.join(" "))
+
+  tab.click("Download for a spreadsheet")
+  expect tab.downloads()[0].text().lines()[1..].map(line => Text(line))
+    == cells.map(line => line.join(","))
+
+  // The last row's guest may have earlier calls too.
+  guest = rows[rows.size - 1].guest
+  tab.click(css("tbody tr:nth-last-child(1 of :has(button)) button"))
+  told =
+    (tab.copied() else "").lines().filter(line => line.contains("free by")).map(line => Text(line))
+  expect told == cells.filter(line => line[1] == guest).map(line => {
+    "{line[0]} at {line[3]}, for {line[2]}. You’re free by {line[5]}."
+  })
+
+  tab.set_printing(true)
+  expect tab.texts(css("tbody tr")) == cells.map(line => line.join(" "))
+}
+
+// A data table only draws the rows that are in view, once it's given a height.
+test "a long call sheet is printed in full" {
+  tab = open_tab("/")
+  tab.click("Paste a list into Family portraits")
+  groups = List.filled_by(10, group => List.filled_by(10, i => "Guest {group}{i}").join(", "))
+  tab.paste("One portrait to a line", groups.join("\n"))
+  tab.click("Add 10 portraits")
+  tab.click("Call times")
+  tab.set_printing(true)
+  expect tab.texts(css("tbody tr")).count(line => line.contains("Guest ")) == 100
 }
