@@ -77,3 +77,21 @@ pub fn calls_for(timetable: Timetable, person: PersonId) -> List<Call> {
 
   timetable.bookings.filter_map(booking => call_to(booking, person)).sorted_by(call => call.at)
 }
+
+// Guests are sent their on-time calls. But a delay that drops a long portrait brings the next ones
+// forward, and can make room for one that was left out. This is whether the guest would then be
+// wanted in a picture before they've been called to its block.
+pub fn is_needed_sooner(person: PersonId, on_time: Timetable, delayed: Timetable) -> Bool {
+  claim result == any booking in delayed.bookings {
+    any shot in booking.shots {
+      shot.people.has(person) and every call in calls_for(on_time, person) {
+        call.block != booking.block.id or call.at >= shot.start
+      }
+    }
+  }
+
+  sent = calls_for(on_time, person)
+  calls_for(delayed, person).any(needed => {
+    not sent.any(call => call.block == needed.block and call.at < needed.first_picture)
+  })
+}

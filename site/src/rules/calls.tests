@@ -1,4 +1,6 @@
-import ./fixtures { at, block, coverage, day_of, event, portraits, required }
+import ./fixtures { at, block, coverage, day_of, delayed, event, optional, portraits, required }
+import ./blocks { Portrait }
+import ./layout { Day }
 import ./planner { plan }
 
 // The ceremony holds the portraits up until 3:32. They start at 3:37, 3:40, 3:43 and 3:46.
@@ -27,3 +29,25 @@ test "a guest who's in two blocks has two calls, in order" {
 }
 
 test "a guest who's only at the ceremony has no call" { expect calls_of(5) == [] }
+
+fn needed_sooner(on_time: Day, late: Size) -> List<Int> {
+  (sent, now) = (plan(on_time), plan(delayed(on_time, 1, late)))
+  List
+    .filled_by(4, person => person)
+    .filter(person => is_needed_sooner(PersonId(person), sent, now))
+}
+
+// On time, guest 2 is called at 4:20 for a picture at 4:26. Two minutes late, there's no time for
+// the long portrait, and theirs is at 4:07.
+test "a delay that drops a long optional portrait can bring a picture before its on-time call" {
+  list = portraits([Portrait { ..optional(1, [1]), minutes: 20 }, required(2, [2])])
+  tight = day_of([block(1, at(16), list), block(2, at(16, 30), event(60))])
+  expect [0, 1, 2, 14, 15, 16].map(late => needed_sooner(tight, late))
+    == [[], [], [2], [2], [2], []]
+}
+
+test "a delay can make room for a portrait whose guest was never called" {
+  list = portraits([Portrait { ..required(1, [1]), minutes: 23 }, required(2, [2])])
+  tight = day_of([block(1, at(16), list), block(2, at(16, 30), event(60))])
+  expect needed_sooner(tight, 1) == [] and needed_sooner(tight, 2) == [2]
+}

@@ -4,7 +4,9 @@ import icons { Icon }
 import extra/data_table { DataTable, column }
 import widgets/toasts
 import ../rules/call_sheet { CallRow, as_csv, call_rows, message_for }
+import ../rules/calls { is_needed_sooner }
 import ../rules/clock
+import ../rules/planner { plan }
 import ../state/planning
 import ../state/store
 
@@ -40,6 +42,7 @@ pub view CallTimes() {
         <Icon name={icons.download}/>"Download for a spreadsheet"
       </button>
     </header>
+    if planning.delay_note is not none { <NeededSooner/> }
     <DataTable table={@table} label="Calls" empty="Nobody is named in a picture yet.">
       view cell(row, field) {
         match field {
@@ -57,6 +60,17 @@ pub view CallTimes() {
       </p>
     }
   </section>
+}
+
+view NeededSooner() {
+  live on_time = plan(planning.saved_day)
+  live guests =
+    store.wedding.people.filter(person => is_needed_sooner(person.id, @on_time, planning.timetable))
+
+  if @guests.is_empty() { return }
+  <p class="alert warning needed-sooner">
+    "With this delay, their on-time calls wouldn’t bring these guests in time: {@guests.map(guest => guest.name).join(", ")}."
+  </p>
 }
 
 // Times that assume a delay say so wherever they go, so that nobody takes them for the plan.

@@ -1,5 +1,6 @@
 import test_tabs { BrowserTab, css, open_tab, wait }
 import ../rules/call_sheet
+import ./file_menu { start_wedding }
 import ./drawn { drawn_wedding, open_on, timetable_of }
 
 with test_tabs
@@ -105,4 +106,30 @@ test "a long call sheet is printed in full" {
   tab.click("Call times")
   tab.set_printing(true)
   expect tab.texts(css("tbody tr")).count(line => line.contains("Guest ")) == 100
+}
+
+// On time, Bo is called at 3:20 pm. Five minutes late, Ann's portrait goes and Bo's is at 3:10.
+test "a guest whom a delay brings before their on-time call is named" {
+  tab = open_tab("/")
+  start_wedding(tab, "Ada and Lin")
+  tab.click("Paste a list into Family portraits")
+  tab.type("One portrait to a line", "Long: Ann (optional)\nShort: Bo")
+  tab.click("Add 2 portraits")
+  tab.click("Your order")
+  tab.click("Change Long")
+  tab.type("Minutes at the camera", "20")
+  tab.click("Save")
+  tab.click("Change Dinner")
+  tab.type("Starts", "15:30")
+  tab.click("Save")
+
+  tab.click("Call times")
+  tab.type("Block that runs late", "Family portraits")
+  for (late, count) in [("0", 0), ("20", 0), ("5", 1)] {
+    tab.type("Minutes late", late)
+    expect tab.count(css(".needed-sooner")) == count
+  }
+
+  expect tab.texts(css(".needed-sooner"))
+    == ["With this delay, their on-time calls wouldn’t bring these guests in time: Bo."]
 }
