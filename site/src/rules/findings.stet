@@ -29,6 +29,23 @@ pub fn worst_of(findings: [Finding]) -> Severity {
   findings.map(finding => finding.problem.severity()).max_by(severity => Int(severity)) else :fine
 }
 
+spec fn in_dark(id: PortraitId, is_required: Bool) -> Problem {
+  if is_required { :required_in_dark(id) } else { :optional_in_dark(id) }
+}
+
+spec fn lists_dark_portraits(
+  listed: [Finding],
+  block: BlockId,
+  booking: Booking,
+  sunset: Int,
+) -> Bool {
+  every shot in booking.shots {
+    if shot.portrait is some(id) and booking.block.needs_daylight and shot.end > sunset {
+      listed.has(Finding { block, problem: in_dark(id, shot.is_required) })
+    }
+  }
+}
+
 pub fn find_all(day: Day, timetable: Timetable) -> List<Finding> {
   // Nothing that's required is dropped silently.
   claim every block in day.blocks {
@@ -44,9 +61,24 @@ pub fn find_all(day: Day, timetable: Timetable) -> List<Finding> {
     if finding.problem is :required_dropped(id) | :optional_dropped(id) { not timetable.takes(id) }
   }
 
-  day.blocks.flat_map(block => {
-    problems_in(block, day, timetable).map(problem => Finding { block: block.id, problem })
-  })
+  // A block that's squeezed out is listed, and so is each portrait that loses its daylight.
+  claim every block in day.blocks {
+    if timetable.booking_for(block.id) is some(booking) {
+      lists_dark_portraits(result, block.id, booking, day.sunset)
+    } else {
+      block.is_portraits() or result.has(Finding { block: block.id, problem: :block_dropped })
+    }
+  }
+
+  day.blocks.flat_map(block => findings_in(block, day, timetable))
+}
+
+fn findings_in(block: Block, day: Day, timetable: Timetable) -> List<Finding> {
+  claim if timetable.booking_for(block.id) is some(booking) {
+    lists_dark_portraits(result, block.id, booking, day.sunset)
+  }
+
+  problems_in(block, day, timetable).map(problem => Finding { block: block.id, problem })
 }
 
 fn problems_in(block: Block, day: Day, timetable: Timetable) -> List<Problem> {
@@ -75,6 +107,16 @@ fn dropped_portraits(block: Block, timetable: Timetable) -> List<Problem> {
 }
 
 fn lost_daylight(booking: Booking, sunset: Int) -> List<Problem> {
+  claim every problem in result {
+    problem is :required_in_dark(_) | :optional_in_dark(_) | :past_sunset(_)
+  }
+
+  claim every shot in booking.shots {
+    if shot.portrait is some(id) and booking.block.needs_daylight and shot.end > sunset {
+      result.has(in_dark(id, shot.is_required))
+    }
+  }
+
   if not booking.block.needs_daylight or booking.end <= sunset { return [] }
   if not booking.block.is_portraits() {
     return [:past_sunset(booking.end - max(sunset, booking.start))]

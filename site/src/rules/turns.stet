@@ -82,6 +82,15 @@ pub proof fn own_order_is_followed(wedding: Wedding, sunset: Int, delay: Delay?)
   }
 }
 
+// So a booking that's looked up by its block's id is the only one that has the block's portraits.
+pub proof fn no_block_is_shot_twice(wedding: Wedding, sunset: Int, delay: Delay?) {
+  claim if wedding.day(sunset) returns day and plan(Day { ..day, delay }) returns timetable {
+    every i, a in timetable.bookings {
+      every j, b in timetable.bookings { i == j or a.block.is_event() or a.block.id != b.block.id }
+    }
+  }
+}
+
 // The order of the day's portraits, which is settled before any delay is known.
 spec fn comes_before(blocks: [Block], first: PortraitId, second: PortraitId) -> Bool {
   any a in blocks {
