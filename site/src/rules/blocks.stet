@@ -122,8 +122,6 @@ pub fn Block.shares_anyone(self, other: Block) -> Bool {
 
   if @crew == :both or other.crew == :both or @crew == other.crew { return true }
   if @is_event() {
-    prove if other.is_event() { @needs(PersonId(0)) and other.needs(PersonId(0)) }
-    prove if other.named_people().first() is some(first) { @needs(first) and other.needs(first) }
     return other.is_event() or not other.named_people().is_empty()
   }
 

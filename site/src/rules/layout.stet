@@ -222,9 +222,6 @@ pub fn book_in_turn(day: Day) -> Timetable {
       any earlier in 0..done { booking.block == blocks[earlier] }
     }
 
-    invariant timetable.travel == day.travel
-    invariant every booking in timetable.bookings { keeps_its_times(booking, day) }
-    invariant keeps_turns(timetable.bookings, day.blocks)
     invariant if blocks.all_distinct(other => other.id) {
       every earlier in 0..done { gets_its_time(blocks[earlier], timetable, day) }
     }

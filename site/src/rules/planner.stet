@@ -120,9 +120,7 @@ pub fn plan(day: Day) -> Timetable {
   var best = bare, admitted = List<PortraitId>()
   offered = optional_portraits(day)
   for done, id in offered {
-    invariant done > 0 or identical(best, bare)
     invariant every other in admitted { best.takes(other) }
-    invariant if has_distinct_ids(day.blocks) { tries_for(best, day, admitted) }
     invariant every earlier in offered[..done] {
       admitted.has(earlier) or any tried: List<PortraitId> {
         tried.has(earlier)

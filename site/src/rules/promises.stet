@@ -50,6 +50,8 @@ proof fn planning_loses_nothing(full: Day, bare: Day) {
 
   if plan(full) returns _ and plan(bare) returns there {
     prove identical(bare.without_optional(), bare)
+
+    // With no optional portraits to let in, the plan is just the bare day.
     prove identical(there, bare_day(bare))
 
     // So `there` is the very timetable that `plan` measures each optional portrait against.

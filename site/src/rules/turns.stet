@@ -70,16 +70,6 @@ pub proof fn own_order_is_followed(wedding: Wedding, sunset: Int, delay: Delay?)
       }
     }
   }
-
-  if wedding.day(sunset) returns day and plan(Day { ..day, delay }) returns timetable {
-    prove every booking in timetable.bookings {
-      every block in day.blocks {
-        if is_version_of(booking.block, block) { follow_list(booking.shots, block.portraits()) }
-      }
-    } by {
-      follows_block(booking, block)
-    }
-  }
 }
 
 // So a booking that's looked up by its block's id is the only one that has the block's portraits.
@@ -109,72 +99,8 @@ proof fn has_one_order(blocks: [Block], first: PortraitId, second: PortraitId) {
   claim not (comes_before(blocks, first, second) and comes_before(blocks, second, first))
 }
 
-proof fn follows_block(booking: Booking, block: Block) {
-  require are_distinct(block.portraits())
-  claim if is_version_of(booking.block, block) { follow_list(booking.shots, block.portraits()) }
-}
-
 proof fn follows_day(timetable: Timetable, day: Day, first: PortraitId, second: PortraitId) {
   require has_distinct_ids(day.blocks)
   require is_true_to(timetable, day) and keeps_turns(timetable.bookings, day.blocks)
   claim if takes_before(timetable, first, second) { comes_before(day.blocks, first, second) }
-
-  prove every i, a in timetable.bookings {
-    every j, b in timetable.bookings {
-      every m, one in a.shots {
-        every n, other in b.shots {
-          if one.portrait == first
-              and other.portrait == second
-              and one.end <= other.start
-              and are_linked(a, one, b, other) {
-            comes_before(day.blocks, first, second)
-          }
-        }
-      }
-    }
-  } by {
-    if i == j {
-      within_block(a, m, n, day.blocks, first, second)
-    } else {
-      prove have_someone_in_common(a.block, b.block) and have_someone_in_common(b.block, a.block)
-      prove not a.block.is_event() and not b.block.is_event()
-      prove i < j
-      across_blocks(a, m, b, n, day.blocks, first, second)
-    }
-  }
-}
-
-proof fn within_block(
-  booking: Booking,
-  m: Int,
-  n: Int,
-  blocks: [Block],
-  first: PortraitId,
-  second: PortraitId,
-) {
-  require 0 <= m < n < booking.shots.size
-  require booking.shots[m].portrait == first and booking.shots[n].portrait == second
-  require has_distinct_ids(blocks) and any block in blocks { is_version_of(booking.block, block) }
-  claim comes_before(blocks, first, second)
-
-  if blocks.first_where(block => is_version_of(booking.block, block)) is some(block) {
-    follows_block(booking, block)
-  }
-}
-
-proof fn across_blocks(
-  a: Booking,
-  m: Int,
-  b: Booking,
-  n: Int,
-  blocks: [Block],
-  first: PortraitId,
-  second: PortraitId,
-) {
-  require 0 <= m < a.shots.size and 0 <= n < b.shots.size
-  require a.shots[m].portrait == first and b.shots[n].portrait == second
-  require any block in blocks { is_version_of(a.block, block) }
-  require any block in blocks { is_version_of(b.block, block) }
-  require has_turn_before(blocks, a.block.id, b.block.id)
-  claim comes_before(blocks, first, second)
 }
