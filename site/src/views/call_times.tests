@@ -96,16 +96,18 @@ test "the table, the printout, the file and a message all have the calls that ar
   expect tab.texts(css("tbody tr")) == cells.map(line => line.join(" "))
 }
 
-// A data table only draws the rows that are in view, once it's given a height.
+// On a screen, a long data table may draw only the rows that are in view.
 test "a long call sheet is printed in full" {
   tab = open_tab("/")
+  start_wedding(tab, "Ada and Lin")
   tab.click("Paste a list into Family portraits")
-  groups = List.filled_by(10, group => List.filled_by(10, i => "Guest {group}{i}").join(", "))
+  groups = List.filled_by(10, group => List.filled_by(30, i => "Guest {group}-{i}").join(", "))
   tab.paste("One portrait to a line", groups.join("\n"))
   tab.click("Add 10 portraits")
+  expect tab.count(css(".portrait:not(.is-dropped)")) == 10
   tab.click("Call times")
   tab.set_printing(true)
-  expect tab.texts(css("tbody tr")).count(line => line.contains("Guest ")) == 100
+  expect tab.texts(css("tbody tr")).count(line => line.contains("Guest ")) == 300
 }
 
 // On time, Bo is called at 3:20 pm. Five minutes late, Ann's portrait goes and Bo's is at 3:10.
