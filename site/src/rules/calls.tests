@@ -2,6 +2,7 @@ import ./fixtures { at, block, coverage, day_of, delayed, event, optional, portr
 import ./blocks { Portrait }
 import ./layout { Day }
 import ./planner { plan }
+import ./sample
 
 // The ceremony holds the portraits up until 3:32. They start at 3:37, 3:40, 3:43 and 3:46.
 const groups =
@@ -50,4 +51,17 @@ test "a delay can make room for a portrait whose guest was never called" {
   list = portraits([Portrait { ..required(1, [1]), minutes: 23 }, required(2, [2])])
   tight = day_of([block(1, at(16), list), block(2, at(16, 30), event(60))])
   expect needed_sooner(tight, 1) == [] and needed_sooner(tight, 2) == [2]
+}
+
+test "in the sample, the on-time calls are early enough under any delay" {
+  set_time_limit(120s)
+  wedding = sample.wedding()
+  on_time = wedding.day(at(18, 30))
+  sent = plan(on_time)
+  for late in wedding.blocks {
+    for minutes in 5..=120 by 5 {
+      now = plan(delayed(on_time, Int(late.id), minutes))
+      expect wedding.people.filter(person => is_needed_sooner(person.id, sent, now)) == []
+    }
+  }
 }
