@@ -73,6 +73,17 @@ pub fn Block.portraits(self) -> [Portrait] {
   if @content is :portraits(list, _) { list } else { [] }
 }
 
+// Most of the rules' claims call these too, so they'd go on holding if one of these were wrong.
+pub proof fn kinds_are_told_apart(block: Block) {
+  claim match block.content {
+    :event(_) => block.is_event() and not block.is_portraits() and block.portraits().is_empty()
+    :coverage(_, _) =>
+      not block.is_event() and not block.is_portraits() and block.portraits().is_empty()
+    :portraits(list, _) =>
+      not block.is_event() and block.is_portraits() and block.portraits() == list
+  }
+}
+
 pub fn Block.without_optional(self) -> Block {
   :portraits(list, keeps_order) = @content else return self
   Block { ..self, content: :portraits(list.filter(portrait => portrait.is_required), keeps_order) }

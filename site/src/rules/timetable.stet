@@ -120,9 +120,19 @@ pub fn Timetable.add(edit self, block: Block, limits: Opening, delay: Size) {
 }
 
 pub fn Timetable.booking_for(self, id: BlockId) -> read Booking? {
+  claim if result is some(found) {
+    found.block.id == id and @bookings.has(found)
+  } else {
+    every booking in @bookings { booking.block.id != id }
+  }
+
   @bookings.first_where(booking => booking.block.id == id)
 }
 
 pub fn Timetable.takes(self, id: PortraitId) -> Bool {
+  claim result == any booking in @bookings {
+    any shot in booking.shots { shot.portrait == id }
+  }
+
   @bookings.any(booking => has_portrait(booking.shots, id))
 }

@@ -142,10 +142,8 @@ pub fn Wedding.day(self, sunset: Int) -> Day {
   claim every position, block in @blocks { is_reordering_of(result.blocks[position], block) }
   claim has_distinct_ids(result.blocks)
   claim result.travel == @travel and result.sunset == sunset and result.delay is none
-  claim every shooter: Shooter {
-    result.hours(shooter).from == @photographer(shooter).from
-      and result.hours(shooter).until == @photographer(shooter).until
-  }
+  claim result.hours(:lead) == Hours { from: @lead.from, until: @lead.until }
+  claim result.hours(:second) == Hours { from: @second.from, until: @second.until }
 
   Day {
     blocks: @blocks.map(block => in_running_order(block, @people)),

@@ -12,6 +12,8 @@ pub fn names_of(people: [PersonId], wedding: Wedding) -> List<Text> {
 
 // A portrait with no title goes by the names of those in it.
 pub fn title_of(portrait: Portrait, wedding: Wedding) -> Text {
+  claim portrait.title.is_empty() or result == portrait.title
+
   if not portrait.title.is_empty() { return portrait.title }
   if portrait.people.is_empty() {
     "Untitled"
