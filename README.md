@@ -14,31 +14,40 @@ It opens on a sample wedding. **New wedding** starts your own, and **Date and ho
 - **Drag a block** to move it, or its right edge to lengthen it. Click it for its details. With the keyboard, the arrows move it and Shift with an arrow resizes it.
 - **Add portraits** one at a time or paste a whole list, and star those that are required. Mark children and elderly guests under **People**. The page suggests an order and sizes the block, or you can drag the portraits into your own order.
 - **Stretch a delay** by its tab on the timeline or by the slider, to see which pictures lose daylight or drop out. The slider's colors show how late a block can run before each kind of loss.
-- **Call times** has each guest's calls, to print, download or copy as a message. **Run sheets** has each photographer's day.
+- **Call times** has each guest's calls, to print, download or copy as a message. **Run sheets** has each photographer's day. Each prints on a page of its own, with its required losses and any delay.
 
 The browser keeps one wedding, and others can be saved to files. Changes can be undone until the page is reloaded.
 
+## An open question
+
+**Should a delay be allowed to bring a portrait forward?** It never changes their order. But if it drops a long portrait, the next ones move up, and one can then come before its guest's on-time call. It can also make room for a portrait whose guests were never called. Holding portraits back for their on-time calls would waste time when it's shortest, and could break rule 3. So the planner doesn't, and under a delay **Call times** names the guests whose on-time calls wouldn't bring them in time. It doesn't happen in the sample.
+
 ## The rules, and what's proved
 
-These are proved for every wedding and every delay, in site/src/rules.
+These are proved in site/src/rules, for every wedding as it was entered and for every delay.
 
-1. **Nobody is needed in two places at once.** If a guest or a photographer is in two blocks, one ends in time to travel to the other. A block's portraits come one at a time, each with just the people who were asked for. Looking up a trip's time, and who is in a block, is only tested.
-2. **Fixed events never move.** No other block starts sooner than it was put, or goes outside its photographers' hours.
-3. **Optional portraits go first.** Take the same wedding, with the same guests and the same delay, and remove every optional portrait. Each required portrait that's taken there is taken here too. If its block needs daylight and it has daylight there, it has it here. This is proved from the wedding as it was entered, through the ordering and the planning, in the suggested order and in your own. The planner keeps to it by checking each optional portrait before letting it in. A block that leaves out a required portrait takes no optional one.
-4. **No required portrait is dropped silently.** Each one that was entered is either in the timetable or in the list of what's left out.
-5. **A guest's call comes before their first picture,** by at least five minutes, and less than ten. A guest has a call for each block that they're pictured in, and it falls within that block, so rule 1 covers it.
+1. **Nobody is needed in two places at once.** If a guest or a photographer is in two blocks, one ends in time to travel to the other. Everyone is in an event, and a guest is in any other block if they're named in its coverage, in a required portrait or in an optional one that's taken. A trip takes the time that was entered for it, in either direction, or ten minutes if none was. A block's portraits come one at a time, each with just the people who were asked for.
+2. **Fixed events never move.** No other block starts sooner than it was put, or goes outside the hours that its photographers are booked for.
+3. **Optional portraits go first.** Take the same wedding, with the same guests and the same delay, and remove every optional portrait. Each required portrait that's taken there is taken here too. If its block needs daylight and it has daylight there, it has it here, and no block is shorter here. That holds in the suggested order and in your own. The planner keeps to it by checking each optional portrait before letting it in. A block that leaves out a required portrait takes no optional one.
+4. **No required portrait is dropped silently.** Each one that was entered is either in the timetable, or has a line with its title under "Required, but left out", and another in its photographer's own list of losses. No portrait that's taken is reported as left out. Each portrait that needs daylight and ends after sunset is reported too, and so is any event or coverage that's squeezed out.
+5. **A guest's call comes before their first picture,** by at least five minutes, and less than ten. A guest has a row in the call sheet for each block that they're pictured in, with its title and place, and no row is anything else. The call falls within that block, so rule 1 covers it. A guest's message has a line for each of their rows, and nobody else's.
 6. **The suggested order has each portrait once,** and every portrait with a child or an elderly guest comes before every portrait without one. The required portraits are in the order that they'd have with no optional ones.
+7. **What there's time for is taken.** A block waits only for its photographers' hours, or for someone whom it needs to come from an earlier block. It has until those hours or the day end, or until someone has to leave for an event. An event or coverage gets all of its length that fits. Portraits are back to back, and a required one is left out only if it would overrun, coming first or straight after one that's listed before it. An optional one is left out only if it was tried beside others that are taken, and they didn't all fit, or they cost another block or picture its place, time or daylight, or moved a block that had already lost something. That doesn't say that no other order or choice would fit more in.
+8. **A delay never reorders the portraits.** Two that share a guest or a photographer come in the same order under any two delays that take them both, and "Your order" is followed. The guests who are named as needed sooner are just those with a picture that no on-time call to its block comes before.
+9. **No two portraits have the same id, and nor do two blocks.** That's a claim on the wedding's type, so an edit that's added later has to prove it too. A wedding that's read from a file or from the browser is checked for it, and refused if it fails. Saving a block never loses a portrait.
 
-A planner that left everything out, and said so, would keep most of those rules. So it matters that these are **only tested**:
+Each photographer's itinerary is also proved to have just their own blocks, and never to have them leave before a block is over.
 
-- A portrait that there's time for is taken, and optional portraits don't cut other coverage short.
+The proofs stop at the lists and lines that the views loop over, and say nothing of a run that panics or never ends. These are **only tested**:
+
+- That the page hands these rules the wedding, the sunset and the delay that it shows, and draws and prints every line that they give back. For several drawn weddings, the tests read back the losses, the run sheets and the calls, on the screen and on paper, and the calls in the spreadsheet and in a message.
+- How a time is written, which is tried for every minute of the day, and the title of a portrait that goes by its people's names.
+- That it's the last optional portraits of the day that go first.
 - The suggested order saves comings and goings. It comes from a short search, and isn't always the best there is. Keeping to rule 3 makes it a little worse for a list that has optional portraits: the test allows 10% more comings and goings, over several lists together, than if they were all ordered freely.
-- A delay never reorders the portraits, and "Your order" is followed exactly.
-- The other warnings are right: lost daylight, blocks that are cut short or squeezed out, events outside the hours booked, and the slider's thresholds.
+- The other warnings are right: events and coverage that run past sunset or are cut short, events outside the hours booked, and the slider's thresholds. No portrait is wrongly said to lose its daylight.
 - Sunset is within two minutes of what NOAA's fuller formulas give, on the five dates and places in its test.
-- No edit leaves two portraits with the same id, which rules 3 and 4 rely on to tell them apart.
-- That the page hands these rules the wedding and the delay that it shows.
-- All that the page draws, saves, copies and prints, and its dragging and forms.
+- An edit does what was asked, and leaves no block that names a missing guest or place. A file that has one is refused.
+- All else that the page draws, saves and copies, and its dragging and forms.
 
 ## What was decided where the brief is silent
 
@@ -50,10 +59,11 @@ A planner that left everything out, and said so, would keep most of those rules.
 - The required portraits are ordered by themselves, and the optional ones are fitted in before, between or after them. So starring a portrait, or taking its star away, can change the suggested order and the call times.
 - The last optional portraits of the day are the first to go, and the order of the rest doesn't change.
 - One block is delayed at a time, by up to two hours, and the delay isn't saved. The call times follow it, and say so on the page, on paper, in a message and in the file's name.
+- If another tab removes a block while its dialog is open, or puts one of another kind in its place, saving adds it as a new block.
 - The day runs from 4 am to 4 am. No two people can have the same name.
 
 ## The code
 
-site/src/rules has the types and plain functions, site/src/state has what the page remembers, and site/src/views draws it. To follow the planning, read ordering.stet, booking.stet, timetable.stet, layout.stet and planner.stet, in that order. promises.stet states rules 3 and 4 for a whole wedding.
+site/src/rules has the types and plain functions, site/src/state has what the page remembers, and site/src/views draws it. To follow the planning, read ordering.stet, booking.stet, timetable.stet, layout.stet and planner.stet, in that order. For a whole wedding, clashes.stet states rules 1 and 2, promises.stet rules 3, 4 and 7, and turns.stet rule 8. Rule 5 is in calls.stet and call_sheet.stet, rule 6 in ordering.stet, and rule 9 in wedding.stet.
 
 The page uses Stet's look, icons, data table, sortable list and its dragging, undo history, file button, dialogs, toasts, tabs, menus, tooltips, shortcuts and MultiSelect. It leaves out extra/panes, since the timeline always wants all the width there is, and extra/zoomable, which zooms a picture both ways and would take over the drags. The lists of people and places are forms, and the run sheet and the waiting chart only make sense in one order, so those aren't data tables.
