@@ -1,4 +1,5 @@
-import test_tabs { css, open_tab }
+import test_tabs { BrowserTab, css, open_tab }
+import ./file_menu { start_wedding }
 import ./portrait_block { family }
 
 with test_tabs
@@ -90,4 +91,21 @@ test "opening a portrait and saving it changes nothing" {
   }
 
   expect tab.is_disabled("Undo") and tab.count(css("dialog")) == 0
+}
+
+fn start_with_portrait(tab: BrowserTab, couple: Str, line: Str) {
+  start_wedding(tab, couple)
+  tab.click("Paste a list into Family portraits")
+  tab.type("One portrait to a line", line)
+  tab.click("Add 1 portrait")
+}
+
+// Every new wedding counts its ids from the same number, so these two portraits have the same one.
+test "a portrait that's open doesn't overwrite one in a wedding that another tab has started" {
+  (tab, other) = (open_tab("/"), open_tab("/"))
+  start_with_portrait(tab, "Ada and Lin", "Couple, Mum")
+  tab.click("Change Ada, Lin, Mum")
+  start_with_portrait(other, "Bea and Cal", "Couple, Gran")
+  tab.click("Save")
+  expect other.texts(css(".portrait b")).sorted() == ["Ada, Lin, Mum", "Bea, Cal, Gran"]
 }
