@@ -34,7 +34,7 @@ These are proved in site/src/rules, for every wedding as it was entered and for 
 6. **The suggested order has each portrait once,** and every portrait with a child or an elderly guest comes before every portrait without one. The required portraits are in the order that they'd have with no optional ones.
 7. **What there's time for is taken.** A block waits only for its photographers' hours, or for someone whom it needs to come from an earlier block. It has until those hours or the day end, or until someone has to leave for an event. An event or coverage gets all of its length that fits. Portraits are back to back, and a required one is left out only if it would overrun, coming first or straight after one that's listed before it. An optional one is left out only if it was tried beside others that are taken, and they didn't all fit, or they cost another block or picture its place, time or daylight, or moved a block that had already lost something. That doesn't say that no other order or choice would fit more in.
 8. **A delay never reorders the portraits.** Two that share a guest or a photographer come in the same order under any two delays that take them both, and "Your order" is followed. The guests who are named as needed sooner are just those with a picture that no on-time call to its block comes before.
-9. **No two portraits have the same id, and nor do two blocks.** That's a claim on the wedding's type, so an edit that's added later has to prove it too. A wedding that's read from a file or from the browser is checked for it, and refused if it fails. Saving a block never loses a portrait.
+9. **No two portraits have the same id, and nor do two blocks.** That's a claim on the wedding's type, so an edit that's added later has to prove it too. A wedding that's read from a file or from the browser is checked for it, and refused if it fails. Saving a block never loses a portrait. Saving a block or a portrait replaces only one that's still just as its dialog showed it.
 
 Each photographer's itinerary is also proved to have just their own blocks, and never to have them leave before a block is over.
 
@@ -59,7 +59,7 @@ The proofs stop at the lists and lines that the views loop over, and say nothing
 - The required portraits are ordered by themselves, and the optional ones are fitted in before, between or after them. So starring a portrait, or taking its star away, can change the suggested order and the call times.
 - The last optional portraits of the day are the first to go, and the order of the rest doesn't change.
 - One block is delayed at a time, by up to two hours, and the delay isn't saved. The call times follow it, and say so on the page, on paper, in a message and in the file's name.
-- If another tab removes a block while its dialog is open, or puts one of another kind in its place, saving adds it as a new block.
+- If another tab changes or removes a block or a portrait while its dialog is open, the dialog says so, and saving adds it as a new one. **Date and hours** has to be opened again.
 - The day runs from 4 am to 4 am. No two people can have the same name.
 
 ## The code

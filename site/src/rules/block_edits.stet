@@ -13,14 +13,6 @@ pub table Kind | label: Str    | hint: Str {
   event        | "Fixed event" | "Everyone is there, and it can’t move"
 }
 
-fn kind_of(block: Block) -> Kind {
-  match block.content {
-    :event(_) => :event
-    :coverage(_, _) => :coverage
-    :portraits(_, _) => :portraits
-  }
-}
-
 // A block as it's being typed. `minutes` and `names` only count for the kinds that have them.
 pub data BlockDraft {
   id: BlockId? = none,
@@ -57,17 +49,29 @@ pub fn draft_of(block: Block, wedding: Wedding) -> BlockDraft {
   }
 }
 
-// A block of portraits keeps those that it has. Nothing changes if the place has gone.
-pub fn save(edit wedding: Wedding, draft: BlockDraft) {
+// Whether the block that `opened` was drafted from is still as it was. Its id isn't enough, since
+// another tab may have changed it, or started a wedding that uses the same ids.
+pub fn is_unchanged(opened: BlockDraft, wedding: Wedding) -> Bool {
+  block = wedding.block(opened.id else return false) else return false
+  draft_of(block, wedding) == opened
+}
+
+// Replaces the block that was `opened` if that's unchanged, and otherwise adds one. A block of
+// portraits keeps those that it has. Nothing changes if the place has gone.
+pub fn save(edit wedding: Wedding, draft: BlockDraft, opened: BlockDraft) {
   // Saving a block never loses a portrait.
   claim every position, block in old wedding.blocks {
     position < wedding.blocks.size and wedding.blocks[position].portraits() == block.portraits()
   }
 
+  // Nor does it change any block but one that's just as its dialog showed it.
+  claim every position, block in old wedding.blocks {
+    wedding.blocks[position] == block or draft_of(block, old wedding) == opened
+  }
+
   if not wedding.places.any(place => place.id == draft.place) { return }
 
-  // If the block has gone, its id may mean something else by now.
-  id = if draft.id is some(known) and wedding.block(known).map(kind_of) == draft.kind {
+  id = if opened.id is some(known) and opened.kind == draft.kind and is_unchanged(opened, wedding) {
     known
   } else {
     BlockId(wedding.new_id())

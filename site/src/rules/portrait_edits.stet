@@ -22,12 +22,27 @@ pub fn draft_of(portrait: Portrait, block: BlockId, wedding: Wedding) -> Portrai
   PortraitDraft { id: portrait.id, block, title, names, is_required, minutes: portrait.minutes }
 }
 
-// A portrait keeps its place in its block, and goes at the end of one that it's new to.
-pub fn save(edit wedding: Wedding, draft: PortraitDraft) {
+// Whether the portrait that `opened` was drafted from is still as it was. Its id isn't enough,
+// since another tab may have changed it, or started a wedding that uses the same ids.
+pub fn is_unchanged(opened: PortraitDraft, wedding: Wedding) -> Bool {
+  block = wedding.block(opened.block) else return false
+  block.portraits().any(portrait => draft_of(portrait, block.id, wedding) == opened)
+}
+
+// Replaces the portrait that was `opened` if that's unchanged, and otherwise adds one. It keeps its
+// place in its block, and goes at the end of one that it's new to.
+pub fn save(edit wedding: Wedding, draft: PortraitDraft, opened: PortraitDraft? = none) {
+  // No portrait is changed or lost but one that's just as its dialog showed it.
+  claim every position, block in old wedding.blocks {
+    every portrait in block.portraits() {
+      wedding.blocks.get(position)?.portraits().has(portrait) == true
+        or opened == draft_of(portrait, block.id, old wedding)
+    }
+  }
+
   if wedding.block(draft.block)?.is_portraits() != true { return }
 
-  // If the portrait has gone, its id may mean something else by now.
-  id = if draft.id is some(known) and wedding.portrait(known) is not none {
+  id = if opened is some(before) and before.id is some(known) and is_unchanged(before, wedding) {
     known
   } else {
     PortraitId(wedding.new_id())

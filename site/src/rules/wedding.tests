@@ -89,24 +89,30 @@ fn Edit.apply(self, edit wedding: Wedding) {
       spelled(name),
     ) catch _ {}
     :remove_person(pick) => people_edits.remove(edit wedding, PersonId(people[pick]))
-    :save_portrait(id, block, names) => portrait_edits.save(
-      edit wedding,
-      portrait_edits.PortraitDraft {
+    :save_portrait(id, block, names) => {
+      found = if id is some(pick) { wedding.portrait(PortraitId(61 + pick)) } else { none }
+      opened = found.map(portrait => portrait_edits.draft_of(portrait, BlockId(37), wedding))
+      draft = portrait_edits.PortraitDraft {
         id: id.map(pick => PortraitId(61 + pick)),
         block: BlockId(block_ids[block]),
         names: names.map(spelled),
-      },
-    )
-    :save_block(id, kind, place, start, name) => block_edits.save(
-      edit wedding,
-      block_edits.BlockDraft {
+      }
+
+      portrait_edits.save(edit wedding, draft, opened: opened)
+    }
+    :save_block(id, kind, place, start, name) => {
+      draft = block_edits.BlockDraft {
         id: id.map(pick => BlockId(block_ids[pick])),
         kind,
         start,
         place: PlaceId(places[place]),
         names: [spelled(name)],
-      },
-    )
+      }
+
+      found = wedding.blocks.first_where(block => block.id == draft.id)
+      opened = found.map(block => block_edits.draft_of(block, wedding)) else draft
+      block_edits.save(edit wedding, draft, opened)
+    }
     :remove_block(pick) => block_edits.remove(edit wedding, BlockId(block_ids[pick]))
     :start_again => wedding = blank.wedding_after(wedding)
     :add_place => place_edits.add(edit wedding, "Lake")
@@ -135,11 +141,9 @@ test "a draft from a wedding that has since been replaced is saved under a new i
   old_wedding = sample.wedding()
   var wedding = blank.wedding_after(old_wedding)
   block = block_edits.draft_of(old_wedding.blocks[0], old_wedding)
-  block_edits.save(edit wedding, block_edits.BlockDraft { ..block, place: PlaceId(1) })
-  portrait_edits.save(
-    edit wedding,
-    portrait_edits.draft_of(old_wedding.portraits()[0], BlockId(3), old_wedding),
-  )
+  block_edits.save(edit wedding, block_edits.BlockDraft { ..block, place: PlaceId(1) }, block)
+  portrait = portrait_edits.draft_of(old_wedding.portraits()[0], BlockId(3), old_wedding)
+  portrait_edits.save(edit wedding, portrait, opened: portrait)
   expect wedding.is_sound() and wedding.blocks.size == 4 and wedding.portraits().size == 1
 }
 
@@ -147,10 +151,10 @@ test "a draft whose id now belongs to a block of another kind doesn't overwrite 
   var wedding = sample.wedding()
   place = wedding.places[0].id
   drinks = block_edits.BlockDraft { id: BlockId(35), kind: :coverage, start: 17 * 60, place }
-  block_edits.save(edit wedding, drinks)
+  block_edits.save(edit wedding, drinks, drinks)
   expect wedding.portraits().size == 19
 
   groups = block_edits.BlockDraft { ..drinks, id: BlockId(34), kind: :portraits }
-  block_edits.save(edit wedding, groups)
+  block_edits.save(edit wedding, groups, groups)
   expect wedding.blocks[..9] == sample.wedding().blocks and wedding.blocks.size == 11
 }

@@ -17,6 +17,7 @@ pub view BlockDialog(initial: BlockDraft, on.close) {
   var minutes: Length? = initial.minutes
 
   live has_lost_place = not store.wedding.places.any(place => place.id == @draft.place)
+  live is_outdated = initial.id is not none and not block_edits.is_unchanged(initial, store.wedding)
 
   fn save() {
     if @has_lost_place { return }
@@ -26,8 +27,9 @@ pub view BlockDialog(initial: BlockDraft, on.close) {
       minutes: @minutes else return,
     }
 
+    opened = copy initial
     on.close()
-    store.change(wedding => block_edits.save(edit wedding, finished))
+    store.change(wedding => block_edits.save(edit wedding, finished, opened))
   }
 
   fn remove() {
@@ -62,9 +64,19 @@ pub view BlockDialog(initial: BlockDraft, on.close) {
       if @has_lost_place {
         <p class="alert danger">"That place has been removed. Choose another."</p>
       }
+      if @is_outdated {
+        <p class="alert warning" role="alert">
+          "Another tab has changed or removed this block, so saving adds it as a new one."
+        </p>
+      }
       <footer>
         if initial.id is not none {
-          <button type="button" class="ghost danger apart" on.click={remove()}>
+          <button
+            type="button"
+            class="ghost danger apart"
+            disabled={@is_outdated}
+            on.click={remove()}
+          >
             "Remove block"
           </button>
         }

@@ -138,3 +138,19 @@ test "a block that's squeezed out says what it ran into" {
     tab.click("Cancel")
   }
 }
+
+test "a block is still changed in its place if another tab has only changed something else" {
+  (tab, other) = (open_tab("/"), open_tab("/"))
+  tab.click("Change Golden hour")
+  other.click("On the footbridge is required")
+  tab.type("Title", "Sundown")
+  expect tab.count(css("dialog [role=alert]")) == 0
+  tab.click("Save")
+  expect other.count(css(`section[aria-label="Sundown"] .portrait`)) == 5
+  expect other.attribute("On the footbridge is required", "aria-pressed") == "true"
+
+  tab.click("Change First look")
+  other.press_in("First look on the timeline", "right")
+  expect tab.texts(css("dialog [role=alert]"))
+    == ["Another tab has changed or removed this block, so saving adds it as a new one."]
+}

@@ -13,13 +13,16 @@ pub view PortraitDialog(initial: PortraitDraft, on.close) {
   live heading = if initial.id is none { "Add a portrait" } else { "Change the portrait" }
   live blocks = store.wedding.blocks.filter(block => block.is_portraits())
   live has_lost_block = not @blocks.any(block => block.id == @draft.block)
+  live is_outdated =
+    initial.id is not none and not portrait_edits.is_unchanged(initial, store.wedding)
 
   fn save() {
     @has_tried = true
     if @draft.names.is_empty() or @has_lost_block { return }
     finished = PortraitDraft { ..@draft, minutes: @minutes else return }
+    opened: PortraitDraft? = copy initial
     on.close()
-    store.change(wedding => portrait_edits.save(edit wedding, finished))
+    store.change(wedding => portrait_edits.save(edit wedding, finished, opened: opened))
   }
 
   fn remove() {
@@ -54,9 +57,19 @@ pub view PortraitDialog(initial: PortraitDraft, on.close) {
       if @has_lost_block {
         <p class="alert danger">"That block has been removed. Choose another."</p>
       }
+      if @is_outdated {
+        <p class="alert warning" role="alert">
+          "Another tab has changed or removed this portrait, so saving adds it as a new one."
+        </p>
+      }
       <footer>
         if initial.id is not none {
-          <button type="button" class="ghost danger apart" on.click={remove()}>
+          <button
+            type="button"
+            class="ghost danger apart"
+            disabled={@is_outdated}
+            on.click={remove()}
+          >
             "Remove portrait"
           </button>
         }

@@ -106,6 +106,9 @@ test "a portrait that's open doesn't overwrite one in a wedding that another tab
   start_with_portrait(tab, "Ada and Lin", "Couple, Mum")
   tab.click("Change Ada, Lin, Mum")
   start_with_portrait(other, "Bea and Cal", "Couple, Gran")
+  expect tab.is_visible(
+    "Another tab has changed or removed this portrait, so saving adds it as a new one."
+  )
   tab.click("Save")
   expect other.texts(css(".portrait b")).sorted() == ["Ada, Lin, Mum", "Bea, Cal, Gran"]
 }

@@ -23,8 +23,15 @@ fn PhotographerDraft.finish(self, fallback_name: Str) -> Photographer? {
   Photographer { name: if @name.is_blank() { fallback_name } else { @name.trim() }, from, until }
 }
 
+// Whether they agree in all that the dialog shows.
+fn have_same_details(a: Wedding, b: Wedding) -> Bool {
+  (a.title, a.date, a.town, a.typed_sunset, a.lead, a.second)
+    == (b.title, b.date, b.town, b.typed_sunset, b.lead, b.second)
+}
+
 // With `is_new`, saving puts `initial` in the place of the wedding that's open.
 pub view WeddingDialog(initial: Wedding, is_new: Bool = false, on.close) {
+  var opened = initial
   var title = initial.title
   var date: time.Date? = initial.date
   var town = initial.town
@@ -34,6 +41,7 @@ pub view WeddingDialog(initial: Wedding, is_new: Bool = false, on.close) {
   var has_bad_hours = false
 
   live heading = if is_new { "A new wedding" } else { "The wedding" }
+  live is_outdated = not is_new and not have_same_details(@opened, store.wedding)
 
   fn entered() -> Wedding? {
     var wedding = if is_new { initial } else { store.wedding }
@@ -84,9 +92,14 @@ pub view WeddingDialog(initial: Wedding, is_new: Bool = false, on.close) {
           "A photographer’s hours have to end after they begin, and before 4 am."
         </p>
       }
+      if @is_outdated {
+        <p class="alert danger" role="alert">
+          "Another tab has changed the date and hours. Cancel, and open them again."
+        </p>
+      }
       <footer>
         <button type="button" on.click={on.close()}>"Cancel"</button>
-        <button class="primary">"Save"</button>
+        <button class="primary" disabled={@is_outdated}>"Save"</button>
       </footer>
     </form>
   </AlertDialog>
