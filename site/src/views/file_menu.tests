@@ -69,3 +69,11 @@ test "the page says so if what it had saved is damaged" {
     "The wedding that this browser had saved can’t be read, so this is the sample."
   )
 }
+
+test "a look at the sample doesn't lose the wedding that's being planned" {
+  tab = open_tab("/")
+  start_wedding(tab, "Ada & Lin")
+  choose(tab, "Show the sample")
+  tab.reload()
+  expect tab.texts(css("h1")) == ["Ada & Lin"]
+}
