@@ -1,4 +1,5 @@
 import test_tabs { BrowserTab, css, open_tab }
+import ./drawn { drawn_wedding }
 import ./timeline { times }
 
 with test_tabs
@@ -76,4 +77,25 @@ test "a look at the sample doesn't lose the wedding that's being planned" {
   choose(tab, "Show the sample")
   tab.reload()
   expect tab.texts(css("h1")) == ["Ada & Lin"]
+}
+
+type Way = new_wedding | sample | file
+
+test "every way to another wedding says what it would replace, and can be canceled" {
+  way = each(Way.new_wedding, Way.sample, Way.file)
+  tab = open_tab("/")
+  start_wedding(tab, "Ada & Lin")
+  before = tab.stored(:local, "wedding")
+  match way {
+    :new_wedding => tab.click("New wedding")
+    :sample => choose(tab, "Show the sample")
+    :file => open(tab, json.encode(drawn_wedding(1)))
+  }
+
+  expect tab.stored(:local, "wedding") == before
+  expect tab.is_visible(
+    "This takes the place of Ada & Lin. To keep that too, save it to a file first."
+  )
+  tab.click("Cancel")
+  expect tab.stored(:local, "wedding") == before
 }
