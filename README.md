@@ -16,7 +16,7 @@ It opens on a sample wedding. **New wedding** starts your own, and **Date and ho
 - **Stretch a delay** by its tab on the timeline or by the slider, to see which pictures lose daylight or drop out. The slider's colors show how late a block can run before each kind of loss.
 - **Call times** has each guest's calls, to print, download or copy as a message. **Run sheets** has each photographer's day. Each prints on a page of its own, with its required losses and any delay.
 
-The browser keeps one wedding, and others can be saved to files. Changes can be undone until the page is reloaded.
+The browser keeps one wedding, and asks before another takes its place. Others can be saved to files. Changes can be undone until the page is reloaded.
 
 ## An open question
 

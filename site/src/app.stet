@@ -1,5 +1,6 @@
 // A wedding photographer's timeline, which orders the group portraits and tests the day against
 // sunset and the hours booked.
+import widgets/dialog
 import widgets/shortcuts
 import widgets/toasts
 import widgets/tooltips
@@ -47,6 +48,7 @@ view Page() {
     </div>
     <Details/>
     <Editor/>
+    <dialog.ConfirmDialog/>
     <toasts.ToastList/>
     <tooltips.Tooltips/>
   </main>

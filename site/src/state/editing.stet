@@ -1,8 +1,10 @@
 // Opens and closes the dialogs, and switches from one wedding to another.
+import widgets/dialog
 import widgets/toasts
 import ../rules/block_edits { BlockDraft, Kind }
 import ../rules/blocks { Block, BlockId, Portrait }
 import ../rules/portrait_edits { PortraitDraft }
+import ../rules/sample
 import ../rules/wedding { Wedding }
 import ./planning
 import ./store
@@ -38,7 +40,31 @@ pub fn change_wedding() { @editor = :wedding }
 
 pub fn start_wedding() { @editor = :new_wedding }
 
-// The browser keeps one wedding at a time.
+// The browser keeps one wedding at a time, and Undo doesn't outlast a reload. So this has to be
+// shown before any `switch_to` that could lose someone's work.
+pub live switch_warning =
+  "This takes the place of {store.wedding.title}. To keep that too, save it to a file first."
+
+pub action ask_to_switch(other: Wedding) {
+  queue if running
+
+  // The sample can go without a question. It asks again if another tab changes the wedding meanwhile.
+  var given_up = sample.wedding()
+  while store.wedding != given_up and store.wedding != other {
+    given_up = store.wedding
+    is_sure = await dialog.confirm(
+      "Open {other.title}?",
+      detail: @switch_warning,
+      accept: "Replace",
+      is_destructive: true,
+    )
+
+    if not is_sure { return }
+  }
+
+  switch_to(other)
+}
+
 pub fn switch_to(other: Wedding) {
   if other != store.wedding {
     toasts.show("{other.title} has replaced {store.wedding.title}. Undo brings it back.")

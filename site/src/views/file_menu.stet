@@ -14,7 +14,7 @@ action open_file(file: File) {
   queue if running
 
   if await Files.read_text(file) is some(text) and from_json(text) is some(opened) {
-    editing.switch_to(opened)
+    editing.ask_to_switch(opened)
   } else {
     toasts.show("That isn’t a wedding that was saved from this page.", kind: :error)
   }
@@ -39,7 +39,7 @@ pub view FileMenu() {
   <Menu class="ghost icon" aria-label="More">
     view label() { <Icon name={icons.ellipsis}/> }
     <MenuItem on.click={save_file()}><Icon name={icons.download}/>"Save to a file"</MenuItem>
-    <MenuItem on.click={editing.switch_to(sample.wedding())}>
+    <MenuItem on.click={editing.ask_to_switch(sample.wedding())}>
       <Icon name={icons.sparkles}/>"Show the sample"
     </MenuItem>
   </Menu>

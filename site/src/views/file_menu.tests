@@ -47,6 +47,7 @@ test "a wedding is saved to a file, and opened again after another" {
   start_wedding(tab, "Ada & Lin")
   choose(tab, "Save to a file")
   choose(tab, "Show the sample")
+  tab.click("Replace")
   expect tab.texts(css("h1")) == ["Maya & Tom"]
 
   saved = tab.downloads()[0]
@@ -98,4 +99,15 @@ test "every way to another wedding says what it would replace, and can be cancel
   )
   tab.click("Cancel")
   expect tab.stored(:local, "wedding") == before
+}
+
+test "a yes doesn't cover a wedding that another tab has started since the question" {
+  (tab, other) = (open_tab("/"), open_tab("/"))
+  start_wedding(tab, "Ada & Lin")
+  choose(tab, "Show the sample")
+  start_wedding(other, "Bea & Cal")
+  tab.click("Replace")
+  expect other.texts(css("h1")) == ["Bea & Cal"]
+  tab.click("Replace")
+  expect other.texts(css("h1")) == ["Maya & Tom"]
 }

@@ -74,9 +74,7 @@ pub view WeddingDialog(initial: Wedding, is_new: Bool = false, on.close) {
     <form on.submit={save()}>
       <h2>{@heading}</h2>
       if is_new {
-        <p class="alert">
-          "This takes the place of {store.wedding.title}. To keep that too, save it to a file first."
-        </p>
+        <p class="alert">{editing.switch_warning}</p>
       }
       <div class="pair">
         <label>"Couple" <input autofocus placeholder="Maya & Tom" value={edit @title}/></label>
