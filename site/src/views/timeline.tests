@@ -142,3 +142,13 @@ test "a delay in a block of portraits comes between the gathering and the first 
   expect tab.attribute(bar("Family") + " .shot:first-of-type", "style")
     == "left: 25.862%; width: 5.172%;"
 }
+
+test "a block that's dragged earlier while a delay holds it up is saved earlier" {
+  tab = open_tab("/")
+  tab.type("Minutes late", "60")
+  pull(tab, bar("Family"), -10)
+  tab.pointer_up()
+  tab.click("Back to on time")
+  tab.click("Change Family portraits")
+  expect tab.value("Starts") == "16:15"
+}
