@@ -152,3 +152,24 @@ test "a block that's dragged earlier while a delay holds it up is saved earlier"
   tab.click("Change Family portraits")
   expect tab.value("Starts") == "16:15"
 }
+
+// What's in the browser after a drag that's made with the ceremony this late. The drag is undone.
+fn saved_by_drag(tab: BrowserTab, late: Int, target: Str, minutes: Int) -> Text? {
+  tab.type("Minutes late", "{late}")
+  pull(tab, target, minutes)
+  tab.pointer_up()
+  saved = tab.stored(:local, "wedding")
+  tab.click("Undo")
+  saved
+}
+
+// The delays hold these blocks up, and the longer one cuts the drinks short.
+test "a drag saves the same change under a delay as it does on time" {
+  set_time_limit(120s)
+  target = each(bar("Drinks") + " .length-handle", bar("Drinks"), bar("Family"), bar("Golden"))
+  tab = open_tab("/")
+  for minutes in [-15, 20] {
+    on_time = saved_by_drag(tab, 0, target, minutes)
+    for late in [45, 105] { expect saved_by_drag(tab, late, target, minutes) == on_time }
+  }
+}
