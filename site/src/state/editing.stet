@@ -48,7 +48,8 @@ pub live switch_warning =
 pub action ask_to_switch(other: Wedding) {
   queue if running
 
-  // The sample can go without a question. It asks again if another tab changes the wedding meanwhile.
+  // The sample can go without a question. It asks again if another tab changes the wedding
+  // meanwhile.
   var given_up = sample.wedding()
   while store.wedding != given_up and store.wedding != other {
     given_up = store.wedding

@@ -4,7 +4,7 @@ import browser
 import page
 import extra/sortable/dragging
 import ../rules/adjustment { Adjustment, Change, snap }
-import ../rules/blocks { BlockId }
+import ../rules/blocks { Block, BlockId }
 import ../rules/layout { Delay }
 import ./planning
 import ./store
@@ -25,11 +25,30 @@ live drag = dragging.drag<Grab>(
 
 pub live dragged_block: BlockId? = @grab?.block
 
-pub fn press(block: BlockId, grip: Grip, value: Int, event: PointerEvent) {
+// A start or a length is measured from the on-time day, and not from what's drawn. Otherwise the
+// drop would save the delay along with it.
+fn value_of(block: Block, grip: Grip) -> Int {
+  booking = planning.on_time.booking_for(block.id)
+  match grip {
+    :start => booking?.start else block.start
+    :length => booking.map(it => it.end - it.start)
+      else block.length()
+      else panic("only coverage has this grip")
+    :delay => planning.day.delay_in(block.id)
+  }
+}
+
+pub fn press(block: Block, grip: Grip, event: PointerEvent) {
   event.stop_propagation()
   pressed_at = minute_under(event.client_x) else return
   @drag.begin(
-    Grab { block, grip, value, pressed_at, delay_before: planning.delay },
+    Grab {
+      block: block.id,
+      grip,
+      value: value_of(block, grip),
+      pressed_at,
+      delay_before: planning.delay,
+    },
     event.handle,
     on_handle: true,
   )

@@ -34,6 +34,8 @@ pub live sunset: Int = if store.wedding.typed_sunset is some(typed) {
 // The day as it's saved. Finding the running order is slow, so delays and drags are laid over this.
 pub live saved_day = store.wedding.day(@sunset)
 
+pub live on_time = planner.plan(@saved_day)
+
 // A delay is only a question, so it isn't saved.
 var asked_delay: Delay? = none
 

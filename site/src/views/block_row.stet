@@ -88,7 +88,7 @@ view Bar(block: Block, booking: Booking?, span: Scale, scale: Scale) {
     aria-label="{block.title} on the timeline"
     style.left="{scale.left(span.from)}%"
     style.width="{scale.width(span.minutes())}%"
-    on.pointerdown={if not block.is_event() { gestures.press(block.id, :start, span.from, event) }}
+    on.pointerdown={if not block.is_event() { gestures.press(block, :start, event) }}
     on.click={editing.change_block(block)}
     on.keydown={nudge(event)}
   >
@@ -97,11 +97,8 @@ view Bar(block: Block, booking: Booking?, span: Scale, scale: Scale) {
       <LostTime block={block} span={span}/>
     }
     if block.is_event() { <Icon name={icons.pin}/> }
-    if block.content is :coverage(minutes, _) {
-      <i
-        class="length-handle"
-        on.pointerdown={gestures.press(block.id, :length, min(minutes, span.minutes()), event)}
-      ></i>
+    if block.content is :coverage(_, _) {
+      <i class="length-handle" on.pointerdown={gestures.press(block, :length, event)}></i>
     }
   </button>
 }
@@ -137,7 +134,7 @@ view DelayHandle(block: Block) {
   <span
     class="delay-handle"
     aria-hidden="true"
-    on.pointerdown={gestures.press(block.id, :delay, @minutes, event)}
+    on.pointerdown={gestures.press(block, :delay, event)}
   >
     if @minutes == 0 { "Delay" } else { "+{@minutes}" }
     <Icon name={icons.chevrons_right}/>

@@ -6,7 +6,6 @@ import widgets/toasts
 import ../rules/call_sheet { CallRow, as_csv, call_rows, message_for }
 import ../rules/calls { is_needed_sooner }
 import ../rules/clock
-import ../rules/planner { plan }
 import ../state/planning
 import ../state/store
 
@@ -63,9 +62,9 @@ pub view CallTimes() {
 }
 
 view NeededSooner() {
-  live on_time = plan(planning.saved_day)
-  live guests =
-    store.wedding.people.filter(person => is_needed_sooner(person.id, @on_time, planning.timetable))
+  live guests = store.wedding.people.filter(
+    person => is_needed_sooner(person.id, planning.on_time, planning.timetable)
+  )
 
   if @guests.is_empty() { return }
   <p class="alert warning needed-sooner">
