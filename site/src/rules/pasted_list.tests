@@ -15,3 +15,7 @@ expect read("(optional)\n , ,") == []
 test "any text gives at most a portrait for each line" (text: Text) {
   expect read(text).size <= text.lines().size
 }
+
+test "a list that's copied from a word processor has a tab after each bullet or number" {
+  expect read("•\tCouple, Mum\n2.\tCousins: Ann") == ["/Maya|Tom|Mum/true", "Cousins/Ann/true"]
+}
