@@ -60,6 +60,7 @@ The proofs stop at the lists and lines that the views loop over, and say nothing
 - The last optional portraits of the day are the first to go, and the order of the rest doesn't change.
 - One block is delayed at a time, by up to two hours, and the delay isn't saved. A block that's dragged meanwhile moves from where it is on time. The call times follow it, and say so on the page, on paper, in a message and in the file's name.
 - If another tab changes or removes a block or a portrait while its dialog is open, the dialog says so, and saving adds it as a new one. **Date and hours** has to be opened again.
+- In a pasted list, a bullet or a number at the start of a line is dropped, and a line that names nobody, such as “Bride’s side:”, is skipped.
 - The day runs from 4 am to 4 am. No two people can have the same name.
 
 ## The code

@@ -5,6 +5,7 @@ import ./portrait_edits { PortraitDraft }
 import ./wedding { Wedding }
 
 const optional_mark = "(optional)"
+const stops = ascii_set(".)")
 
 // A line that names nobody, such as a heading, is skipped.
 pub fn read_list(text: Str, block: BlockId, wedding: Wedding) -> List<PortraitDraft> {
@@ -15,7 +16,7 @@ pub fn read_list(text: Str, block: BlockId, wedding: Wedding) -> List<PortraitDr
 
 // Reads a line such as "3. Cousins: Couple, Ann and Bo (optional)".
 fn read_line(line: Str, block: BlockId, wedding: Wedding) -> PortraitDraft {
-  whole = without_bullet(unicode.trim(line))
+  whole = unicode.trim(without_number(without_bullet(line)))
   is_required = not whole.lower_ascii().ends_with(optional_mark)
   words = if is_required { whole } else { whole.first_bytes(whole.size - optional_mark.size) }
   (title, names) = match words.cut(':') {
@@ -31,11 +32,30 @@ fn read_line(line: Str, block: BlockId, wedding: Wedding) -> PortraitDraft {
   }
 }
 
+// Every program has its own bullets, so this drops whatever couldn't begin a name.
 fn without_bullet(line: Str) -> Str {
-  (first, some(rest)) = line.cut(' ') else return line
-  number = first.strip_suffix(".") else first.strip_suffix(")") else ""
-  if first is "-" | "*" | "•" or number.parse_digits(10) is not none { rest } else { line }
+  var rest = line
+  while rest.next_char() is some(c) {
+    if unicode.is_letter(c) or unicode.is_digit(c) or c is '(' | '"' | '\'' | '“' | '‘' {
+      return line.last_bytes(rest.size + "{c}".size)
+    }
+  }
+
+  ""
 }
+
+// Takes off a "3." or a "3)". Before a tab, a bare number or a small letter counts too.
+fn without_number(line: Str) -> Str {
+  if line.cut('\t') is (first, some(rest)) {
+    label = first.trim_end_chars(stops)
+    if is_number(label) or (label.size == 1 and label[0] is 'a'..='z') { return rest }
+  }
+
+  (first, some(rest)) = line.cut_in(stops) else return line
+  if is_number(first) and rest.get(0)?.is_digit() != true { rest } else { line }
+}
+
+fn is_number(word: Str) -> Bool { word.parse_digits(10) is not none }
 
 fn read_names(text: Str, wedding: Wedding) -> List<Text> {
   var separated = Text(text)
