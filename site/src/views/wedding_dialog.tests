@@ -79,3 +79,12 @@ test "the date and hours can be saved unless another tab has changed them" {
   tab.press_in("Couple", "enter")
   expect other.is_visible("Sunday, October 31, 2027 · Bath")
 }
+
+test "hours from the morning until midnight say that they begin in the morning" {
+  tab = open_tab("/")
+  save_details(tab, [
+    ("Lead photographer booked from", "10:00"),
+    ("Lead photographer until", "00:00"),
+  ])
+  expect tab.texts(css(".crew-lane .lane-label"))[0] == "Ines 10:00 am–12:00 am"
+}
