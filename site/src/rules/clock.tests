@@ -32,3 +32,14 @@ test "every minute of the day is shown as a clock would read it" {
 
   expect minute == last_minute + 1
 }
+
+// A reader takes a start with no am or pm to be the last time that the dial showed it.
+test "a range leaves out its first am or pm only where that can't be misread" {
+  for start in dawn..=last_minute by 20 {
+    for end in start + 20..=last_minute + 1 by 20 {
+      is_plain = end - start < 12 * 60 and show(start).last_bytes(2) == show(end).last_bytes(2)
+      expect show_range(start, end)
+        == "{if is_plain { digits(start) } else { show(start) }}–{show(end)}"
+    }
+  }
+}
