@@ -32,9 +32,10 @@ pub fn show(minute: Int) -> Text { "{digits(minute)} {half_of_day(minute)}" }
 // As in "3 pm".
 pub fn show_hour(minute: Int) -> Text { "{hour_on_dial(minute)} {half_of_day(minute)}" }
 
-// As in "3:05–3:40 pm".
+// As in "3:05–3:40 pm". The start keeps its am or pm if a noon or a midnight comes between them.
 pub fn show_range(start: Int, end: Int) -> Text {
-  first = if half_of_day(start) == half_of_day(end) { digits(start) } else { show(start) }
+  is_same_half = start.floor_div(12 * 60) == end.floor_div(12 * 60)
+  first = if is_same_half { digits(start) } else { show(start) }
   "{first}–{show(end)}"
 }
 
