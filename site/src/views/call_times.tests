@@ -135,3 +135,11 @@ test "a guest whom a delay brings before their on-time call is named" {
   expect tab.texts(css(".needed-sooner"))
     == ["With this delay, their on-time calls wouldn’t bring these guests in time: Bo."]
 }
+
+test "a call sheet that's printed during a search says that it leaves calls out" {
+  tab = open_tab("/")
+  tab.click("Call times")
+  _ = calls_of(tab, "Zoe")
+  tab.set_printing(true)
+  expect tab.is_visible("Only 2 of the 28 calls are listed here, because of a search or a filter.")
+}
