@@ -143,3 +143,22 @@ test "a call sheet that's printed during a search says that it leaves calls out"
   tab.set_printing(true)
   expect tab.is_visible("Only 2 of the 28 calls are listed here, because of a search or a filter.")
 }
+
+test "however the table is narrowed, the paper has every call or says how many it has" {
+  set_time_limit(120s)
+  (search, block) = each(("", ""), ("St Mary", ""), ("", "Golden hour"), ("Tom", "First look"))
+  tab = open_tab("/")
+  tab.click("Call times")
+  if not block.is_empty() {
+    tab.click("Filter by Block")
+    tab.click(css("label:has([type=checkbox])", text: block))
+    tab.press("escape")
+  }
+
+  _ = calls_of(tab, search)
+  tab.set_printing(true)
+  printed = tab.texts(css("tbody tr")).size
+  expect (printed == 28) == (search.is_empty() and block.is_empty())
+  notice = "Only {printed} of the 28 calls are listed here, because of a search or a filter."
+  expect tab.is_visible(notice) == (printed < 28)
+}
