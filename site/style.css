@@ -127,6 +127,10 @@ footer .apart { margin-right: auto; }
   .lane-label b { font-size: 0.82rem; }
 }
 
+@media screen {
+  .print-only { display: none; }
+}
+
 /* A printout has the open tab, under the list of what's been left out. */
 @media print {
   html, body { background: none; }

@@ -28,6 +28,7 @@ pub view CallTimes() {
     default_sort: "at",
     is_paged: false,
   )
+  live listed = @table.matching_rows().size
   live uncalled =
     store.wedding.people.filter(person => not @rows.any(row => row.person == person.id))
 
@@ -42,6 +43,12 @@ pub view CallTimes() {
       </button>
     </header>
     if planning.delay_note is not none { <NeededSooner/> }
+    // The search and the filter aren't printed, so the paper would pass for the whole sheet.
+    if @listed < @rows.size {
+      <p class="alert print-only">
+        "Only {@listed} of the {@rows.size} calls are listed here, because of a search or a filter."
+      </p>
+    }
     <DataTable table={@table} label="Calls" empty="Nobody is named in a picture yet.">
       view cell(row, field) {
         match field {

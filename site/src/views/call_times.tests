@@ -151,7 +151,7 @@ test "however the table is narrowed, the paper has every call or says how many i
   tab.click("Call times")
   if not block.is_empty() {
     tab.click("Filter by Block")
-    tab.click(css("label:has([type=checkbox])", text: block))
+    tab.click(css("label:has([type=checkbox])", showing: block))
     tab.press("escape")
   }
 
