@@ -36,7 +36,7 @@ These are proved in site/src/rules, for every wedding as it was entered and for 
 8. **A delay never reorders the portraits.** Two that share a guest or a photographer come in the same order under any two delays that take them both, and "Your order" is followed. The guests who are named as needed sooner are just those with a picture that no on-time call to its block comes before.
 9. **No two portraits have the same id, and nor do two blocks.** That's a claim on the wedding's type, so an edit that's added later has to prove it too. A wedding that's read from a file or from the browser is checked for it, and refused if it fails. Saving a block never loses a portrait. Saving a block or a portrait replaces only one that's still just as its dialog showed it.
 
-Each photographer's itinerary is also proved to have just their own blocks, and never to have them leave before a block is over.
+Each photographer's itinerary is also proved to have just their own blocks, and to have them leave in time for the next one, and never before a block is over.
 
 The proofs stop at the lists and lines that the views loop over, and say nothing of a run that panics or never ends. These are **only tested**:
 

@@ -17,6 +17,14 @@ pub fn itinerary(timetable: Timetable, shooter: Shooter) -> List<Stop> {
   // Nobody is told to leave for a block before the one that they're at is over.
   claim every turn in 1..result.size { result[turn - 1].booking.end <= result[turn].leave_by() }
 
+  // And they're told to leave in time to get there.
+  claim every turn in 1..result.size {
+    result[turn].leave_by() + timetable.travel.minutes(
+      result[turn - 1].booking.block.place,
+      result[turn].booking.block.place,
+    ) == result[turn].booking.start
+  }
+
   own = bookings_of(shooter, timetable)
   var stops = List<Stop>()
   for done, booking in own {
