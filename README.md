@@ -31,7 +31,7 @@ These are proved in site/src/rules, for every wedding as it was entered and for 
 3. **Optional portraits go first.** Take the same wedding, with the same guests and the same delay, and remove every optional portrait. Each required portrait that's taken there is taken here too. If its block needs daylight and it has daylight there, it has it here, and no block is shorter here. That holds in the suggested order and in your own. The planner keeps to it by checking each optional portrait before letting it in. A block that leaves out a required portrait takes no optional one.
 4. **No required portrait is dropped silently.** Each one that was entered is either in the timetable, or has a line with its title under "Required, but left out", and another in its photographer's own list of losses. No portrait that's taken is reported as left out. Each portrait that needs daylight and ends after sunset is reported too, and so is any event or coverage that's squeezed out.
 5. **A guest's call comes before their first picture,** by at least five minutes, and less than ten. A guest has a row in the call sheet for each block that they're pictured in, with its title and place, and no row is anything else. The call falls within that block, so rule 1 covers it. A guest's message has a line for each of their rows, and nobody else's.
-6. **The suggested order has each portrait once,** and every portrait with a child or an elderly guest comes before every portrait without one. The required portraits are in the order that they'd have with no optional ones.
+6. **The suggested order has each portrait once.** Within a block, every portrait with a child or an elderly guest is taken before every portrait without one. The required portraits are in the order that they'd have with no optional ones.
 7. **What there's time for is taken.** A block waits only for its photographers' hours, or for someone whom it needs to come from an earlier block. It has until those hours or the day end, or until someone has to leave for an event. An event or coverage gets all of its length that fits. Portraits are back to back, and a required one is left out only if it would overrun, coming first or straight after one that's listed before it. An optional one is left out only if it was tried beside others that are taken, and they didn't all fit, or they cost another block or picture its place, time or daylight, or moved a block that had already lost something. That doesn't say that no other order or choice would fit more in.
 8. **A delay never reorders the portraits.** Two that share a guest or a photographer come in the same order under any two delays that take them both, and "Your order" is followed. The guests who are named as needed sooner are just those with a picture that no on-time call to its block comes before.
 9. **No two portraits have the same id, and nor do two blocks.** That's a claim on the wedding's type, so an edit that's added later has to prove it too. A wedding that's read from a file or from the browser is checked for it, and refused if it fails. Saving a block never loses a portrait. Saving a block or a portrait replaces only one that's still just as its dialog showed it.
@@ -65,6 +65,6 @@ The proofs stop at the lists and lines that the views loop over, and say nothing
 
 ## The code
 
-site/src/rules has the types and plain functions, site/src/state has what the page remembers, and site/src/views draws it. To follow the planning, read ordering.stet, booking.stet, timetable.stet, layout.stet and planner.stet, in that order. For a whole wedding, clashes.stet states rules 1 and 2, promises.stet rules 3, 4 and 7, and turns.stet rule 8. Rule 5 is in calls.stet and call_sheet.stet, rule 6 in ordering.stet, and rule 9 in wedding.stet.
+site/src/rules has the types and plain functions, site/src/state has what the page remembers, and site/src/views draws it. To follow the planning, read ordering.stet, booking.stet, timetable.stet, layout.stet and planner.stet, in that order. For a whole wedding, clashes.stet states rules 1 and 2, promises.stet rules 3, 4 and 7, and turns.stet rules 6 and 8. Rule 5 is in calls.stet and call_sheet.stet, and rule 9 in wedding.stet, block_edits.stet and portrait_edits.stet.
 
 The page uses Stet's look, icons, data table, sortable list and its dragging, undo history, file button, dialogs, toasts, tabs, menus, tooltips, shortcuts and MultiSelect. It leaves out extra/panes, since the timeline always wants all the width there is, and extra/zoomable, which zooms a picture both ways and would take over the drags. The lists of people and places are forms, and the run sheet and the waiting chart only make sense in one order, so those aren't data tables.

@@ -6,7 +6,7 @@ fn has_early_leaver(portrait: Portrait, people: [Person]) -> Bool {
   people.any(person => person.role.should_leave_early and portrait.people.has(person.id))
 }
 
-spec fn has_early_leavers_first(order: [Portrait], people: [Person]) -> Bool {
+pub spec fn has_early_leavers_first(order: [Portrait], people: [Person]) -> Bool {
   every later in 0..order.size {
     every earlier in 0..later {
       if has_early_leaver(order[later], people) { has_early_leaver(order[earlier], people) }

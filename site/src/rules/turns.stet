@@ -1,10 +1,11 @@
 // Guests are sent their calls long before the day, so a delay must never reorder the portraits.
 import ./blocks {
-  Block, PortraitId, has_distinct_ids, has_turn_before, have_someone_in_common, lists_before,
-  are_distinct,
+  Block, Person, PersonId, PortraitId, has_distinct_ids, has_turn_before, have_someone_in_common,
+  lists_before, are_distinct,
 }
 import ./booking { Booking, Shot, follow_list }
 import ./layout { Day, Delay, is_true_to, is_version_of, keeps_turns }
+import ./ordering { has_early_leavers_first }
 import ./planner { plan }
 import ./timetable { Timetable }
 import ./wedding { Wedding }
@@ -70,6 +71,55 @@ pub proof fn own_order_is_followed(wedding: Wedding, sunset: Int, delay: Delay?)
       }
     }
   }
+}
+
+// Rule 6, for the pictures as they're taken. `running_order` promises it too, but that says nothing
+// unless the day is really planned in that order, and with this wedding's guests.
+pub proof fn early_leavers_are_taken_first(wedding: Wedding, sunset: Int, delay: Delay?) {
+  claim if wedding.day(sunset) returns day and plan(Day { ..day, delay }) returns timetable {
+    every booking in timetable.bookings {
+      every entered in wedding.blocks {
+        if entered.id == booking.block.id and entered.content is :portraits(_, false) {
+          has_young_and_old_first(booking.shots, wedding.people)
+        }
+      }
+    }
+  }
+
+  if wedding.day(sunset) returns day and plan(Day { ..day, delay }) returns timetable {
+    prove every booking in timetable.bookings {
+      every entered in wedding.blocks {
+        if entered.id == booking.block.id and entered.content is :portraits(_, false) {
+          has_young_and_old_first(booking.shots, wedding.people)
+        }
+      }
+    } by {
+      if day.blocks.find_where(block => is_version_of(booking.block, block)) is some(position) {
+        keeps_early_leavers_first(booking, day.blocks[position], wedding.people)
+      }
+    }
+  }
+}
+
+proof fn keeps_early_leavers_first(booking: Booking, planned: Block, people: [Person]) {
+  require is_version_of(booking.block, planned) and are_distinct(planned.portraits())
+  claim if planned.is_portraits() and has_early_leavers_first(planned.portraits(), people) {
+    has_young_and_old_first(booking.shots, people)
+  }
+}
+
+spec fn has_young_and_old_first(shots: [Shot], people: [Person]) -> Bool {
+  every later in 0..shots.size {
+    every earlier in 0..later {
+      if has_young_or_old(shots[later].people, people) {
+        has_young_or_old(shots[earlier].people, people)
+      }
+    }
+  }
+}
+
+spec fn has_young_or_old(group: [PersonId], people: [Person]) -> Bool {
+  any person in people { person.role is :child | :elder and group.has(person.id) }
 }
 
 // So a booking that's looked up by its block's id is the only one that has the block's portraits.

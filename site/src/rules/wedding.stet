@@ -140,6 +140,12 @@ pub spec fn is_reordering_of(planned: Block, entered: Block) -> Bool {
 pub fn Wedding.day(self, sunset: Int) -> Day {
   claim result.blocks.size == @blocks.size
   claim every position, block in @blocks { is_reordering_of(result.blocks[position], block) }
+  claim every position, block in @blocks {
+    if block.content is :portraits(_, false) {
+      ordering.has_early_leavers_first(result.blocks[position].portraits(), @people)
+    }
+  }
+
   claim has_distinct_ids(result.blocks)
   claim result.travel == @travel and result.sunset == sunset and result.delay is none
   claim result.hours(:lead) == Hours { from: @lead.from, until: @lead.until }
@@ -157,6 +163,9 @@ pub fn Wedding.day(self, sunset: Int) -> Day {
 fn in_running_order(block: Block, people: [Person]) -> Block {
   claim is_permutation(result.portraits(), block.portraits())
   claim is_reordering_of(result, block)
+  claim if block.content is :portraits(_, false) {
+    ordering.has_early_leavers_first(result.portraits(), people)
+  }
 
   :portraits(list, false) = block.content else return block
   Block { ..block, content: :portraits(ordering.running_order(list, people), false) }
