@@ -18,9 +18,15 @@ It opens on a sample wedding. **New wedding** starts your own, and **Date and ho
 
 The browser keeps one wedding, and asks before another takes its place. Others can be saved to files. Changes can be undone until the page is reloaded.
 
-## An open question
+## Open questions
 
 **Should a delay be allowed to bring a portrait forward?** It never changes their order. But if it drops a long portrait, the next ones move up, and one can then come before its guest's on-time call. It can also make room for a portrait whose guests were never called. Holding portraits back for their on-time calls would waste time when it's shortest, and could break rule 3. So the planner doesn't, and under a delay **Call times** names the guests whose on-time calls wouldn't bring them in time. It doesn't happen in the sample.
+
+**Should the suggested order give way when it costs a required portrait?** It's chosen for the guests, before any delay is known. So when time runs short, it can leave out a required portrait that the order as listed would have fitted in. It's usually the better of the two, and the loss is always reported. The other way is to reorder when time is short, which would break rule 8, and might keep children and elderly guests longer.
+
+**Should a block that can't be saved still turn optional portraits away?** No optional portrait may hold up a block that has already lost something, even one that no spare minutes could help. In the sample, end Sam's hours at 4:15 pm and give Sam coverage with Maya at 4:30. All six optional family portraits go, though there's time for them, and nothing says why. The other way is to let them in unless the minutes could matter.
+
+**Should sunrise be checked?** A block that needs daylight can be put at 4:30 am in October, and the page says that nothing loses its daylight.
 
 ## The rules, and what's proved
 
@@ -34,7 +40,7 @@ These are proved in site/src/rules, for every wedding as it was entered and for 
 6. **The suggested order has each portrait once.** Within a block, every portrait with a child or an elderly guest is taken before every portrait without one. The required portraits are in the order that they'd have with no optional ones.
 7. **What there's time for is taken.** A block waits only for its photographers' hours, or for someone whom it needs to come from an earlier block. It has until those hours or the day end, or until someone has to leave for an event. An event or coverage gets all of its length that fits. Portraits are back to back, and a required one is left out only if it would overrun, coming first or straight after one that's listed before it. An optional one is left out only if it was tried beside others that are taken, and they didn't all fit, or they cost another block or picture its place, time or daylight, or moved a block that had already lost something. That doesn't say that no other order or choice would fit more in.
 8. **A delay never reorders the portraits.** Two that share a guest or a photographer come in the same order under any two delays that take them both, and "Your order" is followed. The guests who are named as needed sooner are just those with a picture that no on-time call to its block comes before.
-9. **No two portraits have the same id, and nor do two blocks.** That's a claim on the wedding's type, so an edit that's added later has to prove it too. A wedding that's read from a file or from the browser is checked for it, and refused if it fails. Saving a block never loses a portrait. Saving a block or a portrait replaces only one that's still just as its dialog showed it.
+9. **No two portraits have the same id, and nor do two blocks.** That's a claim on the wedding's type, so an edit that's added later has to prove it too. A wedding that's read from a file or from the browser is checked for it, and refused if it fails. Saving a block never loses a portrait, and saving a block or a portrait replaces only one that's still just as its dialog showed it.
 
 Each photographer's itinerary is also proved to have just their own blocks, and to have them leave in time for the next one, and never before a block is over.
 
@@ -47,6 +53,7 @@ The proofs stop at the lists and lines that the views loop over, and say nothing
 - The other warnings are right: events and coverage that run past sunset or are cut short, events outside the hours booked, and the slider's thresholds. No portrait is wrongly said to lose its daylight.
 - Sunset is within two minutes of what NOAA's fuller formulas give, on the five dates and places in its test.
 - An edit does what was asked, and leaves no block that names a missing guest or place. A file that has one is refused.
+- That the page asks before it replaces a wedding, and that **Date and hours** and the Remove buttons leave another tab's changes alone.
 - All else that the page draws, saves and copies, and its dragging and forms.
 
 ## What was decided where the brief is silent
@@ -55,10 +62,11 @@ The proofs stop at the lists and lines that the views loop over, and say nothing
 - Other blocks keep the order that they were put in. One that's held up starts late, and is cut short or dropped if it meets an event or the end of the hours. It never jumps over the event. A block needs at least ten minutes, or room for one portrait.
 - A block holds all of its people from start to end, even a guest who has been let go.
 - Every block but an event opens with five minutes for gathering people. A portrait takes its minutes at the camera, and one more for each four people, or fewer, who step in or out.
-- Sunset doesn't stop a block. A picture that needs daylight and ends after sunset is kept and flagged. Sunrise isn't checked.
+- Sunset doesn't stop a block. A picture that needs daylight and ends after sunset is kept and flagged.
 - The required portraits are ordered by themselves, and the optional ones are fitted in before, between or after them. So starring a portrait, or taking its star away, can change the suggested order and the call times.
 - The last optional portraits of the day are the first to go, and the order of the rest doesn't change.
-- One block is delayed at a time, by up to two hours, and the delay isn't saved. A block that's dragged meanwhile moves from where it is on time. The call times follow it, and say so on the page, on paper, in a message and in the file's name.
+- One block is delayed at a time, by up to two hours, and the delay isn't saved. The call times follow it, and say so on the page, on paper, in a message and in the file's name. A block that's dragged meanwhile moves from where it is on time.
+- A printed call sheet follows the table's search and filter, and says so if they leave calls out. The spreadsheet always has every call.
 - If another tab changes or removes a block or a portrait while its dialog is open, the dialog says so, and saving adds it as a new one. **Date and hours** has to be opened again.
 - In a pasted list, a bullet or a number at the start of a line is dropped, and a line that names nobody, such as “Bride’s side:”, is skipped.
 - The day runs from 4 am to 4 am. No two people can have the same name.
