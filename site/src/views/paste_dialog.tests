@@ -1,4 +1,4 @@
-import test_tabs { css, open_tab }
+import test_tabs { BrowserTab, css, open_tab }
 import ./portrait_block { family }
 
 with test_tabs
@@ -24,4 +24,38 @@ test "a list stays in its dialog if another tab removes the block" {
   other.click("Change Golden hour")
   other.click("Remove block")
   expect tab.is_visible("This block has been removed.") and tab.is_disabled("Add 1 portrait")
+}
+
+// The sample, with these lines pasted into Family portraits but not yet added.
+fn pasting(lines: [Str]) -> BrowserTab {
+  tab = open_tab("/")
+  tab.click("Paste a list into Family portraits")
+  tab.type("One portrait to a line", lines.join("\n"))
+  tab
+}
+
+test "the lines that name nobody are counted and shown in order, and the rest can be added" {
+  tab = pasting(["Bride’s side:", "Aunts: Couple, Flo", "", "-----", "Rings:", "First kiss:"])
+  expect tab.texts(css(".skipped p")) == ["3 lines are skipped because they name nobody:"]
+  expect tab.texts(css(".skipped li")) == ["Bride’s side:", "Rings:", "First kiss:"]
+  expect tab.texts(css(".new-names")) == ["New guests: Flo"]
+  tab.click("Add 1 portrait")
+  expect tab.count(family(".portrait")) == 15 and tab.texts(family(".portrait b")).has("Aunts")
+}
+
+test "a skipped line becomes a portrait once it's given a name" {
+  tab = pasting(["Bride’s side:", "Aunts: Couple, Flo", "", "-----", "Rings:", "First kiss:"])
+  mended = tab.value("One portrait to a line").replace("Rings:", "Rings: Couple")
+  tab.type("One portrait to a line", mended)
+  expect tab.texts(css(".skipped p")) == ["2 lines are skipped because they name nobody:"]
+  expect tab.texts(css(".skipped li")) == ["Bride’s side:", "First kiss:"]
+  expect not tab.is_disabled("Add 2 portraits")
+}
+
+test "there's a notice if the only line is skipped, and none if it's a portrait" {
+  tab = pasting(["Rings:"])
+  expect tab.texts(css(".skipped p")) == ["1 line is skipped because it names nobody:"]
+  expect tab.texts(css(".skipped li")) == ["Rings:"] and tab.is_disabled("Add 0 portraits")
+  tab.type("One portrait to a line", "Aunts: Couple, Flo")
+  expect tab.count(css(".skipped")) == 0
 }
