@@ -59,3 +59,46 @@ test "there's a notice if the only line is skipped, and none if it's a portrait"
   tab.type("One portrait to a line", "Aunts: Couple, Flo")
   expect tab.count(css(".skipped")) == 0
 }
+
+type Fate = added | shown | ignored
+
+table Line    | pasted: Str            | fate: Fate {
+  titled      | "Aunts: Couple, Flo"   | :added
+  untitled    | "2. Zoe and Marcus"    | :added
+  other_name  | "李"                   | :added
+  heading     | "Bride’s side:"        | :shown
+  bulleted    | "• Rings:"             | :shown
+  other_title | "戒指:"                | :shown
+  number      | "3."                   | :shown
+  separators  | "Cake: , & ;"          | :shown
+  mark        | "(optional)"           | :shown
+  marked      | "Confetti: (optional)" | :shown
+  blank       | " "                    | :ignored
+  rule        | "-----"                | :ignored
+  brackets    | "(…)"                  | :ignored
+}
+
+type Lines = List<Line> where it.size <= 8
+
+fn expect_each_line_accounted_for(lines: [Line]) {
+  tab = pasting(lines.map(line => line.pasted))
+  shown = lines.filter(line => line.fate == :shown).map(line => Text(line.pasted))
+  expect tab.texts(css(".skipped li")) == shown
+
+  added = lines.count(line => line.fate == :added)
+  button = "Add {added.with_noun("portrait", "portraits")}"
+  expect tab.is_disabled(button) == (added == 0)
+  if added > 0 { tab.click(button) }
+  expect tab.count(family(".portrait")) == 14 + added
+}
+
+test "each line with a letter or a digit is added or shown as skipped, and never both" (
+  lines: Lines,
+) {
+  set_time_limit(120s)
+  expect_each_line_accounted_for(lines)
+}
+
+test "a list with every kind of line twice over loses none of them" {
+  expect_each_line_accounted_for(Line.all.list() + Line.all.list())
+}
