@@ -41,12 +41,14 @@ These are proved in site/src/rules, for every wedding as it was entered and for 
 7. **What there's time for is taken.** A block waits only for its photographers' hours, or for someone whom it needs to come from an earlier block. It has until those hours or the day end, or until someone has to leave for an event. An event or coverage gets all of its length that fits. Portraits are back to back, and a required one is left out only if it would overrun, coming first or straight after one that's listed before it. An optional one is left out only if it was tried beside others that are taken, and they didn't all fit, or they cost another block or picture its place, time or daylight, or moved a block that had already lost something. That doesn't say that no other order or choice would fit more in.
 8. **A delay never reorders the portraits.** Two that share a guest or a photographer come in the same order under any two delays that take them both, and "Your order" is followed. The guests who are named as needed sooner are just those with a picture that no on-time call to its block comes before.
 9. **No two portraits have the same id, and nor do two blocks.** That's a claim on the wedding's type, so an edit that's added later has to prove it too. A wedding that's read from a file or from the browser is checked for it, and refused if it fails. Saving a block never loses a portrait, and saving a block or a portrait replaces only one that's still just as its dialog showed it.
+10. **No pasted line vanishes.** Each line with a letter or a digit is read as one portrait, or listed as skipped if no name is found in it, and never both. Both lists keep the order of the lines.
 
 Each photographer's itinerary is also proved to have just their own blocks, and to have them leave in time for the next one, and never before a block is over.
 
 The proofs stop at the lists and lines that the views loop over, and say nothing of a run that panics or never ends. These are **only tested**:
 
 - That the page hands these rules the wedding, the sunset and the delay that it shows, and draws and prints every line that they give back. For several drawn weddings, the tests read back the losses, the run sheets and the calls, on the screen and on paper, and the calls in the spreadsheet and in a message.
+- Telling which pasted lines have a letter or a digit, and finding their titles and names. For drawn lists, the tests read back the skipped lines in the dialog, and count the portraits that are added.
 - How a time is written, which is tried for every minute of the day, and the title of a portrait that goes by its people's names.
 - That it's the last optional portraits of the day that go first.
 - The suggested order saves comings and goings. It comes from a short search, and isn't always the best there is. Keeping to rule 3 makes it a little worse for a list that has optional portraits: the test allows 10% more comings and goings, over several lists together, than if they were all ordered freely.
@@ -68,7 +70,7 @@ The proofs stop at the lists and lines that the views loop over, and say nothing
 - One block is delayed at a time, by up to two hours, and the delay isn't saved. The call times follow it, and say so on the page, on paper, in a message and in the file's name. A block that's dragged meanwhile moves from where it is on time.
 - A printed call sheet follows the table's search and filter, and says so if they leave calls out. The spreadsheet always has every call.
 - If another tab changes or removes a block or a portrait while its dialog is open, the dialog says so, and saving adds it as a new one. **Date and hours** has to be opened again.
-- In a pasted list, a bullet or a number at the start of a line is dropped, and a line that names nobody, such as “Bride’s side:”, is skipped.
+- In a pasted list, a bullet or a number at the start of a line is dropped. A line that names nobody, such as “Bride’s side:” or “Rings:”, is skipped, and the dialog counts and shows those lines before the rest are added. A line with no letter or digit is ignored.
 - The day runs from 4 am to 4 am. No two people can have the same name.
 
 ## The code

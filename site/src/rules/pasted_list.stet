@@ -7,11 +7,34 @@ import ./wedding { Wedding }
 const optional_mark = "(optional)"
 const stops = ascii_set(".)")
 
-// A line that names nobody, such as a heading, is skipped.
-pub fn read_list(text: Str, block: BlockId, wedding: Wedding) -> List<PortraitDraft> {
-  text.lines()
-    .map(line => read_line(line, block, wedding))
-    .filter(draft => not draft.names.is_empty())
+// A line that names nobody is skipped. It may be a heading, or a portrait whose names are still to
+// come, so it's kept for the photographer to see.
+pub data PastedList { drafts: List<PortraitDraft>, skipped: List<Text> }
+
+pub fn read_list(text: Str, block: BlockId, wedding: Wedding) -> PastedList {
+  // Each line with a letter or a digit becomes a portrait or is listed as skipped, and never both.
+  spec written = text.lines().filter(has_letter_or_digit)
+  spec nameless = written.filter(line => read_line(line, block, wedding).names.is_empty())
+  claim result.drafts.size + result.skipped.size == written.size
+  claim result.skipped == nameless.map(line => Text(line))
+  claim result.drafts
+    == written.map(line => read_line(line, block, wedding)).filter(draft => draft.names.size > 0)
+
+  lines = text.lines().filter(has_letter_or_digit)
+  var drafts = List<PortraitDraft>(), skipped = List<Str>()
+  for done, line in lines {
+    invariant drafts.size + skipped.size == done
+    invariant skipped == lines[..done].filter(it => read_line(it, block, wedding).names.is_empty())
+
+    draft = read_line(line, block, wedding)
+    if draft.names.is_empty() { skipped.push(line) } else { drafts.push(draft) }
+  }
+
+  PastedList { drafts, skipped: skipped.map(line => Text(line)) }
+}
+
+fn has_letter_or_digit(line: Str) -> Bool {
+  line.char_list().any(c => unicode.is_letter(c) or unicode.is_digit(c))
 }
 
 // Reads a line such as "3. Cousins: Couple, Ann and Bo (optional)".

@@ -2,7 +2,7 @@ import ./sample
 
 // Each portrait as "title/names/is required".
 fn read(text: Str) -> List<Text> {
-  drafts = read_list(text, BlockId(1), sample.wedding())
+  drafts = read_list(text, BlockId(1), sample.wedding()).drafts
   drafts.map(draft => "{draft.title}/{draft.names.join("|")}/{draft.is_required}")
 }
 

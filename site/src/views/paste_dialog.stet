@@ -21,7 +21,8 @@ fn new_names_in(drafts: [PortraitDraft]) -> List<Text> {
 pub view PasteDialog(block: BlockId, on.close) {
   var text = ""
 
-  live drafts = read_list(@text, block, store.wedding)
+  live list = read_list(@text, block, store.wedding)
+  live drafts = @list.drafts
   live new_names = new_names_in(@drafts)
   live has_lost_block = store.wedding.block(block) is none
 
@@ -48,6 +49,7 @@ pub view PasteDialog(block: BlockId, on.close) {
           "Put commas between the names. A line may begin with a title and a colon, and end with “(optional)”."
         </small>
       </label>
+      if not @list.skipped.is_empty() { <SkippedLines lines={@list.skipped}/> }
       if not @new_names.is_empty() {
         <p class="alert new-names">"New guests: {@new_names.join(", ")}"</p>
       }
@@ -60,4 +62,19 @@ pub view PasteDialog(block: BlockId, on.close) {
       </footer>
     </form>
   </AlertDialog>
+}
+
+view SkippedLines(lines: [Text]) {
+  <div class="alert warning skipped">
+    <p role="status">
+      if lines.size == 1 {
+        "1 line is skipped because it names nobody:"
+      } else {
+        "{lines.size} lines are skipped because they name nobody:"
+      }
+    </p>
+    <ul>
+      for i, line in lines key i { <li>{line}</li> }
+    </ul>
+  </div>
 }

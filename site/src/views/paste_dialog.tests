@@ -99,6 +99,10 @@ test "each line with a letter or a digit is added or shown as skipped, and never
   expect_each_line_accounted_for(lines)
 }
 
+test "a line that's nothing but the mark is shown as skipped" {
+  expect_each_line_accounted_for([:mark])
+}
+
 test "a list with every kind of line twice over loses none of them" {
   expect_each_line_accounted_for(Line.all.list() + Line.all.list())
 }
