@@ -1,4 +1,5 @@
 import test_tabs { BrowserTab, css, open_tab }
+import ./file_menu { start_wedding }
 import ./portrait_block { family }
 
 with test_tabs
@@ -23,6 +24,23 @@ test "a list stays in its dialog if another tab removes the block" {
   tab.type("One portrait to a line", "Flo")
   other.click("Change Golden hour")
   other.click("Remove block")
+  expect tab.is_visible("This block has been removed.") and tab.is_disabled("Add 1 portrait")
+}
+
+// Every new wedding counts its ids from the same number, so this block always has the same one.
+fn start_with_block(tab: BrowserTab, couple: Str, kind: Str) {
+  start_wedding(tab, couple)
+  tab.click("Add a block")
+  tab.click("New block: {kind}")
+  tab.click("Save")
+}
+
+test "a list stays in its dialog if its block's id has gone to one that can't hold portraits" {
+  (tab, other) = (open_tab("/"), open_tab("/"))
+  start_with_block(tab, "Ada and Lin", "Portraits")
+  tab.click("Paste a list into Portraits")
+  tab.type("One portrait to a line", "Flo")
+  start_with_block(other, "Bea and Cal", each("Coverage", "Fixed event"))
   expect tab.is_visible("This block has been removed.") and tab.is_disabled("Add 1 portrait")
 }
 
