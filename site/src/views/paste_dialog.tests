@@ -44,6 +44,26 @@ test "a list stays in its dialog if its block's id has gone to one that can't ho
   expect tab.is_visible("This block has been removed.") and tab.is_disabled("Add 1 portrait")
 }
 
+test "whatever another tab does meanwhile, a list is either added or kept in its dialog" {
+  (tab, other) = (open_tab("/"), open_tab("/"))
+  start_with_block(tab, "Ada and Lin", "Portraits")
+  tab.click("Paste a list into Portraits")
+  tab.type("One portrait to a line", "Flo")
+  match each("Save", "Remove block", "New wedding", "Portraits", "Coverage", "Fixed event") {
+    "New wedding" => start_wedding(other, "Bea and Cal")
+    button if button is "Save" | "Remove block" => {
+      other.click("Change Portraits")
+      other.type("Title", "Cake")
+      other.click(button)
+    }
+    kind => start_with_block(other, "Bea and Cal", kind)
+  }
+
+  if not tab.is_disabled("Add 1 portrait") { tab.click("Add 1 portrait") }
+  is_added = other.texts(css(".portrait b")) == ["Flo"]
+  expect is_added != tab.is_visible("This block has been removed.")
+}
+
 // The sample, with these lines pasted into Family portraits but not yet added.
 fn pasting(lines: [Str]) -> BrowserTab {
   tab = open_tab("/")
