@@ -24,7 +24,7 @@ pub view PasteDialog(block: BlockId, on.close) {
   live list = read_list(@text, block, store.wedding)
   live drafts = @list.drafts
   live new_names = new_names_in(@drafts)
-  live has_lost_block = store.wedding.block(block) is none
+  live has_lost_block = store.wedding.block(block)?.is_portraits() != true
 
   fn add() {
     finished = copy @drafts
