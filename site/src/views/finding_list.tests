@@ -35,7 +35,7 @@ fn taken(tab: BrowserTab) -> List<Text> {
   List.filled_by(times.size, i => "{times[i]} {titles[i]}")
 }
 
-fn listed_under(tab: BrowserTab, heading: Heading) -> List<Text> {
+pub fn listed_under(tab: BrowserTab, heading: Heading) -> List<Text> {
   tab.texts(css("[data-heading={heading.name}] li"))
 }
 

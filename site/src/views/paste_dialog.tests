@@ -1,5 +1,6 @@
 import test_tabs { BrowserTab, css, open_tab }
 import ./file_menu { start_wedding }
+import ./finding_list { listed_under }
 import ./portrait_block { family }
 
 with test_tabs
@@ -143,4 +144,40 @@ test "a line that's nothing but the mark is shown as skipped" {
 
 test "a list with every kind of line twice over loses none of them" {
   expect_each_line_accounted_for(Line.all.list() + Line.all.list())
+}
+
+fn is_starred(tab: BrowserTab, title: Str) -> Bool {
+  tab.attribute("{title} is required", "aria-pressed") == "true"
+}
+
+fn people_in(tab: BrowserTab, title: Str) -> Text {
+  tab.texts(family(".portrait:has([aria-label=\"Change {title}\"]) small"))[0]
+}
+
+test "a mark in a title makes the portrait optional, so that it gives way to a required one" {
+  tab = pasting(["Cousins (optional): Couple, Mina, Ollie"])
+  tab.click("Add 1 portrait")
+  tab.type("Minutes late", "85")
+  expect listed_under(tab, :required_dropped) == []
+  expect not is_starred(tab, "Cousins")
+  left_out = listed_under(tab, :optional_dropped)
+  expect left_out.size == 9 and left_out.has("Cousins")
+  expect tab.texts(css(`.portrait:has([aria-label="Change Walking the meadow"]) time`)) == ["6:54"]
+  expect listed_under(tab, :daylight).has("Walking the meadow")
+}
+
+test "a mark counts before a last full stop, and after a line's number" {
+  tab = pasting(["Friends: Couple, Zoe (Optional).", "2. (optional) Couple, Marcus"])
+  expect tab.texts(css(".new-names")) == []
+  tab.click("Add 2 portraits")
+  expect not is_starred(tab, "Friends") and people_in(tab, "Friends") == "Maya, Tom, Zoe"
+  expect not is_starred(tab, "Maya, Tom, Marcus")
+}
+
+test "a mark on a heading or on one guest leaves the portrait required, with everyone in it" {
+  tab = pasting(["Extras (optional):", "Godparents: Couple, Bo (optional), Cy"])
+  expect tab.texts(css(".skipped li")) == ["Extras (optional):"]
+  expect tab.texts(css(".new-names")) == ["New guests: Bo, Cy"]
+  tab.click("Add 1 portrait")
+  expect is_starred(tab, "Godparents") and people_in(tab, "Godparents") == "Maya, Tom, Bo, Cy"
 }
