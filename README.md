@@ -48,7 +48,7 @@ Each photographer's itinerary is also proved to have just their own blocks, and 
 The proofs stop at the lists and lines that the views loop over, and say nothing of a run that panics or never ends. These are **only tested**:
 
 - That the page hands these rules the wedding, the sunset and the delay that it shows, and draws and prints every line that they give back. For several drawn weddings, the tests read back the losses, the run sheets and the calls, on the screen and on paper, and the calls in the spreadsheet and in a message.
-- Telling which pasted lines have a letter or a digit, and finding their titles and names. For drawn lists, the tests read back the skipped lines in the dialog, and count the portraits that are added.
+- Telling which pasted lines have a letter or a digit, finding their titles and names, and what “(optional)” does to them. For drawn lists, the tests read back the skipped lines in the dialog, and count the portraits that are added.
 - How a time is written, which is tried for every minute of the day, and the title of a portrait that goes by its people's names.
 - That it's the last optional portraits of the day that go first.
 - The suggested order saves comings and goings. It comes from a short search, and isn't always the best there is. Keeping to rule 3 makes it a little worse for a list that has optional portraits: the test allows 10% more comings and goings, over several lists together, than if they were all ordered freely.
@@ -71,6 +71,7 @@ The proofs stop at the lists and lines that the views loop over, and say nothing
 - A printed call sheet follows the table's search and filter, and says so if they leave calls out. The spreadsheet always has every call.
 - If another tab changes or removes a block or a portrait while its dialog is open, the dialog says so, and saving adds it as a new one. **Date and hours** has to be opened again.
 - In a pasted list, a bullet or a number at the start of a line is dropped. A line that names nobody, such as “Bride’s side:” or “Rings:”, is skipped, and the dialog counts and shows those lines before the rest are added. A line with no letter or digit is ignored.
+- “(optional)”, in capitals or not, makes a pasted portrait optional in three places: at the start of the line, after any bullet or number; anywhere in its title; or at the end, with nothing after it but spaces, full stops, commas or semicolons, which go with it. Anywhere else among the names it may mean just one guest, so the portrait stays required and that guest stays in it. The mark is never kept in a pasted title or name, and on a skipped line it does nothing to the lines below. Titles and names that are typed or already saved are left as they are.
 - The day runs from 4 am to 4 am. No two people can have the same name.
 
 ## The code

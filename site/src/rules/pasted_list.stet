@@ -6,6 +6,7 @@ import ./wedding { Wedding }
 
 const optional_mark = "(optional)"
 const stops = ascii_set(".)")
+const punctuation = ascii_set(".,;:!?")
 
 // A line that names nobody is skipped. It may be a heading, or a portrait whose names are still to
 // come, so it's kept for the photographer to see.
@@ -40,8 +41,7 @@ fn has_letter_or_digit(line: Str) -> Bool {
 // Reads a line such as "3. Cousins: Couple, Ann and Bo (optional)".
 fn read_line(line: Str, block: BlockId, wedding: Wedding) -> PortraitDraft {
   whole = unicode.trim(without_number(without_bullet(line)))
-  is_required = not whole.lower_ascii().ends_with(optional_mark)
-  words = if is_required { whole } else { whole.first_bytes(whole.size - optional_mark.size) }
+  words = without_marks(whole)
   (title, names) = match words.cut(':') {
     (before, some(after)) => (before, after)
     (all, none) => ("", all)
@@ -51,9 +51,52 @@ fn read_line(line: Str, block: BlockId, wedding: Wedding) -> PortraitDraft {
     block,
     title: unicode.trim(title),
     names: read_names(names, wedding),
-    is_required,
+    is_required: not is_marked_optional(whole),
   }
 }
+
+// A mark in any other place is among the names, where it may mean just one guest.
+fn is_marked_optional(line: Str) -> Bool {
+  parts = split_at_marks(line)
+  [first, .., last] = parts else return false
+  is_in_title = line.has(':') and not first.has(':')
+  first.is_empty() or is_in_title or only_closes_line(last)
+}
+
+fn without_marks(line: Str) -> Text {
+  var parts = split_at_marks(line)
+  while parts is [_, .., last] and only_closes_line(last) { parts.pop() }
+  if parts is [only] { return only }
+
+  // The parts always meet at a space or at punctuation, so they can't join to spell a new mark.
+  var words = ""
+  for part in parts {
+    trimmed = unicode.trim_where(part, is_gap)
+    if trimmed.get(0) is some(first) and not punctuation.has(first) { words.push(' ') }
+    words.add(trimmed)
+  }
+
+  // A dash may set off a mark that comes first, as in "(Optional) - Ann".
+  if parts[0].is_empty() { without_bullet(words) } else { words }
+}
+
+// The text before, between and after the marks, in its own capitals.
+fn split_at_marks(line: Str) -> List<Str> {
+  var parts = List<Str>(), start = 0
+  for part in line.lower_ascii().split_text(optional_mark) {
+    parts.push(line[start..start + part.size])
+    start += part.size + optional_mark.size
+  }
+
+  parts
+}
+
+fn only_closes_line(text: Str) -> Bool {
+  text.char_list().all(c => c.is_space() or c is '.' | ',' | ';')
+}
+
+// A tab isn't just a gap between words, since it separates two names.
+fn is_gap(c: Char) -> Bool { c.is_space() and c != '\t' }
 
 // Every program has its own bullets, so this drops whatever couldn't begin a name.
 fn without_bullet(line: Str) -> Str {

@@ -46,7 +46,7 @@ pub view PasteDialog(block: BlockId, on.close) {
           value={edit @text}
         ></textarea>
         <small>
-          "Put commas between the names. A line may begin with a title and a colon, and end with “(optional)”."
+          "Put commas between the names. A line may begin with a title and a colon. To make a portrait optional, put “(optional)” at the start of its line, in its title or at the end."
         </small>
       </label>
       if not @list.skipped.is_empty() { <SkippedLines lines={@list.skipped}/> }

@@ -1,4 +1,6 @@
 import test_tabs { BrowserTab, css, open_tab }
+import ../rules/sample
+import ./drawn { open_on }
 import ./file_menu { start_wedding }
 import ./finding_list { listed_under }
 import ./portrait_block { family }
@@ -180,4 +182,24 @@ test "a mark on a heading or on one guest leaves the portrait required, with eve
   expect tab.texts(css(".new-names")) == ["New guests: Bo, Cy"]
   tab.click("Add 1 portrait")
   expect is_starred(tab, "Godparents") and people_in(tab, "Godparents") == "Maya, Tom, Bo, Cy"
+}
+
+test "a mark in a saved title or name stays there, and so does the star" {
+  var saved = sample.wedding()
+  draft = PortraitDraft {
+    block: BlockId(35),
+    title: "Cousins (optional)",
+    names: ["Zoe (optional)."],
+  }
+
+  portrait_edits.save(edit saved, draft)
+
+  tab = open_on(saved, 0)
+  tab.click("Paste a list into Family portraits")
+  tab.type("One portrait to a line", "Friends: Zoe (optional).")
+  tab.click("Add 1 portrait")
+  tab.reload()
+  expect is_starred(tab, "Cousins (optional)")
+  expect people_in(tab, "Cousins (optional)") == "Zoe (optional)."
+  expect people_in(tab, "Friends") == "Zoe"
 }
