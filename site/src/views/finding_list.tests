@@ -1,4 +1,8 @@
 import test_tabs { BrowserTab, css, open_tab, role }
+import ../rules/blocks { Block, BlockId }
+import ../rules/clock { Minute }
+import ../rules/fixtures { at, block, coverage }
+import ../rules/sample
 import ./drawn { drawn_wedding, open_on, timetable_of }
 import ./file_menu { start_wedding }
 import ./portrait_block { family }
@@ -68,6 +72,33 @@ test "the photographer's own order is followed even where it loses a required po
   expect taken(tab) == ["3:05 Parents", "3:08 Family"]
   expect listed_under(tab, :required_dropped) == ["Friends"]
   expect listed_under(tab, :optional_dropped) == ["Cousins"]
+}
+
+// The sample, in which Sam covers Dress in place of Drinks reception. It needs Maya, so even with
+// no optional portraits it can't start until 4:57.
+fn with_dress(sam_leaves: Minute) -> BrowserTab {
+  var wedding = sample.wedding()
+  wedding.second.until = sam_leaves
+  wedding.remove_block(BlockId(36))
+  dress = block(wedding.new_id(), at(16, 30), coverage(20, [1]), crew: :second, place: 22)
+  wedding.put_block(Block { ..dress, title: "Dress" })
+
+  tab = open_on(wedding, 0)
+  expect listed_under(tab, :required_dropped) == ["All of Dress"]
+  expect tab.is_visible("5:45–6:24 pm · Orchard Barn · Ines")
+  tab
+}
+
+test "a block that has no time at all turns no optional portrait away" {
+  tab = with_dress(at(16, each(15, 57)))
+  expect tab.texts(family("hgroup p")) == ["4:25–5:13 pm · St Mary’s · Ines"]
+  expect taken(tab).size == 14 and listed_under(tab, :optional_dropped) == []
+}
+
+test "a block that has one minute isn't held up by an optional portrait" {
+  tab = with_dress(at(16, 58))
+  expect tab.texts(family("hgroup p")) == ["4:25–4:57 pm · St Mary’s · Ines"]
+  expect taken(tab).size == 8 and listed_under(tab, :optional_dropped).size == 6
 }
 
 test "two hours late, the sample loses just the required portraits that it must" {
