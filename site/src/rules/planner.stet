@@ -58,6 +58,7 @@ spec fn does_harm(trial: Timetable, bare: Timetable, day: Day) -> Bool {
 
   moves_a_block_in_trouble = any block in day.blocks {
     has_lost_something(block, bare)
+      and not has_no_time_at_all(block, bare)
       and trial.openings.get(block.id)?.from != bare.openings.get(block.id)?.from
   }
 
@@ -80,6 +81,11 @@ spec fn has_lost_something(block: Block, timetable: Timetable) -> Bool {
   } else {
     every booking in timetable.bookings { booking.block.id != block.id }
   }
+}
+
+// The block can't start until the minute that it has to end, or later.
+spec fn has_no_time_at_all(block: Block, timetable: Timetable) -> Bool {
+  timetable.openings.get(block.id) is some(opening) and opening.from >= opening.until
 }
 
 pub fn plan(day: Day) -> Timetable {

@@ -35,6 +35,23 @@ test "no optional portrait holds up a block that has already lost a required one
   expect taken(day_of([family, long, dinner])) == [3]
 }
 
+test "a block is protected while it has a minute under the delay, and no longer" {
+  content = each(coverage(20), portraits([required(4, [4])]))
+
+  // With the trips there and back, it has from 4:28 to 4:40 when nothing is late.
+  far = day_of([family, block(2, at(16), content, place: 2), Block { ..dinner, start: at(17) }])
+  expect taken(delayed(far, 1, 11)) == [3]
+  expect taken(delayed(far, 1, 12)) == [1, 2, 3]
+}
+
+test "a block with no time doesn't cost one with a minute its protection" {
+  no_time = block(2, at(16), coverage(20), place: 2)
+  one_minute = block(3, at(16), coverage(20, [3]), crew: :second)
+  second = timetable.Hours { from: at(12), until: at(16, 9) }
+  expect taken(Day { ..day_of([family, no_time, dinner]), second }) == [1, 2, 3]
+  expect taken(Day { ..day_of([family, no_time, one_minute, dinner]), second }) == [3]
+}
+
 test "an optional portrait goes before coverage is cut short or squeezed out" {
   expect taken(day_of([family, block(2, at(16), coverage(19)), dinner])) == [1, 3]
   expect taken(day_of([family, block(2, at(16), coverage(10), place: 2), dinner])) == [3]
@@ -110,6 +127,20 @@ test "striking the optional portraits off the list would mend nothing else" (
   })
 
   expect reports[0].filter(found => not reports[1].has(found)) == []
+}
+
+test "striking off the blocks that have no time at all would change no booking" (
+  drawn: [DrawnBlock; 5],
+  late: Few,
+  minutes: Quarter,
+) {
+  day = delayed(drawn_day(drawn, true), late, 4 * minutes)
+  bare = plan(delayed(drawn_day(drawn, false), late, 4 * minutes))
+  possible = day.blocks.filter(
+    it => bare.openings.get(it.id) is some(opening) and opening.from < opening.until
+  )
+
+  expect plan(day).bookings == plan(Day { ..day, blocks: possible }).bookings
 }
 
 test "with nothing to stop them, all the portraits are taken" (drawn: [DrawnBlock; 5]) {
