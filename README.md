@@ -24,8 +24,6 @@ The browser keeps one wedding, and asks before another takes its place. Others c
 
 **Should the suggested order give way when it costs a required portrait?** It's chosen for the guests, before any delay is known. So when time runs short, it can leave out a required portrait that the order as listed would have fitted in. It's usually the better of the two, and the loss is always reported. The other way is to reorder when time is short, which would break rule 8, and might keep children and elderly guests longer.
 
-**Should a block that can't be saved still turn optional portraits away?** No optional portrait may hold up a block that has already lost something, even one that no spare minutes could help. In the sample, end Sam's hours at 4:15 pm and give Sam coverage with Maya at 4:30. All six optional family portraits go, though there's time for them, and nothing says why. The other way is to let them in unless the minutes could matter.
-
 **Should sunrise be checked?** A block that needs daylight can be put at 4:30 am in October, and the page says that nothing loses its daylight.
 
 ## The rules, and what's proved
@@ -38,7 +36,7 @@ These are proved in site/src/rules, for every wedding as it was entered and for 
 4. **No required portrait is dropped silently.** Each one that was entered is either in the timetable, or has a line with its title under "Required, but left out", and another in its photographer's own list of losses. No portrait that's taken is reported as left out. Each portrait that needs daylight and ends after sunset is reported too, and so is any event or coverage that's squeezed out.
 5. **A guest's call comes before their first picture,** by at least five minutes, and less than ten. A guest has a row in the call sheet for each block that they're pictured in, with its title and place, and no row is anything else. The call falls within that block, so rule 1 covers it. A guest's message has a line for each of their rows, and nobody else's.
 6. **The suggested order has each portrait once.** Within a block, every portrait with a child or an elderly guest is taken before every portrait without one. The required portraits are in the order that they'd have with no optional ones.
-7. **What there's time for is taken.** A block waits only for its photographers' hours, or for someone whom it needs to come from an earlier block. It has until those hours or the day end, or until someone has to leave for an event. An event or coverage gets all of its length that fits. Portraits are back to back, and a required one is left out only if it would overrun, coming first or straight after one that's listed before it. An optional one is left out only if it was tried beside others that are taken, and they didn't all fit, or they cost another block or picture its place, time or daylight, or moved a block that had already lost something. That doesn't say that no other order or choice would fit more in.
+7. **What there's time for is taken.** A block waits only for its photographers' hours, or for someone whom it needs to come from an earlier block. It has until those hours or the day end, or until someone has to leave for an event. An event or coverage gets all of its length that fits. Portraits are back to back, and a required one is left out only if it would overrun, coming first or straight after one that's listed before it. An optional one is left out only if it was tried beside others that are taken, and they didn't all fit, or they cost another block or picture its place, time or daylight, or moved a block that has lost something even with no optional portraits, but has at least a minute there. That doesn't say that no other order or choice would fit more in.
 8. **A delay never reorders the portraits.** Two that share a guest or a photographer come in the same order under any two delays that take them both, and "Your order" is followed. The guests who are named as needed sooner are just those with a picture that no on-time call to its block comes before.
 9. **No two portraits have the same id, and nor do two blocks.** That's a claim on the wedding's type, so an edit that's added later has to prove it too. A wedding that's read from a file or from the browser is checked for it, and refused if it fails. Saving a block never loses a portrait, and saving a block or a portrait replaces only one that's still just as its dialog showed it.
 10. **No pasted line vanishes.** Each line with a letter or a digit is read as one portrait, or listed as skipped if no name is found in it, and never both. Both lists keep the order of the lines.
@@ -50,7 +48,7 @@ The proofs stop at the lists and lines that the views loop over, and say nothing
 - That the page hands these rules the wedding, the sunset and the delay that it shows, and draws and prints every line that they give back. For several drawn weddings, the tests read back the losses, the run sheets and the calls, on the screen and on paper, and the calls in the spreadsheet and in a message.
 - Telling which pasted lines have a letter or a digit, finding their titles and names, and what “(optional)” does to them. For drawn lists, the tests read back the skipped lines in the dialog, and count the portraits that are added.
 - How a time is written, which is tried for every minute of the day, and the title of a portrait that goes by its people's names.
-- That it's the last optional portraits of the day that go first.
+- That it's the last optional portraits of the day that go first, and that removing a block that has no time at all would change no other block.
 - The suggested order saves comings and goings. It comes from a short search, and isn't always the best there is. Keeping to rule 3 makes it a little worse for a list that has optional portraits: the test allows 10% more comings and goings, over several lists together, than if they were all ordered freely.
 - The other warnings are right: events and coverage that run past sunset or are cut short, events outside the hours booked, and the slider's thresholds. No portrait is wrongly said to lose its daylight.
 - Sunset is within two minutes of what NOAA's fuller formulas give, on the five dates and places in its test.
@@ -66,6 +64,7 @@ The proofs stop at the lists and lines that the views loop over, and say nothing
 - Every block but an event opens with five minutes for gathering people. A portrait takes its minutes at the camera, and one more for each four people, or fewer, who step in or out.
 - Sunset doesn't stop a block. A picture that needs daylight and ends after sunset is kept and flagged.
 - The required portraits are ordered by themselves, and the optional ones are fitted in before, between or after them. So starring a portrait, or taking its star away, can change the suggested order and the call times.
+- A block that has lost something isn't held up for an optional portrait, even if it has just one minute, since on the day that may be enough. But one that has no time at all turns none away, and its own loss is still listed. That's a block that can't start until the minute that it has to end, or later, in the day with no optional portraits and the same delay.
 - The last optional portraits of the day are the first to go, and the order of the rest doesn't change.
 - One block is delayed at a time, by up to two hours, and the delay isn't saved. The call times follow it, and say so on the page, on paper, in a message and in the file's name. A block that's dragged meanwhile moves from where it is on time.
 - A printed call sheet follows the table's search and filter, and says so if they leave calls out. The spreadsheet always has every call.

@@ -187,8 +187,10 @@ fn is_as_good(after: Shot, before: Shot, block: Block, sunset: Int) -> Bool {
 }
 
 // Once a block has lost something, the last few minutes before it aren't given to an optional
-// portrait, even if they're too few to help. On the day, they may be just enough.
+// portrait, even if they're too few to help. On the day, they may be just enough. A block that has
+// no time at all has no such minutes to keep.
 fn is_short_of_time(block: Block, timetable: Timetable) -> Bool {
+  if timetable.openings.get(block.id) is some(open) and open.until <= open.from { return false }
   if not block.is_portraits() { return timetable.booking_for(block.id) is none }
   block.portraits().any(portrait => portrait.is_required and not timetable.takes(portrait.id))
 }

@@ -54,7 +54,14 @@ test "a block with no time doesn't cost one with a minute its protection" {
 
 test "an optional portrait goes before coverage is cut short or squeezed out" {
   expect taken(day_of([family, block(2, at(16), coverage(19)), dinner])) == [1, 3]
-  expect taken(day_of([family, block(2, at(16), coverage(10), place: 2), dinner])) == [3]
+
+  // With no optional portraits, this has just the ten minutes that it needs, from 4:28.
+  far = block(2, at(16), coverage(10), place: 2)
+  expect taken(day_of([family, far, Block { ..dinner, start: at(16, 58) }])) == [3]
+}
+
+test "coverage that's too far away to reach before dinner turns no optional portrait away" {
+  expect taken(day_of([family, block(2, at(16), coverage(10), place: 2), dinner])) == [1, 2, 3]
 }
 
 test "an optional portrait gives up its daylight to a required one" {
