@@ -18,13 +18,11 @@ It opens on a sample wedding. **New wedding** starts your own, and **Date and ho
 
 The browser keeps one wedding, and asks before another takes its place. Others can be saved to files. Changes can be undone until the page is reloaded.
 
-## Open questions
+## What the owner has decided
 
-**Should a delay be allowed to bring a portrait forward?** It never changes their order. But if it drops a long portrait, the next ones move up, and one can then come before its guest's on-time call. It can also make room for a portrait whose guests were never called. Holding portraits back for their on-time calls would waste time when it's shortest, and could break rule 3. So the planner doesn't, and under a delay **Call times** names the guests whose on-time calls wouldn't bring them in time. It doesn't happen in the sample.
-
-**Should the suggested order give way when it costs a required portrait?** It's chosen for the guests, before any delay is known. So when time runs short, it can leave out a required portrait that the order as listed would have fitted in. It's usually the better of the two, and the loss is always reported. The other way is to reorder when time is short, which would break rule 8, and might keep children and elderly guests longer.
-
-**Should sunrise be checked?** A block that needs daylight can be put at 4:30 am in October, and the page says that nothing loses its daylight.
+- **A delay may bring a portrait before its guest's on-time call,** as when it drops a long portrait and the next ones move up. **Call times** names those guests.
+- **The suggested order doesn't give way when time is short,** even if another order would fit one more required portrait. Guests already have their times, the loss is reported, and you can choose "Your order".
+- **Sunrise isn't checked.** "Needs daylight" is tested against sunset alone.
 
 ## The rules, and what's proved
 
@@ -75,6 +73,6 @@ The proofs stop at the lists and lines that the views loop over, and say nothing
 
 ## The code
 
-site/src/rules has the types and plain functions, site/src/state has what the page remembers, and site/src/views draws it. To follow the planning, read ordering.stet, booking.stet, timetable.stet, layout.stet and planner.stet, in that order. For a whole wedding, clashes.stet states rules 1 and 2, promises.stet rules 3, 4 and 7, and turns.stet rules 6 and 8. Rule 5 is in calls.stet and call_sheet.stet, and rule 9 in wedding.stet, block_edits.stet and portrait_edits.stet.
+site/src/rules has the types and plain functions, site/src/state has what the page remembers, and site/src/views draws it. To follow the planning, read ordering.stet, booking.stet, timetable.stet, layout.stet and planner.stet, in that order. For a whole wedding, clashes.stet states rules 1 and 2, promises.stet rules 3, 4 and 7, and turns.stet rules 6 and 8. Rule 5 is in calls.stet and call_sheet.stet, rule 9 in wedding.stet, block_edits.stet and portrait_edits.stet, and rule 10 in pasted_list.stet.
 
 The page uses Stet's look, icons, data table, sortable list and its dragging, undo history, file button, dialogs, toasts, tabs, menus, tooltips, shortcuts and MultiSelect. It leaves out extra/panes, since the timeline always wants all the width there is, and extra/zoomable, which zooms a picture both ways and would take over the drags. The lists of people and places are forms, and the run sheet and the waiting chart only make sense in one order, so those aren't data tables.
