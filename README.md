@@ -18,6 +18,16 @@ It opens on a sample wedding. **New wedding** starts your own, and **Date and ho
 
 The browser keeps one wedding, and asks before another takes its place. Others can be saved to files. Changes can be undone until the page is reloaded.
 
+## Groups of guests
+
+- **A group has a name and members,** which are guests and other groups. Make, rename, change and remove them under **People**. No group can be inside itself, even through others. Its name can't be blank, “Couple”, “The couple”, or that of a guest or another group, in any capitals and with either kind of apostrophe.
+- **A portrait or coverage can name groups** wherever it names guests, and follows later changes to them. A portrait can also leave out guests or groups, and leaving out always wins. The day is planned just as if each picture's guests had been typed by name.
+- **In a pasted list,** “with” separates names as “and” does, and the names after the first “except” or “without” are left out. An unknown name there adds no guest, and the dialog shows it. A group's name is read whole, and the longest match wins.
+- **Any guest but the couple can be turned into a group,** which starts empty and is named wherever they were. A group with no guests that a picture takes in is listed among the day's warnings, but doesn't color the slider.
+- **Removing a group puts its members in its place,** so no picture changes. Removing a guest takes them out of every group.
+- **Call times** has no row for a group, but can copy one message with the calls of all its guests.
+- A file is refused if its groups break these rules, or name someone who's missing.
+
 ## What the owner has decided
 
 - **A delay may bring a portrait before its guest's on-time call,** as when it drops a long portrait and the next ones move up. **Call times** names those guests.
