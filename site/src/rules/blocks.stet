@@ -2,6 +2,7 @@
 import ./clock { Minute }
 import ./travel { PlaceId }
 
+// A group has one of these too, since it can be named wherever a guest can.
 pub type PersonId = distinct Int
 pub type PortraitId = distinct Int
 pub type BlockId = distinct Int
@@ -32,10 +33,13 @@ claim every crew: Crew {
 pub type PoseMinutes = Int where 1 <= it <= 60, "A portrait takes from 1 to 60 minutes."
 
 // `minutes` is the time at the camera. Getting people in and out of the frame comes on top of that.
+// As it's entered, `people` and `left_out` are what the photographer named. In a day that's being
+// planned, `people` has just the guests that those come to.
 pub data Portrait {
   key id: PortraitId,
   title: Text = "",
   people: List<PersonId>,
+  left_out: List<PersonId> = [],
   is_required: Bool = true,
   minutes: PoseMinutes = 2,
 }

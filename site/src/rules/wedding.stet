@@ -7,6 +7,7 @@ import ./blocks {
   have_no_id_in_common,
 }
 import ./clock { Minute }
+import ./groups { Group, Groups }
 import ./layout { Day }
 import ./ordering
 import ./timetable { Hours }
@@ -27,8 +28,9 @@ pub type Wedding {
   pub places: List<Place>,
   pub travel: Travel = Travel {},
   pub people: List<Person> = [],
+  pub groups: Groups = Groups(),
   pub readonly blocks: List<Block> = [],
-  // People, places, blocks and portraits all take their ids from this.
+  // People, groups, places, blocks and portraits all take their ids from this.
   pub readonly next_id: Int,
 }
   // Blocks and portraits are told apart by their ids, so no edit may leave two with the same one.
@@ -103,6 +105,11 @@ pub fn Wedding.person_named(self, name: Str) -> read Person? {
   @people.first_where(person => unicode.name_key(person.name) == unicode.name_key(name))
 }
 
+// The name of a guest or a group.
+pub fn Wedding.name_of(self, id: PersonId) -> read Text? {
+  if @groups.by_id.get(id) is some(group) { group.name } else { @person(id)?.name }
+}
+
 pub fn Wedding.portraits(self) -> List<Portrait> {
   @blocks.flat_map(block => block.portraits().list())
 }
@@ -136,10 +143,10 @@ pub spec fn is_reordering_of(planned: Block, entered: Block) -> Bool {
     and is_permutation(planned.portraits(), entered.portraits())
 }
 
-// The day to plan, with each block's portraits in their running order.
+// The day to plan, with its groups spelled out and each block's portraits in their running order.
 pub fn Wedding.day(self, sunset: Int) -> Day {
   claim result.blocks.size == @blocks.size
-  claim every position, block in @blocks { is_reordering_of(result.blocks[position], block) }
+  claim every position, block in @blocks { is_reordering_of(result.blocks[position], @groups.spell_out(block)) }
   claim every position, block in @blocks {
     if block.content is :portraits(_, false) {
       ordering.has_early_leavers_first(result.blocks[position].portraits(), @people)
@@ -152,7 +159,7 @@ pub fn Wedding.day(self, sunset: Int) -> Day {
   claim result.hours(:second) == Hours { from: @second.from, until: @second.until }
 
   Day {
-    blocks: @blocks.map(block => in_running_order(block, @people)),
+    blocks: @blocks.map(block => in_running_order(@groups.spell_out(block), @people)),
     travel: @travel,
     lead: Hours { from: @lead.from, until: @lead.until },
     second: Hours { from: @second.from, until: @second.until },
@@ -179,11 +186,12 @@ pub proof fn order_ignores_optional(wedding: Wedding, sunset: Int) {
   }
 }
 
-// Whether no two things share an id, no two people share a name, nothing refers to a person or a
-// place that isn't there, and the date is one that the sunset formulas suit. The page's own edits
+// Whether no two things share an id, no two people share a name, nothing refers to a person, a group
+// or a place that isn't there, and the date is one that the sunset formulas suit. The page's own edits
 // keep this true, but a file can hold anything.
 pub fn Wedding.is_sound(self) -> Bool {
   ids = @people.map(person => Int(person.id))
+    + @groups.by_id.map((id, _) => Int(id))
     + @places.map(place => Int(place.id))
     + @blocks.map(block => Int(block.id))
     + @portraits().map(portrait => Int(portrait.id))
@@ -195,8 +203,14 @@ pub fn Wedding.is_sound(self) -> Bool {
     and Set.of(@people.map(person => unicode.name_key(person.name))).size == @people.size
     and not @places.is_empty()
     and @blocks.all(block => @places.any(place => place.id == block.place))
-    and @blocks.all(block => block.named_people().all(id => @person(id) is not none))
-    and @portraits().all(portrait => Set.of(portrait.people).size == portrait.people.size)
+    and @blocks.all(block => block.named_people().all(id => @name_of(id) is not none))
+    and @portraits().all(portrait => @knows_each_once(portrait.people))
+    and @portraits().all(portrait => @knows_each_once(portrait.left_out))
+    and @groups.by_id.all((_, group) => @knows_each_once(group.members))
+}
+
+fn Wedding.knows_each_once(self, named: [PersonId]) -> Bool {
+  Set.of(named).size == named.size and named.all(id => @name_of(id) is not none)
 }
 
 pub fn from_json(text: Str) -> Wedding? {

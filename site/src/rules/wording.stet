@@ -7,7 +7,7 @@ import ./travel { PlaceId }
 import ./wedding { Wedding }
 
 pub fn names_of(people: [PersonId], wedding: Wedding) -> List<Text> {
-  people.filter_map(id => wedding.person(id)?.name)
+  people.filter_map(id => wedding.name_of(id))
 }
 
 // A portrait with no title goes by the names of those in it.
