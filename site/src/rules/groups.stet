@@ -1,9 +1,16 @@
 // Groups of guests, and who a list of names comes to once its groups are spelled out.
 import json { Json }
+import unicode
 import ./blocks { Block, PersonId, Portrait }
 
 // A member is a guest or another group.
 pub data Group { name: Text, members: List<PersonId> = [] }
+
+// A group's name matches in any capitals, with straight or curly apostrophes.
+pub fn group_key(name: Str) -> Text { unicode.name_key(name).replace("’", "'").replace("‘", "'") }
+
+// In a pasted list, these always mean the two who are getting married.
+pub fn means_couple(key: Str) -> Bool { key is "couple" | "the couple" }
 
 type GroupsById = Map<PersonId, Group>
 
@@ -16,6 +23,15 @@ pub type Groups { pub readonly by_id: GroupsById = Map() }
 pub Groups is Json
 
 pub fn Groups.new() -> Groups { Groups {} }
+
+pub fn Groups.named(self, name: Str) -> PersonId? {
+  key = group_key(name)
+  @by_id.keys().first_where(id => group_key(@by_id[id].name) == key)
+}
+
+pub fn Groups.members_of(self, id: PersonId) -> [PersonId] {
+  if @by_id.get(id) is some(group) { group.members } else { [] }
+}
 
 spec data Circle { ids: [PersonId] }
 

@@ -15,7 +15,7 @@ pub const mayas_side = PersonId(101)
 
 fn put_new(edit wedding: Wedding, name: Str, members: [Int]) {
   id = PersonId(wedding.new_id())
-  wedding.groups.put(id, Group { name, members: people(members) }) catch _ {
+  wedding.put_group(id, Group { name, members: people(members) }) catch _ {
     panic("nothing has a new group in it")
   }
 }
@@ -116,7 +116,6 @@ fn typed_names(named: [PersonId], left_out: [PersonId], wedding: Wedding) -> Lis
 
 pub fn typed_by_name(wedding: Wedding) -> Wedding {
   var typed = sample.wedding()
-  typed.people = wedding.people
   for entered in wedding.blocks {
     var block = copy entered
     match edit block.content {
@@ -189,5 +188,12 @@ test "a file is refused if a group is inside itself, or if it names someone who'
 test "a file is refused if a group has the id of something else, or one that's still to be given" {
   for (id, opens) in [(99, true), (9, false), (21, false), (41, false), (102, false)] {
     expect opens_with(`"by_id":[`, `"by_id":[[` + "{id}" + `,{"name":"Cousins"}],`) == opens
+  }
+}
+
+test "a file is refused if a group's name is blank, or means something else" {
+  expect opens_with("Mum and Dad", "Couples")
+  for name in ["", " ", "Couple", " the COUPLE", "nani", "MAYA'S SIDE", "Maya‘s side"] {
+    expect not opens_with("Mum and Dad", name)
   }
 }

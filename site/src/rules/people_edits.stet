@@ -1,35 +1,37 @@
-// Adds, renames and removes people. Portraits are entered by name, so no two people can share one.
+// Adds, renames and removes people. Portraits are entered by name, so no two people can share one,
+// and none can have a group's.
 import unicode
 import ./blocks { Block, Person, PersonId, Role }
 import ./wedding { Wedding }
 
-pub type NameRefusal = blank | taken
+pub type NameRefusal = blank | taken | names_a_group
 
 fn checked_name(typed: Str, owner: PersonId?, wedding: Wedding) -> Text {
   name = unicode.trim(typed)
   if name.is_empty() { fail NameRefusal.blank }
   if wedding.person_named(name) is some(other) and other.id != owner { fail NameRefusal.taken }
+  if wedding.groups.named(name) is not none { fail NameRefusal.names_a_group }
   name
 }
 
 pub fn add(edit wedding: Wedding, typed: Str, role: Role) {
   name = checked_name(typed, none, wedding)
   id = PersonId(wedding.new_id())
-  wedding.people.push(Person { id, name, role })
+  wedding.put_person(Person { id, name, role })
 }
 
 pub fn rename(edit wedding: Wedding, id: PersonId, typed: Str) {
   name = checked_name(typed, id, wedding)
-  if edit wedding.person(id) is some(person) { person.name = name }
+  if wedding.person(id) is some(person) { wedding.put_person(Person { ..person, name }) }
 }
 
 pub fn set_role(edit wedding: Wedding, id: PersonId, role: Role) {
-  if edit wedding.person(id) is some(person) { person.role = role }
+  if wedding.person(id) is some(person) { wedding.put_person(Person { ..person, role }) }
 }
 
 // Their portraits stay on the list, even one that's left empty, so that none goes unnoticed.
 pub fn remove(edit wedding: Wedding, id: PersonId) {
-  wedding.people.retain(person => person.id != id)
+  wedding.remove_person(id)
   for position in 0..wedding.blocks.size {
     wedding.put_block(without_person(wedding.blocks[position], id))
   }
@@ -47,7 +49,7 @@ fn without_person(take block: Block, id: PersonId) -> Block {
   block
 }
 
-// Finds the people with these names, each once, and adds any who are new as adults.
+// Finds the guests and groups with these names, each once, and adds any who are new as adults.
 pub fn find_or_add(edit wedding: Wedding, names: [Text]) -> List<PersonId> {
   claim wedding.blocks == old wedding.blocks and wedding.next_id >= old wedding.next_id
 
@@ -55,11 +57,11 @@ pub fn find_or_add(edit wedding: Wedding, names: [Text]) -> List<PersonId> {
   for typed in names {
     name = unicode.trim(typed)
     if name.is_empty() { continue }
-    if wedding.person_named(name) is some(known) {
-      ids.push_unique(known.id)
+    if wedding.id_named(name) is some(known) {
+      ids.push_unique(known)
     } else {
       id = PersonId(wedding.new_id())
-      wedding.people.push(Person { id, name })
+      wedding.put_person(Person { id, name })
       ids.push(id)
     }
   }

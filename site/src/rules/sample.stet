@@ -130,7 +130,9 @@ pub fn wedding() -> Wedding {
     Trip { from: hotel, to: barn, minutes: 25 },
   ]
 
-  sample.people =
-    Guest.all.map(guest => Person { id: guest.id(), name: guest.label, role: guest.role })
+  for guest in Guest.all {
+    sample.put_person(Person { id: guest.id(), name: guest.label, role: guest.role })
+  }
+
   sample
 }

@@ -7,7 +7,7 @@ import ./blocks {
   have_no_id_in_common,
 }
 import ./clock { Minute }
-import ./groups { Group, Groups }
+import ./groups { Group, Groups, group_key }
 import ./layout { Day }
 import ./ordering
 import ./timetable { Hours }
@@ -27,8 +27,8 @@ pub type Wedding {
   pub second: Photographer,
   pub places: List<Place>,
   pub travel: Travel = Travel {},
-  pub people: List<Person> = [],
-  pub groups: Groups = Groups(),
+  pub readonly people: List<Person> = [],
+  pub readonly groups: Groups = Groups(),
   pub readonly blocks: List<Block> = [],
   // People, groups, places, blocks and portraits all take their ids from this.
   pub readonly next_id: Int,
@@ -37,6 +37,17 @@ pub type Wedding {
   // allow(slow-guard): ordering a list compares every two of its portraits as well.
   claim has_distinct_ids(@blocks)
   claim has_ids_below(@blocks, @next_id)
+  // No name means both a group and something else.
+  // allow(slow-guard): 400 guests in 100 groups are read in a twentieth of a second.
+  claim every id, group in @groups.by_id {
+    is_own_name(group_key(group.name), id, @people, @groups)
+  }
+
+pub spec fn is_own_name(key: Text, id: PersonId, people: [Person], groups: Groups) -> Bool {
+  key is not "" | "couple" | "the couple"
+    and (every person in people { group_key(person.name) != key })
+    and every other, group in groups.by_id { other == id or group_key(group.name) != key }
+}
 
 spec fn has_ids_below(blocks: [Block], limit: Int) -> Bool {
   every block in blocks {
@@ -97,12 +108,38 @@ pub fn Wedding.main_block(self) -> read Block? {
   @blocks.min_by(block => (not block.is_event(), block.start))
 }
 
-pub fn Wedding.person(self, id: PersonId) -> edit Person? {
+pub fn Wedding.person(self, id: PersonId) -> read Person? {
   @people.first_where(person => person.id == id)
 }
 
 pub fn Wedding.person_named(self, name: Str) -> read Person? {
   @people.first_where(person => unicode.name_key(person.name) == unicode.name_key(name))
+}
+
+// The guest or the group that a typed name means.
+pub fn Wedding.id_named(self, name: Str) -> PersonId? {
+  if @person_named(name) is some(person) { person.id } else { @groups.named(name) }
+}
+
+// Adds a guest, or replaces the one that has their id.
+pub fn Wedding.put_person(edit self, take person: Person) {
+  proved require every _, group in @groups.by_id { group_key(group.name) != group_key(person.name) }
+
+  if @people.find_where(other => other.id == person.id) is some(position) {
+    @people[position] = person
+  } else {
+    @people.push(person)
+  }
+}
+
+pub fn Wedding.remove_person(edit self, id: PersonId) { @people.retain(person => person.id != id) }
+
+// Adds a group, or puts it in the place of the guest or the group that has its id.
+pub fn Wedding.put_group(edit self, id: PersonId, group: Group) {
+  proved require is_own_name(group_key(group.name), id, @people.filter(it => it.id != id), @groups)
+
+  @groups.put(id, group)
+  @people.retain(person => person.id != id)
 }
 
 // The name of a guest or a group.
@@ -146,7 +183,10 @@ pub spec fn is_reordering_of(planned: Block, entered: Block) -> Bool {
 // The day to plan, with its groups spelled out and each block's portraits in their running order.
 pub fn Wedding.day(self, sunset: Int) -> Day {
   claim result.blocks.size == @blocks.size
-  claim every position, block in @blocks { is_reordering_of(result.blocks[position], @groups.spell_out(block)) }
+  claim every position, block in @blocks {
+    is_reordering_of(result.blocks[position], @groups.spell_out(block))
+  }
+
   claim every position, block in @blocks {
     if block.content is :portraits(_, false) {
       ordering.has_early_leavers_first(result.blocks[position].portraits(), @people)
@@ -186,9 +226,9 @@ pub proof fn order_ignores_optional(wedding: Wedding, sunset: Int) {
   }
 }
 
-// Whether no two things share an id, no two people share a name, nothing refers to a person, a group
-// or a place that isn't there, and the date is one that the sunset formulas suit. The page's own edits
-// keep this true, but a file can hold anything.
+// Whether no two things share an id, no two people share a name, nothing refers to a person, a
+// group or a place that isn't there, and the date is one that the sunset formulas suit. The page's
+// own edits keep this true, but a file can hold anything.
 pub fn Wedding.is_sound(self) -> Bool {
   ids = @people.map(person => Int(person.id))
     + @groups.by_id.map((id, _) => Int(id))

@@ -29,6 +29,7 @@ fn show_refusal(refusal: NameRefusal, typed: Str) {
   message = match refusal {
     :blank => "Everyone needs a name."
     :taken => "There’s already someone called {typed.trim()}. Add a surname to tell them apart."
+    :names_a_group => "There’s already a group called {typed.trim()}."
   }
 
   toasts.show(message, kind: :error)

@@ -1,0 +1,99 @@
+// Makes, changes and removes groups. A change that's refused leaves the wedding as it was.
+import unicode
+import ./blocks { PersonId }
+import ./groups { Group, InsideItself, group_key, means_couple }
+import ./people_edits
+import ./wedding { Wedding, is_own_name }
+import ./wording { names_of }
+
+// A group as it's being typed. Its members are `names`, since they may be new guests.
+pub data GroupDraft { id: PersonId? = none, name: Text = "", names: List<Text> = [] }
+
+pub type GroupRefusal =
+  | blank
+  | means_couple
+  | guest_has_name(Text)
+  | group_has_name(Text)
+  | inside_itself(Text)
+  | one_of_the_couple(Text)
+  | outdated
+
+pub fn GroupRefusal.reason(self) -> Text {
+  match self {
+    :blank => "A group needs a name."
+    :means_couple =>
+      "“Couple” and “The couple” always mean the couple, so a group needs another name."
+    :guest_has_name(name) => "There’s already a guest called {name}."
+    :group_has_name(name) => "There’s already a group called {name}."
+    :inside_itself(name) => "That would put {name} inside itself."
+    :one_of_the_couple(name) => "{name} is one of the couple, and can’t be turned into a group."
+    :outdated => "Another tab has changed or removed this group. Cancel, and open it again."
+  }
+}
+
+pub fn draft_of(id: PersonId, group: Group, wedding: Wedding) -> GroupDraft {
+  GroupDraft { id, name: group.name, names: names_of(group.members, wedding) }
+}
+
+// Whether the group that `opened` was drafted from is still as it was. Its id isn't enough, since
+// another tab may have changed it, or started a wedding that uses the same ids.
+fn is_unchanged(opened: GroupDraft, id: PersonId, wedding: Wedding) -> Bool {
+  wedding.groups.by_id.get(id) is some(group) and draft_of(id, group, wedding) == opened
+}
+
+fn check_name(name: Str, owner: PersonId, wedding: Wedding) {
+  key = group_key(name)
+  if key.is_empty() { fail GroupRefusal.blank }
+  if means_couple(key) { fail GroupRefusal.means_couple }
+  for person in wedding.people {
+    if person.id != owner and group_key(person.name) == key {
+      fail GroupRefusal.guest_has_name(person.name)
+    }
+  }
+
+  for id, group in wedding.groups.by_id {
+    if id != owner and group_key(group.name) == key { fail GroupRefusal.group_has_name(group.name) }
+  }
+}
+
+fn put(edit wedding: Wedding, id: PersonId, group: Group) {
+  check_name(group.name, id, wedding)
+  wedding.put_group(id, group) catch InsideItself(_) { fail GroupRefusal.inside_itself(group.name) }
+}
+
+// Replaces the group that was `opened`, or makes one if that was a new draft.
+pub fn save(edit wedding: Wedding, draft: GroupDraft, opened: GroupDraft = GroupDraft {}) {
+  claim if fails { identical(wedding, old wedding) }
+
+  if opened.id is some(known) and not is_unchanged(opened, known, wedding) {
+    fail GroupRefusal.outdated
+  }
+
+  var changed = copy wedding
+  id = opened.id else PersonId(changed.new_id())
+  name = unicode.trim(draft.name)
+  check_name(name, id, changed)
+
+  // Otherwise a member who goes by the group's new name would be taken for a new guest.
+  if draft.names.any(member => group_key(member) == group_key(name)) {
+    fail GroupRefusal.inside_itself(name)
+  }
+
+  members = if draft.names == opened.names {
+    changed.groups.members_of(id).list()
+  } else {
+    people_edits.find_or_add(edit changed, draft.names)
+  }
+
+  put(edit changed, id, Group { name, members })
+  wedding = changed
+}
+
+// The group keeps the guest's id, so it's named wherever they were.
+pub fn turn_into_group(edit wedding: Wedding, id: PersonId) {
+  claim if fails { identical(wedding, old wedding) }
+
+  person = copy (wedding.person(id) else return)
+  if person.role == :couple { fail GroupRefusal.one_of_the_couple(person.name) }
+  put(edit wedding, id, Group { name: person.name })
+}

@@ -1,0 +1,86 @@
+import ./groups { mayas_side, mum_and_dad, with_two_groups }
+import ./people_edits { NameRefusal }
+
+fn opened(id: PersonId, wedding: Wedding) -> GroupDraft {
+  draft_of(id, wedding.groups.by_id[id], wedding)
+}
+
+// Why the group can't be saved like this, or none if it can.
+fn refusal_of(id: PersonId?, name: Str, names: List<Text>) -> GroupRefusal? {
+  var wedding = with_two_groups()
+  before = id.map(it => opened(it, wedding)) else GroupDraft {}
+  save(edit wedding, GroupDraft { id, name, names }, opened: before) catch refusal {
+    expect wedding == with_two_groups()
+    return refusal
+  }
+
+  expect wedding.is_sound()
+  none
+}
+
+test refusal_of {
+  none, "Cousins", ["Flo", "mum and dad"]        => none
+  none, " ", ["Flo"]                             => GroupRefusal.blank
+  none, "Couple", []                             => GroupRefusal.means_couple
+  none, "the couple", []                         => GroupRefusal.means_couple
+  none, "nani", ["Nani"]                         => GroupRefusal.guest_has_name("Nani")
+  none, "MAYA'S SIDE", []                        => GroupRefusal.group_has_name("Maya’s side")
+  none, "Cousins", ["Flo", "cousins"]            => GroupRefusal.inside_itself("Cousins")
+  mum_and_dad, "MUM AND DAD", ["Raj"]            => none
+  mum_and_dad, "Maya's side", ["Raj"]            => GroupRefusal.group_has_name("Maya’s side")
+  mum_and_dad, "Mum and Dad", ["Mum and Dad"]    => GroupRefusal.inside_itself("Mum and Dad")
+  mum_and_dad, "Parents", ["Mum and Dad"]        => GroupRefusal.inside_itself("Parents")
+  mum_and_dad, "Parents", ["Flo", "Maya's side"] => GroupRefusal.inside_itself("Parents")
+}
+
+test "a group's members may be guests, groups and new guests, and each is kept once" {
+  var wedding = with_two_groups()
+  names: List<Text> = ["zoe", "Flo", "maya's side", "ZOE", "flo"]
+  save(edit wedding, GroupDraft { name: " Friends ", names })
+  id = wedding.id_named("friends") else panic("it was made")
+  expect opened(id, wedding)
+    == GroupDraft { id, name: "Friends", names: ["Zoe", "Flo", "Maya’s side"] }
+  expect wedding.people.size == 16
+}
+
+test "a group that has changed since it was opened isn't overwritten" {
+  var wedding = with_two_groups()
+  before = opened(mum_and_dad, wedding)
+  save(edit wedding, GroupDraft { ..before, names: ["Raj"] }, opened: before)
+  expect save(
+    edit wedding,
+    GroupDraft { ..before, name: "Parents" },
+    opened: before,
+  ) fails GroupRefusal.outdated
+}
+
+test "a guest can't be given a group's name" {
+  var wedding = with_two_groups()
+  expect people_edits.rename(
+    edit wedding,
+    PersonId(14),
+    "Mum and Dad",
+  ) fails NameRefusal.names_a_group
+  expect people_edits.add(edit wedding, " maya's side", :adult) fails NameRefusal.names_a_group
+  expect wedding == with_two_groups()
+}
+
+test "a guest who's turned into a group is an empty one, named wherever they were" {
+  var wedding = with_two_groups()
+  dev = PersonId(6)
+  turn_into_group(edit wedding, dev)
+  expect wedding.person(dev) is none and wedding.groups.by_id[dev] == Group { name: "Dev" }
+  expect wedding.groups.members_of(mayas_side).has(dev)
+    and wedding.blocks == with_two_groups().blocks
+  expect wedding.is_sound()
+}
+
+test "the couple can't be turned into groups, and nor can a guest whose name no group may have" {
+  var wedding = with_two_groups()
+  expect turn_into_group(edit wedding, PersonId(1)) fails GroupRefusal.one_of_the_couple("Maya")
+
+  // Guests' names have always been told apart by their apostrophes.
+  ids = people_edits.find_or_add(edit wedding, ["The Couple", "O'Neils", "O’Neils"])
+  expect turn_into_group(edit wedding, ids[0]) fails GroupRefusal.means_couple
+  expect turn_into_group(edit wedding, ids[1]) fails GroupRefusal.guest_has_name("O’Neils")
+}
