@@ -97,3 +97,5 @@ pub fn turn_into_group(edit wedding: Wedding, id: PersonId) {
   if person.role == :couple { fail GroupRefusal.one_of_the_couple(person.name) }
   put(edit wedding, id, Group { name: person.name })
 }
+
+pub fn remove(edit wedding: Wedding, id: PersonId) { wedding.remove_name(id) }

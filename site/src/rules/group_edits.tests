@@ -1,5 +1,8 @@
-import ./groups { mayas_side, mum_and_dad, with_two_groups }
+import ./groups {
+  covers, mayas_side, mum_and_dad, typed_by_name, with_drawn_names, with_two_groups,
+}
 import ./people_edits { NameRefusal }
+import ./sample
 
 fn opened(id: PersonId, wedding: Wedding) -> GroupDraft {
   draft_of(id, wedding.groups.by_id[id], wedding)
@@ -83,4 +86,57 @@ test "the couple can't be turned into groups, and nor can a guest whose name no 
   ids = people_edits.find_or_add(edit wedding, ["The Couple", "O'Neils", "O’Neils"])
   expect turn_into_group(edit wedding, ids[0]) fails GroupRefusal.means_couple
   expect turn_into_group(edit wedding, ids[1]) fails GroupRefusal.guest_has_name("O’Neils")
+}
+
+test "a removed group's members take its place, and nobody is named twice" {
+  var wedding = with_two_groups()
+  remove(edit wedding, mum_and_dad)
+  expect opened(mayas_side, wedding).names == ["Anjali", "Raj", "Priya", "Dev", "Mina", "Nani"]
+  remove(edit wedding, mayas_side)
+  expect wedding.blocks == sample.wedding().blocks and wedding.groups.by_id.is_empty()
+}
+
+type DrawnGroup = Int where 100 <= it <= 105
+
+test "renaming or removing groups never changes who's in any picture" (
+  seed: u8,
+  renamed: DrawnGroup,
+  removed: [DrawnGroup; 4],
+) {
+  var wedding = with_drawn_names(seed)
+  expected = typed_by_name(wedding)
+  before = opened(PersonId(renamed), wedding)
+  save(edit wedding, GroupDraft { ..before, name: "Cousins" }, opened: before)
+  expect typed_by_name(wedding) == expected and wedding.name_of(PersonId(renamed)) == "Cousins"
+  for id in removed {
+    remove(edit wedding, PersonId(id))
+    expect typed_by_name(wedding) == expected and wedding.name_of(PersonId(id)) is none
+    expect wedding.is_sound()
+  }
+}
+
+test "a removed guest is taken out of every group and picture, and nobody else is" (seed: u8) {
+  var wedding = with_drawn_names(seed)
+  var expected = typed_by_name(wedding)
+  guest = PersonId(1 + Int(seed) % 15)
+  people_edits.remove(edit wedding, guest)
+  people_edits.remove(edit expected, guest)
+  expect wedding.is_sound() and typed_by_name(wedding).blocks == expected.blocks
+}
+
+test "a group takes another as a member unless it's already inside that one" (
+  seed: u8,
+  outer: DrawnGroup,
+  inner: DrawnGroup,
+) {
+  var wedding = with_drawn_names(seed)
+  would_loop = covers([PersonId(inner)], PersonId(outer), wedding)
+  before = opened(PersonId(outer), wedding)
+  draft = GroupDraft { ..before, names: before.names + names_of([PersonId(inner)], wedding) }
+  if would_loop {
+    expect save(edit wedding, draft, opened: before) fails GroupRefusal.inside_itself(before.name)
+  } else {
+    save(edit wedding, draft, opened: before)
+    expect wedding.groups.members_of(PersonId(outer)).has(PersonId(inner))
+  }
 }

@@ -1,7 +1,7 @@
 // Groups of guests, and who a list of names comes to once its groups are spelled out.
 import json { Json }
 import unicode
-import ./blocks { Block, PersonId, Portrait }
+import ./blocks { Block, Content, PersonId, Portrait }
 
 // A member is a guest or another group.
 pub data Group { name: Text, members: List<PersonId> = [] }
@@ -125,4 +125,40 @@ pub fn Groups.put(edit self, id: PersonId, group: Group) {
 
   if is_among(id, group.members, @by_id) { fail InsideItself {} }
   @by_id[id] = group
+}
+
+// The names, with `stand_ins` in the place of `gone`, and each name only once.
+pub fn with_stand_ins(named: [PersonId], gone: PersonId, stand_ins: [PersonId]) -> List<PersonId> {
+  Set.of(named.flat_map(id => if id == gone { stand_ins.list() } else { [id] })).into_list()
+}
+
+// Takes a guest or a group out of every group. A group's members take its place.
+pub fn Groups.without(self, gone: PersonId) -> Groups {
+  var by_id = GroupsById()
+  for id, group in @by_id {
+    if id == gone { continue }
+    by_id[id] = Group { ..group, members: with_stand_ins(group.members, gone, @members_of(gone)) }
+  }
+
+  Groups { by_id }
+}
+
+// The same for all that a block names or leaves out.
+pub fn Groups.block_without(self, gone: PersonId, block: Block) -> Block {
+  stand_ins = @members_of(gone)
+  content: Content = match block.content {
+    :event(_) => block.content
+    :coverage(minutes, named) => :coverage(minutes, with_stand_ins(named, gone, stand_ins))
+    :portraits(list, keeps_order) => :portraits(list.map(portrait => portrait_without(gone, stand_ins, portrait)), keeps_order)
+  }
+
+  Block { ..block, content }
+}
+
+fn portrait_without(gone: PersonId, stand_ins: [PersonId], portrait: Portrait) -> Portrait {
+  Portrait {
+    ..portrait,
+    people: with_stand_ins(portrait.people, gone, stand_ins),
+    left_out: with_stand_ins(portrait.left_out, gone, stand_ins),
+  }
 }

@@ -1,7 +1,7 @@
 // Adds, renames and removes people. Portraits are entered by name, so no two people can share one,
 // and none can have a group's.
 import unicode
-import ./blocks { Block, Person, PersonId, Role }
+import ./blocks { Person, PersonId, Role }
 import ./wedding { Wedding }
 
 pub type NameRefusal = blank | taken | names_a_group
@@ -29,25 +29,7 @@ pub fn set_role(edit wedding: Wedding, id: PersonId, role: Role) {
   if wedding.person(id) is some(person) { wedding.put_person(Person { ..person, role }) }
 }
 
-// Their portraits stay on the list, even one that's left empty, so that none goes unnoticed.
-pub fn remove(edit wedding: Wedding, id: PersonId) {
-  wedding.remove_person(id)
-  for position in 0..wedding.blocks.size {
-    wedding.put_block(without_person(wedding.blocks[position], id))
-  }
-}
-
-fn without_person(take block: Block, id: PersonId) -> Block {
-  match edit block.content {
-    :event(_) => {}
-    :coverage(_, people) => people.retain(other => other != id)
-    :portraits(list, _) => for edit portrait in list {
-      portrait.people.retain(other => other != id)
-    }
-  }
-
-  block
-}
+pub fn remove(edit wedding: Wedding, id: PersonId) { wedding.remove_name(id) }
 
 // Finds the guests and groups with these names, each once, and adds any who are new as adults.
 pub fn find_or_add(edit wedding: Wedding, names: [Text]) -> List<PersonId> {

@@ -132,13 +132,19 @@ pub fn Wedding.put_person(edit self, take person: Person) {
   }
 }
 
-pub fn Wedding.remove_person(edit self, id: PersonId) { @people.retain(person => person.id != id) }
-
 // Adds a group, or puts it in the place of the guest or the group that has its id.
 pub fn Wedding.put_group(edit self, id: PersonId, group: Group) {
   proved require is_own_name(group_key(group.name), id, @people.filter(it => it.id != id), @groups)
 
   @groups.put(id, group)
+  @people.retain(person => person.id != id)
+}
+
+// Removes a guest or a group from wherever it's named or left out. A group's members take its
+// place. Each portrait stays on the list, even one that's left empty, so that none goes unnoticed.
+pub fn Wedding.remove_name(edit self, id: PersonId) {
+  @blocks = @blocks.map(block => @groups.block_without(id, block))
+  @groups = @groups.without(id)
   @people.retain(person => person.id != id)
 }
 

@@ -1,6 +1,7 @@
 import ./blank
 import ./block_edits
 import ./findings
+import ./group_edits { GroupDraft }
 import ./people_edits
 import ./place_edits
 import ./planner
@@ -56,7 +57,7 @@ test "a file in which two portraits share an id is refused, in one block or acro
   expect from_json(saved.replace(`"id":42,`, `"id":61,`)) is none
 }
 
-type Name = maya | tom_in_capitals | newcomer | blank
+type Name = maya | tom_in_capitals | newcomer | cousins | curly_cousins | blank
 type Pick = Int where 0 <= it <= 3
 
 // Ids are picked from a few of the sample's and the first new ones, which may not exist yet or any
@@ -65,6 +66,9 @@ type Edit =
   | add_person(Name)
   | rename_person(Pick, Name)
   | remove_person(Pick)
+  | save_group(id: Pick?, name: Name, members: [Name; 2])
+  | turn_into_group(Pick)
+  | remove_group(Pick)
   | save_portrait(id: Pick?, block: Pick, names: [Name; 2])
   | save_block(id: Pick?, kind: block_edits.Kind, place: Pick, start: clock.Minute, name: Name)
   | remove_block(Pick)
@@ -76,11 +80,14 @@ table spelled(name: Name) -> Text {
   :maya            => "Maya"
   :tom_in_capitals => " TOM"
   :newcomer        => "Flo"
+  :cousins         => "Tom's cousins"
+  :curly_cousins   => "Tom’s cousins"
   :blank           => " "
 }
 
 fn Edit.apply(self, edit wedding: Wedding) {
   (people, places, block_ids) = ([1, 2, 3, 100], [21, 1, 100, 101], [31, 35, 37, 3])
+  group_ids = [3, 100, 101, 102]
   match self {
     :add_person(name) => people_edits.add(edit wedding, spelled(name), :child) catch _ {}
     :rename_person(pick, name) => people_edits.rename(
@@ -89,6 +96,22 @@ fn Edit.apply(self, edit wedding: Wedding) {
       spelled(name),
     ) catch _ {}
     :remove_person(pick) => people_edits.remove(edit wedding, PersonId(people[pick]))
+    :save_group(id, name, members) => {
+      picked = id.map(pick => PersonId(group_ids[pick]))
+      opened = if picked is some(known) and wedding.groups.by_id.get(known) is some(group) {
+        group_edits.draft_of(known, group, wedding)
+      } else {
+        GroupDraft { id: picked }
+      }
+
+      draft = GroupDraft { id: picked, name: spelled(name), names: members.map(spelled) }
+      group_edits.save(edit wedding, draft, opened: opened) catch _ {}
+    }
+    :turn_into_group(pick) => group_edits.turn_into_group(
+      edit wedding,
+      PersonId(group_ids[pick]),
+    ) catch _ {}
+    :remove_group(pick) => group_edits.remove(edit wedding, PersonId(group_ids[pick]))
     :save_portrait(id, block, names) => {
       found = if id is some(pick) { wedding.portrait(PortraitId(61 + pick)) } else { none }
       opened = found.map(portrait => portrait_edits.draft_of(portrait, BlockId(37), wedding))
@@ -128,7 +151,8 @@ test "whatever is edited, the wedding can be read back, planned and put into wor
   expect from_json(json.encode(wedding)) == wedding
 
   // The search for an order is slow, and has its own tests.
-  day = Day { ..sample_day, blocks: wedding.blocks, travel: wedding.travel }
+  blocks = wedding.blocks.map(block => wedding.groups.spell_out(block))
+  day = Day { ..sample_day, blocks, travel: wedding.travel }
   timetable = planner.plan(day)
   found = findings.find_all(day, timetable)
   expect found.all(finding => not wording.describe(finding, wedding).is_empty())
