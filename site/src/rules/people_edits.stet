@@ -31,7 +31,12 @@ pub fn set_role(edit wedding: Wedding, id: PersonId, role: Role) {
 
 pub fn remove(edit wedding: Wedding, id: PersonId) { wedding.remove_name(id) }
 
-// Finds the guests and groups with these names, each once, and adds any who are new as adults.
+// Finds the guests and groups with these names, each once.
+pub fn find(names: [Text], wedding: Wedding) -> List<PersonId> {
+  Set.of(names.filter_map(name => wedding.id_named(name))).into_list()
+}
+
+// The same, but it adds any who are new as adults.
 pub fn find_or_add(edit wedding: Wedding, names: [Text]) -> List<PersonId> {
   claim wedding.blocks == old wedding.blocks and wedding.next_id >= old wedding.next_id
 

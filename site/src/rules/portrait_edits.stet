@@ -12,14 +12,15 @@ pub data PortraitDraft {
   block: BlockId,
   title: Text = "",
   names: List<Text> = [],
+  left_out: List<Text> = [],
   is_required: Bool = true,
   minutes: PoseMinutes = 2,
 }
 
 pub fn draft_of(portrait: Portrait, block: BlockId, wedding: Wedding) -> PortraitDraft {
-  names = names_of(portrait.people, wedding)
-  (title, is_required) = (portrait.title, portrait.is_required)
-  PortraitDraft { id: portrait.id, block, title, names, is_required, minutes: portrait.minutes }
+  (names, left_out) = (names_of(portrait.people, wedding), names_of(portrait.left_out, wedding))
+  (title, is_required, minutes) = (portrait.title, portrait.is_required, portrait.minutes)
+  PortraitDraft { id: portrait.id, block, title, names, left_out, is_required, minutes }
 }
 
 // Whether the portrait that `opened` was drafted from is still as it was. Its id isn't enough,
@@ -27,6 +28,18 @@ pub fn draft_of(portrait: Portrait, block: BlockId, wedding: Wedding) -> Portrai
 pub fn is_unchanged(opened: PortraitDraft, wedding: Wedding) -> Bool {
   block = wedding.block(opened.block) else return false
   block.portraits().any(portrait => draft_of(portrait, block.id, wedding) == opened)
+}
+
+// The names that the wedding doesn't have yet. One that's only left out adds no guest.
+pub data Strangers { new_guests: List<Text>, unknown: List<Text> }
+
+pub fn strangers_in(drafts: [PortraitDraft], wedding: Wedding) -> Strangers {
+  var trial = copy wedding
+  _ = people_edits.find_or_add(edit trial, drafts.flat_map(draft => draft.names))
+  known = trial.people.size
+  _ = people_edits.find_or_add(edit trial, drafts.flat_map(draft => draft.left_out))
+  names = trial.people.map(person => person.name)
+  Strangers { new_guests: names[wedding.people.size..known], unknown: names[known..] }
 }
 
 // Replaces the portrait that was `opened` if that's unchanged, and otherwise adds one. It keeps its
@@ -49,8 +62,9 @@ pub fn save(edit wedding: Wedding, draft: PortraitDraft, opened: PortraitDraft? 
   }
 
   people = people_edits.find_or_add(edit wedding, draft.names)
-  title = unicode.trim(draft.title)
-  portrait = Portrait { id, title, people, is_required: draft.is_required, minutes: draft.minutes }
+  left_out = people_edits.find(draft.left_out, wedding)
+  (title, is_required, minutes) = (unicode.trim(draft.title), draft.is_required, draft.minutes)
+  portrait = Portrait { id, title, people, left_out, is_required, minutes }
 
   position = wedding.block(draft.block)?.portraits().find_where(other => other.id == id)
   remove(edit wedding, id)

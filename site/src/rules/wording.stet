@@ -10,20 +10,23 @@ pub fn names_of(people: [PersonId], wedding: Wedding) -> List<Text> {
   people.filter_map(id => wedding.name_of(id))
 }
 
-// A portrait with no title goes by the names of those in it.
+// A portrait with no title goes by what was named, so this takes it as it was entered.
 pub fn title_of(portrait: Portrait, wedding: Wedding) -> Text {
   claim portrait.title.is_empty() or result == portrait.title
 
   if not portrait.title.is_empty() { return portrait.title }
-  if portrait.people.is_empty() {
-    "Untitled"
-  } else {
-    names_of(portrait.people, wedding).join(", ")
-  }
+  if portrait.people.is_empty() { return "Untitled" }
+  named = names_of(portrait.people, wedding).join(", ")
+  if portrait.left_out.is_empty() { return named }
+  "{named} except {names_of(portrait.left_out, wedding).join(", ")}"
+}
+
+pub fn portrait_with(id: PortraitId, wedding: Wedding) -> Portrait {
+  wedding.portrait(id) else panic("no portrait has this id")
 }
 
 pub fn portrait_title(id: PortraitId, wedding: Wedding) -> Text {
-  title_of(wedding.portrait(id) else panic("no portrait has this id"), wedding)
+  title_of(portrait_with(id, wedding), wedding)
 }
 
 pub fn block_with(id: BlockId, wedding: Wedding) -> read Block {

@@ -2,7 +2,7 @@
 import widgets/dialog
 import widgets/toasts
 import ../rules/block_edits { BlockDraft, Kind }
-import ../rules/blocks { Block, BlockId, Portrait }
+import ../rules/blocks { BlockId, PortraitId }
 import ../rules/portrait_edits { PortraitDraft }
 import ../rules/sample
 import ../rules/wedding { Wedding }
@@ -26,7 +26,9 @@ pub fn add_portrait(block: BlockId) {
   @editor = :portrait(PortraitDraft { block, names })
 }
 
-pub fn change_portrait(portrait: Portrait, block: BlockId) {
+// A dialog shows what was named, so it starts from the wedding and not from the planned day.
+pub fn change_portrait(id: PortraitId, block: BlockId) {
+  portrait = store.wedding.portrait(id) else return
   @editor = :portrait(portrait_edits.draft_of(portrait, block, store.wedding))
 }
 
@@ -34,7 +36,10 @@ pub fn paste_into(block: BlockId) { @editor = :paste(block) }
 
 pub fn add_block(kind: Kind) { @editor = :block(block_edits.new_draft(kind, store.wedding)) }
 
-pub fn change_block(block: Block) { @editor = :block(block_edits.draft_of(block, store.wedding)) }
+pub fn change_block(id: BlockId) {
+  block = store.wedding.block(id) else return
+  @editor = :block(block_edits.draft_of(block, store.wedding))
+}
 
 pub fn change_wedding() { @editor = :wedding }
 

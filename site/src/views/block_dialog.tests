@@ -1,4 +1,8 @@
 import test_tabs { css, open_tab }
+import ../rules/groups { with_two_groups }
+import ./call_times { calls_of }
+import ./drawn { open_on }
+import ./portrait_dialog { chips }
 import ./timeline { times }
 
 with test_tabs
@@ -153,4 +157,22 @@ test "a block is still changed in its place if another tab has only changed some
   other.press_in("First look on the timeline", "right")
   expect tab.texts(css("dialog [role=alert]"))
     == ["Another tab has changed or removed this block, so saving adds it as a new one."]
+}
+
+test "coverage that names a group waits for its guests, and calls each of them" {
+  tab = open_on(with_two_groups(), 0)
+  expect times(tab)[5] == "4:45–5:45 pm"
+  tab.click("Change Drinks reception")
+  tab.paste("Who has to be there", "mum and dad,")
+  tab.click("Save")
+  expect times(tab)[5] == "5:33–6:33 pm"
+
+  tab.click("Change Drinks reception")
+  expect chips(tab) == ["Mum and Dad"] and tab.count(css("dialog [role=alert]")) == 0
+  tab.click("Cancel")
+  tab.click("Call times")
+  expect calls_of(tab, "Drinks") == [
+    "5:33 pm Anjali Drinks reception Orchard Barn 5:38 pm 6:33 pm",
+    "5:33 pm Raj Drinks reception Orchard Barn 5:38 pm 6:33 pm",
+  ]
 }

@@ -35,7 +35,7 @@ pub view BlockRow(block: Block, scale: Scale) {
     <button
       class="lane-label plain"
       aria-label="Change {block.title}"
-      on.click={editing.change_block(block)}
+      on.click={editing.change_block(block.id)}
     >
       <b>{block.title}</b>
       <small>{@times}</small>
@@ -89,7 +89,7 @@ view Bar(block: Block, booking: Booking?, span: Scale, scale: Scale) {
     style.left="{scale.left(span.from)}%"
     style.width="{scale.width(span.minutes())}%"
     on.pointerdown={if not block.is_event() { gestures.press(block, :start, event) }}
-    on.click={editing.change_block(block)}
+    on.click={editing.change_block(block.id)}
     on.keydown={nudge(event)}
   >
     if booking is some(booked) {

@@ -5,7 +5,7 @@ import ./drawn { drawn_wedding, open_on, timetable_of }
 
 with test_tabs
 
-fn calls_of(tab: BrowserTab, name: Str) -> List<Text> {
+pub fn calls_of(tab: BrowserTab, name: Str) -> List<Text> {
   tab.type(css("input[type=search]"), name)
   wait(1s)
   tab.texts(css("tbody tr"))

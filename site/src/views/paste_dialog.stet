@@ -2,8 +2,7 @@
 import widgets/dialog { AlertDialog }
 import ../rules/blocks { BlockId }
 import ../rules/pasted_list { read_list }
-import ../rules/people_edits
-import ../rules/portrait_edits { PortraitDraft }
+import ../rules/portrait_edits
 import ../state/store
 
 const example = """
@@ -11,19 +10,12 @@ const example = """
   Cousins: Couple, Ann, Bo and Cy (optional)
   """
 
-// A misspelled name would quietly become a second guest, so the new ones are shown beforehand.
-fn new_names_in(drafts: [PortraitDraft]) -> List<Text> {
-  var trial = copy store.wedding
-  _ = people_edits.find_or_add(edit trial, drafts.flat_map(draft => draft.names))
-  trial.people[store.wedding.people.size..].map(person => person.name)
-}
-
 pub view PasteDialog(block: BlockId, on.close) {
   var text = ""
 
   live list = read_list(@text, block, store.wedding)
   live drafts = @list.drafts
-  live new_names = new_names_in(@drafts)
+  live strangers = portrait_edits.strangers_in(@drafts, store.wedding)
   live has_lost_block = store.wedding.block(block)?.is_portraits() != true
 
   fn add() {
@@ -50,8 +42,9 @@ pub view PasteDialog(block: BlockId, on.close) {
         </small>
       </label>
       if not @list.skipped.is_empty() { <SkippedLines lines={@list.skipped}/> }
-      if not @new_names.is_empty() {
-        <p class="alert new-names">"New guests: {@new_names.join(", ")}"</p>
+      // A misspelled name would quietly become a second guest, so the new ones are shown beforehand.
+      if not @strangers.new_guests.is_empty() {
+        <p class="alert new-names">"New guests: {@strangers.new_guests.join(", ")}"</p>
       }
       if @has_lost_block { <p class="alert danger">"This block has been removed."</p> }
       <footer>

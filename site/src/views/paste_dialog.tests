@@ -152,7 +152,7 @@ fn is_starred(tab: BrowserTab, title: Str) -> Bool {
   tab.attribute("{title} is required", "aria-pressed") == "true"
 }
 
-fn people_in(tab: BrowserTab, title: Str) -> Text {
+pub fn people_in(tab: BrowserTab, title: Str) -> Text {
   tab.texts(family(".portrait:has([aria-label=\"Change {title}\"]) small"))[0]
 }
 
@@ -186,7 +186,7 @@ test "a mark on a heading or on one guest leaves the portrait required, with eve
 
 test "a mark in a saved title or name stays there, and so does the star" {
   var saved = sample.wedding()
-  draft = PortraitDraft {
+  draft = portrait_edits.PortraitDraft {
     block: BlockId(35),
     title: "Cousins (optional)",
     names: ["Zoe (optional)."],

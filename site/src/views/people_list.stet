@@ -3,6 +3,7 @@ import icons { Icon }
 import widgets/toasts
 import ../rules/blocks { Person, Role }
 import ../rules/people_edits { NameRefusal }
+import ../state/planning
 import ../state/store
 
 pub view PeopleList() {
@@ -60,7 +61,9 @@ view RoleOptions() {
 }
 
 view PersonRow(person: Person) {
-  live count = store.wedding.portraits().count(portrait => portrait.people.has(person.id))
+  live count = planning.saved_day.blocks.sum(
+    block => block.portraits().count(portrait => portrait.people.has(person.id))
+  )
   live portraits = @count.with_noun("portrait", "portraits")
 
   fn rename(typed: Text) {

@@ -1,30 +1,37 @@
-// A field for several people, which takes the names of new guests too.
+// A field for several guests and groups, which takes the names of new guests too.
+import icons { Icon }
 import text_search
-import unicode
 import widgets/combobox { MultiSelect, Option }
-import ../rules/blocks { Person }
+import ../rules/groups { group_key }
 import ../state/store
 
-// A name that's typed in another case still means the guest who's already on the list.
+// A name that's typed in another case still means the guest or group that's already on the list.
 fn option_for(name: Str) -> Option {
-  spelling: Text = store.wedding.person_named(name)?.name else name
+  known = store.wedding.id_named(name) else return Option { value: name, label: name }
+  spelling: Text = store.wedding.name_of(known) else panic("it was just found")
   Option { value: spelling, label: spelling }
 }
 
 // Enter picks the first, so that has to be the name that was typed in full if there is one.
-fn people_matching(typed: Str) -> List<Person> {
-  key = unicode.name_key(typed)
-  found = store.wedding.people.filter(person => text_search.contains(person.name, typed))
-  found.sorted_by(person => {
-    name = unicode.name_key(person.name)
-    (name != key, not name.starts_with(key))
-  })
+fn names_matching(typed: Str) -> List<Text> {
+  key = group_key(typed)
+  guests = store.wedding.people.map(person => person.name)
+  groups = store.wedding.groups.by_id.map((_, group) => group.name)
+  found = guests.filter(name => text_search.contains(name, typed))
+    + groups.filter(name => text_search.contains(group_key(name), key))
+  found.sorted_by(name => (group_key(name) != key, not group_key(name).starts_with(key)))
 }
 
-pub view PeoplePicker(label: Str, edit names: List<Text>, takes_focus: Bool = false) {
+pub view PeoplePicker(
+  label: Str,
+  edit names: List<Text>,
+  id: HtmlName = "people-picker",
+  takes_focus: Bool = false,
+  adds_guests: Bool = true,
+) {
   var typed = ""
 
-  live matches = people_matching(@typed.trim())
+  live matches = names_matching(@typed.trim())
 
   fn choose(options: [Option]) {
     @names = []
@@ -32,21 +39,31 @@ pub view PeoplePicker(label: Str, edit names: List<Text>, takes_focus: Bool = fa
   }
 
   <div class="field">
-    <label for="people-picker">{label}</label>
+    <label for={id}>{label}</label>
     <MultiSelect
-      id="people-picker"
+      id={id}
       autofocus={takes_focus}
       allows_custom={true}
       chosen={@names.map(name => option_for(name))}
-      options={@matches.map(person => option_for(person.name))}
+      options={@matches.map(name => Option { value: name, label: name })}
       on.search={@typed = value}
       on.change={choose(value)}
     >
+      view row(option) { <Name name={option.label}/> }
       view chip(option) {
-        {option.label}
-        if store.wedding.person_named(option.value) is none { <em>" new"</em> }
+        <Name name={option.label}/>
+        if store.wedding.id_named(option.value) is none {
+          <em>
+            if adds_guests { " new" } else { " unknown" }
+          </em>
+        }
       }
     </MultiSelect>
-    <small>"Pick from the list, or type a new name and a comma."</small>
+    if adds_guests { <small>"Pick from the list, or type a new name and a comma."</small> }
   </div>
+}
+
+view Name(name: Str) {
+  if store.wedding.groups.named(name) is not none { <Icon name={icons.users}/> }
+  {name}
 }

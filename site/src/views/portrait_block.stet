@@ -105,7 +105,7 @@ view Figures(booking: Booking) {
 }
 
 fn listed_tally(booking: Booking) -> Tally? {
-  saved = try store.wedding.block(booking.block.id)
+  saved = store.wedding.groups.spell_out(try store.wedding.block(booking.block.id))
   listed = try as_listed(booking, saved.portraits(), planning.day.delay_in(saved.id))
   tally(listed, store.wedding.people)
 }

@@ -13,12 +13,13 @@ pub view PortraitDialog(initial: PortraitDraft, on.close) {
   live heading = if initial.id is none { "Add a portrait" } else { "Change the portrait" }
   live blocks = store.wedding.blocks.filter(block => block.is_portraits())
   live has_lost_block = not @blocks.any(block => block.id == @draft.block)
+  live unknown = portrait_edits.strangers_in([@draft], store.wedding).unknown
   live is_outdated =
     initial.id is not none and not portrait_edits.is_unchanged(initial, store.wedding)
 
   fn save() {
     @has_tried = true
-    if @draft.names.is_empty() or @has_lost_block { return }
+    if @draft.names.is_empty() or not @unknown.is_empty() or @has_lost_block { return }
     finished = PortraitDraft { ..@draft, minutes: @minutes else return }
     opened: PortraitDraft? = copy initial
     on.close()
@@ -37,6 +38,17 @@ pub view PortraitDialog(initial: PortraitDraft, on.close) {
       <PeoplePicker label="Who’s in it" names={edit @draft.names} takes_focus/>
       if @has_tried and @draft.names.is_empty() {
         <p class="alert danger" role="alert">"A portrait needs at least one person."</p>
+      }
+      <PeoplePicker
+        id="left-out-picker"
+        label="Leave out"
+        names={edit @draft.left_out}
+        adds_guests={false}
+      />
+      if @has_tried and not @unknown.is_empty() {
+        <p class="alert danger" role="alert">
+          "Only a guest or a group can be left out. Unknown: {@unknown.join(", ")}."
+        </p>
       }
       <label>
         "Title" <input value={edit @draft.title} placeholder="Leave blank to go by their names"/>

@@ -1,5 +1,8 @@
 import test_tabs { BrowserTab, css, open_tab }
+import ../rules/groups { with_two_groups }
+import ./drawn { open_on }
 import ./file_menu { start_wedding }
+import ./paste_dialog { people_in }
 import ./portrait_block { family }
 
 with test_tabs
@@ -111,4 +114,58 @@ test "a portrait that's open doesn't overwrite one in a wedding that another tab
   )
   tab.click("Save")
   expect other.texts(css(".portrait b")).sorted() == ["Ada, Lin, Mum", "Bea, Cal, Gran"]
+}
+
+// The chips of the open dialog's first picker, or of its second.
+pub fn chips(tab: BrowserTab, picker: Str = "people-picker") -> List<Text> {
+  tab.texts(css(".field:has(#{picker}) .chip")).map(chip => Text(chip.trim_suffix(" ×")))
+}
+
+// All that the Portraits tab and the timeline say of the day.
+pub fn day_shown(tab: BrowserTab) -> List<Text> {
+  tab.texts(css(".block-row small, .figures, .portrait, .stay"))
+}
+
+test "a portrait that names a group has each guest once, and its dialog keeps what was named" {
+  sample = day_shown(open_tab("/", browser: "untouched"))
+  tab = open_on(with_two_groups(), 0)
+  expect people_in(tab, "Maya’s family") == "Maya, Tom, Anjali, Raj, Priya, Dev, Mina, Nani"
+  expect day_shown(tab) == sample
+
+  tab.click("Change Maya’s family")
+  expect chips(tab) == ["Maya", "Tom", "Maya’s side", "Raj"]
+  tab.click("Save")
+  expect tab.is_disabled("Undo")
+  tab.click("People")
+  expect tab.texts(css(`li:has([aria-label="Name of Dev"]) small`)) == ["1 portrait"]
+}
+
+test "an untitled portrait goes by what was named, and its row and run sheet list everyone" {
+  tab = open_on(with_two_groups(), 0)
+  tab.click("Add a portrait to Family portraits")
+  tab.type("Who’s in it", "maya's s")
+  tab.press("enter")
+  tab.paste("Leave out", "mina,")
+  tab.click("Save")
+
+  title = "Maya, Tom, Maya’s side except Mina"
+  everyone = "Maya, Tom, Anjali, Raj, Priya, Dev, Nani"
+  expect people_in(tab, title) == everyone
+  tab.click("Change {title}")
+  expect chips(tab) == ["Maya", "Tom", "Maya’s side"]
+  expect chips(tab, picker: "left-out-picker") == ["Mina"]
+  tab.click("Cancel")
+  tab.click("Run sheets")
+  expect tab.texts(css(".to-tick > span")).has("{title} {everyone}")
+}
+
+test "a portrait isn't saved while it leaves out a name that nobody has" {
+  tab = open_tab("/")
+  tab.click("Change Maya’s family")
+  tab.type("Leave out", "Minna")
+  tab.click("Save")
+  expect tab.is_visible("Only a guest or a group can be left out. Unknown: Minna.")
+  expect chips(tab, picker: "left-out-picker") == ["Minna unknown"]
+  tab.click("Cancel")
+  expect tab.is_disabled("Undo")
 }

@@ -5,7 +5,7 @@ import ../rules/blocks { Block, Portrait, PortraitId }
 import ../rules/booking { Booking, Shot }
 import ../rules/clock
 import ../rules/portrait_edits
-import ../rules/wording { names_of, title_of }
+import ../rules/wording { names_of, portrait_title }
 import ../state/editing
 import ../state/planning
 import ../state/store
@@ -28,7 +28,7 @@ pub view PortraitList(block: Block, booking: Booking?) {
     label="Portraits in {block.title}"
     items={block.portraits()}
     id={portrait => portrait.id}
-    name={portrait => title_of(portrait, store.wedding)}
+    name={portrait => portrait_title(portrait.id, store.wedding)}
     on.move={move(value)}
   >
     view row(portrait) {
@@ -42,7 +42,8 @@ fn shot_of(portrait: Portrait, booking: Booking?) -> Shot? {
 }
 
 view PortraitRow(portrait: Portrait, block: Block, shot: Shot?) {
-  live title = title_of(portrait, store.wedding)
+  live title = portrait_title(portrait.id, store.wedding)
+  live names = names_of(portrait.people, store.wedding).join(", ")
 
   fn toggle_required() {
     (block_id, id, is_required) = (block.id, portrait.id, not portrait.is_required)
@@ -55,9 +56,7 @@ view PortraitRow(portrait: Portrait, block: Block, shot: Shot?) {
     </time>
     <div class="words">
       <b>{@title}</b>
-      if not portrait.title.is_empty() {
-        <small>{names_of(portrait.people, store.wedding).join(", ")}</small>
-      }
+      if not portrait.title.is_empty() or @names != @title { <small>{@names}</small> }
     </div>
     if shot is none {
       <span class="badge" class.danger={portrait.is_required}>"Left out"</span>
@@ -78,7 +77,7 @@ view PortraitRow(portrait: Portrait, block: Block, shot: Shot?) {
     <button
       class="ghost small icon"
       aria-label="Change {@title}"
-      on.click={editing.change_portrait(portrait, block.id)}
+      on.click={editing.change_portrait(portrait.id, block.id)}
     >
       <Icon name={icons.pencil}/>
     </button>
