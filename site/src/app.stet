@@ -10,6 +10,7 @@ import ./state/store
 import ./views/block_dialog { BlockDialog }
 import ./views/details { Details }
 import ./views/finding_list { FindingList }
+import ./views/group_dialog { GroupDialog }
 import ./views/masthead { Masthead }
 import ./views/paste_dialog { PasteDialog }
 import ./views/portrait_dialog { PortraitDialog }
@@ -66,6 +67,7 @@ view Editor() {
     />
     :paste(block) => <PasteDialog block={block} on.close={editing.close()}/>
     :block(draft) => <BlockDialog initial={draft} on.close={editing.close()}/>
+    :group(draft) => <GroupDialog initial={draft} on.close={editing.close()}/>
     :portrait(draft) => <PortraitDialog initial={draft} on.close={editing.close()}/>
   }
 }

@@ -2,7 +2,9 @@
 import widgets/dialog
 import widgets/toasts
 import ../rules/block_edits { BlockDraft, Kind }
-import ../rules/blocks { BlockId, PortraitId }
+import ../rules/blocks { BlockId, PersonId, PortraitId }
+import ../rules/group_edits { GroupDraft }
+import ../rules/groups { Group }
 import ../rules/portrait_edits { PortraitDraft }
 import ../rules/sample
 import ../rules/wedding { Wedding }
@@ -12,6 +14,7 @@ import ./store
 pub type Editor =
   | portrait(PortraitDraft)
   | block(BlockDraft)
+  | group(GroupDraft)
   | paste(BlockId)
   | wedding
   | new_wedding
@@ -39,6 +42,12 @@ pub fn add_block(kind: Kind) { @editor = :block(block_edits.new_draft(kind, stor
 pub fn change_block(id: BlockId) {
   block = store.wedding.block(id) else return
   @editor = :block(block_edits.draft_of(block, store.wedding))
+}
+
+pub fn add_group() { @editor = :group(GroupDraft {}) }
+
+pub fn change_group(id: PersonId, group: Group) {
+  @editor = :group(group_edits.draft_of(id, group, store.wedding))
 }
 
 pub fn change_wedding() { @editor = :wedding }

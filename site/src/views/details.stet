@@ -5,6 +5,7 @@ import ../rules/wording { describe }
 import ../state/planning
 import ../state/store
 import ./call_times { CallTimes }
+import ./group_list { GroupList }
 import ./people_list { PeopleList }
 import ./place_list { PlaceList }
 import ./portrait_block { PortraitBlocks }
@@ -44,7 +45,10 @@ pub view Details() {
       :portraits => <PortraitBlocks/>
       :call_times => <CallTimes/>
       :run_sheets => <RunSheets/>
-      :people => <PeopleList/>
+      :people => {
+        <PeopleList/>
+        <GroupList/>
+      }
       :places => <PlaceList/>
     }
   </Panel>

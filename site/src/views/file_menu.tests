@@ -10,12 +10,12 @@ pub fn start_wedding(tab: BrowserTab, couple: Str) {
   tab.click("Save")
 }
 
-fn choose(tab: BrowserTab, item: Str) {
+pub fn choose(tab: BrowserTab, item: Str) {
   tab.click("More")
   tab.click(item)
 }
 
-fn open(tab: BrowserTab, contents: [u8]) {
+pub fn open(tab: BrowserTab, contents: [u8]) {
   tab.add_file("wedding.json", "application/json", contents)
   tab.type(css("input[type=file]"), "wedding.json")
 }

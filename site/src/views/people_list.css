@@ -17,7 +17,7 @@ ul {
 
 li {
   display: grid;
-  grid-template-columns: minmax(0, 1fr) auto 4.6rem auto;
+  grid-template-columns: minmax(0, 1fr) auto 4.6rem auto auto;
   align-items: center;
   gap: 0.4rem;
   margin: 0;

@@ -2,6 +2,7 @@
 import icons { Icon }
 import widgets/toasts
 import ../rules/blocks { Person, Role }
+import ../rules/group_edits
 import ../rules/people_edits { NameRefusal }
 import ../state/planning
 import ../state/store
@@ -78,6 +79,15 @@ view PersonRow(person: Person) {
     store.change(wedding => people_edits.set_role(edit wedding, id, role))
   }
 
+  fn turn_into_group() {
+    (id, name) = (person.id, copy person.name)
+    store.change(wedding => group_edits.turn_into_group(edit wedding, id)) catch refusal {
+      return toasts.show(refusal.reason(), kind: :error)
+    }
+
+    toasts.show("{name} is now a group. Give it its members under Groups.")
+  }
+
   fn remove() {
     id = person.id
     toasts.show("Removed {person.name}, who was in {@portraits}. Undo brings them back.")
@@ -90,6 +100,14 @@ view PersonRow(person: Person) {
       <RoleOptions/>
     </select>
     <small>{@portraits}</small>
+    <button
+      class="ghost small icon"
+      aria-label="Turn {person.name} into a group"
+      data-tip="Turn into a group"
+      on.click={turn_into_group()}
+    >
+      <Icon name={icons.users}/>
+    </button>
     <button class="ghost small icon" aria-label="Remove {person.name}" on.click={remove()}>
       <Icon name={icons.x}/>
     </button>

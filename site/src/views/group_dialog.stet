@@ -1,0 +1,35 @@
+// Makes a group, or changes its name and its members.
+import widgets/dialog { AlertDialog }
+import ../rules/group_edits { GroupDraft }
+import ../state/store
+import ./people_picker { PeoplePicker }
+
+pub view GroupDialog(initial: GroupDraft, on.close) {
+  var draft = initial
+  var refused: Text? = none
+
+  live heading = if initial.id is none { "Add a group" } else { "Change the group" }
+
+  fn save() {
+    (finished, opened) = (copy @draft, copy initial)
+    store.change(wedding => group_edits.save(edit wedding, finished, opened: opened)) catch refusal {
+      @refused = refusal.reason()
+      return
+    }
+
+    on.close()
+  }
+
+  <AlertDialog aria-label={@heading} on.close={on.close()}>
+    <form on.submit={save()}>
+      <h2>{@heading}</h2>
+      <label>"Name" <input autofocus value={edit @draft.name}/></label>
+      <PeoplePicker label="Members" names={edit @draft.names}/>
+      if @refused is some(reason) { <p class="alert danger" role="alert">{reason}</p> }
+      <footer>
+        <button type="button" on.click={on.close()}>"Cancel"</button>
+        <button class="primary">"Save"</button>
+      </footer>
+    </form>
+  </AlertDialog>
+}

@@ -1,0 +1,173 @@
+import json
+import test_tabs { BrowserTab, css, open_tab, role }
+import ../rules/groups { with_two_groups }
+import ./call_times { calls_of }
+import ./drawn { open_on }
+import ./file_menu { open }
+import ./paste_dialog { people_in }
+import ./portrait_block { family }
+import ./portrait_dialog { chips, day_shown }
+
+with test_tabs
+
+pub fn add_group(tab: BrowserTab, name: Str, members: Str) {
+  tab.click("Add a group")
+  tab.type("Name", name)
+  tab.paste("Members", members)
+  tab.click("Save")
+}
+
+pub fn put_in(tab: BrowserTab, group: Str, members: Str) {
+  tab.click(role(:tab, "People"))
+  tab.click("Change the group {group}")
+  tab.paste("Members", members)
+  tab.click("Save")
+}
+
+// As in "Mum and Dad Anjali, Raj 2 guests".
+pub fn groups_listed(tab: BrowserTab) -> List<Text> { tab.texts(css("[aria-label=Groups] li")) }
+
+const two_groups: List<Text> = [
+  "Mum and Dad Anjali, Raj 2 guests",
+  "Maya’s side Mum and Dad, Priya, Dev, Mina, Nani 6 guests",
+]
+
+fn open_people() -> BrowserTab {
+  tab = open_on(with_two_groups(), 0)
+  tab.click("People")
+  tab
+}
+
+test "groups are made and named, one step of Undo each, and every time and call stays" {
+  tab = open_tab("/")
+  day = day_shown(tab)
+  tab.click("Call times")
+  calls = tab.texts(css("tbody tr"))
+
+  tab.click("People")
+  add_group(tab, "Mum and Dad", "Anjali, Raj,")
+  add_group(tab, "Maya’s side", "Mum and Dad, Priya, Dev, Mina, Nani,")
+  expect groups_listed(tab) == two_groups
+  tab.click(role(:tab, "Portraits"))
+  tab.click("Change Maya’s family")
+  for _ in 0..6 { tab.click(css(".chip:nth-child(3) .chip-remove")) }
+  tab.paste("Who’s in it", "Maya’s side, Raj,")
+  expect chips(tab) == ["Maya", "Tom", "Maya’s side", "Raj"]
+  tab.click("Save")
+
+  expect day_shown(tab) == day and tab.texts(family(".portrait time"))[2] == "4:36"
+  expect tab.texts(family("hgroup p")) == ["4:25–5:13 pm · St Mary’s · Ines"]
+  tab.click("Call times")
+  expect tab.texts(css("tbody tr")) == calls
+
+  tab.click("People")
+  for left in [2, 1, 0] {
+    tab.click("Undo")
+    expect groups_listed(tab) == two_groups[..left]
+  }
+
+  expect tab.is_disabled("Undo")
+}
+
+test "a picture follows its groups as a guest joins one, and as she's removed" {
+  tab = open_people()
+  tab.type("New person’s name", "Flo")
+  tab.click("Add")
+  put_in(tab, "Mum and Dad", "Flo,")
+  tab.click(role(:tab, "Portraits"))
+  expect people_in(tab, "Maya’s family") == "Maya, Tom, Anjali, Raj, Flo, Priya, Dev, Mina, Nani"
+  expect people_in(tab, "Maya’s parents") == "Maya, Tom, Anjali, Raj"
+  tab.click("Call times")
+  expect calls_of(tab, "Flo") == ["4:30 pm Flo Family portraits St Mary’s 4:36 pm 4:39 pm"]
+
+  tab.click("People")
+  tab.click("Remove Flo")
+  expect tab.is_visible("Removed Flo, who was in 1 portrait. Undo brings them back.")
+  expect groups_listed(tab) == two_groups
+}
+
+test "a renamed group goes by its new name wherever it's named" {
+  tab = open_people()
+  tab.click("Change the group Mum and Dad")
+  tab.type("Name", "The parents")
+  tab.click("Save")
+  expect groups_listed(tab) == [
+    "The parents Anjali, Raj 2 guests",
+    "Maya’s side The parents, Priya, Dev, Mina, Nani 6 guests",
+  ]
+}
+
+test "a group that would be inside itself is refused with the reason" {
+  tab = open_people()
+  put_in(tab, "Mum and Dad", each("Maya’s side,", "Flo, Mum and Dad,"))
+  expect tab.texts(css("dialog [role=alert]")) == ["That would put Mum and Dad inside itself."]
+  tab.click("Cancel")
+  expect groups_listed(tab) == two_groups and tab.is_disabled("Undo")
+}
+
+test "a name that no group may have is refused with the reason" {
+  (name, reason) = each(
+    (" ", "A group needs a name."),
+    ("nani", "There’s already a guest called Nani."),
+    (
+      "the couple",
+      "“Couple” and “The couple” always mean the couple, so a group needs another name.",
+    ),
+    ("MAYA'S SIDE", "There’s already a group called Maya’s side."),
+  )
+
+  tab = open_people()
+  add_group(tab, name, "Flo,")
+  expect tab.texts(css("dialog [role=alert]")) == [reason]
+  tab.click("Cancel")
+  expect groups_listed(tab) == two_groups and tab.is_disabled("Undo")
+}
+
+test "a guest can't be renamed after a group" {
+  tab = open_people()
+  tab.type("Name of Zoe", "Mum and Dad")
+  tab.press("enter")
+  expect tab.is_visible("There’s already a group called Mum and Dad.")
+  expect tab.value("Name of Zoe") == "Zoe" and tab.is_disabled("Undo")
+}
+
+test "a file in which two groups contain each other is refused" {
+  tab = open_tab("/")
+  open(tab, json.encode(with_two_groups()).replace(`"members":[3,4]`, `"members":[3,4,101]`))
+  expect tab.is_visible("That isn’t a wedding that was saved from this page.")
+  expect tab.is_disabled("Undo")
+}
+
+test "a guest is turned into a group in one step, but one of the couple isn't" {
+  tab = open_people()
+  tab.click("Turn Maya into a group")
+  expect tab.is_visible("Maya is one of the couple, and can’t be turned into a group.")
+  expect tab.is_disabled("Undo")
+
+  tab.click("Turn Dev into a group")
+  expect groups_listed(tab)[1..]
+    == ["Maya’s side Mum and Dad, Priya, Dev, Mina, Nani 5 guests", "Dev 0 guests"]
+  expect not tab.is_visible("Name of Dev")
+  tab.click("Undo")
+  expect groups_listed(tab) == two_groups and tab.is_visible("Name of Dev")
+}
+
+test "a group's dialog doesn't overwrite what another tab has done to that group" {
+  (tab, other) = (open_people(), open_tab("/"))
+  tab.click("Change the group Mum and Dad")
+  put_in(other, "Mum and Dad", "Flo,")
+  tab.click("Save")
+  expect tab.texts(css("dialog [role=alert]"))
+    == ["Another tab has changed or removed this group. Cancel, and open it again."]
+  expect groups_listed(other)[0] == "Mum and Dad Anjali, Raj, Flo 3 guests"
+}
+
+test "two tabs can't each put one group in the other" {
+  (tab, other) = (open_people(), open_tab("/"))
+  add_group(tab, "Friends", "Zoe,")
+  tab.click("Change the group Friends")
+  tab.paste("Members", "Maya’s side,")
+  put_in(other, "Mum and Dad", "Friends,")
+  tab.click("Save")
+  expect tab.texts(css("dialog [role=alert]")) == ["That would put Friends inside itself."]
+}
