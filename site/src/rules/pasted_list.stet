@@ -1,6 +1,7 @@
 // Reads a list of groupings as a couple might send it, with a line for each portrait.
 import unicode
 import ./blocks { BlockId }
+import ./pasted_names { Names, Vocabulary, read_names }
 import ./portrait_edits { PortraitDraft }
 import ./wedding { Wedding }
 
@@ -13,21 +14,26 @@ const punctuation = ascii_set(".,;:!?")
 pub data PastedList { drafts: List<PortraitDraft>, skipped: List<Text> }
 
 pub fn read_list(text: Str, block: BlockId, wedding: Wedding) -> PastedList {
+  read_lines(text, block, Vocabulary(wedding))
+}
+
+fn read_lines(text: Str, block: BlockId, vocabulary: Vocabulary) -> PastedList {
   // Each line with a letter or a digit becomes a portrait or is listed as skipped, and never both.
   spec written = text.lines().filter(has_letter_or_digit)
-  spec nameless = written.filter(line => read_line(line, block, wedding).names.is_empty())
+  spec nameless = written.filter(line => read_line(line, block, vocabulary).names.is_empty())
   claim result.drafts.size + result.skipped.size == written.size
   claim result.skipped == nameless.map(line => Text(line))
   claim result.drafts
-    == written.map(line => read_line(line, block, wedding)).filter(draft => draft.names.size > 0)
+    == written.map(line => read_line(line, block, vocabulary)).filter(draft => draft.names.size > 0)
 
   lines = text.lines().filter(has_letter_or_digit)
   var drafts = List<PortraitDraft>(), skipped = List<Str>()
   for done, line in lines {
     invariant drafts.size + skipped.size == done
-    invariant skipped == lines[..done].filter(it => read_line(it, block, wedding).names.is_empty())
+    invariant skipped
+      == lines[..done].filter(it => read_line(it, block, vocabulary).names.is_empty())
 
-    draft = read_line(line, block, wedding)
+    draft = read_line(line, block, vocabulary)
     if draft.names.is_empty() { skipped.push(line) } else { drafts.push(draft) }
   }
 
@@ -39,7 +45,7 @@ fn has_letter_or_digit(line: Str) -> Bool {
 }
 
 // Reads a line such as "3. Cousins: Couple, Ann and Bo (optional)".
-fn read_line(line: Str, block: BlockId, wedding: Wedding) -> PortraitDraft {
+fn read_line(line: Str, block: BlockId, vocabulary: Vocabulary) -> PortraitDraft {
   whole = unicode.trim(without_number(without_bullet(line)))
   words = without_marks(whole)
   (title, names) = match words.cut(':') {
@@ -47,10 +53,12 @@ fn read_line(line: Str, block: BlockId, wedding: Wedding) -> PortraitDraft {
     (all, none) => ("", all)
   }
 
+  Names { named, left_out } = read_names(names, vocabulary)
   PortraitDraft {
     block,
     title: unicode.trim(title),
-    names: read_names(names, wedding),
+    names: named,
+    left_out,
     is_required: not is_marked_optional(whole),
   }
 }
@@ -122,21 +130,3 @@ fn without_number(line: Str) -> Str {
 }
 
 fn is_number(word: Str) -> Bool { word.parse_digits(10) is not none }
-
-fn read_names(text: Str, wedding: Wedding) -> List<Text> {
-  var separated = Text(text)
-  for separator in [" and ", "&", "+", ";", "\t"] { separated = separated.replace(separator, ",") }
-
-  couple = wedding.people.filter(person => person.role == :couple).map(person => person.name)
-  var names = List<Text>()
-  for part in separated.split(',') {
-    name = unicode.trim(part)
-    if name.lower_ascii() is "couple" | "the couple" and not couple.is_empty() {
-      names.extend(couple)
-    } else if not name.is_empty() {
-      names.push(name)
-    }
-  }
-
-  names
-}

@@ -73,6 +73,12 @@ pub fn save(edit wedding: Wedding, draft: PortraitDraft, opened: PortraitDraft? 
   wedding.put_block(block)
 }
 
+// The new guests come first, so that a line can leave out one whom a later line brings.
+pub fn add_all(edit wedding: Wedding, drafts: [PortraitDraft]) {
+  _ = people_edits.find_or_add(edit wedding, drafts.flat_map(draft => draft.names))
+  for draft in drafts { save(edit wedding, draft) }
+}
+
 pub fn remove(edit wedding: Wedding, id: PortraitId) {
   claim every block in wedding.blocks {
     every portrait in block.portraits() { portrait.id != id }

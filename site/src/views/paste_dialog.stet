@@ -21,9 +21,7 @@ pub view PasteDialog(block: BlockId, on.close) {
   fn add() {
     finished = copy @drafts
     on.close()
-    store.change(wedding => {
-      for draft in finished { portrait_edits.save(edit wedding, draft) }
-    })
+    store.change(wedding => portrait_edits.add_all(edit wedding, finished))
   }
 
   <AlertDialog aria-label="Paste a list" on.close={on.close()}>
@@ -38,13 +36,19 @@ pub view PasteDialog(block: BlockId, on.close) {
           value={edit @text}
         ></textarea>
         <small>
-          "Put commas between the names. A line may begin with a title and a colon. To make a portrait optional, put “(optional)” at the start of its line, in its title or at the end."
+          "Put commas between the names of guests or groups, and “except” before any to leave out. A line may begin with a title and a colon. To make a portrait optional, put “(optional)” at the start of its line, in its title or at the end."
         </small>
       </label>
       if not @list.skipped.is_empty() { <SkippedLines lines={@list.skipped}/> }
-      // A misspelled name would quietly become a second guest, so the new ones are shown beforehand.
+      // A misspelled name would quietly become a second guest, so the new ones are shown
+      // beforehand.
       if not @strangers.new_guests.is_empty() {
         <p class="alert new-names">"New guests: {@strangers.new_guests.join(", ")}"</p>
+      }
+      if not @strangers.unknown.is_empty() {
+        <p class="alert warning unknown-names">
+          "Unknown, so not left out: {@strangers.unknown.join(", ")}"
+        </p>
       }
       if @has_lost_block { <p class="alert danger">"This block has been removed."</p> }
       <footer>

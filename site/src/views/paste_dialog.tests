@@ -1,9 +1,13 @@
-import test_tabs { BrowserTab, css, open_tab }
+import test_tabs { BrowserTab, css, open_tab, role }
+import ../rules/groups { with_two_groups }
 import ../rules/sample
+import ./call_times { calls_of }
 import ./drawn { open_on }
-import ./file_menu { start_wedding }
+import ./file_menu { choose, open, start_wedding }
 import ./finding_list { listed_under }
+import ./group_list { groups_listed }
 import ./portrait_block { family }
+import ./portrait_dialog { chips }
 
 with test_tabs
 
@@ -202,4 +206,99 @@ test "a mark in a saved title or name stays there, and so does the star" {
   expect is_starred(tab, "Cousins (optional)")
   expect people_in(tab, "Cousins (optional)") == "Zoe (optional)."
   expect people_in(tab, "Friends") == "Zoe"
+}
+
+// The same as `pasting`, but in the sample with the groups Mum and Dad and Maya’s side.
+pub fn pasting_with_groups(lines: [Str]) -> BrowserTab {
+  tab = open_on(with_two_groups(), 0)
+  tab.click("Paste a list into Family portraits")
+  tab.type("One portrait to a line", lines.join("\n"))
+  tab
+}
+
+pub fn time_of(tab: BrowserTab, title: Str) -> Text {
+  tab.texts(family(".portrait:has([aria-label=\"Change {title}\"]) time"))[0]
+}
+
+fn with_grown_ups() -> BrowserTab {
+  tab = pasting_with_groups([
+    "Grown-ups: Couple with maya's side except Mina and Nani (optional)",
+    "Maya and Mum and Dad",
+  ])
+  expect tab.count(css(".new-names, .unknown-names, .skipped")) == 0
+  tab.click("Add 2 portraits")
+  tab
+}
+
+test "a pasted list names groups and leaves guests out" {
+  tab = with_grown_ups()
+  expect not is_starred(tab, "Grown-ups") and time_of(tab, "Grown-ups") == "4:58"
+  expect people_in(tab, "Grown-ups") == "Maya, Tom, Anjali, Raj, Priya, Dev"
+  untitled = "Maya, Mum and Dad"
+  expect is_starred(tab, untitled) and time_of(tab, untitled) == "5:04"
+  expect people_in(tab, untitled) == "Maya, Anjali, Raj"
+  expect tab.texts(family("hgroup p")) == ["4:25–5:19 pm · St Mary’s · Ines"]
+
+  tab.click("Run sheets")
+  sheet = tab.texts(css("[data-crew=lead] .to-tick"))
+  expect sheet.has("4:58 Grown-ups (optional) Maya, Tom, Anjali, Raj, Priya, Dev")
+  expect sheet.has("5:04 Maya, Mum and Dad Maya, Anjali, Raj")
+  tab.click("Call times")
+  expect calls_of(tab, "Dev") == ["4:30 pm Dev Family portraits St Mary’s 4:36 pm 5:01 pm"]
+  expect calls_of(tab, "Nani") == ["4:25 pm Nani Family portraits St Mary’s 4:30 pm 4:39 pm"]
+}
+
+test "an unknown name that's left out is shown, and adds no guest" {
+  tab = pasting_with_groups([
+    "Siblings: Maya’s side, Raj without Mum and Dad, Minna",
+    "Later: except Dev",
+  ])
+  expect tab.texts(css(".unknown-names")) == ["Unknown, so not left out: Minna"]
+  expect tab.texts(css(".skipped li")) == ["Later: except Dev"]
+    and tab.count(css(".new-names")) == 0
+  tab.click("Add 1 portrait")
+  expect people_in(tab, "Siblings") == "Priya, Dev, Mina, Nani"
+  tab.click("People")
+  expect tab.count(css("[aria-label=People] li")) == 15
+}
+
+test "a line can leave out a new guest whom a later line brings" {
+  tab = pasting_with_groups(["Small: Mum and Dad except flo", "Big: Couple, Flo"])
+  expect tab.texts(css(".new-names, .unknown-names")) == ["New guests: Flo"]
+  tab.click("Add 2 portraits")
+  tab.click("Change Small")
+  expect chips(tab, picker: "left-out-picker") == ["Flo"]
+}
+
+test "removing a group changes no picture's people or time, and one Undo brings it back" {
+  tab = with_grown_ups()
+  shown = css(".block-row small, .portrait time, .stay")
+  (rows, times) = (tab.texts(css(".portrait .words")), tab.texts(shown))
+  tab.click("People")
+  groups = groups_listed(tab)
+  tab.click("Remove the group Mum and Dad")
+  expect groups_listed(tab) == ["Maya’s side Anjali, Raj, Priya, Dev, Mina, Nani 6 guests"]
+
+  tab.click(role(:tab, "Portraits"))
+  expect time_of(tab, "Maya, Anjali, Raj") == "5:04" and tab.texts(shown) == times
+  expect tab.texts(css(".portrait .words"))
+    == rows.map(row => row.replace("Maya, Mum and Dad ", ""))
+
+  tab.click("Undo")
+  expect tab.texts(css(".portrait .words")) == rows
+  tab.click("People")
+  expect groups_listed(tab) == groups
+}
+
+test "what a portrait names and leaves out is kept after a reload, and in a file" {
+  tab = with_grown_ups()
+  choose(tab, "Save to a file")
+  elsewhere = open_tab("/", browser: "another")
+  open(elsewhere, tab.downloads()[0].body)
+  tab.reload()
+  for shown in [tab, elsewhere] {
+    shown.click("Change Grown-ups")
+    expect chips(shown) == ["Maya", "Tom", "Maya’s side"]
+    expect chips(shown, picker: "left-out-picker") == ["Mina", "Nani"]
+  }
 }

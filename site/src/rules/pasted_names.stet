@@ -1,0 +1,91 @@
+// Reads the names on one line of a pasted list, as in "Couple with Maya’s side except Mina".
+import unicode
+import ./groups { group_key, means_couple }
+import ./wedding { Wedding }
+
+const word_ends = ascii_set(" ,&+;\t")
+
+// What a line needs to know of the wedding. No group's name has more than `most_parts` parts.
+pub type Vocabulary { couple: List<Text>, group_keys: Set<Text>, most_parts: Int }
+
+pub fn Vocabulary.new(wedding: Wedding) -> Vocabulary {
+  keys = wedding.groups.by_id.map((_, group) => group_key(group.name))
+  Vocabulary {
+    couple: wedding.people.filter(person => person.role == :couple).map(person => person.name),
+    group_keys: Set.of(keys),
+    most_parts: keys.map(key => parts_of(" {key} ").size).max() else 0,
+  }
+}
+
+pub data Names { named: List<Text> = [], left_out: List<Text> = [] }
+
+pub fn read_names(text: Str, vocabulary: Vocabulary) -> Names {
+  var names = Names {}, is_leaving_out = false
+  for part in with_groups_whole(parts_of(text), text, vocabulary) {
+    if part.follows_except { is_leaving_out = true }
+    edit list = if is_leaving_out { names.left_out } else { names.named }
+    name = unicode.trim(text[part.from..part.until])
+    if means_couple(name.lower_ascii()) and not vocabulary.couple.is_empty() {
+      list.extend(vocabulary.couple)
+    } else if not name.is_empty() {
+      list.push(name)
+    }
+  }
+
+  names
+}
+
+// The bytes between two separators, of which there may be none.
+data Part { from: Int, until: Int, follows_except: Bool }
+
+fn parts_of(text: Str) -> List<Part> {
+  var parts = List<Part>(), from = 0, follows_except = false, start = 0
+  for word in text.split_in(word_ends) {
+    end = start + word.size
+    is_before_space = text.get(end) == ' '
+    is_except = word.lower_ascii() is "except" | "without"
+    if is_except or (word is "and" | "with" and text.get(start - 1) == ' ' and is_before_space) {
+      parts.push(Part { from, until: start, follows_except })
+      (from, follows_except) = (end, is_except)
+    }
+
+    if not is_before_space {
+      parts.push(Part { from, until: end, follows_except })
+      (from, follows_except) = (end + 1, false)
+    }
+
+    start = end + 1
+  }
+
+  parts
+}
+
+// The parts from `first` to `last` spell a group's name, which has `size` characters.
+data Match { first: Int, last: Int, size: Int }
+
+// Joins the parts of each group's name. Of two names that overlap, the longer one wins.
+fn with_groups_whole(take parts: List<Part>, text: Str, vocabulary: Vocabulary) -> List<Part> {
+  var matches = List<Match>()
+  for first in 0..parts.size {
+    for last in first + 1..min(parts.size, first + vocabulary.most_parts) {
+      key = group_key(text[parts[first].from..parts[last].until])
+      if vocabulary.group_keys.has(key) {
+        matches.push(Match { first, last, size: key.char_count() })
+      }
+    }
+  }
+
+  var winners = List<Match>()
+  for found in matches.sorted_by(it => -it.size) {
+    if winners.all(other => other.last < found.first or found.last < other.first) {
+      winners.push(found)
+    }
+  }
+
+  for found in winners.sorted_by(it => -it.first) {
+    parts[found.first].until = parts[found.last].until
+    parts.remove_range(found.first + 1, found.last + 1)
+  }
+
+  parts
+}
