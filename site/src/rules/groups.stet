@@ -95,6 +95,12 @@ pub fn Groups.guests_in(self, named: [PersonId], left_out: [PersonId] = []) -> L
   taken_in(named, @by_id).keys().filter(id => not unwanted.has(id) and not @by_id.has(id))
 }
 
+// The groups that the names take in, but for those that are left out.
+pub fn Groups.groups_in(self, named: [PersonId], left_out: [PersonId] = []) -> List<PersonId> {
+  unwanted = taken_in(left_out, @by_id)
+  taken_in(named, @by_id).keys().filter(id => not unwanted.has(id) and @by_id.has(id))
+}
+
 // The block as it would be if each picture's guests had been typed by name.
 pub fn Groups.spell_out(self, block: Block) -> Block {
   match block.content {

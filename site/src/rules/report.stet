@@ -1,8 +1,9 @@
-// The findings in words and under their headings, just as the page lists and prints them.
-import ./blocks { Shooter }
+// The day's warnings in words and under their headings, just as the page lists and prints them.
+import ./blocks { Block, PersonId, Shooter }
 import ./findings { Finding, Severity, worst_of }
+import ./groups { Groups }
 import ./wedding { Wedding }
-import ./wording { Heading, block_with, describe, heading_for, title_of }
+import ./wording { Heading, block_with, describe, heading_for, names_of, title_of }
 
 pub data Section { key heading: Heading, severity: Severity, lines: List<Text> }
 
@@ -31,11 +32,17 @@ pub fn sections(findings: [Finding], wedding: Wedding) -> List<Section> {
 
   // Two portraits can have the same title, and each still gets a line.
   claim every section in result {
-    section.lines.size == findings.count(finding => heading_for(finding.problem) == section.heading)
+    section.heading == :empty_groups
+      or section.lines.size
+        == findings.count(finding => heading_for(finding.problem) == section.heading)
   }
 
   Heading.all
-    .map(heading => section_for(heading, findings, wedding))
+    .map(heading => if heading == :empty_groups {
+      empty_groups(wedding)
+    } else {
+      section_for(heading, findings, wedding)
+    })
     .filter(section => not section.lines.is_empty())
 }
 
@@ -46,6 +53,18 @@ fn section_for(heading: Heading, findings: [Finding], wedding: Wedding) -> Secti
     severity: worst_of(found),
     lines: found.map(finding => describe(finding, wedding)),
   }
+}
+
+// These aren't findings, since no delay has a say in them. So they don't color the slider.
+fn empty_groups(wedding: Wedding) -> Section {
+  pictured = Set.of(wedding.blocks.flat_map(block => groups_pictured_in(block, wedding.groups)))
+  empty = pictured.keys().filter(id => wedding.groups.guests_in([id]).is_empty())
+  Section { heading: :empty_groups, severity: :warning, lines: names_of(empty, wedding) }
+}
+
+fn groups_pictured_in(block: Block, groups: Groups) -> List<PersonId> {
+  if block.content is :coverage(_, named) { return groups.groups_in(named) }
+  block.portraits().flat_map(it => groups.groups_in(it.people, left_out: it.left_out))
 }
 
 // What's required but left out of one photographer's blocks, for the sheet that they carry.

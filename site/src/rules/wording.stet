@@ -51,11 +51,12 @@ pub fn place_and_crew(block: Block, wedding: Wedding) -> Text {
   "{place_name(block.place, wedding)} · {crew_name(block.crew, wedding)}"
 }
 
-// The headings that findings are listed under, with the gravest first.
+// The headings that findings and empty groups are listed under, with the gravest first.
 pub table Heading  | label: Str {
   required_dropped | "Required, but left out"
   daylight         | "Loses daylight"
   time             | "Short of time"
+  empty_groups     | "Empty groups"
   optional_dropped | "Optional, left out"
 }
 

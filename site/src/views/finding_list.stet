@@ -33,6 +33,7 @@ pub view HeadingIcon(heading: Heading) {
     :required_dropped => <Icon name={icons.triangle_alert}/>
     :daylight => <Icon name={icons.moon}/>
     :time => <Icon name={icons.hourglass}/>
+    :empty_groups => <Icon name={icons.users}/>
     :optional_dropped => <Icon name={icons.circle_minus}/>
   }
 }

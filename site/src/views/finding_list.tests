@@ -3,8 +3,11 @@ import ../rules/blocks { Block, BlockId }
 import ../rules/clock { Minute }
 import ../rules/fixtures { at, block, coverage }
 import ../rules/sample
+import ./call_times { calls_of }
 import ./drawn { drawn_wedding, open_on, timetable_of }
 import ./file_menu { start_wedding }
+import ./group_list { add_group, put_in }
+import ./paste_dialog { pasting_with_groups, people_in, time_of }
 import ./portrait_block { family }
 import ./wedding_dialog { save_details }
 
@@ -148,4 +151,59 @@ test "two required portraits with the same title are both listed" {
   tab.click("Add 1 portrait")
   expect listed_under(tab, :required_dropped).sorted()
     == ["Family", "Friends", "Parents", "Parents"]
+}
+
+// Cousins was pasted as a guest, and has been turned into a group.
+fn with_empty_cousins() -> BrowserTab {
+  tab = pasting_with_groups(["Little ones: Couple with Cousins"])
+  expect tab.texts(css(".new-names")) == ["New guests: Cousins"]
+  tab.click("Add 1 portrait")
+  expect tab.is_visible("Everything fits")
+  tab.click("People")
+  tab.click("Turn Cousins into a group")
+  tab.click(role(:tab, "Portraits"))
+  tab
+}
+
+test "a portrait with an empty group is planned, and the group is listed until it has a guest" {
+  tab = with_empty_cousins()
+  expect people_in(tab, "Little ones") == "Maya, Tom" and time_of(tab, "Little ones") == "5:01"
+  expect tab.texts(css(".findings h3, .findings li")) == ["Empty groups (1)", "Cousins"]
+  expect not tab.is_visible("Everything fits")
+  tab.click("Call times")
+  expect not tab.texts(css("tbody tr, .uncalled")).any(line => line.contains("Cousins"))
+
+  put_in(tab, "Cousins", "Mina, Ollie,")
+  expect tab.is_visible("Everything fits") and listed_under(tab, :empty_groups) == []
+  tab.click(role(:tab, "Portraits"))
+  expect time_of(tab, "Little ones") == "4:43"
+  expect tab.texts(family("hgroup p")) == ["4:25–5:15 pm · St Mary’s · Ines"]
+  tab.click("Call times")
+  expect calls_of(tab, "Mina") == ["4:25 pm Mina Family portraits St Mary’s 4:33 pm 4:45 pm"]
+}
+
+test "an empty group is on each printout" {
+  tab = with_empty_cousins()
+  for name in ["Call times", "Run sheets"] {
+    tab.click(role(:tab, name))
+    tab.set_printing(true)
+    expect tab.is_visible("Empty groups (1)")
+      and tab.is_visible(css(".findings li", text: "Cousins"))
+    tab.set_printing(false)
+  }
+}
+
+test "an empty group doesn't color the slider" {
+  tab = open_tab("/")
+  before = tab.texts(css(".thresholds li"))
+  tab.click("People")
+  add_group(tab, "Cousins", "")
+  expect tab.is_visible("Everything fits")
+
+  tab.click("Change Drinks reception")
+  tab.paste("Who has to be there", "Cousins,")
+  tab.click("Save")
+  expect listed_under(tab, :empty_groups) == ["Cousins"]
+  expect tab.texts(css(".thresholds li")) == before
+  expect tab.count(css(".strip [data-severity=fine]")) == 6
 }
