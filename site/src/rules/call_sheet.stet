@@ -107,6 +107,23 @@ pub fn message_for(person: Person, rows: [CallRow]) -> Text {
   "Hello {person.name}! Here’s when we need you for photos:\n{lines.join("\n")}"
 }
 
+// One message for all the guests in a group, with a paragraph for each.
+pub fn group_message(id: PersonId, rows: [CallRow], wedding: Wedding) -> Text {
+  name = wedding.name_of(id) else panic("no group has this id")
+  guests = wedding.groups.guests_in([id]).filter_map(guest => copy wedding.person(guest))
+  paragraphs = guests.map(guest => paragraph_for(guest, rows))
+  "Hello {name}! Here’s when we need you for photos:\n\n{paragraphs.join("\n\n")}"
+}
+
+fn paragraph_for(guest: Person, rows: [CallRow]) -> Text {
+  lines = rows.filter(row => row.person == guest.id).map(line_for)
+  if lines.is_empty() {
+    "{guest.name} isn’t needed for photos."
+  } else {
+    "{guest.name}:\n{lines.join("\n")}"
+  }
+}
+
 fn line_for(row: CallRow) -> Text {
   claim result.starts_with("{clock.show(row.at)} at {row.place}, ")
 

@@ -3,7 +3,7 @@ import browser
 import icons { Icon }
 import extra/data_table { DataTable, column }
 import widgets/toasts
-import ../rules/call_sheet { CallRow, as_csv, call_rows, message_for }
+import ../rules/call_sheet { CallRow, as_csv, call_rows, group_message, message_for }
 import ../rules/calls { is_needed_sooner }
 import ../rules/clock
 import ../state/planning
@@ -43,6 +43,7 @@ pub view CallTimes() {
       </button>
     </header>
     if planning.delay_note is not none { <NeededSooner/> }
+    <GroupMessages rows={@rows}/>
     // The search and the filter aren't printed, so the paper would pass for the whole sheet.
     if @listed < @rows.size {
       <p class="alert print-only">
@@ -85,25 +86,47 @@ fn download(rows: [CallRow]) {
   Files.download(File([as_csv(rows)], "{name}.csv"))
 }
 
+fn copy_message(take message: Text, name: Text, gap: Str = "\n") {
+  if planning.delay_note is some(note) { message.add("{gap}These times assume that {note}.") }
+  if await Clipboard.write(message) {
+    toasts.show("Copied a message for {name}.", kind: :success)
+  } else {
+    toasts.show("This browser wouldn’t copy the message.", kind: :error)
+  }
+}
+
 view CopyButton(row: CallRow, rows: List<CallRow>) {
-  action copy_message() {
+  action copy_for_guest() {
     skip if running
 
-    var message = message_for(store.wedding.person(row.person) else return, rows)
-    if planning.delay_note is some(note) { message.add("\nThese times assume that {note}.") }
-    if await Clipboard.write(message) {
-      toasts.show("Copied a message for {row.guest}.", kind: :success)
-    } else {
-      toasts.show("This browser wouldn’t copy the message.", kind: :error)
-    }
+    await copy_message(message_for(store.wedding.person(row.person) else return, rows), row.guest)
   }
 
   <button
     class="ghost small icon"
     aria-label="Copy a message for {row.guest}"
     data-tip="Copy a message with all of their calls"
-    on.click={copy_message()}
+    on.click={copy_for_guest()}
   >
     <Icon name={icons.message_square_text}/>
   </button>
+}
+
+view GroupMessages(rows: List<CallRow>) {
+  if store.wedding.groups.by_id.is_empty() { return }
+  <div class="row group-messages">
+    <span class="muted">"Copy one message for a group:"</span>
+    for id, group in store.wedding.groups.by_id key id {
+      <button
+        class="small"
+        aria-label="Copy a message for {group.name}"
+        disabled={store.wedding.groups.guests_in([id]).is_empty()}
+        on.click={
+          await copy_message(group_message(id, rows, store.wedding), group.name, gap: "\n\n")
+        }
+      >
+        <Icon name={icons.message_square_text}/>{group.name}
+      </button>
+    }
+  </div>
 }

@@ -1,7 +1,9 @@
-import test_tabs { BrowserTab, css, open_tab, wait }
+import test_tabs { BrowserTab, css, open_tab, role, wait }
 import ../rules/call_sheet
+import ../rules/groups { with_two_groups }
 import ./file_menu { start_wedding }
 import ./drawn { drawn_wedding, open_on, timetable_of }
+import ./group_list { add_group, put_in }
 
 with test_tabs
 
@@ -161,4 +163,61 @@ test "however the table is narrowed, the paper has every call or says how many i
   expect (printed == 28) == (search.is_empty() and block.is_empty())
   notice = "Only {printed} of the 28 calls are listed here, because of a search or a filter."
   expect tab.is_visible(notice) == (printed < 28)
+}
+
+test "a group's message has each guest's calls under their name, whatever is searched for" {
+  tab = open_on(with_two_groups(), 0)
+  tab.click("Call times")
+  expect tab.texts(css("tbody tr")).size == 28
+  _ = calls_of(tab, "Zoe")
+  tab.click("Copy a message for Mum and Dad")
+  expect tab.copied() == """
+    Hello Mum and Dad! Here’s when we need you for photos:
+
+    Anjali:
+    12:30 pm at Priory Hotel, for Maya gets ready. You’re free by 1:50 pm.
+    4:25 pm at St Mary’s, for Family portraits. You’re free by 5:01 pm.
+
+    Raj:
+    4:30 pm at St Mary’s, for Family portraits. You’re free by 5:01 pm.
+    """
+}
+
+test "a group's message follows a delay and says so, and names a guest who isn't needed" {
+  tab = open_on(with_two_groups(), 20)
+  put_in(tab, "Mum and Dad", "Bo,")
+  tab.click(role(:tab, "Portraits"))
+  tab.click("Change Maya’s family")
+  tab.paste("Leave out", "Bo,")
+  tab.click("Save")
+  tab.click("Call times")
+  tab.click("Copy a message for Mum and Dad")
+  expect tab.copied() == """
+    Hello Mum and Dad! Here’s when we need you for photos:
+
+    Anjali:
+    12:30 pm at Priory Hotel, for Maya gets ready. You’re free by 1:50 pm.
+    4:35 pm at St Mary’s, for Family portraits. You’re free by 5:11 pm.
+
+    Raj:
+    4:40 pm at St Mary’s, for Family portraits. You’re free by 5:11 pm.
+
+    Bo isn’t needed for photos.
+
+    These times assume that Ceremony runs 20 min late.
+    """
+}
+
+test "a guest who's in a group twice over is in its message once, and an empty group has none" {
+  tab = open_on(with_two_groups(), 0)
+  put_in(tab, "Maya’s side", "Raj,")
+  add_group(tab, "Cousins", "")
+  tab.click("Call times")
+  tab.click("Copy a message for Maya’s side")
+  headings = (tab.copied() else "").lines()[1..].filter(line => line.ends_with(":")).join(" ")
+  expect headings == "Anjali: Raj: Priya: Dev: Mina: Nani:"
+  expect tab.is_disabled("Copy a message for Cousins")
+
+  tab.set_printing(true)
+  expect not tab.is_visible("Copy one message for a group:")
 }

@@ -1,0 +1,3 @@
+.group-messages button { max-width: 100%; height: auto; white-space: normal; overflow-wrap: anywhere; }
+
+@media print { .group-messages { display: none; } }
