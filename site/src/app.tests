@@ -2,6 +2,7 @@ import json
 import random
 import test_tabs { css, open_tab, role }
 import ./rules/blocks { Block }
+import ./rules/groups { with_two_groups }
 import ./rules/wedding { Wedding, from_json }
 import ./views/drawn { drawn_wedding, open_on }
 
@@ -55,6 +56,21 @@ test "every tab and dialog fits a phone" {
     expect not tab.overflows_horizontally(css("dialog"))
       and tab.bounding_box(css("dialog")).width < 360.0
     tab.click("Cancel")
+  }
+}
+
+test "the groups, their dialog and their messages fit a phone" {
+  tab = open_on(with_two_groups(), 0)
+  tab.resize(360, 740)
+  tab.click("People")
+  expect tab.bounding_box("Name of Grandpa Joe").width > 200.0
+  tab.click("Change the group Maya’s side")
+  expect not tab.overflows_horizontally(css("dialog"))
+  tab.type("Name", "Everyone on Maya’s side of the family who is coming from abroad")
+  tab.click("Save")
+  for name in ["People", "Call times"] {
+    tab.click(role(:tab, name))
+    expect not tab.overflows_horizontally(css("html"))
   }
 }
 

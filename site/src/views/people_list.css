@@ -25,3 +25,10 @@ li {
 
 input, select { min-width: 0; width: 100%; }
 small { color: var(--muted-foreground); font-size: 0.8rem; text-align: right; }
+
+/* On a phone, the role and the buttons would leave no room for the name. */
+@media screen and (max-width: 30rem) {
+  ul { row-gap: 1rem; }
+  li { grid-template-columns: minmax(0, 1fr) 4.6rem auto auto; }
+  li > input { grid-column: 1 / -1; }
+}

@@ -64,6 +64,8 @@ pub view PeoplePicker(
 }
 
 view Name(name: Str) {
-  if store.wedding.groups.named(name) is not none { <Icon name={icons.users}/> }
+  if store.wedding.groups.named(name) is not none {
+    <span class="group-icon"><Icon name={icons.users}/></span>
+  }
   {name}
 }
