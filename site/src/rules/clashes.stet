@@ -2,33 +2,38 @@
 // every block keeps its times. Who is in a block is spelled out afresh here, so that a slip in the
 // planner's idea of that can't hide in its claim too.
 import ./blocks { Block, PersonId, are_distinct, have_someone_in_common }
-import ./booking { Booking, has_portrait, is_shot_of }
+import ./booking { Booking, has_portrait }
+import ./groups { Groups }
 import ./layout { Day, Delay, is_version_of }
 import ./planner { plan }
 import ./timetable { Timetable }
-import ./wedding { Photographer, Wedding, is_reordering_of }
+import ./wedding { Photographer, Wedding, is_planned_from }
 
 // Whether the booking has the title, place, crew and kind that were entered for its block, and
-// photographs just the people who were asked for.
-pub spec fn is_as_entered(booking: Booking, entered: Block) -> Bool {
-  if entered.content is not :portraits(_, _) { return booking.block == entered }
+// photographs just the guests that its names come to.
+pub spec fn is_as_entered(booking: Booking, entered: Block, groups: Groups) -> Bool {
+  if entered.content is not :portraits(_, _) { return groups.spells_out(booking.block, entered) }
   booking.block == Block { ..entered, content: booking.block.content }
     and booking.block.is_portraits()
     and every shot in booking.shots {
-      any portrait in entered.portraits() { is_shot_of(shot, portrait) }
+      any portrait in entered.portraits() {
+        shot.portrait == portrait.id
+          and shot.is_required == portrait.is_required
+          and groups.come_to(portrait.people, portrait.left_out, shot.people)
+      }
     }
 }
 
 pub proof fn bookings_are_as_entered(wedding: Wedding, sunset: Int, delay: Delay?) {
   claim if wedding.day(sunset) returns day and plan(Day { ..day, delay }) returns timetable {
     every booking in timetable.bookings {
-      any entered in wedding.blocks { is_as_entered(booking, entered) }
+      any entered in wedding.blocks { is_as_entered(booking, entered, wedding.groups) }
     }
   }
 
   if wedding.day(sunset) returns day and plan(Day { ..day, delay }) returns timetable {
     prove every booking in timetable.bookings {
-      any entered in wedding.blocks { is_as_entered(booking, entered) }
+      any entered in wedding.blocks { is_as_entered(booking, entered, wedding.groups) }
     } by {
       trace_back(booking, day.blocks, wedding)
     }
@@ -38,40 +43,44 @@ pub proof fn bookings_are_as_entered(wedding: Wedding, sunset: Int, delay: Delay
 // Follows a booking back through the planning and the ordering, to the block that was entered.
 proof fn trace_back(booking: Booking, planned: [Block], wedding: Wedding) {
   require planned.size == wedding.blocks.size
-  require every position, block in wedding.blocks { is_reordering_of(planned[position], block) }
+  require every position, block in wedding.blocks {
+    is_planned_from(planned[position], block, wedding.groups)
+  }
+
   require any block in planned { is_version_of(booking.block, block) }
-  claim any entered in wedding.blocks { is_as_entered(booking, entered) }
+  claim any entered in wedding.blocks { is_as_entered(booking, entered, wedding.groups) }
   claim every entered in wedding.blocks {
     if entered.id == booking.block.id {
-      is_as_entered(booking, entered) and holds_all_wanted(booking, entered)
+      is_as_entered(booking, entered, wedding.groups)
+        and holds_all_wanted(booking, entered, wedding.groups)
     }
   }
 
   if planned.find_where(block => is_version_of(booking.block, block)) is some(position) {
-    trace_block(booking, planned[position], wedding.blocks[position])
+    trace_block(booking, planned[position], wedding.blocks[position], wedding.groups)
   }
 }
 
-proof fn trace_block(booking: Booking, planned: Block, entered: Block) {
-  require is_version_of(booking.block, planned) and is_reordering_of(planned, entered)
+proof fn trace_block(booking: Booking, planned: Block, entered: Block, groups: Groups) {
+  require is_version_of(booking.block, planned) and is_planned_from(planned, entered, groups)
   require are_distinct(entered.portraits())
-  claim is_as_entered(booking, entered)
-  claim holds_all_wanted(booking, entered)
+  claim is_as_entered(booking, entered, groups)
+  claim holds_all_wanted(booking, entered, groups)
 }
 
-spec fn holds_all_wanted(booking: Booking, entered: Block) -> Bool {
+spec fn holds_all_wanted(booking: Booking, entered: Block, groups: Groups) -> Bool {
   every guest: PersonId {
-    if is_wanted(guest, entered, booking) { booking.block.needs(guest) }
+    if is_wanted(guest, entered, booking, groups) { booking.block.needs(guest) }
   }
 }
 
 // A guest is wanted for a required portrait even if it's left out, but not for an optional one.
-spec fn is_wanted(guest: PersonId, entered: Block, booking: Booking) -> Bool {
+spec fn is_wanted(guest: PersonId, entered: Block, booking: Booking, groups: Groups) -> Bool {
   match entered.content {
     :event(_) => true
-    :coverage(_, people) => people.has(guest)
+    :coverage(_, named) => groups.pictures(guest, named, [])
     :portraits(list, _) => any portrait in list {
-      portrait.people.has(guest)
+      groups.pictures(guest, portrait.people, portrait.left_out)
         and (portrait.is_required or has_portrait(booking.shots, portrait.id))
     }
   }
@@ -99,7 +108,10 @@ spec fn are_apart_if_shared(
   wedding: Wedding,
 ) -> Bool {
   shares_photographer = a.crew == b.crew or a.crew == :both or b.crew == :both
-  shares_guest = any guest: PersonId { is_wanted(guest, a, first) and is_wanted(guest, b, second) }
+  shares_guest = any guest: PersonId {
+    is_wanted(guest, a, first, wedding.groups) and is_wanted(guest, b, second, wedding.groups)
+  }
+
   if shares_photographer or shares_guest {
     first.end + wedding.travel.minutes(a.place, b.place) <= second.start
       or second.end + wedding.travel.minutes(b.place, a.place) <= first.start
@@ -117,7 +129,8 @@ pub proof fn nobody_is_in_two_places(wedding: Wedding, sunset: Int, delay: Delay
     prove every booking in timetable.bookings {
       every entered in wedding.blocks {
         if entered.id == booking.block.id {
-          is_as_entered(booking, entered) and holds_all_wanted(booking, entered)
+          is_as_entered(booking, entered, wedding.groups)
+            and holds_all_wanted(booking, entered, wedding.groups)
         }
       }
     } by {

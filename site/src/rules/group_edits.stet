@@ -3,7 +3,7 @@ import unicode
 import ./blocks { PersonId }
 import ./groups { Group, InsideItself, group_key, means_couple }
 import ./people_edits
-import ./wedding { Wedding, is_own_name }
+import ./wedding { Wedding }
 import ./wording { names_of }
 
 // A group as it's being typed. Its members are `names`, since they may be new guests.

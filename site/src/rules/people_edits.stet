@@ -39,6 +39,7 @@ pub fn find(names: [Text], wedding: Wedding) -> List<PersonId> {
 // The same, but it adds any who are new as adults.
 pub fn find_or_add(edit wedding: Wedding, names: [Text]) -> List<PersonId> {
   claim wedding.blocks == old wedding.blocks and wedding.next_id >= old wedding.next_id
+  claim identical(wedding.groups, old wedding.groups)
 
   var ids = List<PersonId>()
   for typed in names {

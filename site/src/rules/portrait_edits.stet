@@ -61,6 +61,12 @@ pub fn save(edit wedding: Wedding, draft: PortraitDraft, opened: PortraitDraft? 
     PortraitId(wedding.new_id())
   }
 
+  prove every block in wedding.blocks {
+    every portrait in block.portraits() {
+      portrait.id != id or opened == draft_of(portrait, block.id, old wedding)
+    }
+  }
+
   people = people_edits.find_or_add(edit wedding, draft.names)
   left_out = people_edits.find(draft.left_out, wedding)
   (title, is_required, minutes) = (unicode.trim(draft.title), draft.is_required, draft.minutes)

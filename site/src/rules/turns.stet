@@ -4,11 +4,12 @@ import ./blocks {
   lists_before, are_distinct,
 }
 import ./booking { Booking, Shot, follow_list }
+import ./groups { Groups }
 import ./layout { Day, Delay, is_true_to, is_version_of, keeps_turns }
 import ./ordering { has_early_leavers_first }
 import ./planner { plan }
 import ./timetable { Timetable }
-import ./wedding { Wedding }
+import ./wedding { Wedding, is_planned_from }
 
 // Whether both portraits are taken, and the first is over before the second begins.
 pub spec fn takes_before(timetable: Timetable, first: PortraitId, second: PortraitId) -> Bool {
@@ -71,6 +72,25 @@ pub proof fn own_order_is_followed(wedding: Wedding, sunset: Int, delay: Delay?)
       }
     }
   }
+
+  if wedding.day(sunset) returns day and plan(Day { ..day, delay }) returns timetable {
+    prove every booking in timetable.bookings {
+      every entered in wedding.blocks {
+        if entered.id == booking.block.id and entered.content is :portraits(list, true) {
+          follow_list(booking.shots, list)
+        }
+      }
+    } by {
+      if day.blocks.find_where(block => is_version_of(booking.block, block)) is some(position) {
+        keeps_own_order(booking, day.blocks[position], wedding.blocks[position], wedding.groups)
+      }
+    }
+  }
+}
+
+proof fn keeps_own_order(booking: Booking, planned: Block, entered: Block, groups: Groups) {
+  require is_version_of(booking.block, planned) and is_planned_from(planned, entered, groups)
+  claim if entered.content is :portraits(list, true) { follow_list(booking.shots, list) }
 }
 
 // Rule 6, for the pictures as they're taken. `running_order` promises it too, but that says nothing

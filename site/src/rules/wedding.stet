@@ -7,7 +7,7 @@ import ./blocks {
   have_no_id_in_common,
 }
 import ./clock { Minute }
-import ./groups { Group, Groups, group_key }
+import ./groups { Group, Groups, group_key, loses_only, spelling_ignores_optional }
 import ./layout { Day }
 import ./ordering
 import ./timetable { Hours }
@@ -39,13 +39,14 @@ pub type Wedding {
   claim has_ids_below(@blocks, @next_id)
   // No name means both a group and something else.
   // allow(slow-guard): 400 guests in 100 groups are read in a twentieth of a second.
-  claim every id, group in @groups.by_id {
-    is_own_name(group_key(group.name), id, @people, @groups)
+  claim every person in @people {
+    every _, group in @groups.by_id { group_key(person.name) != group_key(group.name) }
   }
+  // allow(slow-guard): that time has this one in it too.
+  claim every id, group in @groups.by_id { is_own_name(group_key(group.name), id, @groups) }
 
-pub spec fn is_own_name(key: Text, id: PersonId, people: [Person], groups: Groups) -> Bool {
+spec fn is_own_name(key: Text, id: PersonId, groups: Groups) -> Bool {
   key is not "" | "couple" | "the couple"
-    and (every person in people { group_key(person.name) != key })
     and every other, group in groups.by_id { other == id or group_key(group.name) != key }
 }
 
@@ -134,7 +135,10 @@ pub fn Wedding.put_person(edit self, take person: Person) {
 
 // Adds a group, or puts it in the place of the guest or the group that has its id.
 pub fn Wedding.put_group(edit self, id: PersonId, group: Group) {
-  proved require is_own_name(group_key(group.name), id, @people.filter(it => it.id != id), @groups)
+  proved require is_own_name(group_key(group.name), id, @groups)
+  proved require every person in @people {
+    person.id == id or group_key(person.name) != group_key(group.name)
+  }
 
   @groups.put(id, group)
   @people.retain(person => person.id != id)
@@ -143,6 +147,13 @@ pub fn Wedding.put_group(edit self, id: PersonId, group: Group) {
 // Removes a guest or a group from wherever it's named or left out. A group's members take its
 // place. Each portrait stays on the list, even one that's left empty, so that none goes unnoticed.
 pub fn Wedding.remove_name(edit self, id: PersonId) {
+  claim @blocks.size == old @blocks.size
+  claim every position, block in old @blocks {
+    loses_only(id, block, old @groups, @blocks[position], @groups)
+  }
+
+  claim not @groups.by_id.has(id) and every _, group in @groups.by_id { not group.members.has(id) }
+
   @blocks = @blocks.map(block => @groups.block_without(id, block))
   @groups = @groups.without(id)
   @people.retain(person => person.id != id)
@@ -186,11 +197,18 @@ pub spec fn is_reordering_of(planned: Block, entered: Block) -> Bool {
     and is_permutation(planned.portraits(), entered.portraits())
 }
 
+// Whether `planned` is `entered` with its groups spelled out, and then put in order.
+pub spec fn is_planned_from(planned: Block, entered: Block, groups: Groups) -> Bool {
+  any typed: Block {
+    groups.spells_out(typed, entered) and is_reordering_of(planned, typed)
+  }
+}
+
 // The day to plan, with its groups spelled out and each block's portraits in their running order.
 pub fn Wedding.day(self, sunset: Int) -> Day {
   claim result.blocks.size == @blocks.size
   claim every position, block in @blocks {
-    is_reordering_of(result.blocks[position], @groups.spell_out(block))
+    is_planned_from(result.blocks[position], block, @groups)
   }
 
   claim every position, block in @blocks {
@@ -205,12 +223,26 @@ pub fn Wedding.day(self, sunset: Int) -> Day {
   claim result.hours(:second) == Hours { from: @second.from, until: @second.until }
 
   Day {
-    blocks: @blocks.map(block => in_running_order(@groups.spell_out(block), @people)),
+    blocks: all_in_running_order(@typed_blocks(), @people),
     travel: @travel,
     lead: Hours { from: @lead.from, until: @lead.until },
     second: Hours { from: @second.from, until: @second.until },
     sunset,
   }
+}
+
+// The blocks as they would be if every picture's guests had been typed by name.
+fn Wedding.typed_blocks(self) -> List<Block> {
+  claim has_distinct_ids(result) and result.size == @blocks.size
+  claim every position, block in @blocks { @groups.spells_out(result[position], block) }
+
+  @blocks.map(block => @groups.spell_out(block))
+}
+
+fn all_in_running_order(blocks: [Block], people: [Person]) -> List<Block> {
+  claim if has_distinct_ids(blocks) { has_distinct_ids(result) }
+
+  blocks.map(block => in_running_order(block, people))
 }
 
 fn in_running_order(block: Block, people: [Person]) -> Block {
@@ -229,6 +261,15 @@ pub proof fn order_ignores_optional(wedding: Wedding, sunset: Int) {
   claim if wedding.day(sunset) returns full
       and wedding.without_optional().day(sunset) returns bare {
     identical(full.without_optional(), bare)
+  }
+
+  if wedding.typed_blocks() returns full
+      and wedding.without_optional().typed_blocks() returns bare {
+    prove every position, block in wedding.blocks {
+      identical(full[position].without_optional(), bare[position])
+    } by {
+      spelling_ignores_optional(wedding.groups, block)
+    }
   }
 }
 

@@ -12,7 +12,9 @@ pub view GroupDialog(initial: GroupDraft, on.close) {
 
   fn save() {
     (finished, opened) = (copy @draft, copy initial)
-    store.change(wedding => group_edits.save(edit wedding, finished, opened: opened)) catch refusal {
+    store.change(
+      wedding => group_edits.save(edit wedding, finished, opened: opened)
+    ) catch refusal {
       @refused = refusal.reason()
       return
     }

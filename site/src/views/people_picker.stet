@@ -59,7 +59,9 @@ pub view PeoplePicker(
         }
       }
     </MultiSelect>
-    if adds_guests { <small>"Pick from the list, or type a new name and a comma."</small> }
+    if adds_guests {
+      <small>"Pick from the list, or type a new name and a comma."</small>
+    }
   </div>
 }
 
