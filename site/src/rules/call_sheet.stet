@@ -107,15 +107,48 @@ pub fn message_for(person: Person, rows: [CallRow]) -> Text {
   "Hello {person.name}! Here’s when we need you for photos:\n{lines.join("\n")}"
 }
 
-// One message for all the guests in a group, with a paragraph for each.
+// One message for all the guests in a group. After the greeting it has a paragraph for each of
+// them, and nothing else.
 pub fn group_message(id: PersonId, rows: [CallRow], wedding: Wedding) -> Text {
+  claim wedding.name_of(id) is some(group)
+    and result
+      == "Hello {group}! Here’s when we need you for photos:\n\n"
+        + guests_of(id, wedding).map(guest => paragraph_for(guest, rows)).join("\n\n")
+
   name = wedding.name_of(id) else panic("no group has this id")
-  guests = wedding.groups.guests_in([id]).filter_map(guest => copy wedding.person(guest))
-  paragraphs = guests.map(guest => paragraph_for(guest, rows))
+  paragraphs = guests_of(id, wedding).map(guest => paragraph_for(guest, rows))
   "Hello {name}! Here’s when we need you for photos:\n\n{paragraphs.join("\n\n")}"
 }
 
+fn guests_of(group: PersonId, wedding: Wedding) -> List<Person> {
+  claim result.all_distinct(guest => guest.id)
+  claim every guest in result {
+    wedding.people.has(guest) and wedding.groups.pictures(guest.id, [group], [])
+  }
+
+  claim every person in wedding.people {
+    if wedding.groups.pictures(person.id, [group], []) {
+      result.any(guest => guest.id == person.id)
+    }
+  }
+
+  wedding.groups.guests_in([group])
+    .map(id => copy (wedding.person(id) else panic("a member is a guest or a group")))
+}
+
 fn paragraph_for(guest: Person, rows: [CallRow]) -> Text {
+  claim every row in rows {
+    if row.person == guest.id { result.contains(line_for(row)) }
+  }
+
+  // It has nothing else, so nobody else's call.
+  claim result
+    == if rows.any(row => row.person == guest.id) {
+      "{guest.name}:\n" + rows.filter(row => row.person == guest.id).map(line_for).join("\n")
+    } else {
+      "{guest.name} isn’t needed for photos."
+    }
+
   lines = rows.filter(row => row.person == guest.id).map(line_for)
   if lines.is_empty() {
     "{guest.name} isn’t needed for photos."

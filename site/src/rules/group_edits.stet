@@ -1,7 +1,7 @@
 // Makes, changes and removes groups. A change that's refused leaves the wedding as it was.
 import unicode
 import ./blocks { PersonId }
-import ./groups { Group, InsideItself, group_key, means_couple }
+import ./groups { Group, InsideItself, group_key, means_couple, names_have_no_say }
 import ./people_edits
 import ./wedding { Wedding }
 import ./wording { names_of }
@@ -57,6 +57,12 @@ fn check_name(name: Str, owner: PersonId, wedding: Wedding) {
 }
 
 fn put(edit wedding: Wedding, id: PersonId, group: Group) {
+  claim if fails { identical(wedding, old wedding) } else { wedding.groups.by_id.get(id) == group }
+  claim wedding.blocks == old wedding.blocks
+  claim every other: PersonId {
+    other == id or wedding.groups.by_id.get(other) == (old wedding.groups.by_id).get(other)
+  }
+
   check_name(group.name, id, wedding)
   wedding.put_group(id, group) catch InsideItself(_) { fail GroupRefusal.inside_itself(group.name) }
 }
@@ -64,6 +70,19 @@ fn put(edit wedding: Wedding, id: PersonId, group: Group) {
 // Replaces the group that was `opened`, or makes one if that was a new draft.
 pub fn save(edit wedding: Wedding, draft: GroupDraft, opened: GroupDraft = GroupDraft {}) {
   claim if fails { identical(wedding, old wedding) }
+
+  // Renaming a group never changes who's in any picture.
+  claim wedding.blocks == old wedding.blocks
+  claim if opened.id is not none and draft.names == opened.names {
+    every guest: PersonId {
+      every block in wedding.blocks {
+        every turn: Int {
+          wedding.groups.is_in_picture(guest, block, turn)
+            == (old wedding.groups).is_in_picture(guest, block, turn)
+        }
+      }
+    }
+  }
 
   if opened.id is some(known) and not is_unchanged(opened, known, wedding) {
     fail GroupRefusal.outdated
@@ -86,6 +105,7 @@ pub fn save(edit wedding: Wedding, draft: GroupDraft, opened: GroupDraft = Group
   }
 
   put(edit changed, id, Group { name, members })
+  proof names_have_no_say(wedding.groups, changed.groups)
   wedding = changed
 }
 

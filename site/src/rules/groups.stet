@@ -60,6 +60,7 @@ pub spec fn takes_in(named: [PersonId], id: PersonId, groups: GroupsById) -> Boo
 // group is opened only once, however many ways lead to it.
 fn taken_in(named: [PersonId], groups: GroupsById) -> Set<PersonId> {
   claim every id: PersonId { result.has(id) == takes_in(named, id, groups) }
+  claim if groups.is_empty() and named.all_distinct(id => id) { result.keys() == named }
 
   var found = Set<PersonId>(), pending = named.reversed()
   while pending.pop() is some(id) {
@@ -70,6 +71,12 @@ fn taken_in(named: [PersonId], groups: GroupsById) -> Set<PersonId> {
       if found.has(other) {
         every member in group.members { found.has(member) or pending.has(member) }
       }
+    }
+
+    invariant if groups.is_empty() and named.all_distinct(other => other) {
+      found.size + pending.size == named.size
+        and found.keys() == named[..found.size]
+        and every turn, other in pending { other == named[named.size - 1 - turn] }
     }
 
     if found.add(id) and groups.get(id) is some(group) { pending += group.members.reversed() }
@@ -94,13 +101,35 @@ pub spec fn Groups.pictures(self, id: PersonId, named: [PersonId], left_out: [Pe
 pub fn Groups.guests_in(self, named: [PersonId], left_out: [PersonId] = []) -> List<PersonId> {
   claim every id: PersonId { result.has(id) == @pictures(id, named, left_out) }
   claim result.all_distinct(id => id)
+  claim if @by_id.is_empty() and named.all_distinct(id => id) and left_out.is_empty() {
+    result == named
+  }
 
   unwanted = taken_in(left_out, @by_id)
   taken_in(named, @by_id).keys().filter(id => not unwanted.has(id) and not @by_id.has(id))
 }
 
+pub fn Groups.has_no_guests(self, group: PersonId) -> Bool {
+  claim result == every guest: PersonId { not @pictures(guest, [group], []) }
+
+  guests = @guests_in([group])
+  prove if guests.first() is some(guest) { @pictures(guest, [group], []) }
+  guests.is_empty()
+}
+
+pub spec fn Groups.pictures_group(
+  self,
+  id: PersonId,
+  named: [PersonId],
+  left_out: [PersonId],
+) -> Bool {
+  @by_id.has(id) and takes_in(named, id, @by_id) and not takes_in(left_out, id, @by_id)
+}
+
 // The groups that the names take in, but for those that are left out.
 pub fn Groups.groups_in(self, named: [PersonId], left_out: [PersonId] = []) -> List<PersonId> {
+  claim every id: PersonId { result.has(id) == @pictures_group(id, named, left_out) }
+
   unwanted = taken_in(left_out, @by_id)
   taken_in(named, @by_id).keys().filter(id => not unwanted.has(id) and @by_id.has(id))
 }
@@ -156,6 +185,12 @@ fn Groups.spell_out_portrait(self, portrait: Portrait) -> Portrait {
 
   people = @guests_in(portrait.people, left_out: portrait.left_out)
   Portrait { ..portrait, people, left_out: [] }
+}
+
+// With no groups, what was typed by name is planned just as it was typed.
+pub proof fn typed_names_stay(typed: Block, entered: Block, groups: Groups, no_groups: Groups) {
+  require groups.spells_out(typed, entered) and no_groups.by_id.is_empty()
+  claim if no_groups.spell_out(typed) returns again { again == typed }
 }
 
 pub proof fn spelling_ignores_optional(groups: Groups, block: Block) {
@@ -307,6 +342,21 @@ pub spec fn Groups.is_in_picture(self, guest: PersonId, block: Block, turn: Int)
   if block.content is :coverage(_, named) { return @pictures(guest, named, []) }
   block.portraits().get(turn) is some(portrait)
     and @pictures(guest, portrait.people, portrait.left_out)
+}
+
+// Who's in a picture goes by the groups' members alone, and not by their names.
+pub proof fn names_have_no_say(before: Groups, after: Groups) {
+  claim if every id: PersonId {
+    after.by_id.get(id)?.members == before.by_id.get(id)?.members
+  } {
+    every guest: PersonId {
+      every block: Block {
+        every turn: Int {
+          after.is_in_picture(guest, block, turn) == before.is_in_picture(guest, block, turn)
+        }
+      }
+    }
+  }
 }
 
 // Each picture has the same guests, but for `gone`. If that's a group, it was never one of them.

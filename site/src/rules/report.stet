@@ -13,6 +13,18 @@ pub spec fn names_as_lost(shown: [Section], title: Text) -> Bool {
   }
 }
 
+spec fn takes_in_group(block: Block, id: PersonId, groups: Groups) -> Bool {
+  if block.content is :coverage(_, named) { return groups.pictures_group(id, named, []) }
+  any portrait in block.portraits() {
+    groups.pictures_group(id, portrait.people, portrait.left_out)
+  }
+}
+
+spec fn is_pictured_but_empty(id: PersonId, wedding: Wedding) -> Bool {
+  (any block in wedding.blocks { takes_in_group(block, id, wedding.groups) })
+    and every guest: PersonId { not wedding.groups.pictures(guest, [id], []) }
+}
+
 // The sections that have anything in them, with the gravest first.
 pub fn sections(findings: [Finding], wedding: Wedding) -> List<Section> {
   claim every finding in findings {
@@ -26,6 +38,16 @@ pub fn sections(findings: [Finding], wedding: Wedding) -> List<Section> {
     every portrait in block.portraits() {
       if findings.has(Finding { block: block.id, problem: :required_dropped(portrait.id) }) {
         names_as_lost(result, title_of(portrait, wedding))
+      }
+    }
+  }
+
+  // Each group with no guests that a picture takes in is listed, so the day can't pass for all
+  // clear.
+  claim every id, group in wedding.groups.by_id {
+    if is_pictured_but_empty(id, wedding) {
+      any section in result {
+        section.heading == :empty_groups and section.lines.has(group.name)
       }
     }
   }
@@ -57,12 +79,25 @@ fn section_for(heading: Heading, findings: [Finding], wedding: Wedding) -> Secti
 
 // These aren't findings, since no delay has a say in them. So they don't color the slider.
 fn empty_groups(wedding: Wedding) -> Section {
+  claim result.heading == :empty_groups
+  claim every id, group in wedding.groups.by_id {
+    if is_pictured_but_empty(id, wedding) { result.lines.has(group.name) }
+  }
+
   pictured = Set.of(wedding.blocks.flat_map(block => groups_pictured_in(block, wedding.groups)))
-  empty = pictured.keys().filter(id => wedding.groups.guests_in([id]).is_empty())
+  empty = pictured.keys().filter(id => wedding.groups.has_no_guests(id))
+  prove every id, _ in wedding.groups.by_id {
+    if is_pictured_but_empty(id, wedding) { empty.has(id) }
+  } by {
+    prove pictured.has(id)
+  }
+
   Section { heading: :empty_groups, severity: :warning, lines: names_of(empty, wedding) }
 }
 
 fn groups_pictured_in(block: Block, groups: Groups) -> List<PersonId> {
+  claim every id: PersonId { result.has(id) == takes_in_group(block, id, groups) }
+
   if block.content is :coverage(_, named) { return groups.groups_in(named) }
   block.portraits().flat_map(it => groups.groups_in(it.people, left_out: it.left_out))
 }

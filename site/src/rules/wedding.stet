@@ -7,7 +7,9 @@ import ./blocks {
   have_no_id_in_common,
 }
 import ./clock { Minute }
-import ./groups { Group, Groups, group_key, loses_only, spelling_ignores_optional }
+import ./groups {
+  Group, Groups, group_key, loses_only, spelling_ignores_optional, typed_names_stay,
+}
 import ./layout { Day }
 import ./ordering
 import ./timetable { Hours }
@@ -254,6 +256,30 @@ fn in_running_order(block: Block, people: [Person]) -> Block {
 
   :portraits(list, false) = block.content else return block
   Block { ..block, content: :portraits(ordering.running_order(list, people), false) }
+}
+
+// A wedding that has no groups, and in which each picture's guests are typed by name, has the very
+// same day. Every order, time, loss and call follows from the day and the delay.
+pub proof fn is_planned_as_if_typed(wedding: Wedding, typed: Wedding, sunset: Int) {
+  require typed.groups.by_id.is_empty()
+  require typed.people == wedding.people and typed.travel == wedding.travel
+  require typed.lead == wedding.lead and typed.second == wedding.second
+  claim if wedding.typed_blocks() returns blocks
+      and typed.blocks == blocks
+      and wedding.day(sunset) returns day
+      and typed.day(sunset) returns typed_day {
+    day == typed_day
+  }
+
+  if wedding.typed_blocks() returns blocks
+      and typed.blocks == blocks
+      and typed.typed_blocks() returns again {
+    prove every position, block in blocks { again[position] == block } by {
+      typed_names_stay(block, wedding.blocks[position], wedding.groups, typed.groups)
+    }
+
+    prove again == blocks
+  }
 }
 
 // Removing the optional portraits before the ordering or after it comes to the same day.

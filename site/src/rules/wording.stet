@@ -7,6 +7,10 @@ import ./travel { PlaceId }
 import ./wedding { Wedding }
 
 pub fn names_of(people: [PersonId], wedding: Wedding) -> List<Text> {
+  claim every id in people {
+    if wedding.groups.by_id.get(id) is some(group) { result.has(group.name) }
+  }
+
   people.filter_map(id => wedding.name_of(id))
 }
 

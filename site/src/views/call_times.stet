@@ -120,7 +120,7 @@ view GroupMessages(rows: List<CallRow>) {
       <button
         class="small"
         aria-label="Copy a message for {group.name}"
-        disabled={store.wedding.groups.guests_in([id]).is_empty()}
+        disabled={store.wedding.groups.has_no_guests(id)}
         on.click={
           await copy_message(group_message(id, rows, store.wedding), group.name, gap: "\n\n")
         }
