@@ -61,9 +61,12 @@ pub spec fn takes_in(named: [PersonId], id: PersonId, groups: GroupsById) -> Boo
 fn taken_in(named: [PersonId], groups: GroupsById) -> Set<PersonId> {
   claim every id: PersonId { result.has(id) == takes_in(named, id, groups) }
   claim if groups.is_empty() and named.all_distinct(id => id) { result.keys() == named }
+  claim never panics
+  claim terminates
 
   var found = Set<PersonId>(), pending = named.reversed()
   while pending.pop() is some(id) {
+    decreases (groups.keys().count(other => not found.has(other)), pending.size)
     invariant every other in found { takes_in(named, other, groups) }
     invariant every other in pending { takes_in(named, other, groups) }
     invariant every other in named { found.has(other) or pending.has(other) }
@@ -88,6 +91,8 @@ fn taken_in(named: [PersonId], groups: GroupsById) -> Set<PersonId> {
 
 fn is_among(id: PersonId, named: [PersonId], groups: GroupsById) -> Bool {
   claim result == takes_in(named, id, groups)
+  claim never panics
+  claim terminates
 
   taken_in(named, groups).has(id)
 }
