@@ -117,9 +117,7 @@ pub fn Groups.guests_in(self, named: [PersonId], left_out: [PersonId] = []) -> L
 pub fn Groups.has_no_guests(self, group: PersonId) -> Bool {
   claim result == every guest: PersonId { not @pictures(guest, [group], []) }
 
-  guests = @guests_in([group])
-  prove if guests.first() is some(guest) { @pictures(guest, [group], []) }
-  guests.is_empty()
+  @guests_in([group]).is_empty()
 }
 
 pub spec fn Groups.pictures_group(
@@ -262,6 +260,7 @@ proof fn makes_no_loop(
     }
   } by {
     if other == id {
+      // Its old members don't matter to a circle that doesn't have it.
       prove encloses(a, named, after)
     } else if a.ids.has(other) {
       prove encloses(Circle { ids: a.ids.filter(it => b.ids.has(it)) }, named, after)
@@ -454,8 +453,6 @@ proof fn encloses_after(
   require every id: PersonId { narrowed.ids.has(id) == (id != gone and circle.ids.has(id)) }
   claim encloses(narrowed, after, rest)
 
-  prove not groups.members_of(gone).has(gone)
-  prove every id in after { narrowed.ids.has(id) }
   prove every id, group in rest {
     every member in group.members { not narrowed.ids.has(id) or narrowed.ids.has(member) }
   } by {
@@ -479,7 +476,6 @@ proof fn encloses_before(
     == every member in groups.members_of(gone) { circle.ids.has(member) }
   claim encloses(widened, before, groups.by_id)
 
-  prove every id in before { widened.ids.has(id) }
   prove every id, group in groups.by_id {
     every member in group.members { not widened.ids.has(id) or widened.ids.has(member) }
   } by {

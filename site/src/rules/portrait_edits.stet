@@ -91,6 +91,12 @@ pub fn remove(edit wedding: Wedding, id: PortraitId) {
   }
 
   claim wedding.next_id == old wedding.next_id
+  claim wedding.blocks.size == old wedding.blocks.size
+  claim every position, block in old wedding.blocks {
+    wedding.blocks[position].id == block.id and every portrait in block.portraits() {
+      portrait.id == id or wedding.blocks[position].portraits().has(portrait)
+    }
+  }
 
   var block: Block =
     wedding.blocks.first_where(block => block.portraits().any(it => it.id == id)) else return

@@ -277,8 +277,6 @@ pub proof fn is_planned_as_if_typed(wedding: Wedding, typed: Wedding, sunset: In
     prove every position, block in blocks { again[position] == block } by {
       typed_names_stay(block, wedding.blocks[position], wedding.groups, typed.groups)
     }
-
-    prove again == blocks
   }
 }
 
