@@ -1,6 +1,7 @@
 import json
 import test_tabs { BrowserTab, css, open_tab, role }
-import ../rules/groups { with_two_groups }
+import ../rules/groups { typed_by_name, with_drawn_names, with_two_groups }
+import ../rules/wedding { Wedding }
 import ./call_times { calls_of }
 import ./drawn { open_on }
 import ./file_menu { open }
@@ -170,4 +171,26 @@ test "two tabs can't each put one group in the other" {
   put_in(other, "Mum and Dad", "Friends,")
   tab.click("Save")
   expect tab.texts(css("dialog [role=alert]")) == ["That would put Friends inside itself."]
+}
+
+// The times, figures, losses and calls, which don't depend on the order that anyone was named in.
+fn plan_shown(wedding: Wedding, late: Size) -> List<Text> {
+  tab = open_on(wedding, late)
+  day = tab.texts(
+    css(".block-row small, .thresholds, .figures, .portrait time, .portrait b, .stay")
+  )
+  losses = tab.texts(css("[data-heading]:not([data-heading=empty_groups]) li"))
+  tab.click("Call times")
+  calls = tab.texts(css("tbody tr, .uncalled, .needed-sooner"))
+  tab.click("People")
+  counts = tab.texts(css("[aria-label=People] li small"))
+  tab.close()
+  day + losses + calls + counts
+}
+
+test "the page shows the same plan as it would if every picture's guests were typed by name" {
+  set_time_limit(120s)
+  (seed, late) = each((1, 0), (2, 45), (3, 120))
+  wedding = with_drawn_names(seed)
+  expect plan_shown(wedding, late) == plan_shown(typed_by_name(wedding), late)
 }
