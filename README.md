@@ -13,6 +13,7 @@ It opens on a sample wedding. **New wedding** starts your own, and **Date and ho
 
 - **Drag a block** to move it, or its right edge to lengthen it. Click it for its details. With the keyboard, the arrows move it and Shift with an arrow resizes it.
 - **Add portraits** one at a time or paste a whole list, and star those that are required. Mark children and elderly guests under **People**. The page suggests an order and sizes the block, or you can drag the portraits into your own order.
+- **Make groups** such as “Maya’s side” under **People**, and name them as the couple's list does.
 - **Stretch a delay** by its tab on the timeline or by the slider, to see which pictures lose daylight or drop out. The slider's colors show how late a block can run before each kind of loss.
 - **Call times** has each guest's calls, to print, download or copy as a message. **Run sheets** has each photographer's day. Each prints on a page of its own, with its required losses and any delay.
 
@@ -22,11 +23,19 @@ The browser keeps one wedding, and asks before another takes its place. Others c
 
 - **A group has a name and members,** which are guests and other groups. Make, rename, change and remove them under **People**. No group can be inside itself, even through others. Its name can't be blank, “Couple”, “The couple”, or that of a guest or another group, in any capitals and with either kind of apostrophe.
 - **A portrait or coverage can name groups** wherever it names guests, and follows later changes to them. A portrait can also leave out guests or groups, and leaving out always wins. The day is planned just as if each picture's guests had been typed by name.
-- **In a pasted list,** “with” separates names as “and” does, and the names after the first “except” or “without” are left out. An unknown name there adds no guest, and the dialog shows it. A group's name is read whole, and the longest match wins.
+- **In a pasted list,** “with” separates names as “and” does, and the names after the first “except” or “without” are left out. An unknown name there adds no guest, and the dialog shows it. A group's name is read whole, and the longest match wins, within the limits below.
 - **Any guest but the couple can be turned into a group,** which starts empty and is named wherever they were. A group with no guests that a picture takes in is listed among the day's warnings, but doesn't color the slider.
 - **Removing a group puts its members in its place,** so no picture changes. Removing a guest takes them out of every group.
 - **Call times** has no row for a group, but can copy one message with the calls of all its guests.
 - A file is refused if its groups break these rules, or name someone who's missing.
+
+The limits of pasting:
+
+- “and” and “with” separate names only in small letters and between spaces. “except” and “without” count in any capitals, as whole words, and not in a title or straight after a bracket. So “Ann (except Bo)” is one new guest.
+- A group's name has to fill the whole stretch between two separators, spelled as it was saved. “Mum & Dad” and “Mum and Daddy” aren't “Mum and Dad”. It may have any separator in it, even a comma or “without”. If two names overlap on a line, the longer wins, or the first in a tie.
+- A line's bullet, number, title and “(optional)” are taken off first. So a group whose name has a colon, or begins like a bullet or a list's number, needs a title before it. One with “(optional)” in its name can't be pasted.
+- Only a group that's already there is read whole, so “Mum and Dad” is two new guests until you make it. A guest's name is never read whole, and their apostrophes still have to match.
+- A name that's left out is known if any line of the same list adds that guest. A line with names only after “except” is skipped.
 
 ## What the owner has decided
 
@@ -36,9 +45,9 @@ The browser keeps one wedding, and asks before another takes its place. Others c
 
 ## The rules, and what's proved
 
-These are proved in site/src/rules, for every wedding as it was entered and for every delay.
+These are proved in site/src/rules, for every wedding as it was entered and for every delay. A picture's guests are those that it names, or that are in its groups at any depth, but for those that it leaves out in the same way.
 
-1. **Nobody is needed in two places at once.** If a guest or a photographer is in two blocks, one ends in time to travel to the other. Everyone is in an event, and a guest is in any other block if they're named in its coverage, in a required portrait or in an optional one that's taken. A trip takes the time that was entered for it, in either direction, or ten minutes if none was. A block's portraits come one at a time, each with just the people who were asked for.
+1. **Nobody is needed in two places at once.** If a guest or a photographer is in two blocks, one ends in time to travel to the other. Everyone is in an event, and a guest is in any other block if they're in its coverage, in a required portrait or in an optional one that's taken. A trip takes the time that was entered for it, in either direction, or ten minutes if none was. A block's portraits come one at a time, each with just its own guests, and each of them once.
 2. **Fixed events never move.** No other block starts sooner than it was put, or goes outside the hours that its photographers are booked for.
 3. **Optional portraits go first.** Take the same wedding, with the same guests and the same delay, and remove every optional portrait. Each required portrait that's taken there is taken here too. If its block needs daylight and it has daylight there, it has it here, and no block is shorter here. That holds in the suggested order and in your own. The planner keeps to it by checking each optional portrait before letting it in. A block that leaves out a required portrait takes no optional one.
 4. **No required portrait is dropped silently.** Each one that was entered is either in the timetable, or has a line with its title under "Required, but left out", and another in its photographer's own list of losses. No portrait that's taken is reported as left out. Each portrait that needs daylight and ends after sunset is reported too, and so is any event or coverage that's squeezed out.
@@ -48,6 +57,11 @@ These are proved in site/src/rules, for every wedding as it was entered and for 
 8. **A delay never reorders the portraits.** Two that share a guest or a photographer come in the same order under any two delays that take them both, and "Your order" is followed. The guests who are named as needed sooner are just those with a picture that no on-time call to its block comes before.
 9. **No two portraits have the same id, and nor do two blocks.** That's a claim on the wedding's type, so an edit that's added later has to prove it too. A wedding that's read from a file or from the browser is checked for it, and refused if it fails. Saving a block never loses a portrait, and saving a block or a portrait replaces only one that's still just as its dialog showed it.
 10. **No pasted line vanishes.** Each line with a letter or a digit is read as one portrait, or listed as skipped if no name is found in it, and never both. Both lists keep the order of the lines.
+11. **The day is planned as if each picture's guests had been typed by name.** The same wedding with no groups, and those guests typed in the order that they're named, gives the planner the very same day. So it has the same order, times and losses under any delay.
+12. **No group is inside itself, and no name means both a group and something else.** Those are claims on the wedding's types, like rule 9, and a file is checked for them. A change to a group that's refused changes nothing.
+13. **Renaming or removing a group never changes who's in any picture.** Removing a guest takes them out of every group and picture, and changes nobody else's place in one.
+14. **Each group with no guests that a picture takes in is listed** under “Empty groups”.
+15. **A group's message has a paragraph for each of its guests, once, and no other.** That has a line for each of their rows and nobody else's, or says that they aren't needed.
 
 Each photographer's itinerary is also proved to have just their own blocks, and to have them leave in time for the next one, and never before a block is over.
 
@@ -55,12 +69,16 @@ The proofs stop at the lists and lines that the views loop over, and say nothing
 
 - That the page hands these rules the wedding, the sunset and the delay that it shows, and draws and prints every line that they give back. For several drawn weddings, the tests read back the losses, the run sheets and the calls, on the screen and on paper, and the calls in the spreadsheet and in a message.
 - Telling which pasted lines have a letter or a digit, finding their titles and names, and what “(optional)” does to them. For drawn lists, the tests read back the skipped lines in the dialog, and count the portraits that are added.
-- How a time is written, which is tried for every minute of the day, and the title of a portrait that goes by its people's names.
+- Splitting a pasted line at “with”, “except” and “without”, reading a group's name whole, and showing the unknown names.
+- That a typed name finds its group, in any capitals and with either apostrophe. Rule 12 compares names in that same way. Also that a group is saved with the members that were typed, that a good name or member isn't refused, and that each refusal gives the right reason.
+- That the calls are the same as if the guests were typed by name, and that the order they're typed in makes no difference. Drawn weddings are compared with a slow model, in the rules and on the page.
+- That no other group is listed as empty, that the warning doesn't color the slider, and that a message mentions the delay.
+- How a time is written, which is tried for every minute of the day, and the title of a portrait that goes by what was named.
 - That it's the last optional portraits of the day that go first, and that removing a block that has no time at all would change no other block.
 - The suggested order saves comings and goings. It comes from a short search, and isn't always the best there is. Keeping to rule 3 makes it a little worse for a list that has optional portraits: the test allows 10% more comings and goings, over several lists together, than if they were all ordered freely.
 - The other warnings are right: events and coverage that run past sunset or are cut short, events outside the hours booked, and the slider's thresholds. No portrait is wrongly said to lose its daylight.
 - Sunset is within two minutes of what NOAA's fuller formulas give, on the five dates and places in its test.
-- An edit does what was asked, and leaves no block that names a missing guest or place. A file that has one is refused.
+- An edit does what was asked, and leaves no block or group that names a missing guest, group or place. A file that has one is refused.
 - That the page asks before it replaces a wedding, and that **Date and hours** and the Remove buttons leave another tab's changes alone.
 - All else that the page draws, saves and copies, and its dragging and forms.
 
@@ -76,13 +94,16 @@ The proofs stop at the lists and lines that the views loop over, and say nothing
 - The last optional portraits of the day are the first to go, and the order of the rest doesn't change.
 - One block is delayed at a time, by up to two hours, and the delay isn't saved. The call times follow it, and say so on the page, on paper, in a message and in the file's name. A block that's dragged meanwhile moves from where it is on time.
 - A printed call sheet follows the table's search and filter, and says so if they leave calls out. The spreadsheet always has every call.
-- If another tab changes or removes a block or a portrait while its dialog is open, the dialog says so, and saving adds it as a new one. **Date and hours** has to be opened again.
+- If another tab changes or removes a block or a portrait while its dialog is open, the dialog says so, and saving adds it as a new one. **Date and hours** and a group's dialog have to be opened again.
 - In a pasted list, a bullet or a number at the start of a line is dropped. A line that names nobody, such as “Bride’s side:” or “Rings:”, is skipped, and the dialog counts and shows those lines before the rest are added. A line with no letter or digit is ignored.
 - “(optional)”, in capitals or not, makes a pasted portrait optional in three places: at the start of the line, after any bullet or number; anywhere in its title; or at the end, with nothing after it but spaces, full stops, commas or semicolons, which go with it. Anywhere else among the names it may mean just one guest, so the portrait stays required and that guest stays in it. The mark is never kept in a pasted title or name, and on a skipped line it does nothing to the lines below. Titles and names that are typed or already saved are left as they are.
+- A new name among a group's members is a new guest. A portrait's dialog won't save while it leaves out a name that nobody has.
+- A guest can't be turned into a group if no group could have their name, as when another guest's differs from it only by an apostrophe.
+- A group that has only empty groups in it is empty too, and each is listed once. A portrait that leaves a group out doesn't take it in, so that gives no warning. An empty group has no message to copy.
 - The day runs from 4 am to 4 am. No two people can have the same name.
 
 ## The code
 
-site/src/rules has the types and plain functions, site/src/state has what the page remembers, and site/src/views draws it. To follow the planning, read ordering.stet, booking.stet, timetable.stet, layout.stet and planner.stet, in that order. For a whole wedding, clashes.stet states rules 1 and 2, promises.stet rules 3, 4 and 7, and turns.stet rules 6 and 8. Rule 5 is in calls.stet and call_sheet.stet, rule 9 in wedding.stet, block_edits.stet and portrait_edits.stet, and rule 10 in pasted_list.stet.
+site/src/rules has the types and plain functions, site/src/state has what the page remembers, and site/src/views draws it. To follow the planning, read groups.stet, ordering.stet, booking.stet, timetable.stet, layout.stet and planner.stet, in that order. For a whole wedding, clashes.stet states rules 1 and 2, promises.stet rules 3, 4 and 7, and turns.stet rules 6 and 8. Rule 5 is in calls.stet and call_sheet.stet, rule 9 in wedding.stet, block_edits.stet and portrait_edits.stet, and rule 10 in pasted_list.stet. Rules 11 to 13 are in groups.stet, wedding.stet and group_edits.stet, rule 14 in report.stet, and rule 15 in call_sheet.stet.
 
-The page uses Stet's look, icons, data table, sortable list and its dragging, undo history, file button, dialogs, toasts, tabs, menus, tooltips, shortcuts and MultiSelect. It leaves out extra/panes, since the timeline always wants all the width there is, and extra/zoomable, which zooms a picture both ways and would take over the drags. The lists of people and places are forms, and the run sheet and the waiting chart only make sense in one order, so those aren't data tables.
+The page uses Stet's look, icons, data table, sortable list and its dragging, undo history, file button, dialogs, toasts, tabs, menus, tooltips, shortcuts and MultiSelect. It leaves out extra/panes, since the timeline always wants all the width there is, and extra/zoomable, which zooms a picture both ways and would take over the drags. It also leaves out extra/tree_view, since a member can be in several groups, so they don't form a tree. The lists of people, groups and places are forms, and the run sheet and the waiting chart only make sense in one order, so those aren't data tables.
