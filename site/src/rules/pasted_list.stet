@@ -14,18 +14,16 @@ const punctuation = ascii_set(".,;:!?")
 pub data PastedList { drafts: List<PortraitDraft>, skipped: List<Text> }
 
 pub fn read_list(text: Str, block: BlockId, wedding: Wedding) -> PastedList {
-  read_lines(text, block, Vocabulary(wedding))
-}
-
-fn read_lines(text: Str, block: BlockId, vocabulary: Vocabulary) -> PastedList {
   // Each line with a letter or a digit becomes a portrait or is listed as skipped, and never both.
+  spec known = Vocabulary(wedding)
   spec written = text.lines().filter(has_letter_or_digit)
-  spec nameless = written.filter(line => read_line(line, block, vocabulary).names.is_empty())
+  spec nameless = written.filter(line => read_line(line, block, known).names.is_empty())
   claim result.drafts.size + result.skipped.size == written.size
   claim result.skipped == nameless.map(line => Text(line))
   claim result.drafts
-    == written.map(line => read_line(line, block, vocabulary)).filter(draft => draft.names.size > 0)
+    == written.map(line => read_line(line, block, known)).filter(draft => draft.names.size > 0)
 
+  vocabulary = Vocabulary(wedding)
   lines = text.lines().filter(has_letter_or_digit)
   var drafts = List<PortraitDraft>(), skipped = List<Str>()
   for done, line in lines {
