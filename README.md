@@ -14,6 +14,7 @@ It opens on a sample wedding. **New wedding** starts your own, and **Date and ho
 - **Drag a block** to move it, or its right edge to lengthen it. Click it for its details. With the keyboard, the arrows move it and Shift with an arrow resizes it.
 - **Add portraits** one at a time or paste a whole list, and star those that are required. Mark children and elderly guests under **People**. The page suggests an order and sizes the block, or you can drag the portraits into your own order.
 - **Make groups** such as “Maya’s side” under **People**, and name them as the couple's list does.
+- **Give a head start** under **People** to a guest who's always late, and they're called that much sooner.
 - **Stretch a delay** by its tab on the timeline or by the slider, to see which pictures lose daylight or drop out. The slider's colors show how late a block can run before each kind of loss.
 - **Call times** has each guest's calls, to print, download or copy as a message. **Run sheets** has each photographer's day. Each prints on a page of its own, with its required losses and any delay.
 
@@ -36,6 +37,16 @@ The limits of pasting:
 - A line's bullet, number, title and “(optional)” are taken off first. So a group whose name has a colon, or begins like a bullet or a list's number, needs a title before it. One with “(optional)” in its name can't be pasted.
 - Only a group that's already there is read whole, so “Mum and Dad” is two new guests until you make it. A guest's name is never read whole, and their apostrophes still have to match.
 - A name that's left out is known if any line of the same list adds that guest. A line with names only after “except” is skipped.
+
+## Head starts
+
+- **Any guest, the couple too, can have a head start** of 0 to 30 minutes, in steps of five. It's 0 until it's set, as it is in the sample and in older weddings. A file with any other is refused.
+- **Each of their calls comes that much sooner,** for portraits and for coverage, even if that's before its block begins. Under a delay, it's counted from the delayed call.
+- **But nobody is called before they can get there** from an earlier block that they're in, since rule 1 still holds. That block has them until it ends, even if they've been let go, and everyone is in an event. The call is then at the first minute that they can arrive. So in the sample, 30 minutes moves Nani's call from 4:25 pm only to 4:15 pm, when the ceremony ends.
+- **Nothing else limits it,** so a call can come before the photographers' hours, or before 4 am.
+- **The earlier time is simply their call:** in **Call times**, on paper, in the spreadsheet, in messages, in “Who’s needed when” and for the warning about guests whom a delay needs sooner. None of those mentions a head start.
+- **It changes nothing else:** no order, block, picture, loss or other guest's call, and not “First picture”, “Free by” or the figures above the portraits.
+- **A group has none.** A guest keeps theirs when renamed, and loses it when turned into a group.
 
 ## What the owner has decided
 
