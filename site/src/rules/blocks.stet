@@ -14,7 +14,15 @@ pub table Role | label: Str   | should_leave_early: Bool {
   elder        | "Elderly"    | true
 }
 
-pub data Person { key id: PersonId, name: Text, role: Role = :adult }
+pub const longest_head_start = 30
+pub const head_start_step = 5
+
+// How many minutes sooner a guest who's always late is called.
+pub type HeadStart = Int
+  where 0 <= it <= longest_head_start and it % head_start_step == 0,
+    "A head start is from 0 to 30 minutes, in steps of five."
+
+pub data Person { key id: PersonId, name: Text, role: Role = :adult, head_start: HeadStart = 0 }
 
 pub type Shooter = lead | second
 pub type Crew = lead | second | both

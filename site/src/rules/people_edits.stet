@@ -1,7 +1,7 @@
 // Adds, renames and removes people. Portraits are entered by name, so no two people can share one,
 // and none can have a group's.
 import unicode
-import ./blocks { Person, PersonId, Role }
+import ./blocks { HeadStart, Person, PersonId, Role }
 import ./wedding { Wedding }
 
 pub type NameRefusal = blank | taken | names_a_group
@@ -27,6 +27,10 @@ pub fn rename(edit wedding: Wedding, id: PersonId, typed: Str) {
 
 pub fn set_role(edit wedding: Wedding, id: PersonId, role: Role) {
   if wedding.person(id) is some(person) { wedding.put_person(Person { ..person, role }) }
+}
+
+pub fn set_head_start(edit wedding: Wedding, id: PersonId, head_start: HeadStart) {
+  if wedding.person(id) is some(person) { wedding.put_person(Person { ..person, head_start }) }
 }
 
 pub fn remove(edit wedding: Wedding, id: PersonId) { wedding.remove_name(id) }

@@ -1,5 +1,6 @@
 import ./blank
 import ./block_edits
+import ./blocks { HeadStart }
 import ./findings
 import ./group_edits { GroupDraft }
 import ./people_edits
@@ -65,6 +66,7 @@ type Pick = Int where 0 <= it <= 3
 type Edit =
   | add_person(Name)
   | rename_person(Pick, Name)
+  | set_head_start(Pick, HeadStart)
   | remove_person(Pick)
   | save_group(id: Pick?, name: Name, members: [Name; 2])
   | turn_into_group(Pick)
@@ -95,6 +97,8 @@ fn Edit.apply(self, edit wedding: Wedding) {
       PersonId(people[pick]),
       spelled(name),
     ) catch _ {}
+    :set_head_start(pick, minutes) =>
+      people_edits.set_head_start(edit wedding, PersonId(people[pick]), minutes)
     :remove_person(pick) => people_edits.remove(edit wedding, PersonId(people[pick]))
     :save_group(id, name, members) => {
       picked = id.map(pick => PersonId(group_ids[pick]))
