@@ -34,9 +34,15 @@ spec fn tells(row: CallRow, person: Person, call: Call, wedding: Wedding) -> Boo
     }
 }
 
-spec fn calls_to(row: CallRow, person: Person, booking: Booking, wedding: Wedding) -> Bool {
+spec fn calls_to(
+  row: CallRow,
+  person: Person,
+  booking: Booking,
+  timetable: Timetable,
+  wedding: Wedding,
+) -> Bool {
   any call: Call {
-    is_call_to(call, booking, person.id) and tells(row, person, call, wedding)
+    is_call_to(call, booking, person, timetable) and tells(row, person, call, wedding)
   }
 }
 
@@ -60,14 +66,14 @@ pub fn call_rows(timetable: Timetable, wedding: Wedding) -> List<CallRow> {
   claim every person in wedding.people {
     every booking in timetable.bookings {
       if booking.shots.any(shot => shot.people.has(person.id)) {
-        any row in result { calls_to(row, person, booking, wedding) }
+        any row in result { calls_to(row, person, booking, timetable, wedding) }
       }
     }
   }
 
   claim every row in result {
     any person in wedding.people {
-      any booking in timetable.bookings { calls_to(row, person, booking, wedding) }
+      any booking in timetable.bookings { calls_to(row, person, booking, timetable, wedding) }
     }
   }
 
@@ -81,15 +87,15 @@ pub fn call_rows(timetable: Timetable, wedding: Wedding) -> List<CallRow> {
 fn rows_for(person: Person, timetable: Timetable, wedding: Wedding) -> List<CallRow> {
   claim every booking in timetable.bookings {
     if booking.shots.any(shot => shot.people.has(person.id)) {
-      any row in result { calls_to(row, person, booking, wedding) }
+      any row in result { calls_to(row, person, booking, timetable, wedding) }
     }
   }
 
   claim every row in result {
-    any booking in timetable.bookings { calls_to(row, person, booking, wedding) }
+    any booking in timetable.bookings { calls_to(row, person, booking, timetable, wedding) }
   }
 
-  calls_for(timetable, person.id).map(call => row_for(person, call, wedding))
+  calls_for(timetable, person).map(call => row_for(person, call, wedding))
 }
 
 // A message that tells one guest all of their calls.

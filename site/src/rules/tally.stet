@@ -1,7 +1,7 @@
 // What a block of portraits asks of the guests, in figures that two orders can be compared by.
 import ./blocks { Block, Person, Portrait }
 import ./booking { Booking, book, has_portrait, moves_between }
-import ./calls { call_to }
+import ./calls { usual_call }
 
 // `waiting` leaves out the couple, who are there throughout. `early_release` is when the last child
 // or elderly guest can go, if there are any.
@@ -21,8 +21,8 @@ pub fn tally(booking: Booking, people: [Person]) -> Tally {
   early_leavers = people.filter(person => person.role.should_leave_early)
   Tally {
     moves,
-    waiting: guests.filter_map(guest => call_to(booking, guest.id)).sum(call => call.waiting),
-    early_release: early_leavers.filter_map(guest => call_to(booking, guest.id)?.released).max(),
+    waiting: guests.filter_map(guest => usual_call(booking, guest.id)).sum(call => call.waiting),
+    early_release: early_leavers.filter_map(guest => usual_call(booking, guest.id)?.released).max(),
     length: booking.end - booking.start,
   }
 }

@@ -71,7 +71,7 @@ pub view CallTimes() {
 
 view NeededSooner() {
   live guests = store.wedding.people.filter(
-    person => is_needed_sooner(person.id, planning.on_time, planning.timetable)
+    person => is_needed_sooner(person, planning.on_time, planning.timetable)
   )
 
   if @guests.is_empty() { return }

@@ -2,7 +2,7 @@
 import icons { Icon }
 import ../rules/blocks { Person, Role }
 import ../rules/booking { Booking }
-import ../rules/calls { Call, call_to }
+import ../rules/calls { Call, usual_call }
 import ../rules/clock
 import ../rules/scale { Scale }
 import ../rules/wording { portrait_title }
@@ -13,7 +13,7 @@ data Stay { person: Person, call: Call }
 
 // The couple come first, and then the guests in the order that they can go.
 fn stays_in(booking: Booking, people: [Person]) -> List<Stay> {
-  stays = people.filter_map(person => Stay { person, call: try call_to(booking, person.id) })
+  stays = people.filter_map(person => Stay { person, call: try usual_call(booking, person.id) })
   stays.sorted_by(
     stay => (stay.person.role != :couple, stay.call.released, stay.call.first_picture)
   )
