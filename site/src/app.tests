@@ -74,6 +74,17 @@ test "the groups, their dialog and their messages fit a phone" {
   }
 }
 
+test "on a phone, a guest's name, role and head start all have room to be read" {
+  tab = open_tab("/")
+  tab.click("People")
+  menus: List<Text> = ["Role of Marcus", "Head start of Marcus"]
+  widths = menus.map(menu => tab.bounding_box(menu).width)
+  tab.resize(each(320, 360, 600), 740)
+  expect menus.map(menu => tab.bounding_box(menu).width) == widths
+  expect tab.bounding_box("Name of Marcus").width > 180.0
+  expect not tab.overflows_horizontally(css("html"))
+}
+
 // A hundred groups from twelve families of six, of which every other group is optional.
 fn long_list() -> Text {
   var choices = random.new(7)

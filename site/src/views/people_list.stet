@@ -1,7 +1,7 @@
-// Everyone who can be in a picture, and which of them should be let go early.
+// Everyone who can be in a picture, and which of them should be let go or called early.
 import icons { Icon }
 import widgets/toasts
-import ../rules/blocks { Person, Role }
+import ../rules/blocks { HeadStart, Person, Role, head_start_step, longest_head_start }
 import ../rules/group_edits
 import ../rules/people_edits { NameRefusal }
 import ../state/planning
@@ -13,7 +13,8 @@ pub view PeopleList() {
       <hgroup>
         <h2>"People"</h2>
         <p>
-          "Mark the children and elderly guests, and the suggested order takes their pictures first."
+          "Mark the children and elderly guests, and the suggested order takes their pictures first. "
+          "Give a head start to anyone who’s always late, and they’re called that much sooner."
         </p>
       </hgroup>
       <NewPerson/>
@@ -79,6 +80,11 @@ view PersonRow(person: Person) {
     store.change(wedding => people_edits.set_role(edit wedding, id, role))
   }
 
+  fn set_head_start(head_start: HeadStart) {
+    id = person.id
+    store.change(wedding => people_edits.set_head_start(edit wedding, id, head_start))
+  }
+
   fn turn_into_group() {
     (id, name) = (person.id, copy person.name)
     store.change(wedding => group_edits.turn_into_group(edit wedding, id)) catch refusal {
@@ -96,10 +102,23 @@ view PersonRow(person: Person) {
 
   <li>
     <input aria-label="Name of {person.name}" value={person.name} on.change={rename(value)}/>
-    <select aria-label="Role of {person.name}" value={person.role} on.change={set_role(value)}>
-      <RoleOptions/>
-    </select>
-    <small>{@portraits}</small>
+    <div class="particulars">
+      <select aria-label="Role of {person.name}" value={person.role} on.change={set_role(value)}>
+        <RoleOptions/>
+      </select>
+      <select
+        aria-label="Head start of {person.name}"
+        class.muted={person.head_start == 0}
+        value={person.head_start}
+        on.change={set_head_start(value)}
+      >
+        <option value="0">"No head start"</option>
+        for minutes in head_start_step..=longest_head_start by head_start_step {
+          <option value="{minutes}">"{minutes} min sooner"</option>
+        }
+      </select>
+      <small>{@portraits}</small>
+    </div>
     <button
       class="ghost small icon"
       aria-label="Turn {person.name} into a group"
