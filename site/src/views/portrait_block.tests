@@ -1,4 +1,5 @@
-import test_tabs { css, open_tab }
+import test_tabs { css, open_tab, role }
+import ./people_list { give_head_start }
 
 with test_tabs
 
@@ -45,6 +46,37 @@ test "the chart has a line for each person, from their call until they're free" 
   expect tab.attribute("{ollie} .wait", "style") == "left: 10.417%; width: 39.583%;"
   expect tab.attribute("{ollie} .wait + .picture", "style") == "left: 29.167%; width: 8.333%;"
   expect tab.count("{ollie} .picture") == 2
+}
+
+test "the chart reaches back to a call that's before its block, and the figures stay" {
+  tab = open_tab("/")
+  figures = tab.texts(css(".figures dd"))
+  give_head_start(tab, "Grandpa Joe", 15)
+  tab.click(role(:tab, "Portraits"))
+  expect tab.texts(css(".figures dd")) == figures and figures[2].starts_with("4:49 pm")
+
+  // The chart now runs from 4:20 to 5:13.
+  (nani, joe) = (family(".stay:nth-of-type(4)"), family(".stay:nth-of-type(8)"))
+  expect tab.texts("{joe} :is(.name, time)") == ["Grandpa Joe", "4:20", "4:49"]
+  expect tab.attribute("{joe} .wait", "style") == "left: 0%; width: 54.717%;"
+  expect tab.texts("{nani} :is(.name, time)") == ["Nani", "4:25", "4:39"]
+  expect tab.attribute("{nani} .wait", "style") == "left: 9.434%; width: 26.415%;"
+  expect tab.attribute("{nani} .wait + .picture", "style") == "left: 18.868%; width: 5.66%;"
+
+  tab.click("Call times")
+  calls = tab.texts(css("tbody tr")).filter(line => line.contains("Family portraits"))
+  expect calls[0] == "4:20 pm Grandpa Joe Family portraits St Mary’s 4:43 pm 4:49 pm"
+  expect calls[1].starts_with("4:25 pm")
+}
+
+test "the chart doesn't call anyone before the ceremony is over, however late that runs" {
+  tab = open_tab("/")
+  give_head_start(tab, "Nani", 30)
+  tab.click(role(:tab, "Portraits"))
+  nani = family(".stay:nth-of-type(4) :is(.name, time)")
+  expect tab.texts(nani) == ["Nani", "4:15", "4:39"]
+  tab.type("Minutes late", "20")
+  expect tab.texts(nani) == ["Nani", "4:35", "4:49"]
 }
 
 test "the photographer can go back to the order that she entered" {

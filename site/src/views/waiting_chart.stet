@@ -2,9 +2,10 @@
 import icons { Icon }
 import ../rules/blocks { Person, Role }
 import ../rules/booking { Booking }
-import ../rules/calls { Call, usual_call }
+import ../rules/calls { Call, call_to }
 import ../rules/clock
 import ../rules/scale { Scale }
+import ../rules/timetable { Timetable }
 import ../rules/wording { portrait_title }
 import ../state/planning
 import ../state/store
@@ -12,15 +13,19 @@ import ../state/store
 data Stay { person: Person, call: Call }
 
 // The couple come first, and then the guests in the order that they can go.
-fn stays_in(booking: Booking, people: [Person]) -> List<Stay> {
-  stays = people.filter_map(person => Stay { person, call: try usual_call(booking, person.id) })
+fn stays_in(booking: Booking, people: [Person], timetable: Timetable) -> List<Stay> {
+  stays = people.filter_map(person => Stay { person, call: try call_to(booking, person, timetable) })
   stays.sorted_by(
     stay => (stay.person.role != :couple, stay.call.released, stay.call.first_picture)
   )
 }
 
 pub view WaitingChart(booking: Booking) {
-  live span = Scale { from: booking.start, until: booking.end }
+  live stays = stays_in(booking, store.wedding.people, planning.timetable)
+
+  // A head start can bring a call before the block begins.
+  live first_call = @stays.map(stay => stay.call.at).min() else booking.start
+  live span = Scale { from: min(@first_call, booking.start), until: booking.end }
 
   <figure class="waiting-chart">
     <figcaption>
@@ -31,7 +36,7 @@ pub view WaitingChart(booking: Booking) {
     <div class="stay heading" aria-hidden="true">
       <span></span><span>"Call"</span><span></span><span>"Free"</span>
     </div>
-    for stay in stays_in(booking, store.wedding.people) key stay.person.id {
+    for stay in @stays key stay.person.id {
       <div class="stay" class.is-early-leaver={stay.person.role.should_leave_early}>
         <span class="name">{stay.person.name} <RoleIcon role={stay.person.role}/></span>
         <time>{clock.digits(stay.call.at)}</time>
