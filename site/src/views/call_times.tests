@@ -1,9 +1,10 @@
 import test_tabs { BrowserTab, css, open_tab, role, wait }
-import ../rules/call_sheet
+import ../rules/call_sheet { with_drawn_head_starts }
 import ../rules/groups { with_two_groups }
 import ./file_menu { start_wedding }
 import ./drawn { drawn_wedding, open_on, timetable_of }
 import ./group_list { add_group, put_in }
+import ./people_list { give_head_start }
 
 with test_tabs
 
@@ -69,8 +70,10 @@ test "a guest who's left in no picture is named below the table" {
 
 test "the table, the printout, the file and a message all have the calls that are proved" {
   set_time_limit(120s)
-  (seed, late) = each((1, 0), (2, 20), (3, 45))
-  wedding = drawn_wedding(seed)
+  (seed, late, has_head_starts) =
+    each((1, 0, false), (2, 20, false), (3, 45, false), (4, 0, true), (5, 20, true))
+  drawn = drawn_wedding(seed)
+  wedding = if has_head_starts { with_drawn_head_starts(drawn, seed) } else { drawn }
   rows = call_rows(timetable_of(wedding, late), wedding)
   cells = rows.map(row => {
     (first_picture, released) = (clock.show(row.first_picture), clock.show(row.released))
@@ -113,7 +116,7 @@ test "a long call sheet is printed in full" {
 }
 
 // On time, Bo is called at 3:20 pm. Five minutes late, Ann's portrait goes and Bo's is at 3:10.
-test "a guest whom a delay brings before their on-time call is named" {
+test "a guest whom a delay brings before their on-time call is named, unless their head start covers it" {
   tab = open_tab("/")
   start_wedding(tab, "Ada and Lin")
   tab.click("Paste a list into Family portraits")
@@ -136,6 +139,12 @@ test "a guest whom a delay brings before their on-time call is named" {
 
   expect tab.texts(css(".needed-sooner"))
     == ["With this delay, their on-time calls wouldn’t bring these guests in time: Bo."]
+
+  for (head_start, count) in [(10, 1), (15, 0)] {
+    give_head_start(tab, "Bo", head_start)
+    tab.click("Call times")
+    expect tab.count(css(".needed-sooner")) == count
+  }
 }
 
 test "a call sheet that's printed during a search says that it leaves calls out" {
@@ -220,4 +229,82 @@ test "a guest who's in a group twice over is in its message once, and an empty g
 
   tab.set_printing(true)
   expect not tab.is_visible("Copy one message for a group:")
+}
+
+test "a head start moves its guest's calls, and no other call, block, figure or threshold" {
+  tab = open_tab("/")
+  planned = css(".block-row small, .figures, .portrait, .thresholds li")
+  day = tab.texts(planned)
+  tab.click("Call times")
+  others = tab.texts(css("tbody tr")).filter(line => not line.contains("Zoe"))
+
+  give_head_start(tab, "Zoe", 15)
+  tab.click(role(:tab, "Portraits"))
+  expect tab.texts(planned) == day
+  tab.click("Call times")
+  expect tab.texts(css("tbody tr")).filter(line => not line.contains("Zoe")) == others
+  expect others.size == 26
+  expect calls_of(tab, "Zoe") == [
+    "12:15 pm Zoe Maya gets ready Priory Hotel 12:35 pm 1:50 pm",
+    "4:40 pm Zoe Family portraits St Mary’s 5:04 pm 5:10 pm",
+  ]
+}
+
+test "a message has the earlier calls in the same words, on time and under a delay" {
+  tab = open_tab("/")
+  give_head_start(tab, "Marcus", 30)
+  tab.click("Call times")
+  _ = calls_of(tab, "Marcus")
+  tab.click(css("tbody tr:nth-child(1 of :has(button)) button"))
+  expect tab.copied() == """
+    Hello Marcus! Here’s when we need you for photos:
+    12:30 pm at Priory Hotel, for Tom gets ready. You’re free by 1:50 pm.
+    4:30 pm at St Mary’s, for Family portraits. You’re free by 5:13 pm.
+    """
+
+  tab.type("Minutes late", "20")
+  tab.click(css("tbody tr:nth-child(1 of :has(button)) button"))
+  expect tab.copied() == """
+    Hello Marcus! Here’s when we need you for photos:
+    12:30 pm at Priory Hotel, for Tom gets ready. You’re free by 1:50 pm.
+    4:40 pm at St Mary’s, for Family portraits. You’re free by 5:23 pm.
+    These times assume that Ceremony runs 20 min late.
+    """
+}
+
+test "a group's message and the spreadsheet have each guest's own head start" {
+  tab = open_tab("/")
+  give_head_start(tab, "Helen", 10)
+  add_group(tab, "Tom’s side", "Helen, George,")
+  tab.click("Call times")
+  tab.click("Copy a message for Tom’s side")
+  expect tab.copied() == """
+    Hello Tom’s side! Here’s when we need you for photos:
+
+    Helen:
+    4:30 pm at St Mary’s, for Family portraits. You’re free by 4:58 pm.
+
+    George:
+    4:40 pm at St Mary’s, for Family portraits. You’re free by 4:58 pm.
+    """
+
+  tab.click("Download for a spreadsheet")
+  expect tab.downloads()[0]
+    .text()
+    .lines()
+    .has("4:30 pm,Helen,Family portraits,St Mary’s,4:46 pm,4:58 pm")
+}
+
+// Each of her calls but the first waits for the block before it, and for any trip from there.
+test "with the longest head start, the bride is still never called to two places at once" {
+  tab = open_tab("/")
+  give_head_start(tab, "Maya", 30)
+  tab.click("Call times")
+  expect calls_of(tab, "Maya").filter(line => line.contains("pm Maya ")) == [
+    "12:00 pm Maya Maya gets ready Priory Hotel 12:35 pm 1:50 pm",
+    "1:50 pm Maya First look Priory Hotel 2:15 pm 2:40 pm",
+    "4:15 pm Maya Family portraits St Mary’s 4:30 pm 5:10 pm",
+    "5:33 pm Maya Golden hour Orchard Barn 5:50 pm 6:24 pm",
+    "8:15 pm Maya First dance Orchard Barn 8:30 pm 9:00 pm",
+  ]
 }
