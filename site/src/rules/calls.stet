@@ -85,7 +85,7 @@ pub spec fn is_call_to(call: Call, booking: Booking, person: Person, timetable: 
 // The guest's call to one of the timetable's bookings. A head start can take it outside the
 // booking, where it has to keep clear of their earlier ones.
 pub fn call_to(booking: Booking, person: Person, timetable: Timetable) -> Call? {
-  claim (result is none) == (usual_call(booking, person.id) is none)
+  claim (result is not none) == booking.shots.any(shot => shot.people.has(person.id))
   claim if timetable.bookings.has(booking) and result is some(call) {
     is_call_to(call, booking, person, timetable)
   }

@@ -1,8 +1,9 @@
 // Rules 1 and 2, from the wedding as it was entered: nobody is needed in two places at once, and
 // every block keeps its times. Who is in a block is spelled out afresh here, so that a slip in the
 // planner's idea of that can't hide in its claim too.
-import ./blocks { Block, PersonId, are_distinct, have_someone_in_common }
+import ./blocks { Block, Person, PersonId, are_distinct, have_someone_in_common }
 import ./booking { Booking, has_portrait }
+import ./calls { Call, is_call_to }
 import ./groups { Groups }
 import ./layout { Day, Delay, is_version_of }
 import ./planner { plan }
@@ -123,6 +124,58 @@ spec fn are_apart_if_shared(
 pub proof fn nobody_is_in_two_places(wedding: Wedding, sunset: Int, delay: Delay?) {
   claim if wedding.day(sunset) returns day and plan(Day { ..day, delay }) returns timetable {
     has_no_clash(timetable, wedding)
+  }
+
+  if wedding.day(sunset) returns day and plan(Day { ..day, delay }) returns timetable {
+    prove every booking in timetable.bookings {
+      every entered in wedding.blocks {
+        if entered.id == booking.block.id {
+          is_as_entered(booking, entered, wedding.groups)
+            and holds_all_wanted(booking, entered, wedding.groups)
+        }
+      }
+    } by {
+      trace_back(booking, day.blocks, wedding)
+    }
+  }
+}
+
+// From the call until they're free, the guest is in no other block, and nor are they on the way to
+// or from one.
+spec fn is_clear(
+  call: Call,
+  guest: PersonId,
+  turn: Int,
+  timetable: Timetable,
+  wedding: Wedding,
+) -> Bool {
+  place = timetable.bookings.get(turn)?.block.place else return false
+  every position, other in timetable.bookings {
+    every entered in wedding.blocks {
+      if position != turn
+          and other.block.id == entered.id
+          and is_wanted(guest, entered, other, wedding.groups) {
+        other.end + wedding.travel.minutes(entered.place, place) <= call.at
+          or call.released + wedding.travel.minutes(place, entered.place) <= other.start
+      }
+    }
+  }
+}
+
+// A head start can take a call outside its block, so it isn't enough that the blocks are apart.
+pub proof fn nobody_is_called_to_two_places(
+  wedding: Wedding,
+  sunset: Int,
+  delay: Delay?,
+  guest: Person,
+  call: Call,
+) {
+  claim if wedding.day(sunset) returns day and plan(Day { ..day, delay }) returns timetable {
+    every turn, booking in timetable.bookings {
+      if is_call_to(call, booking, guest, timetable) {
+        is_clear(call, guest.id, turn, timetable, wedding)
+      }
+    }
   }
 
   if wedding.day(sunset) returns day and plan(Day { ..day, delay }) returns timetable {

@@ -14,6 +14,15 @@ pub spec fn has_early_leavers_first(order: [Portrait], people: [Person]) -> Bool
   }
 }
 
+// The guests as the search is shown them, so that no head start can sway an order.
+pub fn without_head_starts(people: [Person]) -> List<Person> {
+  claim every portrait: Portrait {
+    has_early_leaver(portrait, result) == has_early_leaver(portrait, people)
+  }
+
+  people.map(person => Person { ..person, head_start: 0 })
+}
+
 // When time runs short, the order decides which required portraits are lost. So those are ordered
 // by themselves, and the optional ones are fitted in between. The searches only rank the portraits,
 // so these claims hold whatever they come up with.

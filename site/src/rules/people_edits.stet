@@ -2,7 +2,7 @@
 // and none can have a group's.
 import unicode
 import ./blocks { HeadStart, Person, PersonId, Role }
-import ./wedding { Wedding }
+import ./wedding { Wedding, differ_only_in_head_starts }
 
 pub type NameRefusal = blank | taken | names_a_group
 
@@ -30,6 +30,12 @@ pub fn set_role(edit wedding: Wedding, id: PersonId, role: Role) {
 }
 
 pub fn set_head_start(edit wedding: Wedding, id: PersonId, head_start: HeadStart) {
+  claim wedding.person(id)?.head_start == (old wedding).person(id).map(_ => head_start)
+  claim differ_only_in_head_starts(old wedding, wedding)
+  claim every position, person in old wedding.people {
+    person.id == id or wedding.people[position] == person
+  }
+
   if wedding.person(id) is some(person) { wedding.put_person(Person { ..person, head_start }) }
 }
 

@@ -225,7 +225,7 @@ pub fn Wedding.day(self, sunset: Int) -> Day {
   claim result.hours(:second) == Hours { from: @second.from, until: @second.until }
 
   Day {
-    blocks: all_in_running_order(@typed_blocks(), @people),
+    blocks: all_in_running_order(@typed_blocks(), ordering.without_head_starts(@people)),
     travel: @travel,
     lead: Hours { from: @lead.from, until: @lead.until },
     second: Hours { from: @second.from, until: @second.until },
@@ -277,6 +277,22 @@ pub proof fn is_planned_as_if_typed(wedding: Wedding, typed: Wedding, sunset: In
     prove every position, block in blocks { again[position] == block } by {
       typed_names_stay(block, wedding.blocks[position], wedding.groups, typed.groups)
     }
+  }
+}
+
+pub spec fn differ_only_in_head_starts(wedding: Wedding, other: Wedding) -> Bool {
+  identical(other, Wedding { ..wedding, people: other.people })
+    and other.people.size == wedding.people.size
+    and every position, person in wedding.people {
+      person == Person { ..other.people[position], head_start: person.head_start }
+    }
+}
+
+// Head starts have no say in the day, and so none in any order, time or loss, under any delay.
+pub proof fn day_ignores_head_starts(wedding: Wedding, other: Wedding, sunset: Int) {
+  require differ_only_in_head_starts(wedding, other)
+  claim if wedding.day(sunset) returns day and other.day(sunset) returns other_day {
+    day == other_day
   }
 }
 

@@ -14,7 +14,8 @@ data Stay { person: Person, call: Call }
 
 // The couple come first, and then the guests in the order that they can go.
 fn stays_in(booking: Booking, people: [Person], timetable: Timetable) -> List<Stay> {
-  stays = people.filter_map(person => Stay { person, call: try call_to(booking, person, timetable) })
+  stays =
+    people.filter_map(person => Stay { person, call: try call_to(booking, person, timetable) })
   stays.sorted_by(
     stay => (stay.person.role != :couple, stay.call.released, stay.call.first_picture)
   )
