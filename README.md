@@ -62,7 +62,7 @@ These are proved in site/src/rules, for every wedding as it was entered and for 
 2. **Fixed events never move.** No other block starts sooner than it was put, or goes outside the hours that its photographers are booked for.
 3. **Optional portraits go first.** Take the same wedding, with the same guests and the same delay, and remove every optional portrait. Each required portrait that's taken there is taken here too. If its block needs daylight and it has daylight there, it has it here, and no block is shorter here. That holds in the suggested order and in your own. The planner keeps to it by checking each optional portrait before letting it in. A block that leaves out a required portrait takes no optional one.
 4. **No required portrait is dropped silently.** Each one that was entered is either in the timetable, or has a line with its title under "Required, but left out", and another in its photographer's own list of losses. No portrait that's taken is reported as left out. Each portrait that needs daylight and ends after sunset is reported too, and so is any event or coverage that's squeezed out.
-5. **A guest's call comes before their first picture,** by at least five minutes, and less than ten. A guest has a row in the call sheet for each block that they're pictured in, with its title and place, and no row is anything else. The call falls within that block, so rule 1 covers it. A guest's message has a line for each of their rows, and nobody else's.
+5. **A guest's call comes before their first picture,** by at least five minutes, and less than ten if they have no head start. A guest has a row in the call sheet for each block that they're pictured in, with its title and place, and no row is anything else. From the call until they're free, they aren't in another block or on the way to or from one, as rule 1 counts those. A guest's message has a line for each of their rows, and nobody else's.
 6. **The suggested order has each portrait once.** Within a block, every portrait with a child or an elderly guest is taken before every portrait without one. The required portraits are in the order that they'd have with no optional ones.
 7. **What there's time for is taken.** A block waits only for its photographers' hours, or for someone whom it needs to come from an earlier block. It has until those hours or the day end, or until someone has to leave for an event. An event or coverage gets all of its length that fits. Portraits are back to back, and a required one is left out only if it would overrun, coming first or straight after one that's listed before it. An optional one is left out only if it was tried beside others that are taken, and they didn't all fit, or they cost another block or picture its place, time or daylight, or moved a block that has lost something even with no optional portraits, but has at least a minute there. That doesn't say that no other order or choice would fit more in.
 8. **A delay never reorders the portraits.** Two that share a guest or a photographer come in the same order under any two delays that take them both, and "Your order" is followed. The guests who are named as needed sooner are just those with a picture that no on-time call to its block comes before.
@@ -73,6 +73,8 @@ These are proved in site/src/rules, for every wedding as it was entered and for 
 13. **Renaming or removing a group never changes who's in any picture.** Removing a guest takes them out of every group and picture, and changes nobody else's place in one.
 14. **Each group with no guests that a picture takes in is listed** under “Empty groups”.
 15. **A group's message has a paragraph for each of its guests, once, and no other.** That has a line for each of their rows and nobody else's, or says that they aren't needed.
+16. **A head start brings a call forward by just that much, or to the first minute that its guest can arrive** from each earlier block that they're in. So a call is never later than it would be with none, or earlier by more than the head start, and its first picture and “Free by” are the same.
+17. **A head start changes nothing else in the plan.** Weddings that differ only in head starts give the planner the very same day, so they have the same order, times and losses under any delay. Setting one changes no other guest, and a call goes by its own guest's head start alone.
 
 Each photographer's itinerary is also proved to have just their own blocks, and to have them leave in time for the next one, and never before a block is over.
 
@@ -83,6 +85,7 @@ The proofs stop at the lists and lines that the views loop over, and say nothing
 - Splitting a pasted line at “with”, “except” and “without”, reading a group's name whole, and showing the unknown names.
 - That a typed name finds its group, in any capitals and with either apostrophe. Rule 12 compares names in that same way. Also that a group is saved with the members that were typed, that a good name or member isn't refused, and that each refusal gives the right reason.
 - That the calls are the same as if the guests were typed by name, and that the order they're typed in makes no difference. Drawn weddings are compared with a slow model, in the rules and on the page.
+- That “Who’s needed when” has the earlier calls and fits them, and that head starts leave the figures above the portraits alone. That a head start is saved, undone and kept under a new name, and that a file with a wrong one is refused. The calls of drawn weddings with head starts are also compared with a slow model.
 - That no other group is listed as empty, that the warning doesn't color the slider, and that a message mentions the delay.
 - How a time is written, which is tried for every minute of the day, and the title of a portrait that goes by what was named.
 - That it's the last optional portraits of the day that go first, and that removing a block that has no time at all would change no other block.
@@ -115,6 +118,6 @@ The proofs stop at the lists and lines that the views loop over, and say nothing
 
 ## The code
 
-site/src/rules has the types and plain functions, site/src/state has what the page remembers, and site/src/views draws it. To follow the planning, read groups.stet, ordering.stet, booking.stet, timetable.stet, layout.stet and planner.stet, in that order. For a whole wedding, clashes.stet states rules 1 and 2, promises.stet rules 3, 4 and 7, and turns.stet rules 6 and 8. Rule 5 is in calls.stet and call_sheet.stet, rule 9 in wedding.stet, block_edits.stet and portrait_edits.stet, and rule 10 in pasted_list.stet. Rules 11 to 13 are in groups.stet, wedding.stet and group_edits.stet, rule 14 in report.stet, and rule 15 in call_sheet.stet.
+site/src/rules has the types and plain functions, site/src/state has what the page remembers, and site/src/views draws it. To follow the planning, read groups.stet, ordering.stet, booking.stet, timetable.stet, layout.stet and planner.stet, in that order. For a whole wedding, clashes.stet states rules 1 and 2, promises.stet rules 3, 4 and 7, and turns.stet rules 6 and 8. Rule 5 is in calls.stet, call_sheet.stet and clashes.stet, rule 9 in wedding.stet, block_edits.stet and portrait_edits.stet, and rule 10 in pasted_list.stet. Rules 11 to 13 are in groups.stet, wedding.stet and group_edits.stet, rule 14 in report.stet, rule 15 in call_sheet.stet, rule 16 in calls.stet, and rule 17 in wedding.stet and people_edits.stet.
 
 The page uses Stet's look, icons, data table, sortable list and its dragging, undo history, file button, dialogs, toasts, tabs, menus, tooltips, shortcuts and MultiSelect. It leaves out extra/panes, since the timeline always wants all the width there is, and extra/zoomable, which zooms a picture both ways and would take over the drags. It also leaves out extra/tree_view, since a member can be in several groups, so they don't form a tree. The lists of people, groups and places are forms, and the run sheet and the waiting chart only make sense in one order, so those aren't data tables.
