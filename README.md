@@ -56,31 +56,42 @@ The limits of pasting:
 
 ## The rules, and what's proved
 
-These are proved in site/src/rules, for every wedding as it was entered and for every delay. A picture's guests are those that it names, or that are in its groups at any depth, but for those that it leaves out in the same way.
+These are proved in site/src/rules, for every wedding as it was entered and for every delay. Three terms come up in them:
 
-1. **Nobody is needed in two places at once.** If a guest or a photographer is in two blocks, one ends in time to travel to the other. Everyone is in an event, and a guest is in any other block if they're in its coverage, in a required portrait or in an optional one that's taken. A trip takes the time that was entered for it, in either direction, or ten minutes if none was. A block's portraits come one at a time, each with just its own guests, and each of them once.
-2. **Fixed events never move.** No other block starts sooner than it was put, or goes outside the hours that its photographers are booked for.
-3. **Optional portraits go first.** Take the same wedding, with the same guests and the same delay, and remove every optional portrait. Each required portrait that's taken there is taken here too. If its block needs daylight and it has daylight there, it has it here, and no block is shorter here. That holds in the suggested order and in your own. The planner keeps to it by checking each optional portrait before letting it in. A block that leaves out a required portrait takes no optional one.
-4. **No required portrait is dropped silently.** Each one that was entered is either in the timetable, or has a line with its title under "Required, but left out", and another in its photographer's own list of losses. No portrait that's taken is reported as left out. Each portrait that needs daylight and ends after sunset is reported too, and so is any event or coverage that's squeezed out.
-5. **A guest's call comes before their first picture,** by at least five minutes, and less than ten if they have no head start. A guest has a row in the call sheet for each block that they're pictured in, with its title and place, and no row is anything else. From the call until they're free, they aren't in another block or on the way to or from one, as rule 1 counts those. A guest's message has a line for each of their rows, and nobody else's.
-6. **The suggested order has each portrait once.** Within a block, every portrait with a child or an elderly guest is taken before every portrait without one. The required portraits are in the order that they'd have with no optional ones.
-7. **What there's time for is taken.** A block waits only for its photographers' hours, or for someone whom it needs to come from an earlier block. It has until those hours or the day end, or until someone has to leave for an event. An event or coverage gets all of its length that fits. Portraits are back to back, and a required one is left out only if it would overrun, coming first or straight after one that's listed before it. An optional one is left out only if it was tried beside others that are taken, and they didn't all fit, or they cost another block or picture its place, time or daylight, or moved a block that has lost something even with no optional portraits, but has at least a minute there. That doesn't say that no other order or choice would fit more in.
-8. **A delay never reorders the portraits.** Two that share a guest or a photographer come in the same order under any two delays that take them both, and "Your order" is followed. The guests who are named as needed sooner are just those with a picture that no on-time call to its block comes before.
-9. **No two portraits have the same id, and nor do two blocks.** That's a claim on the wedding's type, so an edit that's added later has to prove it too. A wedding that's read from a file or from the browser is checked for it, and refused if it fails. Saving a block never loses a portrait, and saving a block or a portrait replaces only one that's still just as its dialog showed it.
-10. **No pasted line vanishes.** Each line with a letter or a digit is read as one portrait, or listed as skipped if no name is found in it, and never both. Both lists keep the order of the lines.
-11. **The day is planned as if each picture's guests had been typed by name.** The same wedding with no groups, and those guests typed in the order that they're named, gives the planner the very same day. So it has the same order, times and losses under any delay.
-12. **No group is inside itself, and no name means both a group and something else.** Those are claims on the wedding's types, like rule 9, and a file is checked for them. A change to a group that's refused changes nothing.
-13. **Renaming or removing a group never changes who's in any picture.** Removing a guest takes them out of every group and picture, and changes nobody else's place in one.
-14. **Each group with no guests that a picture takes in is listed** under “Empty groups”.
-15. **A group's message has a paragraph for each of its guests, once, and no other.** That has a line for each of their rows and nobody else's, or says that they aren't needed.
-16. **A head start brings a call forward by just that much, or to the first minute that its guest can arrive** from each earlier block that they're in. So a call is never later than it would be with none, or earlier by more than the head start, and its first picture and “Free by” are the same.
-17. **A head start changes nothing else in the plan.** Weddings that differ only in head starts give the planner the very same day, so they have the same order, times and losses under any delay. Setting one changes no other guest, and a call goes by its own guest's head start alone.
+- A picture's **guests** are those that it names, directly or through groups at any depth, less those that it leaves out.
+- A guest is **in a block** if it's an event, or they're named in its coverage, in one of its required portraits, or in an optional one that's taken. They count as there from its start to its end.
+- A **trip** takes the time that was entered for it, in either direction, or ten minutes if none was.
 
-Each photographer's itinerary is also proved to have just their own blocks, and to have them leave in time for the next one, and never before a block is over.
+The rules:
 
-The proofs stop at the lists and lines that the views loop over, and say nothing of a run that panics or never ends. These are **only tested**:
+1. **Nobody is needed in two places at once.** If a guest or a photographer is in two blocks, one ends in time for the trip to the other. A block's portraits come one at a time, each with just its own guests.
+2. **Fixed events never move,** though one can be cut short or squeezed out by another. No other block starts sooner than it was put, or goes outside its photographers' hours.
+3. **Optional portraits go first.** Compared with the same wedding and delay without them, they never cost a required portrait its place or the daylight that it needs, and never shorten a block. They can still make a block start later. A block that leaves out a required portrait takes no optional one. All this holds in the suggested order and in your own.
+4. **No required portrait is dropped silently.** Each is either in the timetable, or listed by its title under "Required, but left out" and among its photographer's own losses. No portrait that's taken is reported as left out. Each portrait that needs daylight and ends after sunset is reported too, and so is any event or coverage that's squeezed out.
+5. **A guest's call comes before their first picture,** by at least five minutes, and less than ten if they have no head start. That's the call for the delay that's showing: one that was sent for the on-time day can be too late (see rule 8). The call sheet has a row for each block that a guest is pictured in, with its title and place, and no other rows. From the call until they're free, they aren't in another block, or on a trip to or from one. A guest's message has a line for each of their rows, and nobody else's.
+6. **The suggested order takes children and elderly guests first.** It has each of a block's portraits once, and those with a child or an elderly guest come before all the others. The required portraits are in the order that they'd have with no optional ones.
+7. **What there's time for is taken,** though another order or choice might fit more in.
+   - A block waits only for its photographers' hours, or for someone in it to come from an earlier block. It has until those hours or the day end, or until someone has to leave for an event.
+   - An event or coverage gets all of its length that fits, and portraits are back to back.
+   - A required portrait is left out only if it would overrun at its turn: as the first, or straight after one that's listed before it.
+   - An optional portrait is left out only after it was tried beside others that are taken. Either they didn't all fit, or they cost a block or a picture its place, time or daylight, or they moved a block that's already losing something required and still has a minute or more.
+8. **A delay never reorders the portraits.** Two that share a guest or a photographer come in the same order under any two delays that take them both, and "Your order" is followed. A guest is named as needed sooner just when the delay gives them a picture that starts at or before their on-time call to its block, or they had no such call.
+9. **No two portraits have the same id, and nor do two blocks.** A wedding from a file or from the browser is refused if they do. Saving a block never loses a portrait, and saving a block or a portrait replaces only one that's still just as its dialog showed it. Removing a block has no such rule.
+10. **No pasted line vanishes as it's read.** Each line with a letter or a digit is read as one portrait, or listed as skipped if no name is found in it, and never both. Both lists keep the order of the lines. Adding those portraits to the wedding is only tested.
+11. **The day is planned as if each picture's guests had been typed by name,** in the order that the page spells them out. It has the same order, times and losses under any delay.
+12. **No group is inside itself, and no name means both a group and something else.** A file is checked for both. A change to a group that's refused changes nothing.
+13. **Renaming or removing a group never changes who's in any picture.** Removing a guest takes them out of every group and picture, and leaves the other guests in theirs.
+14. **Each group with no guests that a picture takes in is listed** under “Empty groups”. A portrait that has nobody in it for another reason gives no warning.
+15. **A group's message has a paragraph for each of its guests, once, and no other.** The paragraph has a line for each of that guest's rows and nobody else's, or says that they aren't needed.
+16. **A head start brings a call forward by just that much, or to the first minute that its guest can arrive** from the earlier blocks that they're in, which may be no sooner at all. It never makes a call later, and “First picture” and “Free by” stay the same.
+17. **A head start changes nothing else in the plan.** The order, times and losses are the same under any delay. Setting one changes no other guest, and no other guest's call.
+
+Each photographer's run sheet is also proved to have just their own blocks, and to have them leave in time for the next one, and never before a block is over.
+
+The proofs stop at the lists and lines that are handed to the page to draw, and say nothing of a run that panics or never ends. These are **only tested**:
 
 - That the page hands these rules the wedding, the sunset and the delay that it shows, and draws and prints every line that they give back. For several drawn weddings, the tests read back the losses, the run sheets and the calls, on the screen and on paper, and the calls in the spreadsheet and in a message.
+- What each line says. The proofs cover the title of a required portrait that's left out, and the time and place in a message. They don't cover a message's block and “free by” time, or which picture any other warning names.
 - Telling which pasted lines have a letter or a digit, finding their titles and names, and what “(optional)” does to them. For drawn lists, the tests read back the skipped lines in the dialog, and count the portraits that are added.
 - Splitting a pasted line at “with”, “except” and “without”, reading a group's name whole, and showing the unknown names.
 - That a typed name finds its group, in any capitals and with either apostrophe. Rule 12 compares names in that same way. Also that a group is saved with the members that were typed, that a good name or member isn't refused, and that each refusal gives the right reason.
@@ -93,8 +104,8 @@ The proofs stop at the lists and lines that the views loop over, and say nothing
 - The other warnings are right: events and coverage that run past sunset or are cut short, events outside the hours booked, and the slider's thresholds. No portrait is wrongly said to lose its daylight.
 - Sunset is within two minutes of what NOAA's fuller formulas give, on the five dates and places in its test.
 - An edit does what was asked, and leaves no block or group that names a missing guest, group or place. A file that has one is refused.
-- That the page asks before it replaces a wedding, and that **Date and hours** and the Remove buttons leave another tab's changes alone.
-- All else that the page draws, saves and copies, and its dragging and forms.
+- That the page asks before it replaces a wedding, and that **Date and hours** and the Remove buttons leave another tab's changes alone. **Remove block** doesn't yet, if that tab changed only the block's portraits (bug 3 in REVIEWS.md).
+- All else that the page draws, saves and copies, and its dragging and forms. Dragging a block that's held up or cut short can go wrong (bugs 1 and 2 in REVIEWS.md).
 
 ## What was decided where the brief is silent
 
