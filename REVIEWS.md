@@ -40,3 +40,49 @@ README allows each of these, but they could hurt.
 - Names left half entered in a picker, wrong travel times, and a name with a formula and quotes in the spreadsheet.
 - Call times and run sheets printed to PDF, with long names and with 328 calls, and People at a phone's width.
 - 500 more guests in 150 more portraits, where loading and the slowest edit each took under three seconds.
+
+## 2027-01-09, a second review, at 8e5555e
+
+Four more bugs, all in how names and dialogs reach the proved rules. Each was seen on the built page in Chromium, and starts from the sample. They're numbered on from those above, which weren't tried again.
+
+### Bugs, worst first
+
+4. **Enter in a picker adds someone who wasn't typed, and can take the bride out of a required portrait.**
+   - Input: change the portrait “Wedding party”. Under **Leave out**, type “Zoe,” with the comma, and press Enter twice.
+   - Right: only Zoe is left out, as happens without the comma. A comma is how the pickers say to end a name, and nobody typed Maya or moved to her in the list.
+   - Seen: after the comma, the list stays open with its first name lit. One Enter leaves out Maya, and the next saves. The portrait is of Tom, Priya, Jack and Marcus, under “Everything fits”. The other pickers do the same: “Ann, Bo,” in a new group saves Ann, Bo and Maya. The open list also covers most of **Save**, so in a new portrait, “Nani,” and a click on the middle of that button added Marcus.
+   - A name that's typed in full can become another too. Make a group “Maya’s side”, add a portrait, and type “Maya” and Enter. She's in it already, so nothing should change, but the whole group is added. With a guest called Tommy, “Tom” adds Tommy.
+
+5. **An unseen difference in spacing makes one guest into two, and his message calls him after his first picture.**
+   - Input: paste “Couple, Grandpa Joe, Marcus” into Family portraits, with a no-break space (U+00A0) in “Grandpa Joe”, as text from an email can have. Two ordinary spaces split him too, whether pasted or typed under **People**.
+   - Right: it's the Grandpa Joe who's already there, with one call for the block. README says that no two people can have the same name, and SPEC.md that a call comes before the guest's first picture.
+   - Seen: the dialog says “New guests: Grandpa Joe”, with nothing to show what's different. **Call times** then has two rows that both read “Grandpa Joe”, at 4:35 and 4:55. The second one's message has only “4:55 pm at St Mary’s”, though his first picture is at 4:43. That one isn't marked as elderly, so his picture isn't taken early. A zero-width space before “Nani” makes a second Nani in the same way.
+
+6. **“Couple” in a picker is a new guest, so the couple can be wanted in two places at once.**
+   - Input: open Drinks reception, type “Couple” under **Who has to be there**, and save.
+   - Right: it means Maya and Tom, as in a pasted list, or it's refused. The page itself says that “‘Couple’ and ‘The couple’ always mean the couple”. With “Maya, Tom” typed there, Drinks reception waits until 5:17, and four portraits lose their daylight.
+   - Seen: “Everything fits”. “Couple” is called to Orchard Barn at 4:45, while Maya is at St Mary’s until 5:10, and she gets no call for the drinks. The only sign beforehand is the small “new” that any new guest has.
+   - A pasted “Couple” is a guest too if the wedding is called “Ada + Lin”, which marks nobody as the couple. That guest can't be turned into a group under that name, because it “always” means the couple.
+
+7. **A dialog that's left open saves into another couple's wedding.** This is near bug 3, but it's **Save** and **Add**, and it doesn't need the block to have changed.
+   - Input: in tab A, start a new wedding, “Bea & Cal”, open its Ceremony, and set it to 1:00 pm. In tab B, start “Di & Eve”. In tab A, press **Save**.
+   - Right: the dialog says that its block has gone, as README says it does when another tab removes one, and Di and Eve's ceremony stays at 2:00.
+   - Seen: there's no notice, and Di and Eve's ceremony moves to 1:00. Likewise, a list that was pasted for “Ada & Lin” was added to “Bea & Cal”, as “Bea, Cal, Mum” and “Bea, Cal, Dad”.
+
+### For the owner to decide
+
+- **Should a typed sunset outlast a change of date?** Type 6:30 pm as the sunset at the venue, and later move the wedding to 11 December. The dialog's small print gives 4:01 pm for the town, but the day is still tested against 6:30, and “Everything fits” with every portrait after the real sunset.
+- **Should a swipe to scroll move a block on a phone?** At 390 pixels wide, swipe 250 pixels up from the Family portraits bar, drifting 20 to the right. The page doesn't scroll, and the block is saved 35 minutes later.
+- **Should a message say that a guest “isn’t needed” when their required portrait was left out?** Put Dev in a group, and start Family portraits at 3:25 pm. The page reports the loss, but the group's message says “Dev isn’t needed for photos.”
+- **Should the suggested order weigh how long a portrait takes?** In a new wedding, paste “Couple, Ann, Bo”, “Couple, Bo, Cy” and “Couple, Cy, Ann”, and give the second 20 minutes. The suggested order has 21 minutes of waiting. Putting the long one last has 3, with the same comings and goings and the same length.
+- **Should “with” end a “without”?** Pasting “Maya without Tom, with Anjali and Raj” adds a required portrait of Maya alone, and the dialog shows no notice.
+
+### What else was tried, and held
+
+- 6,240 random clicks, entries, drags and Undos, some in the middle of a drag. Nothing panicked, and the timeline and its warnings were the same after each of 104 reloads.
+- Undo while a portrait is lifted by the keyboard, arrow keys that take a block past another, a double click on a guest's Remove, a refused new name, and a date typed a digit at a time.
+- Correcting a picker's chips, even a group's with a comma in its name, and pasting several names into a picker.
+- Sorting, searching and filtering **Call times**, changing the delay while it's showing, and printing run sheets in dark mode.
+- Opening the same file twice, with a byte-order mark, and undoing and redoing that. A tab that's frozen or left by a link catches up with another tab's change. A saved wedding that can't be read is kept aside in the browser when the sample is edited.
+- 120 random lists of the sample's portraits. The listed order never beat the suggested one on a figure without losing on another.
+- Two photographers side by side with 100 portraits, most of them optional and half of them of 100 guests. Loading, starring a portrait and moving the slider each took under a second and a half.
