@@ -1,0 +1,84 @@
+import test_tabs { BrowserTab, css, open_tab, role }
+import ../rules/groups { with_two_groups }
+import ../rules/people_edits
+import ./drawn { open_on }
+import ./group_list { groups_listed }
+import ./paste_dialog { people_in }
+import ./portrait_block { family }
+import ./portrait_dialog { chips }
+
+with test_tabs
+
+fn enter(tab: BrowserTab, field: Str, text: Str) {
+  tab.type(field, text)
+  tab.press("enter")
+}
+
+test "Enter after a comma leaves out nobody else, and saves" {
+  tab = open_tab("/")
+  tab.click("Change Wedding party")
+  enter(tab, "Leave out", "Zoe,")
+  expect people_in(tab, "Wedding party") == "Maya, Tom, Priya, Jack, Marcus"
+  expect tab.texts(family("hgroup p")) == ["4:25–5:14 pm · St Mary’s · Ines"]
+}
+
+test "Enter after a comma adds nobody else to a group" {
+  tab = open_tab("/")
+  tab.click("People")
+  tab.click("Add a group")
+  tab.type("Name", "Cousins")
+  enter(tab, "Members", "Ann, Bo,")
+  expect groups_listed(tab) == ["Cousins Ann, Bo 2 guests"]
+}
+
+test "after a comma, the list doesn't cover Save" {
+  tab = open_tab("/")
+  tab.click("Add a portrait to Family portraits")
+  tab.click("Who’s in it")
+  if each(true, false) {
+    tab.type("Who’s in it", "Nani,")
+  } else {
+    tab.paste("Who’s in it", "Nani,")
+  }
+
+  save = tab.bounding_box("Save")
+  tab.point_at("Save", save.width / 2.0, save.height / 2.0)
+  tab.pointer_down()
+  tab.pointer_up()
+  expect tab.texts(family(".portrait b")).has("Maya, Tom, Nani")
+}
+
+// Maya's name begins a group's here, and Tom's begins a guest's.
+fn open_with_tommy() -> BrowserTab {
+  var wedding = with_two_groups()
+  people_edits.add(edit wedding, "Tommy", :child)
+  open_on(wedding, 0)
+}
+
+test "a whole name means someone who's already chosen, and part of one picks the first match" {
+  tab = open_with_tommy()
+  tab.click("Add a portrait to Family portraits")
+  for typed in ["Maya", "Tom"] { enter(tab, "Who’s in it", typed) }
+  expect chips(tab) == ["Maya", "Tom"]
+  for typed in ["maya's s", "j"] { enter(tab, "Who’s in it", typed) }
+  expect chips(tab) == ["Maya", "Tom", "Maya’s side", "Jack"]
+
+  tab.type("Who’s in it", "Tom")
+  tab.click(role(:option, "Tommy"))
+  expect chips(tab).last() == "Tommy"
+}
+
+test "with nothing typed, a guest is picked by the mouse or by the arrows" {
+  (is_clicked, has_arrows) = each((true, false), (true, true), (false, true))
+  tab = open_tab("/")
+  tab.click("Add a portrait to Family portraits")
+  if is_clicked { tab.click("Who’s in it") }
+  if has_arrows {
+    for _ in 0..7 { tab.press("down") }
+    tab.press("enter")
+  } else {
+    tab.click(role(:option, "Helen"))
+  }
+
+  expect chips(tab) == ["Maya", "Tom", "Helen"]
+}
