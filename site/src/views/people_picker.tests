@@ -82,3 +82,74 @@ test "with nothing typed, a guest is picked by the mouse or by the arrows" {
 
   expect chips(tab) == ["Maya", "Tom", "Helen"]
 }
+
+table Picker | panel: Str  | opener: Str                    | field: Str            | id: Str {
+  portrait   | "Portraits" | "Change With Nani"             | "Who’s in it"         | "people-picker"
+  left_out   | "Portraits" | "Change With Nani"             | "Leave out"           | "left-out-picker"
+  coverage   | "Portraits" | "Change First look"            | "Who has to be there" | "people-picker"
+  members    | "People"    | "Change the group Mum and Dad" | "Members"             | "people-picker"
+}
+
+table Whole | typed: Str | means: List<Text> {
+  maya      | "Maya"     | ["Maya"]
+  tom       | "tom"      | ["Tom"]
+  tommy     | "Tommy"    | ["Tommy"]
+  raj       | " RAJ"     | ["Raj"]
+}
+
+// Each of these leaves the field with nothing typed in it.
+type Step =
+  | with_enter(Whole)
+  | with_comma(Whole)
+  | with_comma_and_space(Whole)
+  | pasted(Whole)
+  | rubbed_out
+  | clicked
+
+type Steps = List<Step> where it.size <= 6
+
+// Takes the step, and returns who was meant by it.
+fn Step.take_in(self, tab: BrowserTab, field: Str) -> List<Text> {
+  match self {
+    :with_enter(name) => enter(tab, field, name.typed)
+    :with_comma(name) => tab.type(field, "{name.typed},")
+    :with_comma_and_space(name) => tab.type(field, "{name.typed}, ")
+    :pasted(name) => tab.paste(field, "{name.typed},")
+    :rubbed_out => {
+      tab.type(field, "a")
+      tab.press("backspace")
+    }
+    :clicked => tab.click(field)
+  }
+
+  match self {
+    :with_enter(name) | :with_comma(name) | :with_comma_and_space(name) | :pasted(name) =>
+      name.means
+    :rubbed_out | :clicked => []
+  }
+}
+
+test "every picker saves just those who were named, however often Enter is pressed" (
+  picker: Picker,
+  steps: Steps,
+) {
+  set_time_limit(120s)
+  tab = open_with_tommy()
+  tab.click(role(:tab, picker.panel))
+  tab.click(picker.opener)
+  tab.focus(picker.field)
+  var meant = chips(tab, picker: picker.id)
+  for step in steps {
+    for name in step.take_in(tab, picker.field) { meant.push_unique(name) }
+    expect chips(tab, picker: picker.id) == meant
+    expect step == :clicked or tab.texts(css("dialog [role=option]")) == []
+  }
+
+  for _ in 0..2 {
+    if tab.count(css("dialog")) > 0 { tab.press("enter") }
+  }
+
+  expect tab.count(css("dialog")) == 0
+  tab.click(picker.opener)
+  expect chips(tab, picker: picker.id) == meant
+}
