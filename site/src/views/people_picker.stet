@@ -22,6 +22,27 @@ fn names_matching(typed: Str) -> List<Text> {
   found.sorted_by(name => (group_key(name) != key, not group_key(name).starts_with(key)))
 }
 
+// How the list was asked for. With nothing typed, it has no rows until it has been.
+type Opener = pointer | arrows
+
+// MultiSelect always lights the list's first row, and Enter picks that. So the first row has to be
+// what was meant, even if that's nobody, or someone who's already chosen.
+fn options_for(typed: Str, chosen: [Text], opener: Opener?) -> List<Option> {
+  key = group_key(typed)
+  listed = names_matching(typed.trim()).map(name => Option { value: name, label: name })
+  if key.is_empty() {
+    return match opener {
+      none => []
+      some(:pointer) => [Option { value: "", label: "Choose a name…" }] + listed
+      some(:arrows) => listed
+    }
+  }
+
+  // It hides a row that has a chip's value, so this one's has a space after it.
+  name = chosen.first_where(name => group_key(name) == key) else return listed
+  [Option { value: "{name} ", label: name }] + listed
+}
+
 pub view PeoplePicker(
   label: Str,
   edit names: List<Text>,
@@ -30,12 +51,19 @@ pub view PeoplePicker(
   adds_guests: Bool = true,
 ) {
   var typed = ""
+  var opener: Opener? = none
 
-  live matches = names_matching(@typed.trim())
+  fn search(text: Str) { (@typed, @opener) = (text, none) }
+
+  fn notice_arrows(key: KeyEvent) {
+    if @opener is none and key.key is "ArrowDown" | "ArrowUp" { @opener = :arrows }
+  }
 
   fn choose(options: [Option]) {
-    @names = []
-    for option in options { @names.push_unique(option_for(option.value).value) }
+    (@names, @opener) = ([], none)
+    for option in options {
+      if not option.value.is_empty() { @names.push_unique(option_for(option.value.trim()).value) }
+    }
   }
 
   <div class="field">
@@ -45,8 +73,10 @@ pub view PeoplePicker(
       autofocus={takes_focus}
       allows_custom={true}
       chosen={@names.map(name => option_for(name))}
-      options={@matches.map(name => Option { value: name, label: name })}
-      on.search={@typed = value}
+      options={options_for(@typed, @names, @opener)}
+      on.search={search(value)}
+      on.click={@opener = :pointer}
+      on.keydown={notice_arrows(event)}
       on.change={choose(value)}
     >
       view row(option) { <Name name={option.label}/> }

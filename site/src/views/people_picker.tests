@@ -1,3 +1,4 @@
+import random
 import test_tabs { BrowserTab, css, open_tab, role }
 import ../rules/groups { with_two_groups }
 import ../rules/people_edits
@@ -106,7 +107,17 @@ type Step =
   | rubbed_out
   | clicked
 
-type Steps = List<Step> where it.size <= 6
+// Every step with every name, so each name also comes when it's already chosen.
+fn shuffled_steps(seed: Int) -> List<Step> {
+  var steps = List<Step>(), choices = random.new(seed)
+  for name in Whole.all {
+    steps += [:with_enter(name), :with_comma(name), :with_comma_and_space(name), :pasted(name)]
+    steps += [:rubbed_out, :clicked]
+  }
+
+  choices.shuffle(edit steps)
+  steps
+}
 
 // Takes the step, and returns who was meant by it.
 fn Step.take_in(self, tab: BrowserTab, field: Str) -> List<Text> {
@@ -129,17 +140,21 @@ fn Step.take_in(self, tab: BrowserTab, field: Str) -> List<Text> {
   }
 }
 
-test "every picker saves just those who were named, however often Enter is pressed" (
-  picker: Picker,
-  steps: Steps,
-) {
+test "every picker saves just those who were named, however often Enter is pressed" {
   set_time_limit(120s)
+  (picker, last) = each(
+    (Picker.portrait, Step.clicked),
+    (Picker.left_out, Step.with_comma(:tom)),
+    (Picker.coverage, Step.with_comma_and_space(:raj)),
+    (Picker.members, Step.rubbed_out),
+  )
+
   tab = open_with_tommy()
   tab.click(role(:tab, picker.panel))
   tab.click(picker.opener)
   tab.focus(picker.field)
   var meant = chips(tab, picker: picker.id)
-  for step in steps {
+  for step in shuffled_steps(Int(picker)) + [last] {
     for name in step.take_in(tab, picker.field) { meant.push_unique(name) }
     expect chips(tab, picker: picker.id) == meant
     expect step == :clicked or tab.texts(css("dialog [role=option]")) == []
@@ -152,4 +167,20 @@ test "every picker saves just those who were named, however often Enter is press
   expect tab.count(css("dialog")) == 0
   tab.click(picker.opener)
   expect chips(tab, picker: picker.id) == meant
+}
+
+test "a new guest's whole name means them, even if it's part of another's" {
+  tab = open_tab("/")
+  tab.click("Add a portrait to Family portraits")
+  tab.type("Who’s in it", "Jo,")
+  enter(tab, "Who’s in it", "Jo")
+  expect chips(tab) == ["Maya", "Tom", "Jo new"]
+}
+
+test "a list that was clicked open closes when a name that's already chosen is pasted" {
+  tab = open_tab("/")
+  tab.click("Add a portrait to Family portraits")
+  tab.click("Who’s in it")
+  tab.paste("Who’s in it", "Maya,")
+  expect tab.texts(css("dialog [role=option]")) == []
 }
