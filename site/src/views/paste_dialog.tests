@@ -302,3 +302,37 @@ test "what a portrait names and leaves out is kept after a reload, and in a file
     expect chips(shown, picker: "left-out-picker") == ["Mina", "Nani"]
   }
 }
+
+test "Grandpa Joe is one guest, whatever the spaces in his name" {
+  joe = each("Grandpa  Joe", "Grandpa\u{a0}Joe")
+  tab = pasting(["Couple, {joe}, Marcus"])
+  expect tab.texts(css(".new-names")) == []
+  tab.click("Add 1 portrait")
+  expect tab.texts(family("hgroup p")) == ["4:25–5:17 pm · St Mary’s · Ines"]
+  tab.click("Call times")
+  expect calls_of(tab, "Grandpa Joe")
+    == ["4:35 pm Grandpa Joe Family portraits St Mary’s 4:43 pm 4:53 pm"]
+
+  tab.click("People")
+  tab.type("New person’s name", joe)
+  tab.click("Add")
+  expect tab.is_visible(
+    "There’s already someone called Grandpa Joe. Add a surname to tell them apart."
+  )
+  expect tab.count(css("[aria-label=People] li")) == 15
+}
+
+test "an unseen space beside 'and' makes no new guest" {
+  tab = pasting([each("Couple\u{a0}and Nani", "Couple and \u{200b}Nani")])
+  expect tab.texts(css(".new-names")) == []
+  tab.click("Add 1 portrait")
+  expect tab.texts(family(".portrait b")).has("Maya, Tom, Nani")
+}
+
+test "a new guest who's pasted with both kinds of apostrophe is one guest" {
+  tab = pasting(["Couple, Flo O'Neill", "Couple, Zoe, Flo O’Neill"])
+  expect tab.texts(css(".new-names")) == ["New guests: Flo O'Neill"]
+  tab.click("Add 2 portraits")
+  tab.click("People")
+  expect tab.texts(css("[aria-label=People] li small"))[15..] == ["2 portraits"]
+}
