@@ -1,7 +1,7 @@
 // Makes, changes and removes groups. A change that's refused leaves the wedding as it was.
-import unicode
 import ./blocks { PersonId }
-import ./groups { Group, InsideItself, group_key, means_couple, names_have_no_say }
+import ./groups { Group, InsideItself, names_have_no_say }
+import ./names { means_couple, name_key, tidy }
 import ./people_edits
 import ./wedding { Wedding }
 import ./wording { names_of }
@@ -42,17 +42,17 @@ fn is_unchanged(opened: GroupDraft, id: PersonId, wedding: Wedding) -> Bool {
 }
 
 fn check_name(name: Str, owner: PersonId, wedding: Wedding) {
-  key = group_key(name)
+  key = name_key(name)
   if key.is_empty() { fail GroupRefusal.blank }
   if means_couple(key) { fail GroupRefusal.means_couple }
   for person in wedding.people {
-    if person.id != owner and group_key(person.name) == key {
+    if person.id != owner and name_key(person.name) == key {
       fail GroupRefusal.guest_has_name(person.name)
     }
   }
 
   for id, group in wedding.groups.by_id {
-    if id != owner and group_key(group.name) == key { fail GroupRefusal.group_has_name(group.name) }
+    if id != owner and name_key(group.name) == key { fail GroupRefusal.group_has_name(group.name) }
   }
 }
 
@@ -90,11 +90,11 @@ pub fn save(edit wedding: Wedding, draft: GroupDraft, opened: GroupDraft = Group
 
   var changed = copy wedding
   id = opened.id else PersonId(changed.new_id())
-  name = unicode.trim(draft.name)
+  name = tidy(draft.name)
   check_name(name, id, changed)
 
   // Otherwise a member who goes by the group's new name would be taken for a new guest.
-  if draft.names.any(member => group_key(member) == group_key(name)) {
+  if draft.names.any(member => name_key(member) == name_key(name)) {
     fail GroupRefusal.inside_itself(name)
   }
 

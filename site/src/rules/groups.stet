@@ -1,20 +1,10 @@
 // Groups of guests, and who a list of names comes to once its groups are spelled out.
 import json { Json }
-import unicode
 import ./blocks { Block, Content, PersonId, Portrait }
+import ./names { name_key }
 
 // A member is a guest or another group.
 pub data Group { name: Text, members: List<PersonId> = [] }
-
-// A group's name matches in any capitals, with straight or curly apostrophes.
-pub fn group_key(name: Str) -> Text {
-  claim never panics
-
-  unicode.name_key(name).replace("’", "'").replace("‘", "'")
-}
-
-// In a pasted list, these always mean the two who are getting married.
-pub fn means_couple(key: Str) -> Bool { key is "couple" | "the couple" }
 
 type GroupsById = Map<PersonId, Group>
 
@@ -29,8 +19,8 @@ pub Groups is Json
 pub fn Groups.new() -> Groups { Groups {} }
 
 pub fn Groups.named(self, name: Str) -> PersonId? {
-  key = group_key(name)
-  @by_id.keys().first_where(id => group_key(@by_id[id].name) == key)
+  key = name_key(name)
+  @by_id.keys().first_where(id => name_key(@by_id[id].name) == key)
 }
 
 pub fn Groups.members_of(self, id: PersonId) -> [PersonId] {
@@ -268,6 +258,15 @@ proof fn makes_no_loop(
       prove encloses(Circle { ids: a.ids + b.ids }, named, after)
     }
   }
+}
+
+pub fn Groups.rename(edit self, id: PersonId, take name: Text) {
+  claim every other: PersonId {
+    @by_id.get(other)
+      == (old @by_id).get(other).map(it => if other == id { Group { ..it, name } } else { it })
+  }
+
+  if edit @by_id.get(id) is some(group) { group.name = name }
 }
 
 spec fn Groups.stand_in(self, gone: PersonId, before: [PersonId], after: [PersonId]) -> Bool {

@@ -1,6 +1,7 @@
 // Reads a list of groupings as a couple might send it, with a line for each portrait.
 import unicode
 import ./blocks { BlockId }
+import ./names { without_zero_width_spaces }
 import ./pasted_names { Names, Vocabulary, read_names }
 import ./portrait_edits { PortraitDraft }
 import ./wedding { Wedding }
@@ -44,7 +45,8 @@ fn has_letter_or_digit(line: Str) -> Bool {
 
 // Reads a line such as "3. Cousins: Couple, Ann and Bo (optional)".
 fn read_line(line: Str, block: BlockId, vocabulary: Vocabulary) -> PortraitDraft {
-  whole = unicode.trim(without_number(without_bullet(line)))
+  visible = without_zero_width_spaces(line)
+  whole = unicode.trim(without_number(without_bullet(visible)))
   words = without_marks(whole)
   (title, names) = match words.cut(':') {
     (before, some(after)) => (before, after)

@@ -1,6 +1,5 @@
 // Reads the names on one line of a pasted list, as in "Couple with Maya’s side except Mina".
-import unicode
-import ./groups { group_key, means_couple }
+import ./names { means_couple, name_key, tidy }
 import ./wedding { Wedding }
 
 const word_ends = ascii_set(" ,&+;\t")
@@ -9,7 +8,7 @@ const word_ends = ascii_set(" ,&+;\t")
 pub type Vocabulary { couple: List<Text>, group_keys: Set<Text>, most_parts: Int }
 
 pub fn Vocabulary.new(wedding: Wedding) -> Vocabulary {
-  keys = wedding.groups.by_id.map((_, group) => group_key(group.name))
+  keys = wedding.groups.by_id.map((_, group) => name_key(group.name))
   Vocabulary {
     couple: wedding.people.filter(person => person.role == :couple).map(person => person.name),
     group_keys: Set.of(keys),
@@ -19,13 +18,19 @@ pub fn Vocabulary.new(wedding: Wedding) -> Vocabulary {
 
 pub data Names { named: List<Text> = [], left_out: List<Text> = [] }
 
-pub fn read_names(text: Str, vocabulary: Vocabulary) -> Names {
+pub fn read_names(pasted: Str, vocabulary: Vocabulary) -> Names {
+  // A tab separates two names, so it's the one kind of space that stays.
+  var text = ""
+  for c in pasted.chars {
+    text.push_char(if c.is_space() and c != '\t' { ' ' } else { c })
+  }
+
   var names = Names {}, is_leaving_out = false
   for part in with_groups_whole(parts_of(text), text, vocabulary) {
     if part.follows_except { is_leaving_out = true }
     edit list = if is_leaving_out { names.left_out } else { names.named }
-    name = unicode.trim(text[part.from..part.until])
-    if means_couple(name.lower_ascii()) and not vocabulary.couple.is_empty() {
+    name = tidy(text[part.from..part.until])
+    if means_couple(name_key(name)) and not vocabulary.couple.is_empty() {
       list.extend(vocabulary.couple)
     } else if not name.is_empty() {
       list.push(name)
@@ -42,14 +47,14 @@ fn parts_of(text: Str) -> List<Part> {
   var parts = List<Part>(), from = 0, follows_except = false, start = 0
   for word in text.split_in(word_ends) {
     end = start + word.size
-    is_before_space = text.get(end) == ' '
+    is_between_spaces = [start - 1, end].all(at => text.get(at) is some(' ' | '\t'))
     is_except = word.lower_ascii() is "except" | "without"
-    if is_except or (word is "and" | "with" and text.get(start - 1) == ' ' and is_before_space) {
+    if is_except or (word is "and" | "with" and is_between_spaces) {
       parts.push(Part { from, until: start, follows_except })
       (from, follows_except) = (end, is_except)
     }
 
-    if not is_before_space {
+    if text.get(end) != ' ' {
       parts.push(Part { from, until: end, follows_except })
       (from, follows_except) = (end + 1, false)
     }
@@ -68,8 +73,9 @@ fn with_groups_whole(take parts: List<Part>, text: Str, vocabulary: Vocabulary) 
   var matches = List<Match>()
   for first in 0..parts.size {
     for last in first + 1..min(parts.size, first + vocabulary.most_parts) {
-      key = group_key(text[parts[first].from..parts[last].until])
-      if vocabulary.group_keys.has(key) {
+      stretch = text[parts[first].from..parts[last].until]
+      key = name_key(stretch)
+      if vocabulary.group_keys.has(key) and not stretch.has('\t') {
         matches.push(Match { first, last, size: key.char_count() })
       }
     }

@@ -87,5 +87,12 @@ test "names are read back as they were joined, on both sides of 'except'" (
 
 test "any text is read without inventing a name" (text: Text) {
   names = read_names(text, vocabulary)
-  expect (names.named + names.left_out).all(name => text.contains(name) or name is "Maya" | "Tom")
+  expect (names.named + names.left_out).all(
+    name => tidy(text).contains(name) or name is "Maya" | "Tom"
+  )
+}
+
+test "a tab still separates two names, even if a group has both in its own" {
+  names = read_names("Ann\tMarie\tand\tBo", vocabulary_with(["Ann Marie", "Mum and Dad"]))
+  expect names.named == ["Ann", "Marie", "Bo"]
 }

@@ -1,13 +1,13 @@
 // Adds, renames and removes people. Portraits are entered by name, so no two people can share one,
 // and none can have a group's.
-import unicode
 import ./blocks { HeadStart, Person, PersonId, Role }
+import ./names { tidy }
 import ./wedding { Wedding, differ_only_in_head_starts }
 
 pub type NameRefusal = blank | taken | names_a_group
 
 fn checked_name(typed: Str, owner: PersonId?, wedding: Wedding) -> Text {
-  name = unicode.trim(typed)
+  name = tidy(typed)
   if name.is_empty() { fail NameRefusal.blank }
   if wedding.person_named(name) is some(other) and other.id != owner { fail NameRefusal.taken }
   if wedding.groups.named(name) is not none { fail NameRefusal.names_a_group }
@@ -53,7 +53,7 @@ pub fn find_or_add(edit wedding: Wedding, names: [Text]) -> List<PersonId> {
 
   var ids = List<PersonId>()
   for typed in names {
-    name = unicode.trim(typed)
+    name = tidy(typed)
     if name.is_empty() { continue }
     if wedding.id_named(name) is some(known) {
       ids.push_unique(known)
@@ -69,7 +69,7 @@ pub fn find_or_add(edit wedding: Wedding, names: [Text]) -> List<PersonId> {
 
 // Adds the two people that a title such as "Maya & Tom" names, and nobody for any other title.
 pub fn add_couple(edit wedding: Wedding) {
-  names = wedding.title.replace(" and ", "&").split('&').list().map(name => Text(name))
+  names = tidy(wedding.title).replace(" and ", "&").split('&').list().map(name => Text(name))
   if names.size != 2 { return }
   for id in find_or_add(edit wedding, names) { set_role(edit wedding, id, :couple) }
 }

@@ -1,16 +1,15 @@
 // Everything that the photographer has entered. This is what's saved.
 import json { Json }
 import time
-import unicode
 import ./blocks {
   Block, BlockId, Person, PersonId, Portrait, PortraitId, Shooter, has_distinct_ids,
   have_no_id_in_common,
 }
 import ./clock { Minute }
-import ./groups {
-  Group, Groups, group_key, loses_only, spelling_ignores_optional, typed_names_stay,
-}
+import ./groups { Group, Groups, loses_only, spelling_ignores_optional, typed_names_stay }
 import ./layout { Day }
+import ./names { name_key }
+import ./older_weddings { WeddingV1 }
 import ./ordering
 import ./timetable { Hours }
 import ./towns { Town }
@@ -39,26 +38,49 @@ pub type Wedding {
   // allow(slow-guard): ordering a list compares every two of its portraits as well.
   claim has_distinct_ids(@blocks)
   claim has_ids_below(@blocks, @next_id)
-  // No name means both a group and something else.
   // allow(slow-guard): 400 guests in 100 groups are read in a twentieth of a second.
-  claim every person in @people {
-    every _, group in @groups.by_id { group_key(person.name) != group_key(group.name) }
-  }
-  // allow(slow-guard): that time has this one in it too.
-  claim every id, group in @groups.by_id { is_own_name(group_key(group.name), id, @groups) }
+  claim have_own_names(@people, @groups)
+
+// No name means both a group and something else.
+pub spec fn have_own_names(people: [Person], groups: Groups) -> Bool {
+  (every person in people {
+    every _, group in groups.by_id { name_key(person.name) != name_key(group.name) }
+  }) and every id, group in groups.by_id { is_own_name(name_key(group.name), id, groups) }
+}
 
 spec fn is_own_name(key: Text, id: PersonId, groups: Groups) -> Bool {
   key is not "" | "couple" | "the couple"
-    and every other, group in groups.by_id { other == id or group_key(group.name) != key }
+    and every other, group in groups.by_id { other == id or name_key(group.name) != key }
 }
 
-spec fn has_ids_below(blocks: [Block], limit: Int) -> Bool {
+pub spec fn has_ids_below(blocks: [Block], limit: Int) -> Bool {
   every block in blocks {
     Int(block.id) < limit and every portrait in block.portraits() { Int(portrait.id) < limit }
   }
 }
 
-pub Wedding is Json
+pub Wedding is Json {
+  is_saved = true
+  version = 2
+
+  fn upgrade(take older: WeddingV1) -> Wedding {
+    (people, groups) = older.told_apart()
+    Wedding {
+      title: older.title,
+      date: older.date,
+      town: older.town,
+      typed_sunset: older.typed_sunset,
+      lead: older.lead,
+      second: older.second,
+      places: older.places,
+      travel: older.travel,
+      people,
+      groups,
+      blocks: older.blocks,
+      next_id: older.next_id,
+    }
+  }
+}
 
 // A wedding that has no guests yet, and no timed trips.
 pub fn Wedding.new(
@@ -116,7 +138,8 @@ pub fn Wedding.person(self, id: PersonId) -> read Person? {
 }
 
 pub fn Wedding.person_named(self, name: Str) -> read Person? {
-  @people.first_where(person => unicode.name_key(person.name) == unicode.name_key(name))
+  key = name_key(name)
+  @people.first_where(person => name_key(person.name) == key)
 }
 
 // The guest or the group that a typed name means.
@@ -126,7 +149,7 @@ pub fn Wedding.id_named(self, name: Str) -> PersonId? {
 
 // Adds a guest, or replaces the one that has their id.
 pub fn Wedding.put_person(edit self, take person: Person) {
-  proved require every _, group in @groups.by_id { group_key(group.name) != group_key(person.name) }
+  proved require every _, group in @groups.by_id { name_key(group.name) != name_key(person.name) }
 
   if @people.find_where(other => other.id == person.id) is some(position) {
     @people[position] = person
@@ -137,9 +160,9 @@ pub fn Wedding.put_person(edit self, take person: Person) {
 
 // Adds a group, or puts it in the place of the guest or the group that has its id.
 pub fn Wedding.put_group(edit self, id: PersonId, group: Group) {
-  proved require is_own_name(group_key(group.name), id, @groups)
+  proved require is_own_name(name_key(group.name), id, @groups)
   proved require every person in @people {
-    person.id == id or group_key(person.name) != group_key(group.name)
+    person.id == id or name_key(person.name) != name_key(group.name)
   }
 
   @groups.put(id, group)
@@ -327,7 +350,7 @@ pub fn Wedding.is_sound(self) -> Bool {
     and ids.all(id => id < @next_id)
     and 2000 <= @date.year <= 2100
     and @next_id < 1_000_000_000
-    and Set.of(@people.map(person => unicode.name_key(person.name))).size == @people.size
+    and Set.of(@people.map(person => name_key(person.name))).size == @people.size
     and not @places.is_empty()
     and @blocks.all(block => @places.any(place => place.id == block.place))
     and @blocks.all(block => block.named_people().all(id => @name_of(id) is not none))

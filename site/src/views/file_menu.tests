@@ -1,4 +1,5 @@
 import test_tabs { BrowserTab, css, open_tab }
+import ../rules/older_weddings { with_twins }
 import ./drawn { drawn_wedding }
 import ./timeline { times }
 
@@ -110,4 +111,27 @@ test "a yes doesn't cover a wedding that another tab has started since the quest
   expect other.texts(css("h1")) == ["Bea & Cal"]
   tab.click("Replace")
   expect other.texts(css("h1")) == ["Maya & Tom"]
+}
+
+test "a wedding with two guests of one name still opens, from the browser and from a file" {
+  tab = open_tab("/")
+  if each(true, false) {
+    tab.store(:local, "wedding", with_twins)
+    tab.reload()
+  } else {
+    open(tab, with_twins)
+  }
+
+  expect tab.texts(css(".block-row b")) == ["Ceremony", "Family portraits", "Dinner"]
+  titles: List<Text> = [
+    "Couple (2), Grandpa Joe, Old friends",
+    "Grandpa Joe (2), Flo O’Neill (2), Old friends (2)",
+  ]
+
+  for title in titles {
+    tab.click("Change {title}")
+    tab.click("Save")
+  }
+
+  expect tab.texts(css(".portrait b")) == titles
 }

@@ -3,6 +3,7 @@ import icons { Icon }
 import widgets/toasts
 import ../rules/blocks { HeadStart, Person, Role, head_start_step, longest_head_start }
 import ../rules/group_edits
+import ../rules/names { tidy }
 import ../rules/people_edits { NameRefusal }
 import ../state/planning
 import ../state/store
@@ -31,8 +32,8 @@ pub view PeopleList() {
 fn show_refusal(refusal: NameRefusal, typed: Str) {
   message = match refusal {
     :blank => "Everyone needs a name."
-    :taken => "There’s already someone called {typed.trim()}. Add a surname to tell them apart."
-    :names_a_group => "There’s already a group called {typed.trim()}."
+    :taken => "There’s already someone called {tidy(typed)}. Add a surname to tell them apart."
+    :names_a_group => "There’s already a group called {tidy(typed)}."
   }
 
   toasts.show(message, kind: :error)

@@ -2,7 +2,7 @@
 import icons { Icon }
 import text_search
 import widgets/combobox { MultiSelect, Option }
-import ../rules/groups { group_key }
+import ../rules/names { name_key, tidy }
 import ../state/store
 
 // A name that's typed in another case still means the guest or group that's already on the list.
@@ -14,12 +14,11 @@ fn option_for(name: Str) -> Option {
 
 // Enter picks the first, so that has to be the name that was typed in full if there is one.
 fn names_matching(typed: Str) -> List<Text> {
-  key = group_key(typed)
+  key = name_key(typed)
   guests = store.wedding.people.map(person => person.name)
   groups = store.wedding.groups.by_id.map((_, group) => group.name)
-  found = guests.filter(name => text_search.contains(name, typed))
-    + groups.filter(name => text_search.contains(group_key(name), key))
-  found.sorted_by(name => (group_key(name) != key, not group_key(name).starts_with(key)))
+  found = (guests + groups).filter(name => text_search.contains(name_key(name), key))
+  found.sorted_by(name => (name_key(name) != key, not name_key(name).starts_with(key)))
 }
 
 // How the list was asked for. With nothing typed, it has no rows until it has been.
@@ -28,8 +27,8 @@ type Opener = pointer | arrows
 // MultiSelect always lights the list's first row, and Enter picks that. So the first row has to be
 // what was meant, even if that's nobody, or someone who's already chosen.
 fn options_for(typed: Str, chosen: [Text], opener: Opener?) -> List<Option> {
-  key = group_key(typed)
-  listed = names_matching(typed.trim()).map(name => Option { value: name, label: name })
+  key = name_key(typed)
+  listed = names_matching(typed).map(name => Option { value: name, label: name })
   if key.is_empty() {
     return match opener {
       none => []
@@ -39,7 +38,7 @@ fn options_for(typed: Str, chosen: [Text], opener: Opener?) -> List<Option> {
   }
 
   // It hides a row that has a chip's value, so this one's has a space after it.
-  name = chosen.first_where(name => group_key(name) == key) else return listed
+  name = chosen.first_where(name => name_key(name) == key) else return listed
   [Option { value: "{name} ", label: name }] + listed
 }
 
@@ -62,7 +61,11 @@ pub view PeoplePicker(
   fn choose(options: [Option]) {
     (@names, @opener) = ([], none)
     for option in options {
-      if not option.value.is_empty() { @names.push_unique(option_for(option.value.trim()).value) }
+      name = option_for(tidy(option.value)).value
+      key = name_key(name)
+      if not key.is_empty() and not @names.any(other => name_key(other) == key) {
+        @names.push(name)
+      }
     }
   }
 

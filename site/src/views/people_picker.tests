@@ -184,3 +184,11 @@ test "a list that was clicked open closes when a name that's already chosen is p
   tab.paste("Who’s in it", "Maya,")
   expect tab.texts(css("dialog [role=option]")) == []
 }
+
+test "a picker takes another spelling of a name for that name" {
+  tab = open_tab("/")
+  tab.click("Add a portrait to Family portraits")
+  tab.paste("Who’s in it", "Flo O'Neill, \u{200b}, flo\u{a0}O’Neill, Na\u{200b}ni,")
+  enter(tab, "Who’s in it", "grandpa  j")
+  expect chips(tab) == ["Maya", "Tom", "Flo O'Neill new", "Nani", "Grandpa Joe"]
+}
