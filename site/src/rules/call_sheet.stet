@@ -5,6 +5,7 @@ import ./blocks { Person, PersonId }
 import ./booking { Booking }
 import ./calls { Call, calls_for, is_call_to }
 import ./clock
+import ./names { spellings }
 import ./timetable { Timetable }
 import ./wedding { Wedding }
 import ./wording { block_with, place_name }
@@ -12,6 +13,7 @@ import ./wording { block_with, place_name }
 pub data CallRow {
   person: PersonId,
   guest: Text,
+  guest_spellings: Text,
   block: Text,
   place: Text,
   at: Int,
@@ -53,6 +55,7 @@ fn row_for(person: Person, call: Call, wedding: Wedding) -> CallRow {
   CallRow {
     person: person.id,
     guest: person.name,
+    guest_spellings: spellings(person.name),
     block: block.title,
     place: place_name(block.place, wedding),
     at: call.at,

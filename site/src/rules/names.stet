@@ -36,6 +36,12 @@ pub fn name_key(name: Str) -> Text {
   unicode.name_key(tidy(name)).replace("’", "'").replace("‘", "'")
 }
 
+// The name with each kind of apostrophe, for a search that tells them apart.
+pub fn spellings(name: Str) -> Text {
+  key = name_key(name)
+  "{key} {key.replace("'", "’")} {key.replace("'", "‘")}"
+}
+
 // In a pasted list, these always mean the two who are getting married.
 pub fn means_couple(key: Str) -> Bool { key is "couple" | "the couple" }
 

@@ -1,17 +1,18 @@
 // The call sheet, to search, print, download or send to each guest.
 import browser
 import icons { Icon }
-import extra/data_table { DataTable, column }
+import extra/data_table { DataTable, Query, column }
 import widgets/toasts
 import ../rules/call_sheet { CallRow, as_csv, call_rows, group_message, message_for }
 import ../rules/calls { is_needed_sooner }
 import ../rules/clock
+import ../rules/names { without_zero_width_spaces }
 import ../state/planning
 import ../state/store
 
 const columns = [
   column("at", "Call", width: 100, searchable: false),
-  column("guest", "Guest"),
+  column("guest", "Guest", also_shows: ["guest_spellings"]),
   column("block", "Block", filter: true),
   column("place", "Where"),
   column("first_picture", "First picture", searchable: false),
@@ -20,13 +21,17 @@ const columns = [
 ]
 
 pub view CallTimes() {
+  var query = Query {}
+
   live rows = call_rows(planning.timetable, store.wedding)
   live table = data_table.table(
     @rows,
     row => "{Int(row.person)} {row.at}",
     columns,
+    query: @query,
     default_sort: "at",
     is_paged: false,
+    on.query: @query = Query { ..value, search: without_zero_width_spaces(value.search) },
   )
   live listed = @table.matching_rows().size
   live uncalled =

@@ -308,3 +308,13 @@ test "with the longest head start, the bride is still never called to two places
     "8:15 pm Maya First dance Orchard Barn 8:30 pm 9:00 pm",
   ]
 }
+
+test "the search finds a guest in any spelling" {
+  tab = open_tab("/")
+  tab.click("People")
+  tab.type("Name of Dev", each("Dev O'Neill", "Dev O’Neill"))
+  tab.click("Call times")
+  for typed in ["Dev O'Neill", "Dev O’Neill", "Dev\u{a0} O", "De\u{200b}v"] {
+    expect calls_of(tab, typed).map(row => row.first_bytes(11)) == ["4:30 pm Dev"]
+  }
+}
