@@ -2,11 +2,15 @@ import random
 import test_tabs { BrowserTab, css, open_tab, role }
 import ../rules/groups { with_two_groups }
 import ../rules/people_edits
+import ./call_times { calls_of }
 import ./drawn { open_on }
+import ./file_menu { start_wedding }
+import ./finding_list { listed_under }
 import ./group_list { groups_listed }
 import ./paste_dialog { people_in }
 import ./portrait_block { family }
-import ./portrait_dialog { chips }
+import ./portrait_dialog { chips, day_shown }
+import ./timeline { times }
 
 with test_tabs
 
@@ -191,4 +195,79 @@ test "a picker takes another spelling of a name for that name" {
   tab.paste("Who’s in it", "Flo O'Neill, \u{200b}, flo\u{a0}O’Neill, Na\u{200b}ni,")
   enter(tab, "Who’s in it", "grandpa  j")
   expect chips(tab) == ["Maya", "Tom", "Flo O'Neill new", "Nani", "Grandpa Joe"]
+}
+
+fn with_drinks_for(names: Str) -> BrowserTab {
+  tab = open_tab("/", browser: names)
+  tab.click("Change Drinks reception")
+  tab.type("Who has to be there", names)
+  tab.click("Save")
+  tab
+}
+
+test "coverage for 'Couple' is coverage for Maya and Tom" {
+  tab = with_drinks_for("Couple")
+  expect times(tab)[5] == "5:17–6:17 pm" and listed_under(tab, :daylight).size == 4
+  expect day_shown(tab) == day_shown(with_drinks_for("Maya, Tom,"))
+  tab.click("Call times")
+  expect calls_of(tab, "Drinks") == [
+    "5:17 pm Maya Drinks reception Orchard Barn 5:22 pm 6:17 pm",
+    "5:17 pm Tom Drinks reception Orchard Barn 5:22 pm 6:17 pm",
+  ]
+
+  tab.click("People")
+  expect tab.count(css("[aria-label=People] li")) == 15
+}
+
+test "'the couple' can be left out" {
+  tab = open_tab("/")
+  tab.click("Change Wedding party")
+  enter(tab, "Leave out", "the couple")
+  tab.click("Save")
+  expect people_in(tab, "Wedding party") == "Priya, Zoe, Jack, Marcus"
+}
+
+const unmarked = "Nobody is marked as the couple yet. Mark them under People, or use their names."
+
+test "while nobody is marked as the couple, no dialog takes 'Couple', and each says why" {
+  (panel, opener, field) = each(
+    ("Portraits", "Paste a list into Family portraits", "One portrait to a line"),
+    ("Portraits", "Add a portrait to Family portraits", "Who’s in it"),
+    ("Portraits", "Add a portrait to Family portraits", "Leave out"),
+    ("Portraits", "New block: Coverage", "Who has to be there"),
+    ("People", "Add a group", "Members"),
+  )
+
+  tab = open_tab("/")
+  start_wedding(tab, "Ada + Lin")
+  before = tab.stored(:local, "wedding")
+  tab.click(role(:tab, panel))
+  if field == "Who has to be there" { tab.click("Add a block") }
+  tab.click(opener)
+  if field == "Leave out" { tab.paste("Who’s in it", "Mum,") }
+  if field == "Members" { tab.type("Name", "Us") }
+  tab.paste(field, "Couple, Mum,")
+  if not tab.is_disabled(css("dialog .primary")) { tab.click(css("dialog .primary")) }
+  expect tab.stored(:local, "wedding") == before and tab.is_visible(unmarked)
+}
+
+test "no guest can be called the couple, and 'Couple' means them once they're marked" {
+  refusal = "“Couple” and “The couple” always mean the couple, so a guest needs another name."
+  tab = open_tab("/")
+  start_wedding(tab, "Ada + Lin")
+  tab.click("People")
+  enter(tab, "New person’s name", "The couple")
+  expect tab.is_visible(refusal) and tab.count(css("[aria-label=People] li")) == 0
+
+  tab.type("New person’s role", "The couple")
+  for name in ["Ada", "Lin"] { enter(tab, "New person’s name", name) }
+  tab.click(role(:tab, "Portraits"))
+  tab.click("Paste a list into Family portraits")
+  tab.type("One portrait to a line", "Couple, Mum")
+  tab.click("Add 1 portrait")
+  expect tab.texts(css(".portrait b")) == ["Ada, Lin, Mum"]
+
+  tab.click("People")
+  enter(tab, "Name of Mum", "couple")
+  expect tab.value("Name of Mum") == "Mum"
 }
