@@ -78,7 +78,9 @@ pub fn WeddingV1.told_apart(self) -> (List<Person>, Groups) {
 
   var people = List<Person>()
   for person in @people {
+    invariant taken.has("") and taken.has("couple") and taken.has("the couple")
     invariant every _, group in groups.by_id { taken.has(name_key(group.name)) }
+    invariant every named in people { taken.has(name_key(named.name)) }
     invariant have_own_names(people, groups)
 
     people.push(Person { ..person, name: take_name(person.name, edit taken, saved) })

@@ -41,11 +41,19 @@ pub type Wedding {
   // allow(slow-guard): 400 guests in 100 groups are read in a twentieth of a second.
   claim have_own_names(@people, @groups)
 
-// No name means both a group and something else.
+// No name stands for two guests or groups, and none is blank or one that means the couple.
 pub spec fn have_own_names(people: [Person], groups: Groups) -> Bool {
-  (every person in people {
-    every _, group in groups.by_id { name_key(person.name) != name_key(group.name) }
+  keys = people.map(person => name_key(person.name))
+  (every position, person in people {
+    suits_a_guest(keys[position], groups) and every earlier in 0..position {
+      keys[earlier] != keys[position] or people[earlier].id == person.id
+    }
   }) and every id, group in groups.by_id { is_own_name(name_key(group.name), id, groups) }
+}
+
+spec fn suits_a_guest(key: Text, groups: Groups) -> Bool {
+  key is not "" | "couple" | "the couple"
+    and every _, group in groups.by_id { name_key(group.name) != key }
 }
 
 spec fn is_own_name(key: Text, id: PersonId, groups: Groups) -> Bool {
@@ -149,7 +157,10 @@ pub fn Wedding.id_named(self, name: Str) -> PersonId? {
 
 // Adds a guest, or replaces the one that has their id.
 pub fn Wedding.put_person(edit self, take person: Person) {
-  proved require every _, group in @groups.by_id { name_key(group.name) != name_key(person.name) }
+  proved require suits_a_guest(name_key(person.name), @groups)
+  proved require every other in @people {
+    other.id == person.id or name_key(other.name) != name_key(person.name)
+  }
 
   if @people.find_where(other => other.id == person.id) is some(position) {
     @people[position] = person
