@@ -78,12 +78,9 @@ test "a guest who's turned into a group is an empty one, named wherever they wer
   expect wedding.is_sound()
 }
 
-test "the couple can't be turned into groups, and nor can a guest whose name no group may have" {
+test "the couple can't be turned into groups" {
   var wedding = with_two_groups()
   expect turn_into_group(edit wedding, PersonId(1)) fails GroupRefusal.one_of_the_couple("Maya")
-
-  ids = people_edits.find_or_add(edit wedding, ["The Couple"])
-  expect turn_into_group(edit wedding, ids[0]) fails GroupRefusal.means_couple
 }
 
 test "a removed group's members take its place, and nobody is named twice" {

@@ -42,7 +42,7 @@ pub fn spellings(name: Str) -> Text {
   "{key} {key.replace("'", "’")} {key.replace("'", "‘")}"
 }
 
-// In a pasted list, these always mean the two who are getting married.
+// These always mean the two who are getting married.
 pub fn means_couple(key: Str) -> Bool { key is "couple" | "the couple" }
 
 test tidy {

@@ -10,7 +10,7 @@ pub type Vocabulary { couple: List<Text>, group_keys: Set<Text>, most_parts: Int
 pub fn Vocabulary.new(wedding: Wedding) -> Vocabulary {
   keys = wedding.groups.by_id.map((_, group) => name_key(group.name))
   Vocabulary {
-    couple: wedding.people.filter(person => person.role == :couple).map(person => person.name),
+    couple: wedding.couple().map(person => person.name),
     group_keys: Set.of(keys),
     most_parts: keys.map(key => parts_of(" {key} ").size).max() else 0,
   }

@@ -1,28 +1,33 @@
 // Adds, renames and removes people. Portraits are entered by name, so no two people can share one,
 // and none can have a group's.
 import ./blocks { HeadStart, Person, PersonId, Role }
-import ./names { tidy }
+import ./names { means_couple, name_key, tidy }
 import ./wedding { Wedding, differ_only_in_head_starts }
 
-pub type NameRefusal = blank | taken | names_a_group
+pub type NameRefusal = blank | means_couple | taken | names_a_group
 
-fn checked_name(typed: Str, owner: PersonId?, wedding: Wedding) -> Text {
-  name = tidy(typed)
-  if name.is_empty() { fail NameRefusal.blank }
-  if wedding.person_named(name) is some(other) and other.id != owner { fail NameRefusal.taken }
-  if wedding.groups.named(name) is not none { fail NameRefusal.names_a_group }
-  name
+// Adds a guest, or replaces the one that has their id, if they can have their name.
+pub fn put(edit wedding: Wedding, person: Person) {
+  key = name_key(person.name)
+  if key.is_empty() { fail NameRefusal.blank }
+  if means_couple(key) { fail NameRefusal.means_couple }
+  if wedding.person_named(person.name) is some(other) and other.id != person.id {
+    fail NameRefusal.taken
+  }
+
+  if wedding.groups.named(person.name) is not none { fail NameRefusal.names_a_group }
+  wedding.put_person(person)
 }
 
 pub fn add(edit wedding: Wedding, typed: Str, role: Role) {
-  name = checked_name(typed, none, wedding)
-  id = PersonId(wedding.new_id())
-  wedding.put_person(Person { id, name, role })
+  put(edit wedding, Person { id: PersonId(wedding.next_id), name: tidy(typed), role })
+  _ = wedding.new_id()
 }
 
 pub fn rename(edit wedding: Wedding, id: PersonId, typed: Str) {
-  name = checked_name(typed, id, wedding)
-  if wedding.person(id) is some(person) { wedding.put_person(Person { ..person, name }) }
+  if wedding.person(id) is some(person) {
+    put(edit wedding, Person { ..person, name: tidy(typed) })
+  }
 }
 
 pub fn set_role(edit wedding: Wedding, id: PersonId, role: Role) {
@@ -43,7 +48,7 @@ pub fn remove(edit wedding: Wedding, id: PersonId) { wedding.remove_name(id) }
 
 // Finds the guests and groups with these names, each once.
 pub fn find(names: [Text], wedding: Wedding) -> List<PersonId> {
-  Set.of(names.filter_map(name => wedding.id_named(name))).into_list()
+  Set.of(names.flat_map(name => wedding.ids_named(name))).into_list()
 }
 
 // The same, but it adds any who are new as adults.
@@ -54,8 +59,11 @@ pub fn find_or_add(edit wedding: Wedding, names: [Text]) -> List<PersonId> {
   var ids = List<PersonId>()
   for typed in names {
     name = tidy(typed)
-    if name.is_empty() { continue }
-    if wedding.id_named(name) is some(known) {
+    key = name_key(name)
+    if key.is_empty() { continue }
+    if means_couple(key) {
+      for person in wedding.couple() { ids.push_unique(person.id) }
+    } else if wedding.id_named(name) is some(known) {
       ids.push_unique(known)
     } else {
       id = PersonId(wedding.new_id())

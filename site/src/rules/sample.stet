@@ -4,6 +4,7 @@ import ./blocks {
   Block, BlockId, Content, Crew, Person, PersonId, Portrait, PortraitId, PoseMinutes, Role,
 }
 import ./clock { Minute }
+import ./people_edits
 import ./travel { Place, PlaceId, Travel, Trip }
 import ./wedding { Photographer, Wedding }
 
@@ -131,7 +132,8 @@ pub fn wedding() -> Wedding {
   ]
 
   for guest in Guest.all {
-    sample.put_person(Person { id: guest.id(), name: guest.label, role: guest.role })
+    person = Person { id: guest.id(), name: guest.label, role: guest.role }
+    people_edits.put(edit sample, person) catch _ { panic("they all have names of their own") }
   }
 
   sample

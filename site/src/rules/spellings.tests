@@ -97,3 +97,27 @@ test "a new wedding's title names its couple in any spelling" (typed: Spelling) 
   people_edits.add_couple(edit wedding)
   expect wedding.people.map(person => person.name) == ["Ada", "Mary Lin"]
 }
+
+test "'Couple' and 'The couple' mean those who are marked, and never a guest of that name" (
+  typed: Spelling,
+  marked: [Bool; 3],
+) {
+  var wedding = sample.wedding()
+  for turn, is_marked in marked {
+    people_edits.set_role(
+      edit wedding,
+      PersonId(turn + 1),
+      if is_marked { :couple } else { :adult },
+    )
+  }
+
+  couple = [1, 2, 3].filter(id => marked[id - 1]).map(id => PersonId(id))
+  for word in ["Couple", "the couple"] {
+    name = typed.of(word)
+    expect people_edits.find([name], wedding) == couple
+    expect people_edits.find_or_add(edit wedding, [name]) == couple and wedding.people.size == 15
+    expect wedding.lacks_couple_for(["Nani", name]) == couple.is_empty()
+    expect people_edits.add(edit wedding, name, :couple) fails NameRefusal.means_couple
+    expect people_edits.rename(edit wedding, joe, name) fails NameRefusal.means_couple
+  }
+}

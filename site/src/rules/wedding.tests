@@ -58,7 +58,7 @@ test "a file in which two portraits share an id is refused, in one block or acro
   expect from_json(saved.replace(`"id":42,`, `"id":61,`)) is none
 }
 
-type Name = maya | tom_in_capitals | newcomer | cousins | curly_cousins | blank
+type Name = maya | tom_in_capitals | newcomer | cousins | curly_cousins | couple | blank
 type Pick = Int where 0 <= it <= 3
 
 // Ids are picked from a few of the sample's and the first new ones, which may not exist yet or any
@@ -84,6 +84,7 @@ table spelled(name: Name) -> Text {
   :newcomer        => "Flo"
   :cousins         => "Tom's cousins"
   :curly_cousins   => "Tom’s cousins"
+  :couple          => "The couple"
   :blank           => " "
 }
 

@@ -25,7 +25,7 @@ pub fn close() { @editor = none }
 
 // Nearly every portrait has the couple in it, so a new one starts with them.
 pub fn add_portrait(block: BlockId) {
-  names = store.wedding.people.filter(person => person.role == :couple).map(person => person.name)
+  names = store.wedding.couple().map(person => person.name)
   @editor = :portrait(PortraitDraft { block, names })
 }
 

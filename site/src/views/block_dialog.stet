@@ -9,7 +9,7 @@ import ../rules/travel { PlaceId }
 import ../rules/wording
 import ../state/planning
 import ../state/store
-import ./people_picker { PeoplePicker }
+import ./people_picker { PeoplePicker, UnmarkedCouple }
 
 pub view BlockDialog(initial: BlockDraft, on.close) {
   var draft = initial
@@ -17,10 +17,11 @@ pub view BlockDialog(initial: BlockDraft, on.close) {
   var minutes: Length? = initial.minutes
 
   live has_lost_place = not store.wedding.places.any(place => place.id == @draft.place)
+  live lacks_couple = store.wedding.lacks_couple_for(@draft.names)
   live is_outdated = initial.id is not none and not block_edits.is_unchanged(initial, store.wedding)
 
   fn save() {
-    if @has_lost_place { return }
+    if @has_lost_place or @lacks_couple { return }
     finished = BlockDraft {
       ..@draft,
       start: clock.from_reading(@start else return),
@@ -60,6 +61,7 @@ pub view BlockDialog(initial: BlockDraft, on.close) {
       if initial.kind == :coverage {
         <PeoplePicker label="Who has to be there" names={edit @draft.names}/>
       }
+      if @lacks_couple { <UnmarkedCouple/> }
       <label><input type="checkbox" checked={edit @draft.needs_daylight}/>"Needs daylight"</label>
       if @has_lost_place {
         <p class="alert danger">"That place has been removed. Choose another."</p>

@@ -2,15 +2,17 @@
 import widgets/dialog { AlertDialog }
 import ../rules/group_edits { GroupDraft }
 import ../state/store
-import ./people_picker { PeoplePicker }
+import ./people_picker { PeoplePicker, UnmarkedCouple }
 
 pub view GroupDialog(initial: GroupDraft, on.close) {
   var draft = initial
   var refused: Text? = none
 
   live heading = if initial.id is none { "Add a group" } else { "Change the group" }
+  live lacks_couple = store.wedding.lacks_couple_for(@draft.names)
 
   fn save() {
+    if @lacks_couple { return }
     (finished, opened) = (copy @draft, copy initial)
     store.change(
       wedding => group_edits.save(edit wedding, finished, opened: opened)
@@ -27,6 +29,7 @@ pub view GroupDialog(initial: GroupDraft, on.close) {
       <h2>{@heading}</h2>
       <label>"Name" <input autofocus value={edit @draft.name}/></label>
       <PeoplePicker label="Members" names={edit @draft.names}/>
+      if @lacks_couple { <UnmarkedCouple/> }
       if @refused is some(reason) { <p class="alert danger" role="alert">{reason}</p> }
       <footer>
         <button type="button" on.click={on.close()}>"Cancel"</button>

@@ -4,6 +4,7 @@ import ../rules/blocks { BlockId }
 import ../rules/pasted_list { read_list }
 import ../rules/portrait_edits
 import ../state/store
+import ./people_picker { UnmarkedCouple }
 
 const example = """
   Couple, Mum, Dad
@@ -16,6 +17,8 @@ pub view PasteDialog(block: BlockId, on.close) {
   live list = read_list(@text, block, store.wedding)
   live drafts = @list.drafts
   live strangers = portrait_edits.strangers_in(@drafts, store.wedding)
+  live lacks_couple =
+    store.wedding.lacks_couple_for(@drafts.flat_map(draft => draft.names + draft.left_out))
   live has_lost_block = store.wedding.block(block)?.is_portraits() != true
 
   fn add() {
@@ -50,10 +53,11 @@ pub view PasteDialog(block: BlockId, on.close) {
           "Unknown, so not left out: {@strangers.unknown.join(", ")}"
         </p>
       }
+      if @lacks_couple { <UnmarkedCouple/> }
       if @has_lost_block { <p class="alert danger">"This block has been removed."</p> }
       <footer>
         <button type="button" on.click={on.close()}>"Cancel"</button>
-        <button class="primary" disabled={@drafts.is_empty() or @has_lost_block}>
+        <button class="primary" disabled={@drafts.is_empty() or @has_lost_block or @lacks_couple}>
           "Add {@drafts.size.with_noun("portrait", "portraits")}"
         </button>
       </footer>

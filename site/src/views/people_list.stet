@@ -32,6 +32,8 @@ pub view PeopleList() {
 fn show_refusal(refusal: NameRefusal, typed: Str) {
   message = match refusal {
     :blank => "Everyone needs a name."
+    :means_couple =>
+      "“Couple” and “The couple” always mean the couple, so a guest needs another name."
     :taken => "There’s already someone called {tidy(typed)}. Add a surname to tell them apart."
     :names_a_group => "There’s already a group called {tidy(typed)}."
   }

@@ -2,14 +2,14 @@
 import icons { Icon }
 import text_search
 import widgets/combobox { MultiSelect, Option }
-import ../rules/names { name_key, tidy }
+import ../rules/names { means_couple, name_key, tidy }
+import ../rules/wording { names_of }
 import ../state/store
 
-// A name that's typed in another case still means the guest or group that's already on the list.
-fn option_for(name: Str) -> Option {
-  known = store.wedding.id_named(name) else return Option { value: name, label: name }
-  spelling: Text = store.wedding.name_of(known) else panic("it was just found")
-  Option { value: spelling, label: spelling }
+// Who a typed name means, as the wedding spells them. A name that means nobody yet stays as it is.
+fn names_meant_by(typed: Str) -> List<Text> {
+  known = names_of(store.wedding.ids_named(typed), store.wedding)
+  if known.is_empty() { [tidy(typed)] } else { known }
 }
 
 // Enter picks the first, so that has to be the name that was typed in full if there is one.
@@ -37,8 +37,10 @@ fn options_for(typed: Str, chosen: [Text], opener: Opener?) -> List<Option> {
     }
   }
 
+  name = chosen.first_where(name => name_key(name) == key)
+    else if means_couple(key) { "The couple" } else { return listed }
+
   // It hides a row that has a chip's value, so this one's has a space after it.
-  name = chosen.first_where(name => name_key(name) == key) else return listed
   [Option { value: "{name} ", label: name }] + listed
 }
 
@@ -60,8 +62,7 @@ pub view PeoplePicker(
 
   fn choose(options: [Option]) {
     (@names, @opener) = ([], none)
-    for option in options {
-      name = option_for(tidy(option.value)).value
+    for name in options.flat_map(option => names_meant_by(option.value)) {
       key = name_key(name)
       if not key.is_empty() and not @names.any(other => name_key(other) == key) {
         @names.push(name)
@@ -75,7 +76,7 @@ pub view PeoplePicker(
       id={id}
       autofocus={takes_focus}
       allows_custom={true}
-      chosen={@names.map(name => option_for(name))}
+      chosen={@names.map(name => Option { value: name, label: name })}
       options={options_for(@typed, @names, @opener)}
       on.search={search(value)}
       on.click={@opener = :pointer}
@@ -85,9 +86,13 @@ pub view PeoplePicker(
       view row(option) { <Name name={option.label}/> }
       view chip(option) {
         <Name name={option.label}/>
-        if store.wedding.id_named(option.value) is none {
+        if store.wedding.ids_named(option.value).is_empty() {
           <em>
-            if adds_guests { " new" } else { " unknown" }
+            if adds_guests and not means_couple(name_key(option.value)) {
+              " new"
+            } else {
+              " unknown"
+            }
           </em>
         }
       }
@@ -96,6 +101,13 @@ pub view PeoplePicker(
       <small>"Pick from the list, or type a new name and a comma."</small>
     }
   </div>
+}
+
+// No dialog saves while this is showing.
+pub view UnmarkedCouple() {
+  <p class="alert danger" role="alert">
+    "Nobody is marked as the couple yet. Mark them under People, or use their names."
+  </p>
 }
 
 view Name(name: Str) {

@@ -53,10 +53,10 @@ test "after a comma, the list doesn't cover Save" {
   expect tab.texts(family(".portrait b")).has("Maya, Tom, Nani")
 }
 
-// Maya's name begins a group's here, and Tom's begins a guest's.
+// Maya's name begins a group's here, and Tom's and "Couple" each begin a guest's.
 fn open_with_tommy() -> BrowserTab {
   var wedding = with_two_groups()
-  people_edits.add(edit wedding, "Tommy", :child)
+  for name in ["Tommy", "Couple’s dog"] { people_edits.add(edit wedding, name, :child) }
   open_on(wedding, 0)
 }
 
@@ -100,6 +100,7 @@ table Whole | typed: Str | means: List<Text> {
   tom       | "tom"      | ["Tom"]
   tommy     | "Tommy"    | ["Tommy"]
   raj       | " RAJ"     | ["Raj"]
+  couple    | "Couple"   | ["Maya", "Tom"]
 }
 
 // Each of these leaves the field with nothing typed in it.

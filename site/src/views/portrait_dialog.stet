@@ -3,7 +3,7 @@ import widgets/dialog { AlertDialog }
 import ../rules/blocks { BlockId, PoseMinutes }
 import ../rules/portrait_edits { PortraitDraft }
 import ../state/store
-import ./people_picker { PeoplePicker }
+import ./people_picker { PeoplePicker, UnmarkedCouple }
 
 pub view PortraitDialog(initial: PortraitDraft, on.close) {
   var draft = initial
@@ -14,12 +14,16 @@ pub view PortraitDialog(initial: PortraitDraft, on.close) {
   live blocks = store.wedding.blocks.filter(block => block.is_portraits())
   live has_lost_block = not @blocks.any(block => block.id == @draft.block)
   live unknown = portrait_edits.strangers_in([@draft], store.wedding).unknown
+  live lacks_couple = store.wedding.lacks_couple_for(@draft.names + @draft.left_out)
   live is_outdated =
     initial.id is not none and not portrait_edits.is_unchanged(initial, store.wedding)
 
   fn save() {
     @has_tried = true
-    if @draft.names.is_empty() or not @unknown.is_empty() or @has_lost_block { return }
+    if @draft.names.is_empty() or not @unknown.is_empty() or @has_lost_block or @lacks_couple {
+      return
+    }
+
     finished = PortraitDraft { ..@draft, minutes: @minutes else return }
     opened: PortraitDraft? = copy initial
     on.close()
@@ -45,6 +49,7 @@ pub view PortraitDialog(initial: PortraitDraft, on.close) {
         names={edit @draft.left_out}
         adds_guests={false}
       />
+      if @lacks_couple { <UnmarkedCouple/> }
       if @has_tried and not @unknown.is_empty() {
         <p class="alert danger" role="alert">
           "Only a guest or a group can be left out. Unknown: {@unknown.join(", ")}."
