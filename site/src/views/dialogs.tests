@@ -1,6 +1,9 @@
 // What holds of every dialog while another tab is at work.
-import test_tabs { BrowserTab, css, open_tab }
-import ./file_menu { start_wedding }
+import json
+import test_tabs { BrowserTab, css, open_tab, role }
+import ../rules/groups { with_two_groups }
+import ./drawn { open_on }
+import ./file_menu { choose, open, start_wedding }
 
 with test_tabs
 
@@ -43,4 +46,58 @@ test "a block isn't removed with a portrait that another tab has added" {
   tab.click("Change Golden hour")
   tab.click("Remove block")
   expect other.count(css(".portrait")) == 14
+}
+
+// Each row opens a dialog, and names a field to type in.
+table Dialog   | clicks: List<Text>                         | field: Str {
+  wedding      | ["Date and hours"]                         | "Couple"
+  new_wedding  | ["New wedding"]                            | "Couple"
+  block        | ["Change Golden hour"]                     | "Title"
+  coverage     | ["Change First dance"]                     | "Title"
+  new_block    | ["Add a block", "New block: Fixed event"]  | "Title"
+  portrait     | ["Change With Nani"]                       | "Title"
+  new_portrait | ["Add a portrait to Golden hour"]          | "Title"
+  paste        | ["Paste a list into Golden hour"]          | "One portrait to a line"
+  group        | ["People", "Change the group Mum and Dad"] | "Name"
+  new_group    | ["People", "Add a group"]                  | "Name"
+}
+
+// The last two have the same title and ids as the wedding that they replace, and nearly all else.
+type Successor = new_wedding | sample | file
+
+fn Successor.open_in(self, tab: BrowserTab) {
+  match self {
+    :new_wedding => return start_wedding(tab, "Maya & Tom")
+    :sample => choose(tab, "Show the sample")
+    :file => open(tab, json.encode(with_two_groups()).replace("Marcus", "Mark"))
+  }
+
+  tab.click("Replace")
+}
+
+test "no dialog changes a wedding that has replaced its own, or loses what was typed" {
+  set_time_limit(120s)
+  (kind, successor) = (each(Dialog.all), each(Successor.all))
+  (tab, other) = (open_on(with_two_groups(), 0), open_tab("/"))
+  for target in kind.clicks { tab.click(target) }
+  tab.type(kind.field, "Flo")
+  typed = css("dialog .chip, dialog option:checked")
+  chosen = tab.texts(typed)
+  successor.open_in(other)
+
+  saved = other.stored(:local, "wedding")
+  for button in tab.texts(css("dialog footer button")).filter(label => label != "Cancel") {
+    try_to_click(tab, button)
+    expect other.stored(:local, "wedding") == saved
+  }
+
+  tab.press_in(kind.field, "enter")
+  expect other.stored(:local, "wedding") == saved
+  expect tab.texts(css("dialog .alert:not(.new-names)")) == [replaced]
+  expect tab.value(kind.field).trim() == "Flo" and tab.texts(typed) == chosen
+
+  // Once its own wedding is back, so is the dialog.
+  other.click("Undo")
+  tab.click(css("dialog .primary"))
+  expect other.stored(:local, "wedding")?.contains("Flo") == true
 }
