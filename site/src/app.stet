@@ -59,9 +59,9 @@ view Editor() {
   editor = editing.editor else return
 
   match editor {
-    :wedding => <WeddingDialog initial={store.wedding} on.close={editing.close()}/>
+    :wedding => <WeddingDialog initial={store.edited} on.close={editing.close()}/>
     :new_wedding => <WeddingDialog
-      initial={blank.wedding_after(store.wedding)}
+      initial={blank.wedding_after(store.edited)}
       is_new
       on.close={editing.close()}
     />

@@ -123,7 +123,7 @@ test "clicking and typing at random never breaks the page" {
 }
 
 // Its blocks and portraits have the same ids as those of any other drawn wedding, but none of them
-// is the same.
+// is the same. It has the same id too, so to the page it's one wedding with everything changed.
 fn another_wedding() -> Wedding {
   var wedding = drawn_wedding(2)
   (wedding.title, wedding.lead.name) = ("Bea & Cal", "Noor")

@@ -20,6 +20,9 @@ pub data Photographer { name: Text, from: Minute, until: Minute } where from < u
 
 // The sun sets as it does in `town`, unless there's a `typed_sunset`.
 pub type Wedding {
+  // Tells it from a wedding that takes its place, however alike they are. It gets a new one each
+  // time that it's started or opened, and until then goes by its first title.
+  pub readonly id: Text,
   pub title: Text,
   pub date: time.Date,
   pub town: Town,
@@ -74,6 +77,7 @@ pub Wedding is Json {
   fn upgrade(take older: WeddingV1) -> Wedding {
     (people, groups) = older.told_apart()
     Wedding {
+      id: older.title,
       title: older.title,
       date: older.date,
       town: older.town,
@@ -103,8 +107,12 @@ pub fn Wedding.new(
 ) -> Wedding {
   proved require has_distinct_ids(blocks) and has_ids_below(blocks, next_id)
 
-  Wedding { title, date, town, lead, second, places, blocks, next_id }
+  Wedding { id: title, title, date, town, lead, second, places, blocks, next_id }
 }
+
+pub fn Wedding.with_id(self, id: Str) -> Wedding { Wedding { ..self, id } }
+
+pub fn Wedding.is_copy_of(self, other: Wedding) -> Bool { self == other.with_id(@id) }
 
 pub fn Wedding.new_id(edit self) -> Int {
   @next_id += 1

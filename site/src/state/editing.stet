@@ -1,4 +1,5 @@
 // Opens and closes the dialogs, and switches from one wedding to another.
+import page
 import widgets/dialog
 import widgets/toasts
 import ../rules/block_edits { BlockDraft, Kind }
@@ -21,38 +22,46 @@ pub type Editor =
 
 pub var editor: Editor? = none
 
-pub fn close() { @editor = none }
+fn open(take chosen: Editor) {
+  store.hold()
+  @editor = chosen
+}
+
+pub fn close() {
+  store.let_go()
+  @editor = none
+}
 
 // Nearly every portrait has the couple in it, so a new one starts with them.
 pub fn add_portrait(block: BlockId) {
   names = store.wedding.couple().map(person => person.name)
-  @editor = :portrait(PortraitDraft { block, names })
+  open(:portrait(PortraitDraft { block, names }))
 }
 
 // A dialog shows what was named, so it starts from the wedding and not from the planned day.
 pub fn change_portrait(id: PortraitId, block: BlockId) {
   portrait = store.wedding.portrait(id) else return
-  @editor = :portrait(portrait_edits.draft_of(portrait, block, store.wedding))
+  open(:portrait(portrait_edits.draft_of(portrait, block, store.wedding)))
 }
 
-pub fn paste_into(block: BlockId) { @editor = :paste(block) }
+pub fn paste_into(block: BlockId) { open(:paste(block)) }
 
-pub fn add_block(kind: Kind) { @editor = :block(block_edits.new_draft(kind, store.wedding)) }
+pub fn add_block(kind: Kind) { open(:block(block_edits.new_draft(kind, store.wedding))) }
 
 pub fn change_block(id: BlockId) {
   block = store.wedding.block(id) else return
-  @editor = :block(block_edits.draft_of(block, store.wedding))
+  open(:block(block_edits.draft_of(block, store.wedding)))
 }
 
-pub fn add_group() { @editor = :group(GroupDraft {}) }
+pub fn add_group() { open(:group(GroupDraft {})) }
 
 pub fn change_group(id: PersonId, group: Group) {
-  @editor = :group(group_edits.draft_of(id, group, store.wedding))
+  open(:group(group_edits.draft_of(id, group, store.wedding)))
 }
 
-pub fn change_wedding() { @editor = :wedding }
+pub fn change_wedding() { open(:wedding) }
 
-pub fn start_wedding() { @editor = :new_wedding }
+pub fn start_wedding() { open(:new_wedding) }
 
 // The browser keeps one wedding at a time, and Undo doesn't outlast a reload. So this has to be
 // shown before any `switch_to` that could lose someone's work.
@@ -65,7 +74,7 @@ pub action ask_to_switch(other: Wedding) {
   // The sample can go without a question. It asks again if another tab changes the wedding
   // meanwhile.
   var given_up = sample.wedding()
-  while store.wedding != given_up and store.wedding != other {
+  while not store.wedding.is_copy_of(given_up) and not store.wedding.is_copy_of(other) {
     given_up = store.wedding
     is_sure = await dialog.confirm(
       "Open {other.title}?",
@@ -77,14 +86,14 @@ pub action ask_to_switch(other: Wedding) {
     if not is_sure { return }
   }
 
-  switch_to(other)
+  if store.wedding.is_copy_of(other) { planning.end_delay() } else { _ = switch_to(other) }
 }
 
-pub fn switch_to(other: Wedding) {
-  if other != store.wedding {
-    toasts.show("{other.title} has replaced {store.wedding.title}. Undo brings it back.")
-  }
-
+// A file's own id isn't kept, since one wedding's file may have been copied to make another's.
+pub fn switch_to(other: Wedding) -> Bool {
+  (id, former) = (page.uuid(), copy store.wedding.title)
+  if not store.change(saved => saved = other.with_id(id)) { return false }
+  toasts.show("{other.title} has replaced {former}. Undo brings it back.")
   planning.end_delay()
-  store.change(saved => saved = other)
+  true
 }

@@ -10,15 +10,16 @@ import ../rules/wording
 import ../state/planning
 import ../state/store
 import ./people_picker { PeoplePicker, UnmarkedCouple }
+import ./replaced_notice { ReplacedNotice }
 
 pub view BlockDialog(initial: BlockDraft, on.close) {
   var draft = initial
   var start: time.TimeOfDay? = clock.reading(initial.start)
   var minutes: Length? = initial.minutes
 
-  live has_lost_place = not store.wedding.places.any(place => place.id == @draft.place)
-  live lacks_couple = store.wedding.lacks_couple_for(@draft.names)
-  live is_outdated = initial.id is not none and not block_edits.is_unchanged(initial, store.wedding)
+  live has_lost_place = not store.edited.places.any(place => place.id == @draft.place)
+  live lacks_couple = store.edited.lacks_couple_for(@draft.names)
+  live is_outdated = initial.id is not none and not block_edits.is_unchanged(initial, store.edited)
 
   fn save() {
     if @has_lost_place or @lacks_couple { return }
@@ -29,23 +30,22 @@ pub view BlockDialog(initial: BlockDraft, on.close) {
     }
 
     opened = copy initial
-    on.close()
-    store.change(wedding => block_edits.save(edit wedding, finished, opened))
+    if store.change(wedding => block_edits.save(edit wedding, finished, opened)) { on.close() }
   }
 
   fn remove() {
     id = initial.id else return
-    count = store.wedding.block(id)?.portraits().size else 0
+    count = store.edited.block(id)?.portraits().size else 0
     along = if count == 0 { "" } else { " and its {count.with_noun("portrait", "portraits")}" }
+    if not store.change(wedding => block_edits.remove(edit wedding, id)) { return }
     toasts.show("Removed {initial.title}{along}. Undo brings it back.")
     on.close()
-    store.change(wedding => block_edits.remove(edit wedding, id))
   }
 
   <AlertDialog aria-label={initial.kind.label} on.close={on.close()}>
     <form on.submit={save()}>
       <hgroup><h2>{initial.kind.label}</h2><p>{initial.kind.hint}</p></hgroup>
-      if initial.id is some(id) { <Explanation id={id}/> }
+      if initial.id is some(id) and not store.is_replaced { <Explanation id={id}/> }
       <label>
         "Title" <input autofocus value={edit @draft.title} placeholder={initial.kind.label}/>
       </label>
@@ -71,19 +71,20 @@ pub view BlockDialog(initial: BlockDraft, on.close) {
           "Another tab has changed or removed this block, so saving adds it as a new one."
         </p>
       }
+      <ReplacedNotice/>
       <footer>
         if initial.id is not none {
           <button
             type="button"
             class="ghost danger apart"
-            disabled={@is_outdated}
+            disabled={@is_outdated or store.is_replaced}
             on.click={remove()}
           >
             "Remove block"
           </button>
         }
         <button type="button" on.click={on.close()}>"Cancel"</button>
-        <button class="primary">"Save"</button>
+        <button class="primary" disabled={store.is_replaced}>"Save"</button>
       </footer>
     </form>
   </AlertDialog>
@@ -94,14 +95,14 @@ view PlaceAndCrew(edit draft: BlockDraft) {
     <label>
       "Place"
       <select value={Int(@draft.place)} on.change={@draft.place = PlaceId(value)}>
-        for place in store.wedding.places { <option value={Int(place.id)}>{place.name}</option> }
+        for place in store.edited.places { <option value={Int(place.id)}>{place.name}</option> }
       </select>
     </label>
     <label>
       "Shot by"
       <select value={edit @draft.crew}>
         for crew in Crew.all key crew {
-          <option value={crew.name}>{wording.crew_name(crew, store.wedding)}</option>
+          <option value={crew.name}>{wording.crew_name(crew, store.edited)}</option>
         }
       </select>
     </label>

@@ -1,13 +1,13 @@
 // What holds of every dialog while another tab is at work.
 import json
-import test_tabs { BrowserTab, css, open_tab, role }
+import test_tabs { BrowserTab, css, open_tab }
 import ../rules/groups { with_two_groups }
 import ./drawn { open_on }
 import ./file_menu { choose, open, start_wedding }
 
 with test_tabs
 
-const replaced = "Another wedding is open now, so nothing here can be saved. Cancel to see it."
+pub const replaced = "Another wedding is open now, so nothing here can be saved. Cancel to see it."
 
 fn paste_into(tab: BrowserTab, block: Str, lines: [Str]) {
   tab.click("Paste a list into {block}")

@@ -3,25 +3,26 @@ import widgets/dialog { AlertDialog }
 import ../rules/group_edits { GroupDraft }
 import ../state/store
 import ./people_picker { PeoplePicker, UnmarkedCouple }
+import ./replaced_notice { ReplacedNotice }
 
 pub view GroupDialog(initial: GroupDraft, on.close) {
   var draft = initial
   var refused: Text? = none
 
   live heading = if initial.id is none { "Add a group" } else { "Change the group" }
-  live lacks_couple = store.wedding.lacks_couple_for(@draft.names)
+  live lacks_couple = store.edited.lacks_couple_for(@draft.names)
 
   fn save() {
     if @lacks_couple { return }
     (finished, opened) = (copy @draft, copy initial)
-    store.change(
+    is_saved = store.change(
       wedding => group_edits.save(edit wedding, finished, opened: opened)
     ) catch refusal {
       @refused = refusal.reason()
       return
     }
 
-    on.close()
+    if is_saved { on.close() }
   }
 
   <AlertDialog aria-label={@heading} on.close={on.close()}>
@@ -31,9 +32,10 @@ pub view GroupDialog(initial: GroupDraft, on.close) {
       <PeoplePicker label="Members" names={edit @draft.names}/>
       if @lacks_couple { <UnmarkedCouple/> }
       if @refused is some(reason) { <p class="alert danger" role="alert">{reason}</p> }
+      <ReplacedNotice/>
       <footer>
         <button type="button" on.click={on.close()}>"Cancel"</button>
-        <button class="primary">"Save"</button>
+        <button class="primary" disabled={store.is_replaced}>"Save"</button>
       </footer>
     </form>
   </AlertDialog>

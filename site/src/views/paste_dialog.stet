@@ -5,6 +5,7 @@ import ../rules/pasted_list { read_list }
 import ../rules/portrait_edits
 import ../state/store
 import ./people_picker { UnmarkedCouple }
+import ./replaced_notice { ReplacedNotice }
 
 const example = """
   Couple, Mum, Dad
@@ -14,17 +15,16 @@ const example = """
 pub view PasteDialog(block: BlockId, on.close) {
   var text = ""
 
-  live list = read_list(@text, block, store.wedding)
+  live list = read_list(@text, block, store.edited)
   live drafts = @list.drafts
-  live strangers = portrait_edits.strangers_in(@drafts, store.wedding)
+  live strangers = portrait_edits.strangers_in(@drafts, store.edited)
   live lacks_couple =
-    store.wedding.lacks_couple_for(@drafts.flat_map(draft => draft.names + draft.left_out))
-  live has_lost_block = store.wedding.block(block)?.is_portraits() != true
+    store.edited.lacks_couple_for(@drafts.flat_map(draft => draft.names + draft.left_out))
+  live has_lost_block = store.edited.block(block)?.is_portraits() != true
 
   fn add() {
     finished = copy @drafts
-    on.close()
-    store.change(wedding => portrait_edits.add_all(edit wedding, finished))
+    if store.change(wedding => portrait_edits.add_all(edit wedding, finished)) { on.close() }
   }
 
   <AlertDialog aria-label="Paste a list" on.close={on.close()}>
@@ -55,9 +55,13 @@ pub view PasteDialog(block: BlockId, on.close) {
       }
       if @lacks_couple { <UnmarkedCouple/> }
       if @has_lost_block { <p class="alert danger">"This block has been removed."</p> }
+      <ReplacedNotice/>
       <footer>
         <button type="button" on.click={on.close()}>"Cancel"</button>
-        <button class="primary" disabled={@drafts.is_empty() or @has_lost_block or @lacks_couple}>
+        <button
+          class="primary"
+          disabled={@drafts.is_empty() or @has_lost_block or @lacks_couple or store.is_replaced}
+        >
           "Add {@drafts.size.with_noun("portrait", "portraits")}"
         </button>
       </footer>

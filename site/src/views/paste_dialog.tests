@@ -2,6 +2,7 @@ import test_tabs { BrowserTab, css, open_tab, role }
 import ../rules/groups { with_two_groups }
 import ../rules/sample
 import ./call_times { calls_of }
+import ./dialogs { replaced }
 import ./drawn { open_on }
 import ./file_menu { choose, open, start_wedding }
 import ./finding_list { listed_under }
@@ -48,7 +49,7 @@ test "a list stays in its dialog if its block's id has gone to one that can't ho
   tab.click("Paste a list into Portraits")
   tab.type("One portrait to a line", "Flo")
   start_with_block(other, "Bea and Cal", each("Coverage", "Fixed event"))
-  expect tab.is_visible("This block has been removed.") and tab.is_disabled("Add 1 portrait")
+  expect tab.is_visible(replaced) and tab.is_disabled("Add 1 portrait")
 }
 
 test "whatever another tab does meanwhile, a list is either added or kept in its dialog" {
@@ -68,7 +69,13 @@ test "whatever another tab does meanwhile, a list is either added or kept in its
 
   if not tab.is_disabled("Add 1 portrait") { tab.click("Add 1 portrait") }
   is_added = other.texts(css(".portrait b")) == ["Flo"]
-  expect is_added != tab.is_visible("This block has been removed.")
+  reason = if other.texts(css("h1")) == ["Bea and Cal"] {
+    replaced
+  } else {
+    "This block has been removed."
+  }
+
+  expect is_added != tab.is_visible(reason)
 }
 
 // The sample, with these lines pasted into Family portraits but not yet added.

@@ -8,15 +8,15 @@ import ../state/store
 
 // Who a typed name means, as the wedding spells them. A name that means nobody yet stays as it is.
 fn names_meant_by(typed: Str) -> List<Text> {
-  known = names_of(store.wedding.ids_named(typed), store.wedding)
+  known = names_of(store.edited.ids_named(typed), store.edited)
   if known.is_empty() { [tidy(typed)] } else { known }
 }
 
 // Enter picks the first, so that has to be the name that was typed in full if there is one.
 fn names_matching(typed: Str) -> List<Text> {
   key = name_key(typed)
-  guests = store.wedding.people.map(person => person.name)
-  groups = store.wedding.groups.by_id.map((_, group) => group.name)
+  guests = store.edited.people.map(person => person.name)
+  groups = store.edited.groups.by_id.map((_, group) => group.name)
   found = (guests + groups).filter(name => text_search.contains(name_key(name), key))
   found.sorted_by(name => (name_key(name) != key, not name_key(name).starts_with(key)))
 }
@@ -86,7 +86,7 @@ pub view PeoplePicker(
       view row(option) { <Name name={option.label}/> }
       view chip(option) {
         <Name name={option.label}/>
-        if store.wedding.ids_named(option.value).is_empty() {
+        if store.edited.ids_named(option.value).is_empty() {
           <em>
             if adds_guests and not means_couple(name_key(option.value)) {
               " new"
@@ -111,7 +111,7 @@ pub view UnmarkedCouple() {
 }
 
 view Name(name: Str) {
-  if store.wedding.groups.named(name) is not none {
+  if store.edited.groups.named(name) is not none {
     <span class="group-icon"><Icon name={icons.users}/></span>
   }
   {name}

@@ -4,6 +4,7 @@ import ../rules/blocks { BlockId, PoseMinutes }
 import ../rules/portrait_edits { PortraitDraft }
 import ../state/store
 import ./people_picker { PeoplePicker, UnmarkedCouple }
+import ./replaced_notice { ReplacedNotice }
 
 pub view PortraitDialog(initial: PortraitDraft, on.close) {
   var draft = initial
@@ -11,12 +12,12 @@ pub view PortraitDialog(initial: PortraitDraft, on.close) {
   var has_tried = false
 
   live heading = if initial.id is none { "Add a portrait" } else { "Change the portrait" }
-  live blocks = store.wedding.blocks.filter(block => block.is_portraits())
+  live blocks = store.edited.blocks.filter(block => block.is_portraits())
   live has_lost_block = not @blocks.any(block => block.id == @draft.block)
-  live unknown = portrait_edits.strangers_in([@draft], store.wedding).unknown
-  live lacks_couple = store.wedding.lacks_couple_for(@draft.names + @draft.left_out)
+  live unknown = portrait_edits.strangers_in([@draft], store.edited).unknown
+  live lacks_couple = store.edited.lacks_couple_for(@draft.names + @draft.left_out)
   live is_outdated =
-    initial.id is not none and not portrait_edits.is_unchanged(initial, store.wedding)
+    initial.id is not none and not portrait_edits.is_unchanged(initial, store.edited)
 
   fn save() {
     @has_tried = true
@@ -26,14 +27,14 @@ pub view PortraitDialog(initial: PortraitDraft, on.close) {
 
     finished = PortraitDraft { ..@draft, minutes: @minutes else return }
     opened: PortraitDraft? = copy initial
-    on.close()
-    store.change(wedding => portrait_edits.save(edit wedding, finished, opened: opened))
+    if store.change(wedding => portrait_edits.save(edit wedding, finished, opened: opened)) {
+      on.close()
+    }
   }
 
   fn remove() {
     id = initial.id else return
-    on.close()
-    store.change(wedding => portrait_edits.remove(edit wedding, id))
+    if store.change(wedding => portrait_edits.remove(edit wedding, id)) { on.close() }
   }
 
   <AlertDialog aria-label={@heading} on.close={on.close()}>
@@ -79,19 +80,20 @@ pub view PortraitDialog(initial: PortraitDraft, on.close) {
           "Another tab has changed or removed this portrait, so saving adds it as a new one."
         </p>
       }
+      <ReplacedNotice/>
       <footer>
         if initial.id is not none {
           <button
             type="button"
             class="ghost danger apart"
-            disabled={@is_outdated}
+            disabled={@is_outdated or store.is_replaced}
             on.click={remove()}
           >
             "Remove portrait"
           </button>
         }
         <button type="button" on.click={on.close()}>"Cancel"</button>
-        <button class="primary">"Save"</button>
+        <button class="primary" disabled={store.is_replaced}>"Save"</button>
       </footer>
     </form>
   </AlertDialog>

@@ -1,5 +1,6 @@
 import test_tabs { BrowserTab, css, open_tab }
 import ../rules/groups { with_two_groups }
+import ./dialogs { replaced }
 import ./drawn { open_on }
 import ./file_menu { start_wedding }
 import ./paste_dialog { people_in }
@@ -109,11 +110,22 @@ test "a portrait that's open doesn't overwrite one in a wedding that another tab
   start_with_portrait(tab, "Ada and Lin", "Couple, Mum")
   tab.click("Change Ada, Lin, Mum")
   start_with_portrait(other, "Bea and Cal", "Couple, Gran")
+  expect tab.texts(css("dialog [role=alert]")) == [replaced] and tab.is_disabled("Save")
+  expect other.texts(css(".portrait b")) == ["Bea, Cal, Gran"]
+}
+
+test "a portrait that another tab has changed is saved as a new one" {
+  (tab, other) = (open_tab("/"), open_tab("/"))
+  start_with_portrait(tab, "Ada and Lin", "Couple, Mum")
+  tab.click("Change Ada, Lin, Mum")
+  other.click("Change Ada, Lin, Mum")
+  other.type("Title", "With Mum")
+  other.click("Save")
   expect tab.is_visible(
     "Another tab has changed or removed this portrait, so saving adds it as a new one."
   )
   tab.click("Save")
-  expect other.texts(css(".portrait b")).sorted() == ["Ada, Lin, Mum", "Bea, Cal, Gran"]
+  expect other.texts(css(".portrait b")).sorted() == ["Ada, Lin, Mum", "With Mum"]
 }
 
 // The chips of the open dialog's first picker, or of its second.

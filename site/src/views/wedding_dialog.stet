@@ -8,6 +8,7 @@ import ../rules/wedding { Photographer, Wedding }
 import ../state/editing
 import ../state/planning
 import ../state/store
+import ./replaced_notice { ReplacedNotice }
 
 data PhotographerDraft { name: Text, from: time.TimeOfDay?, until: time.TimeOfDay? }
 
@@ -41,10 +42,10 @@ pub view WeddingDialog(initial: Wedding, is_new: Bool = false, on.close) {
   var has_bad_hours = false
 
   live heading = if is_new { "A new wedding" } else { "The wedding" }
-  live is_outdated = not is_new and not have_same_details(@opened, store.wedding)
+  live is_outdated = not is_new and not have_same_details(@opened, store.edited)
 
   fn entered() -> Wedding? {
-    var wedding = if is_new { initial } else { store.wedding }
+    var wedding = if is_new { initial } else { store.edited }
     wedding.title = if @title.is_blank() { "The wedding" } else { @title.trim() }
     wedding.date = try @date
     wedding.town = @town
@@ -61,19 +62,20 @@ pub view WeddingDialog(initial: Wedding, is_new: Bool = false, on.close) {
       return
     }
 
-    on.close()
-    if is_new {
+    is_saved = if is_new {
       people_edits.add_couple(edit finished)
       editing.switch_to(finished)
     } else {
       store.change(saved => saved = copy finished)
     }
+
+    if is_saved { on.close() }
   }
 
   <AlertDialog aria-label={@heading} on.close={on.close()}>
     <form on.submit={save()}>
       <h2>{@heading}</h2>
-      if is_new {
+      if is_new and not store.is_replaced {
         <p class="alert">{editing.switch_warning}</p>
       }
       <div class="pair">
@@ -95,9 +97,10 @@ pub view WeddingDialog(initial: Wedding, is_new: Bool = false, on.close) {
           "Another tab has changed the date and hours. Cancel, and open them again."
         </p>
       }
+      <ReplacedNotice/>
       <footer>
         <button type="button" on.click={on.close()}>"Cancel"</button>
-        <button class="primary" disabled={@is_outdated}>"Save"</button>
+        <button class="primary" disabled={@is_outdated or store.is_replaced}>"Save"</button>
       </footer>
     </form>
   </AlertDialog>
