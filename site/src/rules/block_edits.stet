@@ -1,6 +1,6 @@
 // Adds, changes and removes blocks.
 import unicode
-import ./blocks { Block, BlockId, Content, Crew, Length }
+import ./blocks { Block, BlockId, Content, Crew, Length, Portrait }
 import ./clock { Minute }
 import ./people_edits
 import ./travel { PlaceId }
@@ -90,4 +90,22 @@ pub fn save(edit wedding: Wedding, draft: BlockDraft, opened: BlockDraft) {
   wedding.put_block(Block { id, title, start, place, crew, needs_daylight, content })
 }
 
-pub fn remove(edit wedding: Wedding, id: BlockId) { wedding.remove_block(id) }
+// Whether the block is still as it was `opened`, with the `portraits` that it had then.
+pub fn can_remove(opened: BlockDraft, portraits: [Portrait], wedding: Wedding) -> Bool {
+  block = wedding.block(opened.id else return false) else return false
+  draft_of(block, wedding) == opened and block.portraits() == portraits
+}
+
+pub data Outdated {}
+
+pub fn remove(edit wedding: Wedding, opened: BlockDraft, portraits: [Portrait]) {
+  // No block is lost but one that's just as it was when its dialog opened, portraits and all.
+  claim every block in old wedding.blocks {
+    wedding.blocks.has(block)
+      or (draft_of(block, old wedding) == opened and block.portraits() == portraits)
+  }
+
+  id = opened.id else fail Outdated {}
+  if not can_remove(opened, portraits, wedding) { fail Outdated {} }
+  wedding.remove_block(id)
+}

@@ -141,7 +141,11 @@ fn Edit.apply(self, edit wedding: Wedding) {
       opened = found.map(block => block_edits.draft_of(block, wedding)) else draft
       block_edits.save(edit wedding, draft, opened)
     }
-    :remove_block(pick) => block_edits.remove(edit wedding, BlockId(block_ids[pick]))
+    :remove_block(pick) => if wedding.block(BlockId(block_ids[pick])) is some(block) {
+      (opened, portraits) = (block_edits.draft_of(block, wedding), block.portraits().list())
+      block_edits.remove(edit wedding, opened, portraits) catch _ { panic("nothing has changed") }
+      expect wedding.block(BlockId(block_ids[pick])) is none
+    }
     :start_again => wedding = blank.wedding_after(wedding)
     :add_place => place_edits.add(edit wedding, "Lake")
     :remove_place(pick) => place_edits.remove(edit wedding, PlaceId(places[pick]))

@@ -2,8 +2,8 @@
 import time
 import widgets/dialog { AlertDialog }
 import widgets/toasts
-import ../rules/block_edits { BlockDraft }
-import ../rules/blocks { BlockId, Crew, Length }
+import ../rules/block_edits { BlockDraft, Outdated }
+import ../rules/blocks { BlockId, Crew, Length, Portrait }
 import ../rules/clock
 import ../rules/travel { PlaceId }
 import ../rules/wording
@@ -16,10 +16,14 @@ pub view BlockDialog(initial: BlockDraft, on.close) {
   var draft = initial
   var start: time.TimeOfDay? = clock.reading(initial.start)
   var minutes: Length? = initial.minutes
+  var portraits: List<Portrait> = store.edited.blocks
+    .filter(block => block.id == initial.id)
+    .flat_map(block => block.portraits().list())
 
   live has_lost_place = not store.edited.places.any(place => place.id == @draft.place)
   live lacks_couple = store.edited.lacks_couple_for(@draft.names)
   live is_outdated = initial.id is not none and not block_edits.is_unchanged(initial, store.edited)
+  live can_remove = block_edits.can_remove(initial, @portraits, store.edited)
 
   fn save() {
     if @has_lost_place or @lacks_couple { return }
@@ -34,10 +38,17 @@ pub view BlockDialog(initial: BlockDraft, on.close) {
   }
 
   fn remove() {
-    id = initial.id else return
-    count = store.edited.block(id)?.portraits().size else 0
+    (opened, shown) = (copy initial, copy @portraits)
+    is_removed = store.change(
+      wedding => block_edits.remove(edit wedding, opened, shown)
+    ) catch Outdated(_) {
+      false
+    }
+
+    if not is_removed { return }
+
+    count = shown.size
     along = if count == 0 { "" } else { " and its {count.with_noun("portrait", "portraits")}" }
-    if not store.change(wedding => block_edits.remove(edit wedding, id)) { return }
     toasts.show("Removed {initial.title}{along}. Undo brings it back.")
     on.close()
   }
@@ -70,6 +81,10 @@ pub view BlockDialog(initial: BlockDraft, on.close) {
         <p class="alert warning" role="alert">
           "Another tab has changed or removed this block, so saving adds it as a new one."
         </p>
+      } else if initial.id is not none and not @can_remove {
+        <p class="alert warning" role="alert">
+          "Another tab has changed this block’s portraits. To remove it, cancel and open it again."
+        </p>
       }
       <ReplacedNotice/>
       <footer>
@@ -77,7 +92,7 @@ pub view BlockDialog(initial: BlockDraft, on.close) {
           <button
             type="button"
             class="ghost danger apart"
-            disabled={@is_outdated or store.is_replaced}
+            disabled={not @can_remove or store.is_replaced}
             on.click={remove()}
           >
             "Remove block"

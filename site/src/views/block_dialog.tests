@@ -146,9 +146,13 @@ test "a block that's squeezed out says what it ran into" {
 test "a block is still changed in its place if another tab has only changed something else" {
   (tab, other) = (open_tab("/"), open_tab("/"))
   tab.click("Change Golden hour")
+  other.click("Groomsmen is required")
+  expect tab.count(css("dialog [role=alert]")) == 0 and not tab.is_disabled("Remove block")
   other.click("On the footbridge is required")
   tab.type("Title", "Sundown")
-  expect tab.count(css("dialog [role=alert]")) == 0
+  expect tab.texts(css("dialog [role=alert]"))
+    == ["Another tab has changed this block’s portraits. To remove it, cancel and open it again."]
+  expect tab.is_disabled("Remove block")
   tab.click("Save")
   expect other.count(css(`section[aria-label="Sundown"] .portrait`)) == 5
   expect other.attribute("On the footbridge is required", "aria-pressed") == "true"
