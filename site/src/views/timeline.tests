@@ -173,3 +173,74 @@ test "a drag saves the same change under a delay as it does on time" {
     for late in [45, 105] { expect saved_by_drag(tab, late, target, minutes) == on_time }
   }
 }
+
+// Presses the middle of the target, and lets go 12 pixels straight below it.
+fn slip(tab: BrowserTab, target: Str) {
+  box = tab.bounding_box(target)
+  tab.point_at(target, box.width / 2.0, box.height / 2.0)
+  tab.pointer_down()
+  tab.point_at(target, box.width / 2.0, box.height / 2.0 + 12.0)
+  tab.pointer_up()
+}
+
+fn set_field(tab: BrowserTab, title: Str, field: Str, text: Str) {
+  tab.click("Change {title}")
+  tab.type(field, text)
+  tab.click("Save")
+}
+
+test "the edge of coverage that's cut short adds to what was asked for, or shortens what's drawn" {
+  (minutes, saved, shown, cut) = each(
+    (10, "130", "2:10–3:15 pm", "First look is cut by 1 h 5 min"),
+    (-10, "55", "2:10–3:05 pm", ""),
+    (0, "120", "2:10–3:15 pm", "First look is cut by 55 min"),
+  )
+
+  tab = open_tab("/")
+  set_field(tab, "First look", "Minutes", "120")
+  tab.reload()
+  edge = bar("First look") + " .length-handle"
+  if minutes == 0 {
+    slip(tab, edge)
+  } else {
+    pull(tab, edge, minutes)
+    tab.pointer_up()
+  }
+
+  expect times(tab)[2] == shown and tab.texts(css(".findings li")).join("") == cut
+  expect tab.is_disabled("Undo") == (minutes == 0)
+  tab.click("Change First look")
+  expect tab.value("Minutes") == saved
+}
+
+test "a block that's held up isn't saved later by a drag to the left, or by a slip" {
+  tab = open_tab("/")
+  set_field(tab, "Family portraits", "Starts", "16:00")
+  before = tab.stored(:local, "wedding")
+  expect times(tab)[4] == "4:15–5:03 pm"
+  slip(tab, bar("Family"))
+  pull(tab, bar("Family"), -5)
+  tab.pointer_up()
+  expect tab.stored(:local, "wedding") == before
+
+  pull(tab, bar("Family"), 10)
+  tab.pointer_up()
+  expect times(tab)[4] == "4:25–5:13 pm"
+}
+
+test "a slip on another block's Delay tab leaves the delay that's showing" {
+  tab = open_tab("/")
+  tab.type("Minutes late", "20")
+  tab.hover(bar("First look"))
+  tab.hover(css(".block-row:not(.is-asked-about):hover .delay-handle"))
+  box = tab.bounding_box(css(".block-row:hover .delay-handle"))
+  track = tab.bounding_box(css("#day-track"))
+  tab.pointer_down()
+  tab.point_at(
+    css("#day-track"),
+    box.x + box.width / 2.0 - track.x,
+    box.y + box.height / 2.0 + 12.0 - track.y,
+  )
+  tab.pointer_up()
+  expect times(tab)[3] == "3:30–4:35 pm" and tab.value("Minutes late") == "20"
+}
