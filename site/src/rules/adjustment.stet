@@ -1,6 +1,7 @@
 // What dragging a block, or nudging it with the keys, does to it.
 import ./blocks { Block, BlockId, longest_block, shortest_block }
 import ./clock
+import ./scale { Scale }
 import ./wedding { Wedding }
 
 pub const step = 5
@@ -30,6 +31,47 @@ pub fn Adjustment.save(self, edit wedding: Wedding) {
   var block: Block = wedding.block(@block) else return
   @change.apply(edit block)
   wedding.put_block(block)
+}
+
+// A drag of so many `minutes` to the right, or to the left if that's below 0. It began at the start
+// or the length that was `drawn`, which isn't what was asked for if the block is held up or cut.
+pub data Drag { is_edge: Bool, drawn: Int, minutes: Int }
+
+pub fn Drag.change_to(self, block: Block, scale: Scale) -> Change {
+  reached = snap(@drawn + @minutes)
+  if @is_edge { :length(reached) } else { :start(min(max(reached, scale.from), scale.until - 10)) }
+}
+
+spec fn Drag.leaves(self, block: Block, scale: Scale) -> Block {
+  var dragged = block
+  @change_to(block, scale).apply(edit dragged)
+  dragged
+}
+
+// A drag never saves the opposite of the way that it went, wherever the block was drawn.
+pub proof fn drag_goes_its_own_way(drag: Drag, block: Block, scale: Scale) {
+  spec after = drag.leaves(block, scale)
+  claim if drag.minutes == 0 { after == block }
+  claim if drag.minutes > 0 {
+    after.start >= block.start and (after.length() else 0) >= (block.length() else 0)
+  }
+
+  claim if drag.minutes < 0 {
+    after.start <= block.start and (after.length() else 0) <= (block.length() else 0)
+  }
+}
+
+// To the right, an edge adds to what was asked for. To the left, it shortens what was drawn.
+pub proof fn edge_follows_drag(drag: Drag, block: Block, scale: Scale) {
+  require drag.is_edge and drag.minutes % step == 0 and drag.drawn % step == 0
+  claim if block.content is :coverage(asked, _) and asked % step == 0 and drag.drawn <= asked {
+    drag.leaves(block, scale).length()
+      == if drag.minutes < 0 {
+        max(drag.drawn + drag.minutes, 10)
+      } else {
+        min(asked + drag.minutes, 720)
+      }
+  }
 }
 
 expect [-3, -2, 2, 3, 62].map(snap) == [-5, 0, 0, 5, 60]

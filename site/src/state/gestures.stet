@@ -3,7 +3,7 @@
 import browser
 import page
 import extra/sortable/dragging
-import ../rules/adjustment { Adjustment, Change, snap }
+import ../rules/adjustment { Adjustment, Drag, snap }
 import ../rules/blocks { Block, BlockId }
 import ../rules/layout { Delay }
 import ./planning
@@ -73,16 +73,15 @@ fn lift(take held: Grab) {
 fn follow() {
   held = @grab else return
   minute = minute_under(@drag.pointer.x) else return
-  value = snap(held.value + (minute - held.pressed_at).round().to_int_clamped(-10_000, 10_000))
-  match held.grip {
-    :start =>
-      preview(held.block, :start(value.clamp(planning.scale.from, planning.scale.until - 10)))
-    :length => preview(held.block, :length(value))
-    :delay => planning.set_delay(held.block, value)
+  minutes = (minute - held.pressed_at).round().to_int_clamped(-10_000, 10_000)
+  if held.grip == :delay {
+    return planning.set_delay(held.block, snap(held.value + minutes))
   }
-}
 
-fn preview(block: BlockId, change: Change) { planning.set_preview(Adjustment { block, change }) }
+  made = Drag { is_edge: held.grip == :length, drawn: held.value, minutes }
+  planning.set_preview(store.wedding.block(held.block)
+    .map(block => Adjustment { block: block.id, change: made.change_to(block, planning.scale) }))
+}
 
 fn drop() {
   if planning.preview is some(adjustment) { adjust(adjustment) }
