@@ -38,8 +38,20 @@ pub fn Adjustment.save(self, edit wedding: Wedding) {
 pub data Drag { is_edge: Bool, drawn: Int, minutes: Int }
 
 pub fn Drag.change_to(self, block: Block, scale: Scale) -> Change {
-  reached = snap(@drawn + @minutes)
-  if @is_edge { :length(reached) } else { :start(min(max(reached, scale.from), scale.until - 10)) }
+  if @is_edge and block.length() is some(asked) {
+    from = if @minutes > 0 { asked } else { @drawn }
+    return :length(@settle(asked, from, snap(from + @minutes)))
+  }
+
+  reached = min(max(snap(@drawn + @minutes), scale.from), scale.until - 10)
+  :start(@settle(block.start, @drawn, reached))
+}
+
+// What was `asked` for stays unless the drag has got somewhere, and only ever moves the same way.
+fn Drag.settle(self, asked: Int, from: Int, reached: Int) -> Int {
+  if @minutes > 0 and reached > from { return max(asked, reached) }
+  if @minutes < 0 and reached < from { return min(asked, reached) }
+  asked
 }
 
 spec fn Drag.leaves(self, block: Block, scale: Scale) -> Block {

@@ -75,6 +75,7 @@ fn follow() {
   minute = minute_under(@drag.pointer.x) else return
   minutes = (minute - held.pressed_at).round().to_int_clamped(-10_000, 10_000)
   if held.grip == :delay {
+    if snap(minutes) == 0 { return put_delay_back() }
     return planning.set_delay(held.block, snap(held.value + minutes))
   }
 
@@ -84,13 +85,19 @@ fn follow() {
 }
 
 fn drop() {
+  // Undo or another tab may have changed the block since the pointer last moved.
+  follow()
   if planning.preview is some(adjustment) { adjust(adjustment) }
   let_go()
 }
 
 fn cancel() {
-  if @grab?.delay_before is some(delay) { planning.set_delay(delay.block, delay.minutes) }
+  put_delay_back()
   let_go()
+}
+
+fn put_delay_back() {
+  if @grab?.delay_before is some(delay) { planning.set_delay(delay.block, delay.minutes) }
 }
 
 task cancel_at_escape {

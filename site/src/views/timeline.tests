@@ -244,3 +244,13 @@ test "a slip on another block's Delay tab leaves the delay that's showing" {
   tab.pointer_up()
   expect times(tab)[3] == "3:30–4:35 pm" and tab.value("Minutes late") == "20"
 }
+
+test "a drag to the right isn't saved as one to the left after an Undo in the middle of it" {
+  tab = open_tab("/")
+  set_field(tab, "Drinks reception", "Starts", "16:35")
+  tab.focus(bar("Drinks"))
+  pull(tab, bar("Drinks"), 5)
+  tab.press("ctrl+z")
+  tab.pointer_up()
+  expect times(tab)[5] == "4:45–5:45 pm"
+}
