@@ -99,10 +99,10 @@ fn take_name(name: Str, edit taken: Set<Text>, saved: Set<Text>) -> Text {
   claim (old taken).has(name_key(name)) or result == name
 
   if taken.add(name_key(name)) { return name }
-  var number = 2
+  var tried = [Text(name)].list()
   loop {
-    numbered = tidy("{name} ({number})")
+    numbered = tidy("{name} ({tried.size + 1})")
     if not saved.has(name_key(numbered)) and taken.add(name_key(numbered)) { return numbered }
-    number += 1
+    tried.push(numbered)
   }
 }

@@ -46,11 +46,10 @@ pub type Wedding {
 
 // No name stands for two guests or groups, and none is blank or one that means the couple.
 pub spec fn have_own_names(people: [Person], groups: Groups) -> Bool {
-  keys = people.map(person => name_key(person.name))
-  (every position, person in people {
-    suits_a_guest(keys[position], groups) and every earlier in 0..position {
-      keys[earlier] != keys[position] or people[earlier].id == person.id
-    }
+  guests = people.map(person => (person.id, name_key(person.name)))
+  (every guest in guests {
+    suits_a_guest(guest.1, groups)
+      and every other in guests { other.0 == guest.0 or other.1 != guest.1 }
   }) and every id, group in groups.by_id { is_own_name(name_key(group.name), id, groups) }
 }
 
