@@ -50,7 +50,7 @@ pub fn draft_of(block: Block, wedding: Wedding) -> BlockDraft {
 }
 
 // Whether the block that `opened` was drafted from is still as it was. Its id isn't enough, since
-// another tab may have changed it, or started a wedding that uses the same ids.
+// another tab may have changed it.
 pub fn is_unchanged(opened: BlockDraft, wedding: Wedding) -> Bool {
   block = wedding.block(opened.id else return false) else return false
   draft_of(block, wedding) == opened
@@ -93,7 +93,7 @@ pub fn save(edit wedding: Wedding, draft: BlockDraft, opened: BlockDraft) {
 // Whether the block is still as it was `opened`, with the `portraits` that it had then.
 pub fn can_remove(opened: BlockDraft, portraits: [Portrait], wedding: Wedding) -> Bool {
   block = wedding.block(opened.id else return false) else return false
-  draft_of(block, wedding) == opened and block.portraits() == portraits
+  is_unchanged(opened, wedding) and block.portraits() == portraits
 }
 
 pub data Outdated {}

@@ -36,7 +36,7 @@ pub fn draft_of(id: PersonId, group: Group, wedding: Wedding) -> GroupDraft {
 }
 
 // Whether the group that `opened` was drafted from is still as it was. Its id isn't enough, since
-// another tab may have changed it, or started a wedding that uses the same ids.
+// another tab may have changed it.
 fn is_unchanged(opened: GroupDraft, id: PersonId, wedding: Wedding) -> Bool {
   wedding.groups.by_id.get(id) is some(group) and draft_of(id, group, wedding) == opened
 }

@@ -44,9 +44,3 @@ pub fn spellings(name: Str) -> Text {
 
 // These always mean the two who are getting married.
 pub fn means_couple(key: Str) -> Bool { key is "couple" | "the couple" }
-
-test tidy {
-  " Flo\u{a0} O’Neill\t" => "Flo O’Neill"
-  "Na\u{200b}ni"         => "Nani"
-  "\u{200b} "            => ""
-}

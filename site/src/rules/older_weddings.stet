@@ -1,5 +1,6 @@
-// A wedding that was saved when a space or an apostrophe still told two names apart. Nothing says
-// whether two such guests were meant as one, so both are kept, and one is given a number.
+// A wedding that was saved when a space or an apostrophe still told two names apart, and a guest
+// could be called "Couple". Nothing says who was meant, so everyone is kept, and a name that's
+// taken is given a number.
 import json { Json }
 import time
 import unicode

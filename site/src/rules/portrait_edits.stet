@@ -24,7 +24,7 @@ pub fn draft_of(portrait: Portrait, block: BlockId, wedding: Wedding) -> Portrai
 }
 
 // Whether the portrait that `opened` was drafted from is still as it was. Its id isn't enough,
-// since another tab may have changed it, or started a wedding that uses the same ids.
+// since another tab may have changed it.
 pub fn is_unchanged(opened: PortraitDraft, wedding: Wedding) -> Bool {
   block = wedding.block(opened.block) else return false
   block.portraits().any(portrait => draft_of(portrait, block.id, wedding) == opened)

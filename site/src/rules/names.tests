@@ -8,6 +8,12 @@ import ./portrait_edits
 import ./sample
 import ./wedding { Wedding }
 
+test tidy {
+  " Flo\u{a0} O’Neill\t" => "Flo O’Neill"
+  "Na\u{200b}ni"         => "Nani"
+  "\u{200b} "            => ""
+}
+
 table Space     | typed: Str {
   plain         | " "
   two           | "  "
