@@ -41,7 +41,7 @@ fn options_for(typed: Str, chosen: [Text], opener: Opener?) -> List<Option> {
     else if means_couple(key) { "The couple" } else { return listed }
 
   // It hides a row that has a chip's value, so this one's has a space after it.
-  [Option { value: "{name} ", label: name }] + listed
+  [Option { value: "{name} ", label: name }] + listed.filter(row => row.value != name)
 }
 
 pub view PeoplePicker(

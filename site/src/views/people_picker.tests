@@ -272,3 +272,13 @@ test "no guest can be called the couple, and 'Couple' means them once they're ma
   enter(tab, "Name of Mum", "couple")
   expect tab.value("Name of Mum") == "Mum"
 }
+
+test "a name that's being corrected is listed once, and Enter keeps it" {
+  tab = open_with_tommy()
+  tab.click("Add a portrait to Family portraits")
+  tab.press_in("Who’s in it", "backspace")
+  tab.click("Who’s in it")
+  expect tab.texts(css("dialog [role=option]")) == ["Tom", "Tommy"]
+  tab.press("enter")
+  expect chips(tab) == ["Maya", "Tom"]
+}
