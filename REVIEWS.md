@@ -1,5 +1,7 @@
 # Reviews
 
+Bugs 1 to 7 have since been fixed. The owner has kept the page as it is on all ten questions, and README.md gives each as a limit.
+
 ## 2027-01-09, at 9e7ebce
 
 Three bugs, none of them in the proved rules or in head starts. Each was seen on the built page in Chromium. Each case starts from the sample, unless it says otherwise.

@@ -1,5 +1,6 @@
 import json
 import random
+import ./group_edits { GroupDraft }
 import ./groups { with_drawn_names, with_two_groups }
 import ./wedding { Wedding, from_json }
 
@@ -88,4 +89,15 @@ test "an older file is still refused if a group's name was never allowed" {
   for name in [" ", "the COUPLE", "nani", "MAYA'S SIDE"] {
     expect from_json(as_older(with_two_groups()).replace("Mum and Dad", name)) is none
   }
+}
+
+test "a numbered guest is made one with their twin by way of a group" {
+  var wedding = from_json(with_twins) else panic("it opens")
+  twin = PersonId(9)
+  group_edits.turn_into_group(edit wedding, twin)
+  opened = group_edits.draft_of(twin, wedding.groups.by_id[twin], wedding)
+  group_edits.save(edit wedding, GroupDraft { ..opened, names: ["Grandpa Joe"] }, opened: opened)
+  group_edits.remove(edit wedding, twin)
+  expect wedding.portraits().all(portrait => portrait.people.has(PersonId(5)))
+  expect wedding.name_of(twin) is none and wedding.is_sound()
 }
