@@ -451,12 +451,6 @@ proof fn encloses_after(
   require encloses(circle, before, groups.by_id)
   require every id: PersonId { narrowed.ids.has(id) == (id != gone and circle.ids.has(id)) }
   claim encloses(narrowed, after, rest)
-
-  prove every id, group in rest {
-    every member in group.members { not narrowed.ids.has(id) or narrowed.ids.has(member) }
-  } by {
-    prove group.members.has(member) and groups.stand_in(gone, groups.members_of(id), group.members)
-  }
 }
 
 proof fn encloses_before(
