@@ -4,7 +4,10 @@ import test_tabs { css, open_tab, role }
 import ./rules/blocks { Block }
 import ./rules/groups { with_two_groups }
 import ./rules/wedding { Wedding, from_json }
+import ./views/call_times { calls_of }
 import ./views/drawn { drawn_wedding, open_on }
+import ./views/file_menu { start_wedding }
+import ./views/portrait_block { family }
 
 with test_tabs
 
@@ -16,6 +19,37 @@ test "a first visit shows the sample day, in order" {
     "12:30–1:50 pm", "1:00–1:50 pm", "2:10–2:40 pm", "3:30–4:15 pm", "4:25–5:13 pm", "4:45–5:45 pm",
     "5:45–6:24 pm", "7:00–8:15 pm", "8:25–9:00 pm",
   ]
+}
+
+// README.md walks through this one.
+test "a day is planned from a pasted list to call times" {
+  tab = open_tab("/")
+  start_wedding(tab, "Ada & Lin")
+  tab.click("Paste a list into Family portraits")
+  tab.type(
+    "One portrait to a line",
+    """
+      Parents: Couple, Mum, Dad
+      Friends: Couple, Eve, Fay (optional)
+      With Gran: Couple, Mum, Dad, Gran
+      """,
+  )
+  expect tab.texts(css(".new-names")) == ["New guests: Mum, Dad, Eve, Fay, Gran"]
+  tab.click("Add 3 portraits")
+  tab.click("People")
+  tab.type("Role of Gran", "Elderly")
+
+  tab.click(role(:tab, "Portraits"))
+  expect tab.texts(family("hgroup p")) == ["3:00–3:15 pm · The venue · Ines"]
+  expect tab.texts(family(".portrait :is(time, b)"))
+    == ["3:05", "With Gran", "3:09", "Parents", "3:12", "Friends"]
+  tab.click("Call times")
+  expect calls_of(tab, "Eve") == ["3:05 pm Eve Family portraits The venue 3:12 pm 3:15 pm"]
+  expect calls_of(tab, "Gran") == ["3:00 pm Gran Family portraits The venue 3:05 pm 3:09 pm"]
+
+  tab.type("Minutes late", "30")
+  expect tab.texts(css(".block-row small"))[1] == "3:15–3:30 pm"
+  expect calls_of(tab, "Gran") == ["3:15 pm Gran Family portraits The venue 3:20 pm 3:24 pm"]
 }
 
 test "a bar is drawn at its time, on a day that runs from noon to ten" {

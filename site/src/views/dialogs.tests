@@ -4,6 +4,7 @@ import test_tabs { BrowserTab, css, open_tab }
 import ../rules/groups { with_two_groups }
 import ./drawn { open_on }
 import ./file_menu { choose, open, start_wedding }
+import ./timeline { times }
 
 with test_tabs
 
@@ -46,6 +47,29 @@ test "a block isn't removed with a portrait that another tab has added" {
   tab.click("Change Golden hour")
   tab.click("Remove block")
   expect other.count(css(".portrait")) == 14
+}
+
+test "a portrait that another tab has made optional can't be removed, and is saved beside it" {
+  (tab, other) = (open_tab("/"), open_tab("/"))
+  tab.click("Change With Nani")
+  other.click("With Nani is required")
+  expect tab.texts(css("dialog [role=alert]"))
+    == ["Another tab has changed or removed this portrait, so saving adds it as a new one."]
+  expect tab.is_disabled("Remove portrait")
+  tab.click("Save")
+  expect tab.texts(css(`[aria-label="With Nani is required"]`)).sorted() == ["Optional", "Required"]
+}
+
+test "a block that another tab has moved can't be removed, and is saved beside it" {
+  (tab, other) = (open_tab("/"), open_tab("/"))
+  tab.click("Change First dance")
+  other.press_in("First dance on the timeline", "right")
+  expect tab.texts(css("dialog [role=alert]"))
+    == ["Another tab has changed or removed this block, so saving adds it as a new one."]
+  expect tab.is_disabled("Remove block")
+  tab.click("Save")
+  expect times(tab)[8..] == ["8:25–9:00 pm", "9:00–9:15 pm"]
+  expect tab.texts(css(".findings li")) == ["First dance is cut by 20 min"]
 }
 
 // Each row opens a dialog, and names a field to type in.

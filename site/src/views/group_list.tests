@@ -124,6 +124,30 @@ test "a name that no group may have is refused with the reason" {
   expect groups_listed(tab) == two_groups and tab.is_disabled("Undo")
 }
 
+test "a name that's taken is given as it was typed to a new guest, and as it's saved to a group" {
+  (typed, to_guest, to_group) = each(
+    (
+      "grandpa  JOE",
+      "There’s already someone called grandpa JOE. Add a surname to tell them apart.",
+      "There’s already a guest called Grandpa Joe.",
+    ),
+    (
+      "maya's SIDE",
+      "There’s already a group called maya's SIDE.",
+      "There’s already a group called Maya’s side.",
+    ),
+  )
+
+  tab = open_tab("/")
+  tab.click("People")
+  add_group(tab, "Maya’s side", "")
+  tab.type("New person’s name", typed)
+  tab.click("Add")
+  expect tab.is_visible(to_guest)
+  add_group(tab, typed, "")
+  expect tab.texts(css("dialog [role=alert]")) == [to_group]
+}
+
 test "a guest can't be renamed after a group" {
   tab = open_people()
   tab.type("Name of Zoe", "Mum and Dad")

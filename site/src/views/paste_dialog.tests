@@ -6,7 +6,7 @@ import ./dialogs { replaced }
 import ./drawn { open_on }
 import ./file_menu { choose, open, start_wedding }
 import ./finding_list { listed_under }
-import ./group_list { groups_listed }
+import ./group_list { add_group, groups_listed }
 import ./portrait_block { family }
 import ./portrait_dialog { chips }
 
@@ -342,4 +342,57 @@ test "a new guest who's pasted with both kinds of apostrophe is one guest" {
   tab.click("Add 2 portraits")
   tab.click("People")
   expect tab.texts(css("[aria-label=People] li small"))[15..] == ["2 portraits"]
+}
+
+test "'Couple' means those who are marked at the time, and doesn't follow later changes" {
+  tab = open_tab("/")
+  tab.click("People")
+  tab.type("Role of Zoe", "The couple")
+  add_group(tab, "Us", "the couple,")
+  for title in ["Cake", "Toast"] {
+    tab.click(role(:tab, "Portraits"))
+    tab.click("Paste a list into Family portraits")
+    tab.type("One portrait to a line", "{title}: Couple, Nani")
+    tab.click("Add 1 portrait")
+    tab.click("People")
+    tab.type("Role of Zoe", "Adult")
+  }
+
+  expect groups_listed(tab) == ["Us Maya, Tom, Zoe 3 guests"]
+  tab.click(role(:tab, "Portraits"))
+  expect people_in(tab, "Cake") == "Maya, Tom, Zoe, Nani"
+  expect people_in(tab, "Toast") == "Maya, Tom, Nani"
+}
+
+test "while nobody is marked as the couple, they can't be left out, but can be a title" {
+  tab = open_tab("/")
+  start_wedding(tab, "Ada + Lin")
+  tab.click("Paste a list into Family portraits")
+  tab.type("One portrait to a line", "Mum, Dad except the couple")
+  expect tab.is_disabled("Add 1 portrait")
+  expect tab.texts(css("dialog .alert")) == [
+    "New guests: Mum, Dad",
+    "Nobody is marked as the couple yet. Mark them under People, or use their names.",
+  ]
+
+  tab.type("One portrait to a line", "Couple: Mum, Dad")
+  tab.click("Add 1 portrait")
+  expect people_in(tab, "Couple") == "Mum, Dad"
+}
+
+test "a portrait with nobody in it is given its time, and no warning" {
+  tab = open_tab("/")
+  tab.click("Paste a list into Golden hour")
+  tab.type("One portrait to a line", "Raj except Raj")
+  tab.click("Add 1 portrait")
+  expect is_starred(tab, "Raj except Raj")
+  expect tab.texts(css(".portrait :is(time, .words)"))[38..] == ["6:24", "Raj except Raj"]
+  expect tab.is_visible("5:45–6:27 pm") and tab.is_visible("Everything fits")
+}
+
+test "'with' doesn't end a 'without'" {
+  tab = pasting(["Maya without Tom, with Anjali"])
+  expect tab.count(css("dialog .alert")) == 0
+  tab.click("Add 1 portrait")
+  expect people_in(tab, "Maya except Tom, Anjali") == "Maya"
 }

@@ -213,6 +213,23 @@ test "the edge of coverage that's cut short adds to what was asked for, or short
   expect tab.value("Minutes") == saved
 }
 
+test "the keys shorten what coverage asks for, and its edge shortens what it gets" {
+  tab = open_tab("/")
+  set_field(tab, "First look", "Minutes", "120")
+  tab.press_in(bar("First look"), "shift+left")
+  expect times(tab)[2] == "2:10–3:15 pm"
+  expect tab.texts(css(".findings li")) == ["First look is cut by 50 min"]
+  tab.click("Change First look")
+  expect tab.value("Minutes") == "115"
+  tab.click("Cancel")
+
+  pull(tab, bar("First look") + " .length-handle", -5)
+  tab.pointer_up()
+  expect times(tab)[2] == "2:10–3:10 pm" and tab.is_visible("Everything fits")
+  tab.click("Change First look")
+  expect tab.value("Minutes") == "60"
+}
+
 test "a block that's held up isn't saved later by a drag to the left, or by a slip" {
   tab = open_tab("/")
   set_field(tab, "Family portraits", "Starts", "16:00")

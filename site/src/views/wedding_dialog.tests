@@ -49,6 +49,16 @@ test "a sunset that's typed in is used until it's cleared" {
   expect tab.is_visible("Sunset 6:30 pm")
 }
 
+test "a sunset that's typed in outlasts a change of date" {
+  tab = open_tab("/")
+  save_details(tab, [("Sunset at the venue", "18:30")])
+  save_details(tab, [("Date", "2027-12-11")])
+  expect tab.is_visible("Sunset 6:30 pm") and tab.is_visible("Everything fits")
+  save_details(tab, [("Sunset at the venue", "")])
+  expect tab.is_visible("Sunset 4:01 pm")
+  expect tab.texts(css(".findings h3")) == ["Loses daylight (13)", "Optional, left out (6)"]
+}
+
 test "the day is tested against the hours booked" {
   tab = open_tab("/")
   save_details(tab, [
