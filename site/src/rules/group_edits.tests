@@ -1,6 +1,7 @@
 import ./groups {
   covers, mayas_side, mum_and_dad, typed_by_name, with_drawn_names, with_two_groups,
 }
+import ./naming { ids_named }
 import ./people_edits { NameRefusal }
 import ./sample
 
@@ -40,7 +41,7 @@ test "a group's members may be guests, groups and new guests, and each is kept o
   var wedding = with_two_groups()
   names: List<Text> = ["zoe", "Flo", "maya's side", "ZOE", "flo"]
   save(edit wedding, GroupDraft { name: " Friends ", names })
-  id = wedding.id_named("friends") else panic("it was made")
+  [id] = ids_named("friends", wedding) else panic("it was made")
   expect opened(id, wedding)
     == GroupDraft { id, name: "Friends", names: ["Zoe", "Flo", "Maya’s side"] }
   expect wedding.people.size == 16

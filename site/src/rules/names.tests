@@ -2,6 +2,7 @@
 import ./blank
 import ./blocks { BlockId, PersonId }
 import ./group_edits { GroupDraft, GroupRefusal }
+import ./naming { lacks_couple_for }
 import ./pasted_list { read_list }
 import ./people_edits { NameRefusal }
 import ./portrait_edits
@@ -122,7 +123,7 @@ test "'Couple' and 'The couple' mean those who are marked, and never a guest of 
     name = typed.of(word)
     expect people_edits.find([name], wedding) == couple
     expect people_edits.find_or_add(edit wedding, [name]) == couple and wedding.people.size == 15
-    expect wedding.lacks_couple_for(["Nani", name]) == couple.is_empty()
+    expect lacks_couple_for(["Nani", name], wedding) == couple.is_empty()
     expect people_edits.add(edit wedding, name, :couple) fails NameRefusal.means_couple
     expect people_edits.rename(edit wedding, joe, name) fails NameRefusal.means_couple
   }

@@ -1,9 +1,10 @@
+import ./pasted_names { as_meant }
 import ./sample
 
 // Each portrait as "title/names/is required".
 fn read(text: Str) -> List<Text> {
   drafts = read_list(text, BlockId(1), sample.wedding()).drafts
-  drafts.map(draft => "{draft.title}/{draft.names.join("|")}/{draft.is_required}")
+  drafts.map(draft => "{draft.title}/{as_meant(draft.names)}/{draft.is_required}")
 }
 
 expect read("Ann, Bo & Cy + Di, and Sandy") == ["/Ann|Bo|Cy|Di|Sandy/true"]

@@ -1,16 +1,16 @@
-// Reads the names on one line of a pasted list, as in "Couple with Maya’s side except Mina".
-import ./names { means_couple, name_key, tidy }
+// Reads the names on one line of a pasted list, as in "Couple with Maya’s side except Mina". This
+// only splits the line, and naming.stet says who each name means.
+import ./names { name_key, tidy }
 import ./wedding { Wedding }
 
 const word_ends = ascii_set(" ,&+;\t")
 
 // What a line needs to know of the wedding. No group's name has more than `most_parts` parts.
-pub type Vocabulary { couple: List<Text>, group_keys: Set<Text>, most_parts: Int }
+pub type Vocabulary { group_keys: Set<Text>, most_parts: Int }
 
 pub fn Vocabulary.new(wedding: Wedding) -> Vocabulary {
   keys = wedding.groups.by_id.map((_, group) => name_key(group.name))
   Vocabulary {
-    couple: wedding.couple().map(person => person.name),
     group_keys: Set.of(keys),
     most_parts: keys.map(key => parts_of(" {key} ").size).max() else 0,
   }
@@ -30,11 +30,7 @@ pub fn read_names(pasted: Str, vocabulary: Vocabulary) -> Names {
     if part.follows_except { is_leaving_out = true }
     edit list = if is_leaving_out { names.left_out } else { names.named }
     name = tidy(text[part.from..part.until])
-    if means_couple(name_key(name)) and not vocabulary.couple.is_empty() {
-      list.extend(vocabulary.couple)
-    } else if not name.is_empty() {
-      list.push(name)
-    }
+    if not name.is_empty() { list.push(name) }
   }
 
   names

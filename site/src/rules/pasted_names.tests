@@ -1,4 +1,5 @@
 import ./group_edits { GroupDraft }
+import ./naming { names_meant_by }
 import ./sample
 
 const group_names: List<Text> = [
@@ -23,10 +24,17 @@ fn vocabulary_with(names: [Text]) -> Vocabulary {
   Vocabulary(wedding)
 }
 
+const the_sample = sample.wedding()
+
+// Who the names come to in the sample, as in "Maya|Tom|Ann".
+pub fn as_meant(names: [Text]) -> Text {
+  names.flat_map(name => names_meant_by(name, the_sample)).join("|")
+}
+
 // As "named/left out".
 fn read(text: Str) -> Text {
   names = read_names(text, vocabulary)
-  "{names.named.join("|")}/{names.left_out.join("|")}"
+  "{as_meant(names.named)}/{as_meant(names.left_out)}"
 }
 
 test read {
@@ -87,9 +95,7 @@ test "names are read back as they were joined, on both sides of 'except'" (
 
 test "any text is read without inventing a name" (text: Text) {
   names = read_names(text, vocabulary)
-  expect (names.named + names.left_out).all(
-    name => tidy(text).contains(name) or name is "Maya" | "Tom"
-  )
+  expect (names.named + names.left_out).all(name => tidy(text).contains(name))
 }
 
 test "a tab still separates two names, even if a group has both in its own" {

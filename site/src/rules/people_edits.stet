@@ -2,6 +2,7 @@
 // and none can have a group's.
 import ./blocks { HeadStart, Person, PersonId, Role }
 import ./names { means_couple, name_key, tidy }
+import ./naming { ids_named, meaning_of }
 import ./wedding { Wedding, differ_only_in_head_starts }
 
 pub type NameRefusal = blank | means_couple | taken | names_a_group
@@ -11,7 +12,7 @@ pub fn put(edit wedding: Wedding, person: Person) {
   key = name_key(person.name)
   if key.is_empty() { fail NameRefusal.blank }
   if means_couple(key) { fail NameRefusal.means_couple }
-  if wedding.person_named(person.name) is some(other) and other.id != person.id {
+  if meaning_of(person.name, wedding) is some(:guest(other, _)) and other != person.id {
     fail NameRefusal.taken
   }
 
@@ -48,7 +49,7 @@ pub fn remove(edit wedding: Wedding, id: PersonId) { wedding.remove_name(id) }
 
 // Finds the guests and groups with these names, each once.
 pub fn find(names: [Text], wedding: Wedding) -> List<PersonId> {
-  Set.of(names.flat_map(name => wedding.ids_named(name))).into_list()
+  Set.of(names.flat_map(name => ids_named(name, wedding))).into_list()
 }
 
 // The same, but it adds any who are new as adults.
@@ -59,12 +60,8 @@ pub fn find_or_add(edit wedding: Wedding, names: [Text]) -> List<PersonId> {
   var ids = List<PersonId>()
   for typed in names {
     name = tidy(typed)
-    key = name_key(name)
-    if key.is_empty() { continue }
-    if means_couple(key) {
-      for person in wedding.couple() { ids.push_unique(person.id) }
-    } else if wedding.id_named(name) is some(known) {
-      ids.push_unique(known)
+    if meaning_of(name, wedding) is some(meaning) {
+      for id in meaning.ids_in(wedding) { ids.push_unique(id) }
     } else {
       id = PersonId(wedding.new_id())
       wedding.put_person(Person { id, name })

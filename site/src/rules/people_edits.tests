@@ -7,7 +7,7 @@ import ./wedding { from_json }
 pub fn with_head_starts(given: [(Str, HeadStart)]) -> Wedding {
   var wedding = sample.wedding()
   for (name, minutes) in given {
-    set_head_start(edit wedding, wedding.id_named(name) else panic("no such guest"), minutes)
+    set_head_start(edit wedding, ids_named(name, wedding)[0], minutes)
   }
 
   wedding

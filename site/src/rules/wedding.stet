@@ -8,7 +8,7 @@ import ./blocks {
 import ./clock { Minute }
 import ./groups { Group, Groups, loses_only, spelling_ignores_optional, typed_names_stay }
 import ./layout { Day }
-import ./names { means_couple, name_key }
+import ./names { name_key }
 import ./older_weddings { WeddingV1 }
 import ./ordering
 import ./timetable { Hours }
@@ -152,28 +152,7 @@ pub fn Wedding.person(self, id: PersonId) -> read Person? {
   @people.first_where(person => person.id == id)
 }
 
-pub fn Wedding.person_named(self, name: Str) -> read Person? {
-  key = name_key(name)
-  @people.first_where(person => name_key(person.name) == key)
-}
-
-// The guest or the group that a typed name means.
-pub fn Wedding.id_named(self, name: Str) -> PersonId? {
-  if @person_named(name) is some(person) { person.id } else { @groups.named(name) }
-}
-
 pub fn Wedding.couple(self) -> List<Person> { @people.filter(person => person.role == :couple) }
-
-// The same as `id_named`, but "Couple" means all who are marked as the couple.
-pub fn Wedding.ids_named(self, name: Str) -> List<PersonId> {
-  if means_couple(name_key(name)) { return @couple().map(person => person.id) }
-  if @id_named(name) is some(id) { [id] } else { [] }
-}
-
-// Whether the names ask for the couple, though nobody is marked as that.
-pub fn Wedding.lacks_couple_for(self, names: [Text]) -> Bool {
-  @couple().is_empty() and names.any(name => means_couple(name_key(name)))
-}
 
 // Adds a guest, or replaces the one that has their id.
 pub fn Wedding.put_person(edit self, take person: Person) {

@@ -5,6 +5,7 @@ import widgets/toasts
 import ../rules/block_edits { BlockDraft, Outdated }
 import ../rules/blocks { BlockId, Crew, Length, Portrait }
 import ../rules/clock
+import ../rules/naming { lacks_couple_for }
 import ../rules/travel { PlaceId }
 import ../rules/wording
 import ../state/planning
@@ -21,7 +22,7 @@ pub view BlockDialog(initial: BlockDraft, on.close) {
     .flat_map(block => block.portraits().list())
 
   live has_lost_place = not store.edited.places.any(place => place.id == @draft.place)
-  live lacks_couple = store.edited.lacks_couple_for(@draft.names)
+  live lacks_couple = lacks_couple_for(@draft.names, store.edited)
   live is_outdated = initial.id is not none and not block_edits.is_unchanged(initial, store.edited)
   live can_remove = block_edits.can_remove(initial, @portraits, store.edited)
 

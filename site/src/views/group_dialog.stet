@@ -1,6 +1,7 @@
 // Makes a group, or changes its name and its members.
 import widgets/dialog { AlertDialog }
 import ../rules/group_edits { GroupDraft }
+import ../rules/naming { lacks_couple_for }
 import ../state/store
 import ./people_picker { PeoplePicker, UnmarkedCouple }
 import ./replaced_notice { ReplacedNotice }
@@ -10,7 +11,7 @@ pub view GroupDialog(initial: GroupDraft, on.close) {
   var refused: Text? = none
 
   live heading = if initial.id is none { "Add a group" } else { "Change the group" }
-  live lacks_couple = store.edited.lacks_couple_for(@draft.names)
+  live lacks_couple = lacks_couple_for(@draft.names, store.edited)
 
   fn save() {
     if @lacks_couple { return }

@@ -1,6 +1,7 @@
 // Adds many portraits at once, from a pasted list.
 import widgets/dialog { AlertDialog }
 import ../rules/blocks { BlockId }
+import ../rules/naming { lacks_couple_for }
 import ../rules/pasted_list { read_list }
 import ../rules/portrait_edits
 import ../state/store
@@ -19,7 +20,7 @@ pub view PasteDialog(block: BlockId, on.close) {
   live drafts = @list.drafts
   live strangers = portrait_edits.strangers_in(@drafts, store.edited)
   live lacks_couple =
-    store.edited.lacks_couple_for(@drafts.flat_map(draft => draft.names + draft.left_out))
+    lacks_couple_for(@drafts.flat_map(draft => draft.names + draft.left_out), store.edited)
   live has_lost_block = store.edited.block(block)?.is_portraits() != true
 
   fn add() {

@@ -3,14 +3,8 @@ import icons { Icon }
 import text_search
 import widgets/combobox { MultiSelect, Option }
 import ../rules/names { means_couple, name_key, tidy }
-import ../rules/wording { names_of }
+import ../rules/naming { ids_named, names_meant_by }
 import ../state/store
-
-// Who a typed name means, as the wedding spells them. A name that means nobody yet stays as it is.
-fn names_meant_by(typed: Str) -> List<Text> {
-  known = names_of(store.edited.ids_named(typed), store.edited)
-  if known.is_empty() { [tidy(typed)] } else { known }
-}
 
 // Enter picks the first, so that has to be the name that was typed in full if there is one.
 fn names_matching(typed: Str) -> List<Text> {
@@ -62,7 +56,7 @@ pub view PeoplePicker(
 
   fn choose(options: [Option]) {
     (@names, @opener) = ([], none)
-    for name in options.flat_map(option => names_meant_by(option.value)) {
+    for name in options.flat_map(option => names_meant_by(option.value, store.edited)) {
       key = name_key(name)
       if not key.is_empty() and not @names.any(other => name_key(other) == key) {
         @names.push(name)
@@ -86,7 +80,7 @@ pub view PeoplePicker(
       view row(option) { <Name name={option.label}/> }
       view chip(option) {
         <Name name={option.label}/>
-        if store.edited.ids_named(option.value).is_empty() {
+        if ids_named(option.value, store.edited).is_empty() {
           <em>
             if adds_guests and not means_couple(name_key(option.value)) {
               " new"

@@ -1,6 +1,7 @@
 // Adds a portrait, or changes one.
 import widgets/dialog { AlertDialog }
 import ../rules/blocks { BlockId, PoseMinutes }
+import ../rules/naming { lacks_couple_for }
 import ../rules/portrait_edits { PortraitDraft }
 import ../state/store
 import ./people_picker { PeoplePicker, UnmarkedCouple }
@@ -15,7 +16,7 @@ pub view PortraitDialog(initial: PortraitDraft, on.close) {
   live blocks = store.edited.blocks.filter(block => block.is_portraits())
   live has_lost_block = not @blocks.any(block => block.id == @draft.block)
   live unknown = portrait_edits.strangers_in([@draft], store.edited).unknown
-  live lacks_couple = store.edited.lacks_couple_for(@draft.names + @draft.left_out)
+  live lacks_couple = lacks_couple_for(@draft.names + @draft.left_out, store.edited)
   live is_outdated =
     initial.id is not none and not portrait_edits.is_unchanged(initial, store.edited)
 
