@@ -1,35 +1,15 @@
 // Makes, changes and removes groups. A change that's refused leaves the wedding as it was.
 import ./blocks { PersonId }
 import ./groups { Group, InsideItself, names_have_no_say }
-import ./names { means_couple, name_key, tidy }
+import ./names { name_key, tidy }
+import ./naming { check_name }
 import ./people_edits
+import ./refusal { Refusal }
 import ./wedding { Wedding }
 import ./wording { names_of }
 
 // A group as it's being typed. Its members are `names`, since they may be new guests.
 pub data GroupDraft { id: PersonId? = none, name: Text = "", names: List<Text> = [] }
-
-pub type GroupRefusal =
-  | blank
-  | means_couple
-  | guest_has_name(Text)
-  | group_has_name(Text)
-  | inside_itself(Text)
-  | one_of_the_couple(Text)
-  | outdated
-
-pub fn GroupRefusal.reason(self) -> Text {
-  match self {
-    :blank => "A group needs a name."
-    :means_couple =>
-      "“Couple” and “The couple” always mean the couple, so a group needs another name."
-    :guest_has_name(name) => "There’s already a guest called {name}."
-    :group_has_name(name) => "There’s already a group called {name}."
-    :inside_itself(name) => "That would put {name} inside itself."
-    :one_of_the_couple(name) => "{name} is one of the couple, and can’t be turned into a group."
-    :outdated => "Another tab has changed or removed this group. Cancel, and open it again."
-  }
-}
 
 pub fn draft_of(id: PersonId, group: Group, wedding: Wedding) -> GroupDraft {
   GroupDraft { id, name: group.name, names: names_of(group.members, wedding) }
@@ -41,21 +21,6 @@ fn is_unchanged(opened: GroupDraft, id: PersonId, wedding: Wedding) -> Bool {
   wedding.groups.by_id.get(id) is some(group) and draft_of(id, group, wedding) == opened
 }
 
-fn check_name(name: Str, owner: PersonId, wedding: Wedding) {
-  key = name_key(name)
-  if key.is_empty() { fail GroupRefusal.blank }
-  if means_couple(key) { fail GroupRefusal.means_couple }
-  for person in wedding.people {
-    if person.id != owner and name_key(person.name) == key {
-      fail GroupRefusal.guest_has_name(person.name)
-    }
-  }
-
-  for id, group in wedding.groups.by_id {
-    if id != owner and name_key(group.name) == key { fail GroupRefusal.group_has_name(group.name) }
-  }
-}
-
 fn put(edit wedding: Wedding, id: PersonId, group: Group) {
   claim if fails { identical(wedding, old wedding) } else { wedding.groups.by_id.get(id) == group }
   claim wedding.blocks == old wedding.blocks
@@ -63,8 +28,8 @@ fn put(edit wedding: Wedding, id: PersonId, group: Group) {
     other == id or wedding.groups.by_id.get(other) == (old wedding.groups.by_id).get(other)
   }
 
-  check_name(group.name, id, wedding)
-  wedding.put_group(id, group) catch InsideItself(_) { fail GroupRefusal.inside_itself(group.name) }
+  check_name(group.name, :group, id, wedding)
+  wedding.put_group(id, group) catch InsideItself(_) { fail Refusal.inside_itself(group.name) }
 }
 
 // Replaces the group that was `opened`, or makes one if that was a new draft.
@@ -84,18 +49,16 @@ pub fn save(edit wedding: Wedding, draft: GroupDraft, opened: GroupDraft = Group
     }
   }
 
-  if opened.id is some(known) and not is_unchanged(opened, known, wedding) {
-    fail GroupRefusal.outdated
-  }
+  if opened.id is some(known) and not is_unchanged(opened, known, wedding) { fail Refusal.outdated }
 
   var changed = copy wedding
   id = opened.id else PersonId(changed.new_id())
   name = tidy(draft.name)
-  check_name(name, id, changed)
+  check_name(name, :group, id, changed)
 
   // Otherwise a member who goes by the group's new name would be taken for a new guest.
   if draft.names.any(member => name_key(member) == name_key(name)) {
-    fail GroupRefusal.inside_itself(name)
+    fail Refusal.inside_itself(name)
   }
 
   members = if draft.names == opened.names {
@@ -114,7 +77,7 @@ pub fn turn_into_group(edit wedding: Wedding, id: PersonId) {
   claim if fails { identical(wedding, old wedding) }
 
   person = copy (wedding.person(id) else return)
-  if person.role == :couple { fail GroupRefusal.one_of_the_couple(person.name) }
+  if person.role == :couple { fail Refusal.one_of_the_couple(person.name) }
   put(edit wedding, id, Group { name: person.name })
 }
 

@@ -1,8 +1,7 @@
 import ./groups {
   covers, mayas_side, mum_and_dad, typed_by_name, with_drawn_names, with_two_groups,
 }
-import ./naming { ids_named }
-import ./people_edits { NameRefusal }
+import ./naming { Meaning, ids_named }
 import ./sample
 
 fn opened(id: PersonId, wedding: Wedding) -> GroupDraft {
@@ -10,7 +9,7 @@ fn opened(id: PersonId, wedding: Wedding) -> GroupDraft {
 }
 
 // Why the group can't be saved like this, or none if it can.
-fn refusal_of(id: PersonId?, name: Str, names: List<Text>) -> GroupRefusal? {
+fn refusal_of(id: PersonId?, name: Str, names: List<Text>) -> Refusal? {
   var wedding = with_two_groups()
   before = id.map(it => opened(it, wedding)) else GroupDraft {}
   save(edit wedding, GroupDraft { id, name, names }, opened: before) catch refusal {
@@ -22,19 +21,24 @@ fn refusal_of(id: PersonId?, name: Str, names: List<Text>) -> GroupRefusal? {
   none
 }
 
+fn not_free(typed: Str, meaning: Meaning) -> Refusal { :name_not_free(:group, typed, meaning) }
+
+const nani = Meaning.guest(PersonId(8), "Nani")
+const side = Meaning.group(mayas_side, "Maya’s side")
+
 test refusal_of {
   none, "Cousins", ["Flo", "mum and dad"]        => none
-  none, " ", ["Flo"]                             => GroupRefusal.blank
-  none, "Couple", []                             => GroupRefusal.means_couple
-  none, "the couple", []                         => GroupRefusal.means_couple
-  none, "nani", ["Nani"]                         => GroupRefusal.guest_has_name("Nani")
-  none, "MAYA'S SIDE", []                        => GroupRefusal.group_has_name("Maya’s side")
-  none, "Cousins", ["Flo", "cousins"]            => GroupRefusal.inside_itself("Cousins")
+  none, " ", ["Flo"]                             => not_free("", :nobody)
+  none, "Couple", []                             => not_free("Couple", :couple)
+  none, "the couple", []                         => not_free("the couple", :couple)
+  none, "nani", ["Nani"]                         => not_free("nani", nani)
+  none, "MAYA'S SIDE", []                        => not_free("MAYA'S SIDE", side)
+  none, "Cousins", ["Flo", "cousins"]            => Refusal.inside_itself("Cousins")
   mum_and_dad, "MUM AND DAD", ["Raj"]            => none
-  mum_and_dad, "Maya's side", ["Raj"]            => GroupRefusal.group_has_name("Maya’s side")
-  mum_and_dad, "Mum and Dad", ["Mum and Dad"]    => GroupRefusal.inside_itself("Mum and Dad")
-  mum_and_dad, "Parents", ["Mum and Dad"]        => GroupRefusal.inside_itself("Parents")
-  mum_and_dad, "Parents", ["Flo", "Maya's side"] => GroupRefusal.inside_itself("Parents")
+  mum_and_dad, "Maya's side", ["Raj"]            => not_free("Maya's side", side)
+  mum_and_dad, "Mum and Dad", ["Mum and Dad"]    => Refusal.inside_itself("Mum and Dad")
+  mum_and_dad, "Parents", ["Mum and Dad"]        => Refusal.inside_itself("Parents")
+  mum_and_dad, "Parents", ["Flo", "Maya's side"] => Refusal.inside_itself("Parents")
 }
 
 test "a group's members may be guests, groups and new guests, and each is kept once" {
@@ -55,17 +59,21 @@ test "a group that has changed since it was opened isn't overwritten" {
     edit wedding,
     GroupDraft { ..before, name: "Parents" },
     opened: before,
-  ) fails GroupRefusal.outdated
+  ) fails Refusal.outdated
 }
 
 test "a guest can't be given a group's name" {
   var wedding = with_two_groups()
-  expect people_edits.rename(
-    edit wedding,
-    PersonId(14),
-    "Mum and Dad",
-  ) fails NameRefusal.names_a_group
-  expect people_edits.add(edit wedding, " maya's side", :adult) fails NameRefusal.names_a_group
+  expect people_edits.rename(edit wedding, PersonId(14), "Mum and Dad") fails Refusal.name_not_free(
+    :guest,
+    _,
+    :group(_, _),
+  )
+  expect people_edits.add(edit wedding, " maya's side", :adult) fails Refusal.name_not_free(
+    :guest,
+    _,
+    :group(_, _),
+  )
   expect wedding == with_two_groups()
 }
 
@@ -81,7 +89,7 @@ test "a guest who's turned into a group is an empty one, named wherever they wer
 
 test "the couple can't be turned into groups" {
   var wedding = with_two_groups()
-  expect turn_into_group(edit wedding, PersonId(1)) fails GroupRefusal.one_of_the_couple("Maya")
+  expect turn_into_group(edit wedding, PersonId(1)) fails Refusal.one_of_the_couple("Maya")
 }
 
 test "a removed group's members take its place, and nobody is named twice" {
@@ -130,7 +138,7 @@ test "a group takes another as a member unless it's already inside that one" (
   before = opened(PersonId(outer), wedding)
   draft = GroupDraft { ..before, names: before.names + names_of([PersonId(inner)], wedding) }
   if would_loop {
-    expect save(edit wedding, draft, opened: before) fails GroupRefusal.inside_itself(before.name)
+    expect save(edit wedding, draft, opened: before) fails Refusal.inside_itself(before.name)
   } else {
     save(edit wedding, draft, opened: before)
     expect wedding.groups.members_of(PersonId(outer)).has(PersonId(inner))

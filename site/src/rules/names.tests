@@ -1,11 +1,12 @@
 // However a name is spaced, capitalized or given its apostrophe, it's the same name.
 import ./blank
 import ./blocks { BlockId, PersonId }
-import ./group_edits { GroupDraft, GroupRefusal }
+import ./group_edits { GroupDraft }
 import ./naming { lacks_couple_for }
 import ./pasted_list { read_list }
-import ./people_edits { NameRefusal }
+import ./people_edits
 import ./portrait_edits
+import ./refusal { Refusal }
 import ./sample
 import ./wedding { Wedding }
 
@@ -124,7 +125,11 @@ test "'Couple' and 'The couple' mean those who are marked, and never a guest of 
     expect people_edits.find([name], wedding) == couple
     expect people_edits.find_or_add(edit wedding, [name]) == couple and wedding.people.size == 15
     expect lacks_couple_for(["Nani", name], wedding) == couple.is_empty()
-    expect people_edits.add(edit wedding, name, :couple) fails NameRefusal.means_couple
-    expect people_edits.rename(edit wedding, joe, name) fails NameRefusal.means_couple
+    expect people_edits.add(edit wedding, name, :couple) fails Refusal.name_not_free(
+      :guest, _, :couple,
+    )
+    expect people_edits.rename(edit wedding, joe, name) fails Refusal.name_not_free(
+      :guest, _, :couple,
+    )
   }
 }

@@ -1,6 +1,8 @@
-// What a typed name means in a wedding. Every picker, pasted list and new name goes by this.
+// What a typed name means in a wedding, and so whether it's free. Every picker, pasted list and
+// new name goes by this, which is how edits keep to the rule that `have_own_names` states.
 import ./blocks { PersonId }
 import ./names { means_couple, name_key, tidy }
+import ./refusal { Refusal }
 import ./wedding { Wedding }
 import ./wording { names_of }
 
@@ -46,4 +48,20 @@ pub fn names_meant_by(typed: Str, wedding: Wedding) -> List<Text> {
 // Whether the names ask for the couple, though nobody is marked as that.
 pub fn lacks_couple_for(names: [Text], wedding: Wedding) -> Bool {
   wedding.couple().is_empty() and names.any(name => means_couple(name_key(name)))
+}
+
+// What a name is being given to.
+pub type Bearer = guest | group
+
+// Fails unless the name is free, or is the bearer's own already.
+pub fn check_name(name: Str, bearer: Bearer, id: PersonId, wedding: Wedding) {
+  meaning = meaning_of(name, wedding) else return
+  is_own = match meaning {
+    :nobody | :couple => false
+    // A guest who's turned into a group takes their name along, but no group turns into a guest.
+    :guest(owner, _) => owner == id
+    :group(owner, _) => owner == id and bearer == :group
+  }
+
+  if not is_own { fail Refusal.name_not_free(bearer, name, meaning) }
 }

@@ -1,22 +1,13 @@
 // Adds, renames and removes people. Portraits are entered by name, so no two people can share one,
 // and none can have a group's.
 import ./blocks { HeadStart, Person, PersonId, Role }
-import ./names { means_couple, name_key, tidy }
-import ./naming { ids_named, meaning_of }
+import ./names { tidy }
+import ./naming { check_name, ids_named, meaning_of }
 import ./wedding { Wedding, differ_only_in_head_starts }
-
-pub type NameRefusal = blank | means_couple | taken | names_a_group
 
 // Adds a guest, or replaces the one that has their id, if they can have their name.
 pub fn put(edit wedding: Wedding, person: Person) {
-  key = name_key(person.name)
-  if key.is_empty() { fail NameRefusal.blank }
-  if means_couple(key) { fail NameRefusal.means_couple }
-  if meaning_of(person.name, wedding) is some(:guest(other, _)) and other != person.id {
-    fail NameRefusal.taken
-  }
-
-  if wedding.groups.named(person.name) is not none { fail NameRefusal.names_a_group }
+  check_name(person.name, :guest, person.id, wedding)
   wedding.put_person(person)
 }
 

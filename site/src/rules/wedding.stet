@@ -346,9 +346,9 @@ pub proof fn order_ignores_optional(wedding: Wedding, sunset: Int) {
   }
 }
 
-// Whether no two things share an id, no two people share a name, nothing refers to a person, a
-// group or a place that isn't there, and the date is one that the sunset formulas suit. The page's
-// own edits keep this true, but a file can hold anything.
+// Whether no two things share an id, nothing refers to a person, a group or a place that isn't
+// there, and the date is one that the sunset formulas suit. The page's own edits keep this true,
+// but a file can hold anything. Names are left to Wedding's claims, which reading it checks.
 pub fn Wedding.is_sound(self) -> Bool {
   ids = @people.map(person => Int(person.id))
     + @groups.by_id.map((id, _) => Int(id))
@@ -360,7 +360,6 @@ pub fn Wedding.is_sound(self) -> Bool {
     and ids.all(id => id < @next_id)
     and 2000 <= @date.year <= 2100
     and @next_id < 1_000_000_000
-    and Set.of(@people.map(person => name_key(person.name))).size == @people.size
     and not @places.is_empty()
     and @blocks.all(block => @places.any(place => place.id == block.place))
     and @blocks.all(block => block.named_people().all(id => @name_of(id) is not none))

@@ -3,8 +3,8 @@ import icons { Icon }
 import widgets/toasts
 import ../rules/blocks { HeadStart, Person, Role, head_start_step, longest_head_start }
 import ../rules/group_edits
-import ../rules/names { tidy }
-import ../rules/people_edits { NameRefusal }
+import ../rules/people_edits
+import ../rules/refusal { Refusal }
 import ../state/planning
 import ../state/store
 
@@ -29,17 +29,7 @@ pub view PeopleList() {
   </section>
 }
 
-fn show_refusal(refusal: NameRefusal, typed: Str) {
-  message = match refusal {
-    :blank => "Everyone needs a name."
-    :means_couple =>
-      "“Couple” and “The couple” always mean the couple, so a guest needs another name."
-    :taken => "There’s already someone called {tidy(typed)}. Add a surname to tell them apart."
-    :names_a_group => "There’s already a group called {tidy(typed)}."
-  }
-
-  toasts.show(message, kind: :error)
-}
+fn show_refusal(refusal: Refusal) { toasts.show(refusal.reason(), kind: :error) }
 
 view NewPerson() {
   var name = ""
@@ -48,7 +38,7 @@ view NewPerson() {
   fn add() {
     (typed, chosen) = (copy @name, @role)
     store.change(wedding => people_edits.add(edit wedding, typed, chosen)) catch refusal {
-      return show_refusal(refusal, typed)
+      return show_refusal(refusal)
     }
 
     @name = ""
@@ -74,7 +64,7 @@ view PersonRow(person: Person) {
   fn rename(typed: Text) {
     id = person.id
     store.change(wedding => people_edits.rename(edit wedding, id, typed)) catch refusal {
-      show_refusal(refusal, typed)
+      show_refusal(refusal)
     }
   }
 
@@ -91,7 +81,7 @@ view PersonRow(person: Person) {
   fn turn_into_group() {
     (id, name) = (person.id, copy person.name)
     store.change(wedding => group_edits.turn_into_group(edit wedding, id)) catch refusal {
-      return toasts.show(refusal.reason(), kind: :error)
+      return show_refusal(refusal)
     }
 
     toasts.show("{name} is now a group. Give it its members under Groups.")
