@@ -4,10 +4,9 @@ import test_tabs { css, open_tab, role }
 import ./rules/blocks { Block }
 import ./rules/groups { with_two_groups }
 import ./rules/wedding { Wedding, from_json }
-import ./views/call_times { calls_of }
-import ./views/drawn { drawn_wedding, open_on }
-import ./views/file_menu { start_wedding }
-import ./views/portrait_block { family }
+import ./testing/drawn { drawn_wedding }
+import ./testing/reading { calls_of, family }
+import ./testing/steps { open_on, start_wedding }
 
 with test_tabs
 

@@ -1,9 +1,7 @@
 import test_tabs { css, open_tab }
 import ../rules/groups { with_two_groups }
-import ./call_times { calls_of }
-import ./drawn { open_on }
-import ./portrait_dialog { chips }
-import ./timeline { times }
+import ../testing/reading { calls_of, chips, times }
+import ../testing/steps { open_on }
 
 with test_tabs
 

@@ -1,18 +1,11 @@
-import test_tabs { BrowserTab, css, open_tab, role, wait }
+import test_tabs { css, open_tab, role }
 import ../rules/call_sheet { with_drawn_head_starts }
 import ../rules/groups { with_two_groups }
-import ./file_menu { start_wedding }
-import ./drawn { drawn_wedding, open_on, timetable_of }
-import ./group_list { add_group, put_in }
-import ./people_list { give_head_start }
+import ../testing/drawn { drawn_wedding, timetable_of }
+import ../testing/reading { calls_of }
+import ../testing/steps { add_group, give_head_start, open_on, put_in, start_wedding }
 
 with test_tabs
-
-pub fn calls_of(tab: BrowserTab, name: Str) -> List<Text> {
-  tab.type(css("input[type=search]"), name)
-  wait(1s)
-  tab.texts(css("tbody tr"))
-}
 
 test "a guest has a row for each call, in order of time" {
   tab = open_tab("/")

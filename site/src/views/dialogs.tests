@@ -1,10 +1,10 @@
 // What holds of every dialog while another tab is at work.
-import json
 import test_tabs { BrowserTab, css, open_tab }
+import ../rules/blocks { PersonId }
 import ../rules/groups { with_two_groups }
-import ./drawn { open_on }
-import ./file_menu { choose, open, start_wedding }
-import ./timeline { times }
+import ../rules/people_edits
+import ../testing/reading { times }
+import ../testing/steps { Way, ask_to_replace, open_on, start_wedding, try_to_click }
 
 with test_tabs
 
@@ -14,10 +14,6 @@ fn paste_into(tab: BrowserTab, block: Str, lines: [Str]) {
   tab.click("Paste a list into {block}")
   tab.type("One portrait to a line", lines.join("\n"))
   tab.click("Add {lines.size.with_noun("portrait", "portraits")}")
-}
-
-fn try_to_click(tab: BrowserTab, button: Str) {
-  if not tab.is_disabled(button) { tab.click(button) }
 }
 
 test "a block's dialog leaves the next couple's block and portraits alone" {
@@ -86,28 +82,24 @@ table Dialog   | clicks: List<Text>                         | field: Str {
   new_group    | ["People", "Add a group"]                  | "Name"
 }
 
-// The last two have the same title and ids as the wedding that they replace, and nearly all else.
-type Successor = new_wedding | sample | file
-
-fn Successor.open_in(self, tab: BrowserTab) {
-  match self {
-    :new_wedding => return start_wedding(tab, "Maya & Tom")
-    :sample => choose(tab, "Show the sample")
-    :file => open(tab, json.encode(with_two_groups()).replace("Marcus", "Mark"))
-  }
-
-  tab.click("Replace")
+// Each successor has the same title as the wedding that it replaces. The sample and the file have
+// the same ids too, and nearly all else.
+fn replace_with_lookalike(tab: BrowserTab, way: Way) {
+  var lookalike = with_two_groups()
+  people_edits.rename(edit lookalike, PersonId(15), "Mark") catch _ { panic("the name is free") }
+  ask_to_replace(tab, way, lookalike)
+  tab.click(if way == :new_wedding { "Save" } else { "Replace" })
 }
 
 test "no dialog changes a wedding that has replaced its own, or loses what was typed" {
   set_time_limit(120s)
-  (kind, successor) = (each(Dialog.all), each(Successor.all))
+  (kind, way) = (each(Dialog.all), each(Way.all))
   (tab, other) = (open_on(with_two_groups(), 0), open_tab("/"))
   for target in kind.clicks { tab.click(target) }
   tab.type(kind.field, "Flo")
   typed = css("dialog .chip, dialog option:checked")
   chosen = tab.texts(typed)
-  successor.open_in(other)
+  replace_with_lookalike(other, way)
 
   saved = other.stored(:local, "wedding")
   for button in tab.texts(css("dialog footer button")).filter(label => label != "Cancel") {

@@ -1,25 +1,10 @@
-import test_tabs { BrowserTab, css, open_tab }
+import test_tabs { css, open_tab }
 import ../rules/older_weddings { with_twins }
-import ./drawn { drawn_wedding }
-import ./timeline { times }
+import ../testing/drawn { drawn_wedding }
+import ../testing/reading { times }
+import ../testing/steps { Way, ask_to_replace, choose_from_menu, open_file, start_wedding }
 
 with test_tabs
-
-pub fn start_wedding(tab: BrowserTab, couple: Str) {
-  tab.click("New wedding")
-  tab.type("Couple", couple)
-  tab.click("Save")
-}
-
-pub fn choose(tab: BrowserTab, item: Str) {
-  tab.click("More")
-  tab.click(item)
-}
-
-pub fn open(tab: BrowserTab, contents: [u8]) {
-  tab.add_file("wedding.json", "application/json", contents)
-  tab.type(css("input[type=file]"), "wedding.json")
-}
 
 test "a new wedding has the outline of a day, its couple, and no delay" {
   tab = open_tab("/")
@@ -46,20 +31,20 @@ test "a new wedding that's canceled or undone leaves the old one" {
 test "a wedding is saved to a file, and opened again after another" {
   tab = open_tab("/")
   start_wedding(tab, "Ada & Lin")
-  choose(tab, "Save to a file")
-  choose(tab, "Show the sample")
+  choose_from_menu(tab, "Save to a file")
+  choose_from_menu(tab, "Show the sample")
   tab.click("Replace")
   expect tab.texts(css("h1")) == ["Maya & Tom"]
 
   saved = tab.downloads()[0]
   expect saved.name == "Ada & Lin 2027-10-09.json"
-  open(tab, saved.body)
+  open_file(tab, saved.body)
   expect tab.texts(css("h1")) == ["Ada & Lin"]
 }
 
 test "any other file is refused" {
   tab = open_tab("/")
-  open(tab, "[1, 2]")
+  open_file(tab, "[1, 2]")
   expect tab.is_visible("That isn’t a wedding that was saved from this page.")
   expect tab.is_disabled("Undo")
 }
@@ -76,24 +61,16 @@ test "the page says so if what it had saved is damaged" {
 test "a look at the sample doesn't lose the wedding that's being planned" {
   tab = open_tab("/")
   start_wedding(tab, "Ada & Lin")
-  choose(tab, "Show the sample")
+  choose_from_menu(tab, "Show the sample")
   tab.reload()
   expect tab.texts(css("h1")) == ["Ada & Lin"]
 }
 
-type Way = new_wedding | sample | file
-
 test "every way to another wedding says what it would replace, and can be canceled" {
-  way = each(Way.new_wedding, Way.sample, Way.file)
   tab = open_tab("/")
   start_wedding(tab, "Ada & Lin")
   before = tab.stored(:local, "wedding")
-  match way {
-    :new_wedding => tab.click("New wedding")
-    :sample => choose(tab, "Show the sample")
-    :file => open(tab, json.encode(drawn_wedding(1)))
-  }
-
+  ask_to_replace(tab, each(Way.all), drawn_wedding(1))
   expect tab.stored(:local, "wedding") == before
   expect tab.is_visible(
     "This takes the place of Ada & Lin. To keep that too, save it to a file first."
@@ -105,7 +82,7 @@ test "every way to another wedding says what it would replace, and can be cancel
 test "a yes doesn't cover a wedding that another tab has started since the question" {
   (tab, other) = (open_tab("/"), open_tab("/"))
   start_wedding(tab, "Ada & Lin")
-  choose(tab, "Show the sample")
+  choose_from_menu(tab, "Show the sample")
   start_wedding(other, "Bea & Cal")
   tab.click("Replace")
   expect other.texts(css("h1")) == ["Bea & Cal"]
@@ -119,7 +96,7 @@ test "a wedding with two guests of one name still opens, from the browser and fr
     tab.store(:local, "wedding", with_twins)
     tab.reload()
   } else {
-    open(tab, with_twins)
+    open_file(tab, with_twins)
   }
 
   expect tab.texts(css(".block-row b")) == ["Ceremony", "Family portraits", "Dinner"]

@@ -3,13 +3,10 @@ import ../rules/blocks { Block, BlockId }
 import ../rules/clock { Minute }
 import ../rules/fixtures { at, block, coverage }
 import ../rules/sample
-import ./call_times { calls_of }
-import ./drawn { drawn_wedding, open_on, timetable_of }
-import ./file_menu { start_wedding }
-import ./group_list { add_group, put_in }
-import ./paste_dialog { pasting_with_groups, people_in, time_of }
-import ./portrait_block { family }
-import ./wedding_dialog { save_details }
+import ../testing/drawn { drawn_wedding, timetable_of }
+import ../testing/reading { calls_of, family, listed_under, people_in, time_of }
+import ../testing/steps { add_group, open_on, put_in, save_details, start_wedding }
+import ./paste_dialog { pasting_with_groups }
 
 with test_tabs
 
@@ -40,10 +37,6 @@ fn taken(tab: BrowserTab) -> List<Text> {
   times = tab.texts(family(".portrait:not(.is-dropped) time"))
   titles = tab.texts(family(".portrait:not(.is-dropped) b"))
   List.filled_by(times.size, i => "{times[i]} {titles[i]}")
-}
-
-pub fn listed_under(tab: BrowserTab, heading: Heading) -> List<Text> {
-  tab.texts(css("[data-heading={heading.name}] li"))
 }
 
 test "an optional portrait doesn't cost a required one its place before dinner" {

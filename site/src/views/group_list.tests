@@ -1,43 +1,16 @@
 import json
-import test_tabs { BrowserTab, css, open_tab, role }
+import test_tabs { css, open_tab, role }
 import ../rules/groups { typed_by_name, with_drawn_names, with_two_groups }
 import ../rules/wedding { Wedding }
-import ./call_times { calls_of }
-import ./drawn { open_on }
-import ./file_menu { open }
-import ./paste_dialog { people_in }
-import ./portrait_block { family }
-import ./portrait_dialog { chips, day_shown }
+import ../testing/reading { calls_of, chips, day_shown, family, groups_listed, people_in }
+import ../testing/steps { add_group, open_file, open_groups, open_on, put_in }
 
 with test_tabs
-
-pub fn add_group(tab: BrowserTab, name: Str, members: Str) {
-  tab.click("Add a group")
-  tab.type("Name", name)
-  tab.paste("Members", members)
-  tab.click("Save")
-}
-
-pub fn put_in(tab: BrowserTab, group: Str, members: Str) {
-  tab.click(role(:tab, "People"))
-  tab.click("Change the group {group}")
-  tab.paste("Members", members)
-  tab.click("Save")
-}
-
-// As in "Mum and Dad Anjali, Raj 2 guests".
-pub fn groups_listed(tab: BrowserTab) -> List<Text> { tab.texts(css("[aria-label=Groups] li")) }
 
 const two_groups: List<Text> = [
   "Mum and Dad Anjali, Raj 2 guests",
   "Maya’s side Mum and Dad, Priya, Dev, Mina, Nani 6 guests",
 ]
-
-fn open_people() -> BrowserTab {
-  tab = open_on(with_two_groups(), 0)
-  tab.click("People")
-  tab
-}
 
 test "groups are made and named, one step of Undo each, and every time and call stays" {
   tab = open_tab("/")
@@ -71,7 +44,7 @@ test "groups are made and named, one step of Undo each, and every time and call 
 }
 
 test "a picture follows its groups as a guest joins one, and as she's removed" {
-  tab = open_people()
+  tab = open_groups()
   tab.type("New person’s name", "Flo")
   tab.click("Add")
   put_in(tab, "Mum and Dad", "Flo,")
@@ -88,7 +61,7 @@ test "a picture follows its groups as a guest joins one, and as she's removed" {
 }
 
 test "a renamed group goes by its new name wherever it's named" {
-  tab = open_people()
+  tab = open_groups()
   tab.click("Change the group Mum and Dad")
   tab.type("Name", "The parents")
   tab.click("Save")
@@ -99,7 +72,7 @@ test "a renamed group goes by its new name wherever it's named" {
 }
 
 test "a group that would be inside itself is refused with the reason" {
-  tab = open_people()
+  tab = open_groups()
   put_in(tab, "Mum and Dad", each("Maya’s side,", "Flo, Mum and Dad,"))
   expect tab.texts(css("dialog [role=alert]")) == ["That would put Mum and Dad inside itself."]
   tab.click("Cancel")
@@ -117,7 +90,7 @@ test "a name that no group may have is refused with the reason" {
     ("MAYA'S SIDE", "There’s already a group called Maya’s side."),
   )
 
-  tab = open_people()
+  tab = open_groups()
   add_group(tab, name, "Flo,")
   expect tab.texts(css("dialog [role=alert]")) == [reason]
   tab.click("Cancel")
@@ -149,7 +122,7 @@ test "a name that's taken is given as it was typed to a new guest, and as it's s
 }
 
 test "a guest can't be renamed after a group" {
-  tab = open_people()
+  tab = open_groups()
   tab.type("Name of Zoe", "Mum and Dad")
   tab.press("enter")
   expect tab.is_visible("There’s already a group called Mum and Dad.")
@@ -158,13 +131,13 @@ test "a guest can't be renamed after a group" {
 
 test "a file in which two groups contain each other is refused" {
   tab = open_tab("/")
-  open(tab, json.encode(with_two_groups()).replace(`"members":[3,4]`, `"members":[3,4,101]`))
+  open_file(tab, json.encode(with_two_groups()).replace(`"members":[3,4]`, `"members":[3,4,101]`))
   expect tab.is_visible("That isn’t a wedding that was saved from this page.")
   expect tab.is_disabled("Undo")
 }
 
 test "a guest is turned into a group in one step, but one of the couple isn't" {
-  tab = open_people()
+  tab = open_groups()
   tab.click("Turn Maya into a group")
   expect tab.is_visible("Maya is one of the couple, and can’t be turned into a group.")
   expect tab.is_disabled("Undo")
@@ -178,7 +151,7 @@ test "a guest is turned into a group in one step, but one of the couple isn't" {
 }
 
 test "a group's dialog doesn't overwrite what another tab has done to that group" {
-  (tab, other) = (open_people(), open_tab("/"))
+  (tab, other) = (open_groups(), open_tab("/"))
   tab.click("Change the group Mum and Dad")
   put_in(other, "Mum and Dad", "Flo,")
   tab.click("Save")
@@ -188,7 +161,7 @@ test "a group's dialog doesn't overwrite what another tab has done to that group
 }
 
 test "two tabs can't each put one group in the other" {
-  (tab, other) = (open_people(), open_tab("/"))
+  (tab, other) = (open_groups(), open_tab("/"))
   add_group(tab, "Friends", "Zoe,")
   tab.click("Change the group Friends")
   tab.paste("Members", "Maya’s side,")

@@ -1,14 +1,11 @@
 import test_tabs { BrowserTab, css, open_tab, role }
 import ../rules/groups { with_two_groups }
 import ../rules/sample
-import ./call_times { calls_of }
+import ../testing/reading {
+  calls_of, chips, family, groups_listed, is_starred, listed_under, people_in, time_of,
+}
+import ../testing/steps { add_group, choose_from_menu, open_file, open_on, start_wedding }
 import ./dialogs { replaced }
-import ./drawn { open_on }
-import ./file_menu { choose, open, start_wedding }
-import ./finding_list { listed_under }
-import ./group_list { add_group, groups_listed }
-import ./portrait_block { family }
-import ./portrait_dialog { chips }
 
 with test_tabs
 
@@ -159,14 +156,6 @@ test "a list with every kind of line twice over loses none of them" {
   expect_each_line_accounted_for(Line.all.list() + Line.all.list())
 }
 
-fn is_starred(tab: BrowserTab, title: Str) -> Bool {
-  tab.attribute("{title} is required", "aria-pressed") == "true"
-}
-
-pub fn people_in(tab: BrowserTab, title: Str) -> Text {
-  tab.texts(family(".portrait:has([aria-label=\"Change {title}\"]) small"))[0]
-}
-
 test "a mark in a title makes the portrait optional, so that it gives way to a required one" {
   tab = pasting(["Cousins (optional): Couple, Mina, Ollie"])
   tab.click("Add 1 portrait")
@@ -221,10 +210,6 @@ pub fn pasting_with_groups(lines: [Str]) -> BrowserTab {
   tab.click("Paste a list into Family portraits")
   tab.type("One portrait to a line", lines.join("\n"))
   tab
-}
-
-pub fn time_of(tab: BrowserTab, title: Str) -> Text {
-  tab.texts(family(".portrait:has([aria-label=\"Change {title}\"]) time"))[0]
 }
 
 fn with_grown_ups() -> BrowserTab {
@@ -299,9 +284,9 @@ test "removing a group changes no picture's people or time, and one Undo brings 
 
 test "what a portrait names and leaves out is kept after a reload, and in a file" {
   tab = with_grown_ups()
-  choose(tab, "Save to a file")
+  choose_from_menu(tab, "Save to a file")
   elsewhere = open_tab("/", browser: "another")
-  open(elsewhere, tab.downloads()[0].body)
+  open_file(elsewhere, tab.downloads()[0].body)
   tab.reload()
   for shown in [tab, elsewhere] {
     shown.click("Change Grown-ups")

@@ -1,24 +1,8 @@
-import test_tabs { BrowserTab, css, open_tab, role }
-import ./call_times { calls_of }
-import ./file_menu { choose, open }
-import ./group_list { put_in }
-import ./portrait_block { family }
+import test_tabs { BrowserTab, css, open_tab }
+import ../testing/reading { calls_of, family }
+import ../testing/steps { choose_from_menu, give_head_start, open_file, open_people, put_in }
 
 with test_tabs
-
-fn open_people() -> BrowserTab {
-  tab = open_tab("/")
-  tab.click("People")
-  tab
-}
-
-pub fn give_head_start(tab: BrowserTab, name: Str, minutes: Int) {
-  tab.click(role(:tab, "People"))
-  tab.type(
-    "Head start of {name}",
-    if minutes == 0 { "No head start" } else { "{minutes} min sooner" },
-  )
-}
 
 // The times of a guest's calls, as Call times has them.
 fn call_times_of(tab: BrowserTab, name: Str) -> List<Text> {
@@ -119,11 +103,11 @@ test "a head start is one step of Undo, and is saved in the browser and in a fil
   tab.reload()
   expect call_times_of(tab, "Zoe") == ["12:15 pm", "4:40 pm"]
 
-  choose(tab, "Save to a file")
-  choose(tab, "Show the sample")
+  choose_from_menu(tab, "Save to a file")
+  choose_from_menu(tab, "Show the sample")
   tab.click("Replace")
   expect call_times_of(tab, "Zoe") == ["12:30 pm", "4:55 pm"]
-  open(tab, tab.downloads()[0].body)
+  open_file(tab, tab.downloads()[0].body)
   expect call_times_of(tab, "Zoe") == ["12:15 pm", "4:40 pm"]
 }
 
@@ -131,8 +115,8 @@ test "a file with a head start that can't be chosen is refused" {
   minutes = each("7", "35", "-5")
   tab = open_people()
   give_head_start(tab, "Zoe", 15)
-  choose(tab, "Save to a file")
-  open(tab, tab.downloads()[0].text().replace(`"head_start":15`, `"head_start":` + minutes))
+  choose_from_menu(tab, "Save to a file")
+  open_file(tab, tab.downloads()[0].text().replace(`"head_start":15`, `"head_start":` + minutes))
   expect tab.is_visible("That isn’t a wedding that was saved from this page.")
   expect tab.value("Head start of Zoe") == "15"
 }
@@ -141,11 +125,11 @@ test "a file from before head starts opens with every call as it was" {
   tab = open_tab("/")
   tab.click("Call times")
   calls = tab.texts(css("tbody tr"))
-  choose(tab, "Save to a file")
+  choose_from_menu(tab, "Save to a file")
   give_head_start(tab, "Zoe", 15)
   older = tab.downloads()[0].text().replace(`,"head_start":0`, "")
   expect not older.contains("head_start")
-  open(tab, older)
+  open_file(tab, older)
   tab.click("Replace")
   tab.click("Call times")
   expect tab.texts(css("tbody tr")) == calls

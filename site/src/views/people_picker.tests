@@ -2,15 +2,10 @@ import random
 import test_tabs { BrowserTab, css, open_tab, role }
 import ../rules/groups { with_two_groups }
 import ../rules/people_edits
-import ./call_times { calls_of }
-import ./drawn { open_on }
-import ./file_menu { start_wedding }
-import ./finding_list { listed_under }
-import ./group_list { groups_listed }
-import ./paste_dialog { people_in }
-import ./portrait_block { family }
-import ./portrait_dialog { chips, day_shown }
-import ./timeline { times }
+import ../testing/reading {
+  calls_of, chips, day_shown, family, groups_listed, listed_under, people_in, times,
+}
+import ../testing/steps { open_on, start_wedding }
 
 with test_tabs
 

@@ -1,5 +1,5 @@
 import test_tabs { BrowserTab, css, open_tab, role }
-import ./timeline { times }
+import ../testing/reading { times }
 
 with test_tabs
 

@@ -1,10 +1,8 @@
 import test_tabs { css, open_tab, role }
-import ./people_list { give_head_start }
+import ../testing/reading { family }
+import ../testing/steps { give_head_start }
 
 with test_tabs
-
-// A part of the sample's block of family portraits.
-pub fn family(selector: Str) -> Text { css(`section[aria-label="Family portraits"] ` + selector) }
 
 test "the family portraits are listed in running order, with their times" {
   tab = open_tab("/")

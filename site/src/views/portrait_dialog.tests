@@ -1,10 +1,8 @@
 import test_tabs { BrowserTab, css, open_tab }
 import ../rules/groups { with_two_groups }
+import ../testing/reading { chips, day_shown, family, people_in }
+import ../testing/steps { open_on, start_wedding }
 import ./dialogs { replaced }
-import ./drawn { open_on }
-import ./file_menu { start_wedding }
-import ./paste_dialog { people_in }
-import ./portrait_block { family }
 
 with test_tabs
 
@@ -126,16 +124,6 @@ test "a portrait that another tab has changed is saved as a new one" {
   )
   tab.click("Save")
   expect other.texts(css(".portrait b")).sorted() == ["Ada, Lin, Mum", "With Mum"]
-}
-
-// The chips of the open dialog's first picker, or of its second.
-pub fn chips(tab: BrowserTab, picker: Str = "people-picker") -> List<Text> {
-  tab.texts(css(".field:has(#{picker}) .chip")).map(chip => Text(chip.trim_suffix(" ×")))
-}
-
-// All that the Portraits tab and the timeline say of the day.
-pub fn day_shown(tab: BrowserTab) -> List<Text> {
-  tab.texts(css(".block-row small, .figures, .portrait, .stay"))
 }
 
 test "a portrait that names a group has each guest once, and its dialog keeps what was named" {

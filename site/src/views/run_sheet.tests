@@ -1,7 +1,8 @@
 import test_tabs { css, open_tab }
 import ../rules/blocks { Shooter }
 import ../rules/clock
-import ./drawn { drawn_wedding, open_on, timetable_of }
+import ../testing/drawn { drawn_wedding, timetable_of }
+import ../testing/steps { open_on }
 
 with test_tabs
 

@@ -1,8 +1,7 @@
 import test_tabs { BrowserTab, css, open_blank_tab, open_tab }
+import ../testing/reading { times }
 
 with test_tabs
-
-pub fn times(tab: BrowserTab) -> List<Text> { tab.texts(css(".block-row small")) }
 
 fn bar(title: Str) -> Text { css(`.bar[aria-label^="` + title + `"]`) }
 

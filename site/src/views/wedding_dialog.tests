@@ -1,13 +1,8 @@
-import test_tabs { BrowserTab, css, open_blank_tab, open_tab }
-import ./timeline { times }
+import test_tabs { css, open_blank_tab, open_tab }
+import ../testing/reading { times }
+import ../testing/steps { save_details }
 
 with test_tabs
-
-pub fn save_details(tab: BrowserTab, entries: [(Str, Str)]) {
-  tab.click("Date and hours")
-  for (field, text) in entries { tab.type(field, text) }
-  tab.click("Save")
-}
 
 test "once the clocks have gone back, the golden hour is in the dark" {
   tab = open_tab("/")

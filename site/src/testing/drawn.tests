@@ -1,7 +1,5 @@
 // Weddings that are drawn from a seed, for the tests that read a whole day back from the page.
-import json
 import random
-import test_tabs { BrowserTab, open_tab }
 import ../rules/blocks { Block, BlockId, Content, Crew, Portrait }
 import ../rules/fixtures { at, block, coverage, event, required }
 import ../rules/layout { Day, Delay }
@@ -41,15 +39,6 @@ pub fn drawn_wedding(seed: Int) -> Wedding {
   }
 
   wedding
-}
-
-// Opens the page on this wedding, with its ceremony running late.
-pub fn open_on(wedding: Wedding, late: Size) -> BrowserTab {
-  tab = open_tab("/")
-  tab.store(:local, "wedding", json.encode(wedding))
-  tab.reload()
-  tab.type("Minutes late", "{late}")
-  tab
 }
 
 // The timetable that the rules are proved of, which is the one that the page has to show.
