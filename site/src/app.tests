@@ -6,7 +6,7 @@ import ./rules/groups { with_two_groups }
 import ./rules/wedding { Wedding, from_json }
 import ./testing/drawn { drawn_wedding }
 import ./testing/reading { calls_of, family }
-import ./testing/steps { open_on, start_wedding }
+import ./testing/steps { add_list, open_on, paste_list, start_wedding }
 
 with test_tabs
 
@@ -24,15 +24,11 @@ test "a first visit shows the sample day, in order" {
 test "a day is planned from a pasted list to call times" {
   tab = open_tab("/")
   start_wedding(tab, "Ada & Lin")
-  tab.click("Paste a list into Family portraits")
-  tab.type(
-    "One portrait to a line",
-    """
-      Parents: Couple, Mum, Dad
-      Friends: Couple, Eve, Fay (optional)
-      With Gran: Couple, Mum, Dad, Gran
-      """,
-  )
+  paste_list(tab, [
+    "Parents: Couple, Mum, Dad",
+    "Friends: Couple, Eve, Fay (optional)",
+    "With Gran: Couple, Mum, Dad, Gran",
+  ])
   expect tab.texts(css(".new-names")) == ["New guests: Mum, Dad, Eve, Fay, Gran"]
   tab.click("Add 3 portraits")
   tab.click("People")
@@ -135,9 +131,7 @@ test "a very long list is planned, and each portrait is either timed or reported
   tab.click("Change Dinner")
   tab.type("Starts", "21:00")
   tab.click("Save")
-  tab.click("Paste a list into Family portraits")
-  tab.paste("One portrait to a line", long_list())
-  tab.click("Add 100 portraits")
+  add_list(tab, long_list().lines(), at_once: true)
   tab.type("Minutes late", "20")
 
   reported =

@@ -63,6 +63,30 @@ pub fn ask_to_replace(tab: BrowserTab, way: Way, other: Wedding) {
   }
 }
 
+// Puts the lines in a block's Paste a list, and leaves that open. They go in a key at a time, so
+// the page reads every beginning of the list too. For a long one that's slow, so use `at_once`.
+pub fn paste_list(
+  tab: BrowserTab,
+  lines: [Str],
+  into: Str = "Family portraits",
+  at_once: Bool = false,
+) {
+  tab.click("Paste a list into {into}")
+  (field, text) = ("One portrait to a line", lines.join("\n"))
+  if at_once { tab.paste(field, text) } else { tab.type(field, text) }
+}
+
+// The same, and then adds a portrait for each line.
+pub fn add_list(
+  tab: BrowserTab,
+  lines: [Str],
+  into: Str = "Family portraits",
+  at_once: Bool = false,
+) {
+  paste_list(tab, lines, into: into, at_once: at_once)
+  tab.click("Add {lines.size.with_noun("portrait", "portraits")}")
+}
+
 pub fn save_details(tab: BrowserTab, entries: [(Str, Str)]) {
   tab.click("Date and hours")
   for (field, text) in entries { tab.type(field, text) }

@@ -3,7 +3,7 @@ import ../rules/call_sheet { with_drawn_head_starts }
 import ../rules/groups { with_two_groups }
 import ../testing/drawn { drawn_wedding, timetable_of }
 import ../testing/reading { calls_of }
-import ../testing/steps { add_group, give_head_start, open_on, put_in, start_wedding }
+import ../testing/steps { add_group, add_list, give_head_start, open_on, put_in, start_wedding }
 
 with test_tabs
 
@@ -98,10 +98,8 @@ test "the table, the printout, the file and a message all have the calls that ar
 test "a long call sheet is printed in full" {
   tab = open_tab("/")
   start_wedding(tab, "Ada and Lin")
-  tab.click("Paste a list into Family portraits")
-  groups = List.filled_by(10, group => List.filled_by(30, i => "Guest {group}-{i}").join(", "))
-  tab.paste("One portrait to a line", groups.join("\n"))
-  tab.click("Add 10 portraits")
+  lines = List.filled_by(10, line => List.filled_by(30, i => "Guest {line}-{i}").join(", "))
+  add_list(tab, lines.map(line => line[..]), at_once: true)
   expect tab.count(css(".portrait:not(.is-dropped)")) == 10
   tab.click("Call times")
   tab.set_printing(true)
@@ -112,9 +110,7 @@ test "a long call sheet is printed in full" {
 test "a guest whom a delay brings before their on-time call is named, unless their head start covers it" {
   tab = open_tab("/")
   start_wedding(tab, "Ada and Lin")
-  tab.click("Paste a list into Family portraits")
-  tab.type("One portrait to a line", "Long: Ann (optional)\nShort: Bo")
-  tab.click("Add 2 portraits")
+  add_list(tab, ["Long: Ann (optional)", "Short: Bo"])
   tab.click("Your order")
   tab.click("Change Long")
   tab.type("Minutes at the camera", "20")

@@ -4,17 +4,11 @@ import ../rules/blocks { PersonId }
 import ../rules/groups { with_two_groups }
 import ../rules/people_edits
 import ../testing/reading { times }
-import ../testing/steps { Way, ask_to_replace, open_on, start_wedding, try_to_click }
+import ../testing/steps { Way, add_list, ask_to_replace, open_on, start_wedding, try_to_click }
 
 with test_tabs
 
 pub const replaced = "Another wedding is open now, so nothing here can be saved. Cancel to see it."
-
-fn paste_into(tab: BrowserTab, block: Str, lines: [Str]) {
-  tab.click("Paste a list into {block}")
-  tab.type("One portrait to a line", lines.join("\n"))
-  tab.click("Add {lines.size.with_noun("portrait", "portraits")}")
-}
 
 test "a block's dialog leaves the next couple's block and portraits alone" {
   (tab, other) = (open_tab("/"), open_tab("/"))
@@ -22,7 +16,7 @@ test "a block's dialog leaves the next couple's block and portraits alone" {
   tab.click("Change Family portraits")
   tab.type("Title", "Ada’s family")
   start_wedding(other, "Bea & Cal")
-  paste_into(other, "Family portraits", ["Couple, Mum", "Couple, Dad", "Couple, Gran"])
+  add_list(other, ["Couple, Mum", "Couple, Dad", "Couple, Gran"])
 
   try_to_click(tab, each("Remove block", "Save"))
   expect other.count(css(`section[aria-label="Family portraits"] .portrait`)) == 3
@@ -33,7 +27,7 @@ test "a block's dialog leaves the next couple's block and portraits alone" {
 test "a block isn't removed with a portrait that another tab has added" {
   (tab, other) = (open_tab("/"), open_tab("/"))
   tab.click("Change Golden hour")
-  paste_into(other, "Golden hour", ["Couple, Nani"])
+  add_list(other, ["Couple, Nani"], into: "Golden hour")
   try_to_click(tab, "Remove block")
   expect other.count(css(`section[aria-label="Golden hour"] .portrait`)) == 6
   expect tab.texts(css("dialog [role=alert]"))

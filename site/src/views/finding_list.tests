@@ -2,11 +2,13 @@ import test_tabs { BrowserTab, css, open_tab, role }
 import ../rules/blocks { Block, BlockId }
 import ../rules/clock { Minute }
 import ../rules/fixtures { at, block, coverage }
+import ../rules/groups { with_two_groups }
 import ../rules/sample
 import ../testing/drawn { drawn_wedding, timetable_of }
 import ../testing/reading { calls_of, family, listed_under, people_in, time_of }
-import ../testing/steps { add_group, open_on, put_in, save_details, start_wedding }
-import ./paste_dialog { pasting_with_groups }
+import ../testing/steps {
+  add_group, add_list, open_on, paste_list, put_in, save_details, start_wedding,
+}
 
 with test_tabs
 
@@ -15,17 +17,12 @@ with test_tabs
 fn ada_and_lin(dinner: Str) -> BrowserTab {
   tab = open_tab("/")
   start_wedding(tab, "Ada and Lin")
-  tab.click("Paste a list into Family portraits")
-  tab.type(
-    "One portrait to a line",
-    """
-      Parents: Couple, Ann, Bob
-      Family: Couple, Ann, Bob, Cat, Dan
-      Friends: Couple, Eve, Fay
-      Cousins: Couple, Cat, Dan, Eve, Fay (optional)
-      """,
-  )
-  tab.click("Add 4 portraits")
+  add_list(tab, [
+    "Parents: Couple, Ann, Bob",
+    "Family: Couple, Ann, Bob, Cat, Dan",
+    "Friends: Couple, Eve, Fay",
+    "Cousins: Couple, Cat, Dan, Eve, Fay (optional)",
+  ])
   tab.click("Change Dinner")
   tab.type("Starts", dinner)
   tab.click("Save")
@@ -139,16 +136,15 @@ test "every required portrait that's left out is named, on the screen and on eac
 
 test "two required portraits with the same title are both listed" {
   tab = ada_and_lin("15:05")
-  tab.click("Paste a list into Family portraits")
-  tab.type("One portrait to a line", "Parents: Couple, Eve")
-  tab.click("Add 1 portrait")
+  add_list(tab, ["Parents: Couple, Eve"])
   expect listed_under(tab, :required_dropped).sorted()
     == ["Family", "Friends", "Parents", "Parents"]
 }
 
 // Cousins was pasted as a guest, and has been turned into a group.
 fn with_empty_cousins() -> BrowserTab {
-  tab = pasting_with_groups(["Little ones: Couple with Cousins"])
+  tab = open_on(with_two_groups(), 0)
+  paste_list(tab, ["Little ones: Couple with Cousins"])
   expect tab.texts(css(".new-names")) == ["New guests: Cousins"]
   tab.click("Add 1 portrait")
   expect tab.is_visible("Everything fits")

@@ -4,7 +4,9 @@ import ../rules/sample
 import ../testing/reading {
   calls_of, chips, family, groups_listed, is_starred, listed_under, people_in, time_of,
 }
-import ../testing/steps { add_group, choose_from_menu, open_file, open_on, start_wedding }
+import ../testing/steps {
+  add_group, add_list, choose_from_menu, open_file, open_on, paste_list, start_wedding,
+}
 import ./dialogs { replaced }
 
 with test_tabs
@@ -25,8 +27,7 @@ test "a pasted list shows its new guests, and is added as one step" {
 
 test "a list stays in its dialog if another tab removes the block" {
   (tab, other) = (open_tab("/"), open_tab("/"))
-  tab.click("Paste a list into Golden hour")
-  tab.type("One portrait to a line", "Flo")
+  paste_list(tab, ["Flo"], into: "Golden hour")
   other.click("Change Golden hour")
   other.click("Remove block")
   expect tab.is_visible("This block has been removed.") and tab.is_disabled("Add 1 portrait")
@@ -43,8 +44,7 @@ fn start_with_block(tab: BrowserTab, couple: Str, kind: Str) {
 test "a list stays in its dialog if its block's id has gone to one that can't hold portraits" {
   (tab, other) = (open_tab("/"), open_tab("/"))
   start_with_block(tab, "Ada and Lin", "Portraits")
-  tab.click("Paste a list into Portraits")
-  tab.type("One portrait to a line", "Flo")
+  paste_list(tab, ["Flo"], into: "Portraits")
   start_with_block(other, "Bea and Cal", each("Coverage", "Fixed event"))
   expect tab.is_visible(replaced) and tab.is_disabled("Add 1 portrait")
 }
@@ -52,8 +52,7 @@ test "a list stays in its dialog if its block's id has gone to one that can't ho
 test "whatever another tab does meanwhile, a list is either added or kept in its dialog" {
   (tab, other) = (open_tab("/"), open_tab("/"))
   start_with_block(tab, "Ada and Lin", "Portraits")
-  tab.click("Paste a list into Portraits")
-  tab.type("One portrait to a line", "Flo")
+  paste_list(tab, ["Flo"], into: "Portraits")
   match each("Save", "Remove block", "New wedding", "Portraits", "Coverage", "Fixed event") {
     "New wedding" => start_wedding(other, "Bea and Cal")
     button if button is "Save" | "Remove block" => {
@@ -75,16 +74,9 @@ test "whatever another tab does meanwhile, a list is either added or kept in its
   expect is_added != tab.is_visible(reason)
 }
 
-// The sample, with these lines pasted into Family portraits but not yet added.
-fn pasting(lines: [Str]) -> BrowserTab {
-  tab = open_tab("/")
-  tab.click("Paste a list into Family portraits")
-  tab.type("One portrait to a line", lines.join("\n"))
-  tab
-}
-
 test "the lines that name nobody are counted and shown in order, and the rest can be added" {
-  tab = pasting(["Bride’s side:", "Aunts: Couple, Flo", "", "-----", "Rings:", "First kiss:"])
+  tab = open_tab("/")
+  paste_list(tab, ["Bride’s side:", "Aunts: Couple, Flo", "", "-----", "Rings:", "First kiss:"])
   expect tab.texts(css(".skipped p")) == ["3 lines are skipped because they name nobody:"]
   expect tab.texts(css(".skipped li")) == ["Bride’s side:", "Rings:", "First kiss:"]
   expect tab.texts(css(".new-names")) == ["New guests: Flo"]
@@ -93,7 +85,8 @@ test "the lines that name nobody are counted and shown in order, and the rest ca
 }
 
 test "a skipped line becomes a portrait once it's given a name" {
-  tab = pasting(["Bride’s side:", "Aunts: Couple, Flo", "", "-----", "Rings:", "First kiss:"])
+  tab = open_tab("/")
+  paste_list(tab, ["Bride’s side:", "Aunts: Couple, Flo", "", "-----", "Rings:", "First kiss:"])
   mended = tab.value("One portrait to a line").replace("Rings:", "Rings: Couple")
   tab.type("One portrait to a line", mended)
   expect tab.texts(css(".skipped p")) == ["2 lines are skipped because they name nobody:"]
@@ -102,7 +95,8 @@ test "a skipped line becomes a portrait once it's given a name" {
 }
 
 test "there's a notice if the only line is skipped, and none if it's a portrait" {
-  tab = pasting(["Rings:"])
+  tab = open_tab("/")
+  paste_list(tab, ["Rings:"])
   expect tab.texts(css(".skipped p")) == ["1 line is skipped because it names nobody:"]
   expect tab.texts(css(".skipped li")) == ["Rings:"] and tab.is_disabled("Add 0 portraits")
   tab.type("One portrait to a line", "Aunts: Couple, Flo")
@@ -130,7 +124,8 @@ table Line    | pasted: Str            | fate: Fate {
 type Lines = List<Line> where it.size <= 8
 
 fn expect_each_line_accounted_for(lines: [Line]) {
-  tab = pasting(lines.map(line => line.pasted))
+  tab = open_tab("/")
+  paste_list(tab, lines.map(line => line.pasted))
   shown = lines.filter(line => line.fate == :shown).map(line => Text(line.pasted))
   expect tab.texts(css(".skipped li")) == shown
 
@@ -157,8 +152,8 @@ test "a list with every kind of line twice over loses none of them" {
 }
 
 test "a mark in a title makes the portrait optional, so that it gives way to a required one" {
-  tab = pasting(["Cousins (optional): Couple, Mina, Ollie"])
-  tab.click("Add 1 portrait")
+  tab = open_tab("/")
+  add_list(tab, ["Cousins (optional): Couple, Mina, Ollie"])
   tab.type("Minutes late", "85")
   expect listed_under(tab, :required_dropped) == []
   expect not is_starred(tab, "Cousins")
@@ -169,7 +164,8 @@ test "a mark in a title makes the portrait optional, so that it gives way to a r
 }
 
 test "a mark counts before a last full stop, and after a line's number" {
-  tab = pasting(["Friends: Couple, Zoe (Optional).", "2. (optional) Couple, Marcus"])
+  tab = open_tab("/")
+  paste_list(tab, ["Friends: Couple, Zoe (Optional).", "2. (optional) Couple, Marcus"])
   expect tab.texts(css(".new-names")) == []
   tab.click("Add 2 portraits")
   expect not is_starred(tab, "Friends") and people_in(tab, "Friends") == "Maya, Tom, Zoe"
@@ -177,7 +173,8 @@ test "a mark counts before a last full stop, and after a line's number" {
 }
 
 test "a mark on a heading or on one guest leaves the portrait required, with everyone in it" {
-  tab = pasting(["Extras (optional):", "Godparents: Couple, Bo (optional), Cy"])
+  tab = open_tab("/")
+  paste_list(tab, ["Extras (optional):", "Godparents: Couple, Bo (optional), Cy"])
   expect tab.texts(css(".skipped li")) == ["Extras (optional):"]
   expect tab.texts(css(".new-names")) == ["New guests: Bo, Cy"]
   tab.click("Add 1 portrait")
@@ -195,25 +192,16 @@ test "a mark in a saved title or name stays there, and so does the star" {
   portrait_edits.save(edit saved, draft)
 
   tab = open_on(saved, 0)
-  tab.click("Paste a list into Family portraits")
-  tab.type("One portrait to a line", "Friends: Zoe (optional).")
-  tab.click("Add 1 portrait")
+  add_list(tab, ["Friends: Zoe (optional)."])
   tab.reload()
   expect is_starred(tab, "Cousins (optional)")
   expect people_in(tab, "Cousins (optional)") == "Zoe (optional)."
   expect people_in(tab, "Friends") == "Zoe"
 }
 
-// The same as `pasting`, but in the sample with the groups Mum and Dad and Maya’s side.
-pub fn pasting_with_groups(lines: [Str]) -> BrowserTab {
-  tab = open_on(with_two_groups(), 0)
-  tab.click("Paste a list into Family portraits")
-  tab.type("One portrait to a line", lines.join("\n"))
-  tab
-}
-
 fn with_grown_ups() -> BrowserTab {
-  tab = pasting_with_groups([
+  tab = open_on(with_two_groups(), 0)
+  paste_list(tab, [
     "Grown-ups: Couple with maya's side except Mina and Nani (optional)",
     "Maya and Mum and Dad",
   ])
@@ -241,10 +229,8 @@ test "a pasted list names groups and leaves guests out" {
 }
 
 test "an unknown name that's left out is shown, and adds no guest" {
-  tab = pasting_with_groups([
-    "Siblings: Maya’s side, Raj without Mum and Dad, Minna",
-    "Later: except Dev",
-  ])
+  tab = open_on(with_two_groups(), 0)
+  paste_list(tab, ["Siblings: Maya’s side, Raj without Mum and Dad, Minna", "Later: except Dev"])
   expect tab.texts(css(".unknown-names")) == ["Unknown, so not left out: Minna"]
   expect tab.texts(css(".skipped li")) == ["Later: except Dev"]
     and tab.count(css(".new-names")) == 0
@@ -255,7 +241,8 @@ test "an unknown name that's left out is shown, and adds no guest" {
 }
 
 test "a line can leave out a new guest whom a later line brings" {
-  tab = pasting_with_groups(["Small: Mum and Dad except flo", "Big: Couple, Flo"])
+  tab = open_on(with_two_groups(), 0)
+  paste_list(tab, ["Small: Mum and Dad except flo", "Big: Couple, Flo"])
   expect tab.texts(css(".new-names, .unknown-names")) == ["New guests: Flo"]
   tab.click("Add 2 portraits")
   tab.click("Change Small")
@@ -297,7 +284,8 @@ test "what a portrait names and leaves out is kept after a reload, and in a file
 
 test "Grandpa Joe is one guest, whatever the spaces in his name" {
   joe = each("Grandpa  Joe", "Grandpa\u{a0}Joe")
-  tab = pasting(["Couple, {joe}, Marcus"])
+  tab = open_tab("/")
+  paste_list(tab, ["Couple, {joe}, Marcus"])
   expect tab.texts(css(".new-names")) == []
   tab.click("Add 1 portrait")
   expect tab.texts(family("hgroup p")) == ["4:25–5:17 pm · St Mary’s · Ines"]
@@ -315,14 +303,16 @@ test "Grandpa Joe is one guest, whatever the spaces in his name" {
 }
 
 test "an unseen space beside 'and' makes no new guest" {
-  tab = pasting([each("Couple\u{a0}and Nani", "Couple and \u{200b}Nani")])
+  tab = open_tab("/")
+  paste_list(tab, [each("Couple\u{a0}and Nani", "Couple and \u{200b}Nani")])
   expect tab.texts(css(".new-names")) == []
   tab.click("Add 1 portrait")
   expect tab.texts(family(".portrait b")).has("Maya, Tom, Nani")
 }
 
 test "a new guest who's pasted with both kinds of apostrophe is one guest" {
-  tab = pasting(["Couple, Flo O'Neill", "Couple, Zoe, Flo O’Neill"])
+  tab = open_tab("/")
+  paste_list(tab, ["Couple, Flo O'Neill", "Couple, Zoe, Flo O’Neill"])
   expect tab.texts(css(".new-names")) == ["New guests: Flo O'Neill"]
   tab.click("Add 2 portraits")
   tab.click("People")
@@ -336,9 +326,7 @@ test "'Couple' means those who are marked at the time, and doesn't follow later 
   add_group(tab, "Us", "the couple,")
   for title in ["Cake", "Toast"] {
     tab.click(role(:tab, "Portraits"))
-    tab.click("Paste a list into Family portraits")
-    tab.type("One portrait to a line", "{title}: Couple, Nani")
-    tab.click("Add 1 portrait")
+    add_list(tab, ["{title}: Couple, Nani"])
     tab.click("People")
     tab.type("Role of Zoe", "Adult")
   }
@@ -352,8 +340,7 @@ test "'Couple' means those who are marked at the time, and doesn't follow later 
 test "while nobody is marked as the couple, they can't be left out, but can be a title" {
   tab = open_tab("/")
   start_wedding(tab, "Ada + Lin")
-  tab.click("Paste a list into Family portraits")
-  tab.type("One portrait to a line", "Mum, Dad except the couple")
+  paste_list(tab, ["Mum, Dad except the couple"])
   expect tab.is_disabled("Add 1 portrait")
   expect tab.texts(css("dialog .alert")) == [
     "New guests: Mum, Dad",
@@ -367,16 +354,15 @@ test "while nobody is marked as the couple, they can't be left out, but can be a
 
 test "a portrait with nobody in it is given its time, and no warning" {
   tab = open_tab("/")
-  tab.click("Paste a list into Golden hour")
-  tab.type("One portrait to a line", "Raj except Raj")
-  tab.click("Add 1 portrait")
+  add_list(tab, ["Raj except Raj"], into: "Golden hour")
   expect is_starred(tab, "Raj except Raj")
   expect tab.texts(css(".portrait :is(time, .words)"))[38..] == ["6:24", "Raj except Raj"]
   expect tab.is_visible("5:45–6:27 pm") and tab.is_visible("Everything fits")
 }
 
 test "'with' doesn't end a 'without'" {
-  tab = pasting(["Maya without Tom, with Anjali"])
+  tab = open_tab("/")
+  paste_list(tab, ["Maya without Tom, with Anjali"])
   expect tab.count(css("dialog .alert")) == 0
   tab.click("Add 1 portrait")
   expect people_in(tab, "Maya except Tom, Anjali") == "Maya"

@@ -5,7 +5,7 @@ import ../rules/people_edits
 import ../testing/reading {
   calls_of, chips, day_shown, family, groups_listed, listed_under, people_in, times,
 }
-import ../testing/steps { open_on, start_wedding }
+import ../testing/steps { add_list, open_on, start_wedding }
 
 with test_tabs
 
@@ -258,9 +258,7 @@ test "no guest can be called the couple, and 'Couple' means them once they're ma
   tab.type("New person’s role", "The couple")
   for name in ["Ada", "Lin"] { enter(tab, "New person’s name", name) }
   tab.click(role(:tab, "Portraits"))
-  tab.click("Paste a list into Family portraits")
-  tab.type("One portrait to a line", "Couple, Mum")
-  tab.click("Add 1 portrait")
+  add_list(tab, ["Couple, Mum"])
   expect tab.texts(css(".portrait b")) == ["Ada, Lin, Mum"]
 
   tab.click("People")

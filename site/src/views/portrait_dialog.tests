@@ -1,7 +1,7 @@
-import test_tabs { BrowserTab, css, open_tab }
+import test_tabs { css, open_tab }
 import ../rules/groups { with_two_groups }
 import ../testing/reading { chips, day_shown, family, people_in }
-import ../testing/steps { open_on, start_wedding }
+import ../testing/steps { add_list, open_on, start_wedding }
 import ./dialogs { replaced }
 
 with test_tabs
@@ -95,26 +95,22 @@ test "opening a portrait and saving it changes nothing" {
   expect tab.is_disabled("Undo") and tab.count(css("dialog")) == 0
 }
 
-fn start_with_portrait(tab: BrowserTab, couple: Str, line: Str) {
-  start_wedding(tab, couple)
-  tab.click("Paste a list into Family portraits")
-  tab.type("One portrait to a line", line)
-  tab.click("Add 1 portrait")
-}
-
 // Every new wedding counts its ids from the same number, so these two portraits have the same one.
 test "a portrait that's open doesn't overwrite one in a wedding that another tab has started" {
   (tab, other) = (open_tab("/"), open_tab("/"))
-  start_with_portrait(tab, "Ada and Lin", "Couple, Mum")
+  start_wedding(tab, "Ada and Lin")
+  add_list(tab, ["Couple, Mum"])
   tab.click("Change Ada, Lin, Mum")
-  start_with_portrait(other, "Bea and Cal", "Couple, Gran")
+  start_wedding(other, "Bea and Cal")
+  add_list(other, ["Couple, Gran"])
   expect tab.texts(css("dialog [role=alert]")) == [replaced] and tab.is_disabled("Save")
   expect other.texts(css(".portrait b")) == ["Bea, Cal, Gran"]
 }
 
 test "a portrait that another tab has changed is saved as a new one" {
   (tab, other) = (open_tab("/"), open_tab("/"))
-  start_with_portrait(tab, "Ada and Lin", "Couple, Mum")
+  start_wedding(tab, "Ada and Lin")
+  add_list(tab, ["Couple, Mum"])
   tab.click("Change Ada, Lin, Mum")
   other.click("Change Ada, Lin, Mum")
   other.type("Title", "With Mum")
