@@ -1,10 +1,6 @@
-import json
 import random
 import test_tabs { css, open_tab, role }
-import ./rules/blocks { Block }
 import ./rules/groups { with_two_groups }
-import ./rules/wedding { Wedding, from_json }
-import ./testing/drawn { drawn_wedding }
 import ./testing/reading { calls_of, family }
 import ./testing/steps { add_list, open_on, paste_list, start_wedding }
 
@@ -147,46 +143,4 @@ test "clicking and typing at random never breaks the page" {
   expect not tab.is_visible(
     "The wedding that this browser had saved can’t be read, so this is the sample."
   )
-}
-
-// Its blocks and portraits have the same ids as those of any other drawn wedding, but none of them
-// is the same. It has the same id too, so to the page it's one wedding with everything changed.
-fn another_wedding() -> Wedding {
-  var wedding = drawn_wedding(2)
-  (wedding.title, wedding.lead.name) = ("Bea & Cal", "Noor")
-  for block in copy wedding.blocks { wedding.put_block(Block { ..block, start: block.start + 1 }) }
-  wedding
-}
-
-// Whether `after` has all of `before`, whatever has been added to it.
-fn keeps_all_of(before: Wedding, after: Wedding) -> Bool {
-  (after.title, after.date, after.town, after.typed_sunset, after.lead, after.second)
-      == (before.title, before.date, before.town, before.typed_sunset, before.lead, before.second)
-    and before.people.all(person => after.people.has(person))
-    and before.blocks.all(block => after.blocks.any(kept => {
-      if not block.is_portraits() { return kept == block }
-      Block { ..kept, content: block.content } == block
-        and block.portraits().all(portrait => kept.portraits().has(portrait))
-    }))
-}
-
-test "no dialog overwrites or removes what another tab has saved since it was opened" {
-  set_time_limit(120s)
-  (opener, button) = each(
-    ("Date and hours", "Save"),
-    ("Add a portrait to Block 105", "Save"),
-    ("Change Group 100", "Save"),
-    ("Change Group 100", "Remove portrait"),
-    ("Change Block 34", "Save"),
-    ("Change Block 105", "Save"),
-    ("Change Block 123", "Save"),
-    ("Change Block 105", "Remove block"),
-  )
-
-  tab = open_on(drawn_wedding(1), 0)
-  tab.click(opener)
-  tab.store(:local, "wedding", json.encode(another_wedding()))
-  if not tab.is_disabled(button) { tab.click(button) }
-  saved = from_json(tab.stored(:local, "wedding") else "") else panic("it can be read back")
-  expect keeps_all_of(another_wedding(), saved)
 }

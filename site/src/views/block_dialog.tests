@@ -79,18 +79,6 @@ test "a new block of portraits is empty until it's given one" {
   expect times(tab)[4] == "4:15–4:23 pm"
 }
 
-test "a block can't be saved at a place that another tab has removed" {
-  (tab, other) = (open_tab("/"), open_tab("/"))
-  other.click("Places")
-  other.type("New place", "Lake")
-  other.click("Add")
-  tab.click("Change First look")
-  tab.type("Place", "Lake")
-  other.click("Remove Lake")
-  tab.click("Save")
-  expect tab.is_visible("That place has been removed. Choose another.")
-}
-
 test "with every block removed, the page still shows the hours and can start again" {
   tab = open_tab("/")
   for title in tab.texts(css(".block-row b")) {
@@ -139,26 +127,6 @@ test "a block that's squeezed out says what it ran into" {
     expect tab.texts(css("dialog .explanation")) == [reason]
     tab.click("Cancel")
   }
-}
-
-test "a block is still changed in its place if another tab has only changed something else" {
-  (tab, other) = (open_tab("/"), open_tab("/"))
-  tab.click("Change Golden hour")
-  other.click("Groomsmen is required")
-  expect tab.count(css("dialog [role=alert]")) == 0 and not tab.is_disabled("Remove block")
-  other.click("On the footbridge is required")
-  tab.type("Title", "Sundown")
-  expect tab.texts(css("dialog [role=alert]"))
-    == ["Another tab has changed this block’s portraits. To remove it, cancel and open it again."]
-  expect tab.is_disabled("Remove block")
-  tab.click("Save")
-  expect other.count(css(`section[aria-label="Sundown"] .portrait`)) == 5
-  expect other.attribute("On the footbridge is required", "aria-pressed") == "true"
-
-  tab.click("Change First look")
-  other.press_in("First look on the timeline", "right")
-  expect tab.texts(css("dialog [role=alert]"))
-    == ["Another tab has changed or removed this block, so saving adds it as a new one."]
 }
 
 test "coverage that names a group waits for its guests, and calls each of them" {

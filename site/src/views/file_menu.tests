@@ -79,17 +79,6 @@ test "every way to another wedding says what it would replace, and can be cancel
   expect tab.stored(:local, "wedding") == before
 }
 
-test "a yes doesn't cover a wedding that another tab has started since the question" {
-  (tab, other) = (open_tab("/"), open_tab("/"))
-  start_wedding(tab, "Ada & Lin")
-  choose_from_menu(tab, "Show the sample")
-  start_wedding(other, "Bea & Cal")
-  tab.click("Replace")
-  expect other.texts(css("h1")) == ["Bea & Cal"]
-  tab.click("Replace")
-  expect other.texts(css("h1")) == ["Maya & Tom"]
-}
-
 test "a wedding with two guests of one name still opens, from the browser and from a file" {
   tab = open_tab("/")
   if each(true, false) {

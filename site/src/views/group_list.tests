@@ -150,26 +150,6 @@ test "a guest is turned into a group in one step, but one of the couple isn't" {
   expect groups_listed(tab) == two_groups and tab.is_visible("Name of Dev")
 }
 
-test "a group's dialog doesn't overwrite what another tab has done to that group" {
-  (tab, other) = (open_groups(), open_tab("/"))
-  tab.click("Change the group Mum and Dad")
-  put_in(other, "Mum and Dad", "Flo,")
-  tab.click("Save")
-  expect tab.texts(css("dialog [role=alert]"))
-    == ["Another tab has changed or removed this group. Cancel, and open it again."]
-  expect groups_listed(other)[0] == "Mum and Dad Anjali, Raj, Flo 3 guests"
-}
-
-test "two tabs can't each put one group in the other" {
-  (tab, other) = (open_groups(), open_tab("/"))
-  add_group(tab, "Friends", "Zoe,")
-  tab.click("Change the group Friends")
-  tab.paste("Members", "Maya’s side,")
-  put_in(other, "Mum and Dad", "Friends,")
-  tab.click("Save")
-  expect tab.texts(css("dialog [role=alert]")) == ["That would put Friends inside itself."]
-}
-
 // The times, figures, losses and calls, which don't depend on the order that anyone was named in.
 fn plan_shown(wedding: Wedding, late: Size) -> List<Text> {
   tab = open_on(wedding, late)

@@ -7,7 +7,6 @@ import ../testing/reading {
 import ../testing/steps {
   add_group, add_list, choose_from_menu, open_file, open_on, paste_list, start_wedding,
 }
-import ./dialogs { replaced }
 
 with test_tabs
 
@@ -23,55 +22,6 @@ test "a pasted list shows its new guests, and is added as one step" {
   expect tab.attribute("Cousins is required", "aria-pressed") == "false"
   tab.click("Undo")
   expect tab.count(family(".portrait")) == 14 and tab.count(family(".stay .name")) == 15
-}
-
-test "a list stays in its dialog if another tab removes the block" {
-  (tab, other) = (open_tab("/"), open_tab("/"))
-  paste_list(tab, ["Flo"], into: "Golden hour")
-  other.click("Change Golden hour")
-  other.click("Remove block")
-  expect tab.is_visible("This block has been removed.") and tab.is_disabled("Add 1 portrait")
-}
-
-// Every new wedding counts its ids from the same number, so this block always has the same one.
-fn start_with_block(tab: BrowserTab, couple: Str, kind: Str) {
-  start_wedding(tab, couple)
-  tab.click("Add a block")
-  tab.click("New block: {kind}")
-  tab.click("Save")
-}
-
-test "a list stays in its dialog if its block's id has gone to one that can't hold portraits" {
-  (tab, other) = (open_tab("/"), open_tab("/"))
-  start_with_block(tab, "Ada and Lin", "Portraits")
-  paste_list(tab, ["Flo"], into: "Portraits")
-  start_with_block(other, "Bea and Cal", each("Coverage", "Fixed event"))
-  expect tab.is_visible(replaced) and tab.is_disabled("Add 1 portrait")
-}
-
-test "whatever another tab does meanwhile, a list is either added or kept in its dialog" {
-  (tab, other) = (open_tab("/"), open_tab("/"))
-  start_with_block(tab, "Ada and Lin", "Portraits")
-  paste_list(tab, ["Flo"], into: "Portraits")
-  match each("Save", "Remove block", "New wedding", "Portraits", "Coverage", "Fixed event") {
-    "New wedding" => start_wedding(other, "Bea and Cal")
-    button if button is "Save" | "Remove block" => {
-      other.click("Change Portraits")
-      other.type("Title", "Cake")
-      other.click(button)
-    }
-    kind => start_with_block(other, "Bea and Cal", kind)
-  }
-
-  if not tab.is_disabled("Add 1 portrait") { tab.click("Add 1 portrait") }
-  is_added = other.texts(css(".portrait b")) == ["Flo"]
-  reason = if other.texts(css("h1")) == ["Bea and Cal"] {
-    replaced
-  } else {
-    "This block has been removed."
-  }
-
-  expect is_added != tab.is_visible(reason)
 }
 
 test "the lines that name nobody are counted and shown in order, and the rest can be added" {

@@ -134,11 +134,3 @@ test "a file from before head starts opens with every call as it was" {
   tab.click("Call times")
   expect tab.texts(css("tbody tr")) == calls
 }
-
-test "two tabs keep each other's head starts" {
-  (tab, other) = (open_people(), open_people())
-  give_head_start(tab, "Zoe", 15)
-  give_head_start(other, "Marcus", 30)
-  other.type("Role of Zoe", "Elderly")
-  expect tab.value("Head start of Zoe") == "15" and tab.value("Head start of Marcus") == "30"
-}

@@ -5,7 +5,7 @@ import ../rules/people_edits
 import ../testing/reading {
   calls_of, chips, day_shown, family, groups_listed, listed_under, people_in, times,
 }
-import ../testing/steps { add_list, open_on, start_wedding }
+import ../testing/steps { add_list, open_on, start_wedding, try_to_click }
 
 with test_tabs
 
@@ -243,7 +243,7 @@ test "while nobody is marked as the couple, no dialog takes 'Couple', and each s
   if field == "Leave out" { tab.paste("Who’s in it", "Mum,") }
   if field == "Members" { tab.type("Name", "Us") }
   tab.paste(field, "Couple, Mum,")
-  if not tab.is_disabled(css("dialog .primary")) { tab.click(css("dialog .primary")) }
+  try_to_click(tab, css("dialog .primary"))
   expect tab.stored(:local, "wedding") == before and tab.is_visible(unmarked)
 }
 

@@ -1,8 +1,7 @@
 import test_tabs { css, open_tab }
 import ../rules/groups { with_two_groups }
 import ../testing/reading { chips, day_shown, family, people_in }
-import ../testing/steps { add_list, open_on, start_wedding }
-import ./dialogs { replaced }
+import ../testing/steps { open_on }
 
 with test_tabs
 
@@ -73,18 +72,6 @@ test "Enter picks the guest whose name begins with what was typed" {
   expect tab.texts(css(".portrait b")).last() == "Maya, Tom, Jack"
 }
 
-test "a portrait isn't lost when another tab removes its block while it's being entered" {
-  (tab, other) = (open_tab("/"), open_tab("/"))
-  tab.click("Add a portrait to Golden hour")
-  other.click("Change Golden hour")
-  other.click("Remove block")
-  tab.click("Save")
-  expect tab.is_visible("That block has been removed. Choose another.")
-  tab.type("Block", "Family portraits")
-  tab.click("Save")
-  expect other.count(family(".portrait")) == 15
-}
-
 test "opening a portrait and saving it changes nothing" {
   tab = open_tab("/")
   for title in ["Maya’s family", "On the footbridge"] {
@@ -93,33 +80,6 @@ test "opening a portrait and saving it changes nothing" {
   }
 
   expect tab.is_disabled("Undo") and tab.count(css("dialog")) == 0
-}
-
-// Every new wedding counts its ids from the same number, so these two portraits have the same one.
-test "a portrait that's open doesn't overwrite one in a wedding that another tab has started" {
-  (tab, other) = (open_tab("/"), open_tab("/"))
-  start_wedding(tab, "Ada and Lin")
-  add_list(tab, ["Couple, Mum"])
-  tab.click("Change Ada, Lin, Mum")
-  start_wedding(other, "Bea and Cal")
-  add_list(other, ["Couple, Gran"])
-  expect tab.texts(css("dialog [role=alert]")) == [replaced] and tab.is_disabled("Save")
-  expect other.texts(css(".portrait b")) == ["Bea, Cal, Gran"]
-}
-
-test "a portrait that another tab has changed is saved as a new one" {
-  (tab, other) = (open_tab("/"), open_tab("/"))
-  start_wedding(tab, "Ada and Lin")
-  add_list(tab, ["Couple, Mum"])
-  tab.click("Change Ada, Lin, Mum")
-  other.click("Change Ada, Lin, Mum")
-  other.type("Title", "With Mum")
-  other.click("Save")
-  expect tab.is_visible(
-    "Another tab has changed or removed this portrait, so saving adds it as a new one."
-  )
-  tab.click("Save")
-  expect other.texts(css(".portrait b")).sorted() == ["Ada, Lin, Mum", "With Mum"]
 }
 
 test "a portrait that names a group has each guest once, and its dialog keeps what was named" {

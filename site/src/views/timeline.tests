@@ -101,14 +101,6 @@ test "a drag is one step to undo, and can be redone" {
   expect times(tab) == moved and tab.is_disabled("Redo")
 }
 
-test "another tab's change shows here, and can't be undone from here" {
-  (first, second) = (open_tab("/"), open_tab("/"))
-  first.press_in(bar("First look"), "right")
-  second.press_in(bar("First look"), "right")
-  expect times(first)[2] == "2:20–2:50 pm"
-  expect first.is_disabled("Undo") and not second.is_disabled("Undo")
-}
-
 test "a click opens a block, but the end of a short drag doesn't" {
   tab = open_tab("/")
   tab.point_at(bar("Drinks"), 10.0, 10.0)

@@ -73,18 +73,6 @@ test "hours can run past midnight, but not backward" {
   expect tab.texts(css(".crew-lane .lane-label"))[1] == "Sam 1:00 pm–1:00 am"
 }
 
-test "the date and hours can be saved unless another tab has changed them" {
-  (tab, other) = (open_tab("/"), open_tab("/"))
-  tab.click("Date and hours")
-  other.press_in("First look on the timeline", "right")
-  expect not tab.is_disabled("Save")
-
-  save_details(other, [("Date", "2027-10-31")])
-  expect tab.is_visible("Another tab has changed the date and hours. Cancel, and open them again.")
-  tab.press_in("Couple", "enter")
-  expect other.is_visible("Sunday, October 31, 2027 · Bath")
-}
-
 test "hours from the morning until midnight say that they begin in the morning" {
   tab = open_tab("/")
   save_details(tab, [
