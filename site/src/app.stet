@@ -4,7 +4,6 @@ import widgets/dialog
 import widgets/shortcuts
 import widgets/toasts
 import widgets/tooltips
-import ./rules/blank
 import ./state/editing
 import ./state/store
 import ./views/block_dialog { BlockDialog }
@@ -55,19 +54,17 @@ view Page() {
   </main>
 }
 
+// A dialog is handed its own wedding, and never reads the store's, which may be another by now.
 view Editor() {
   editor = editing.editor else return
+  wedding = editing.own_wedding
 
   match editor {
-    :wedding => <WeddingDialog initial={store.edited} on.close={editing.close()}/>
-    :new_wedding => <WeddingDialog
-      initial={blank.wedding_after(store.edited)}
-      is_new
-      on.close={editing.close()}
-    />
-    :paste(block) => <PasteDialog block={block} on.close={editing.close()}/>
-    :block(draft) => <BlockDialog initial={draft} on.close={editing.close()}/>
-    :group(draft) => <GroupDialog initial={draft} on.close={editing.close()}/>
-    :portrait(draft) => <PortraitDialog initial={draft} on.close={editing.close()}/>
+    :wedding => <WeddingDialog wedding={wedding}/>
+    :new_wedding => <WeddingDialog wedding={wedding} is_new/>
+    :paste(block) => <PasteDialog block={block} wedding={wedding}/>
+    :block(draft) => <BlockDialog initial={draft} wedding={wedding}/>
+    :group(draft) => <GroupDialog initial={draft} wedding={wedding}/>
+    :portrait(draft) => <PortraitDialog initial={draft} wedding={wedding}/>
   }
 }

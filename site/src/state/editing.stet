@@ -20,16 +20,35 @@ pub type Editor =
   | wedding
   | new_wedding
 
-pub var editor: Editor? = none
+// A dialog belongs to the wedding that it was opened on, which another tab may replace meanwhile.
+data OpenDialog { editor: Editor, opened_on: Wedding }
 
-fn open(take chosen: Editor) {
-  store.hold()
-  @editor = chosen
+var open_dialog: OpenDialog? = none
+
+pub live editor: Editor? = @open_dialog?.editor
+
+pub live is_replaced = @open_dialog is some(shown) and shown.opened_on.id != store.wedding.id
+
+// The wedding that a dialog shows and saves to. It follows every change until it's replaced, and
+// is then as the dialog first saw it, so that what was typed still makes sense.
+pub live own_wedding: Wedding = if @is_replaced and @open_dialog is some(shown) {
+  shown.opened_on
+} else {
+  store.wedding
 }
 
-pub fn close() {
-  store.let_go()
-  @editor = none
+fn open(take chosen: Editor) {
+  @open_dialog = OpenDialog { editor: chosen, opened_on: store.wedding }
+}
+
+pub fn close() { @open_dialog = none }
+
+// Makes a dialog's change and closes it. If its wedding has been replaced, this does neither, and
+// returns false.
+pub fn save<E>(make_change: pure fn(edit Wedding) fails E) -> ignorable Bool fails E {
+  is_saved = store.change_only(@own_wedding.id, make_change)
+  if is_saved { close() }
+  is_saved
 }
 
 // Nearly every portrait has the couple in it, so a new one starts with them.
@@ -92,7 +111,7 @@ pub action ask_to_switch(other: Wedding) {
 // A file's own id isn't kept, since one wedding's file may have been copied to make another's.
 pub fn switch_to(other: Wedding) -> Bool {
   (id, former) = (page.uuid(), copy store.wedding.title)
-  if not store.change(saved => saved = other.with_id(id)) { return false }
+  if not store.change_only(@own_wedding.id, saved => saved = other.with_id(id)) { return false }
   toasts.show("{other.title} has replaced {former}. Undo brings it back.")
   planning.end_delay()
   true

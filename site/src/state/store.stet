@@ -19,22 +19,14 @@ pub live is_unreadable = @slot.is_unreadable
 pub live can_undo = @history.can_undo()
 pub live can_redo = @history.can_redo()
 
-// The wedding as it was when the dialog that's showing was opened.
-var held: Wedding? = none
-
-pub live is_replaced = @held is some(own) and own.id != @wedding.id
-
-// The wedding that changes are meant for. A dialog goes on showing it if another takes its place.
-pub live edited: Wedding = if @is_replaced and @held is some(own) { own } else { @wedding }
-
-pub fn hold() { @held = @wedding }
-
-pub fn let_go() { @held = none }
-
-// Changes nothing, and returns false, if another wedding has taken the place of the `edited` one.
-// That's asked of the newest that's saved, since this tab may not have heard of it yet.
 pub fn change<E>(make_change: pure fn(edit Wedding) fails E) -> ignorable Bool fails E {
-  (before, id) = (copy @wedding, copy @edited.id)
+  change_only(copy @wedding.id, make_change)
+}
+
+// Changes nothing, and returns false, if another wedding has taken the place of the one with this
+// id. That's asked of the newest that's saved, since this tab may not have heard of it yet.
+pub fn change_only<E>(take id: Text, make_change: pure fn(edit Wedding) fails E) -> Bool fails E {
+  before = copy @wedding
   is_made = @slot.change(saved => {
     if saved.id != id { return false }
     make_change(edit saved)

@@ -2,15 +2,16 @@
 import icons { Icon }
 import text_search
 import widgets/combobox { MultiSelect, Option }
+import ../rules/groups { Groups }
 import ../rules/names { means_couple, name_key, tidy }
 import ../rules/naming { ids_named, names_meant_by }
-import ../state/store
+import ../rules/wedding { Wedding }
 
 // Enter picks the first, so that has to be the name that was typed in full if there is one.
-fn names_matching(typed: Str) -> List<Text> {
+fn names_matching(typed: Str, wedding: Wedding) -> List<Text> {
   key = name_key(typed)
-  guests = store.edited.people.map(person => person.name)
-  groups = store.edited.groups.by_id.map((_, group) => group.name)
+  guests = wedding.people.map(person => person.name)
+  groups = wedding.groups.by_id.map((_, group) => group.name)
   found = (guests + groups).filter(name => text_search.contains(name_key(name), key))
   found.sorted_by(name => (name_key(name) != key, not name_key(name).starts_with(key)))
 }
@@ -20,9 +21,9 @@ type Opener = pointer | arrows
 
 // MultiSelect always lights the list's first row, and Enter picks that. So the first row has to be
 // what was meant, even if that's nobody, or someone who's already chosen.
-fn options_for(typed: Str, chosen: [Text], opener: Opener?) -> List<Option> {
+fn options_for(typed: Str, chosen: [Text], opener: Opener?, wedding: Wedding) -> List<Option> {
   key = name_key(typed)
-  listed = names_matching(typed).map(name => Option { value: name, label: name })
+  listed = names_matching(typed, wedding).map(name => Option { value: name, label: name })
   if key.is_empty() {
     return match opener {
       none => []
@@ -41,6 +42,7 @@ fn options_for(typed: Str, chosen: [Text], opener: Opener?) -> List<Option> {
 pub view PeoplePicker(
   label: Str,
   edit names: List<Text>,
+  wedding: Wedding,
   id: HtmlName = "people-picker",
   takes_focus: Bool = false,
   adds_guests: Bool = true,
@@ -56,7 +58,7 @@ pub view PeoplePicker(
 
   fn choose(options: [Option]) {
     (@names, @opener) = ([], none)
-    for name in options.flat_map(option => names_meant_by(option.value, store.edited)) {
+    for name in options.flat_map(option => names_meant_by(option.value, wedding)) {
       key = name_key(name)
       if not key.is_empty() and not @names.any(other => name_key(other) == key) {
         @names.push(name)
@@ -71,16 +73,16 @@ pub view PeoplePicker(
       autofocus={takes_focus}
       allows_custom={true}
       chosen={@names.map(name => Option { value: name, label: name })}
-      options={options_for(@typed, @names, @opener)}
+      options={options_for(@typed, @names, @opener, wedding)}
       on.search={search(value)}
       on.click={@opener = :pointer}
       on.keydown={notice_arrows(event)}
       on.change={choose(value)}
     >
-      view row(option) { <Name name={option.label}/> }
+      view row(option) { <Name name={option.label} groups={wedding.groups}/> }
       view chip(option) {
-        <Name name={option.label}/>
-        if ids_named(option.value, store.edited).is_empty() {
+        <Name name={option.label} groups={wedding.groups}/>
+        if ids_named(option.value, wedding).is_empty() {
           <em>
             if adds_guests and not means_couple(name_key(option.value)) {
               " new"
@@ -104,8 +106,8 @@ pub view UnmarkedCouple() {
   </p>
 }
 
-view Name(name: Str) {
-  if store.edited.groups.named(name) is not none {
+view Name(name: Str, groups: Groups) {
+  if groups.named(name) is not none {
     <span class="group-icon"><Icon name={icons.users}/></span>
   }
   {name}

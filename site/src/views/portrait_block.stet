@@ -9,7 +9,7 @@ import ../rules/wording
 import ../state/editing
 import ../state/planning
 import ../state/store
-import ./block_dialog { Explanation }
+import ./explanation { Explanation }
 import ./portrait_list { PortraitList }
 import ./waiting_chart { WaitingChart }
 

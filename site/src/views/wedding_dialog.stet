@@ -1,14 +1,13 @@
 // The wedding's name and date, its sunset, and who is booked for which hours.
 import time
-import widgets/dialog { AlertDialog }
+import ../rules/blank
 import ../rules/clock
 import ../rules/people_edits
 import ../rules/towns { Town }
 import ../rules/wedding { Photographer, Wedding }
 import ../state/editing
 import ../state/planning
-import ../state/store
-import ./replaced_notice { ReplacedNotice }
+import ./dialog_form { DialogForm }
 
 data PhotographerDraft { name: Text, from: time.TimeOfDay?, until: time.TimeOfDay? }
 
@@ -30,29 +29,30 @@ fn have_same_details(a: Wedding, b: Wedding) -> Bool {
     == (b.title, b.date, b.town, b.typed_sunset, b.lead, b.second)
 }
 
-// With `is_new`, saving puts `initial` in the place of the wedding that's open.
-pub view WeddingDialog(initial: Wedding, is_new: Bool = false, on.close) {
-  var opened = initial
-  var title = initial.title
-  var date: time.Date? = initial.date
-  var town = initial.town
-  var sunset: time.TimeOfDay? = initial.typed_sunset.map(minute => clock.reading(minute))
-  var lead = draft_of(initial.lead)
-  var second = draft_of(initial.second)
+// With `is_new`, it starts from a blank wedding, and saving puts that in the place of this one.
+pub view WeddingDialog(wedding: Wedding, is_new: Bool = false) {
+  var opened = if is_new { blank.wedding_after(wedding) } else { wedding }
+  var title = @opened.title
+  var date: time.Date? = @opened.date
+  var town = @opened.town
+  var sunset: time.TimeOfDay? = @opened.typed_sunset.map(minute => clock.reading(minute))
+  var lead = draft_of(@opened.lead)
+  var second = draft_of(@opened.second)
   var has_bad_hours = false
 
   live heading = if is_new { "A new wedding" } else { "The wedding" }
-  live is_outdated = not is_new and not have_same_details(@opened, store.edited)
+  live is_outdated = not is_new and not have_same_details(@opened, wedding)
 
   fn entered() -> Wedding? {
-    var wedding = if is_new { initial } else { store.edited }
-    wedding.title = if @title.is_blank() { "The wedding" } else { @title.trim() }
-    wedding.date = try @date
-    wedding.town = @town
-    wedding.typed_sunset = @sunset.map(reading => clock.from_reading(reading))
-    wedding.lead = try @lead.finish("Lead")
-    wedding.second = try @second.finish("Second")
-    wedding
+    // All of this is saved, and a view's parameter is only as new as the last draw.
+    var changed = if is_new { @opened } else { editing.own_wedding }
+    changed.title = if @title.is_blank() { "The wedding" } else { @title.trim() }
+    changed.date = try @date
+    changed.town = @town
+    changed.typed_sunset = @sunset.map(reading => clock.from_reading(reading))
+    changed.lead = try @lead.finish("Lead")
+    changed.second = try @second.finish("Second")
+    changed
   }
 
   // The browser has checked the other fields, so only the hours can be wrong.
@@ -62,48 +62,39 @@ pub view WeddingDialog(initial: Wedding, is_new: Bool = false, on.close) {
       return
     }
 
-    is_saved = if is_new {
+    if is_new {
       people_edits.add_couple(edit finished)
-      editing.switch_to(finished)
+      if editing.switch_to(finished) { editing.close() }
     } else {
-      store.change(saved => saved = copy finished)
+      editing.save(saved => saved = copy finished)
     }
-
-    if is_saved { on.close() }
   }
 
-  <AlertDialog aria-label={@heading} on.close={on.close()}>
-    <form on.submit={save()}>
-      <h2>{@heading}</h2>
-      if is_new and not store.is_replaced {
-        <p class="alert">{editing.switch_warning}</p>
-      }
-      <div class="pair">
-        <label>"Couple" <input autofocus placeholder="Maya & Tom" value={edit @title}/></label>
-        <label>
-          "Date" <input type="date" required min="2000-01-01" max="2100-12-31" value={edit @date}/>
-        </label>
-      </div>
-      <SunsetFields date={@date} town={edit @town} typed={edit @sunset}/>
-      <PhotographerFields role="Lead photographer" draft={edit @lead}/>
-      <PhotographerFields role="Second shooter" draft={edit @second}/>
-      if @has_bad_hours {
-        <p class="alert danger" role="alert">
-          "A photographer’s hours have to end after they begin, and before 4 am."
-        </p>
-      }
-      if @is_outdated {
-        <p class="alert danger" role="alert">
-          "Another tab has changed the date and hours. Cancel, and open them again."
-        </p>
-      }
-      <ReplacedNotice/>
-      <footer>
-        <button type="button" on.click={on.close()}>"Cancel"</button>
-        <button class="primary" disabled={@is_outdated or store.is_replaced}>"Save"</button>
-      </footer>
-    </form>
-  </AlertDialog>
+  <DialogForm label={@heading} can_save={not @is_outdated} on.save={save()}>
+    <h2>{@heading}</h2>
+    if is_new and not editing.is_replaced {
+      <p class="alert">{editing.switch_warning}</p>
+    }
+    <div class="pair">
+      <label>"Couple" <input autofocus placeholder="Maya & Tom" value={edit @title}/></label>
+      <label>
+        "Date" <input type="date" required min="2000-01-01" max="2100-12-31" value={edit @date}/>
+      </label>
+    </div>
+    <SunsetFields date={@date} town={edit @town} typed={edit @sunset}/>
+    <PhotographerFields role="Lead photographer" draft={edit @lead}/>
+    <PhotographerFields role="Second shooter" draft={edit @second}/>
+    if @has_bad_hours {
+      <p class="alert danger" role="alert">
+        "A photographer’s hours have to end after they begin, and before 4 am."
+      </p>
+    }
+    if @is_outdated {
+      <p class="alert danger" role="alert">
+        "Another tab has changed the date and hours. Cancel, and open them again."
+      </p>
+    }
+  </DialogForm>
 }
 
 view SunsetFields(date: time.Date?, edit town: Town, edit typed: time.TimeOfDay?) {
