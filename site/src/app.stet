@@ -63,7 +63,7 @@ view Editor() {
     :wedding => <WeddingDialog wedding={wedding}/>
     :new_wedding => <WeddingDialog wedding={wedding} is_new/>
     :paste(block) => <PasteDialog block={block} wedding={wedding}/>
-    :block(draft) => <BlockDialog initial={draft} wedding={wedding}/>
+    :block(opened) => <BlockDialog opened={opened} wedding={wedding}/>
     :group(draft) => <GroupDialog initial={draft} wedding={wedding}/>
     :portrait(draft) => <PortraitDialog initial={draft} wedding={wedding}/>
   }

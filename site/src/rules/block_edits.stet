@@ -90,22 +90,30 @@ pub fn save(edit wedding: Wedding, draft: BlockDraft, opened: BlockDraft) {
   wedding.put_block(Block { id, title, start, place, crew, needs_daylight, content })
 }
 
-// Whether the block is still as it was `opened`, with the `portraits` that it had then.
-pub fn can_remove(opened: BlockDraft, portraits: [Portrait], wedding: Wedding) -> Bool {
-  block = wedding.block(opened.id else return false) else return false
-  is_unchanged(opened, wedding) and block.portraits() == portraits
+// A block as it was when its dialog opened. The dialog doesn't show the `portraits`, but removing
+// the block would take them along.
+pub data OpenedBlock { draft: BlockDraft, portraits: List<Portrait> = [] }
+
+pub fn as_opened(block: Block, wedding: Wedding) -> OpenedBlock {
+  OpenedBlock { draft: draft_of(block, wedding), portraits: block.portraits() }
+}
+
+// Whether the block is still as it was `opened`, portraits and all.
+pub fn can_remove(opened: OpenedBlock, wedding: Wedding) -> Bool {
+  block = wedding.block(opened.draft.id else return false) else return false
+  as_opened(block, wedding) == opened
 }
 
 pub data Outdated {}
 
-pub fn remove(edit wedding: Wedding, opened: BlockDraft, portraits: [Portrait]) {
+pub fn remove(edit wedding: Wedding, opened: OpenedBlock) {
   // No block is lost but one that's just as it was when its dialog opened, portraits and all.
   claim every block in old wedding.blocks {
     wedding.blocks.has(block)
-      or (draft_of(block, old wedding) == opened and block.portraits() == portraits)
+      or (draft_of(block, old wedding) == opened.draft and block.portraits() == opened.portraits)
   }
 
-  id = opened.id else fail Outdated {}
-  if not can_remove(opened, portraits, wedding) { fail Outdated {} }
+  id = opened.draft.id else fail Outdated {}
+  if not can_remove(opened, wedding) { fail Outdated {} }
   wedding.remove_block(id)
 }

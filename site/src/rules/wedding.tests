@@ -142,8 +142,8 @@ fn Edit.apply(self, edit wedding: Wedding) {
       block_edits.save(edit wedding, draft, opened)
     }
     :remove_block(pick) => if wedding.block(BlockId(block_ids[pick])) is some(block) {
-      (opened, portraits) = (block_edits.draft_of(block, wedding), block.portraits().list())
-      block_edits.remove(edit wedding, opened, portraits) catch _ { panic("nothing has changed") }
+      opened = block_edits.as_opened(block, wedding)
+      block_edits.remove(edit wedding, opened) catch _ { panic("nothing has changed") }
       expect wedding.block(BlockId(block_ids[pick])) is none
     }
     :start_again => wedding = blank.wedding_after(wedding)

@@ -2,7 +2,7 @@
 import page
 import widgets/dialog
 import widgets/toasts
-import ../rules/block_edits { BlockDraft, Kind }
+import ../rules/block_edits { Kind, OpenedBlock }
 import ../rules/blocks { BlockId, PersonId, PortraitId }
 import ../rules/group_edits { GroupDraft }
 import ../rules/groups { Group }
@@ -14,7 +14,7 @@ import ./store
 
 pub type Editor =
   | portrait(PortraitDraft)
-  | block(BlockDraft)
+  | block(OpenedBlock)
   | group(GroupDraft)
   | paste(BlockId)
   | wedding
@@ -65,11 +65,13 @@ pub fn change_portrait(id: PortraitId, block: BlockId) {
 
 pub fn paste_into(block: BlockId) { open(:paste(block)) }
 
-pub fn add_block(kind: Kind) { open(:block(block_edits.new_draft(kind, store.wedding))) }
+pub fn add_block(kind: Kind) {
+  open(:block(OpenedBlock { draft: block_edits.new_draft(kind, store.wedding) }))
+}
 
 pub fn change_block(id: BlockId) {
   block = store.wedding.block(id) else return
-  open(:block(block_edits.draft_of(block, store.wedding)))
+  open(:block(block_edits.as_opened(block, store.wedding)))
 }
 
 pub fn add_group() { open(:group(GroupDraft {})) }
