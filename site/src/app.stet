@@ -1,4 +1,4 @@
-// A wedding photographer's timeline, which orders the group portraits and tests the day against
+// A wedding photographer's timeline, which orders the portraits and tests the day against
 // sunset and the hours booked.
 import widgets/dialog
 import widgets/shortcuts

@@ -110,7 +110,7 @@ test "on a phone, a guest's name, role and head start all have room to be read" 
   expect not tab.overflows_horizontally(css("html"))
 }
 
-// A hundred groups from twelve families of six, of which every other group is optional.
+// A hundred portraits from twelve families of six, of which every other one is optional.
 fn long_list() -> Text {
   var choices = random.new(7)
   lines = List.filled_by(100, line => {

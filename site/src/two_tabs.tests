@@ -206,8 +206,8 @@ test "no dialog overwrites or removes what another tab has saved since it was op
   (opener, button) = each(
     ("Date and hours", "Save"),
     ("Add a portrait to Block 105", "Save"),
-    ("Change Group 100", "Save"),
-    ("Change Group 100", "Remove portrait"),
+    ("Change Portrait 100", "Save"),
+    ("Change Portrait 100", "Remove portrait"),
     ("Change Block 34", "Save"),
     ("Change Block 105", "Save"),
     ("Change Block 123", "Save"),

@@ -63,7 +63,7 @@ pub type Content =
   | event(minutes: Length)
   // Time spent following the day, which is cut short if something else can't wait.
   | coverage(minutes: Length, people: List<PersonId>)
-  // Posed groups, which take as long as they take. The page orders them unless `keeps_order`.
+  // Posed pictures, which take as long as they take. The page orders them unless `keeps_order`.
   | portraits(list: List<Portrait>, keeps_order: Bool)
 
 // `start` is when the photographer wants it to begin. Only an event is sure to begin then.
@@ -125,7 +125,7 @@ pub fn Block.needs(self, person: PersonId) -> Bool {
   claim result
     == (@content is :event(_)
       or (@content is :coverage(_, named) and named.has(person))
-      or (@content is :portraits(groups, _) and any group in groups { group.people.has(person) }))
+      or (@content is :portraits(list, _) and any portrait in list { portrait.people.has(person) }))
 
   match @content {
     :event(_) => true

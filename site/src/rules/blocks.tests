@@ -8,8 +8,8 @@ fn share(a: Content, b: Content) -> Bool {
 }
 
 test "blocks share someone who's named in both, or named in one while the other is an event" {
-  groups = portraits([required(1, [1]), required(2, [2, 3])])
-  expect share(groups, coverage(30, [3])) and not share(groups, coverage(30, [4]))
-  expect share(event(30), groups) and share(event(30), event(30))
+  posed = portraits([required(1, [1]), required(2, [2, 3])])
+  expect share(posed, coverage(30, [3])) and not share(posed, coverage(30, [4]))
+  expect share(event(30), posed) and share(event(30), event(30))
   expect not share(event(30), coverage(30))
 }

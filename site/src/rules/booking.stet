@@ -7,7 +7,7 @@ pub const gathering = 5
 // This many people can step in or out of the frame in a minute.
 const moves_a_minute = 4
 
-// How many people step in or out between two groups.
+// How many people step in or out between two portraits.
 pub fn moves_between(before: [PersonId], after: [PersonId]) -> Int {
   before.count(person => not after.has(person)) + after.count(person => not before.has(person))
 }

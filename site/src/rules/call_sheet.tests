@@ -1,7 +1,7 @@
 import random
 import ./blocks { BlockId }
 import ./fixtures { at }
-import ./groups { covers, with_drawn_names }
+import ./groups { covers, with_drawn_groups }
 import ./layout { Day, Delay }
 import ./people_edits
 import ./planner { plan }
@@ -55,7 +55,7 @@ test "under any delay, head starts bring their own guests' calls forward and cha
   seed: u8,
 ) {
   set_time_limit(120s)
-  plain = with_drawn_names(seed)
+  plain = with_drawn_groups(seed)
   wedding = with_drawn_head_starts(plain, seed)
   day = wedding.day(at(18, 30))
   expect day == plain.day(at(18, 30))

@@ -8,12 +8,11 @@ import ./timetable { Hours }
 import ./travel { PlaceId }
 
 // The ceremony holds the portraits up until 3:32. They start at 3:37, 3:40, 3:43 and 3:46.
-const groups =
-  portraits([required(1, [1]), required(2, [2]), required(3, [3]), required(4, [1, 4])])
+const posed = portraits([required(1, [1]), required(2, [2]), required(3, [3]), required(4, [1, 4])])
 
 const day = day_of([
   block(1, at(15), event(32)),
-  block(2, at(15, 10), groups),
+  block(2, at(15, 10), posed),
   block(3, at(13), coverage(45, [4]), crew: :second),
 ])
 

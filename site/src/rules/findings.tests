@@ -9,22 +9,22 @@ fn outdoors(indoors: Block) -> Block { Block { ..indoors, needs_daylight: true }
 const dinner = block(9, at(20), event(60))
 
 test "a day with room for everything has nothing to report" {
-  groups = outdoors(block(1, at(16), portraits([required(1, [1]), optional(2, [2])])))
-  expect problems_of(day_of([groups, block(2, at(17), portraits([])), dinner])) == []
+  posed = outdoors(block(1, at(16), portraits([required(1, [1]), optional(2, [2])])))
+  expect problems_of(day_of([posed, block(2, at(17), portraits([])), dinner])) == []
   expect worst_of([]) == :fine
 }
 
 test "each portrait that drops out is reported, and a required one is serious" {
-  groups = block(1, at(19, 52), portraits([required(1, [1]), optional(2, [2]), required(3, [3])]))
-  day = day_of([groups, dinner])
+  posed = block(1, at(19, 52), portraits([required(1, [1]), optional(2, [2]), required(3, [3])]))
+  day = day_of([posed, dinner])
   expect problems_of(day) == [:optional_dropped(PortraitId(2)), :required_dropped(PortraitId(3))]
   expect worst_of(find_all(day, plan(day))) == :serious
 }
 
 test "a portrait loses daylight if it ends after sunset, in a block that needs it" {
-  groups = block(1, at(18, 52), portraits([required(1, [1]), required(2, [2])]))
-  expect problems_of(day_of([outdoors(groups)])) == [:required_in_dark(PortraitId(2))]
-  expect problems_of(day_of([groups])) == []
+  posed = block(1, at(18, 52), portraits([required(1, [1]), required(2, [2])]))
+  expect problems_of(day_of([outdoors(posed)])) == [:required_in_dark(PortraitId(2))]
+  expect problems_of(day_of([posed])) == []
 }
 
 test "only the part of a block that's after sunset is counted" {

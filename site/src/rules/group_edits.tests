@@ -1,5 +1,5 @@
 import ./groups {
-  covers, mayas_side, mum_and_dad, typed_by_name, with_drawn_names, with_two_groups,
+  covers, mayas_side, mum_and_dad, typed_by_name, with_drawn_groups, with_two_groups,
 }
 import ./naming { Meaning, ids_named }
 import ./sample
@@ -107,7 +107,7 @@ test "renaming or removing groups never changes who's in any picture" (
   renamed: DrawnGroup,
   removed: [DrawnGroup; 4],
 ) {
-  var wedding = with_drawn_names(seed)
+  var wedding = with_drawn_groups(seed)
   expected = typed_by_name(wedding)
   before = opened(PersonId(renamed), wedding)
   save(edit wedding, GroupDraft { ..before, name: "Cousins" }, opened: before)
@@ -120,7 +120,7 @@ test "renaming or removing groups never changes who's in any picture" (
 }
 
 test "a removed guest is taken out of every group and picture, and nobody else is" (seed: u8) {
-  var wedding = with_drawn_names(seed)
+  var wedding = with_drawn_groups(seed)
   var expected = typed_by_name(wedding)
   guest = PersonId(1 + Int(seed) % 15)
   people_edits.remove(edit wedding, guest)
@@ -133,7 +133,7 @@ test "a group takes another as a member unless it's already inside that one" (
   outer: DrawnGroup,
   inner: DrawnGroup,
 ) {
-  var wedding = with_drawn_names(seed)
+  var wedding = with_drawn_groups(seed)
   would_loop = covers([PersonId(inner)], PersonId(outer), wedding)
   before = opened(PersonId(outer), wedding)
   draft = GroupDraft { ..before, names: before.names + names_of([PersonId(inner)], wedding) }

@@ -73,7 +73,7 @@ fn draw_names(edit choices: random.Rng, wedding: Wedding, most: Int) -> List<Per
 }
 
 // The sample with six groups, some of them empty or nested, which its pictures name and leave out.
-pub fn with_drawn_names(seed: Int) -> Wedding {
+pub fn with_drawn_groups(seed: Int) -> Wedding {
   var wedding = sample.wedding(), choices = random.new(seed)
   for number in 0..6 {
     members = draw_names(edit choices, wedding, 4)
@@ -142,7 +142,7 @@ test "under any delay, the day is planned as if every picture's guests were type
   seed: u8,
 ) {
   set_time_limit(120s)
-  wedding = with_drawn_names(seed)
+  wedding = with_drawn_groups(seed)
   typed = typed_by_name(wedding)
   (named_day, typed_day) = (wedding.day(at(18, 30)), typed.day(at(18, 30)))
   for minutes in 0..=120 by 30 {
@@ -156,7 +156,7 @@ test "under any delay, the day is planned as if every picture's guests were type
 }
 
 test "groups are saved and read back" (seed: u8) {
-  wedding = with_drawn_names(seed)
+  wedding = with_drawn_groups(seed)
   expect from_json(json.encode(wedding)) == wedding
 }
 

@@ -1,7 +1,7 @@
 import json
 import random
 import ./group_edits { GroupDraft }
-import ./groups { with_drawn_names, with_two_groups }
+import ./groups { with_drawn_groups, with_two_groups }
 import ./wedding { Wedding, from_json }
 
 // As the page saved it when each of these names was somebody else's.
@@ -50,7 +50,7 @@ test "guests whose names are now alike are numbered, and keep all else" {
 }
 
 test "an older wedding with no names alike opens just as it was" (seed: u8) {
-  var wedding = with_drawn_names(seed)
+  var wedding = with_drawn_groups(seed)
   wedding.typed_sunset = 18 * 60
   expect from_json(as_older(wedding)) == wedding
 }

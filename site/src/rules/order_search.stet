@@ -21,7 +21,7 @@ const most_turns = 8
 // Portraits and people are known by their positions here. An order always has the portraits from
 // `0..early_count` first, and never has those that are settled in any order but their positions'.
 type Search {
-  groups: List<List<Int>>,
+  people_in: List<List<Int>>,
   roles: List<Role>,
   moves: List<List<Int>>,
   early_count: Int,
@@ -31,7 +31,7 @@ type Search {
 
 fn Search.new(portraits: [Portrait], early_count: Int, people: [Person]) -> Search {
   Search {
-    groups: portraits.map(portrait => {
+    people_in: portraits.map(portrait => {
       portrait.people.filter_map(id => people.find_where(person => person.id == id))
     }),
     roles: people.map(person => person.role),
@@ -40,6 +40,8 @@ fn Search.new(portraits: [Portrait], early_count: Int, people: [Person]) -> Sear
     is_settled: portraits.map(_ => false),
   }
 }
+
+fn Search.portrait_count(self) -> Int { @people_in.size }
 
 // Orders the portraits with all of `early` before all of `late`.
 pub fn best_order(early: [Portrait], late: [Portrait], people: [Person]) -> List<PortraitId> {
@@ -68,10 +70,10 @@ pub fn best_order_around_required(
 
 fn Search.cost(self, order: [Int]) -> Int {
   var total = 0, last_seen = List.filled(@roles.size, -1)
-  for turn, group in order {
+  for turn, portrait in order {
     total += move_cost
-      * if turn == 0 { @groups[group].size } else { @moves[order[turn - 1]][group] }
-    for person in @groups[group] {
+      * if turn == 0 { @people_in[portrait].size } else { @moves[order[turn - 1]][portrait] }
+    for person in @people_in[portrait] {
       gap = turn - last_seen[person]
       if @roles[person].should_leave_early { total += keeping_cost * gap }
       if @roles[person] != :couple and last_seen[person] >= 0 { total += watching_cost * (gap - 1) }
@@ -84,23 +86,23 @@ fn Search.cost(self, order: [Int]) -> Int {
 
 // The order as it was listed, and one that begins with each portrait that may come first.
 fn Search.starting_orders(self) -> List<List<Int>> {
-  var orders: List<List<Int>> = [List.filled_by(@groups.size, position => position)]
+  var orders: List<List<Int>> = [List.filled_by(@portrait_count(), position => position)]
   for first in 0..@part_end(0) { orders.push(@chain_from(first)) }
   orders
 }
 
 // Where the part of an order that has this turn ends. Portraits only move within their part.
 fn Search.part_end(self, turn: Int) -> Int {
-  if turn < @early_count { @early_count } else { @groups.size }
+  if turn < @early_count { @early_count } else { @portrait_count() }
 }
 
 // Follows each portrait with the one that's most like it.
 fn Search.chain_from(self, first: Int) -> List<Int> {
-  var order = List.filled_by(@groups.size, position => position)
+  var order = List.filled_by(@portrait_count(), position => position)
   order.swap(0, first)
   for turn in 1..order.size {
     previous = order[turn - 1]
-    nearest = order[turn..@part_end(turn)].find_min_by(group => @moves[previous][group])
+    nearest = order[turn..@part_end(turn)].find_min_by(portrait => @moves[previous][portrait])
     order.swap(turn, turn + (nearest else panic("this turn's portrait is still to be chosen")))
   }
 
@@ -109,12 +111,12 @@ fn Search.chain_from(self, first: Int) -> List<Int> {
 
 // Begins with the settled portraits, and adds each of the others where it costs the least.
 fn Search.fit_around_settled(self) -> List<Int> {
-  all = List.filled_by(@groups.size, position => position)
-  var order = all.filter(group => @is_settled[group])
-  for group in all.filter(group => not @is_settled[group]) {
-    trials = @likely_turns(group, order).map(turn => {
+  all = List.filled_by(@portrait_count(), position => position)
+  var order = all.filter(portrait => @is_settled[portrait])
+  for portrait in all.filter(portrait => not @is_settled[portrait]) {
+    trials = @likely_turns(portrait, order).map(turn => {
       var trial = copy order
-      trial.insert(turn, group)
+      trial.insert(turn, portrait)
       trial
     })
 
@@ -125,30 +127,30 @@ fn Search.fit_around_settled(self) -> List<Int> {
 }
 
 // The turns in its own part of `order` at which a portrait would add the fewest comings and goings.
-fn Search.likely_turns(self, group: Int, order: [Int]) -> List<Int> {
+fn Search.likely_turns(self, portrait: Int, order: [Int]) -> List<Int> {
   border = order.count(other => other < @early_count)
-  (first, last) = if group < @early_count { (0, border) } else { (border, order.size) }
+  (first, last) = if portrait < @early_count { (0, border) } else { (border, order.size) }
   var turns = List.filled_by(last - first + 1, step => first + step)
   turns.sort_by(turn => {
-    arriving = @moves_into(group, order[..turn])
+    arriving = @moves_into(portrait, order[..turn])
     next = order.get(turn) else return arriving
-    arriving + @moves[group][next] - @moves_into(next, order[..turn])
+    arriving + @moves[portrait][next] - @moves_into(next, order[..turn])
   })
 
   turns.truncate(most_turns)
   turns
 }
 
-fn Search.moves_into(self, group: Int, before: [Int]) -> Int {
-  if before.last() is some(last) { @moves[last][group] } else { @groups[group].size }
+fn Search.moves_into(self, portrait: Int, before: [Int]) -> Int {
+  if before.last() is some(last) { @moves[last][portrait] } else { @people_in[portrait].size }
 }
 
 fn Search.keeps_settled_order(self, run: [Int]) -> Bool {
   var previous = -1
-  for group in run {
-    if not @is_settled[group] { continue }
-    if group < previous { return false }
-    previous = group
+  for portrait in run {
+    if not @is_settled[portrait] { continue }
+    if portrait < previous { return false }
+    previous = portrait
   }
 
   true
@@ -169,7 +171,7 @@ fn Change.apply(self, edit run: [Int]) {
 
 // Keeps each change that lowers the cost, until none does or the budget is spent.
 fn Search.improve(edit self, edit order: List<Int>, most_faces: Int) {
-  faces = @groups.sum(group => group.size) + @roles.size
+  faces = @people_in.sum(people => people.size) + @roles.size
   var lowest = @cost(order), has_improved = true
   while has_improved {
     has_improved = false

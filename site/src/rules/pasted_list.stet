@@ -1,4 +1,4 @@
-// Reads a list of groupings as a couple might send it, with a line for each portrait.
+// Reads a list of portraits as a couple might send it, with a line for each.
 import unicode
 import ./blocks { BlockId }
 import ./names { without_zero_width_spaces }

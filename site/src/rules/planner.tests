@@ -90,23 +90,23 @@ data DrawnBlock {
   crew: blocks.Crew,
   is_far: Bool,
   needs_daylight: Bool,
-  groups: [DrawnPortrait; 3],
+  portraits: [DrawnPortrait; 3],
 }
 
 fn drawn_day(drawn: [DrawnBlock; 5], has_optional: Bool) -> Day {
   day = day_of(List.filled_by(drawn.size, i => {
-    groups = List.filled_by(3, j => {
-      group = drawn[i].groups[j]
+    list = List.filled_by(3, j => {
+      portrait = drawn[i].portraits[j]
       blocks.Portrait {
-        ..required(i * 3 + j, [group.first, 4 + group.second]),
-        is_required: group.is_required,
+        ..required(i * 3 + j, [portrait.first, 4 + portrait.second]),
+        is_required: portrait.is_required,
       }
     })
 
     content = match drawn[i].kind {
       :event => event(20)
-      :coverage => coverage(20, [drawn[i].groups[0].first])
-      :portraits => portraits(groups.filter(group => group.is_required or has_optional))
+      :coverage => coverage(20, [drawn[i].portraits[0].first])
+      :portraits => portraits(list.filter(portrait => portrait.is_required or has_optional))
     }
 
     start = at(18) + 15 * drawn[i].quarter

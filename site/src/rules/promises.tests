@@ -4,18 +4,18 @@ import ./fixtures { at, required }
 import ./portrait_edits
 import ./sample
 
-// The sample, with groups of its guests drawn in place of the family portraits. About a third of
+// The sample, with portraits of its guests drawn in place of the family ones. About a third of
 // them are optional.
-fn with_drawn_groups(count: Int, seed: u8) -> Wedding {
+fn with_drawn_portraits(count: Int, seed: u8) -> Wedding {
   var wedding = sample.wedding(), choices = random.new(seed)
-  groups = List.filled_by(count, i => {
+  drawn = List.filled_by(count, i => {
     var guests = List.filled_by(13, number => 3 + number)
     choices.shuffle(edit guests)
-    group = required(wedding.new_id(), [1, 2] + guests[..1 + choices.below(5)].list())
-    Portrait { ..group, is_required: choices.below(3) > 0, minutes: 1 + choices.below(4) }
+    portrait = required(wedding.new_id(), [1, 2] + guests[..1 + choices.below(5)].list())
+    Portrait { ..portrait, is_required: choices.below(3) > 0, minutes: 1 + choices.below(4) }
   })
 
-  wedding.put_block(Block { ..wedding.blocks[4], content: :portraits(groups, false) })
+  wedding.put_block(Block { ..wedding.blocks[4], content: :portraits(drawn, false) })
   wedding
 }
 
@@ -42,12 +42,12 @@ fn taken_and_lit(day: Day) -> (List<PortraitId>, List<PortraitId>) {
   (taken, lit)
 }
 
-type GroupCount = Int where 0 <= it <= 8
+type PortraitCount = Int where 0 <= it <= 8
 type Minutes = Int where 0 <= it <= 60
 
 // Dinner and sunset are brought forward, so that the family portraits run into them.
 fn expect_no_losses(count: Int, seed: u8, dinner: Minutes, sunset: Minutes) {
-  var wedding = with_drawn_groups(count, seed)
+  var wedding = with_drawn_portraits(count, seed)
   wedding.put_block(Block { ..wedding.blocks[7], start: at(17, 30) + dinner })
   expect after_removing_optional(wedding) == wedding.without_optional()
 
@@ -63,7 +63,7 @@ fn expect_no_losses(count: Int, seed: u8, dinner: Minutes, sunset: Minutes) {
 }
 
 test "under any delay, removing the optional portraits wins no required one a place or daylight" (
-  count: GroupCount,
+  count: PortraitCount,
   seed: u8,
   dinner: Minutes,
   sunset: Minutes,
@@ -72,8 +72,8 @@ test "under any delay, removing the optional portraits wins no required one a pl
   expect_no_losses(count, seed, dinner, sunset)
 }
 
-test "a delay never reorders the portraits" (count: GroupCount, seed: u8, late: Minutes) {
-  day = with_drawn_groups(count, seed).day(at(18, 30))
+test "a delay never reorders the portraits" (count: PortraitCount, seed: u8, late: Minutes) {
+  day = with_drawn_portraits(count, seed).day(at(18, 30))
   (on_time, _) = taken_and_lit(day)
   (delayed, _) =
     taken_and_lit(Day { ..day, delay: Delay { block: BlockId(34), minutes: 2 * late } })
@@ -87,7 +87,7 @@ test "two hours late, the sample takes the same portraits as it does with no opt
     == taken_and_lit(Day { ..bare.day(at(18, 30)), delay })
 }
 
-test "a list of seven groups that once lost a required portrait to its optional ones" {
+test "a list of seven portraits that once lost a required one to its optional ones" {
   expect_no_losses(7, 255, 0, 0)
 }
 

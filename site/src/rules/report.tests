@@ -1,5 +1,5 @@
 import ./group_edits { GroupDraft }
-import ./groups { covers, with_drawn_names, with_two_groups }
+import ./groups { covers, with_drawn_groups, with_two_groups }
 import ./portrait_edits { PortraitDraft }
 
 fn listed_as_empty(wedding: Wedding) -> List<Text> {
@@ -31,7 +31,7 @@ test listed_for {
 }
 
 test "just the groups that a picture takes in, and that have no guests, are listed" (seed: u8) {
-  wedding = with_drawn_names(seed)
+  wedding = with_drawn_groups(seed)
   expected = wedding.groups.by_id.filter_map((id, group) => {
     is_empty = not wedding.people.any(person => covers([id], person.id, wedding))
     in_coverage = wedding.blocks.any(

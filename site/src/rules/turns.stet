@@ -138,8 +138,8 @@ spec fn has_young_and_old_first(shots: [Shot], people: [Person]) -> Bool {
   }
 }
 
-spec fn has_young_or_old(group: [PersonId], people: [Person]) -> Bool {
-  any person in people { person.role is :child | :elder and group.has(person.id) }
+spec fn has_young_or_old(pictured: [PersonId], people: [Person]) -> Bool {
+  any person in people { person.role is :child | :elder and pictured.has(person.id) }
 }
 
 // So a booking that's looked up by its block's id is the only one that has the block's portraits.

@@ -187,7 +187,7 @@ test "a draft whose id now belongs to a block of another kind doesn't overwrite 
   block_edits.save(edit wedding, drinks, drinks)
   expect wedding.portraits().size == 19
 
-  groups = block_edits.BlockDraft { ..drinks, id: BlockId(34), kind: :portraits }
-  block_edits.save(edit wedding, groups, groups)
+  posed = block_edits.BlockDraft { ..drinks, id: BlockId(34), kind: :portraits }
+  block_edits.save(edit wedding, posed, posed)
   expect wedding.blocks[..9] == sample.wedding().blocks and wedding.blocks.size == 11
 }

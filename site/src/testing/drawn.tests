@@ -21,18 +21,18 @@ pub fn drawn_wedding(seed: Int) -> Wedding {
   wedding.put_block(block(38, at(17, 30), event(60), crew: :both, place: 23))
 
   for turn in 0..4 {
-    groups = List.filled_by(5, _ => {
+    list = List.filled_by(5, _ => {
       id = wedding.new_id()
       guests = [1 + choices.below(5), 6 + choices.below(5), 11 + choices.below(5)]
       Portrait {
         ..required(id, guests[choices.below(3)..]),
-        title: "Group {id}",
+        title: "Portrait {id}",
         is_required: choices.below(3) > 0,
         minutes: 1 + choices.below(12),
       }
     })
 
-    content: Content = if turn == 3 { coverage(20, [3, 9]) } else { :portraits(groups, turn == 0) }
+    content: Content = if turn == 3 { coverage(20, [3, 9]) } else { :portraits(list, turn == 0) }
     (start, crew) = (at(15, 20) + 5 * choices.below(12), Crew.all[(seed + turn) % 3])
     added = block(wedding.new_id(), start, content, crew: crew, place: 22 + choices.below(2))
     wedding.put_block(Block { ..added, needs_daylight: choices.below(2) == 0 })

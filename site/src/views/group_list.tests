@@ -1,6 +1,6 @@
 import json
 import test_tabs { css, open_tab, role }
-import ../rules/groups { typed_by_name, with_drawn_names, with_two_groups }
+import ../rules/groups { typed_by_name, with_drawn_groups, with_two_groups }
 import ../rules/wedding { Wedding }
 import ../testing/reading { calls_of, chips, day_shown, family, groups_listed, people_in }
 import ../testing/steps { add_group, open_file, open_groups, open_on, put_in }
@@ -168,6 +168,6 @@ fn plan_shown(wedding: Wedding, late: Size) -> List<Text> {
 test "the page shows the same plan as it would if every picture's guests were typed by name" {
   set_time_limit(120s)
   (seed, late) = each((1, 0), (2, 45), (3, 120))
-  wedding = with_drawn_names(seed)
+  wedding = with_drawn_groups(seed)
   expect plan_shown(wedding, late) == plan_shown(typed_by_name(wedding), late)
 }

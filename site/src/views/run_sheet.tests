@@ -67,7 +67,7 @@ test "each printed sheet times or names as lost every required portrait of its p
       .filter(booking => booking.block.crew.includes(shooter))
       .flat_map(booking => booking.shots)
       .sorted_by(shot => shot.start)
-    timed = shots.filter_map(shot => "{clock.digits(shot.start)} Group {Int(try shot.portrait)}")
+    timed = shots.filter_map(shot => "{clock.digits(shot.start)} Portrait {Int(try shot.portrait)}")
     ticks = tab.texts(css("{sheet} .to-tick"))
     expect ticks.map(line => line.words().list()[..3].join(" ")) == timed
   }
