@@ -1,19 +1,17 @@
-// Everything that the photographer has entered. This is what's saved.
-import json { Json }
+// Everything that the photographer has entered. This is what's saved, and every edit goes through
+// the methods here, which keep its ids and its names apart.
 import time
 import ./blocks {
   Block, BlockId, Person, PersonId, Portrait, PortraitId, Shooter, has_distinct_ids,
   have_no_id_in_common,
 }
 import ./clock { Minute }
-import ./groups { Group, Groups, loses_only, spelling_ignores_optional, typed_names_stay }
-import ./layout { Day }
+import ./groups { Group, Groups, loses_only }
 import ./names { name_key }
-import ./older_weddings { WeddingV1 }
-import ./ordering
-import ./timetable { Hours }
 import ./towns { Town }
 import ./travel { Place, PlaceId, Travel }
+
+part wedding_day, wedding_file
 
 // `from` and `until` are the hours that are booked.
 pub data Photographer { name: Text, from: Minute, until: Minute } where from < until
@@ -66,30 +64,6 @@ spec fn is_own_name(key: Text, id: PersonId, groups: Groups) -> Bool {
 pub spec fn has_ids_below(blocks: [Block], limit: Int) -> Bool {
   every block in blocks {
     Int(block.id) < limit and every portrait in block.portraits() { Int(portrait.id) < limit }
-  }
-}
-
-pub Wedding is Json {
-  is_saved = true
-  version = 2
-
-  fn upgrade(take older: WeddingV1) -> Wedding {
-    (people, groups) = older.told_apart()
-    Wedding {
-      id: older.title,
-      title: older.title,
-      date: older.date,
-      town: older.town,
-      typed_sunset: older.typed_sunset,
-      lead: older.lead,
-      second: older.second,
-      places: older.places,
-      travel: older.travel,
-      people,
-      groups,
-      blocks: older.blocks,
-      next_id: older.next_id,
-    }
   }
 }
 
@@ -217,162 +191,4 @@ pub fn Wedding.portrait(self, id: PortraitId) -> Portrait? {
   }
 
   none
-}
-
-pub fn Wedding.without_optional(self) -> Wedding {
-  Wedding { ..self, blocks: @blocks.map(block => block.without_optional()) }
-}
-
-// Whether `planned` is `entered` with nothing changed but the order of its portraits, and not even
-// that if the order is the photographer's own.
-pub spec fn is_reordering_of(planned: Block, entered: Block) -> Bool {
-  if entered.content is not :portraits(_, false) { return planned == entered }
-  planned == Block { ..entered, content: planned.content }
-    and planned.is_portraits()
-    and is_permutation(planned.portraits(), entered.portraits())
-}
-
-// Whether `planned` is `entered` with its groups spelled out, and then put in order.
-pub spec fn is_planned_from(planned: Block, entered: Block, groups: Groups) -> Bool {
-  any typed: Block {
-    groups.spells_out(typed, entered) and is_reordering_of(planned, typed)
-  }
-}
-
-// The day to plan, with its groups spelled out and each block's portraits in their running order.
-pub fn Wedding.day(self, sunset: Int) -> Day {
-  claim result.blocks.size == @blocks.size
-  claim every position, block in @blocks {
-    is_planned_from(result.blocks[position], block, @groups)
-  }
-
-  claim every position, block in @blocks {
-    if block.content is :portraits(_, false) {
-      ordering.has_early_leavers_first(result.blocks[position].portraits(), @people)
-    }
-  }
-
-  claim has_distinct_ids(result.blocks)
-  claim result.travel == @travel and result.sunset == sunset and result.delay is none
-  claim result.hours(:lead) == Hours { from: @lead.from, until: @lead.until }
-  claim result.hours(:second) == Hours { from: @second.from, until: @second.until }
-
-  Day {
-    blocks: all_in_running_order(@typed_blocks(), ordering.without_head_starts(@people)),
-    travel: @travel,
-    lead: Hours { from: @lead.from, until: @lead.until },
-    second: Hours { from: @second.from, until: @second.until },
-    sunset,
-  }
-}
-
-// The blocks as they would be if every picture's guests had been typed by name.
-fn Wedding.typed_blocks(self) -> List<Block> {
-  claim has_distinct_ids(result) and result.size == @blocks.size
-  claim every position, block in @blocks { @groups.spells_out(result[position], block) }
-
-  @blocks.map(block => @groups.spell_out(block))
-}
-
-fn all_in_running_order(blocks: [Block], people: [Person]) -> List<Block> {
-  claim if has_distinct_ids(blocks) { has_distinct_ids(result) }
-
-  blocks.map(block => in_running_order(block, people))
-}
-
-fn in_running_order(block: Block, people: [Person]) -> Block {
-  claim is_permutation(result.portraits(), block.portraits())
-  claim is_reordering_of(result, block)
-  claim if block.content is :portraits(_, false) {
-    ordering.has_early_leavers_first(result.portraits(), people)
-  }
-
-  :portraits(list, false) = block.content else return block
-  Block { ..block, content: :portraits(ordering.running_order(list, people), false) }
-}
-
-// A wedding that has no groups, and in which each picture's guests are typed by name, has the very
-// same day. Every order, time, loss and call follows from the day and the delay.
-pub proof fn is_planned_as_if_typed(wedding: Wedding, typed: Wedding, sunset: Int) {
-  require typed.groups.by_id.is_empty()
-  require typed.people == wedding.people and typed.travel == wedding.travel
-  require typed.lead == wedding.lead and typed.second == wedding.second
-  claim if wedding.typed_blocks() returns blocks
-      and typed.blocks == blocks
-      and wedding.day(sunset) returns day
-      and typed.day(sunset) returns typed_day {
-    day == typed_day
-  }
-
-  if wedding.typed_blocks() returns blocks
-      and typed.blocks == blocks
-      and typed.typed_blocks() returns again {
-    prove every position, block in blocks { again[position] == block } by {
-      typed_names_stay(block, wedding.blocks[position], wedding.groups, typed.groups)
-    }
-  }
-}
-
-pub spec fn differ_only_in_head_starts(wedding: Wedding, other: Wedding) -> Bool {
-  identical(other, Wedding { ..wedding, people: other.people })
-    and other.people.size == wedding.people.size
-    and every position, person in wedding.people {
-      person == Person { ..other.people[position], head_start: person.head_start }
-    }
-}
-
-// Head starts have no say in the day, and so none in any order, time or loss, under any delay.
-pub proof fn day_ignores_head_starts(wedding: Wedding, other: Wedding, sunset: Int) {
-  require differ_only_in_head_starts(wedding, other)
-  claim if wedding.day(sunset) returns day and other.day(sunset) returns other_day {
-    day == other_day
-  }
-}
-
-// Removing the optional portraits before the ordering or after it comes to the same day.
-pub proof fn order_ignores_optional(wedding: Wedding, sunset: Int) {
-  claim if wedding.day(sunset) returns full
-      and wedding.without_optional().day(sunset) returns bare {
-    identical(full.without_optional(), bare)
-  }
-
-  if wedding.typed_blocks() returns full
-      and wedding.without_optional().typed_blocks() returns bare {
-    prove every position, block in wedding.blocks {
-      identical(full[position].without_optional(), bare[position])
-    } by {
-      spelling_ignores_optional(wedding.groups, block)
-    }
-  }
-}
-
-// Whether no two things share an id, nothing refers to a person, a group or a place that isn't
-// there, and the date is one that the sunset formulas suit. The page's own edits keep this true,
-// but a file can hold anything. Names are left to Wedding's claims, which reading it checks.
-pub fn Wedding.is_sound(self) -> Bool {
-  ids = @people.map(person => Int(person.id))
-    + @groups.by_id.map((id, _) => Int(id))
-    + @places.map(place => Int(place.id))
-    + @blocks.map(block => Int(block.id))
-    + @portraits().map(portrait => Int(portrait.id))
-
-  Set.of(ids).size == ids.size
-    and ids.all(id => id < @next_id)
-    and 2000 <= @date.year <= 2100
-    and @next_id < 1_000_000_000
-    and not @places.is_empty()
-    and @blocks.all(block => @places.any(place => place.id == block.place))
-    and @blocks.all(block => block.named_people().all(id => @name_of(id) is not none))
-    and @portraits().all(portrait => @knows_each_once(portrait.people))
-    and @portraits().all(portrait => @knows_each_once(portrait.left_out))
-    and @groups.by_id.all((_, group) => @knows_each_once(group.members))
-}
-
-fn Wedding.knows_each_once(self, named: [PersonId]) -> Bool {
-  Set.of(named).size == named.size and named.all(id => @name_of(id) is not none)
-}
-
-pub fn from_json(text: Str) -> Wedding? {
-  wedding = try json.try_decode<Wedding>(text)
-  if wedding.is_sound() { wedding } else { none }
 }

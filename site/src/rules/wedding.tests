@@ -8,55 +8,7 @@ import ./place_edits
 import ./planner
 import ./portrait_edits
 import ./sample
-import ./tally
 import ./wording
-
-test "the sample is saved and read back" {
-  expect from_json(json.encode(sample.wedding())) == sample.wedding()
-}
-
-test "the sample has time for everything" {
-  day = sample.wedding().day(18 * 60 + 30)
-  expect findings.find_all(day, planner.plan(day)) == []
-}
-
-test "the sample's family portraits are all taken, in an order that's easy on the guests" {
-  timetable = planner.plan(sample_day)
-  family = timetable.booking_for(BlockId(35)) else panic("it fits")
-  figures = tally.tally(family, sample.wedding().people)
-  expect family.shots.size == 14 and figures.moves <= 47
-  expect figures.early_release is some(minute) and minute <= 16 * 60 + 52
-}
-
-test "a block that keeps its own order isn't rearranged, and the others are" {
-  wedding = sample.wedding()
-  day = wedding.day(18 * 60)
-  expect day.blocks[6] == wedding.blocks[6]
-  expect day.blocks[4] != wedding.blocks[4]
-}
-
-fn is_refused(spoil: fn(edit Wedding)) -> Bool {
-  var wedding = sample.wedding()
-  spoil(edit wedding)
-  from_json(json.encode(wedding)) is none
-}
-
-test "a file that doesn't hang together is refused" {
-  expect from_json("\{}") is none
-  expect is_refused(wedding => wedding.people.remove(0))
-  expect is_refused(wedding => wedding.places.remove(0))
-  expect is_refused(wedding => wedding.people[0].name = "TOM")
-  expect is_refused(wedding => wedding.blocks[0].id = wedding.blocks[1].id)
-  expect is_refused(wedding => wedding.next_id = 50)
-  expect is_refused(wedding => wedding.date.year = 9999)
-}
-
-test "a file in which two portraits share an id is refused, in one block or across two" {
-  saved = json.encode(sample.wedding())
-  expect from_json(saved.replace(`"id":42,`, `"id":55,`)) is not none
-  expect from_json(saved.replace(`"id":42,`, `"id":41,`)) is none
-  expect from_json(saved.replace(`"id":42,`, `"id":61,`)) is none
-}
 
 type Name = maya | tom_in_capitals | newcomer | cousins | curly_cousins | couple | blank
 type Pick = Int where 0 <= it <= 3
