@@ -1,14 +1,21 @@
 // The stretch of the day that the timeline shows.
+import ./blocks { Block }
 import ./layout { Day }
 
 pub data Scale { from: Int, until: Int } where from < until
+
+// Portraits have no length until they're planned, so their outline gets one that's easy to grab.
+const portraits_outline = 30
+
+// Where a block's bar ends if it's drawn as it was asked for.
+pub fn outline_end(block: Block) -> Int { block.start + (block.length() else portraits_outline) }
 
 // Whole hours that take in the hours booked, each block and the sunset, with a little to spare.
 pub fn scale_for(day: Day) -> Scale {
   var from = min(day.lead.from, day.second.from), until = max(day.lead.until, day.second.until)
   for block in day.blocks {
     from = min(from, block.start)
-    until = max(until, block.start + (block.length() else 30))
+    until = max(until, outline_end(block))
   }
 
   from = min(from, day.sunset - 60) - 15

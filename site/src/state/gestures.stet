@@ -3,13 +3,11 @@
 import browser
 import page
 import extra/sortable/dragging
-import ../rules/adjustment { Adjustment, Drag, snap }
+import ../rules/adjustment { Adjustment, Drag, Grip, snap }
 import ../rules/blocks { Block, BlockId }
 import ../rules/layout { Delay }
 import ./planning
 import ./store
-
-pub type Grip = start | length | delay
 
 // `value` is the start, the length or the delay that the grip stood for when it was pressed.
 data Grab { block: BlockId, grip: Grip, value: Int, pressed_at: F64, delay_before: Delay? }
@@ -79,9 +77,10 @@ fn follow() {
     return planning.set_delay(held.block, snap(held.value + minutes))
   }
 
-  made = Drag { is_edge: held.grip == :length, drawn: held.value, minutes }
-  planning.set_preview(store.wedding.block(held.block)
-    .map(block => Adjustment { block: block.id, change: made.change_to(block, planning.scale) }))
+  made = Drag { grip: held.grip, on_time: held.value, minutes }
+  planning.set_preview(
+    store.wedding.block(held.block).map(block => made.adjustment_of(block, planning.scale))
+  )
 }
 
 fn drop() {

@@ -64,7 +64,7 @@ fn day_with(saved: Day, delay: Delay?, preview: Adjustment?) -> Day {
   var shown = Day { ..saved, delay }
   adjustment = preview else return shown
   if edit shown.blocks.first_where(block => block.id == adjustment.block) is some(block) {
-    adjustment.change.apply(edit block)
+    adjustment.apply(edit block)
   }
 
   shown

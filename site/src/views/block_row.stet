@@ -1,11 +1,11 @@
 // One block's row on the timeline.
 import icons { Icon }
-import ../rules/adjustment { Adjustment, Change, step }
+import ../rules/adjustment { Adjustment, step }
 import ../rules/blocks { Block }
 import ../rules/booking { Booking, gathering }
 import ../rules/clock
 import ../rules/findings { worst_of }
-import ../rules/scale { Scale }
+import ../rules/scale { Scale, outline_end }
 import ../rules/wording { Heading, heading_for }
 import ../state/editing
 import ../state/gestures
@@ -17,7 +17,7 @@ pub view BlockRow(block: Block, scale: Scale) {
 
   // A block that didn't fit is drawn as an outline, where it was meant to go.
   live start: Int = @booking?.start else block.start
-  live end: Int = @booking?.end else block.start + (block.length() else 30)
+  live end: Int = @booking?.end else outline_end(block)
   live times = match (@booking, block.content) {
     (some(booking), _) => clock.show_range(booking.start, booking.end)
     (none, :portraits([], _)) => "No portraits yet"
@@ -73,13 +73,13 @@ view Bar(block: Block, booking: Booking?, span: Scale, scale: Scale) {
     }
 
     key.prevent_default()
-    change: Change = if key.shift {
-      :length((block.length() else return) + minutes)
-    } else {
-      :start(block.start + minutes)
-    }
-
-    gestures.adjust(Adjustment { block: block.id, change })
+    gestures.adjust(
+      if key.shift {
+        Adjustment { block: block.id, grip: :length, value: (block.length() else return) + minutes }
+      } else {
+        Adjustment { block: block.id, grip: :start, value: block.start + minutes }
+      }
+    )
   }
 
   <button
