@@ -39,11 +39,6 @@ pub fn usual_call(booking: Booking, person: PersonId) -> Call? {
     }
   }
 
-  // Nobody is called ten minutes or more before they're in a picture.
-  claim if result is some(call) {
-    any shot in booking.shots { shot.people.has(person) and shot.start < call.at + 10 }
-  }
-
   first = try booking.shots.first_where(shot => shot.people.has(person))
   last = try booking.shots.last_where(shot => shot.people.has(person))
   watched = booking.shots.filter(

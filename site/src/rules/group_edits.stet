@@ -1,4 +1,4 @@
-// Makes, changes and removes groups. A change that's refused leaves the wedding as it was.
+// Makes and changes groups. A change that's refused leaves the wedding as it was.
 import ./blocks { PersonId }
 import ./groups { Group, InsideItself, names_have_no_say }
 import ./names { name_key, tidy }
@@ -80,5 +80,3 @@ pub fn turn_into_group(edit wedding: Wedding, id: PersonId) {
   if person.role == :couple { fail Refusal.one_of_the_couple(person.name) }
   put(edit wedding, id, Group { name: person.name })
 }
-
-pub fn remove(edit wedding: Wedding, id: PersonId) { wedding.remove_name(id) }

@@ -94,9 +94,9 @@ test "the couple can't be turned into groups" {
 
 test "a removed group's members take its place, and nobody is named twice" {
   var wedding = with_two_groups()
-  remove(edit wedding, mum_and_dad)
+  wedding.remove_name(mum_and_dad)
   expect opened(mayas_side, wedding).names == ["Anjali", "Raj", "Priya", "Dev", "Mina", "Nani"]
-  remove(edit wedding, mayas_side)
+  wedding.remove_name(mayas_side)
   expect wedding.blocks == sample.wedding().blocks and wedding.groups.by_id.is_empty()
 }
 
@@ -113,7 +113,7 @@ test "renaming or removing groups never changes who's in any picture" (
   save(edit wedding, GroupDraft { ..before, name: "Cousins" }, opened: before)
   expect typed_by_name(wedding) == expected and wedding.name_of(PersonId(renamed)) == "Cousins"
   for id in removed {
-    remove(edit wedding, PersonId(id))
+    wedding.remove_name(PersonId(id))
     expect typed_by_name(wedding) == expected and wedding.name_of(PersonId(id)) is none
     expect wedding.is_sound()
   }
@@ -123,8 +123,8 @@ test "a removed guest is taken out of every group and picture, and nobody else i
   var wedding = with_drawn_groups(seed)
   var expected = typed_by_name(wedding)
   guest = PersonId(1 + Int(seed) % 15)
-  people_edits.remove(edit wedding, guest)
-  people_edits.remove(edit expected, guest)
+  wedding.remove_name(guest)
+  expected.remove_name(guest)
   expect wedding.is_sound() and typed_by_name(wedding).blocks == expected.blocks
 }
 

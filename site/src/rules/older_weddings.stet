@@ -100,6 +100,9 @@ fn take_name(name: Str, edit taken: Set<Text>, saved: Set<Text>) -> Text {
   claim (old taken).has(name_key(name)) or result == name
 
   if taken.add(name_key(name)) { return name }
+
+  // A plain count could overflow, for all the prover knows, but a list's size can't. It has to
+  // prove that reading a saved wedding never panics.
   var tried = [Text(name)].list()
   loop {
     numbered = tidy("{name} ({tried.size + 1})")

@@ -97,7 +97,7 @@ test "a numbered guest is made one with their twin by way of a group" {
   group_edits.turn_into_group(edit wedding, twin)
   opened = group_edits.draft_of(twin, wedding.groups.by_id[twin], wedding)
   group_edits.save(edit wedding, GroupDraft { ..opened, names: ["Grandpa Joe"] }, opened: opened)
-  group_edits.remove(edit wedding, twin)
+  wedding.remove_name(twin)
   expect wedding.portraits().all(portrait => portrait.people.has(PersonId(5)))
   expect wedding.name_of(twin) is none and wedding.is_sound()
 }

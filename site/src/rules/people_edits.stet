@@ -1,5 +1,4 @@
-// Adds, renames and removes people. Portraits are entered by name, so no two people can share one,
-// and none can have a group's.
+// Adds and changes guests. Portraits are entered by name, so each needs one that's free.
 import ./blocks { HeadStart, Person, PersonId, Role }
 import ./names { tidy }
 import ./naming { check_name, ids_named, meaning_of }
@@ -35,8 +34,6 @@ pub fn set_head_start(edit wedding: Wedding, id: PersonId, head_start: HeadStart
 
   if wedding.person(id) is some(person) { wedding.put_person(Person { ..person, head_start }) }
 }
-
-pub fn remove(edit wedding: Wedding, id: PersonId) { wedding.remove_name(id) }
 
 // Finds the guests and groups with these names, each once.
 pub fn find(names: [Text], wedding: Wedding) -> List<PersonId> {

@@ -52,7 +52,7 @@ fn Edit.apply(self, edit wedding: Wedding) {
     ) catch _ {}
     :set_head_start(pick, minutes) =>
       people_edits.set_head_start(edit wedding, PersonId(people[pick]), minutes)
-    :remove_person(pick) => people_edits.remove(edit wedding, PersonId(people[pick]))
+    :remove_person(pick) => wedding.remove_name(PersonId(people[pick]))
     :save_group(id, name, members) => {
       picked = id.map(pick => PersonId(group_ids[pick]))
       opened = if picked is some(known) and wedding.groups.by_id.get(known) is some(group) {
@@ -68,7 +68,7 @@ fn Edit.apply(self, edit wedding: Wedding) {
       edit wedding,
       PersonId(group_ids[pick]),
     ) catch _ {}
-    :remove_group(pick) => group_edits.remove(edit wedding, PersonId(group_ids[pick]))
+    :remove_group(pick) => wedding.remove_name(PersonId(group_ids[pick]))
     :save_portrait(id, block, names) => {
       found = if id is some(pick) { wedding.portrait(PortraitId(61 + pick)) } else { none }
       opened = found.map(portrait => portrait_edits.draft_of(portrait, BlockId(37), wedding))

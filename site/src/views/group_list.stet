@@ -2,7 +2,6 @@
 import icons { Icon }
 import widgets/toasts
 import ../rules/blocks { PersonId }
-import ../rules/group_edits
 import ../rules/groups { Group }
 import ../rules/wording { names_of }
 import ../state/editing
@@ -36,7 +35,7 @@ view GroupRow(id: PersonId, group: Group) {
   fn remove() {
     gone = id
     toasts.show("Removed {group.name}. Its members take its place, and Undo brings it back.")
-    store.change(wedding => group_edits.remove(edit wedding, gone))
+    store.change(wedding => wedding.remove_name(gone))
   }
 
   <li>

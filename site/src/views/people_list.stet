@@ -90,7 +90,7 @@ view PersonRow(person: Person) {
   fn remove() {
     id = person.id
     toasts.show("Removed {person.name}, who was in {@portraits}. Undo brings them back.")
-    store.change(wedding => people_edits.remove(edit wedding, id))
+    store.change(wedding => wedding.remove_name(id))
   }
 
   <li>
