@@ -1,7 +1,7 @@
 // Rules 1 and 2, from the wedding as it was entered: nobody is needed in two places at once, and
 // every block keeps its times. Who is in a block is spelled out afresh here, so that a slip in the
 // planner's idea of that can't hide in its claim too.
-import ./blocks { Block, Person, PersonId, are_distinct, have_someone_in_common }
+import ./blocks { Block, Person, PersonId, are_distinct }
 import ./booking { Booking, has_portrait }
 import ./calls { Call, is_call_to }
 import ./groups { Groups }

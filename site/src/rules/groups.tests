@@ -1,6 +1,6 @@
 import json
 import random
-import ./blocks { BlockId, Content, PortraitId }
+import ./blocks { BlockId, PortraitId }
 import ./fixtures { at, people }
 import ./layout { Day, Delay }
 import ./planner { plan }

@@ -1,5 +1,5 @@
 // Puts a block's portraits in their running order.
-import ./blocks { Person, PersonId, Portrait, PortraitId }
+import ./blocks { Person, Portrait, PortraitId }
 import ./order_search
 
 fn has_early_leaver(portrait: Portrait, people: [Person]) -> Bool {

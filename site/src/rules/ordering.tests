@@ -1,5 +1,5 @@
 import random
-import ./blocks { Role }
+import ./blocks { PersonId, Role }
 import ./booking { moves_between }
 
 import ./fixtures { optional, required }

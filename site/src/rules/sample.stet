@@ -5,7 +5,7 @@ import ./blocks {
 }
 import ./clock { Minute }
 import ./people_edits
-import ./travel { Place, PlaceId, Travel, Trip }
+import ./travel { Place, PlaceId, Trip }
 import ./wedding { Photographer, Wedding }
 
 table Guest | label: Str    | role: Role {

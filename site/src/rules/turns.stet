@@ -1,7 +1,7 @@
 // Guests are sent their calls long before the day, so a delay must never reorder the portraits.
 import ./blocks {
-  Block, Person, PersonId, PortraitId, has_distinct_ids, has_turn_before, have_someone_in_common,
-  lists_before, are_distinct,
+  Block, Person, PersonId, PortraitId, are_distinct, has_distinct_ids, has_turn_before,
+  lists_before,
 }
 import ./booking { Booking, Shot, follow_list }
 import ./groups { Groups }

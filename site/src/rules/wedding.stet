@@ -9,7 +9,7 @@ import ./clock { Minute }
 import ./groups { Group, Groups, loses_only }
 import ./names { name_key }
 import ./towns { Town }
-import ./travel { Place, PlaceId, Travel }
+import ./travel { Place, Travel }
 
 part wedding_day, wedding_file
 

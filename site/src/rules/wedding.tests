@@ -8,6 +8,7 @@ import ./place_edits
 import ./planner
 import ./portrait_edits
 import ./sample
+import ./travel { PlaceId }
 import ./wording
 
 type Name = maya | tom_in_capitals | newcomer | cousins | curly_cousins | couple | blank

@@ -1,9 +1,7 @@
 // The tabs below the timeline.
 import icons { Icon }
 import widgets/tabs { Panel, Tabs }
-import ../rules/wording { describe }
 import ../state/planning
-import ../state/store
 import ./call_times { CallTimes }
 import ./group_list { GroupList }
 import ./people_list { PeopleList }

@@ -1,9 +1,7 @@
 // Everything that the day falls short in, under headings.
 import icons { Icon }
-import ../rules/findings { worst_of }
-import ../rules/wording { Heading, describe, heading_for }
+import ../rules/wording { Heading }
 import ../state/planning
-import ../state/store
 
 pub view FindingList() {
   <section class="findings" aria-label="How the day holds up" aria-live="polite">

@@ -3,7 +3,7 @@ import icons { Icon }
 import text_search
 import widgets/combobox { MultiSelect, Option }
 import ../rules/groups { Groups }
-import ../rules/names { means_couple, name_key, tidy }
+import ../rules/names { means_couple, name_key }
 import ../rules/naming { ids_named, names_meant_by }
 import ../rules/wedding { Wedding }
 
