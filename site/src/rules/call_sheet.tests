@@ -16,7 +16,7 @@ pub fn with_drawn_head_starts(plain: Wedding, seed: Int) -> Wedding {
   wedding
 }
 
-// A slow model, from the words of the ticket and of rule 1.
+// A slow model, from README.md's words on head starts and on who is in a block.
 fn is_in(booking: Booking, guest: PersonId, wedding: Wedding) -> Bool {
   entered = wedding.block(booking.block.id) else panic("each booking was entered")
   match entered.content {

@@ -20,7 +20,7 @@ fn put_new(edit wedding: Wedding, name: Str, members: [Int]) {
   }
 }
 
-// The ticket's wedding, in which Maya’s family names Maya, Tom, Maya’s side and Raj.
+// The sample with two groups, in which Maya’s family names Maya, Tom, Maya’s side and Raj.
 pub fn with_two_groups() -> Wedding {
   var wedding = sample.wedding()
   put_new(edit wedding, "Mum and Dad", [3, 4])
@@ -100,7 +100,7 @@ pub fn with_drawn_groups(seed: Int) -> Wedding {
   wedding
 }
 
-// A slow model, from the ticket's words.
+// A slow model, from README.md's words.
 pub fn covers(named: [PersonId], id: PersonId, wedding: Wedding) -> Bool {
   named.any(name => {
     name == id

@@ -93,8 +93,8 @@ proof fn keeps_own_order(booking: Booking, planned: Block, entered: Block, group
   claim if entered.content is :portraits(list, true) { follow_list(booking.shots, list) }
 }
 
-// Rule 6, for the pictures as they're taken. `running_order` promises it too, but that says nothing
-// unless the day is really planned in that order, and with this wedding's guests.
+// Children and elderly guests come first as the pictures are taken. `running_order` promises that
+// too, but it says nothing unless the day is planned in that order, and with this wedding's guests.
 pub proof fn early_leavers_are_taken_first(wedding: Wedding, sunset: Int, delay: Delay?) {
   claim if wedding.day(sunset) returns day and plan(Day { ..day, delay }) returns timetable {
     every booking in timetable.bookings {
